@@ -1,0 +1,20 @@
+# Notes
+
+## Open questions
+- **Where may an indirect jump land?** The spec only says that an untranslated address is an error.
+  The address table lists the entry points, so a jump into the middle of a translated routine stops
+  with that error too. Listing every instruction would make the output far larger, and make nearly
+  every indirect jump work out all the flags.
+- **What about a write into code through an index or a pointer?** The spec only refuses direct ones,
+  and these can't be seen beforehand. The new machine stops with an error just before such a write,
+  since going on would run a stale translation.
+
+## Rules that must always hold
+1. Translated firmware sends the same bytes, leaves the same memory and stops for the same reason as
+   the original, unless rule 4 or 5 stops it first.
+2. Arithmetic wraps exactly as it did on the old machine.
+3. Every flag that can be read has its old value, and a flag that nothing can read isn't worked out.
+4. An indirect jump arrives at the translation of its address, or stops with an error that names the
+   address. It never lands anywhere else.
+5. Firmware that writes directly into its own code is refused, and no other write ever changes code.
+6. A refused or failed translation leaves the output file as it was.
