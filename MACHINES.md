@@ -1,0 +1,54 @@
+# The two machines
+Both are invented. All numbers of more than one byte are stored lowest byte first.
+
+## The old machine: A8
+It has an 8-bit accumulator A, an 8-bit index X, 64 KiB of memory for both code and data, a serial
+line, and a stack of 32 return addresses that only `call` and `ret` can reach. Addresses wrap from
+0xffff to 0. An image is the memory's first bytes, and the rest is zero. At the start, A, X and the
+flags are zero.
+
+| Flag | Is set when |
+|-|-|
+| C, carry | a sum is above 255, a difference is below 0, or a 1 is shifted out |
+| Z, zero | the 8-bit result is 0 |
+| V, overflow | a sum or difference of signed bytes is outside -128 to 127 |
+
+An instruction is an opcode and up to two bytes of operand. Where the table says *m*, the mode is
+added to the opcode.
+
+| Mode | Written | Means |
+|-|-|-|
+| 0 | `#n` | the byte n, which is only for reading |
+| 1 | `a` | the address a |
+| 2 | `a,x` | the address a + X |
+| 3 | `(a),x` | the 16-bit address that's stored at a, plus X |
+
+| Opcode | Instruction | Does | Reads | Sets |
+|-|-|-|-|-|
+| 01 | `halt` | stops | | |
+| 02 | `ret` | returns from the latest call | | |
+| 03 | `jmp a` | jumps | | |
+| 04 | `call a` | calls | | |
+| 08, 09 | `jnc a`, `jc a` | jumps if C is clear, or set | C | |
+| 0a, 0b | `jnz a`, `jz a` | jumps if Z is clear, or set | Z | |
+| 0c, 0d | `jnv a`, `jv a` | jumps if V is clear, or set | V | |
+| 10 | `nop` | nothing | | |
+| 11, 12 | `shl`, `shr` | shifts A by one bit, and brings in 0 | | C Z |
+| 13, 14 | `rol`, `ror` | shifts A by one bit, and brings in C | C | C Z |
+| 15, 16 | `inx`, `dex` | X + 1, X - 1 | | Z |
+| 17, 18 | `tax`, `txa` | copies A to X, or X to A | | Z |
+| 19, 1a | `clc`, `sec` | clears or sets C | | C |
+| 1b | `tfa` | A = C + 2 Z + 4 V | C Z V | |
+| 1c | `taf` | takes C, Z and V from bits 0, 1 and 2 of A | | C Z V |
+| 1d | `in` | reads A from the serial line, or stops if the input has ended | | Z |
+| 1e | `out` | sends A | | |
+| 20, 24 | `sta m`, `stx m` | stores A or X | | |
+| 28, 2c | `inc m`, `dec m` | m + 1, m - 1 | | Z |
+| 30 | `jmi m` | jumps to the 16-bit address that's stored at m | | |
+| 40, 44 | `lda m`, `ldx m` | loads A or X | | Z |
+| 48, 4c | `add m`, `adc m` | A + m, A + m + C | C for `adc` | C Z V |
+| 50, 54 | `sub m`, `sbc m` | A - m, A - m - C | C for `sbc` | C Z V |
+| 58, 5c, 60 | `and m`, `or m`, `xor m` | combines A with m | | Z |
+| 64, 68 | `cmp m`, `cpx m` | A - m or X - m, for the flags alone | | C Z |
+
+Any other opcode, including 0, is an illegal instruction of one byte, which stops the machine.
