@@ -45,7 +45,7 @@ pub table Write | opcode: u8 | mnemonic: Str {
   decrement     | 0x2c       | "dec"
 }
 
-// The instructions that have no operand, and go on to the next one.
+// The instructions that only touch the registers and the flags.
 pub table Implied | opcode: u8 | mnemonic: Str {
   nothing         | 0x10       | "nop"
   shift_left      | 0x11       | "shl"
@@ -60,8 +60,6 @@ pub table Implied | opcode: u8 | mnemonic: Str {
   set_carry       | 0x1a       | "sec"
   flags_to_a      | 0x1b       | "tfa"
   a_to_flags      | 0x1c       | "taf"
-  input           | 0x1d       | "in"
-  output          | 0x1e       | "out"
 }
 
 pub table Condition | opcode: u8 | mnemonic: Str | flag: Flag | is_set: Bool {
@@ -77,6 +75,8 @@ pub type Instruction =
   | compute(Operation, Source)
   | write(Write, Place)
   | implied(Implied)
+  | input
+  | output
   | branch(Condition, u16)
   | jump(u16)
   | jump_indirect(Place)
@@ -89,6 +89,8 @@ const halt_opcode: u8 = 0x01
 const ret_opcode: u8 = 0x02
 const jump_opcode: u8 = 0x03
 const call_opcode: u8 = 0x04
+const input_opcode: u8 = 0x1d
+const output_opcode: u8 = 0x1e
 const jump_indirect_opcode: u8 = 0x30
 
 pub fn load_image(image: Image) -> Memory {
@@ -106,7 +108,7 @@ pub fn Instruction.size(self) -> u16 {
   claim 1 <= result <= 3
 
   match self {
-    :implied(_) | :ret | :halt | :illegal => 1
+    :implied(_) | :input | :output | :ret | :halt | :illegal => 1
     :compute(_, :immediate(_)) => 2
     :compute(_, :memory(_)) | :write(_, _) | :jump_indirect(_) => 3
     :branch(_, _) | :jump(_) | :call(_) => 3
@@ -124,6 +126,8 @@ pub fn decode(opcode: u8, operand: u16) -> Instruction {
     a8.ret_opcode => return :ret
     a8.jump_opcode => return :jump(operand)
     a8.call_opcode => return :call(operand)
+    a8.input_opcode => return :input
+    a8.output_opcode => return :output
     else => {}
   }
 
@@ -168,6 +172,8 @@ fn Instruction.fields(self) -> (u8, u16) {
     :compute(operation, :memory(place)) => (operation.opcode + place.mode.number, place.address)
     :write(write, place) => (write.opcode + place.mode.number, place.address)
     :implied(implied) => (implied.opcode, 0)
+    :input => (input_opcode, 0)
+    :output => (output_opcode, 0)
     :branch(condition, target) => (condition.opcode, target)
     :jump(target) => (jump_opcode, target)
     :jump_indirect(place) => (jump_indirect_opcode + place.mode.number, place.address)
@@ -204,6 +210,8 @@ pub Instruction is Shown {
       :compute(operation, :memory(place)) => "{operation.mnemonic} {place}"
       :write(write, place) => "{write.mnemonic} {place}"
       :implied(implied) => implied.mnemonic
+      :input => "in"
+      :output => "out"
       :branch(condition, target) => "{condition.mnemonic} {address_text(target)}"
       :jump(target) => "jmp {address_text(target)}"
       :jump_indirect(place) => "jmi {place}"

@@ -32,6 +32,6 @@ test "each legal opcode has an instruction of its own" {
     legal += 1
   }
 
-  // Control, branches, implied, five with three modes, and eleven with four.
-  expect legal == 4 + 6 + 15 + 5 * 3 + 11 * 4
+  // Control, the serial line, branches, implied, five with three modes, and eleven with four.
+  expect legal == 4 + 2 + 6 + 13 + 5 * 3 + 11 * 4
 }

@@ -1,0 +1,43 @@
+// What the two machines have in common: a serial line, a return stack and their reasons to stop.
+import ./a8 { address_text }
+
+pub const stack_depth = 32
+
+pub type Stop = halted | out_of_input | illegal_instruction(u16) | stack_overflow | stack_underflow
+
+pub Stop is Shown {
+  fn text(self) -> Text {
+    match self {
+      :halted => "the firmware halted"
+      :out_of_input => "the input ended"
+      :illegal_instruction(address) => "illegal instruction at {address_text(address)}"
+      :stack_overflow => "more than {stack_depth} calls are nested"
+      :stack_underflow => "a return has no call to go back to"
+    }
+  }
+}
+
+pub fn Stop.is_error(self) -> Bool { self is not (:halted | :out_of_input) }
+
+pub data Serial { input: Deque<u8> = Deque(), output: List<u8> = [] }
+
+pub fn Serial.feed(edit self, bytes: [u8]) {
+  for byte in bytes { @input.push_back(byte) }
+}
+
+pub trait Processor {
+  // Runs one instruction. One that stops the machine changes nothing, so after `out_of_input` it
+  // can be tried again.
+  step(edit self, edit serial: Serial) -> Stop?
+}
+
+// `stop` is none if the machine was still running after the last step that it was allowed.
+pub data Progress { steps: Int, stop: Stop? }
+
+pub fn run<M: Processor>(edit machine: M, edit serial: Serial, max_steps: Size) -> Progress {
+  for steps in 0..max_steps {
+    if machine.step(edit serial) is some(stop) { return Progress { steps, stop } }
+  }
+
+  Progress { steps: max_steps, stop: none }
+}
