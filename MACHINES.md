@@ -52,3 +52,15 @@ added to the opcode.
 | 64, 68 | `cmp m`, `cpx m` | A - m or X - m, for the flags alone | | C Z |
 
 Any other opcode, including 0, is an illegal instruction of one byte, which stops the machine.
+
+### Assembly language
+A line has an optional `label:`, a statement, and an optional `; comment`. A statement is an
+instruction or one of these:
+
+    name = value            names a value
+    .org value              fills with zeros up to that address
+    .byte 1, 'a', "text"    bytes
+    .word label, 0x1234     16-bit words
+
+A value is a number, a name or a `'c'`, or the sum or difference of two. With `<` or `>` before it,
+it's the low or the high byte of that. `=` and `.org` can only use names from earlier lines.
