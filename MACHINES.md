@@ -64,3 +64,36 @@ instruction or one of these:
 
 A value is a number, a name or a `'c'`, or the sum or difference of two. With `<` or `>` before it,
 it's the low or the high byte of that. `=` and `.org` can only use names from earlier lines.
+
+## The new machine: R32
+It has sixteen 32-bit registers, of which r0 is always zero, and no flags. Code is in a read-only
+memory of its own. Data is in 64 KiB of memory, where an address is the low 16 bits of its sum, and
+where a write to a protected byte stops the machine. The serial line and the return stack are like
+the A8's.
+
+In this table, *d* and *s* are registers, and *t* is a register or a constant. Arithmetic wraps at
+32 bits, and a shift uses the low five bits of its count. The relations are `eq ne lt ge gt le`, of
+unsigned numbers.
+
+| Opcode | Instruction | Does |
+|-|-|-|
+| 0 to 7 | `add sub and or xor andn shl shr d, s, t` | d = s *op* t. `andn` is s and not t |
+| 8 to 13 | `s`*relation* `d, s, t` | d = 1 if s *relation* t, and otherwise 0 |
+| 14, 15 | `ldb ldw d, [s + t]` | loads 8 or 16 bits of data |
+| 16 | `stb d, [s + t]` | stores the low 8 bits of d |
+| 17, 18 | `ldc16 ldc24 d, [s + t]` | loads 16 or 24 bits from the code |
+| 19 to 24 | `b`*relation* `s, t, target` | jumps if s *relation* t |
+| 25 to 27 | `jmp target`, `call target`, `ret` | as on the A8 |
+| 28 | `jr d` | jumps to the code address in d |
+| 29, 30 | `in d`, `out d` | reads a byte, or sends d's low byte |
+| 31 | `trap reason, d` | stops: 0 halt, 1 illegal, 2 untranslated. d holds the A8 address at fault |
+
+The first byte is 8 × opcode + form, and the second is 16 × d + s. The form says where t is:
+
+| Form | 0 | 1 | 2 | 3, 4, 5 | 6 | 7 |
+|-|-|-|-|-|-|-|
+| t | 0 | 1 | 255 | the next 1, 2 or 4 bytes | the register in the next byte | the register in s's place, and s is d |
+
+A target is a signed distance from the instruction's first byte. It comes last, and has 1, 2 or 4
+bytes. A branch's second byte is 16 × s + that size. `jmp` and `call` have the size as their form,
+and like `ret` have no register byte. A trap has its reason in the place of s.
