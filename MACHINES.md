@@ -97,3 +97,13 @@ The first byte is 8 × opcode + form, and the second is 16 × d + s. The form sa
 A target is a signed distance from the instruction's first byte. It comes last, and has 1, 2 or 4
 bytes. A branch's second byte is 16 × s + that size. `jmp` and `call` have the size as their form,
 and like `ret` have no register byte. A trap has its reason in the place of s.
+
+### A firmware file
+| Bytes | Holds |
+|-|-|
+| 4 | `R32F` |
+| 4 | the code address to boot at. r15 then holds the A8 address to start at, and the rest are zero |
+| 4, 4 | the sizes of the code, up to 16 MiB, and of the data, up to 64 KiB |
+| | the code, and then the data memory's first bytes |
+| 4 each | the first and last address of each protected span, in rising order |
+| 4 | the CRC-32 of everything before |

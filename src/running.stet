@@ -3,7 +3,16 @@ import ./a8 { address_text }
 
 pub const stack_depth = 32
 
-pub type Stop = halted | out_of_input | illegal_instruction(u16) | stack_overflow | stack_underflow
+pub type Stop =
+  | halted
+  | out_of_input
+  | illegal_instruction(u16)
+  | stack_overflow
+  | stack_underflow
+  // Only the new machine stops for the rest.
+  | untranslated(u16)
+  | write_into_code(u16)
+  | bad_code(Int)
 
 pub Stop is Shown {
   fn text(self) -> Text {
@@ -13,6 +22,10 @@ pub Stop is Shown {
       :illegal_instruction(address) => "illegal instruction at {address_text(address)}"
       :stack_overflow => "more than {stack_depth} calls are nested"
       :stack_underflow => "a return has no call to go back to"
+      :untranslated(address) =>
+        "jump to {address_text(address)}, which isn't a translated entry point"
+      :write_into_code(address) => "write into the code at {address_text(address)}"
+      :bad_code(offset) => "invalid R32 code at offset {offset}"
     }
   }
 }
