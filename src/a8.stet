@@ -115,6 +115,20 @@ pub fn Instruction.size(self) -> u16 {
   }
 }
 
+// Whether the instruction after this one can be the next to run, or be returned to.
+pub fn Instruction.continues(self) -> Bool {
+  match self {
+    :compute(_, _) | :write(_, _) | :implied(_) | :input | :output => true
+    :branch(_, _) | :call(_) => true
+    :jump(_) | :jump_indirect(_) | :ret | :halt | :illegal => false
+  }
+}
+
+// Where the instruction itself says that it may go.
+pub fn Instruction.target(self) -> u16? {
+  if self is :branch(_, target) | :jump(target) | :call(target) { target } else { none }
+}
+
 pub fn fetch(memory: Memory, address: u16) -> Instruction {
   decode(memory[address], read_word(memory, address +% 1))
 }

@@ -1,0 +1,92 @@
+// Finds which of an image's bytes are code, by following it from its entry points.
+import ./a8 { Instruction, Memory, address_text }
+import ./firmware { Span }
+
+// One Bool for each address.
+pub type Marks = List<Bool> where it.size == a8.memory_size
+
+// An instruction that can be reached. Two may overlap, if something jumps into the middle of one.
+pub data Node { address: u16, instruction: Instruction }
+
+pub fn Node.next(self) -> u16? {
+  if @instruction.continues() { @address +% @instruction.size() } else { none }
+}
+
+fn node_at(memory: Memory, address: u16) -> Node {
+  Node { address, instruction: a8.fetch(memory, address) }
+}
+
+// Both lists are in order of address, with no repeats.
+pub type Program {
+  pub readonly entries: List<u16>,
+  pub readonly nodes: List<Node>,
+  memory: Memory,
+  is_reached: Marks,
+}
+
+fn reach(memory: Memory, entries: [u16]) -> Marks {
+  var is_reached = List.filled(a8.memory_size, false), pending = copy entries
+  while pending.pop() is some(address) {
+    if is_reached[address] { continue }
+    is_reached[address] = true
+    node = node_at(memory, address)
+    if node.next() is some(next) { pending.push(next) }
+    if node.instruction.target() is some(target) { pending.push(target) }
+  }
+
+  is_reached
+}
+
+pub fn Program.new(image: a8.Image, entries: [u16]) -> Program {
+  memory = a8.load_image(image)
+  is_reached = reach(memory, entries)
+  var nodes = List<Node>(), distinct_entries = entries.sorted()
+  distinct_entries.dedup()
+  for address in 0..a8.memory_size {
+    if is_reached[address] { nodes.push(node_at(memory, u16(address))) }
+  }
+
+  Program { entries: distinct_entries, nodes, memory, is_reached }
+}
+
+fn Program.has_instruction_over(self, start: u16, size: u16) -> Bool {
+  @is_reached[start] and a8.fetch(@memory, start).size() > size
+}
+
+// An operand is code too, and so is an illegal opcode, since a write could make it a legal one.
+pub fn Program.is_code(self, address: u16) -> Bool {
+  @is_reached[address]
+    or @has_instruction_over(address -% 1, 1)
+    or @has_instruction_over(address -% 2, 2)
+}
+
+pub fn Program.code_spans(self) -> List<Span> {
+  var spans = List<Span>()
+  for number in 0..a8.memory_size {
+    address = u16(number)
+    if not @is_code(address) { continue }
+    if edit spans.last() is some(span) and span.last == number - 1 {
+      span.last = address
+    } else {
+      spans.push(Span { first: address, last: address })
+    }
+  }
+
+  spans
+}
+
+pub data WriteIntoCode { writer: Node }
+
+pub WriteIntoCode is Shown {
+  fn text(self) -> Text {
+    "`{@writer.instruction}` at {address_text(@writer.address)} writes into code"
+  }
+}
+
+pub fn Program.refuse_writes_into_code(self) {
+  for node in @nodes {
+    if node.instruction is :write(_, place) and place.mode is :direct and @is_code(place.address) {
+      fail WriteIntoCode { writer: node }
+    }
+  }
+}
