@@ -85,7 +85,7 @@ fn form_of(operand: Operand) -> Form {
   }
 }
 
-fn distance_size(distance: i32) -> u8 {
+pub fn distance_size(distance: i32) -> u8 {
   if -0x80 <= distance < 0x80 { 1 } else if -0x8000 <= distance < 0x8000 { 2 } else { 4 }
 }
 
@@ -142,7 +142,13 @@ pub fn Instruction.encode(self, edit out: List<u8>) {
   }
 }
 
-pub type NotAnInstruction {}
+pub fn Transfer.size_without_distance(self) -> Int {
+  var bytes = List<u8>()
+  Instruction.transfer(self, 0).encode(edit bytes)
+  bytes.size - distance_size(0)
+}
+
+type NotAnInstruction {}
 
 fn read_operand(edit code: Cursor, form: Form) -> Operand {
   match form {
