@@ -1,0 +1,58 @@
+// The table that takes an indirect jump from an old address to its translation, and the new code
+// that searches it. The table is at code address 0, in order of old address. A row has two bytes
+// for the old address, and three for the new one.
+import ./linker { Linked, Linker }
+import ./r32 { Register, Test }
+import ./r32_machine
+
+// The search takes the old address here, so the machine can boot straight into it.
+pub const address_register: Register = r32_machine.entry_register
+
+const row_register: Register = 14
+const key_register: Register = 13
+const row_size = 5
+
+pub fn size(rows: Size) -> Size { rows * row_size }
+
+// Adds a binary search at the label `lookup`. The table's size is known, so the search is unrolled,
+// with a constant stride at each step. It leaves the old machine's registers and flags alone.
+pub fn add_lookup(edit out: Linker, rows: Size) {
+  require rows > 0
+
+  out.mark(:lookup)
+  out.add(:compute(:bit_or, row_register, 0, :constant(0)))
+  var remaining = rows
+  while remaining > 1 {
+    stride = u32(remaining / 2 * row_size)
+    out.add(:access(:load_code_16, key_register, row_register, :constant(stride)))
+    out.add_jump(:branch(key_is(:above)), :probe(remaining))
+    out.add(:compute(:add, row_register, row_register, :constant(stride)))
+    out.mark(:probe(remaining))
+    remaining -= remaining / 2
+  }
+
+  out.add(:access(:load_code_16, key_register, row_register, :constant(0)))
+  out.add_jump(:branch(key_is(:different)), :probe(1))
+  out.add(:access(:load_code_24, row_register, row_register, :constant(2)))
+  out.add(:jump_to(row_register))
+  out.mark(:probe(1))
+  out.add(:trap(:untranslated, address_register))
+}
+
+fn key_is(relation: r32.Relation) -> Test {
+  Test { left: key_register, relation, right: :register(address_register) }
+}
+
+pub fn encode(entries: [u16], linked: Linked) -> List<u8> {
+  require entries.is_sorted()
+
+  var table = List<u8>()
+  for entry in entries {
+    offset = linked.offset_of(:translation_of(entry))
+    table.put_le16(entry)
+    table.put_le16(u16(offset % 0x1_0000))
+    table.push(u8(offset / 0x1_0000))
+  }
+
+  table
+}
