@@ -86,7 +86,12 @@ fn Machine.access(edit self, access: Access, register: Register, sum: u32) -> St
   none
 }
 
-fn Machine.execute(edit self, instruction: Instruction, size: Size, edit serial: Serial) -> Stop? {
+pub fn Machine.execute(
+  edit self,
+  instruction: Instruction,
+  size: Size,
+  edit serial: Serial,
+) -> Stop? {
   var next = @counter + size
   match instruction {
     :compute(operation, to, left, right) =>
