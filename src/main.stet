@@ -4,12 +4,25 @@ import system
 import ./a8
 import ./a8_machine
 import ./assembler
+import ./firmware { Firmware }
+import ./program
+import ./r32_machine
 import ./running { Processor, Progress, Serial }
+import ./translator
 
 // Ports firmware from the A8, an accumulator machine, to the R32, which has no flags.
 type Command =
-  | run_old(image: cli.File, RunOptions)         // run an A8 image
-  | assemble(source: cli.File, AssembleOptions)  // make an A8 image, and print its labels
+  | translate(image: cli.File, TranslateOptions)  // translate an A8 image into R32 firmware
+  | run(firmware: cli.File, RunOptions)           // run R32 firmware
+  | run_old(image: cli.File, RunOptions)          // run an A8 image
+  | assemble(source: cli.File, AssembleOptions)   // make an A8 image, and print its labels
+
+data TranslateOptions {
+  entries: Addresses,  // where the firmware can start, or an indirect jump can go
+  out: cli.File,       // where to write the firmware
+}
+
+type Addresses = List<Address> where it.size > 0, "is needed at least once"
 
 data RunOptions {
   entry: Address = Address { value: 0 },  // the A8 address to start at
@@ -22,6 +35,7 @@ data AssembleOptions {
 }
 
 Command is cli.Cli
+TranslateOptions is cli.Cli { entries as "-e --entry ADDRESS", out as "-o --out FILE" }
 RunOptions is cli.Cli { entry as "-e --entry ADDRESS" }
 AssembleOptions is cli.Cli { out as "-o --out FILE" }
 
@@ -47,6 +61,12 @@ fn read_image(path: Path) -> a8.Image {
   }
 
   bytes
+}
+
+fn read_firmware(path: Path) -> Firmware {
+  firmware.decode(io.read(path)) catch firmware.Damage(damage) {
+    fail Failure.usage("can't load the file: {damage.message}")
+  }
 }
 
 fn save_output(out: Path, input: Path, bytes: [u8]) {
@@ -89,6 +109,18 @@ fn operate<M: Processor>(take machine: M, options: RunOptions) {
   if stop.is_error() { fail Failure.firmware("stopped: {stop}") }
 }
 
+fn translate(image: Path, out: Path, options: TranslateOptions) {
+  entries = options.entries.map(entry => entry.value)
+  translation = translator.translate(
+    read_image(image),
+    entries,
+  ) catch program.WriteIntoCode(write) {
+    fail Failure.firmware("refused: {write}")
+  }
+
+  save_output(out, image, translation.firmware.encode())
+}
+
 fn assemble(source: Path, out: Path) {
   assembled = assembler.assemble(io.read_text(source)) catch assembler.Mistake(mistake) {
     fail Failure.firmware("line {mistake.line_number}: {mistake.message}")
@@ -100,6 +132,9 @@ fn assemble(source: Path, out: Path) {
 
 fn perform(command: Command) {
   match command {
+    :translate(image, options) => translate(image.path(), options.out.path(), options)
+    :run(file, options) =>
+      operate(r32_machine.Machine(read_firmware(file.path()), options.entry.value), options)
     :run_old(image, options) =>
       operate(a8_machine.Machine(read_image(image.path()), options.entry.value), options)
     :assemble(source, options) => assemble(source.path(), options.out.path())

@@ -1,5 +1,5 @@
 // These tests run the real main on a simulated machine.
-import server/scenarios { CommandResult, read_file, run_command, write_file }
+import server/scenarios { CommandResult, read_file, read_file_bytes, run_command, write_file }
 
 const panel_source: [u8] = embed "../examples/panel.asm"
 const panel_input = "B30\nB120\nC100\nC28\nC250\nD200\nD255\nD256\n?\n"
@@ -60,5 +60,66 @@ test "a run's options and errors" with scenarios {
     write_file("large", List.filled(65_537, u8(1)))
     expect run_command("run-old large")
       == failure(2, "the image is larger than the A8's 64 KiB of memory")
+  })
+}
+
+const translate_panel = "translate old -o new -e 0 -e 0x1a -e 0x51 -e 0x60 -e 0x7a"
+
+test "the translated panel does what the old one did" with scenarios {
+  with_tool(() => {
+    make_image(panel_source)
+    expect run_command(translate_panel).exit_code == 0
+    expect run_command("run new", input: panel_input) == CommandResult { stdout: panel_output }
+
+    // The self-test reads the old code.
+    checksum = read_file_bytes("old")?.sum(byte => Int(byte)) else panic("it was just assembled")
+    expect run_command("run new", input: "A0\n").stdout == "{checksum.zero_pad(5)}\n"
+  })
+}
+
+test "an indirect jump to an address that wasn't translated stops with an error" with scenarios {
+  with_tool(() => {
+    make_image(panel_source)
+    expect run_command("translate old -o new -e 0 -e 0x51").exit_code == 0
+    stopped = failure(1, "stopped: jump to 0x0060, which isn't a translated entry point")
+    expect run_command("run new", input: "B1\nC1\nB1\n")
+      == CommandResult { ..stopped, stdout: "ok\n" }
+    expect run_command("run new -e 0x60") == stopped
+  })
+}
+
+test "a direct write into code is refused, and the output is left alone" with scenarios {
+  with_tool(() => {
+    make_image("again: lda #0\nout\ninc again + 1\njmp again")
+    write_file("new", "earlier")
+    expect run_command("translate old -o new -e 0")
+      == failure(1, "refused: `inc 0x0001` at 0x0003 writes into code")
+    expect read_file("new") == "earlier"
+  })
+}
+
+test "any other write into code stops the firmware" with scenarios {
+  with_tool(() => {
+    make_image("ldx #4\nagain: sta 0xfffe,x\njmp again")
+    expect run_command("translate old -o new -e 0").exit_code == 0
+    expect run_command("run new") == failure(1, "stopped: write into the code at 0x0002")
+  })
+}
+
+test "files and options that can't be used" with scenarios {
+  with_tool(() => {
+    make_image("halt")
+    expect run_command("translate old -o new").exit_code == 2
+    expect run_command("translate old -o old -e 0")
+      == failure(2, "the output would replace the input")
+    expect run_command("run old") == failure(2, "can't load the file: it isn't R32 firmware")
+  })
+}
+
+test "whatever fails, the output is the earlier file or the whole new one" with scenarios {
+  with_tool(() => {
+    make_image("halt")
+    write_file("new", "earlier")
+    scenarios.check_all_or_nothing("translate old -o new -e 0")
   })
 }

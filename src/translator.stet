@@ -1,0 +1,133 @@
+// Translates a whole image. The new code has the address table, then the search of that table, and
+// then each old instruction's translation, in the old order.
+import ./a8
+import ./address_table
+import ./firmware { Firmware }
+import ./flags { FlagSet }
+import ./linker { Label, Linker }
+import ./lowering { Lowering, Purpose, Sink }
+import ./program { Node, Program }
+import ./r32 { Transfer }
+
+pub type Entries = List<u16> where it.size > 0
+
+// The new code for one old instruction, which may be none at all.
+pub data Piece { node: Node, start: Int, end: Int, flag_instructions: Int }
+
+pub data Translation { firmware: Firmware, pieces: List<Piece> }
+
+type Output { linker: Linker, flag_instructions: Int = 0 }
+
+Output is Sink {
+  fn emit(edit self, instruction: r32.Instruction, purpose: Purpose) {
+    @linker.add(instruction)
+    if purpose is :flags { @flag_instructions += 1 }
+  }
+}
+
+// Returns the next instruction's address if it isn't the next to be translated, which happens where
+// instructions overlap and at the end of memory.
+fn detached_next(nodes: [Node], index: Size) -> u16? {
+  next = try nodes[index].next()
+  if nodes.get(index + 1)?.address == next { none } else { next }
+}
+
+// The addresses that can be reached other than by running on from the translation before.
+fn find_joins(program: Program) -> Set<u16> {
+  var joins = Set.of(program.entries)
+  for index, node in program.nodes {
+    if node.instruction.target() is some(target) { joins.add(target) }
+    if detached_next(program.nodes, index) is some(next) { joins.add(next) }
+  }
+
+  joins
+}
+
+fn go(edit code: Lowering<Output>, transfer: Transfer, label: Label, wanted: FlagSet) {
+  code.save(wanted)
+  code.out.linker.add_jump(transfer, label)
+}
+
+// `at_next` is the flags that are wanted if the instruction runs on, and `at_target` those that are
+// wanted if it jumps, calls or returns.
+fn add_instruction(edit code: Lowering<Output>, node: Node, at_next: FlagSet, at_target: FlagSet) {
+  address = address_table.address_register
+  match node.instruction {
+    :compute(operation, source) => code.compute(operation, source, at_next)
+    :write(write, place) => code.write(write, place)
+    :implied(implied) => code.implied(implied, at_next)
+    :input => code.input(at_next)
+    :output => code.out.emit(:output(lowering.a), :work)
+    :branch(condition, target) => {
+      // Saving a flag can change its test, so that comes first.
+      code.save(at_target)
+      code.out.linker.add_jump(:branch(code.test_for(condition)), :translation_of(target))
+    }
+    :jump(target) => go(edit code, :jump, :translation_of(target), at_target)
+    :jump_indirect(place) => {
+      (base, offset) = code.locate(place)
+      code.out.emit(:access(:load_word, address, base, offset), :work)
+      go(edit code, :jump, :lookup, at_target)
+    }
+    :call(target) => {
+      go(edit code, :call, :translation_of(target), at_target)
+      code.join()
+    }
+    :ret => {
+      code.save(at_target)
+      code.out.emit(:ret, :work)
+    }
+    :halt => code.out.emit(:trap(:halt, 0), :work)
+    :illegal => {
+      code.out.emit(:compute(:bit_or, address, 0, :constant(node.address)), :work)
+      code.out.emit(:trap(:illegal, address), :work)
+    }
+  }
+}
+
+// Returns how many instructions each node needed for its flags alone.
+fn add_program(edit code: Lowering<Output>, program: Program) -> List<Int> {
+  joins = find_joins(program)
+  var flag_instructions = List<Int>()
+  for index, node in program.nodes {
+    code.out.linker.mark(:translation_of(node.address))
+    if joins.has(node.address) { code.join() }
+    add_instruction(edit code, node, flags.all_flags, flags.all_flags)
+    if node.next() is some(next) and joins.has(next) { code.save(flags.all_flags) }
+    if detached_next(program.nodes, index) is some(next) {
+      code.out.linker.add_jump(:jump, :translation_of(next))
+    }
+
+    flag_instructions.push(replace(edit code.out.flag_instructions, 0))
+  }
+
+  flag_instructions
+}
+
+pub fn translate(image: a8.Image, entries: Entries) -> Translation {
+  program = Program(image, entries)
+  program.refuse_writes_into_code()
+
+  var code = Lowering { out: Output { linker: Linker() } }
+  address_table.add_lookup(edit code.out.linker, program.entries.size)
+  flag_instructions = add_program(edit code, program)
+  linked = code.out.linker.link(address_table.size(program.entries.size))
+
+  // The whole image is kept as data, since firmware may read its own code, as for a checksum.
+  firmware = Firmware {
+    code: address_table.encode(program.entries, linked) + linked.code,
+    start: u32(linked.offset_of(:lookup)),
+    data: image,
+    protected: program.code_spans(),
+  }
+
+  starts = program.nodes.map(node => linked.offset_of(:translation_of(node.address)))
+  pieces = List.filled_by(starts.size, i => Piece {
+    node: program.nodes[i],
+    start: starts[i],
+    end: starts.get(i + 1) else firmware.code.size,
+    flag_instructions: flag_instructions[i],
+  })
+
+  Translation { firmware, pieces }
+}
