@@ -1,0 +1,137 @@
+import random
+import ./a8_machine
+import ./r32_machine
+import ./running { Serial, Stop }
+import ./samples { Sample }
+
+// Every byte of every instruction that can be reached, found in the plainest way.
+fn code_of(memory: a8.Memory, entries: [u16]) -> Set<u16> {
+  var starts = Set.of(entries).keys(), bytes = Set<u16>(), done = 0
+  while done < starts.size {
+    start = starts[done]
+    instruction = a8.fetch(memory, start)
+    for i in 0..instruction.size() { bytes.add(start +% u16(i)) }
+    if instruction is :branch(_, to) | :jump(to) | :call(to) { starts.push_unique(to) }
+    if instruction is not (:jump(_) | :jump_indirect(_) | :ret | :halt | :illegal) {
+      starts.push_unique(start +% instruction.size())
+    }
+
+    done += 1
+  }
+
+  bytes
+}
+
+// Both machines, each about to run the same old instruction.
+type Pair {
+  before: a8_machine.Machine,
+  after: r32_machine.Machine,
+  serial_before: Serial,
+  serial_after: Serial,
+  pieces: Map<u16, Piece>,
+  lookup_end: Int,
+}
+
+// The flags and the working registers start out arbitrary, so nothing can rely on a lucky zero.
+fn Pair.new(sample: Sample, translation: Translation, entry: u16, seed: u64) -> Pair {
+  var before = a8_machine.Machine(sample.image, entry), rng = random.new(seed), serial = Serial {}
+  var after = r32_machine.Machine(translation.firmware, entry)
+  before.registers = a8_machine.Registers {
+    carry: rng.chance(0.5),
+    zero: rng.chance(0.5),
+    overflow: rng.chance(0.5),
+  }
+
+  for register in 3..15 { after.registers.set(u8(register), u32.wrap(rng.next())) }
+  for flag in a8.Flag.all {
+    after.registers.set(lowering.register_of(flag), u32(Int(before.registers.flag(flag))))
+  }
+
+  serial.feed(sample.input)
+  pieces = Map.of(translation.pieces, piece => (piece.node.address, piece))
+  lookup_end = translation.pieces[0].start
+  Pair { before, after, serial_before: serial, serial_after: serial, pieces, lookup_end }
+}
+
+fn Pair.run_lookup(edit self) -> Stop? {
+  while @after.counter < @lookup_end {
+    if @after.step(edit @serial_after) is some(stop) { return stop }
+  }
+
+  none
+}
+
+// Runs the new code for the old machine's next instruction.
+fn Pair.run_piece(edit self) -> Stop? {
+  piece = @pieces.get(@before.counter) else panic("the old machine has left the translated code")
+
+  // A call whose next instruction is detached ends with a jump to it, and is returned to there.
+  if @after.counter != piece.start {
+    expect @pieces.any((address, call) => {
+      is_call = call.node.instruction is :call(_) and address +% 3 == piece.node.address
+      is_call and call.start < @after.counter < call.end
+    })
+
+    expect @after.step(edit @serial_after) is none
+  }
+
+  expect @after.counter == piece.start
+  while @after.counter < piece.end {
+    from = @after.counter
+    if @after.step(edit @serial_after) is some(stop) { return stop }
+    if @after.counter <= from { break }
+  }
+
+  @run_lookup()
+}
+
+// Runs an old instruction, with the two stops that the spec adds for a translation.
+fn Pair.run_old(edit self, code: Set<u16>, entries: [u16]) -> Stop? {
+  instruction = a8.fetch(@before.memory, @before.counter)
+  if instruction is :write(_, place) and code.has(@before.address_of(place)) {
+    expect place.mode is not :direct
+    return :write_into_code(@before.address_of(place))
+  }
+
+  stop = @before.step(edit @serial_before)
+  is_lost = instruction is :jump_indirect(_) and not entries.has(@before.counter)
+  if is_lost { :untranslated(@before.counter) } else { stop }
+}
+
+fn expect_lockstep(sample: Sample, seed: u64) {
+  code = code_of(a8.load_image(sample.image), sample.entries)
+  translation = translate(sample.image, sample.entries) catch refusal {
+    expect refusal.writer.instruction is :write(_, place)
+      and place.mode is :direct
+      and code.has(place.address)
+    return
+  }
+
+  for entry in sample.entries {
+    var pair = Pair(sample, translation, entry, seed)
+    expect pair.run_lookup() is none
+    for _ in 0..200 {
+      stop = pair.run_piece()
+      expect stop == pair.run_old(code, sample.entries)
+      if stop is not none { break }
+      expect pair.after.registers.get(lowering.a) == pair.before.registers.a
+      expect pair.after.registers.get(lowering.x) == pair.before.registers.x
+    }
+
+    expect pair.serial_after == pair.serial_before
+    expect pair.after.memory == pair.before.memory
+  }
+}
+
+test "the new machine keeps in step with the old one" (seed: u64) {
+  expect_lockstep(samples.sample(seed, 100), seed)
+}
+
+test "the same, for a fixed batch of programs" {
+  set_time_limit(120s)
+  for seed in 0..1000 { expect_lockstep(samples.sample(u64(seed), 40), u64(seed)) }
+}
+
+test "the same, for any bytes at all" (image: a8.Image, entries: Entries, input: List<u8>) {
+  expect_lockstep(Sample { image, entries, input }, 0)
+}
