@@ -18,6 +18,26 @@ pub fn FlagSet.has(self, flag: Flag) -> Bool {
   }
 }
 
+pub fn FlagSet.union(self, other: FlagSet) -> FlagSet {
+  FlagSet {
+    carry: @carry or other.carry,
+    zero: @zero or other.zero,
+    overflow: @overflow or other.overflow,
+  }
+}
+
+pub fn FlagSet.intersection(self, other: FlagSet) -> FlagSet {
+  FlagSet {
+    carry: @carry and other.carry,
+    zero: @zero and other.zero,
+    overflow: @overflow and other.overflow,
+  }
+}
+
+pub fn FlagSet.complement(self) -> FlagSet {
+  FlagSet { carry: not @carry, zero: not @zero, overflow: not @overflow }
+}
+
 pub fn flags_read(instruction: Instruction) -> FlagSet {
   match instruction {
     :branch(condition, _) => FlagSet.of(condition.flag)

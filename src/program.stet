@@ -49,6 +49,13 @@ pub fn Program.new(image: a8.Image, entries: [u16]) -> Program {
   Program { entries: distinct_entries, nodes, memory, is_reached }
 }
 
+// Returns the position in `nodes` of an instruction that can be reached.
+pub fn Program.index_of(self, address: u16) -> Size {
+  require @is_reached[address]
+
+  @nodes.partition_point(node => node.address < address)
+}
+
 fn Program.has_instruction_over(self, start: u16, size: u16) -> Bool {
   @is_reached[start] and a8.fetch(@memory, start).size() > size
 }

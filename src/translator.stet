@@ -5,6 +5,7 @@ import ./address_table
 import ./firmware { Firmware }
 import ./flags { FlagSet }
 import ./linker { Label, Linker }
+import ./liveness { Wanted }
 import ./lowering { Lowering, Purpose, Sink }
 import ./program { Node, Program }
 import ./r32 { Transfer }
@@ -48,9 +49,8 @@ fn go(edit code: Lowering<Output>, transfer: Transfer, label: Label, wanted: Fla
   code.out.linker.add_jump(transfer, label)
 }
 
-// `at_next` is the flags that are wanted if the instruction runs on, and `at_target` those that are
-// wanted if it jumps, calls or returns.
-fn add_instruction(edit code: Lowering<Output>, node: Node, at_next: FlagSet, at_target: FlagSet) {
+fn add_instruction(edit code: Lowering<Output>, node: Node, wanted: Wanted) {
+  Wanted { at_next, at_target } = wanted
   address = address_table.address_register
   match node.instruction {
     :compute(operation, source) => code.compute(operation, source, at_next)
@@ -88,12 +88,13 @@ fn add_instruction(edit code: Lowering<Output>, node: Node, at_next: FlagSet, at
 // Returns how many instructions each node needed for its flags alone.
 fn add_program(edit code: Lowering<Output>, program: Program) -> List<Int> {
   joins = find_joins(program)
+  wanted = liveness.find_wanted(program)
   var flag_instructions = List<Int>()
   for index, node in program.nodes {
     code.out.linker.mark(:translation_of(node.address))
     if joins.has(node.address) { code.join() }
-    add_instruction(edit code, node, flags.all_flags, flags.all_flags)
-    if node.next() is some(next) and joins.has(next) { code.save(flags.all_flags) }
+    add_instruction(edit code, node, wanted[index])
+    if node.next() is some(next) and joins.has(next) { code.save(wanted[index].at_next) }
     if detached_next(program.nodes, index) is some(next) {
       code.out.linker.add_jump(:jump, :translation_of(next))
     }
