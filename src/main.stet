@@ -5,6 +5,7 @@ import ./a8
 import ./a8_machine
 import ./assembler
 import ./firmware { Firmware }
+import ./listing
 import ./program
 import ./r32_machine
 import ./running { Processor, Progress, Serial }
@@ -20,6 +21,7 @@ type Command =
 data TranslateOptions {
   entries: Addresses,  // where the firmware can start, or an indirect jump can go
   out: cli.File,       // where to write the firmware
+  listing: Bool,       // print each old instruction beside its translation
 }
 
 type Addresses = List<Address> where it.size > 0, "is needed at least once"
@@ -119,6 +121,12 @@ fn translate(image: Path, out: Path, options: TranslateOptions) {
   }
 
   save_output(out, image, translation.firmware.encode())
+  if listing.warning(translation) is some(warning) {
+    Log.line("refit: warning: {system.unquoted_line(warning)}")
+  }
+
+  if options.listing { io.write_stdout(listing.side_by_side(translation)) }
+  io.write_stdout(listing.summary(translation))
 }
 
 fn assemble(source: Path, out: Path) {

@@ -64,11 +64,17 @@ test "a run's options and errors" with scenarios {
 }
 
 const translate_panel = "translate old -o new -e 0 -e 0x1a -e 0x51 -e 0x60 -e 0x7a"
+const panel_summary = """
+  A8:  106 instructions in 262 bytes
+  R32: 162 instructions in 504 bytes, with the address table
+  instructions that only imitate flags: 8
+
+  """
 
 test "the translated panel does what the old one did" with scenarios {
   with_tool(() => {
     make_image(panel_source)
-    expect run_command(translate_panel).exit_code == 0
+    expect run_command(translate_panel) == CommandResult { stdout: panel_summary }
     expect run_command("run new", input: panel_input) == CommandResult { stdout: panel_output }
 
     // The self-test reads the old code.
@@ -121,5 +127,15 @@ test "whatever fails, the output is the earlier file or the whole new one" with 
     make_image("halt")
     write_file("new", "earlier")
     scenarios.check_all_or_nothing("translate old -o new -e 0")
+  })
+}
+
+test "translate can print a listing, and warns of an illegal instruction" with scenarios {
+  with_tool(() => {
+    make_image("nop")
+    translated = run_command("translate old -o new -e 0 --listing")
+    expect translated.exit_code == 0 and translated.stdout.contains("0x0001  illegal")
+    expect translated.stderr.starts_with("refit: warning: an illegal instruction at 0x0001 ")
+    expect run_command("run new") == failure(1, "stopped: illegal instruction at 0x0001")
   })
 }

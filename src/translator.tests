@@ -1,5 +1,6 @@
 import random
 import ./a8_machine
+import ./assembler
 import ./r32_machine
 import ./running { Serial, Stop }
 import ./samples { Sample }
@@ -134,4 +135,24 @@ test "the same, for a fixed batch of programs" {
 
 test "the same, for any bytes at all" (image: a8.Image, entries: Entries, input: List<u8>) {
   expect_lockstep(Sample { image, entries, input }, 0)
+}
+
+const panel_source: Str = embed "../examples/panel.asm"
+
+test "the panel's translation is compact, and spends little time on flags" {
+  image = assembler.assemble(panel_source).image
+  entries: Entries = [0, 0x1a, 0x51, 0x60, 0x7a]
+  translation = translate(image, entries)
+  expect translation.firmware.code.size < 2 * code_of(a8.load_image(image), entries).size
+
+  sample = Sample { image, entries, input: copy "A0\nB130\nD200\nD255\nC100\nC100\n".bytes }
+  var pair = Pair(sample, translation, 0, 0), for_flags = 0
+  new_steps = running.run(edit pair.after, edit pair.serial_after, 100_000).steps
+  while pair.pieces.get(pair.before.counter) is some(piece) {
+    if pair.before.step(edit pair.serial_before) is not none { break }
+    for_flags += piece.flag_instructions
+  }
+
+  expect pair.serial_after == pair.serial_before
+  expect 20 * for_flags < new_steps
 }
