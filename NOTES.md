@@ -3,8 +3,8 @@
 ## Open questions
 - **Where may an indirect jump land?** The spec only says that an untranslated address is an error.
   The address table lists the entry points, so a jump into the middle of a translated routine stops
-  with that error too. Listing every instruction would make the output far larger, and make nearly
-  every indirect jump work out all the flags.
+  with that error too. `--any-target` lists every translated instruction. It isn't the default, since
+  it makes the output larger, and saves each flag that's read in a register.
 - **What about a write into code through an index or a pointer?** The spec only refuses direct ones,
   and these can't be seen beforehand. The new machine stops with an error just before such a write,
   since going on would run a stale translation.

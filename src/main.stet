@@ -21,6 +21,7 @@ type Command =
 data TranslateOptions {
   entries: Addresses,  // where the firmware can start, or an indirect jump can go
   out: cli.File,       // where to write the firmware
+  any_target: Bool,    // let indirect jumps go to any translated instruction, at a cost in size
   listing: Bool,       // print each old instruction beside its translation
 }
 
@@ -111,16 +112,15 @@ fn operate<M: Processor>(take machine: M, options: RunOptions) {
   if stop.is_error() { fail Failure.firmware("stopped: {stop}") }
 }
 
-fn translate(image: Path, out: Path, options: TranslateOptions) {
-  entries = options.entries.map(entry => entry.value)
-  translation = translator.translate(
-    read_image(image),
-    entries,
-  ) catch program.WriteIntoCode(write) {
+fn translate(input: Path, out: Path, options: TranslateOptions) {
+  image = read_image(input)
+  given = options.entries.map(entry => entry.value)
+  entries = if options.any_target { translator.every_instruction(image, given) } else { given }
+  translation = translator.translate(image, entries) catch program.WriteIntoCode(write) {
     fail Failure.firmware("refused: {write}")
   }
 
-  save_output(out, image, translation.firmware.encode())
+  save_output(out, input, translation.firmware.encode())
   if listing.warning(translation) is some(warning) {
     Log.line("refit: warning: {system.unquoted_line(warning)}")
   }

@@ -139,3 +139,17 @@ test "translate can print a listing, and warns of an illegal instruction" with s
     expect run_command("run new") == failure(1, "stopped: illegal instruction at 0x0001")
   })
 }
+
+test "--any-target lets an indirect jump into the middle of a routine" with scenarios {
+  with_tool(() => {
+    // The jump arrives with Z set, though A isn't 0.
+    make_image(
+      "lda #'k'\nmiddle: jz done\nldx #0\njmi target\ndone: out\nhalt\ntarget: .word middle"
+    )
+    expect run_command("translate old -o new -e 0").exit_code == 0
+    expect run_command("run new")
+      == failure(1, "stopped: jump to 0x0002, which isn't a translated entry point")
+    expect run_command("translate old -o new -e 0 --any-target").exit_code == 0
+    expect run_command("run new") == CommandResult { stdout: "k" }
+  })
+}

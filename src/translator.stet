@@ -105,6 +105,11 @@ fn add_program(edit code: Lowering<Output>, program: Program) -> List<Int> {
   flag_instructions
 }
 
+// With these as the entry points, an indirect jump can go to any instruction that's translated.
+pub fn every_instruction(image: a8.Image, entries: Entries) -> Entries {
+  Program(image, entries).nodes.map(node => node.address)
+}
+
 pub fn translate(image: a8.Image, entries: Entries) -> Translation {
   program = Program(image, entries)
   program.refuse_writes_into_code()

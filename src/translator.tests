@@ -133,6 +133,14 @@ test "the same, for a fixed batch of programs" {
   for seed in 0..1000 { expect_lockstep(samples.sample(u64(seed), 40), u64(seed)) }
 }
 
+test "the same, with every instruction in the address table" (seed: u64) {
+  sample = samples.sample(seed, 20)
+  expect_lockstep(
+    Sample { ..sample, entries: every_instruction(sample.image, sample.entries) },
+    seed,
+  )
+}
+
 test "the same, for any bytes at all" (image: a8.Image, entries: Entries, input: List<u8>) {
   expect_lockstep(Sample { image, entries, input }, 0)
 }
