@@ -29,7 +29,7 @@ pub fn Registers.flag(self, flag: Flag) -> Bool {
   }
 }
 
-fn Registers.set_a(edit self, value: u8) {
+pub fn Registers.set_a(edit self, value: u8) {
   @a = value
   @zero = value == 0
 }
@@ -51,10 +51,17 @@ fn Registers.set_sum(edit self, as_unsigned: Int, as_signed: Int) {
 }
 
 fn Registers.add(edit self, value: u8, carry: Bool) {
+  // No part of a sum is lost, so sums of many bytes come out right.
+  claim @a + 256 * Int(@carry) == old @a + value + Int(carry)
+  claim @overflow == (signed(@a) != signed(old @a) + signed(value) + Int(carry))
+
   @set_sum(Int(@a) + value + Int(carry), signed(@a) + signed(value) + Int(carry))
 }
 
 fn Registers.subtract(edit self, value: u8, borrow: Bool) {
+  claim @a - 256 * Int(@carry) == old @a - value - Int(borrow)
+  claim @overflow == (signed(@a) != signed(old @a) - signed(value) - Int(borrow))
+
   @set_sum(Int(@a) - value - Int(borrow), signed(@a) - signed(value) - Int(borrow))
 }
 
@@ -115,14 +122,14 @@ pub fn Machine.address_of(self, place: Place) -> u16 {
   }
 }
 
-fn Machine.read(self, source: Source) -> u8 {
+pub fn Machine.read(self, source: Source) -> u8 {
   match source {
     :immediate(value) => value
     :memory(place) => @memory[@address_of(place)]
   }
 }
 
-fn Machine.write(edit self, write: Write, address: u16) {
+pub fn Machine.write(edit self, write: Write, address: u16) {
   value = match write {
     :store_a => @registers.a
     :store_x => @registers.x

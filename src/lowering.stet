@@ -5,6 +5,8 @@
 // on the flag then becomes a branch on that test, and costs nothing more. The flag is only saved in
 // its own register if it's needed as a number, is needed where paths meet, or would otherwise be
 // lost.
+part lowering_proofs
+
 import ./a8 { Condition, Flag, Implied, Place, Source, Write }
 import ./flags { FlagSet }
 import ./r32 { Instruction, Operand, Operation, Register, Relation, Test }
