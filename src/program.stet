@@ -23,10 +23,37 @@ pub type Program {
   memory: Memory,
   is_reached: Marks,
 }
+  claim every node in @nodes {
+    @is_reached[node.address] and node == node_at(@memory, node.address)
+  }
+  claim every address: u16 {
+    if @is_reached[address] { @nodes.has(node_at(@memory, address)) }
+  }
+  claim is_closed(@memory, @is_reached)
+
+// Whether each marked instruction can only run on, jump or call to another that's marked.
+spec fn is_closed(memory: Memory, marks: Marks) -> Bool {
+  every address: u16 {
+    if marks[address] { leads_into(node_at(memory, address), marks, []) }
+  }
+}
+
+spec fn leads_into(node: Node, marks: Marks, pending: [u16]) -> Bool {
+  (if node.next() is some(next) { marks[next] or pending.has(next) })
+    and (if node.instruction.target() is some(target) { marks[target] or pending.has(target) })
+}
 
 fn reach(memory: Memory, entries: [u16]) -> Marks {
+  claim every entry in entries { result[entry] }
+  claim is_closed(memory, result)
+
   var is_reached = List.filled(a8.memory_size, false), pending = copy entries
   while pending.pop() is some(address) {
+    invariant every entry in entries { is_reached[entry] or pending.has(entry) }
+    invariant every at: u16 {
+      if is_reached[at] { leads_into(node_at(memory, at), is_reached, pending) }
+    }
+
     if is_reached[address] { continue }
     is_reached[address] = true
     node = node_at(memory, address)
@@ -38,11 +65,21 @@ fn reach(memory: Memory, entries: [u16]) -> Marks {
 }
 
 pub fn Program.new(image: a8.Image, entries: [u16]) -> Program {
+  claim every entry in entries { result.nodes.any(node => node.address == entry) }
+
   memory = a8.load_image(image)
   is_reached = reach(memory, entries)
   var nodes = List<Node>(), distinct_entries = entries.sorted()
   distinct_entries.dedup()
   for address in 0..a8.memory_size {
+    invariant every node in nodes {
+      is_reached[node.address] and node == node_at(memory, node.address)
+    }
+
+    invariant every at: u16 {
+      if at < address and is_reached[at] { nodes.has(node_at(memory, at)) }
+    }
+
     if is_reached[address] { nodes.push(node_at(memory, u16(address))) }
   }
 
@@ -56,12 +93,18 @@ pub fn Program.index_of(self, address: u16) -> Size {
   @nodes.partition_point(node => node.address < address)
 }
 
+spec fn covers(node: Node, address: u16) -> Bool {
+  (Int(address) - node.address).floor_mod(a8.memory_size) < node.instruction.size()
+}
+
 fn Program.has_instruction_over(self, start: u16, size: u16) -> Bool {
   @is_reached[start] and a8.fetch(@memory, start).size() > size
 }
 
 // An operand is code too, and so is an illegal opcode, since a write could make it a legal one.
 pub fn Program.is_code(self, address: u16) -> Bool {
+  claim result == any node in @nodes { covers(node, address) }
+
   @is_reached[address]
     or @has_instruction_over(address -% 1, 1)
     or @has_instruction_over(address -% 2, 2)
@@ -90,7 +133,15 @@ pub WriteIntoCode is Shown {
   }
 }
 
+spec fn writes_directly_into(writer: Node, victim: Node) -> Bool {
+  writer.instruction is :write(_, place) and place.mode is :direct and covers(victim, place.address)
+}
+
 pub fn Program.refuse_writes_into_code(self) {
+  claim fails == any writer in @nodes {
+    any victim in @nodes { writes_directly_into(writer, victim) }
+  }
+
   for node in @nodes {
     if node.instruction is :write(_, place) and place.mode is :direct and @is_code(place.address) {
       fail WriteIntoCode { writer: node }
