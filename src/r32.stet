@@ -221,3 +221,14 @@ pub fn decode(bytes: [u8]) -> (Instruction, Size)? {
   instruction = read_instruction(edit code) catch _ { return none }
   (instruction, code.position())
 }
+
+// Nothing calls this. It's here for its claim, that the machine reads what the translator wrote.
+pub fn reads_back(instruction: Instruction, rest: [u8]) -> Bool {
+  claim result
+
+  var bytes = List<u8>()
+  instruction.encode(edit bytes)
+  size = bytes.size
+  bytes.extend(rest)
+  decode(bytes) == (instruction, size)
+}

@@ -92,6 +92,13 @@ pub fn Machine.execute(
   size: Size,
   edit serial: Serial,
 ) -> Stop? {
+  // Nothing changes a protected byte, or the protection.
+  claim every address: u16 {
+    if @is_protected[address] { @memory[address] == (old @memory)[address] }
+  }
+
+  claim @is_protected == old @is_protected and @code == old @code
+
   var next = @counter + size
   match instruction {
     :compute(operation, to, left, right) =>
