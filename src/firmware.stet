@@ -4,11 +4,15 @@ import cursor
 import ./a8
 
 const magic = "R32F"
+const max_code_size = 1 << 24
+
+// The header, the code, the data, a span for each address, and the checksum.
+pub const max_file_size = 16 + max_code_size + a8.memory_size + 4 * a8.memory_size + 4
 
 pub data Span { first: u16, last: u16 } where first <= last
 
 pub type Spans = List<Span> where every i in 1..it.size { it[i - 1].last < it[i].first }
-pub type Code = List<u8> where it.size <= 1 << 24
+pub type Code = List<u8> where it.size <= max_code_size
 
 pub data Firmware {
   code: Code,

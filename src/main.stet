@@ -67,7 +67,8 @@ fn read_image(path: Path) -> a8.Image {
 }
 
 fn read_firmware(path: Path) -> Firmware {
-  firmware.decode(io.read(path)) catch firmware.Damage(damage) {
+  file = io.read(path, max_bytes: firmware.max_file_size)
+  firmware.decode(file) catch firmware.Damage(damage) {
     fail Failure.usage("can't load the file: {damage.message}")
   }
 }

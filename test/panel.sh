@@ -18,3 +18,8 @@ code=0
 echo B1 | "$PROGRAM" run partial.r32 2> error || code=$?
 test "$code" -eq 1
 grep -qF 'jump to 0x0051' error
+
+# A file with no end is refused, and doesn't fill the memory.
+code=0
+"$PROGRAM" run /dev/zero 2> error || code=$?
+test "$code" -eq 2
