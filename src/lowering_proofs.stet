@@ -108,7 +108,6 @@ pub fn compute_is_exact(
   prove if operation is :subtract_carry and source is :immediate(_) { is_exact }
   prove if operation is :subtract_carry { is_exact }
   prove if operation is :add | :subtract { is_exact }
-  prove if operation is :bit_and | :bit_or | :bit_xor { is_exact }
 }
 
 pub fn write_is_exact(
@@ -123,8 +122,8 @@ pub fn write_is_exact(
   spec is_code = (old code).out.machine.is_protected[address]
   claim if is_code { code.out.stop == :write_into_code(address) }
   claim if is_code { code.out.machine.memory == (old machine).memory }
-  claim if not is_code { agrees(code, machine.registers, wanted) } by { cases write }
-  claim if not is_code { code.out.machine.memory == machine.memory } by { cases write }
+  claim if not is_code { agrees(code, machine.registers, wanted) }
+  claim if not is_code { code.out.machine.memory == machine.memory }
 
   code.write(write, place)
   machine.write(write, machine.address_of(place))

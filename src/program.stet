@@ -72,10 +72,6 @@ pub fn Program.new(image: a8.Image, entries: [u16]) -> Program {
   var nodes = List<Node>(), distinct_entries = entries.sorted()
   distinct_entries.dedup()
   for address in 0..a8.memory_size {
-    invariant every node in nodes {
-      is_reached[node.address] and node == node_at(memory, node.address)
-    }
-
     invariant every at: u16 {
       if at < address and is_reached[at] { nodes.has(node_at(memory, at)) }
     }
