@@ -18,3 +18,14 @@
    address. It never lands anywhere else.
 5. Firmware that writes directly into its own code is refused, and no other write ever changes code.
 6. A refused or failed translation leaves the output file as it was.
+
+## Other rules
+- Both sides of every branch are taken to be code, and so is what follows every call, even if it
+  could never run. So a direct write to a variable that's placed there is refused too.
+- An illegal opcode that may be reached is translated as a stop, with a warning. Its byte counts as
+  code, so firmware that builds code in empty memory and jumps to it is refused or stopped.
+- A refusal names the direct write with the lowest address.
+- The output keeps the whole old image as data, since firmware may read its own code. The summary's
+  sizes are for the code alone.
+- A run ends without an error at `halt`, or at an `in` after the input has ended. Without
+  `--max-steps`, it has no limit.
