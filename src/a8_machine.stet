@@ -149,7 +149,7 @@ pub Machine is Processor {
       :compute(operation, source) => @registers.compute(operation, @read(source))
       :write(write, place) => @write(write, @address_of(place))
       :implied(implied) => @registers.apply(implied)
-      :input => @registers.set_a(serial.input.pop_front() else return :out_of_input)
+      :input => @registers.set_a(serial.receive() else return :out_of_input)
       :output => serial.output.push(@registers.a)
       :branch(condition, target) => if @registers.flag(condition.flag) == condition.is_set {
         next = target

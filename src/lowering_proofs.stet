@@ -130,10 +130,11 @@ pub fn write_is_exact(
 }
 
 pub fn input_is_exact(edit code: Code, edit machine: a8_machine.Machine, wanted: FlagSet) {
-  proved require is_ready(code, machine, :input, wanted) and code.out.serial.input.size > 0
+  proved require is_ready(code, machine, :input, wanted)
+  proved require code.out.serial.position < code.out.serial.input.size
   claim agrees(code, machine.registers, wanted) and code.out.machine.memory == machine.memory
 
-  machine.registers.set_a(code.out.serial.input[0])
+  machine.registers.set_a(code.out.serial.input[code.out.serial.position])
   code.input(wanted)
 }
 

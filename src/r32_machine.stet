@@ -117,7 +117,7 @@ pub fn Machine.execute(
     }
     :ret => next = @returns.pop() else return :stack_underflow
     :jump_to(register) => next = @registers.get(register)
-    :input(register) => @registers.set(register, serial.input.pop_front() else return :out_of_input)
+    :input(register) => @registers.set(register, serial.receive() else return :out_of_input)
     :output(register) => serial.output.push(u8.wrap(@registers.get(register)))
     :trap(:halt, _) => return :halted
     :trap(:illegal, register) => return :illegal_instruction(u16.wrap(@registers.get(register)))

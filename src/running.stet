@@ -32,10 +32,18 @@ pub Stop is Shown {
 
 pub fn Stop.is_error(self) -> Bool { self is not (:halted | :out_of_input) }
 
-pub data Serial { input: Deque<u8> = Deque(), output: List<u8> = [] }
+// The input before `position` has been read.
+pub data Serial { input: List<u8> = [], position: Size = 0, output: List<u8> = [] }
 
-pub fn Serial.feed(edit self, bytes: [u8]) {
-  for byte in bytes { @input.push_back(byte) }
+pub fn Serial.feed(edit self, take bytes: List<u8>) {
+  @input = if @position == @input.size { bytes } else { @input[@position..] + bytes }
+  @position = 0
+}
+
+pub fn Serial.receive(edit self) -> u8? {
+  byte = try @input.get(@position)
+  @position += 1
+  byte
 }
 
 pub trait Processor {
