@@ -8,8 +8,10 @@ import ./r32_machine
 // The search takes the old address here, so the machine can boot straight into it.
 pub const address_register: Register = r32_machine.entry_register
 
-const row_register: Register = 14
-const key_register: Register = 13
+// These are the only registers that the search changes.
+pub const row_register: Register = 14
+pub const key_register: Register = 13
+
 const row_size = 5
 
 pub fn size(rows: Size) -> Size { rows * row_size }
@@ -55,4 +57,14 @@ pub fn encode(entries: [u16], linked: Linked) -> List<u8> {
   }
 
   table
+}
+
+// Returns where the code at `start` can jump to, if it's the search of a table that ends there.
+pub fn read_targets(code: [u8], start: Size) -> List<Int>? {
+  rows = start / row_size
+  if rows == 0 or start != size(rows) or start > code.size { return none }
+  var lookup = Linker()
+  add_lookup(edit lookup, rows)
+  if not code[start..].starts_with(lookup.link(start).code) { return none }
+  List.filled_by(rows, row => Int(code.load_le32(size(row) + 1) >> 8))
 }

@@ -49,3 +49,14 @@ test "a table whose strides and targets need more than 16 bits" {
   entries = List.filled_by(32_768, i => u16(2 * i))
   expect_lookups(entries, [0, 1, 2, 32_767, 32_768, 0xfffe, 0xffff])
 }
+
+test "a table's targets are read back, unless its search has been changed" {
+  var machine = machine_with([3, 9, 200])
+  start = Size(machine.counter)
+  targets = read_targets(machine.code, start) else panic("it's a table")
+  expect targets.map(target => r32.decode_at(machine.code, target)?.0)
+    == [3, 9, 200].map(entry => some(r32.Instruction.compute(:bit_or, 1, 0, :constant(u32(entry)))))
+  expect read_targets(machine.code, start - 5) is none
+  machine.code[each(start..targets[0])] ^= 1
+  expect read_targets(machine.code, start) is none
+}

@@ -222,6 +222,11 @@ pub fn decode(bytes: [u8]) -> (Instruction, Size)? {
   (instruction, code.position())
 }
 
+// Returns none if the address is outside the code, too.
+pub fn decode_at(code: [u8], address: Int) -> (Instruction, Size)? {
+  decode(try code.slice(address, code.size))
+}
+
 // Nothing calls this. It's here for its claim, that the machine reads what the translator wrote.
 pub fn reads_back(instruction: Instruction, rest: [u8]) -> Bool {
   claim result

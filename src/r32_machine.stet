@@ -130,8 +130,7 @@ pub fn Machine.execute(
 
 pub Machine is Processor {
   fn step(edit self, edit serial: Serial) -> Stop? {
-    rest = @code.slice(@counter, @code.size) else return :bad_code(@counter)
-    (instruction, size) = r32.decode(rest) else return :bad_code(@counter)
+    (instruction, size) = r32.decode_at(@code, @counter) else return :bad_code(@counter)
     @execute(instruction, size, edit serial)
   }
 }

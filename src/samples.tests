@@ -9,7 +9,7 @@ const variables: u16 = 0x400
 const jump_table: u16 = 0x410
 const edges: [u8; 8] = [0, 0, 1, 2, 127, 128, 254, 255]
 
-fn any_of<T: Copy>(edit rng: Rng, items: [T]) -> T { items[rng.below(items.size)] }
+pub fn any_of<T: Copy>(edit rng: Rng, items: [T]) -> T { items[rng.below(items.size)] }
 
 fn any_byte(edit rng: Rng) -> u8 {
   if rng.chance(0.5) { any_of(edit rng, edges) } else { u8(rng.below(256)) }
