@@ -1,7 +1,7 @@
 // Runs the new machine.
 import ./a8
 import ./firmware { Firmware }
-import ./r32 { Access, Instruction, Operand, Operation, Register, Test }
+import ./r32 { Access, Instruction, Operand, Operation, Register, Relation, Test }
 import ./running { Processor, Serial, Stop }
 
 // At boot, this register holds the A8 address to start at.
@@ -23,9 +23,11 @@ fn Registers.read(self, operand: Operand) -> u32 {
 }
 
 pub fn Registers.passes(self, test: Test) -> Bool {
-  left = @get(test.left)
-  right = @read(test.right)
-  match test.relation {
+  holds(@get(test.left), test.relation, @read(test.right))
+}
+
+pub fn holds(left: u32, relation: Relation, right: u32) -> Bool {
+  match relation {
     :equal => left == right
     :different => left != right
     :below => left < right
@@ -35,7 +37,7 @@ pub fn Registers.passes(self, test: Test) -> Bool {
   }
 }
 
-fn computed(operation: Operation, left: u32, right: u32) -> u32 {
+pub fn computed(operation: Operation, left: u32, right: u32) -> u32 {
   match operation {
     :add => left +% right
     :subtract => left -% right

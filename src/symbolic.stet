@@ -1,0 +1,266 @@
+// What the new machine's registers and memory hold, in terms of values that aren't known yet.
+//
+// A value is a constant, or a run of the bits of a node. Most nodes are sums of such runs, and are
+// as wide as they need to be. So arithmetic that the firmware does a byte at a time comes together
+// again: a carry is the top of a sum, adding it to the next byte makes one wider sum, and a rotate
+// picks other bits of it. A shift-and-add loop with a constant multiplier ends up as one product.
+part symbolic_sums
+
+import ./r32 { Operation, Relation }
+import ./r32_machine
+
+pub type NodeId = u16
+
+// The bits of a node from `shift` up, as an unsigned number of at most 32 bits.
+pub data Field { node: NodeId, shift: u32, width: Width }
+
+pub type Width = u8 where 1 <= it <= 32
+pub type Value = constant(u32) | bits(Field)
+
+pub type Kind =
+  | unknown  // a register's first value, some input, or a load from an address that varies
+  | memory   // all of memory as one number, so that neighboring bytes are neighboring bits
+  | sum(Sum)
+  | computed(Operation, Value, Value)
+  | compared(Relation, Value, Value)
+
+// `low` and `high` bound the node's number, unless it's memory.
+pub data Node { kind: Kind, low: Int, high: Int, alias: Alias? = none }
+
+// A node's bits from `shift` up are also this field of a later node, which is a wider sum.
+data Alias { shift: u32, field: Field }
+
+// A node is only calculated from earlier ones.
+pub type Values { pub readonly nodes: List<Node> = [] }
+
+pub fn Values.new() -> Values { Values {} }
+
+pub fn mask(width: Width) -> u32 { u32.max_value() >> (32 - width) }
+
+fn Values.add_node(edit self, take node: Node) -> NodeId {
+  @nodes.push(node)
+  u16(@nodes.size - 1)
+}
+
+fn Values.add_whole(edit self, take kind: Kind, high: u32) -> Value {
+  @field_of(@add_node(Node { kind, low: 0, high }), 0, 32)
+}
+
+pub fn Values.add_unknown(edit self, width: Width) -> Field {
+  Field { node: @add_node(Node { kind: :unknown, low: 0, high: mask(width) }), shift: 0, width }
+}
+
+pub fn Values.add_memory(edit self) -> NodeId { @add_node(Node { kind: :memory, low: 0, high: 0 }) }
+
+pub fn byte_at(memory: NodeId, address: u16) -> Value {
+  :bits(Field { node: memory, shift: 8 * u32(address), width: 8 })
+}
+
+// Whether the field's node is never negative, and has no bits above the field.
+fn Values.is_top(self, field: Field) -> Bool {
+  node = @nodes[field.node]
+  node.kind is not :memory and node.low >= 0 and (node.high >> field.shift) <= mask(field.width)
+}
+
+// Whether all of a node's bits from `position` up are copies of its sign.
+fn Values.has_sign_at(self, id: NodeId, position: Int) -> Bool {
+  node = @nodes[id]
+  node.kind is :sum(_) and node.low >> position >= -1 and node.high >> position <= 0
+}
+
+fn Values.highest_of(self, field: Field) -> u32 {
+  if @is_top(field) { u32(@nodes[field.node].high >> field.shift) } else { mask(field.width) }
+}
+
+pub fn Values.highest(self, value: Value) -> u32 {
+  match value {
+    :constant(number) => number
+    :bits(field) => @highest_of(field)
+  }
+}
+
+// The bits that may be 1.
+fn Values.possible_ones(self, value: Value) -> u32 {
+  match value {
+    :constant(number) => number
+    :bits(field) => {
+      :sum(sum) = @nodes[field.node].kind else return mask(field.width)
+      u32.wrap((sum.constant | (-1 << sum.fixed_bits())) >> field.shift) & mask(field.width)
+    }
+  }
+}
+
+// Returns the simplest value for some bits of a node.
+fn Values.field_of(edit self, id: NodeId, shift: u32, width: Width) -> Value {
+  node = @nodes[id]
+  if node.kind is :memory { return :bits(Field { node: id, shift, width }) }
+  if node.low >> shift == node.high >> shift {
+    return :constant(u32.wrap(node.low >> shift) & mask(width))
+  }
+
+  needed = if node.low >= 0 { u8(min((node.high >> shift).bit_width(), width)) } else { width }
+  field = Field { node: id, shift, width: needed }
+  if node.kind is :sum(sum) { @field_of_sum(sum, field) } else { :bits(field) }
+}
+
+// Returns the value's bits from `shift` up, and no more than `width` of them.
+pub fn Values.bits(edit self, value: Value, shift: u32, width: Width) -> Value {
+  require shift < 32
+
+  match value {
+    :constant(number) => :constant((number >> shift) & mask(width))
+    :bits(field) => {
+      if shift >= field.width { return :constant(0) }
+      if shift == 0 and width >= field.width { return value }
+      @field_of(field.node, field.shift + shift, min(width, field.width - u8(shift)))
+    }
+  }
+}
+
+// Returns the latest field that's known to have the same bits.
+fn Values.latest(self, field: Field) -> Field {
+  var same = field
+  while @nodes[same.node].alias is some(alias) {
+    offset = Int(same.shift) - alias.shift
+    if offset < 0 or offset + same.width > alias.field.width { break }
+    same = Field { ..same, node: alias.field.node, shift: alias.field.shift + u32(offset) }
+  }
+
+  same
+}
+
+fn Values.extended_down(self, high: Field, low: Field) -> Field? {
+  if high.shift < low.width { return none }
+  below = Field { node: high.node, shift: high.shift - low.width, width: low.width }
+  if below.shift % 8 + low.width + high.width > 32 { return none }
+  if below != low and @latest(below) != @latest(low) { return none }
+  Field { ..below, width: low.width + high.width }
+}
+
+// Returns one field for both, if `low` is the bits just below `high`. It spans at most four bytes.
+pub fn Values.joined(self, low: Field, high: Field) -> Field? {
+  @extended_down(high, low) else @extended_down(@latest(high), low)
+}
+
+fn Values.shifted_left(edit self, value: Value, count: u32) -> Value? {
+  if count > 16 { none } else { @add_up(:constant(0), 1 << count, value) }
+}
+
+fn Values.masked(edit self, value: Value, kept: u32) -> Value? {
+  ones = @possible_ones(value)
+  if ones & kept == 0 { return :constant(0) }
+  if ones & ~kept == 0 { return value }
+  shift = u32(kept.trailing_zeros())
+  width = u8(kept.count_ones())
+  if kept >> shift != mask(width) { return none }
+  @shifted_left(@bits(value, shift, width), shift)
+}
+
+// Returns none if the operation can't be put as a field or a sum.
+fn Values.simplified(edit self, operation: Operation, left: Value, right: Value) -> Value? {
+  match (operation, left, right) {
+    (:add, _, _) => @add_up(left, 1, right)
+    (:subtract, _, _) => @add_up(left, -1, right)
+    (:bit_and, value, :constant(kept)) | (:bit_and, :constant(kept), value) => @masked(value, kept)
+    (:and_not, value, :constant(dropped)) => @masked(value, ~dropped)
+    (:shift_left, value, :constant(count)) => @shifted_left(value, count % 32)
+    (:shift_right, value, :constant(count)) => @bits(value, count % 32, 32)
+    (:bit_or | :bit_xor, _, _) if @possible_ones(left) & @possible_ones(right) == 0 =>
+      @add_up(left, 1, right)
+    (:bit_xor, :bits(field), :constant(ones)) if @possible_ones(left) & ~ones == 0 =>
+      @add_up(right, -1, :bits(field))
+    else => none
+  }
+}
+
+pub fn Values.compute(edit self, operation: Operation, left: Value, right: Value) -> Value {
+  if left is :constant(first) and right is :constant(second) {
+    return :constant(r32_machine.computed(operation, first, second))
+  }
+
+  if @simplified(operation, left, right) is some(value) { return value }
+  high = match operation {
+    :bit_and => @possible_ones(left) & @possible_ones(right)
+    :bit_or | :bit_xor => @possible_ones(left) | @possible_ones(right)
+    :and_not | :shift_right => @highest(left)
+    :add | :subtract | :shift_left => u32.max_value()
+  }
+
+  @add_whole(:computed(operation, left, right), high)
+}
+
+// Returns the carry or the borrow of a sum, if that's all that a field has above `width` bits.
+fn Values.overflow_bit(edit self, field: Field, width: Int) -> Value? {
+  if field.width == width + 1 or @has_sign_at(field.node, field.shift + width) {
+    @bits(:bits(field), u32(width), 1)
+  } else {
+    none
+  }
+}
+
+// Returns `left < right` as the borrow of a difference, so that a later byte can take it up.
+fn Values.borrow(edit self, left: Value, right: Value) -> Value? {
+  width = max(Int(@highest(left) | @highest(right)).bit_width(), 8)
+  if width == 32 { none } else { @bits(try @add_up(left, -1, right), u32(width), 1) }
+}
+
+// Returns 1 if the relation holds, and otherwise 0.
+pub fn Values.compare(edit self, left: Value, relation: Relation, right: Value) -> Value {
+  if left is :constant(first) and right is :constant(second) {
+    return :constant(if r32_machine.holds(first, relation, second) { 1 } else { 0 })
+  }
+
+  if relation is :above and left is :bits(field) and right is :constant(limit) {
+    if @highest(left) <= limit { return :constant(0) }
+    if (Int(limit) + 1).is_power_of_two() {
+      if @overflow_bit(field, Int(limit).bit_width()) is some(bit) { return bit }
+    }
+  }
+
+  if relation is :below and @borrow(left, right) is some(bit) { return bit }
+  @add_whole(:compared(relation, left, right), 1)
+}
+
+// The numbers from `first` to `first + span`, wrapping at 32 bits.
+pub data Range { first: u32, span: u32 }
+
+pub fn Range.has(self, number: u32) -> Bool { number -% @first <= @span }
+
+pub type Condition = known(Bool) | within(Field, Range)
+
+fn Values.condition_on(self, value: Value, relation: Relation, limit: u32) -> Condition {
+  field = match value {
+    :constant(number) => return :known(r32_machine.holds(number, relation, limit))
+    :bits(field) => field
+  }
+
+  high = @highest_of(field)
+  (first, last): (Int, Int) = match relation {
+    :equal | :different => (limit, limit)
+    :below | :at_least => (0, Int(limit) - 1)
+    :at_most | :above => (0, limit)
+  }
+
+  is_inside = relation is :equal | :below | :at_most
+  if first > min(last, high) { return :known(not is_inside) }
+  if first == 0 and last >= high { return :known(is_inside) }
+  if is_inside {
+    return :within(field, Range { first: u32(first), span: u32(last - first) })
+  }
+
+  :within(field, Range {
+    first: u32.wrap(last + 1),
+    span: u32(u32.max_value() - 1 - (last - first)),
+  })
+}
+
+pub fn Values.condition(edit self, left: Value, relation: Relation, right: Value) -> Condition {
+  if right is :constant(limit) { return @condition_on(left, relation, limit) }
+  match relation {
+    :equal | :different => @condition_on(@compute(:subtract, left, right), relation, 0)
+    :below => @condition_on(@compare(left, :below, right), :different, 0)
+    :at_least => @condition_on(@compare(left, :below, right), :equal, 0)
+    :above => @condition_on(@compare(right, :below, left), :different, 0)
+    :at_most => @condition_on(@compare(right, :below, left), :equal, 0)
+  }
+}

@@ -1,0 +1,196 @@
+// Makes sums, and simplifies them. Nearly every rule here undoes a split into bytes.
+part of symbolic
+
+pub data Term { factor: Int, field: Field }
+
+// This is an exact number, which may be negative. Its bits are those of two's complement.
+pub data Sum { terms: List<Term>, constant: Int }
+
+// Within these limits, a sum can't overflow, and nor can a step in simplifying it.
+const max_terms = 6
+const max_factor = 1 << 26
+const max_shift = 30
+
+fn Sum.fits(self) -> Bool {
+  @terms.size <= max_terms
+    and i32.of(@constant) is not none
+    and @terms.all(term => term.factor.abs() <= max_factor)
+}
+
+// How many of the lowest bits are just the constant's.
+fn Sum.fixed_bits(self) -> Int {
+  var factors = 0
+  for term in @terms { factors |= term.factor }
+  min(factors.trailing_zeros(), 62)
+}
+
+// Adds a term, and combines it with any that has the same field, or the bits beside it.
+fn Values.add_term(self, edit sum: Sum, term: Term) {
+  var new = term, i = 0
+  while i < sum.terms.size {
+    other = sum.terms[i]
+    new = @combined(other, new) else {
+      i += 1
+      continue
+    }
+
+    sum.terms.swap_remove(i)
+    i = 0
+  }
+
+  if new.factor != 0 { sum.terms.push(new) }
+}
+
+fn Values.combined(self, one: Term, other: Term) -> Term? {
+  if one.field == other.field { return Term { ..one, factor: one.factor + other.factor } }
+  (low, high) = if one.factor.abs() < other.factor.abs() { (one, other) } else { (other, one) }
+  if i128(low.factor) << low.field.width != high.factor { return none }
+  Term { ..low, field: try @joined(low.field, high.field) }
+}
+
+// Returns `left + factor * right` in 32 bits, or none if that would be too large a sum.
+fn Values.add_up(edit self, left: Value, factor: Int, right: Value) -> Value? {
+  if right == :constant(0) { return left }
+  var sum = Sum { terms: [], constant: 0 }
+  for (times, value) in [(1, left), (factor, right)] {
+    match value {
+      :constant(number) => sum.constant += times * i32.wrap(number)
+      :bits(field) => @add_term(edit sum, Term { factor: times, field })
+    }
+  }
+
+  if sum.fits() { @simplest(sum) } else { none }
+}
+
+// Another way to write a term: `times` a sum, without its lowest bits if those are `dropped`.
+data Expansion { sum: Sum, times: Int, dropped: Field? }
+
+fn Values.expansion(self, sum: Sum, term: Term, shift_so_far: u32) -> Expansion? {
+  Term { factor, field } = term
+  node = @nodes[field.node]
+  if node.kind is :sum(inner) {
+    // Bits above the field don't matter if there are none, or they'd be above the result too.
+    is_whole = @is_top(field) or factor.trailing_zeros() + field.width >= 32 + shift_so_far
+    if field.shift == 0 and is_whole {
+      return Expansion { sum: inner, times: factor, dropped: none }
+    }
+
+    if 0 < field.shift <= max_shift {
+      // A borrow is the sign of its difference, so to subtract it is to add the difference's top.
+      is_borrow = field.width == 1 and @has_sign_at(field.node, field.shift)
+      if (factor == 1 and is_whole) or (factor == -1 and is_borrow) {
+        dropped = Field { ..field, shift: 0, width: u8(field.shift) }
+        return Expansion { sum: inner, times: 1, dropped }
+      }
+    }
+  }
+
+  // As in (x >> 2) + x, the field may be the top of another in the sum.
+  if factor != 1 { return none }
+  wider = (try sum.terms.first_where(other => other.field.ends_like(field))).field
+  dropped = Field { ..wider, width: wider.width - field.width }
+  Expansion { sum: Sum { terms: [Term { factor, field: wider }], constant: 0 }, times: 1, dropped }
+}
+
+fn Field.ends_like(self, narrower: Field) -> Bool {
+  @node == narrower.node
+    and @width > narrower.width
+    and @shift + @width == narrower.shift + narrower.width
+}
+
+// Since x + (y >> n) is ((x << n) + y) >> n, this returns the sum to be shifted.
+fn Values.expanded(self, sum: Sum, index: Size, expansion: Expansion) -> Sum {
+  scale = 1 << (expansion.dropped?.width else 0)
+  constant = sum.constant * scale + expansion.sum.constant * expansion.times
+  var wider = Sum { terms: [], constant }
+  for i, term in sum.terms {
+    if i != index {
+      wider.terms.push(Term { ..term, factor: term.factor * scale })
+    }
+  }
+
+  for term in expansion.sum.terms {
+    @add_term(edit wider, Term { ..term, factor: term.factor * expansion.times })
+  }
+
+  wider
+}
+
+// Expands the first term that it pays to. Carries go first, and always pay, since the bytes around
+// them can only be joined afterward. Otherwise a sum of up to two terms takes one step to run.
+fn Values.expand_one(self, sum: Sum, shift_so_far: u32) -> (Sum, Field?)? {
+  for is_carry in [true, false] {
+    for i, term in sum.terms {
+      if (term.field.width == 1) != is_carry { continue }
+      expansion = @expansion(sum, term, shift_so_far) else continue
+      if shift_so_far + (expansion.dropped?.width else 0) > max_shift { continue }
+      wider = @expanded(sum, i, expansion)
+      if wider.fits() and (is_carry or wider.terms.size <= max(sum.terms.size, 2)) {
+        return (wider, expansion.dropped)
+      }
+    }
+  }
+
+  none
+}
+
+// Returns the lowest 32 bits of a sum.
+fn Values.simplest(edit self, take sum: Sum) -> Value {
+  var shift: u32 = 0, shifted_out = List<Field>()
+  loop {
+    if sum.terms.is_empty() { return :constant(u32.wrap(sum.constant >> shift)) }
+    if sum.terms is [Term { factor: 1, field }] and sum.constant == 0 {
+      return @bits(:bits(field), shift, 32)
+    }
+
+    (wider, dropped) = @expand_one(sum, shift) else break
+    sum = wider
+    if dropped is some(field) {
+      shift += field.width
+      shifted_out.push(field)
+    }
+  }
+
+  (low, high) = @bounds(sum.terms, sum.constant)
+  node = @add_node(Node { kind: :sum(sum), low, high })
+  var position = shift
+  for field in shifted_out {
+    position -= field.width
+    @nodes[field.node].alias = Alias {
+      shift: field.shift,
+      field: Field { ..field, node, shift: position },
+    }
+  }
+
+  @field_of(node, shift, 32)
+}
+
+fn Values.bounds(self, terms: [Term], constant: Int) -> (Int, Int) {
+  var low = constant, high = constant
+  for term in terms {
+    extreme = term.factor * @highest_of(term.field)
+    if extreme < 0 { low += extreme } else { high += extreme }
+  }
+
+  (low, high)
+}
+
+// Bits that were only shifted into place are still a field of the node that they came from.
+fn Values.field_of_sum(edit self, sum: Sum, field: Field) -> Value {
+  Field { node, shift, width } = field
+  if shift + width <= sum.fixed_bits() {
+    return :constant(u32.wrap(sum.constant >> shift) & mask(width))
+  }
+
+  top = sum.terms.max_by(term => term.factor) else panic("a sum has a term")
+  if not top.factor.is_power_of_two() or @nodes[node].low < 0 { return :bits(field) }
+  position = u32(top.factor.trailing_zeros())
+  highest_below = @nodes[node].high - top.factor * @highest_of(top.field)
+  if highest_below >= top.factor { return :bits(field) }
+  if shift >= position { return @bits(:bits(top.field), shift - position, width) }
+
+  if sum.terms.size > 1 or (shift == 0 and @is_top(field)) { return :bits(field) }
+  gap = position - shift
+  kept = @bits(:bits(top.field), 0, width - u8(gap))
+  @add_up(:constant(u32(sum.constant >> shift)), 1 << gap, kept) else :bits(field)
+}
