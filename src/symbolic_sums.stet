@@ -194,3 +194,16 @@ fn Values.field_of_sum(edit self, sum: Sum, field: Field) -> Value {
   kept = @bits(:bits(top.field), 0, width - u8(gap))
   @add_up(:constant(u32(sum.constant >> shift)), 1 << gap, kept) else :bits(field)
 }
+
+// Returns a field and a constant whose sum has the same lowest `width` bits as the value.
+pub fn Values.without_constant(self, value: Value, width: Width) -> (Field?, u32) {
+  match value {
+    :constant(number) => (none, number)
+    :bits(field) => {
+      :sum(sum) = @nodes[field.node].kind else return (field, 0)
+      [Term { factor: 1, field: inner }] = sum.terms[..] else return (field, 0)
+      is_whole = field.shift == 0 and (field.width >= width or @is_top(field))
+      if is_whole { (inner, u32.wrap(sum.constant)) } else { (field, 0) }
+    }
+  }
+}
