@@ -1,6 +1,6 @@
 // Runs the old machine. It works out every flag every time, and is what a translation has to match.
 import ./a8 { Flag, Implied, Operation, Place, Source, Write }
-import ./running { Processor, Serial, Stop }
+import ./running { Processor, Progress, Runnable, Serial, Stop }
 
 pub data Registers {
   a: u8 = 0,
@@ -168,5 +168,11 @@ pub Machine is Processor {
 
     @counter = next
     none
+  }
+}
+
+pub Machine is Runnable {
+  fn run_turn(edit self, edit serial: Serial, max_steps: Size) -> Progress {
+    running.run(edit self, edit serial, min(max_steps, running.steps_per_turn))
   }
 }

@@ -4,11 +4,11 @@ import system
 import ./a8
 import ./a8_machine
 import ./assembler
+import ./fast_machine
 import ./firmware { Firmware }
 import ./listing
 import ./program
-import ./r32_machine
-import ./running { Processor, Progress, Serial }
+import ./running { Progress, Runnable, Serial }
 import ./translator
 
 // Ports firmware from the A8, an accumulator machine, to the R32, which has no flags.
@@ -78,20 +78,12 @@ fn save_output(out: Path, input: Path, bytes: [u8]) {
   io.save(out, bytes)
 }
 
-// The output is written after this many steps at the latest, since firmware may never stop.
-const steps_per_turn = 1_000_000
-
 // Runs a machine with its serial line on standard input and output.
-fn run_on_streams<M: Processor>(edit machine: M, max_steps: Size?) -> Progress {
+fn run_on_streams<M: Runnable>(edit machine: M, max_steps: Size?) -> Progress {
   var serial = Serial {}, steps = 0
   while steps != max_steps {
-    turn = if max_steps is some(limit) {
-      min(limit - steps, steps_per_turn)
-    } else {
-      steps_per_turn
-    }
-
-    progress = running.run(edit machine, edit serial, turn)
+    allowed = if max_steps is some(limit) { limit - steps } else { Size.largest() }
+    progress = machine.run_turn(edit serial, allowed)
     steps += progress.steps
     if not serial.output.is_empty() { io.write_stdout(serial.output) }
     serial.output.clear()
@@ -105,7 +97,7 @@ fn run_on_streams<M: Processor>(edit machine: M, max_steps: Size?) -> Progress {
   Progress { steps, stop: none }
 }
 
-fn operate<M: Processor>(take machine: M, options: RunOptions) {
+fn operate<M: Runnable>(take machine: M, options: RunOptions) {
   progress = run_on_streams(edit machine, options.max_steps)
   if options.stats { Log.line("ran {progress.steps} instructions") }
   stop =
@@ -143,7 +135,7 @@ fn perform(command: Command) {
   match command {
     :translate(image, options) => translate(image.path(), options.out.path(), options)
     :run(file, options) =>
-      operate(r32_machine.Machine(read_firmware(file.path()), options.entry.value), options)
+      operate(fast_machine.Machine(read_firmware(file.path()), options.entry.value), options)
     :run_old(image, options) =>
       operate(a8_machine.Machine(read_image(image.path()), options.entry.value), options)
     :assemble(source, options) => assemble(source.path(), options.out.path())

@@ -53,7 +53,7 @@ pub trait Processor {
 }
 
 // `stop` is none if the machine was still running after the last step that it was allowed.
-pub data Progress { steps: Int, stop: Stop? }
+pub data Progress { steps: Size, stop: Stop? }
 
 pub fn run<M: Processor>(edit machine: M, edit serial: Serial, max_steps: Size) -> Progress {
   for steps in 0..max_steps {
@@ -61,4 +61,12 @@ pub fn run<M: Processor>(edit machine: M, edit serial: Serial, max_steps: Size) 
   }
 
   Progress { steps: max_steps, stop: none }
+}
+
+// The output is written after each turn, since firmware may never stop.
+pub const steps_per_turn = 1_000_000
+
+pub trait Runnable {
+  // Runs until the machine stops or has taken about `steps_per_turn`, but never over `max_steps`.
+  run_turn(edit self, edit serial: Serial, max_steps: Size) -> Progress
 }

@@ -1,0 +1,109 @@
+// Runs the new machine quickly, by compiling its code into blocks of micro-ops as it's reached. It
+// sends the same bytes as the plain machine, and stops for the same reason after as many steps.
+import ./firmware { Firmware }
+import ./live_registers { LiveRegisters }
+import ./micro_ops { Block, Blocks, no_block }
+import ./r32_machine { entry_register }
+import ./recorder { Setting }
+import ./running { Progress, Runnable, Serial }
+
+// These only affect its speed and memory.
+pub data Tuning {
+  warm_up_steps: Size = 20_000,  // A shorter run isn't worth compiling.
+  detour_steps: Steps = 50,      // for the plain machine, when no block can run
+  max_block_steps: Steps = 2000,
+  max_ops: Size = 1 << 19,  // With more, all of the blocks are dropped.
+}
+
+type Steps = u16 where it > 0
+
+pub type Machine {
+  plain: r32_machine.Machine,  // Its registers are only right while they're live.
+  boot: u32,
+  tuning: Tuning,
+  plain_steps: Size,  // to take before the next block
+  setting: Setting? = none,
+  blocks: Blocks = Blocks {},
+}
+
+pub fn Machine.new(take firmware: Firmware, entry: u16, tuning: Tuning = Tuning {}) -> Machine {
+  boot = firmware.start
+  plain = r32_machine.Machine(firmware, entry)
+  Machine { plain, boot, tuning, plain_steps: tuning.warm_up_steps }
+}
+
+// Returns the entry register's value, if the machine is where that chooses the block.
+fn Machine.entry(self) -> u16? {
+  if @plain.counter == @boot { u16.of(@plain.registers.get(entry_register)) } else { none }
+}
+
+fn Machine.next_block(self) -> Block {
+  if @entry() is some(entry) { return @blocks.by_entry[entry] }
+  @blocks.by_counter.get(@plain.counter) else no_block
+}
+
+// These two return how many steps they took.
+fn Machine.record_block(edit self, edit serial: Serial) -> Size {
+  if @blocks.ops.size > @tuning.max_ops { @blocks = Blocks {} }
+  if @setting is none {
+    live = LiveRegisters(@plain.code, @boot)
+    @setting = Setting { boot: @boot, live, max_block_steps: @tuning.max_block_steps }
+  }
+
+  setting = @setting else panic("it was just made")
+  (counter, entry, block) = (@plain.counter, @entry(), u32(@blocks.ops.size))
+  steps = recorder.record(edit @plain, edit serial, entry, setting, edit @blocks.ops)
+  if steps == 0 {
+    @plain_steps = @tuning.detour_steps
+  } else if entry is some(address) {
+    @blocks.by_entry[address] = block
+  } else {
+    @blocks.by_counter[counter] = block
+  }
+
+  steps
+}
+
+fn Machine.run_blocks(edit self, first: Block, min_steps: Size, edit serial: Serial) -> Int {
+  departure = @blocks.run(first, min_steps, edit @plain, edit serial)
+  match departure.reason {
+    :done => {}
+    :jumped(position) => if @blocks.by_counter.get(@plain.counter) is some(block) {
+      @blocks.link(position, block)
+    }
+    :stuck => @plain_steps = @tuning.detour_steps
+  }
+
+  departure.steps
+}
+
+pub Machine is Runnable {
+  fn run_turn(edit self, edit serial: Serial, max_steps: Size) -> Progress {
+    var steps = 0
+    turn = min(max_steps, running.steps_per_turn)
+    while steps < turn {
+      // Blocks don't stop halfway, so the last steps before the limit are plain ones.
+      spare = max_steps - steps - 2 * Int(@tuning.max_block_steps)
+      if @plain_steps == 0 and (spare < 0 or not micro_ops.has_room_for_calls(@plain.returns)) {
+        @plain_steps = @tuning.detour_steps
+      }
+
+      if @plain_steps > 0 {
+        progress = running.run(edit @plain, edit serial, min(@plain_steps, max_steps - steps))
+        steps += progress.steps
+        @plain_steps -= progress.steps
+        if progress.stop is not none { return Progress { steps, stop: progress.stop } }
+        continue
+      }
+
+      block = @next_block()
+      steps += if block == no_block {
+        @record_block(edit serial)
+      } else {
+        @run_blocks(block, min(spare, turn - steps), edit serial)
+      }
+    }
+
+    Progress { steps, stop: none }
+  }
+}

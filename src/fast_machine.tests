@@ -1,0 +1,59 @@
+import random
+import ./assembler
+import ./r32_samples { Boot }
+import ./samples { Sample, any_of }
+
+// Runs both machines in the same pieces, with the input arriving a little at a time.
+fn expect_same_as_plain(boot: Boot, seed: u64, pieces: Int = 12) {
+  var rng = random.new(seed)
+  tuning = Tuning {
+    warm_up_steps: any_of(edit rng, [0, 0, 30]),
+    detour_steps: any_of(edit rng, [1, 1, 7]),
+    max_block_steps: any_of(edit rng, [3, 20, 100, 400]),
+    max_ops: any_of(edit rng, [50, 10_000, 10_000]),
+  }
+
+  var fast = Machine(boot.firmware, boot.entry, tuning), serial = Serial {}, fed = 0
+  var plain = r32_machine.Machine(boot.firmware, boot.entry), expected = Serial {}
+  for _ in 0..pieces {
+    limit = rng.below(2000)
+    progress = running.run(edit plain, edit expected, limit)
+    expect fast.run_turn(edit serial, limit) == progress
+    expect serial == expected and fast.plain.memory == plain.memory
+    expect fast.plain.counter == plain.counter and fast.plain.returns == plain.returns
+    if progress.stop is none { continue }
+    if progress.stop != :out_of_input { break }
+    more = boot.input[fed..].first_items(rng.below(60))
+    serial.feed(more)
+    expected.feed(more)
+    fed += more.size
+  }
+}
+
+fn expect_same_for(seed: u64) {
+  expect_same_as_plain(r32_samples.handwritten(seed), seed)
+  if r32_samples.translated(samples.sample(seed, 60)) is some(boot) {
+    expect_same_as_plain(boot, seed)
+  }
+}
+
+test "it does just what the plain machine does" (seed: u64) { expect_same_for(seed) }
+
+test "the same, for a fixed batch of programs" {
+  set_time_limit(120s)
+  for seed in 0..500 { expect_same_for(u64(seed)) }
+}
+
+test "the same, for any firmware at all" (boot: Boot, seed: u64) {
+  expect_same_as_plain(boot, seed)
+}
+
+const panel_source: Str = embed "../examples/panel.asm"
+
+test "the same, for the panel" (readings: List<(u8, u16)>, seed: u64) {
+  var input = List<u8>()
+  for (command, number) in readings { input.extend("{Char('A' + command % 5)}{number % 300}\n") }
+  image = assembler.assemble(panel_source).image
+  sample = Sample { image, entries: [0, 0x1a, 0x51, 0x60, 0x7a], input }
+  expect_same_as_plain(r32_samples.translated(sample) else panic("it's accepted"), seed, 40)
+}

@@ -1,0 +1,315 @@
+// Compiles a block, by following the plain machine as it runs the code for the first time.
+//
+// A block goes on through jumps, calls, returns and any branch that constants decide, so a counted
+// loop is unrolled. At any other branch it goes the way that the machine did, and has an exit for
+// the other way. Registers and memory are only brought up to date before an exit.
+import ./block_writer { BlockWriter }
+import ./live_registers { LiveRegisters, RegisterSet, only }
+import ./micro_ops { Exit, Op, no_block }
+import ./r32 { Access, Instruction, Operand, Register, Test }
+import ./r32_machine { Machine, entry_register }
+import ./running { Serial }
+import ./symbolic { Field, NodeId, Value }
+
+// What doesn't change while a machine runs.
+pub data Setting { boot: Int, live: LiveRegisters, max_block_steps: u16 }
+
+// A byte at a fixed address that the block has used. It's stale until memory has its value.
+data Cell { address: u16, value: Value, is_stale: Bool }
+
+// An `input` op that can read more bytes, since there has been no exit after it.
+data OpenInput { position: Size, bytes: Value, count: u32 }
+
+type Recorder {
+  out: BlockWriter,
+  registers: [Value; 16],
+  written_registers: [Value; 16],  // what their slots hold
+  memory: NodeId,                  // what the bytes that have no cell hold
+  cells: List<Cell> = [],          // in order of address
+  bytes_loaded: Size = 0,
+  returns: List<Int> = [],  // for the calls that the block has made
+  returns_pushed: Size = 0,
+  input: OpenInput? = none,
+  steps: u16 = 0,
+  has_branched: Bool = false,
+}
+
+fn Recorder.new() -> Recorder {
+  var out = BlockWriter(), registers = [Value.constant(0); 16]
+  for register in 1..16 { registers[register] = block_writer.first_value(u8(register)) }
+  memory = out.add_memory()
+  Recorder { out, registers, written_registers: registers, memory }
+}
+
+fn Recorder.read(self, operand: Operand) -> Value {
+  match operand {
+    :register(register) => @registers[register]
+    :constant(number) => :constant(number)
+  }
+}
+
+fn Recorder.set(edit self, register: Register, value: Value) {
+  if register != 0 { @registers[register] = value }
+}
+
+// Returns the position of the address's cell, which is added if it's new.
+fn Recorder.cell_at(edit self, address: u16) -> Size {
+  index = @cells.partition_point(cell => cell.address < address)
+  if @cells.get(index)?.address != address {
+    @cells.insert(index, Cell {
+      address,
+      value: symbolic.byte_at(@memory, address),
+      is_stale: false,
+    })
+  }
+
+  index
+}
+
+fn Recorder.load_byte(edit self, address: u16) -> Value {
+  known = @cells.size
+  index = @cell_at(address)
+  @bytes_loaded += @cells.size - known
+  @cells[index].value
+}
+
+// Returns the value of `size` bytes with the next one above them, if that takes no arithmetic.
+fn Recorder.with_next_byte(self, bytes: Value, size: Int, next: Value) -> Value? {
+  match (bytes, next) {
+    (:constant(low), :constant(high)) => :constant(low | (high << (8 * size)))
+    (:bits(_), :constant(0)) => bytes
+    (:bits(low), :bits(high)) if low.width == 8 * size => :bits(try @out.values.joined(low, high))
+    else => none
+  }
+}
+
+fn Recorder.write_memory(edit self) {
+  var index = 0
+  while index < @cells.size {
+    Cell { address, value, is_stale } = @cells[index]
+    var bytes = value, size = 1
+    if is_stale {
+      while size < 4 and @cells.get(index + size) is some(next) {
+        if not next.is_stale or next.address != address + size { break }
+        bytes = @with_next_byte(bytes, size, next.value) else break
+        size += 1
+      }
+
+      operand = @out.operand(bytes, u8(8 * size))
+      @out.add(match size {
+        1 => :store_8(address, operand)
+        2 => :store_16(address, operand)
+        3 => :store_24(address, operand)
+        else => :store_32(address, operand)
+      })
+    }
+
+    index += size
+  }
+
+  for edit cell in @cells { cell.is_stale = false }
+}
+
+// Brings the machine up to date for code that only reads these registers.
+fn Recorder.write_state(edit self, live: RegisterSet) {
+  @write_memory()
+  for register in 1..16 {
+    value = @registers[register]
+    if live & only(u8(register)) == 0 or value == @written_registers[register] { continue }
+    @out.set_register(u8(register), value)
+    @written_registers[register] = value
+  }
+
+  for i in @returns_pushed..@returns.size { @out.add(:push_return(u32(@returns[i]))) }
+  @returns_pushed = @returns.size
+  @input = none
+}
+
+fn Recorder.exit_to(edit self, counter: Int, code: [u8], setting: Setting) -> Exit {
+  @write_state(setting.live.at(code, counter))
+  Exit { counter: u32(counter), steps: @steps }
+}
+
+fn Recorder.load(edit self, address: Value, is_word: Bool) -> Value {
+  if address is :constant(number) {
+    low = @load_byte(u16.wrap(number))
+    if not is_word { return low }
+    high = @out.values.compute(:shift_left, @load_byte(u16.wrap(number +% 1)), :constant(8))
+    return @out.values.compute(:add, low, high)
+  }
+
+  (index, base) = @out.values.without_constant(address, 16)
+  reach = Int(@out.values.highest(:bits(index else panic("it varies")))) + Int(is_word)
+  if @cells.any(cell => cell.is_stale and cell.address -% u16.wrap(base) <= reach) {
+    @write_memory()
+  }
+
+  at = @out.operand(address, 16)
+  (value, to) = @out.add_unknown(if is_word { 16 } else { 8 })
+  @out.add(if is_word { :load_word_at(to, at) } else { :load_byte_at(to, at) })
+  value
+}
+
+fn Recorder.store(edit self, address: u16, value: Value) {
+  byte = @out.values.bits(value, 0, 8)
+  edit cell = @cells[@cell_at(address)]
+  if cell.value != byte { cell = Cell { address, value: byte, is_stale: true } }
+}
+
+fn Recorder.store_anywhere(edit self, address: Value, value: Value, exit: Exit) {
+  @out.add(:store_at(@out.operand(address, 16), @out.operand(value, 8), exit))
+  @cells.clear()
+  @memory = @out.add_memory()
+}
+
+fn Recorder.receive(edit self, counter: Int, code: [u8], setting: Setting) -> Value {
+  if @input is some(open) and open.count < 4 {
+    @out.widen_input(open.position)
+    @input = OpenInput { ..open, count: open.count + 1 }
+    return @out.values.bits(open.bytes, 8 * open.count, 8)
+  }
+
+  exit = @exit_to(counter, code, setting)
+  (bytes, to) = @out.add_unknown(32)
+  @input = OpenInput { position: @out.add(:input(to, 1, exit)), bytes, count: 1 }
+  @out.values.bits(bytes, 0, 8)
+}
+
+// Adds an exit for when the test passes. Returns false if it never can, or always does.
+fn Recorder.leave_if(edit self, test: Test, target: Int, code: [u8], setting: Setting) -> Bool {
+  condition = @out.values.condition(@registers[test.left], test.relation, @read(test.right))
+  :within(field, range) = condition else return false
+
+  // Calculating the field first saves a copy of any register that it needs and the exit replaces.
+  _ = @out.bits(field)
+  exit = Exit { ..@exit_to(target, code, setting), steps: @steps + 1 }
+  @out.add(:jump_if(@out.bits(field), range.first, range.span, exit, no_block))
+  @has_branched = true
+  true
+}
+
+fn Recorder.end_at(edit self, counter: Int, code: [u8], setting: Setting) {
+  if counter == setting.boot {
+    @write_state(setting.live.at(code, counter) & ~only(entry_register))
+    exit = Exit { counter: u32(counter), steps: @steps }
+    @out.add(:dispatch(@out.operand(@registers[entry_register]), exit))
+  } else {
+    @out.add(:jump(@exit_to(counter, code, setting), no_block))
+  }
+}
+
+// The rest are left to the plain machine. A translation has none of them outside its lookup.
+fn Recorder.can_record(self, instruction: Instruction, machine: Machine) -> Bool {
+  match instruction {
+    :access(:load_code_16 | :load_code_24, _, base, offset) =>
+      @registers[base] is :constant(_) and @read(offset) is :constant(_)
+    :jump_to(register) => @registers[register] is :constant(_)
+    :transfer(:call, _) if @returns.size == micro_ops.max_calls_in_block => false
+    :transfer(_, distance) => 0 <= machine.counter + distance < machine.code.size
+    else => true
+  }
+}
+
+// Each node may need a slot, and so may four loads for each byte. The rest is a margin for the
+// registers, their copies and one more instruction.
+fn Recorder.is_full(self, setting: Setting) -> Bool {
+  @out.values.nodes.size + 4 * @bytes_loaded > micro_ops.slot_count - 64
+    or @steps == setting.max_block_steps
+}
+
+// What comes after an instruction.
+type Outcome =
+  | goes_on
+  | ends_at(Int)
+  | returns  // to a caller from before the block
+
+// Adds the instruction at `at`, which the machine has just run.
+fn Recorder.add(
+  edit self,
+  instruction: Instruction,
+  at: Int,
+  next: Int,
+  machine: Machine,
+  setting: Setting,
+) -> Outcome {
+  code = machine.code[..]
+  match instruction {
+    :compute(operation, to, left, right) =>
+      @set(to, @out.values.compute(operation, @registers[left], @read(right)))
+    :set(to, test) =>
+      @set(to, @out.values.compare(@registers[test.left], test.relation, @read(test.right)))
+    :access(access, register, base, offset) => {
+      address = @out.values.compute(:add, @registers[base], @read(offset))
+      match access {
+        :load_byte | :load_word => @set(register, @load(address, access is :load_word))
+        :load_code_16 | :load_code_24 => @set(register, :constant(machine.registers.get(register)))
+        :store_byte => if address is :constant(number) {
+          @store(u16.wrap(number), @registers[register])
+        } else {
+          @store_anywhere(address, @registers[register], @exit_to(at, code, setting))
+        }
+      }
+    }
+    :transfer(:branch(test), distance) => {
+      // A branch back that data decides closes a loop, so the block ends there.
+      if distance > 0 and machine.counter != next {
+        _ = @leave_if(Test { ..test, relation: test.relation.opposite() }, next, code, setting)
+      } else if @leave_if(test, at + distance, code, setting) and distance <= 0 {
+        return :ends_at(next)
+      }
+    }
+    :transfer(:jump, distance) => if distance <= 0 and @has_branched {
+      return :ends_at(at + distance)
+    }
+    :transfer(:call, _) => @returns.push(next)
+    :ret => {
+      if @returns.pop() is none {
+        @out.add(:ret(@exit_to(at, code, setting)))
+        return :returns
+      }
+
+      if @returns_pushed > @returns.size { @out.add(:drop_return) }
+      @returns_pushed = min(@returns_pushed, @returns.size)
+    }
+    :jump_to(_) => {}
+    :input(register) => @set(register, @receive(at, code, setting))
+    :output(register) => _ = @out.add(:output(@out.operand(@registers[register], 8)))
+    :trap(_, _) => panic("a trap stops the machine")
+  }
+
+  :goes_on
+}
+
+// Runs the machine for one block, and adds the block's ops. Returns how many steps that took, which
+// is 0 if no block can start here. With an `entry`, the block is only for that value of the entry
+// register, so a search of the address table leaves nothing behind but its count of steps.
+pub fn record(
+  edit machine: Machine,
+  edit serial: Serial,
+  entry: u16?,
+  setting: Setting,
+  edit ops: List<Op>,
+) -> Size {
+  var recorder = Recorder(), outcome: Outcome = :goes_on
+  if entry is some(address) { recorder.set(entry_register, :constant(address)) }
+  while outcome is :goes_on and not recorder.is_full(setting) {
+    at = machine.counter
+    if at == setting.boot and recorder.steps > 0 { break }
+    (instruction, size) = r32.decode_at(machine.code, at) else break
+    if not recorder.can_record(instruction, machine) { break }
+    if machine.execute(instruction, size, edit serial) is not none { break }
+    outcome = recorder.add(instruction, at, at + size, machine, setting)
+    recorder.steps += 1
+  }
+
+  steps = recorder.steps
+  if steps == 0 { return 0 }
+  match outcome {
+    :goes_on => recorder.end_at(machine.counter, machine.code, setting)
+    :ends_at(counter) => recorder.end_at(counter, machine.code, setting)
+    :returns => {}
+  }
+
+  (take recorder.out).finish(edit ops)
+  steps
+}
