@@ -1,7 +1,8 @@
 // Writes the ops of one block. A symbolic value is only calculated once an op asks for it, so the
 // many that only led to simpler ones cost nothing.
+import ./batching
 import ./micro_ops { Bits, Op, Operand, Slot }
-import ./r32 { Register }
+import ./r32 { Operation, Register }
 import ./symbolic { Field, NodeId, Sum, Value, Values }
 
 // Bytes of a memory node that have been loaded into a slot.
@@ -31,11 +32,18 @@ pub fn first_value(register: Register) -> Value {
   :bits(Field { node: register, shift: 0, width: 32 })
 }
 
+const all_ones = u32.max_value()
+
+fn whole(slot: Slot) -> Bits { Bits { slot, shift: 0, mask: all_ones } }
+
 // Returns the op's position, until the block is finished.
 pub fn BlockWriter.add(edit self, op: Op) -> ignorable Size {
   @ops.push(op)
   @ops.size - 1
 }
+
+// The stores have to be to different addresses.
+pub fn BlockWriter.add_stores(edit self, stores: [Op]) { batching.add_batched(edit @ops, stores) }
 
 // Has an `input` op read one more byte.
 pub fn BlockWriter.widen_input(edit self, position: Size) {
@@ -102,20 +110,38 @@ fn BlockWriter.add_sum(edit self, to: Slot, sum: Sum) {
   }
 }
 
+// The translator finds an overflow by `(a ^ c) & ~(b ^ c)`, which has an op of its own.
+fn BlockWriter.computation(
+  edit self,
+  to: Slot,
+  operation: Operation,
+  left: Value,
+  right: Value,
+) -> Op {
+  if operation is :and_not
+      and @values.as_xor(left) is some((:bits(one), common))
+      and @values.as_xor(right) is some((:bits(other), shared))
+      and common == shared {
+    return :overflow(to, @bits(one), @bits(other), @operand(common))
+  }
+
+  :compute(operation, to, @operand(left), @operand(right))
+}
+
 fn BlockWriter.slot_of(edit self, node: NodeId) -> Slot {
   if @slots.get(node) is some(some(slot)) { return slot }
   to = @new_slot_for(node)
   match copy @values.nodes[node].kind {
     :sum(sum) => @add_sum(to, sum)
-    :computed(operation, left, right) =>
-      _ = @add(:compute(operation, to, @operand(left), @operand(right)))
+    :computed(operation, left, right) => _ = @add(@computation(to, operation, left, right))
     :compared(relation, left, right) =>
       _ = @add(:compare(relation, to, @operand(left), @operand(right)))
     :unknown => {
       // It's a register that has been overwritten since.
-      register = Bits { slot: node, shift: 0, mask: u32.max_value() }
-      copy_op = Op.copy_of(to, Operand { bits: register, addend: 0 })
-      @early_ops.push(EarlyOp { position: 0, op: copy_op })
+      @early_ops.push(EarlyOp {
+        position: 0,
+        op: :copy_of(to, Operand { bits: whole(node), addend: 0 }),
+      })
     }
     :memory => panic("memory is loaded a field at a time")
   }
@@ -123,21 +149,24 @@ fn BlockWriter.slot_of(edit self, node: NodeId) -> Slot {
   to
 }
 
+// The mask is all ones if the slot has nothing above the field.
 pub fn BlockWriter.bits(edit self, field: Field) -> Bits {
   mask = symbolic.mask(field.width)
   if @values.nodes[field.node].kind is :memory {
     load = @load_of(field)
-    Bits { slot: load.slot, shift: u8(field.shift - 8 * load.address), mask }
+    shift = u8(field.shift - 8 * load.address)
+    is_top = shift + field.width == 8 * load.size
+    Bits { slot: load.slot, shift, mask: if is_top { all_ones } else { mask } }
   } else {
-    Bits { slot: @slot_of(field.node), shift: u8(field.shift), mask }
+    slot = @slot_of(field.node)
+    Bits { slot, shift: u8(field.shift), mask: if @values.is_top(field) { all_ones } else { mask } }
   }
 }
 
 // Only the operand's lowest `width` bits are sure to be the value's.
 pub fn BlockWriter.operand(edit self, value: Value, width: symbolic.Width = 32) -> Operand {
   (field, addend) = @values.without_constant(value, width)
-  no_bits = Bits { slot: 0, shift: 0, mask: 0 }
-  Operand { bits: if field is some(varying) { @bits(varying) } else { no_bits }, addend }
+  Operand { bits: if field is some(varying) { @bits(varying) } else { whole(0) }, addend }
 }
 
 pub fn BlockWriter.set_register(edit self, register: Register, value: Value) {
@@ -147,10 +176,11 @@ pub fn BlockWriter.set_register(edit self, register: Register, value: Value) {
 
 pub fn BlockWriter.finish(take self, edit out: List<Op>) {
   var copied = 0
-  for early in @early_ops.sorted_by(early => early.position) {
-    out.extend(@ops[copied..early.position])
-    out.push(early.op)
-    copied = early.position
+  @early_ops.sort_by(early => early.position)
+  for group in @early_ops.chunks_by(early => early.position) {
+    out.extend(@ops[copied..group[0].position])
+    batching.add_batched(edit out, group.map(early => early.op))
+    copied = group[0].position
   }
 
   out.extend(@ops[copied..])

@@ -84,7 +84,8 @@ pub Machine is Runnable {
     while steps < turn {
       // Blocks don't stop halfway, so the last steps before the limit are plain ones.
       spare = max_steps - steps - 2 * Int(@tuning.max_block_steps)
-      if @plain_steps == 0 and (spare < 0 or not micro_ops.has_room_for_calls(@plain.returns)) {
+      if @plain_steps == 0
+          and (spare < 0 or not micro_ops.has_room_for_calls(@plain.returns.size)) {
         @plain_steps = @tuning.detour_steps
       }
 

@@ -1,22 +1,28 @@
 // What the fast machine compiles the new machine's code into, and the loop that runs it.
 //
-// Ops work on 64-bit slots. The first sixteen are the registers, and the rest only last until the
-// end of their block.
-import hint
+// Ops work on 64-bit slots. The first sixteen are the registers, so slot 0 is always zero. The
+// rest only last until the end of their block.
 import ./a8
 import ./r32 { Operation, Relation }
 import ./r32_machine { Machine, computed, holds }
 import ./running { Serial }
+import ./symbolic
 
 pub const slot_count = 1024
+
+// No op reads this one.
+pub const spare_slot: Slot = slot_count - 1
 
 pub type Slot = u16 where it < slot_count
 pub type Shift = u8 where it < 64
 
+// With this range, a sum of two products can't overflow.
+pub type Factor = i32 where -symbolic.max_factor <= it <= symbolic.max_factor
+
 // Some bits of a slot.
 pub data Bits { slot: Slot, shift: Shift, mask: u32 }
 
-// Those bits plus a constant, wrapping at 32 bits. With no bits, it's just the constant.
+// Those bits plus a constant, wrapping at 32 bits.
 pub data Operand { bits: Bits, addend: u32 }
 
 // The position of a block's first op.
@@ -27,23 +33,41 @@ pub const no_block: Block = 0
 // Where in the new machine's code a block is left for, and after how many of its instructions.
 pub data Exit { counter: u32, steps: u16 }
 
+pub type WordAddress = u16 where it < 0xffff
+
+pub const batch_words = 4
+pub const batch_bytes = 2
+
+// Several loads or stores, since getting to an op takes longer than one of them does. This is laid
+// out to fit in an op of 32 bytes. Only stores use the shifts.
+pub data Batch {
+  word_addresses: [WordAddress; batch_words] = [0; batch_words],
+  word_slots: [Slot; batch_words] = [0; batch_words],
+  byte_addresses: [u16; batch_bytes] = [0; batch_bytes],
+  byte_slots: [Slot; batch_bytes] = [0; batch_bytes],
+  word_shifts: [Shift; batch_words] = [0; batch_words],
+  byte_shifts: [Shift; batch_bytes] = [0; batch_bytes],
+}
+
 pub type Op =
-  | scale(to: Slot, Bits, factor: i32, constant: i32)
-  | add_two(to: Slot, Bits, first_factor: i32, Bits, second_factor: i32, constant: i32)
-  | add_more(to: Slot, Bits, factor: i32)
+  | scale(to: Slot, Bits, factor: Factor, constant: i32)
+  | add_two(to: Slot, Bits, first_factor: Factor, Bits, second_factor: Factor, constant: i32)
+  | add_more(to: Slot, Bits, factor: Factor)
   | copy_of(to: Slot, Operand)
   | compute(Operation, to: Slot, Operand, Operand)
   | compare(Relation, to: Slot, Operand, Operand)
+  // where the first differs from the last, but not the second
+  | overflow(to: Slot, Bits, Bits, Operand)
   | load_8(to: Slot, address: u16)
-  | load_16(to: Slot, address: u16)
+  | load_16(to: Slot, address: WordAddress)
   | load_24(to: Slot, address: u16)
   | load_32(to: Slot, address: u16)
+  | load_batch(Batch)
   | load_byte_at(to: Slot, address: Operand)
   | load_word_at(to: Slot, address: Operand)
   | store_8(address: u16, Operand)
-  | store_16(address: u16, Operand)
-  | store_24(address: u16, Operand)
-  | store_32(address: u16, Operand)
+  | store_16(address: WordAddress, Operand)
+  | store_batch(Batch)
   | output(Operand)
   | push_return(u32)
   | drop_return
@@ -69,9 +93,7 @@ pub data Blocks {
 // A block only starts with room for this many more calls, so its own can't overflow the stack.
 pub const max_calls_in_block = 4
 
-pub fn has_room_for_calls(returns: [Int]) -> Bool {
-  returns.size <= running.stack_depth - max_calls_in_block
-}
+pub fn has_room_for_calls(depth: Int) -> Bool { depth <= running.stack_depth - max_calls_in_block }
 
 pub type Reason =
   | done
@@ -80,125 +102,206 @@ pub type Reason =
 
 pub data Departure { steps: Int, reason: Reason }
 
-type Slots = [Int; slot_count]
+const output_room = 256
 
-inline fn Bits.get(self, slots: Slots) -> u32 { u32.wrap(slots[@slot] >> @shift) & @mask }
+// All but the memory that the inner loop works on. It's one record, to need just one register.
+type Core {
+  slots: [Int; slot_count] = [0; slot_count],
+  steps_left: Int,
+  by_entry: [Block],
+  input: [u8],
+  input_position: Size,
+  output: [u8; output_room] = [0; output_room],
+  output_size: Size = 0,
+  returns: [u32; running.stack_depth] = [0; running.stack_depth],
+  depth: Size,
+}
 
-inline fn Operand.get(self, slots: Slots) -> u32 { @bits.get(slots) +% @addend }
+inline fn Core.shifted(self, slot: Slot, shift: Shift) -> Int { @slots[slot] >> shift }
 
-// The sums that ops are made from can't overflow, and a guard would cost much of their time.
-inline fn Bits.times(self, factor: i32, slots: Slots) -> Int { Int(@get(slots)) *% Int(factor) }
+inline fn Core.bits(self, bits: Bits) -> u32 {
+  u32.wrap(@shifted(bits.slot, bits.shift)) & bits.mask
+}
+
+inline fn Core.get(self, operand: Operand) -> u32 { @bits(operand.bits) +% operand.addend }
+
+inline fn Core.times(self, bits: Bits, factor: Factor) -> Int { Int(@bits(bits)) * Int(factor) }
+
+// Runs ops from `first` until one needs more than this loop has, and returns that one's position.
+// There are no calls here, so that the compiler keeps the loop's variables in registers.
+simd fn Core.run(edit self, first: Size, ops: [Op], edit memory: [u8]) -> Size {
+  require memory.size == a8.memory_size
+
+  var at = first
+  loop {
+    match ops[at] {
+      :scale(to, bits, factor, constant) => @slots[to] = @times(bits, factor) + constant
+      :add_two(to, one, factor, other, other_factor, constant) =>
+        @slots[to] = @times(one, factor) + @times(other, other_factor) + constant
+      :add_more(to, bits, factor) => @slots[to] += @times(bits, factor)
+      :copy_of(to, operand) => @slots[to] = @get(operand)
+      :compute(operation, to, left, right) =>
+        @slots[to] = computed(operation, @get(left), @get(right))
+      :compare(relation, to, left, right) =>
+        @slots[to] = Int(holds(@get(left), relation, @get(right)))
+      :overflow(to, one, other, operand) => {
+        common = @get(operand)
+        @slots[to] = (@bits(one) ^ common) & ~(@bits(other) ^ common)
+      }
+      :load_8(to, address) => @slots[to] = memory[address]
+      :load_16(to, address) => @slots[to] = memory.load_le16(address)
+      :load_24(to, address) =>
+        @slots[to] = Int(memory.load_le16(address)) | (Int(memory[Int(address) + 2]) << 16)
+      :load_32(to, address) => @slots[to] = memory.load_le32(address)
+      :load_batch(batch) => {
+        for i in 0..batch_words {
+          @slots[batch.word_slots[i]] = memory.load_le16(batch.word_addresses[i])
+        }
+
+        for i in 0..batch_bytes {
+          @slots[batch.byte_slots[i]] = memory[batch.byte_addresses[i]]
+        }
+      }
+      :load_byte_at(to, address) => @slots[to] = memory[u16.wrap(@get(address))]
+      :load_word_at(to, address) => {
+        low = u16.wrap(@get(address))
+        @slots[to] = Int(memory[low]) | (Int(memory[low +% 1]) << 8)
+      }
+      :store_8(address, value) => memory[address] = u8.wrap(@get(value))
+      :store_16(address, value) => memory.store_le16(address, u16.wrap(@get(value)))
+      :store_batch(batch) => {
+        for i in 0..batch_words {
+          word = u16.wrap(@shifted(batch.word_slots[i], batch.word_shifts[i]))
+          memory.store_le16(batch.word_addresses[i], word)
+        }
+
+        for i in 0..batch_bytes {
+          byte = u8.wrap(@shifted(batch.byte_slots[i], batch.byte_shifts[i]))
+          memory[batch.byte_addresses[i]] = byte
+        }
+      }
+      :input(to, count, _) => {
+        @slots[to] = @input.le32(@input_position) else return at
+        @input_position += count
+      }
+      :output(value) => {
+        if @output_size >= output_room { return at }
+        @output[@output_size] = u8.wrap(@get(value))
+        @output_size += 1
+      }
+      :push_return(counter) => {
+        if not has_room_for_calls(@depth + 1) { return at }
+        @returns[@depth] = counter
+        @depth += 1
+      }
+      :drop_return => @depth -= 1
+      :jump_if(bits, low, span, exit, block) => if @bits(bits) -% low <= span {
+        if block == no_block or @steps_left <= 0 { return at }
+        @steps_left -= exit.steps
+        at = block
+        continue
+      }
+      :jump(exit, block) => {
+        if block == no_block or @steps_left <= 0 { return at }
+        @steps_left -= exit.steps
+        at = block
+        continue
+      }
+      :dispatch(entry, exit) => {
+        block = @by_entry.get(@get(entry)) else return at
+        if block == no_block or @steps_left <= 0 { return at }
+        @steps_left -= exit.steps
+        at = block
+        continue
+      }
+      :store_at(_, _, _) | :ret(_) => return at
+    }
+
+    at += 1
+  }
+}
 
 // Runs blocks from `first` on, until one has no successor. It stops within two blocks of taking
 // `min_steps`.
-pub simd fn Blocks.run(
+pub fn Blocks.run(
   self,
   first: Block,
   min_steps: Size,
   edit machine: Machine,
   edit serial: Serial,
 ) -> Departure {
-  var slots: Slots = [0; slot_count]
-  for i, value in machine.registers.values { slots[i] = value }
-  ops = @ops[..]
-  by_entry = @by_entry[..a8.memory_size]
-  edit memory = machine.memory[..a8.memory_size]
-  var next = Int(first), steps = 0, enough_steps: Int = min_steps
+  var core = Core {
+    steps_left: min_steps,
+    by_entry: @by_entry,
+    input: serial.input,
+    input_position: serial.position,
+    depth: machine.returns.size,
+  }
+
+  for i in 1..16 { core.slots[i] = machine.registers.values[i] }
+  for i, counter in machine.returns { core.returns[i] = u32(counter) }
+  var next: Size = first, steps_allowed: Int = min_steps
+  var exit = Exit { counter: 0, steps: 0 }, reason: Reason = :stuck
   loop {
-    next += 1
-    match ops[next - 1] {
-      :scale(to, bits, factor, constant) => slots[to] = bits.times(factor, slots) +% Int(constant)
-      :add_two(to, one, factor, other, other_factor, constant) =>
-        slots[to] = one.times(factor, slots) +% other.times(other_factor, slots) +% Int(constant)
-      :add_more(to, bits, factor) => slots[to] = slots[to] +% bits.times(factor, slots)
-      :copy_of(to, operand) => slots[to] = operand.get(slots)
-      :compute(operation, to, left, right) =>
-        slots[to] = computed(operation, left.get(slots), right.get(slots))
-      :compare(relation, to, left, right) =>
-        slots[to] = Int(holds(left.get(slots), relation, right.get(slots)))
-      :load_8(to, address) => slots[to] = memory[address]
-      :load_16(to, address) => slots[to] = memory.load_le16(address)
-      :load_24(to, address) =>
-        slots[to] = Int(memory.load_le16(address)) | (Int(memory[Int(address) + 2]) << 16)
-      :load_32(to, address) => slots[to] = memory.load_le32(address)
-      :load_byte_at(to, address) => slots[to] = memory[u16.wrap(address.get(slots))]
-      :load_word_at(to, address) => {
-        at = u16.wrap(address.get(slots))
-        slots[to] = Int(memory[at]) | (Int(memory[at +% 1]) << 8)
+    at = core.run(next, @ops, edit machine.memory)
+    next = at + 1
+    match @ops[at] {
+      :output(_) => {
+        serial.output.extend(core.output)
+        (core.output_size, next) = (0, at)
       }
-      :store_8(address, value) => memory[address] = u8.wrap(value.get(slots))
-      :store_16(address, value) => memory.store_le16(address, u16.wrap(value.get(slots)))
-      :store_24(address, value) => {
-        bytes = value.get(slots)
-        memory.store_le16(address, u16.wrap(bytes))
-        memory[Int(address) + 2] = u8.wrap(bytes >> 16)
-      }
-      :store_32(address, value) => memory.store_le32(address, value.get(slots))
-      :output(value) => serial.output.push(u8.wrap(value.get(slots)))
       :push_return(counter) => {
-        machine.returns.push(counter)
-        if not has_room_for_calls(machine.returns) { enough_steps = 0 }
+        // This block has room for its calls, but the next may not.
+        steps_allowed -= replace(edit core.steps_left, 0)
+        core.returns[core.depth] = counter
+        core.depth += 1
       }
-      :drop_return => machine.returns.pop()
-      :store_at(address, value, exit) => {
-        at = u16.wrap(address.get(slots))
-        if machine.is_protected[at] { return leave(edit machine, slots, exit, steps, :stuck) }
-        memory[at] = u8.wrap(value.get(slots))
+      :store_at(address, value, stuck) => {
+        exit = stuck
+        to = u16.wrap(core.get(address))
+        if machine.is_protected[to] { break }
+        machine.memory[to] = u8.wrap(core.get(value))
       }
-      :input(to, count, exit) => {
-        unread = serial.input[serial.position..]
-        if unread.size < count { return leave(edit machine, slots, exit, steps, :stuck) }
-        slots[to] = u32.wrap(unread.load_le64_padded())
-        serial.position += count
+      :input(to, count, stuck) => {
+        exit = stuck
+        unread = core.input[core.input_position..]
+        if unread.size < count { break }
+        core.slots[to] = Int(unread.load_le64_padded())
+        core.input_position += count
       }
-      :ret(exit) => {
-        counter = machine.returns.pop() else return leave(edit machine, slots, exit, steps, :stuck)
-        block = @by_counter.get(counter) else no_block
-        if block == no_block or steps >= enough_steps {
-          return leave(
-            edit machine,
-            slots,
-            Exit { ..exit, counter: u32(counter) },
-            steps + 1,
-            :done,
-          )
+      :ret(stuck) => {
+        exit = stuck
+        if core.depth == 0 { break }
+        core.depth -= 1
+        exit = Exit { counter: core.returns[core.depth], steps: stuck.steps + 1 }
+        block = @by_counter.get(exit.counter) else no_block
+        if block == no_block or core.steps_left <= 0 {
+          reason = :done
+          break
         }
 
-        (next, steps) = (block, steps + exit.steps + 1)
+        core.steps_left -= exit.steps
+        next = block
       }
-      :jump_if(bits, low, span, exit, block) => if bits.get(slots) -% low <= span {
-        if block == no_block or steps >= enough_steps {
-          return leave(edit machine, slots, exit, steps, :jumped(next - 1))
-        }
-
-        (next, steps) = (block, steps + exit.steps)
+      :jump_if(_, _, _, taken, _) | :jump(taken, _) => {
+        (exit, reason) = (taken, :jumped(at))
+        break
       }
-      :jump(exit, block) => {
-        if block == no_block or steps >= enough_steps {
-          return leave(edit machine, slots, exit, steps, :jumped(next - 1))
-        }
-
-        (next, steps) = (block, steps + exit.steps)
+      :dispatch(entry, taken) => {
+        core.slots[r32_machine.entry_register] = core.get(entry)
+        (exit, reason) = (taken, :done)
+        break
       }
-      :dispatch(operand, exit) => {
-        entry = operand.get(slots)
-        block = by_entry.get(entry) else no_block
-        if block == no_block or steps >= enough_steps {
-          slots[r32_machine.entry_register] = entry
-          return leave(edit machine, slots, exit, steps, :done)
-        }
-
-        (next, steps) = (block, steps + exit.steps)
-      }
+      else => panic("the inner loop runs the rest")
     }
   }
-}
 
-fn leave(edit machine: Machine, slots: Slots, exit: Exit, steps: Int, reason: Reason) -> Departure {
-  hint.no_inline()
-  for i in 0..16 { machine.registers.values[i] = u32(slots[i]) }
+  for i in 1..16 { machine.registers.values[i] = u32(core.slots[i]) }
+  machine.returns = core.returns[..core.depth].map(counter => Int(counter))
   machine.counter = exit.counter
-  Departure { steps: steps + exit.steps, reason }
+  serial.output.extend(core.output[..core.output_size])
+  serial.position = core.input_position
+  Departure { steps: steps_allowed - core.steps_left + exit.steps, reason }
 }
 
 // Has the jump at this position go straight to a block from now on.

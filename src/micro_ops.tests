@@ -22,7 +22,7 @@ test "a word is read, scaled, stored and sent" {
   ops: List<Op> = [
     :input(16, 2, exit_to(5)),
     :scale(17, Bits { slot: 16, shift: 0, mask: 0xffff }, -3, 1),
-    :store_24(0x100, value_of(17)),
+    :store_16(0x100, value_of(17)),
     :load_8(18, 0x101),
     :output(value_of(18)),
     :jump(exit_to(6), no_block),

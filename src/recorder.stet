@@ -73,40 +73,31 @@ fn Recorder.load_byte(edit self, address: u16) -> Value {
   @cells[index].value
 }
 
-// Returns the value of `size` bytes with the next one above them, if that takes no arithmetic.
-fn Recorder.with_next_byte(self, bytes: Value, size: Int, next: Value) -> Value? {
-  match (bytes, next) {
-    (:constant(low), :constant(high)) => :constant(low | (high << (8 * size)))
-    (:bits(_), :constant(0)) => bytes
-    (:bits(low), :bits(high)) if low.width == 8 * size => :bits(try @out.values.joined(low, high))
+// Returns the word that two bytes make, if that takes no arithmetic.
+fn Recorder.word_of(self, low: Cell, high: Cell) -> Value? {
+  if high.address != Int(low.address) + 1 { return none }
+  match (low.value, high.value) {
+    (:constant(below), :constant(above)) => :constant(below | (above << 8))
+    (:bits(_), :constant(0)) => low.value
+    (:bits(below), :bits(above)) if below.width == 8 => :bits(try @out.values.joined(below, above))
     else => none
   }
 }
 
 fn Recorder.write_memory(edit self) {
-  var index = 0
-  while index < @cells.size {
-    Cell { address, value, is_stale } = @cells[index]
-    var bytes = value, size = 1
-    if is_stale {
-      while size < 4 and @cells.get(index + size) is some(next) {
-        if not next.is_stale or next.address != address + size { break }
-        bytes = @with_next_byte(bytes, size, next.value) else break
-        size += 1
-      }
-
-      operand = @out.operand(bytes, u8(8 * size))
-      @out.add(match size {
-        1 => :store_8(address, operand)
-        2 => :store_16(address, operand)
-        3 => :store_24(address, operand)
-        else => :store_32(address, operand)
-      })
+  stale = @cells.filter(cell => cell.is_stale)
+  var stores = List<Op>(), index = 0
+  while stale.get(index) is some(cell) {
+    if stale.get(index + 1) is some(next) and @word_of(cell, next) is some(word) {
+      stores.push(:store_16(cell.address, @out.operand(word, 16)))
+      index += 2
+    } else {
+      stores.push(:store_8(cell.address, @out.operand(cell.value, 8)))
+      index += 1
     }
-
-    index += size
   }
 
+  @out.add_stores(stores)
   for edit cell in @cells { cell.is_stale = false }
 }
 

@@ -57,7 +57,7 @@ pub fn byte_at(memory: NodeId, address: u16) -> Value {
 }
 
 // Whether the field's node is never negative, and has no bits above the field.
-fn Values.is_top(self, field: Field) -> Bool {
+pub fn Values.is_top(self, field: Field) -> Bool {
   node = @nodes[field.node]
   node.kind is not :memory and node.low >= 0 and (node.high >> field.shift) <= mask(field.width)
 }
@@ -187,6 +187,13 @@ pub fn Values.compute(edit self, operation: Operation, left: Value, right: Value
   }
 
   @add_whole(:computed(operation, left, right), high)
+}
+
+// Returns the two values that this is the exclusive or of.
+pub fn Values.as_xor(self, value: Value) -> (Value, Value)? {
+  :bits(field) = value else return none
+  :computed(:bit_xor, left, right) = @nodes[field.node].kind else return none
+  if field.shift == 0 and @is_top(field) { (left, right) } else { none }
 }
 
 // Returns the carry or the borrow of a sum, if that's all that a field has above `width` bits.

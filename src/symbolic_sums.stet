@@ -8,7 +8,7 @@ pub data Sum { terms: List<Term>, constant: Int }
 
 // Within these limits, a sum can't overflow, and nor can a step in simplifying it.
 const max_terms = 6
-const max_factor = 1 << 26
+pub const max_factor = 1 << 26
 const max_shift = 30
 
 fn Sum.fits(self) -> Bool {
