@@ -89,10 +89,10 @@ fn Recorder.write_memory(edit self) {
   var stores = List<Op>(), index = 0
   while stale.get(index) is some(cell) {
     if stale.get(index + 1) is some(next) and @word_of(cell, next) is some(word) {
-      stores.push(:store_16(cell.address, @out.operand(word, 16)))
+      stores.push(:store_16(cell.address, @out.operand(@out.values.after_carries(word), 16)))
       index += 2
     } else {
-      stores.push(:store_8(cell.address, @out.operand(cell.value, 8)))
+      stores.push(:store_8(cell.address, @out.operand(@out.values.after_carries(cell.value), 8)))
       index += 1
     }
   }
@@ -242,10 +242,11 @@ fn Recorder.add(
       }
     }
     :transfer(:branch(test), distance) => {
-      // A branch back that data decides closes a loop, so the block ends there.
-      if distance > 0 and machine.counter != next {
+      was_taken = machine.counter != next
+      if was_taken and distance > 0 {
         _ = @leave_if(Test { ..test, relation: test.relation.opposite() }, next, code, setting)
-      } else if @leave_if(test, at + distance, code, setting) and distance <= 0 {
+      } else if @leave_if(test, at + distance, code, setting) and was_taken {
+        // It closes a loop that data decides, so the block ends here.
         return :ends_at(next)
       }
     }

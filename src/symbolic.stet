@@ -24,14 +24,27 @@ pub type Kind =
   | computed(Operation, Value, Value)
   | compared(Relation, Value, Value)
 
-// `low` and `high` bound the node's number, unless it's memory.
-pub data Node { kind: Kind, low: Int, high: Int, alias: Alias? = none }
+pub data Node {
+  kind: Kind,
+  low: Int,  // These two bound its number, unless it's memory.
+  high: Int,
+  layout: Int? = none,  // as `Sum.layout` returns it
+  alias: Alias? = none,
+}
 
 // A node's bits from `shift` up are also this field of a later node, which is a wider sum.
 data Alias { shift: u32, field: Field }
 
+fn Alias.of(self, field: Field) -> Field? {
+  offset = Int(field.shift) - @shift
+  if offset < 0 or offset + field.width > @field.width { return none }
+  Field { ..field, node: @field.node, shift: @field.shift + u32(offset) }
+}
+
 // A node is only calculated from earlier ones.
-pub type Values { pub readonly nodes: List<Node> = [] }
+pub type Values { pub readonly nodes: List<Node> = [], last_addition: Addition? = none }
+
+data Addition { left: Value, factor: Int, right: Value, result: Value }
 
 pub fn Values.new() -> Values { Values {} }
 
@@ -83,9 +96,9 @@ pub fn Values.highest(self, value: Value) -> u32 {
 fn Values.possible_ones(self, value: Value) -> u32 {
   match value {
     :constant(number) => number
-    :bits(field) => {
-      :sum(sum) = @nodes[field.node].kind else return mask(field.width)
-      u32.wrap((sum.constant | (-1 << sum.fixed_bits())) >> field.shift) & mask(field.width)
+    :bits(field) => match @nodes[field.node].layout {
+      some(ones) => u32.wrap(ones >> field.shift) & mask(field.width)
+      none => mask(field.width)
     }
   }
 }
@@ -100,7 +113,11 @@ fn Values.field_of(edit self, id: NodeId, shift: u32, width: Width) -> Value {
 
   needed = if node.low >= 0 { u8(min((node.high >> shift).bit_width(), width)) } else { width }
   field = Field { node: id, shift, width: needed }
-  if node.kind is :sum(sum) { @field_of_sum(sum, field) } else { :bits(field) }
+  if node.layout is some(ones) and node.kind is :sum(sum) and (shift > 0 or ones > mask(needed)) {
+    if @part_of_layout(sum, shift, needed) is some(part) { return part }
+  }
+
+  :bits(field)
 }
 
 // Returns the value's bits from `shift` up, and no more than `width` of them.
@@ -120,13 +137,25 @@ pub fn Values.bits(edit self, value: Value, shift: u32, width: Width) -> Value {
 // Returns the latest field that's known to have the same bits.
 fn Values.latest(self, field: Field) -> Field {
   var same = field
-  while @nodes[same.node].alias is some(alias) {
-    offset = Int(same.shift) - alias.shift
-    if offset < 0 or offset + same.width > alias.field.width { break }
-    same = Field { ..same, node: alias.field.node, shift: alias.field.shift + u32(offset) }
+  while @nodes[same.node].alias is some(alias) { same = alias.of(same) else break }
+  same
+}
+
+// Returns low bytes as part of the sum that their carry went into, which is likely to be needed
+// too.
+pub fn Values.after_carries(self, value: Value) -> Value {
+  :bits(first) = value else return value
+  var field = first
+  while @nodes[field.node].alias is some(alias) and @is_carried(field.node, alias) {
+    field = alias.of(field) else break
   }
 
-  same
+  :bits(field)
+}
+
+fn Values.is_carried(self, id: NodeId, alias: Alias) -> Bool {
+  node = @nodes[id]
+  node.kind is :sum(_) and alias.shift == 0 and node.high >> alias.field.width <= 1
 }
 
 fn Values.extended_down(self, high: Field, low: Field) -> Field? {
@@ -235,30 +264,52 @@ pub fn Range.has(self, number: u32) -> Bool { number -% @first <= @span }
 
 pub type Condition = known(Bool) | within(Field, Range)
 
+pub fn Condition.opposite(self) -> Condition {
+  match self {
+    :known(answer) => :known(not answer)
+    :within(field, range) => {
+      :within(field, Range {
+        first: range.first +% range.span +% 1,
+        span: u32.max_value() - 1 - range.span,
+      })
+    }
+  }
+}
+
+fn Values.is_between(self, field: Field, from: Int, to: Int) -> Condition {
+  high = @highest_of(field)
+  (first, last) = (max(from, 0), min(to, high))
+  if first > last { return :known(false) }
+  if first == 0 and last == high { return :known(true) }
+
+  // The top of a field plus a constant is tested without the sum. If that's negative, its top is
+  // above 2^31, and so not in the range either.
+  node = @nodes[field.node]
+  is_small_top = field.width == 32 and last < 1 << 31 and field.shift <= max_shift
+  if node.kind is :sum(sum) and sum.terms is [Term { factor: 1, field: inner }] {
+    if @is_top(field) or (is_small_top and node.high >> field.shift <= mask(32)) {
+      lowest = (first << field.shift) - sum.constant
+      return @is_between(inner, lowest, ((last + 1) << field.shift) - 1 - sum.constant)
+    }
+  }
+
+  :within(field, Range { first: u32(first), span: u32(last - first) })
+}
+
 fn Values.condition_on(self, value: Value, relation: Relation, limit: u32) -> Condition {
   field = match value {
     :constant(number) => return :known(r32_machine.holds(number, relation, limit))
     :bits(field) => field
   }
 
-  high = @highest_of(field)
-  (first, last): (Int, Int) = match relation {
-    :equal | :different => (limit, limit)
-    :below | :at_least => (0, Int(limit) - 1)
-    :at_most | :above => (0, limit)
+  match relation {
+    :equal => @is_between(field, limit, limit)
+    :different => @is_between(field, limit, limit).opposite()
+    :below => @is_between(field, 0, Int(limit) - 1)
+    :at_least => @is_between(field, 0, Int(limit) - 1).opposite()
+    :at_most => @is_between(field, 0, limit)
+    :above => @is_between(field, 0, limit).opposite()
   }
-
-  is_inside = relation is :equal | :below | :at_most
-  if first > min(last, high) { return :known(not is_inside) }
-  if first == 0 and last >= high { return :known(is_inside) }
-  if is_inside {
-    return :within(field, Range { first: u32(first), span: u32(last - first) })
-  }
-
-  :within(field, Range {
-    first: u32.wrap(last + 1),
-    span: u32(u32.max_value() - 1 - (last - first)),
-  })
 }
 
 pub fn Values.condition(edit self, left: Value, relation: Relation, right: Value) -> Condition {

@@ -67,10 +67,17 @@ fn Trial.compare(edit self, left: Pair, relation: Relation, right: Pair) -> Pair
 }
 
 // These two work a byte at a time, as a translation does. They return the carry.
-fn Trial.add(edit self, operation: Operation, edit total: [Pair], more: [Pair]) -> Pair {
+fn Trial.add(
+  edit self,
+  operation: Operation,
+  edit total: [Pair],
+  more: [Pair],
+  is_carry_first: Bool,
+) -> Pair {
   var carry = constant(0)
   for i, byte in more {
-    sum = @compute(operation, @compute(operation, total[i], carry), byte)
+    (first, second) = if is_carry_first { (carry, byte) } else { (byte, carry) }
+    sum = @compute(operation, @compute(operation, total[i], first), second)
     total[i] = @compute(:bit_and, sum, constant(255))
     carry = @compare(sum, :above, constant(255))
   }
@@ -101,7 +108,8 @@ fn Trial.take_any_step(edit self, edit rng: Rng, edit pairs: List<Pair>) {
     4 => @compare(left, any_of(edit rng, Relation.all), right)
     5..=7 => {
       more = copy pairs[from..from + size]
-      @add(any_of(edit rng, [Operation.add, :subtract]), edit pairs[at..at + size], more)
+      operation = any_of(edit rng, [Operation.add, :subtract])
+      @add(operation, edit pairs[at..at + size], more, rng.chance(0.5))
     }
     8..=9 => @rotate_right(edit pairs[at..at + size], pairs[0])
     10 => {
@@ -138,13 +146,14 @@ fn Trial.expect_product(self, bytes: [Pair], factor: Int) {
 }
 
 test "shifting and adding becomes one product, whichever way it shifts" {
+  is_carry_first = each(false, true)
   for multiplier in 3..256 by 2 {
     var trial = Trial([0xfe, 0xff, 0x55])
     var product: List<Pair> = [trial.load(2), constant(0), constant(0)]
     var shifted: List<Pair> = [trial.load(0), trial.load(1), constant(0)]
     for bit in 0..8 {
       carry = if (multiplier >> bit) % 2 == 1 {
-        trial.add(:add, edit product[1..], shifted[..2])
+        trial.add(:add, edit product[1..], shifted[..2], is_carry_first)
       } else {
         constant(0)
       }
@@ -155,10 +164,40 @@ test "shifting and adding becomes one product, whichever way it shifts" {
     trial.expect_product(product, multiplier)
     product.fill(constant(0))
     for bit in 0..8 {
-      if (multiplier >> bit) % 2 == 1 { _ = trial.add(:add, edit product, shifted) }
-      _ = trial.add(:add, edit shifted, copy shifted)
+      if (multiplier >> bit) % 2 == 1 { _ = trial.add(:add, edit product, shifted, is_carry_first) }
+      _ = trial.add(:add, edit shifted, copy shifted, is_carry_first)
     }
 
     trial.expect_product(product, multiplier)
   }
+}
+
+test "words that are worked on a byte at a time stay whole" {
+  var rng = random.new(1), split = 0
+  for _ in 0..300 {
+    var trial = Trial(rng.bytes(8))
+    var bytes = List.filled_by(8, i => trial.load(u16(i)))
+    for _ in 0..8 {
+      at = 2 * rng.below(4)
+      from = 2 * rng.below(4)
+      more = if from == at {
+        List.filled_by(2, _ => constant(u32(rng.between(1, 255))))
+      } else {
+        copy bytes[from..from + 2]
+      }
+
+      operation = any_of(edit rng, [Operation.add, :subtract])
+      carry = trial.add(operation, edit bytes[at..at + 2], more, rng.chance(0.5))
+      for i in 0..rng.below(3) {
+        top = if i == 0 and carry.value is :bits(_) { carry } else { constant(0) }
+        _ = trial.rotate_right(edit bytes[at..at + 2], top)
+      }
+
+      if bytes[at].value is :bits(low) and bytes[at + 1].value is :bits(high) {
+        split += Int(trial.values.joined(low, high) is none)
+      }
+    }
+  }
+
+  expect split == 0
 }

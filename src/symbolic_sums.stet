@@ -7,7 +7,7 @@ pub data Term { factor: Int, field: Field }
 pub data Sum { terms: List<Term>, constant: Int }
 
 // Within these limits, a sum can't overflow, and nor can a step in simplifying it.
-const max_terms = 6
+const max_terms = 10
 pub const max_factor = 1 << 26
 const max_shift = 30
 
@@ -17,11 +17,17 @@ fn Sum.fits(self) -> Bool {
     and @terms.all(term => term.factor.abs() <= max_factor)
 }
 
-// How many of the lowest bits are just the constant's.
-fn Sum.fixed_bits(self) -> Int {
-  var factors = 0
-  for term in @terms { factors |= term.factor }
-  min(factors.trailing_zeros(), 62)
+// Returns the bits that may be 1, if the sum only lays fields side by side, as rotates do.
+fn Sum.layout(self) -> Int? {
+  var ones = @constant
+  for Term { factor, field } in @terms {
+    if factor < 0 or (field.width > 1 and not factor.is_power_of_two()) { return none }
+    own = factor * mask(field.width)
+    if ones & own != 0 { return none }
+    ones |= own
+  }
+
+  if ones >= 0 { ones } else { none }
 }
 
 // Adds a term, and combines it with any that has the same field, or the bits beside it.
@@ -48,18 +54,31 @@ fn Values.combined(self, one: Term, other: Term) -> Term? {
   Term { ..low, field: try @joined(low.field, high.field) }
 }
 
+fn Values.add_value(self, edit sum: Sum, factor: Int, value: Value) {
+  match value {
+    :constant(number) => sum.constant += factor * i32.wrap(number)
+    :bits(field) => @add_term(edit sum, Term { factor, field })
+  }
+}
+
 // Returns `left + factor * right` in 32 bits, or none if that would be too large a sum.
 fn Values.add_up(edit self, left: Value, factor: Int, right: Value) -> Value? {
   if right == :constant(0) { return left }
   var sum = Sum { terms: [], constant: 0 }
-  for (times, value) in [(1, left), (factor, right)] {
-    match value {
-      :constant(number) => sum.constant += times * i32.wrap(number)
-      :bits(field) => @add_term(edit sum, Term { factor: times, field })
-    }
+
+  // Two bytes and a carry are added in two steps, but simplify best when they're seen together.
+  if @last_addition is some(last) and last.result == left {
+    @add_value(edit sum, 1, last.left)
+    @add_value(edit sum, last.factor, last.right)
+  } else {
+    @add_value(edit sum, 1, left)
   }
 
-  if sum.fits() { @simplest(sum) } else { none }
+  @add_value(edit sum, factor, right)
+  if not sum.fits() { return none }
+  result = @simplest(sum)
+  @last_addition = if factor.abs() == 1 { Addition { left, factor, right, result } } else { none }
+  result
 }
 
 // Another way to write a term: `times` a sum, without its lowest bits if those are `dropped`.
@@ -85,7 +104,7 @@ fn Values.expansion(self, sum: Sum, term: Term, shift_so_far: u32) -> Expansion?
     }
   }
 
-  // As in (x >> 2) + x, the field may be the top of another in the sum.
+  // As in (x >> 2) + x, the field may be the top of another in the sum. Bytes wait for their carry.
   if factor != 1 { return none }
   wider = (try sum.terms.first_where(other => other.field.ends_like(field))).field
   dropped = Field { ..wider, width: wider.width - field.width }
@@ -94,7 +113,7 @@ fn Values.expansion(self, sum: Sum, term: Term, shift_so_far: u32) -> Expansion?
 
 fn Field.ends_like(self, narrower: Field) -> Bool {
   @node == narrower.node
-    and @width > narrower.width
+    and @width > max(narrower.width, 8)
     and @shift + @width == narrower.shift + narrower.width
 }
 
@@ -116,18 +135,21 @@ fn Values.expanded(self, sum: Sum, index: Size, expansion: Expansion) -> Sum {
   wider
 }
 
-// Expands the first term that it pays to. Carries go first, and always pay, since the bytes around
-// them can only be joined afterward. Otherwise a sum of up to two terms takes one step to run.
+// Expands the first term that it pays to. Carries go first, since the bytes around them can only be
+// joined afterward. They always pay, and so do layouts. Otherwise, the sum mustn't get more terms
+// than it had, or than one op can add.
 fn Values.expand_one(self, sum: Sum, shift_so_far: u32) -> (Sum, Field?)? {
+  is_layout = sum.layout() is not none
   for is_carry in [true, false] {
     for i, term in sum.terms {
       if (term.field.width == 1) != is_carry { continue }
+      has_layout = @nodes[term.field.node].layout is not none
+      if is_layout and not has_layout { continue }
       expansion = @expansion(sum, term, shift_so_far) else continue
       if shift_so_far + (expansion.dropped?.width else 0) > max_shift { continue }
       wider = @expanded(sum, i, expansion)
-      if wider.fits() and (is_carry or wider.terms.size <= max(sum.terms.size, 2)) {
-        return (wider, expansion.dropped)
-      }
+      pays = is_carry or has_layout or wider.terms.size <= max(sum.terms.size, 2)
+      if pays and wider.fits() { return (wider, expansion.dropped) }
     }
   }
 
@@ -139,8 +161,11 @@ fn Values.simplest(edit self, take sum: Sum) -> Value {
   var shift: u32 = 0, shifted_out = List<Field>()
   loop {
     if sum.terms.is_empty() { return :constant(u32.wrap(sum.constant >> shift)) }
-    if sum.terms is [Term { factor: 1, field }] and sum.constant == 0 {
-      return @bits(:bits(field), shift, 32)
+    if sum.terms is [Term { factor: 1, field }] {
+      if sum.constant == 0 { return @bits(:bits(field), shift, 32) }
+
+      // A store or a test can add a constant for nothing.
+      if field.shift > 0 and 1 < field.width < 32 { break }
     }
 
     (wider, dropped) = @expand_one(sum, shift) else break
@@ -152,7 +177,7 @@ fn Values.simplest(edit self, take sum: Sum) -> Value {
   }
 
   (low, high) = @bounds(sum.terms, sum.constant)
-  node = @add_node(Node { kind: :sum(sum), low, high })
+  node = @add_node(Node { layout: sum.layout(), kind: :sum(sum), low, high })
   var position = shift
   for field in shifted_out {
     position -= field.width
@@ -175,24 +200,22 @@ fn Values.bounds(self, terms: [Term], constant: Int) -> (Int, Int) {
   (low, high)
 }
 
-// Bits that were only shifted into place are still a field of the node that they came from.
-fn Values.field_of_sum(edit self, sum: Sum, field: Field) -> Value {
-  Field { node, shift, width } = field
-  if shift + width <= sum.fixed_bits() {
-    return :constant(u32.wrap(sum.constant >> shift) & mask(width))
+// Returns some bits of a layout, as a layout of just the fields that are there.
+fn Values.part_of_layout(edit self, layout: Sum, shift: u32, width: Width) -> Value? {
+  var part = Sum { terms: [], constant: (layout.constant >> shift) & mask(width) }
+  for Term { factor, field } in layout.terms {
+    ones = ((factor * mask(field.width)) >> shift) & mask(width)
+    if ones == 0 { continue }
+    if field.width == 1 {
+      @add_term(edit part, Term { factor: ones, field })
+    } else {
+      skipped = u32(max(Int(shift) - factor.trailing_zeros(), 0))
+      kept = @bits(:bits(field), skipped, u8(ones.count_ones()))
+      @add_value(edit part, 1 << ones.trailing_zeros(), kept)
+    }
   }
 
-  top = sum.terms.max_by(term => term.factor) else panic("a sum has a term")
-  if not top.factor.is_power_of_two() or @nodes[node].low < 0 { return :bits(field) }
-  position = u32(top.factor.trailing_zeros())
-  highest_below = @nodes[node].high - top.factor * @highest_of(top.field)
-  if highest_below >= top.factor { return :bits(field) }
-  if shift >= position { return @bits(:bits(top.field), shift - position, width) }
-
-  if sum.terms.size > 1 or (shift == 0 and @is_top(field)) { return :bits(field) }
-  gap = position - shift
-  kept = @bits(:bits(top.field), 0, width - u8(gap))
-  @add_up(:constant(u32(sum.constant >> shift)), 1 << gap, kept) else :bits(field)
+  if part.fits() { @simplest(part) } else { none }
 }
 
 // Returns a field and a constant whose sum has the same lowest `width` bits as the value.
