@@ -9,13 +9,14 @@ import ./running { Progress, Runnable, Serial }
 
 // These only affect its speed and memory.
 pub data Tuning {
-  warm_up_steps: Size = 20_000,  // A shorter run isn't worth compiling.
-  detour_steps: Steps = 50,      // for the plain machine, when no block can run
-  max_block_steps: Steps = 2000,
+  warm_up_steps: Size = 20_000,    // A shorter run isn't worth compiling.
+  detour_steps: DetourSteps = 50,  // for the plain machine, when no block can run
+  max_block_steps: BlockSteps = 2000,
   max_ops: Size = 1 << 19,  // With more, all of the blocks are dropped.
 }
 
-type Steps = u16 where it > 0
+type DetourSteps = Size where it > 0
+type BlockSteps = u16 where 4 <= it <= 10_000
 
 pub type Machine {
   plain: r32_machine.Machine,  // Its registers are only right while they're live.

@@ -9,7 +9,7 @@ fn expect_same_as_plain(boot: Boot, seed: u64, pieces: Int = 12) {
   tuning = Tuning {
     warm_up_steps: any_of(edit rng, [0, 0, 30]),
     detour_steps: any_of(edit rng, [1, 1, 7]),
-    max_block_steps: any_of(edit rng, [3, 20, 100, 400]),
+    max_block_steps: any_of(edit rng, [6, 20, 100, 400]),
     max_ops: any_of(edit rng, [50, 10_000, 10_000]),
   }
 
@@ -32,6 +32,7 @@ fn expect_same_as_plain(boot: Boot, seed: u64, pieces: Int = 12) {
 
 fn expect_same_for(seed: u64) {
   expect_same_as_plain(r32_samples.handwritten(seed), seed)
+  expect_same_as_plain(r32_samples.word_arithmetic(seed), seed)
   if r32_samples.translated(samples.sample(seed, 60)) is some(boot) {
     expect_same_as_plain(boot, seed)
   }

@@ -71,6 +71,7 @@ pub type Op =
   | output(Operand)
   | push_return(u32)
   | drop_return
+  | add_steps(Bits, u8)  // that many times the bits
   // These three leave the instruction at their exit to the plain machine, if it's about to stop.
   | store_at(address: Operand, value: Operand, Exit)
   | input(to: Slot, count: u8, Exit)
@@ -195,6 +196,7 @@ simd fn Core.run(edit self, first: Size, ops: [Op], edit memory: [u8]) -> Size {
         @depth += 1
       }
       :drop_return => @depth -= 1
+      :add_steps(bits, steps) => @steps_left -= @times(bits, steps)
       :jump_if(bits, low, span, exit, block) => if @bits(bits) -% low <= span {
         if block == no_block or @steps_left <= 0 { return at }
         @steps_left -= exit.steps

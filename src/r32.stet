@@ -44,6 +44,9 @@ pub table Access | mnemonic: Str {
 
 pub type Trap = halt | illegal | untranslated
 pub data Test { left: Register, relation: Relation, right: Operand }
+
+pub fn Test.opposite(self) -> Test { Test { ..self, relation: @relation.opposite() } }
+
 pub type Transfer = jump | call | branch(Test)
 
 pub type Instruction =

@@ -1,5 +1,6 @@
 // Makes up firmware for the new machine that no translation would hold, as well as some that would.
 import random { Rng }
+import ./assembler
 import ./firmware { Firmware, Span }
 import ./r32 { Access, Instruction, Operand, Operation, Register, Relation, Test }
 import ./linker { Linker }
@@ -79,4 +80,58 @@ pub fn handwritten(seed: u64) -> Boot {
 pub fn translated(sample: samples.Sample) -> Boot? {
   translation = translator.translate(sample.image, sample.entries) catch _ { return none }
   Boot { firmware: translation.firmware, entry: sample.entries[0], input: sample.input }
+}
+
+const word_routines: List<Text> = [
+  "lda A / add B / sta A / lda A + 1 / adc B + 1 / sta A + 1",
+  "lda A / sub B / sta A / lda A + 1 / sbc B + 1 / sta A + 1",
+  "lda A / adc #N / sta A / lda A + 1 / adc #N / sta A + 1",
+  "lda A / cmp B / lda A + 1 / sbc #N",
+  "lda A / add B / sta A / jnc L / inc A + 1 / L:",
+  "lda A / sub B / sta A / jnc L / dec A + 1 / L:",
+  "lda A / shr / jnc L / inc B / L:",
+  "lda A + 1 / ror / sta A + 1 / lda A / ror / sta A",
+  "lda A + 1 / shr / sta A + 1 / lda A / ror / sta A",
+  "lda A + 1 / shl / lda A + 1 / ror / sta A + 1 / lda A / ror / sta A",
+  "lda A / shl / sta A / lda A + 1 / rol / sta A + 1",
+  "lda A / xor #255 / add #1 / sta A / lda A + 1 / xor #255 / adc #0 / sta A + 1",
+  "lda A / sta B / lda A + 1 / sta B + 1",
+  "lda #N / sta A / lda #0 / sta A + 1",
+  "ldx #8 / L: lda A + 1 / ror / sta A + 1 / lda A / ror / sta A / dex / jnz L",
+  "lda #N / call multiply",
+  "lda A / call multiply",
+  "lda gain / call multiply",
+  "ldx A / lda B,x / sta A,x",
+  "jnv L / out / L:",
+  "jc L / lda A / out / L:",
+  "in / sta A",
+  "tfa / out",
+]
+
+const word_program = """
+  jmi vector
+  vector: .word 0
+  gain: .byte N
+  multiply: sta 0x1008 / ldx #8
+  bit: lda 0x1008 / shr / sta 0x1008 / jnc shift
+  lda 0x1002 / add 0x1000 / sta 0x1002 / lda 0x1003 / adc 0x1001 / sta 0x1003
+  shift: lda 0x1003 / ror / sta 0x1003 / lda 0x1002 / ror / sta 0x1002 / dex / jnz bit / ret
+  """
+
+// A translation of a loop that works on 16-bit numbers, in the ways that real firmware does.
+pub fn word_arithmetic(seed: u64) -> Boot {
+  var rng = random.new(seed), source = "in / sta 0x1000 / in / sta 0x1001\n"
+  for i in 0..rng.between(1, 14) {
+    routine = any_of(edit rng, word_routines)
+      .replace("A", "{0x1000 + rng.below(6)}")
+      .replace("B", "{0x1000 + 2 * rng.below(4)}")
+    source.add(
+      routine.replace("L", "label{i}").replace("N", "{any_constant(edit rng) % 256}") + "\n"
+    )
+  }
+
+  source.add(word_program.replace("N", "{rng.below(256)}"))
+  image = assembler.assemble(source.replace(" / ", "\n")).image
+  translated(samples.Sample { image, entries: [0], input: rng.bytes(300) })
+    else panic("it's accepted")
 }

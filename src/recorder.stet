@@ -3,6 +3,8 @@
 // A block goes on through jumps, calls, returns and any branch that constants decide, so a counted
 // loop is unrolled. At any other branch it goes the way that the machine did, and has an exit for
 // the other way. Registers and memory are only brought up to date before an exit.
+part recorder_branches
+
 import ./block_writer { BlockWriter }
 import ./live_registers { LiveRegisters, RegisterSet, only }
 import ./micro_ops { Exit, Op, no_block }
@@ -31,6 +33,7 @@ type Recorder {
   returns_pushed: Size = 0,
   input: OpenInput? = none,
   steps: u16 = 0,
+  optional_steps: u16 = 0,  // those that `add_steps` ops may add
   has_branched: Bool = false,
 }
 
@@ -166,19 +169,6 @@ fn Recorder.receive(edit self, counter: Int, code: [u8], setting: Setting) -> Va
   @out.values.bits(bytes, 0, 8)
 }
 
-// Adds an exit for when the test passes. Returns false if it never can, or always does.
-fn Recorder.leave_if(edit self, test: Test, target: Int, code: [u8], setting: Setting) -> Bool {
-  condition = @out.values.condition(@registers[test.left], test.relation, @read(test.right))
-  :within(field, range) = condition else return false
-
-  // Calculating the field first saves a copy of any register that it needs and the exit replaces.
-  _ = @out.bits(field)
-  exit = Exit { ..@exit_to(target, code, setting), steps: @steps + 1 }
-  @out.add(:jump_if(@out.bits(field), range.first, range.span, exit, no_block))
-  @has_branched = true
-  true
-}
-
 fn Recorder.end_at(edit self, counter: Int, code: [u8], setting: Setting) {
   if counter == setting.boot {
     @write_state(setting.live.at(code, counter) & ~only(entry_register))
@@ -205,12 +195,13 @@ fn Recorder.can_record(self, instruction: Instruction, machine: Machine) -> Bool
 // registers, their copies and one more instruction.
 fn Recorder.is_full(self, setting: Setting) -> Bool {
   @out.values.nodes.size + 4 * @bytes_loaded > micro_ops.slot_count - 64
-    or @steps == setting.max_block_steps
+    or @steps + @optional_steps + increment_steps >= setting.max_block_steps
 }
 
 // What comes after an instruction.
 type Outcome =
   | goes_on
+  | rejoins_at(Int)  // The block covers both ways to there.
   | ends_at(Int)
   | returns  // to a caller from before the block
 
@@ -241,15 +232,8 @@ fn Recorder.add(
         }
       }
     }
-    :transfer(:branch(test), distance) => {
-      was_taken = machine.counter != next
-      if was_taken and distance > 0 {
-        _ = @leave_if(Test { ..test, relation: test.relation.opposite() }, next, code, setting)
-      } else if @leave_if(test, at + distance, code, setting) and was_taken {
-        // It closes a loop that data decides, so the block ends here.
-        return :ends_at(next)
-      }
-    }
+    :transfer(:branch(test), distance) =>
+      return @branch(test, next, at + distance, machine, setting)
     :transfer(:jump, distance) => if distance <= 0 and @has_branched {
       return :ends_at(at + distance)
     }
@@ -282,7 +266,7 @@ pub fn record(
   setting: Setting,
   edit ops: List<Op>,
 ) -> Size {
-  var recorder = Recorder(), outcome: Outcome = :goes_on
+  var recorder = Recorder(), outcome: Outcome = :goes_on, steps = 0
   if entry is some(address) { recorder.set(entry_register, :constant(address)) }
   while outcome is :goes_on and not recorder.is_full(setting) {
     at = machine.counter
@@ -292,13 +276,20 @@ pub fn record(
     if machine.execute(instruction, size, edit serial) is not none { break }
     outcome = recorder.add(instruction, at, at + size, machine, setting)
     recorder.steps += 1
+    steps += 1
+    if outcome is :rejoins_at(counter) {
+      if machine.counter != counter {
+        steps += running.run(edit machine, edit serial, increment_steps).steps
+      }
+
+      outcome = :goes_on
+    }
   }
 
-  steps = recorder.steps
   if steps == 0 { return 0 }
   match outcome {
     :goes_on => recorder.end_at(machine.counter, machine.code, setting)
-    :ends_at(counter) => recorder.end_at(counter, machine.code, setting)
+    :ends_at(counter) | :rejoins_at(counter) => recorder.end_at(counter, machine.code, setting)
     :returns => {}
   }
 

@@ -253,6 +253,7 @@ pub fn Values.compare(edit self, left: Value, relation: Relation, right: Value) 
     }
   }
 
+  if relation is :different and right == :constant(0) and @highest(left) == 1 { return left }
   if relation is :below and @borrow(left, right) is some(bit) { return bit }
   @add_whole(:compared(relation, left, right), 1)
 }
