@@ -51,10 +51,11 @@ fn Machine.record_block(edit self, edit serial: Serial) -> Size {
     @setting = Setting { boot: @boot, live, max_block_steps: @tuning.max_block_steps }
   }
 
-  setting = @setting else panic("it was just made")
-  (counter, entry, block) = (@plain.counter, @entry(), u32(@blocks.ops.size))
-  steps = recorder.record(edit @plain, edit serial, entry, setting, edit @blocks.ops)
-  if steps == 0 {
+  entry = @entry()
+  edit setting = @setting else panic("it was just made")
+  (counter, block) = (@plain.counter, u32(@blocks.ops.size))
+  recording = recorder.record(edit @plain, edit serial, entry, edit setting, edit @blocks.ops)
+  if not recording.has_block {
     @plain_steps = @tuning.detour_steps
   } else if entry is some(address) {
     @blocks.by_entry[address] = block
@@ -62,7 +63,7 @@ fn Machine.record_block(edit self, edit serial: Serial) -> Size {
     @blocks.by_counter[counter] = block
   }
 
-  steps
+  recording.steps
 }
 
 fn Machine.run_blocks(edit self, first: Block, min_steps: Size, edit serial: Serial) -> Int {

@@ -58,3 +58,29 @@ test "the same, for the panel" (readings: List<(u8, u16)>, seed: u64) {
   sample = Sample { image, entries: [0, 0x1a, 0x51, 0x60, 0x7a], input }
   expect_same_as_plain(r32_samples.translated(sample) else panic("it's accepted"), seed, 40)
 }
+
+// Returns how many ops the block for entry point 0 has, once the program has run for a while.
+fn ops_for(source: Str) -> Int {
+  image = assembler.assemble(source.replace(" / ", "\n")).image
+  sample = Sample { image, entries: [0], input: random.new(1).bytes(400) }
+  boot = r32_samples.translated(sample) else panic("it's accepted")
+  var machine = Machine(boot.firmware, 0, Tuning { warm_up_steps: 0 })
+  var serial = Serial { input: boot.input }
+  expect machine.run_turn(edit serial, 1_000_000).stop == :out_of_input
+  machine.blocks.ops[machine.blocks.by_entry[0]..].find_where(op => op is :dispatch(_, _))
+    else panic("it loops")
+}
+
+test "a whole multiplication takes a few ops, wherever its multiplier is and however it carries" {
+  multiplier = each("#173", "gain")
+  carry = each("lda 0x104 / adc #0 / sta 0x104", "jnc skip / inc 0x104")
+  expect ops_for("""
+    in / sta 0x100 / in / sta 0x101 / lda {multiplier} / sta 0x105 / ldx #8
+    bit: lda 0x105 / shl / sta 0x105 / jnc skip
+    lda 0x102 / add 0x100 / sta 0x102 / lda 0x103 / adc 0x101 / sta 0x103 / {carry}
+    skip: dex / jnz bit / jmi vector
+    gain: .byte 173
+    vector: .word 0
+    """)
+    < 25
+}

@@ -13,8 +13,13 @@ import ./r32_machine { Machine, entry_register }
 import ./running { Serial }
 import ./symbolic { Field, NodeId, Value }
 
-// What doesn't change while a machine runs.
-pub data Setting { boot: Int, live: LiveRegisters, max_block_steps: u16 }
+// What's known about the whole of the code.
+pub data Setting {
+  boot: Int,
+  live: LiveRegisters,
+  max_block_steps: u16,
+  multiplier_loads: Set<Int> = Set(),  // where they are in the code
+}
 
 // A byte at a fixed address that the block has used. It's stale until memory has its value.
 data Cell { address: u16, value: Value, is_stale: Bool }
@@ -35,13 +40,17 @@ type Recorder {
   steps: u16 = 0,
   optional_steps: u16 = 0,  // those that `add_steps` ops may add
   has_branched: Bool = false,
+  is_for_entry: Bool,
+  loaded_bytes: List<LoadedByte> = [],
 }
 
-fn Recorder.new() -> Recorder {
+fn Recorder.new(entry: u16?) -> Recorder {
   var out = BlockWriter(), registers = [Value.constant(0); 16]
   for register in 1..16 { registers[register] = block_writer.first_value(u8(register)) }
   memory = out.add_memory()
-  Recorder { out, registers, written_registers: registers, memory }
+  written_registers = registers
+  if entry is some(address) { registers[entry_register] = :constant(address) }
+  Recorder { out, registers, written_registers, memory, is_for_entry: entry is not none }
 }
 
 fn Recorder.read(self, operand: Operand) -> Value {
@@ -203,7 +212,8 @@ type Outcome =
   | goes_on
   | rejoins_at(Int)  // The block covers both ways to there.
   | ends_at(Int)
-  | returns  // to a caller from before the block
+  | returns                // to a caller from before the block
+  | finds_multiplier(Int)  // The load there is of one, so the block is better recorded again.
 
 // Adds the instruction at `at`, which the machine has just run.
 fn Recorder.add(
@@ -223,7 +233,11 @@ fn Recorder.add(
     :access(access, register, base, offset) => {
       address = @out.values.compute(:add, @registers[base], @read(offset))
       match access {
-        :load_byte | :load_word => @set(register, @load(address, access is :load_word))
+        :load_byte => {
+          @set(register, @load(address, is_word: false))
+          @watch_load(register, at, next, machine, setting)
+        }
+        :load_word => @set(register, @load(address, is_word: true))
         :load_code_16 | :load_code_24 => @set(register, :constant(machine.registers.get(register)))
         :store_byte => if address is :constant(number) {
           @store(u16.wrap(number), @registers[register])
@@ -256,18 +270,20 @@ fn Recorder.add(
   :goes_on
 }
 
-// Runs the machine for one block, and adds the block's ops. Returns how many steps that took, which
-// is 0 if no block can start here. With an `entry`, the block is only for that value of the entry
-// register, so a search of the address table leaves nothing behind but its count of steps.
+// There's no block if none can start where the machine was, or if it's to be recorded again.
+pub data Recording { steps: Size, has_block: Bool }
+
+// Runs the machine for one block, and adds the block's ops. With an `entry`, the block is only for
+// that value of the entry register, so a search of the address table leaves nothing behind but its
+// count of steps.
 pub fn record(
   edit machine: Machine,
   edit serial: Serial,
   entry: u16?,
-  setting: Setting,
+  edit setting: Setting,
   edit ops: List<Op>,
-) -> Size {
-  var recorder = Recorder(), outcome: Outcome = :goes_on, steps = 0
-  if entry is some(address) { recorder.set(entry_register, :constant(address)) }
+) -> Recording {
+  var recorder = Recorder(entry), outcome: Outcome = :goes_on, steps = 0
   while outcome is :goes_on and not recorder.is_full(setting) {
     at = machine.counter
     if at == setting.boot and recorder.steps > 0 { break }
@@ -286,13 +302,17 @@ pub fn record(
     }
   }
 
-  if steps == 0 { return 0 }
+  if steps == 0 { return Recording { steps, has_block: false } }
   match outcome {
     :goes_on => recorder.end_at(machine.counter, machine.code, setting)
     :ends_at(counter) | :rejoins_at(counter) => recorder.end_at(counter, machine.code, setting)
     :returns => {}
+    :finds_multiplier(at) => {
+      setting.multiplier_loads.add(at)
+      return Recording { steps, has_block: false }
+    }
   }
 
   (take recorder.out).finish(edit ops)
-  steps
+  Recording { steps, has_block: true }
 }

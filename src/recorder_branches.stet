@@ -1,17 +1,17 @@
 // Records branches. One that data decides is costly, since the real processor has to guess it.
 part of recorder
 
-// Adds an exit for when the test passes. Returns false if it never can, or always does.
-fn Recorder.leave_if(edit self, test: Test, target: Int, code: [u8], setting: Setting) -> Bool {
+// Adds an exit for when the test passes, and returns the field that it tests. Returns none if the
+// test never passes, or always does.
+fn Recorder.leave_if(edit self, test: Test, target: Int, code: [u8], setting: Setting) -> Field? {
   condition = @out.values.condition(@registers[test.left], test.relation, @read(test.right))
-  :within(field, range) = condition else return false
+  :within(field, range) = condition else return none
 
   // Calculating the field first saves a copy of any register that it needs and the exit replaces.
   _ = @out.bits(field)
   exit = Exit { ..@exit_to(target, code, setting), steps: @steps + 1 }
   @out.add(:jump_if(@out.bits(field), range.first, range.span, exit, no_block))
-  @has_branched = true
-  true
+  field
 }
 
 // The translation of `inc` or `dec`, for a fixed address.
@@ -66,6 +66,41 @@ fn Recorder.add_carry(
   true
 }
 
+// A byte whose bits are tested in turn is taken for a multiplier. An entry point usually has the
+// same one each time, such as its channel's gain, and a block that knows it needs no branches.
+data LoadedByte { field: Field, at: Int, tested: Field? = none }
+
+// Call this after each load of a byte. A multiplier gets an exit for when its value is another.
+fn Recorder.watch_load(
+  edit self,
+  to: Register,
+  at: Int,
+  next: Int,
+  machine: Machine,
+  setting: Setting,
+) {
+  :bits(field) = @registers[to] else return
+  if not @is_for_entry or @out.values.nodes[field.node].kind is not (:memory | :unknown) { return }
+  if setting.multiplier_loads.has(at) {
+    value = machine.registers.get(to)
+    has_changed = Test { left: to, relation: :different, right: :constant(value) }
+    _ = @leave_if(has_changed, next, machine.code, setting)
+    @set(to, :constant(value))
+  } else if field.width == 8 and not @loaded_bytes.any(byte => byte.field == field) {
+    @loaded_bytes.push(LoadedByte { field, at })
+  }
+}
+
+// Notes a test, and returns where a byte was loaded if this is a second part of it to be tested.
+fn Recorder.load_of_multiplier(edit self, part: Field) -> Int? {
+  if part.width >= 8 { return none }
+  edit byte = try @loaded_bytes.first_where(byte => {
+    byte.field.node == part.node and byte.field.shift <= part.shift < byte.field.shift + 8
+  })
+
+  if replace(edit byte.tested, part) is some(earlier) and earlier != part { byte.at } else { none }
+}
+
 fn Recorder.branch(
   edit self,
   test: Test,
@@ -76,11 +111,18 @@ fn Recorder.branch(
 ) -> Outcome {
   if @add_carry(test, next, target, machine, setting) { return :rejoins_at(target) }
   was_taken = machine.counter != next
-  if was_taken and target > next {
-    _ = @leave_if(test.opposite(), next, machine.code, setting)
-  } else if @leave_if(test, target, machine.code, setting) and was_taken {
-    return :ends_at(next)  // It closes a loop that data decides.
+  tested = if was_taken and target >= next {
+    @leave_if(test.opposite(), next, machine.code, setting)
+  } else {
+    @leave_if(test, target, machine.code, setting)
   }
 
-  :goes_on
+  field = tested else return :goes_on
+  @has_branched = true
+  if @load_of_multiplier(field) is some(at) and not setting.multiplier_loads.has(at) {
+    return :finds_multiplier(at)
+  }
+
+  // A branch back closes a loop that data decides.
+  if was_taken and target < next { :ends_at(next) } else { :goes_on }
 }

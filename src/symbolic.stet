@@ -314,7 +314,17 @@ fn Values.condition_on(self, value: Value, relation: Relation, limit: u32) -> Co
 }
 
 pub fn Values.condition(edit self, left: Value, relation: Relation, right: Value) -> Condition {
-  if right is :constant(limit) { return @condition_on(left, relation, limit) }
+  if right is :constant(limit) {
+    // A carry that was only shifted out is tested where it came from.
+    if relation is :above | :at_most and limit == 255 and @highest(left) <= 511 {
+      if left is :bits(field) and @nodes[field.node].layout is not none {
+        return @condition_on(@bits(left, 8, 1), relation, 0)
+      }
+    }
+
+    return @condition_on(left, relation, limit)
+  }
+
   match relation {
     :equal | :different => @condition_on(@compute(:subtract, left, right), relation, 0)
     :below => @condition_on(@compare(left, :below, right), :different, 0)
