@@ -45,6 +45,22 @@ pub fn BlockWriter.add(edit self, op: Op) -> ignorable Size {
 // The stores have to be to different addresses.
 pub fn BlockWriter.add_stores(edit self, stores: [Op]) { batching.add_batched(edit @ops, stores) }
 
+pub fn BlockWriter.output(edit self, value: Value) {
+  :constant(number) = value else {
+    @add(:output(@operand(value, 8)))
+    return
+  }
+
+  if not (@ops.last() is some(:output_text(_, size)) and size < micro_ops.text_room) {
+    @add(:output_text([0; micro_ops.text_room], 0))
+  }
+
+  if edit @ops[@ops.size - 1] is :output_text(text, size) {
+    text[size] = u8.wrap(number)
+    size += 1
+  }
+}
+
 // Has an `input` op read one more byte.
 pub fn BlockWriter.widen_input(edit self, position: Size) {
   if edit @ops[position] is :input(_, count, _) { count += 1 }

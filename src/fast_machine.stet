@@ -1,11 +1,12 @@
 // Runs the new machine quickly, by compiling its code into blocks of micro-ops as it's reached. It
 // sends the same bytes as the plain machine, and stops for the same reason after as many steps.
+import ./constant_bytes { ConstantBytes }
 import ./firmware { Firmware }
 import ./live_registers { LiveRegisters }
 import ./micro_ops { Block, Blocks, no_block }
 import ./r32_machine { entry_register }
 import ./recorder { Setting }
-import ./running { Progress, Runnable, Serial }
+import ./running { Progress, Runnable, Serial, Stop }
 
 // These only affect its speed and memory.
 pub data Tuning {
@@ -21,6 +22,7 @@ type BlockSteps = u16 where 4 <= it <= 10_000
 pub type Machine {
   plain: r32_machine.Machine,  // Its registers are only right while they're live.
   boot: u32,
+  image_size: Size,
   tuning: Tuning,
   plain_steps: Size,  // to take before the next block
   setting: Setting? = none,
@@ -28,9 +30,9 @@ pub type Machine {
 }
 
 pub fn Machine.new(take firmware: Firmware, entry: u16, tuning: Tuning = Tuning {}) -> Machine {
-  boot = firmware.start
+  (boot, image_size) = (firmware.start, firmware.data.size)
   plain = r32_machine.Machine(firmware, entry)
-  Machine { plain, boot, tuning, plain_steps: tuning.warm_up_steps }
+  Machine { plain, boot, image_size, tuning, plain_steps: tuning.warm_up_steps }
 }
 
 // Returns the entry register's value, if the machine is where that chooses the block.
@@ -47,8 +49,12 @@ fn Machine.next_block(self) -> Block {
 fn Machine.record_block(edit self, edit serial: Serial) -> Size {
   if @blocks.ops.size > @tuning.max_ops { @blocks = Blocks {} }
   if @setting is none {
-    live = LiveRegisters(@plain.code, @boot)
-    @setting = Setting { boot: @boot, live, max_block_steps: @tuning.max_block_steps }
+    @setting = Setting {
+      boot: @boot,
+      live: LiveRegisters(@plain.code, @boot),
+      constants: ConstantBytes(@plain.code, @boot, @image_size),
+      max_block_steps: @tuning.max_block_steps,
+    }
   }
 
   entry = @entry()
@@ -79,6 +85,15 @@ fn Machine.run_blocks(edit self, first: Block, min_steps: Size, edit serial: Ser
   departure.steps
 }
 
+// Returns whether the plain machine only stopped because a variable was taken for a constant.
+fn Machine.overrules(edit self, stop: Stop) -> Bool {
+  :write_into_code(address) = stop else return false
+  edit setting = @setting else return false
+  if not setting.constants.take_back(address, edit @plain) { return false }
+  @blocks = Blocks {}
+  true
+}
+
 pub Machine is Runnable {
   fn run_turn(edit self, edit serial: Serial, max_steps: Size) -> Progress {
     var steps = 0
@@ -95,7 +110,7 @@ pub Machine is Runnable {
         progress = running.run(edit @plain, edit serial, min(@plain_steps, max_steps - steps))
         steps += progress.steps
         @plain_steps -= progress.steps
-        if progress.stop is not none { return Progress { steps, stop: progress.stop } }
+        if progress.stop is some(stop) and not @overrules(stop) { return Progress { steps, stop } }
         continue
       }
 

@@ -59,11 +59,15 @@ test "the same, for the panel" (readings: List<(u8, u16)>, seed: u64) {
   expect_same_as_plain(r32_samples.translated(sample) else panic("it's accepted"), seed, 40)
 }
 
-// Returns how many ops the block for entry point 0 has, once the program has run for a while.
-fn ops_for(source: Str) -> Int {
+fn boot_of(source: Str) -> Boot {
   image = assembler.assemble(source.replace(" / ", "\n")).image
   sample = Sample { image, entries: [0], input: random.new(1).bytes(400) }
-  boot = r32_samples.translated(sample) else panic("it's accepted")
+  r32_samples.translated(sample) else panic("it's accepted")
+}
+
+// Returns how many ops the block for entry point 0 has, once the program has run for a while.
+fn ops_for(source: Str) -> Int {
+  boot = boot_of(source)
   var machine = Machine(boot.firmware, 0, Tuning { warm_up_steps: 0 })
   var serial = Serial { input: boot.input }
   expect machine.run_turn(edit serial, 1_000_000).stop == :out_of_input
@@ -72,7 +76,7 @@ fn ops_for(source: Str) -> Int {
 }
 
 test "a whole multiplication takes a few ops, wherever its multiplier is and however it carries" {
-  multiplier = each("#173", "gain")
+  multiplier = each("#173", "gain", "0x106")
   carry = each("lda 0x104 / adc #0 / sta 0x104", "jnc skip / inc 0x104")
   expect ops_for("""
     in / sta 0x100 / in / sta 0x101 / lda {multiplier} / sta 0x105 / ldx #8
@@ -83,4 +87,16 @@ test "a whole multiplication takes a few ops, wherever its multiplier is and how
     vector: .word 0
     """)
     < 25
+}
+
+test "a message takes one op, until the firmware changes it" {
+  say = "ldx #0 / letter: lda text,x / jz said / out / inx / jmp letter"
+  data = `jmi vector / vector: .word 0 / pointer: .word text / text: .byte "fire!", 0`
+  expect ops_for("in / {say} / said: {data}") == 2
+
+  source = "{say} / said: in / jz done / ldx #4 / sta (pointer),x / done: {data}"
+  var machine = Machine(boot_of(source).firmware, 0, Tuning { warm_up_steps: 0 })
+  var serial = Serial { input: [0, 0, '?', 0, '.'] }
+  expect machine.run_turn(edit serial, 1_000_000).stop == :out_of_input
+  expect serial.output == "fire!fire!fire!fire?fire?fire.".bytes
 }

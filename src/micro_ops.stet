@@ -49,6 +49,8 @@ pub data Batch {
   byte_shifts: [Shift; batch_bytes] = [0; batch_bytes],
 }
 
+pub const text_room = 24
+
 pub type Op =
   | scale(to: Slot, Bits, factor: Factor, constant: i32)
   | add_two(to: Slot, Bits, first_factor: Factor, Bits, second_factor: Factor, constant: i32)
@@ -69,6 +71,7 @@ pub type Op =
   | store_16(address: WordAddress, Operand)
   | store_batch(Batch)
   | output(Operand)
+  | output_text([u8; text_room], size: u8)
   | push_return(u32)
   | drop_return
   | add_steps(Bits, u8)  // that many times the bits
@@ -190,6 +193,11 @@ simd fn Core.run(edit self, first: Size, ops: [Op], edit memory: [u8]) -> Size {
         @output[@output_size] = u8.wrap(@get(value))
         @output_size += 1
       }
+      :output_text(text, size) => {
+        if @output_size > output_room - text_room { return at }
+        @output[@output_size..@output_size + text_room].copy_from(text)
+        @output_size += size
+      }
       :push_return(counter) => {
         if not has_room_for_calls(@depth + 1) { return at }
         @returns[@depth] = counter
@@ -248,8 +256,8 @@ pub fn Blocks.run(
     at = core.run(next, @ops, edit machine.memory)
     next = at + 1
     match @ops[at] {
-      :output(_) => {
-        serial.output.extend(core.output)
+      :output(_) | :output_text(_, _) => {
+        serial.output.extend(core.output[..core.output_size])
         (core.output_size, next) = (0, at)
       }
       :push_return(counter) => {

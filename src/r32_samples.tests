@@ -106,12 +106,18 @@ const word_routines: List<Text> = [
   "jc L / lda A / out / L:",
   "in / sta A",
   "tfa / out",
+  "lda #<text / ldx #>text / call say",
+  "lda #<gain / sta 0x1010 / lda #>gain / sta 0x1011 / lda A / and #7 / tax / jc L / sta (0x1010),x / L:",
 ]
 
 const word_program = """
   jmi vector
   vector: .word 0
   gain: .byte N
+  text: .byte "a message of more than one op's bytes", 0
+  say: sta 0x1012 / stx 0x1013 / ldx #0
+  letter: lda (0x1012),x / jz said / out / inx / jmp letter
+  said: ret
   multiply: sta 0x1008 / ldx #8
   bit: lda 0x1008 / shr / sta 0x1008 / jnc shift
   lda 0x1002 / add 0x1000 / sta 0x1002 / lda 0x1003 / adc 0x1001 / sta 0x1003

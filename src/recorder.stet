@@ -6,6 +6,7 @@
 part recorder_branches
 
 import ./block_writer { BlockWriter }
+import ./constant_bytes { ConstantBytes }
 import ./live_registers { LiveRegisters, RegisterSet, only }
 import ./micro_ops { Exit, Op, no_block }
 import ./r32 { Access, Instruction, Operand, Register, Test }
@@ -17,6 +18,7 @@ import ./symbolic { Field, NodeId, Value }
 pub data Setting {
   boot: Int,
   live: LiveRegisters,
+  constants: ConstantBytes,
   max_block_steps: u16,
   multiplier_loads: Set<Int> = Set(),  // where they are in the code
 }
@@ -39,18 +41,20 @@ type Recorder {
   input: OpenInput? = none,
   steps: u16 = 0,
   optional_steps: u16 = 0,  // those that `add_steps` ops may add
-  has_branched: Bool = false,
+  start: Int,
+  jumps_back: List<(Int, Size)> = [],  // each with how many branches had an exit by then
+  branches: Size = 0,
   is_for_entry: Bool,
   loaded_bytes: List<LoadedByte> = [],
 }
 
-fn Recorder.new(entry: u16?) -> Recorder {
+fn Recorder.new(start: Int, entry: u16?) -> Recorder {
   var out = BlockWriter(), registers = [Value.constant(0); 16]
   for register in 1..16 { registers[register] = block_writer.first_value(u8(register)) }
   memory = out.add_memory()
   written_registers = registers
   if entry is some(address) { registers[entry_register] = :constant(address) }
-  Recorder { out, registers, written_registers, memory, is_for_entry: entry is not none }
+  Recorder { out, registers, written_registers, memory, start, is_for_entry: entry is not none }
 }
 
 fn Recorder.read(self, operand: Operand) -> Value {
@@ -133,12 +137,31 @@ fn Recorder.exit_to(edit self, counter: Int, code: [u8], setting: Setting) -> Ex
   Exit { counter: u32(counter), steps: @steps }
 }
 
-fn Recorder.load(edit self, address: Value, is_word: Bool) -> Value {
+fn Recorder.load_fixed(
+  edit self,
+  address: u16,
+  edit machine: Machine,
+  edit setting: Setting,
+) -> Value {
+  if setting.constants.get(address, edit machine) is some(byte) {
+    :constant(byte)
+  } else {
+    @load_byte(address)
+  }
+}
+
+fn Recorder.load(
+  edit self,
+  address: Value,
+  is_word: Bool,
+  edit machine: Machine,
+  edit setting: Setting,
+) -> Value {
   if address is :constant(number) {
-    low = @load_byte(u16.wrap(number))
+    low = @load_fixed(u16.wrap(number), edit machine, edit setting)
     if not is_word { return low }
-    high = @out.values.compute(:shift_left, @load_byte(u16.wrap(number +% 1)), :constant(8))
-    return @out.values.compute(:add, low, high)
+    high = @load_fixed(u16.wrap(number +% 1), edit machine, edit setting)
+    return @out.values.compute(:add, low, @out.values.compute(:shift_left, high, :constant(8)))
   }
 
   (index, base) = @out.values.without_constant(address, 16)
@@ -153,7 +176,8 @@ fn Recorder.load(edit self, address: Value, is_word: Bool) -> Value {
   value
 }
 
-fn Recorder.store(edit self, address: u16, value: Value) {
+fn Recorder.store(edit self, address: u16, value: Value, edit setting: Setting) {
+  setting.constants.rule_out(address)
   byte = @out.values.bits(value, 0, 8)
   edit cell = @cells[@cell_at(address)]
   if cell.value != byte { cell = Cell { address, value: byte, is_stale: true } }
@@ -221,10 +245,9 @@ fn Recorder.add(
   instruction: Instruction,
   at: Int,
   next: Int,
-  machine: Machine,
-  setting: Setting,
+  edit machine: Machine,
+  edit setting: Setting,
 ) -> Outcome {
-  code = machine.code[..]
   match instruction {
     :compute(operation, to, left, right) =>
       @set(to, @out.values.compute(operation, @registers[left], @read(right)))
@@ -234,27 +257,27 @@ fn Recorder.add(
       address = @out.values.compute(:add, @registers[base], @read(offset))
       match access {
         :load_byte => {
-          @set(register, @load(address, is_word: false))
+          @set(register, @load(address, false, edit machine, edit setting))
           @watch_load(register, at, next, machine, setting)
         }
-        :load_word => @set(register, @load(address, is_word: true))
+        :load_word => @set(register, @load(address, true, edit machine, edit setting))
         :load_code_16 | :load_code_24 => @set(register, :constant(machine.registers.get(register)))
         :store_byte => if address is :constant(number) {
-          @store(u16.wrap(number), @registers[register])
+          @store(u16.wrap(number), @registers[register], edit setting)
         } else {
-          @store_anywhere(address, @registers[register], @exit_to(at, code, setting))
+          @store_anywhere(address, @registers[register], @exit_to(at, machine.code, setting))
         }
       }
     }
     :transfer(:branch(test), distance) =>
-      return @branch(test, next, at + distance, machine, setting)
-    :transfer(:jump, distance) => if distance <= 0 and @has_branched {
+      return @branch(test, next, at + distance, machine, edit setting)
+    :transfer(:jump, distance) => if distance <= 0 and @closes_loop(at, machine) {
       return :ends_at(at + distance)
     }
     :transfer(:call, _) => @returns.push(next)
     :ret => {
       if @returns.pop() is none {
-        @out.add(:ret(@exit_to(at, code, setting)))
+        @out.add(:ret(@exit_to(at, machine.code, setting)))
         return :returns
       }
 
@@ -262,8 +285,8 @@ fn Recorder.add(
       @returns_pushed = min(@returns_pushed, @returns.size)
     }
     :jump_to(_) => {}
-    :input(register) => @set(register, @receive(at, code, setting))
-    :output(register) => _ = @out.add(:output(@out.operand(@registers[register], 8)))
+    :input(register) => @set(register, @receive(at, machine.code, setting))
+    :output(register) => @out.output(@registers[register])
     :trap(_, _) => panic("a trap stops the machine")
   }
 
@@ -283,14 +306,14 @@ pub fn record(
   edit setting: Setting,
   edit ops: List<Op>,
 ) -> Recording {
-  var recorder = Recorder(entry), outcome: Outcome = :goes_on, steps = 0
+  var recorder = Recorder(machine.counter, entry), outcome: Outcome = :goes_on, steps = 0
   while outcome is :goes_on and not recorder.is_full(setting) {
     at = machine.counter
     if at == setting.boot and recorder.steps > 0 { break }
     (instruction, size) = r32.decode_at(machine.code, at) else break
     if not recorder.can_record(instruction, machine) { break }
     if machine.execute(instruction, size, edit serial) is not none { break }
-    outcome = recorder.add(instruction, at, at + size, machine, setting)
+    outcome = recorder.add(instruction, at, at + size, edit machine, edit setting)
     recorder.steps += 1
     steps += 1
     if outcome is :rejoins_at(counter) {

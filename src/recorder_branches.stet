@@ -53,14 +53,14 @@ fn Recorder.add_carry(
   start: Int,
   end: Int,
   machine: Machine,
-  setting: Setting,
+  edit setting: Setting,
 ) -> Bool {
   Increment { operation, address, scratch } =
     increment_at(machine.code, start, end) else return false
   if machine.is_protected[address] { return false }
   if setting.live.at(machine.code, end) & only(scratch) != 0 { return false }
   carry = @carry_for(skip_if.opposite()) else return false
-  @store(address, @out.values.compute(operation, @load_byte(address), :bits(carry)))
+  @store(address, @out.values.compute(operation, @load_byte(address), :bits(carry)), edit setting)
   @out.add(:add_steps(@out.bits(carry), increment_steps))
   @optional_steps += increment_steps
   true
@@ -107,9 +107,9 @@ fn Recorder.branch(
   next: Int,
   target: Int,
   machine: Machine,
-  setting: Setting,
+  edit setting: Setting,
 ) -> Outcome {
-  if @add_carry(test, next, target, machine, setting) { return :rejoins_at(target) }
+  if @add_carry(test, next, target, machine, edit setting) { return :rejoins_at(target) }
   was_taken = machine.counter != next
   tested = if was_taken and target >= next {
     @leave_if(test.opposite(), next, machine.code, setting)
@@ -118,11 +118,25 @@ fn Recorder.branch(
   }
 
   field = tested else return :goes_on
-  @has_branched = true
+  @branches += 1
   if @load_of_multiplier(field) is some(at) and not setting.multiplier_loads.has(at) {
     return :finds_multiplier(at)
   }
 
   // A branch back closes a loop that data decides.
   if was_taken and target < next { :ends_at(next) } else { :goes_on }
+}
+
+// Whether to end the block at a jump back, which the machine has just made from `at`. A loop is
+// unrolled for as long as constants decide its branches.
+fn Recorder.closes_loop(edit self, at: Int, machine: Machine) -> Bool {
+  // One that waits for input is the main loop, which all blocks can share.
+  is_main_loop = r32.decode_at(machine.code, machine.counter)?.0 is some(:input(_))
+  if @branches > 0 and (is_main_loop or machine.counter == @start) { return true }
+  if @jumps_back.first_where(((from, _)) => from == at) is some((_, branches)) {
+    return @branches > branches
+  }
+
+  @jumps_back.push((at, @branches))
+  false
 }
