@@ -3,7 +3,7 @@
 import ./constant_bytes { ConstantBytes }
 import ./firmware { Firmware }
 import ./live_registers { LiveRegisters }
-import ./micro_ops { Block, Blocks, no_block }
+import ./micro_ops { Block, Blocks, Premise, no_block }
 import ./r32_machine { entry_register }
 import ./recorder { Setting }
 import ./running { Progress, Runnable, Serial, Stop }
@@ -35,14 +35,11 @@ pub fn Machine.new(take firmware: Firmware, entry: u16, tuning: Tuning = Tuning 
   Machine { plain, boot, image_size, tuning, plain_steps: tuning.warm_up_steps }
 }
 
-// Returns the entry register's value, if the machine is where that chooses the block.
-fn Machine.entry(self) -> u16? {
-  if @plain.counter == @boot { u16.of(@plain.registers.get(entry_register)) } else { none }
-}
-
-fn Machine.next_block(self) -> Block {
-  if @entry() is some(entry) { return @blocks.by_entry[entry] }
-  @blocks.by_counter.get(@plain.counter) else no_block
+// Returns what chooses the next block, if that isn't just the machine's place in the code.
+fn Machine.premise(self, serial: Serial) -> Premise? {
+  if @blocks.selectors.has(@plain.counter) { return :input(try serial.peek()) }
+  if @plain.counter != @boot { return none }
+  :entry(try u16.of(@plain.registers.get(entry_register)))
 }
 
 // These two return how many steps they took.
@@ -57,16 +54,14 @@ fn Machine.record_block(edit self, edit serial: Serial) -> Size {
     }
   }
 
-  entry = @entry()
+  premise = @premise(serial)
   edit setting = @setting else panic("it was just made")
   (counter, block) = (@plain.counter, u32(@blocks.ops.size))
-  recording = recorder.record(edit @plain, edit serial, entry, edit setting, edit @blocks.ops)
-  if not recording.has_block {
-    @plain_steps = @tuning.detour_steps
-  } else if entry is some(address) {
-    @blocks.by_entry[address] = block
+  recording = recorder.record(edit @plain, edit serial, premise, edit setting, edit @blocks)
+  if recording.has_block {
+    @blocks.put(counter, premise, block)
   } else {
-    @blocks.by_counter[counter] = block
+    @plain_steps = @tuning.detour_steps
   }
 
   recording.steps
@@ -114,7 +109,7 @@ pub Machine is Runnable {
         continue
       }
 
-      block = @next_block()
+      block = @blocks.find(@plain.counter, @premise(serial))
       steps += if block == no_block {
         @record_block(edit serial)
       } else {

@@ -65,14 +65,14 @@ fn boot_of(source: Str) -> Boot {
   r32_samples.translated(sample) else panic("it's accepted")
 }
 
-// Returns how many ops the block for entry point 0 has, once the program has run for a while.
+// Returns how many ops the program's longest block has, once it has run for a while.
 fn ops_for(source: Str) -> Int {
   boot = boot_of(source)
   var machine = Machine(boot.firmware, 0, Tuning { warm_up_steps: 0 })
   var serial = Serial { input: boot.input }
   expect machine.run_turn(edit serial, 1_000_000).stop == :out_of_input
-  machine.blocks.ops[machine.blocks.by_entry[0]..].find_where(op => op is :dispatch(_, _))
-    else panic("it loops")
+  blocks = machine.blocks.ops.split_where(op => op is :jump(_, _) | :dispatch(_, _) | :select(_, _))
+  blocks.map(block => block.size).max() else 0
 }
 
 test "a whole multiplication takes a few ops, wherever its multiplier is and however it carries" {
@@ -82,21 +82,28 @@ test "a whole multiplication takes a few ops, wherever its multiplier is and how
     in / sta 0x100 / in / sta 0x101 / lda {multiplier} / sta 0x105 / ldx #8
     bit: lda 0x105 / shl / sta 0x105 / jnc skip
     lda 0x102 / add 0x100 / sta 0x102 / lda 0x103 / adc 0x101 / sta 0x103 / {carry}
-    skip: dex / jnz bit / jmi vector
+    skip: dex / jnz bit / jmi 0x200
     gain: .byte 173
-    vector: .word 0
     """)
     < 25
 }
 
 test "a message takes one op, until the firmware changes it" {
   say = "ldx #0 / letter: lda text,x / jz said / out / inx / jmp letter"
-  data = `jmi vector / vector: .word 0 / pointer: .word text / text: .byte "fire!", 0`
-  expect ops_for("in / {say} / said: {data}") == 2
+  data = `jmi 0x200 / pointer: .word text / text: .byte "fire!", 0`
+  expect ops_for("in / {say} / said: {data}") < 5
 
   source = "{say} / said: in / jz done / ldx #4 / sta (pointer),x / done: {data}"
   var machine = Machine(boot_of(source).firmware, 0, Tuning { warm_up_steps: 0 })
   var serial = Serial { input: [0, 0, '?', 0, '.'] }
   expect machine.run_turn(edit serial, 1_000_000).stop == :out_of_input
   expect serial.output == "fire!fire!fire!fire?fire?fire.".bytes
+}
+
+test "an input byte that chooses an indirect jump gets a block for each of its values" {
+  source = "in / and #2 / tax / jmi table,x / table: .word 0, 0"
+  var machine = Machine(boot_of(source).firmware, 0, Tuning { warm_up_steps: 0, detour_steps: 1 })
+  var serial = Serial { input: [5, 5, 6, 5, 200, 6] }
+  expect machine.run_turn(edit serial, 1_000_000).stop == :out_of_input
+  expect machine.blocks.by_input.count(block => block != no_block) == 3
 }

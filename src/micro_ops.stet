@@ -78,12 +78,14 @@ pub type Op =
   // These three leave the instruction at their exit to the plain machine, if it's about to stop.
   | store_at(address: Operand, value: Operand, Exit)
   | input(to: Slot, count: u8, Exit)
-  | ret(Exit)
+  | ret(expected: u32, Exit)  // The block goes on if it returns to the expected address.
   // `block` is `no_block` until it has been linked.
   | jump_if(Bits, first: u32, span: u32, Exit, block: Block)
   | jump(Exit, block: Block)
   // Goes to the code that the machine boots at, with this value in the entry register.
   | dispatch(Operand, Exit)
+  // Goes to a selector, whose blocks start at this position in `by_input`.
+  | select(table: u32, Exit)
 
 pub type BlockTable = List<Block> where it.size == a8.memory_size
 
@@ -92,6 +94,9 @@ pub data Blocks {
   by_counter: Map<Int, Block> = Map(),
   // The blocks that start where the machine boots. Each is for one value of the entry register.
   by_entry: BlockTable = List.filled(a8.memory_size, no_block),
+  // A selector is an `in` whose byte decides an indirect jump. It has a block for each byte.
+  selectors: Map<Int, u32> = Map(),
+  by_input: List<Block> = [],
 }
 
 // A block only starts with room for this many more calls, so its own can't overflow the stack.
@@ -113,6 +118,7 @@ type Core {
   slots: [Int; slot_count] = [0; slot_count],
   steps_left: Int,
   by_entry: [Block],
+  by_input: [Block],
   input: [u8],
   input_position: Size,
   output: [u8; output_room] = [0; output_room],
@@ -224,7 +230,18 @@ simd fn Core.run(edit self, first: Size, ops: [Op], edit memory: [u8]) -> Size {
         at = block
         continue
       }
-      :store_at(_, _, _) | :ret(_) => return at
+      :select(table, exit) => {
+        block = @by_input[Int(table) + (@input.get(@input_position) else return at)]
+        if block == no_block or @steps_left <= 0 { return at }
+        @steps_left -= exit.steps
+        at = block
+        continue
+      }
+      :ret(expected, _) => {
+        if @returns.get(@depth - 1) != expected { return at }
+        @depth -= 1
+      }
+      :store_at(_, _, _) => return at
     }
 
     at += 1
@@ -243,6 +260,7 @@ pub fn Blocks.run(
   var core = Core {
     steps_left: min_steps,
     by_entry: @by_entry,
+    by_input: @by_input,
     input: serial.input,
     input_position: serial.position,
     depth: machine.returns.size,
@@ -279,7 +297,7 @@ pub fn Blocks.run(
         core.slots[to] = Int(unread.load_le64_padded())
         core.input_position += count
       }
-      :ret(stuck) => {
+      :ret(_, stuck) => {
         exit = stuck
         if core.depth == 0 { break }
         core.depth -= 1
@@ -302,6 +320,10 @@ pub fn Blocks.run(
         (exit, reason) = (taken, :done)
         break
       }
+      :select(_, taken) => {
+        (exit, reason) = (taken, :done)
+        break
+      }
       else => panic("the inner loop runs the rest")
     }
   }
@@ -317,4 +339,38 @@ pub fn Blocks.run(
 // Has the jump at this position go straight to a block from now on.
 pub fn Blocks.link(edit self, position: Int, to: Block) {
   if edit @ops[position] is :jump(_, block) | :jump_if(_, _, _, _, block) { block = to }
+}
+
+// Blocks that jump to the selector are linked to an op that only selects.
+pub fn Blocks.add_selector(edit self, counter: u32) {
+  table = u32(@by_input.size)
+  @by_input.grow_by(256, no_block)
+  @selectors[counter] = table
+  @by_counter[counter] = u32(@ops.size)
+  @ops.push(:select(table, Exit { counter, steps: 0 }))
+}
+
+// What a block is only for. An entry is a value of the entry register where the machine boots, and
+// an input is the next byte at a selector.
+pub type Premise = entry(u16) | input(u8)
+
+fn Blocks.input_position(self, selector: Int, byte: u8) -> Int {
+  Int(@selectors.get(selector) else panic("only a selector has that premise")) + byte
+}
+
+// There's no block for a selector without a premise, which is where the input has run out.
+pub fn Blocks.find(self, counter: Int, premise: Premise?) -> Block {
+  match premise {
+    some(:entry(address)) => @by_entry[address]
+    some(:input(byte)) => @by_input[@input_position(counter, byte)]
+    none => if @selectors.has(counter) { no_block } else { @by_counter.get(counter) else no_block }
+  }
+}
+
+pub fn Blocks.put(edit self, counter: Int, premise: Premise?, block: Block) {
+  match premise {
+    some(:entry(address)) => @by_entry[address] = block
+    some(:input(byte)) => @by_input[@input_position(counter, byte)] = block
+    none => @by_counter[counter] = block
+  }
 }

@@ -33,14 +33,15 @@ test "a word is read, scaled, stored and sent" {
 }
 
 test "what would stop the machine is left to the plain one" {
-  op = each(Op.ret(exit_to(5)), :store_at(value_of(15), value_of(15), exit_to(5)))
+  op = each(Op.ret(0, exit_to(5)), :store_at(value_of(15), value_of(15), exit_to(5)))
   expect outcome([op]) == (Departure { steps: 10, reason: :stuck }, 5, [])
 }
 
 test "each way from one block to another" {
   last: Op = :jump(exit_to(6), no_block)
   expect outcome([:dispatch(value_of(15), exit_to(0)), last]).0.steps == 20
-  expect outcome([:push_return(70), :ret(exit_to(0)), last]).0.steps == 21
+  expect outcome([:push_return(70), :ret(71, exit_to(0)), last]).0.steps == 21
+  expect outcome([:push_return(70), :ret(70, exit_to(0)), last]).0.steps == 10
   expect outcome([:jump_if(whole(15), 8, 1, exit_to(0), 2), last]).0.steps == 20
   expect outcome([:jump_if(whole(15), 7, 1, exit_to(0), 2), last]).0.steps == 10
 }

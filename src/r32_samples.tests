@@ -111,8 +111,9 @@ const word_routines: List<Text> = [
 ]
 
 const word_program = """
-  jmi vector
-  vector: .word 0
+  lda 0x1007 / jz plain / in / and #2 / tax / jmi vectors,x
+  plain: in / sta 0x1007 / jmi 0x2000
+  vectors: .word 0, 0
   gain: .byte N
   text: .byte "a message of more than one op's bytes", 0
   say: sta 0x1012 / stx 0x1013 / ldx #0

@@ -8,7 +8,7 @@ part recorder_branches
 import ./block_writer { BlockWriter }
 import ./constant_bytes { ConstantBytes }
 import ./live_registers { LiveRegisters, RegisterSet, only }
-import ./micro_ops { Exit, Op, no_block }
+import ./micro_ops { Blocks, Exit, Op, Premise, no_block }
 import ./r32 { Access, Instruction, Operand, Register, Test }
 import ./r32_machine { Machine, entry_register }
 import ./running { Serial }
@@ -44,17 +44,19 @@ type Recorder {
   start: Int,
   jumps_back: List<(Int, Size)> = [],  // each with how many branches had an exit by then
   branches: Size = 0,
-  is_for_entry: Bool,
+  premise: Premise?,
+  received_bytes: List<LoadedByte> = [],
+  index_source: Int? = none,  // the `in` whose byte was the latest index into a table
   loaded_bytes: List<LoadedByte> = [],
 }
 
-fn Recorder.new(start: Int, entry: u16?) -> Recorder {
+fn Recorder.new(start: Int, premise: Premise?) -> Recorder {
   var out = BlockWriter(), registers = [Value.constant(0); 16]
   for register in 1..16 { registers[register] = block_writer.first_value(u8(register)) }
   memory = out.add_memory()
   written_registers = registers
-  if entry is some(address) { registers[entry_register] = :constant(address) }
-  Recorder { out, registers, written_registers, memory, start, is_for_entry: entry is not none }
+  if premise is some(:entry(address)) { registers[entry_register] = :constant(address) }
+  Recorder { out, registers, written_registers, memory, start, premise }
 }
 
 fn Recorder.read(self, operand: Operand) -> Value {
@@ -165,7 +167,9 @@ fn Recorder.load(
   }
 
   (index, base) = @out.values.without_constant(address, 16)
-  reach = Int(@out.values.highest(:bits(index else panic("it varies")))) + Int(is_word)
+  varying = index else panic("it isn't a constant")
+  @watch_index(varying)
+  reach = Int(@out.values.highest(:bits(varying))) + Int(is_word)
   if @cells.any(cell => cell.is_stale and cell.address -% u16.wrap(base) <= reach) {
     @write_memory()
   }
@@ -202,8 +206,10 @@ fn Recorder.receive(edit self, counter: Int, code: [u8], setting: Setting) -> Va
   @out.values.bits(bytes, 0, 8)
 }
 
-fn Recorder.end_at(edit self, counter: Int, code: [u8], setting: Setting) {
-  if counter == setting.boot {
+fn Recorder.end_at(edit self, counter: Int, code: [u8], setting: Setting, blocks: Blocks) {
+  if blocks.selectors.get(counter) is some(table) {
+    @out.add(:select(table, @exit_to(counter, code, setting)))
+  } else if counter == setting.boot {
     @write_state(setting.live.at(code, counter) & ~only(entry_register))
     exit = Exit { counter: u32(counter), steps: @steps }
     @out.add(:dispatch(@out.operand(@registers[entry_register]), exit))
@@ -236,8 +242,9 @@ type Outcome =
   | goes_on
   | rejoins_at(Int)  // The block covers both ways to there.
   | ends_at(Int)
-  | returns                // to a caller from before the block
-  | finds_multiplier(Int)  // The load there is of one, so the block is better recorded again.
+  // After these two, the block is better recorded again. Each has the instruction's address.
+  | finds_multiplier(Int)
+  | finds_selector(Int)
 
 // Adds the instruction at `at`, which the machine has just run.
 fn Recorder.add(
@@ -277,15 +284,21 @@ fn Recorder.add(
     :transfer(:call, _) => @returns.push(next)
     :ret => {
       if @returns.pop() is none {
-        @out.add(:ret(@exit_to(at, machine.code, setting)))
-        return :returns
+        @out.add(:ret(u32(machine.counter), @exit_to(at, machine.code, setting)))
       }
 
       if @returns_pushed > @returns.size { @out.add(:drop_return) }
       @returns_pushed = min(@returns_pushed, @returns.size)
     }
     :jump_to(_) => {}
-    :input(register) => @set(register, @receive(at, machine.code, setting))
+    :input(register) => {
+      byte = @receive(at, machine.code, setting)
+      if byte is :bits(field) { @received_bytes.push(LoadedByte { field, at }) }
+      @set(
+        register,
+        if @steps == 0 and @premise is some(:input(known)) { :constant(known) } else { byte },
+      )
+    }
     :output(register) => @out.output(@registers[register])
     :trap(_, _) => panic("a trap stops the machine")
   }
@@ -296,21 +309,28 @@ fn Recorder.add(
 // There's no block if none can start where the machine was, or if it's to be recorded again.
 pub data Recording { steps: Size, has_block: Bool }
 
-// Runs the machine for one block, and adds the block's ops. With an `entry`, the block is only for
-// that value of the entry register, so a search of the address table leaves nothing behind but its
-// count of steps.
+// Runs the machine for one block, and adds the block's ops.
 pub fn record(
   edit machine: Machine,
   edit serial: Serial,
-  entry: u16?,
+  premise: Premise?,
   edit setting: Setting,
-  edit ops: List<Op>,
+  edit blocks: Blocks,
 ) -> Recording {
-  var recorder = Recorder(machine.counter, entry), outcome: Outcome = :goes_on, steps = 0
+  var recorder = Recorder(machine.counter, premise), outcome: Outcome = :goes_on, steps = 0
   while outcome is :goes_on and not recorder.is_full(setting) {
     at = machine.counter
-    if at == setting.boot and recorder.steps > 0 { break }
     (instruction, size) = r32.decode_at(machine.code, at) else break
+    if recorder.steps > 0 {
+      // With a known address, a search of the address table leaves just its count of steps.
+      if at == setting.boot and recorder.registers[entry_register] is :bits(_) {
+        if recorder.index_source is some(source) { outcome = :finds_selector(source) }
+        break
+      }
+
+      if instruction is :input(_) and blocks.selectors.has(at) { break }
+    }
+
     if not recorder.can_record(instruction, machine) { break }
     if machine.execute(instruction, size, edit serial) is not none { break }
     outcome = recorder.add(instruction, at, at + size, edit machine, edit setting)
@@ -327,15 +347,19 @@ pub fn record(
 
   if steps == 0 { return Recording { steps, has_block: false } }
   match outcome {
-    :goes_on => recorder.end_at(machine.counter, machine.code, setting)
-    :ends_at(counter) | :rejoins_at(counter) => recorder.end_at(counter, machine.code, setting)
-    :returns => {}
+    :goes_on => recorder.end_at(machine.counter, machine.code, setting, blocks)
+    :ends_at(counter) | :rejoins_at(counter) =>
+      recorder.end_at(counter, machine.code, setting, blocks)
+    :finds_selector(at) => {
+      blocks.add_selector(u32(at))
+      return Recording { steps, has_block: false }
+    }
     :finds_multiplier(at) => {
       setting.multiplier_loads.add(at)
       return Recording { steps, has_block: false }
     }
   }
 
-  (take recorder.out).finish(edit ops)
+  (take recorder.out).finish(edit blocks.ops)
   Recording { steps, has_block: true }
 }

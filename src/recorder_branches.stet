@@ -66,9 +66,21 @@ fn Recorder.add_carry(
   true
 }
 
-// A byte whose bits are tested in turn is taken for a multiplier. An entry point usually has the
-// same one each time, such as its channel's gain, and a block that knows it needs no branches.
+// A byte whose bits are tested in turn is taken for a multiplier. A block with a premise usually
+// has the same one each time, such as its channel's gain, and needs no branches once it knows it.
 data LoadedByte { field: Field, at: Int, tested: Field? = none }
+
+fn LoadedByte.has(self, part: Field) -> Bool {
+  @field.node == part.node and @field.shift <= part.shift < @field.shift + 8
+}
+
+// Call this for each load from a table. If an indirect jump follows, and the index came from the
+// input, then a block for each byte would know where the jump goes.
+fn Recorder.watch_index(edit self, index: Field) {
+  kind = @out.values.nodes[index.node].kind
+  source = if kind is :sum(sum) { sum.terms[0].field } else { index }
+  @index_source = @received_bytes.first_where(byte => byte.has(source))?.at
+}
 
 // Call this after each load of a byte. A multiplier gets an exit for when its value is another.
 fn Recorder.watch_load(
@@ -80,7 +92,7 @@ fn Recorder.watch_load(
   setting: Setting,
 ) {
   :bits(field) = @registers[to] else return
-  if not @is_for_entry or @out.values.nodes[field.node].kind is not (:memory | :unknown) { return }
+  if @premise is none or @out.values.nodes[field.node].kind is not (:memory | :unknown) { return }
   if setting.multiplier_loads.has(at) {
     value = machine.registers.get(to)
     has_changed = Test { left: to, relation: :different, right: :constant(value) }
@@ -94,10 +106,7 @@ fn Recorder.watch_load(
 // Notes a test, and returns where a byte was loaded if this is a second part of it to be tested.
 fn Recorder.load_of_multiplier(edit self, part: Field) -> Int? {
   if part.width >= 8 { return none }
-  edit byte = try @loaded_bytes.first_where(byte => {
-    byte.field.node == part.node and byte.field.shift <= part.shift < byte.field.shift + 8
-  })
-
+  edit byte = try @loaded_bytes.first_where(byte => byte.has(part))
   if replace(edit byte.tested, part) is some(earlier) and earlier != part { byte.at } else { none }
 }
 

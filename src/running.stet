@@ -40,8 +40,10 @@ pub fn Serial.feed(edit self, take bytes: List<u8>) {
   @position = 0
 }
 
+pub fn Serial.peek(self) -> u8? { @input.get(@position) }
+
 pub fn Serial.receive(edit self) -> u8? {
-  byte = try @input.get(@position)
+  byte = try @peek()
   @position += 1
   byte
 }
