@@ -110,6 +110,11 @@ fn Recorder.load_of_multiplier(edit self, part: Field) -> Int? {
   if replace(edit byte.tested, part) is some(earlier) and earlier != part { byte.at } else { none }
 }
 
+// A loop that starts by waiting for input is taken for the main loop, which all blocks can share.
+fn is_input_at(code: [u8], counter: Int) -> Bool {
+  r32.decode_at(code, counter)?.0 is some(:input(_))
+}
+
 fn Recorder.branch(
   edit self,
   test: Test,
@@ -120,7 +125,8 @@ fn Recorder.branch(
 ) -> Outcome {
   if @add_carry(test, next, target, machine, edit setting) { return :rejoins_at(target) }
   was_taken = machine.counter != next
-  tested = if was_taken and target >= next {
+  is_followed = was_taken and (target >= next or is_input_at(machine.code, target))
+  tested = if is_followed {
     @leave_if(test.opposite(), next, machine.code, setting)
   } else {
     @leave_if(test, target, machine.code, setting)
@@ -133,14 +139,17 @@ fn Recorder.branch(
   }
 
   // A branch back closes a loop that data decides.
-  if was_taken and target < next { :ends_at(next) } else { :goes_on }
+  if not was_taken or target >= next {
+    :goes_on
+  } else {
+    :ends_at(if is_followed { target } else { next })
+  }
 }
 
 // Whether to end the block at a jump back, which the machine has just made from `at`. A loop is
 // unrolled for as long as constants decide its branches.
 fn Recorder.closes_loop(edit self, at: Int, machine: Machine) -> Bool {
-  // One that waits for input is the main loop, which all blocks can share.
-  is_main_loop = r32.decode_at(machine.code, machine.counter)?.0 is some(:input(_))
+  is_main_loop = is_input_at(machine.code, machine.counter)
   if @branches > 0 and (is_main_loop or machine.counter == @start) { return true }
   if @jumps_back.first_where(((from, _)) => from == at) is some((_, branches)) {
     return @branches > branches
