@@ -5,7 +5,7 @@ import ./r32 { Instruction, Transfer }
 pub type Label = translation_of(u16) | lookup | probe(Int)
 
 // A place in the code, which can be known before the jumps' sizes are.
-data Position { plain_bytes: Size, jumps: Size }
+pub type Position { plain_bytes: u32, jumps: u32 }
 
 data Jump { position: Position, transfer: Transfer, label: Label }
 
@@ -13,20 +13,32 @@ pub type Linker {
   plain: List<u8> = [],  // everything but the jumps, already encoded
   jumps: List<Jump> = [],
   labels: Map<Label, Position> = Map(),
+  pub readonly instruction_count: Size = 0,
 }
 
-pub data Linked { code: List<u8>, offsets: Map<Label, Int> }
+pub type Linked {
+  pub readonly code: List<u8>,
+  origin: Size,
+  labels: Map<Label, Position>,
+  jump_bytes: List<Int>,
+}
 
 pub fn Linker.new() -> Linker { Linker {} }
 
-fn Linker.here(self) -> Position { Position { plain_bytes: @plain.size, jumps: @jumps.size } }
+pub fn Linker.here(self) -> Position {
+  Position { plain_bytes: u32(@plain.size), jumps: u32(@jumps.size) }
+}
 
 pub fn Linker.mark(edit self, label: Label) { @labels[label] = @here() }
 
-pub fn Linker.add(edit self, instruction: Instruction) { instruction.encode(edit @plain) }
+pub fn Linker.add(edit self, instruction: Instruction) {
+  instruction.encode(edit @plain)
+  @instruction_count += 1
+}
 
 pub fn Linker.add_jump(edit self, transfer: Transfer, label: Label) {
   @jumps.push(Jump { position: @here(), transfer, label })
+  @instruction_count += 1
 }
 
 // `jump_bytes[n]` is the size of the first n jumps.
@@ -52,10 +64,11 @@ fn Linker.settle(self, targets: [Position]) -> List<Int> {
 }
 
 // `origin` is the code address at which the result will be placed.
-pub fn Linker.link(self, origin: Size) -> Linked {
+pub fn Linker.link(take self, origin: Size) -> Linked {
   targets = @jumps.map(jump => @labels.get(jump.label) else panic("every label has been marked"))
   jump_bytes = @settle(targets)
   var code = List<u8>(), copied = 0
+  code.reserve_exact(@plain.size + jump_bytes[@jumps.size])
   for i, jump in @jumps {
     code.extend(@plain[copied..jump.position.plain_bytes])
     copied = jump.position.plain_bytes
@@ -63,11 +76,11 @@ pub fn Linker.link(self, origin: Size) -> Linked {
   }
 
   code.extend(@plain[copied..])
-  var offsets = Map<Label, Int>()
-  for label, position in @labels { offsets[label] = origin + position.offset(jump_bytes) }
-  Linked { code, offsets }
+  Linked { code, origin, labels: take @labels, jump_bytes }
 }
 
+pub fn Linked.offset_at(self, position: Position) -> Int { @origin + position.offset(@jump_bytes) }
+
 pub fn Linked.offset_of(self, label: Label) -> Int {
-  @offsets.get(label) else panic("every label has been marked")
+  @offset_at(@labels.get(label) else panic("every label has been marked"))
 }

@@ -81,12 +81,11 @@ pub fn side_by_side(translation: Translation) -> Text {
 }
 
 pub fn summary(translation: Translation) -> Text {
-  Translation { firmware, pieces } = translation
+  Translation { firmware, pieces, instruction_count } = translation
   old_bytes = firmware.protected.sum(span => Int(span.last) - span.first + 1)
-  new_count = disassemble(firmware.code, firmware.start, firmware.code.size).size
-  for_flags = pieces.sum(piece => piece.flag_instructions)
+  for_flags = pieces.sum(piece => Int(piece.flag_instructions))
   "A8:  {pieces.size.with_noun("instruction", "instructions")} in {old_bytes.with_noun("byte", "bytes")}\n"
-    + "R32: {new_count.with_commas()} instructions in {firmware.code.size.with_commas()} bytes, with the address table\n"
+    + "R32: {instruction_count.with_commas()} instructions in {firmware.code.size.with_commas()} bytes, with the address table\n"
     + "instructions that only imitate flags: {for_flags.with_commas()}\n"
 }
 

@@ -106,16 +106,25 @@ pub fn Program.is_code(self, address: u16) -> Bool {
     or @has_instruction_over(address -% 2, 2)
 }
 
+// Adds addresses to the spans, where none of those starts later.
+fn add_span(edit spans: List<Span>, first: u16, last: u16) {
+  if edit spans.last() is some(span) and first <= Int(span.last) + 1 {
+    span.last = max(span.last, last)
+  } else {
+    spans.push(Span { first, last })
+  }
+}
+
+// Returns the addresses that `is_code`.
 pub fn Program.code_spans(self) -> List<Span> {
   var spans = List<Span>()
-  for number in 0..a8.memory_size {
-    address = u16(number)
-    if not @is_code(address) { continue }
-    if edit spans.last() is some(span) and span.last == number - 1 {
-      span.last = address
-    } else {
-      spans.push(Span { first: address, last: address })
-    }
+
+  // An instruction at the end of memory can wrap around into the first two bytes.
+  if @is_code(0) { add_span(edit spans, 0, 0) }
+  if @has_instruction_over(0xffff, 2) { add_span(edit spans, 0, 1) }
+  for node in @nodes {
+    last = min(Int(node.address) + node.instruction.size(), a8.memory_size) - 1
+    add_span(edit spans, node.address, u16(last))
   }
 
   spans

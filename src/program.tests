@@ -1,4 +1,5 @@
 import ./assembler
+import ./samples
 
 fn program_of(source: Str, entries: [u16] = [0]) -> Program {
   Program(assembler.assemble(source).image, entries)
@@ -42,4 +43,20 @@ test "a direct write is refused if it's to any byte of any instruction" {
 test "other writes aren't refused" {
   source = each("sta 0,x\nhalt", "sta (0),x\nhalt", "halt\nsta 0")
   expect program_of(source).refuse_writes_into_code() succeeds
+}
+
+test "the spans have just the bytes that are code" (seed: u64) {
+  sample = samples.sample(seed, 20)
+  program = Program(sample.image, sample.entries + [0xfffe, 0xffff])
+  var expected = List<Span>()
+  for address in 0..a8.memory_size {
+    if not program.is_code(u16(address)) { continue }
+    if edit expected.last() is some(span) and span.last == address - 1 {
+      span.last += 1
+    } else {
+      expected.push(Span { first: u16(address), last: u16(address) })
+    }
+  }
+
+  expect program.code_spans() == expected
 }

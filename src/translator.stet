@@ -1,10 +1,11 @@
 // Translates a whole image. The new code has the address table, then the search of that table, and
 // then each old instruction's translation, in the old order.
+import bitset { BitSet }
 import ./a8
 import ./address_table
 import ./firmware { Firmware }
 import ./flags { FlagSet }
-import ./linker { Label, Linker }
+import ./linker { Label, Linker, Position }
 import ./liveness { Wanted }
 import ./lowering { Lowering, Purpose, Sink }
 import ./program { Node, Program }
@@ -13,11 +14,11 @@ import ./r32 { Transfer }
 pub type Entries = List<u16> where it.size > 0
 
 // The new code for one old instruction, which may be none at all.
-pub data Piece { node: Node, start: Int, end: Int, flag_instructions: Int }
+pub data Piece { node: Node, start: u32, end: u32, flag_instructions: u8 }
 
-pub data Translation { firmware: Firmware, pieces: List<Piece> }
+pub data Translation { firmware: Firmware, pieces: List<Piece>, instruction_count: Size }
 
-type Output { linker: Linker, flag_instructions: Int = 0 }
+type Output { linker: Linker, flag_instructions: u8 = 0 }
 
 Output is Sink {
   fn emit(edit self, instruction: r32.Instruction, purpose: Purpose) {
@@ -34,8 +35,9 @@ fn detached_next(nodes: [Node], index: Size) -> u16? {
 }
 
 // The addresses that can be reached other than by running on from the translation before.
-fn find_joins(program: Program) -> Set<u16> {
-  var joins = Set.of(program.entries)
+fn find_joins(program: Program) -> BitSet {
+  var joins = BitSet()
+  for entry in program.entries { joins.add(entry) }
   for index, node in program.nodes {
     if node.instruction.target() is some(target) { joins.add(target) }
     if detached_next(program.nodes, index) is some(next) { joins.add(next) }
@@ -85,24 +87,31 @@ fn add_instruction(edit code: Lowering<Output>, node: Node, wanted: Wanted) {
   }
 }
 
-// Returns how many instructions each node needed for its flags alone.
-fn add_program(edit code: Lowering<Output>, program: Program) -> List<Int> {
+// Where a node's new code starts, and how many instructions it needed for its flags alone.
+data Draft { start: Position, flag_instructions: u8 }
+
+fn add_program(edit code: Lowering<Output>, program: Program) -> List<Draft> {
   joins = find_joins(program)
   wanted = liveness.find_wanted(program)
-  var flag_instructions = List<Int>()
+  var drafts = List<Draft>()
+  drafts.reserve_exact(program.nodes.size)
   for index, node in program.nodes {
-    code.out.linker.mark(:translation_of(node.address))
-    if joins.has(node.address) { code.join() }
+    start = code.out.linker.here()
+    if joins.has(node.address) {
+      code.out.linker.mark(:translation_of(node.address))
+      code.join()
+    }
+
     add_instruction(edit code, node, wanted[index])
     if node.next() is some(next) and joins.has(next) { code.save(wanted[index].at_next) }
     if detached_next(program.nodes, index) is some(next) {
       code.out.linker.add_jump(:jump, :translation_of(next))
     }
 
-    flag_instructions.push(replace(edit code.out.flag_instructions, 0))
+    drafts.push(Draft { start, flag_instructions: replace(edit code.out.flag_instructions, 0) })
   }
 
-  flag_instructions
+  drafts
 }
 
 // With these as the entry points, an indirect jump can go to any instruction that's translated.
@@ -116,8 +125,9 @@ pub fn translate(image: a8.Image, entries: Entries) -> Translation {
 
   var code = Lowering { out: Output { linker: Linker() } }
   address_table.add_lookup(edit code.out.linker, program.entries.size)
-  flag_instructions = add_program(edit code, program)
-  linked = code.out.linker.link(address_table.size(program.entries.size))
+  drafts = add_program(edit code, program)
+  instruction_count = code.out.linker.instruction_count
+  linked = (take code.out.linker).link(address_table.size(program.entries.size))
 
   // The whole image is kept as data, since firmware may read its own code, as for a checksum.
   firmware = Firmware {
@@ -127,13 +137,12 @@ pub fn translate(image: a8.Image, entries: Entries) -> Translation {
     protected: program.code_spans(),
   }
 
-  starts = program.nodes.map(node => linked.offset_of(:translation_of(node.address)))
-  pieces = List.filled_by(starts.size, i => Piece {
+  pieces = List.filled_by(drafts.size, i => Piece {
     node: program.nodes[i],
-    start: starts[i],
-    end: starts.get(i + 1) else firmware.code.size,
-    flag_instructions: flag_instructions[i],
+    start: u32(linked.offset_at(drafts[i].start)),
+    end: u32(drafts.get(i + 1).map(next => linked.offset_at(next.start)) else firmware.code.size),
+    flag_instructions: drafts[i].flag_instructions,
   })
 
-  Translation { firmware, pieces }
+  Translation { firmware, pieces, instruction_count }
 }
