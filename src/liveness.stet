@@ -30,68 +30,90 @@ fn Fate.then(self, later: Fate) -> Fate {
 }
 
 // There's a vertex for each instruction, and then a chain with one for each entry point, which
-// indirect jumps lead into. So no vertex has more than two successors, and the work is linear.
+// indirect jumps lead into. So no vertex has more than two edges, and the work is linear. The chain
+// ends at a vertex that leads nowhere else, and so does each edge that an instruction doesn't have.
 data Vertex {
-  own: Fate = at_return,        // what the instruction does by itself
-  successors: List<Size> = [],  // in the same routine
-  callee: Size? = none,
+  own: Fate = at_return,  // what the instruction does by itself
+  next: u32,
+  target: u32,  // in the same routine, unless this is a call
+  is_call: Bool = false,
   is_return: Bool = false,
 }
 
 fn graph_of(program: Program) -> List<Vertex> {
+  nodes = program.nodes[..]
+  nowhere = u32(nodes.size + program.entries.size)
   var graph = List<Vertex>()
-  for node in program.nodes {
+  graph.reserve_exact(Int(nowhere) + 1)
+  for index, node in nodes {
     instruction = node.instruction
     kept = flags.flags_set(instruction).complement()
-    own = Fate { read: flags.flags_read(instruction), returned: kept }
-    var vertex = Vertex { own, is_return: instruction is :ret }
-    if node.next() is some(next) { vertex.successors.push(program.index_of(next)) }
-    match instruction {
-      :branch(_, target) | :jump(target) => vertex.successors.push(program.index_of(target))
-      :jump_indirect(_) => vertex.successors.push(program.nodes.size)
-      :call(target) => vertex.callee = program.index_of(target)
-      else => {}
+    next = match node.next() {
+      some(address) if nodes.get(index + 1)?.address == address => u32(index + 1)
+      some(address) => u32(program.index_of(address))
+      none => nowhere
     }
 
-    graph.push(vertex)
+    target = match instruction {
+      :branch(_, address) | :jump(address) | :call(address) => u32(program.index_of(address))
+      :jump_indirect(_) => u32(nodes.size)
+      else => nowhere
+    }
+
+    graph.push(Vertex {
+      own: Fate { read: flags.flags_read(instruction), returned: kept },
+      next,
+      target,
+      is_call: instruction is :call(_),
+      is_return: instruction is :ret,
+    })
   }
 
   for entry in program.entries {
-    graph.push(Vertex { successors: [program.index_of(entry), graph.size + 1] })
+    graph.push(Vertex { next: u32(graph.size + 1), target: u32(program.index_of(entry)) })
   }
 
-  graph.push(Vertex {})
+  graph.push(Vertex { next: nowhere, target: nowhere })
   graph
 }
 
-// The fate of the flags once this vertex, and any routine that it calls, has run.
-fn Vertex.fate_after(self, fates: [Fate]) -> Fate {
-  var fate = if @is_return { at_return } else { dead_end }
-  for successor in @successors { fate = fate.either(fates[successor]) }
-  fate
+fn Vertex.fate(self, fates: [Fate]) -> Fate {
+  if @is_return { return @own }
+  if @is_call { return fates[@target].then(fates[@next]) }
+  @own.then(fates[@next].either(fates[@target]))
 }
 
-fn Vertex.fate(self, fates: [Fate]) -> Fate {
-  step = if @callee is some(callee) { fates[callee] } else { @own }
-  step.then(@fate_after(fates))
+// Visits each vertex, from the last to the first, and again whenever `visit` adds it to the list.
+fn work_through(count: Size, visit: fn(u32, edit List<u32>)) {
+  var pending = List<u32>()
+  for index in reverse 0..count {
+    pending.push(u32(index))
+    while pending.pop() is some(vertex) { visit(vertex, edit pending) }
+  }
 }
 
 // A fate only ever gains flags, so each changes at most six times.
 fn find_fates(graph: [Vertex]) -> List<Fate> {
-  var dependents = List.filled(graph.size, List<Size>())
+  // Vertex n has the edges 2n and 2n + 1. Those that lead to each vertex are a linked list.
+  no_edge = u32(2 * graph.size)
+  var last_edge = List.filled(graph.size, no_edge), earlier_edge = List.filled(no_edge, no_edge)
   for index, vertex in graph {
-    for successor in vertex.successors { dependents[successor].push(index) }
-    if vertex.callee is some(callee) { dependents[callee].push(index) }
+    for i, to in [vertex.next, vertex.target] {
+      earlier_edge[2 * index + i] = replace(edit last_edge[to], u32(2 * index + i))
+    }
   }
 
   var fates = List.filled(graph.size, dead_end)
-  var pending = List.filled_by(graph.size, index => index)
-  while pending.pop() is some(index) {
+  work_through(graph.size, (index, edit pending) => {
     fate = graph[index].fate(fates)
-    if fate == fates[index] { continue }
+    if fate == fates[index] { return }
     fates[index] = fate
-    pending.extend(dependents[index])
-  }
+    var edge = last_edge[index]
+    while edge != no_edge {
+      pending.push(edge / 2)
+      edge = earlier_edge[edge]
+    }
+  })
 
   fates
 }
@@ -99,20 +121,18 @@ fn find_fates(graph: [Vertex]) -> List<Fate> {
 // Returns, for each vertex, the flags that may be read after its routine returns. There's none at
 // the top level, where a return stops the machine.
 fn find_read_after_return(graph: [Vertex], fates: [Fate]) -> List<FlagSet> {
-  var read = List.filled(graph.size, no_flags), pending = List.filled_by(graph.size, index => index)
-  while pending.pop() is some(index) {
-    vertex = graph[index]
+  var read = List.filled(graph.size, no_flags)
+  work_through(graph.size, (index, edit pending) => {
+    Vertex { next, target, is_call, .. } = graph[index]
     own = read[index]
-    for successor in vertex.successors { widen(edit read, successor, own, edit pending) }
-    if vertex.callee is some(callee) {
-      widen(edit read, callee, vertex.fate_after(fates).wanted(own), edit pending)
-    }
-  }
+    widen(edit read, next, own, edit pending)
+    widen(edit read, target, if is_call { fates[next].wanted(own) } else { own }, edit pending)
+  })
 
   read
 }
 
-fn widen(edit sets: [FlagSet], index: Size, more: FlagSet, edit pending: List<Int>) {
+fn widen(edit sets: [FlagSet], index: u32, more: FlagSet, edit pending: List<u32>) {
   wider = sets[index].union(more)
   if wider == sets[index] { return }
   sets[index] = wider
@@ -125,15 +145,9 @@ pub fn find_wanted(program: Program) -> List<Wanted> {
   fates = find_fates(graph)
   read_after_return = find_read_after_return(graph, fates)
   List.filled_by(program.nodes.size, index => {
-    node = program.nodes[index]
-    at_next = if node.next() is some(next) { fates[program.index_of(next)] } else { dead_end }
-    at_target = match node.instruction {
-      :branch(_, target) => fates[program.index_of(target)]
-      :jump(_) | :jump_indirect(_) | :call(_) | :ret => fates[index]
-      else => dead_end
-    }
-
+    vertex = graph[index]
+    at_target = if vertex.is_call or vertex.is_return { fates[index] } else { fates[vertex.target] }
     later = read_after_return[index]
-    Wanted { at_next: at_next.wanted(later), at_target: at_target.wanted(later) }
+    Wanted { at_next: fates[vertex.next].wanted(later), at_target: at_target.wanted(later) }
   })
 }
