@@ -13,7 +13,7 @@ pub data Tuning {
   warm_up_steps: Size = 20_000,    // A shorter run isn't worth compiling.
   detour_steps: DetourSteps = 50,  // for the plain machine, when no block can run
   max_block_steps: BlockSteps = 2000,
-  max_ops: Size = 1 << 19,  // With more, all of the blocks are dropped.
+  max_ops: Size = 1 << 18,  // Code that doesn't fit is left to the plain machine.
 }
 
 type DetourSteps = Size where it > 0
@@ -44,7 +44,11 @@ fn Machine.premise(self, serial: Serial) -> Premise? {
 
 // These two return how many steps they took.
 fn Machine.record_block(edit self, edit serial: Serial) -> Size {
-  if @blocks.ops.size > @tuning.max_ops { @blocks = Blocks {} }
+  if @blocks.ops.size > @tuning.max_ops {
+    @plain_steps = @tuning.detour_steps
+    return 0
+  }
+
   if @setting is none {
     @setting = Setting {
       boot: @boot,

@@ -107,3 +107,15 @@ test "an input byte that chooses an indirect jump gets a block for each of its v
   expect machine.run_turn(edit serial, 1_000_000).stop == :out_of_input
   expect machine.blocks.by_input.count(block => block != no_block) == 3
 }
+
+test "code that's full of branches isn't copied for each of them" {
+  var source = "again: in"
+  for i in 0..200 {
+    source.add(" / adc #{i} / rol / jc skip{i} / xor #{i * 7 % 256} / skip{i}:")
+  }
+
+  boot = boot_of("{source} / jmp again")
+  var machine = Machine(boot.firmware, 0), serial = Serial { input: boot.input[..100] }
+  expect machine.run_turn(edit serial, 1_000_000).stop == :out_of_input
+  expect machine.blocks.ops.size < 200 * 100
+}

@@ -329,6 +329,7 @@ pub fn record(
       }
 
       if instruction is :input(_) and blocks.selectors.has(at) { break }
+      if recorder.has_branched_enough(at, blocks) { break }
     }
 
     if not recorder.can_record(instruction, machine) { break }

@@ -158,3 +158,9 @@ fn Recorder.closes_loop(edit self, at: Int, machine: Machine) -> Bool {
   @jumps_back.push((at, @branches))
   false
 }
+
+// Each exit starts a block with another copy of what follows. In code with many branches, those
+// copies would fill the memory, so a block only has so many, and fewer if it can join another.
+fn Recorder.has_branched_enough(self, counter: Int, blocks: Blocks) -> Bool {
+  @branches >= 20 or (@branches >= 4 and blocks.by_counter.has(counter))
+}
