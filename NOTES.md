@@ -18,6 +18,8 @@
    address. It never lands anywhere else.
 5. Firmware that writes directly into its own code is refused, and no other write ever changes code.
 6. A refused or failed translation leaves the output file as it was.
+7. However `run` speeds up the firmware, it sends the same bytes and stops for the same reason, after
+   the same number of instructions, as running them one at a time would.
 
 ## Other rules
 - Both sides of every branch are taken to be code, and so is what follows every call, even if it

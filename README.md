@@ -51,7 +51,26 @@ the compare has gone, and the carry is a sum that's above 255:
     0x0101  jnc 0x00e2        0x01f2  ble c, 255, 0x01b8
 
 In its tests, the panel spends under 5% of its instructions on flags. A full 64 KiB image takes
-about 0.1 s to translate.
+about 0.02 s to translate.
+
+## How `run` keeps up
+After its first 20,000 instructions, `run` compiles the R32's code as it's reached, into blocks of
+ops for a small interpreter. The output, the count of instructions and the reason to stop are those
+of running an instruction at a time.
+
+| Module | Does |
+|-|-|
+| fast_machine | Chooses between running a block, recording one and taking plain steps |
+| recorder | Follows the plain machine through a block. It unrolls counted loops, and gives each value of an input byte its own block if the byte chooses an indirect jump |
+| symbolic | Turns arithmetic on bytes back into arithmetic on words, so a shift-and-add loop becomes a product |
+| live_registers, constant_bytes | Find the registers that nothing reads, and the bytes that nothing writes |
+| block_writer, batching, micro_ops | Write the ops, and run them |
+
+test/voyage.sh makes the load that it's tuned on: a panel with 200 channels, and a million readings
+that take 393 million R32 instructions. That translates in 5 ms and runs in about 0.07 s, each in
+under 2 MB. Branches that the data decides cost the most, so multiplying by the reading's bits
+instead of a gain's takes 0.3 s. Code that only runs once takes about five times as long as plain
+steps would, and compiled code can take up to 8 MB.
 
 ## What's proved, and what's tested
 Proved:
@@ -64,7 +83,9 @@ Proved:
 - The code that's found has every entry point, and everything that it runs on, jumps or calls to by
   a fixed address. The check for direct writes fails just when one of those instructions writes
   directly to a byte of one of them.
-- The new machine reads each instruction as it was encoded, and none changes a protected byte.
+- The new machine reads each instruction as it was encoded, and none changes a protected byte when
+  they're run one at a time. This and the first rule are about that plain machine, and not the
+  compiled blocks that `run` mostly uses.
 - No bytes can crash the readers of R32 instructions and firmware files.
 
 Only tested:
@@ -72,5 +93,8 @@ Only tested:
   translator also panics if it comes to need a flag that it has just dropped.
 - Whole translations, including jumps, calls, returns, the address table, and which bytes are
   protected. Over a thousand generated programs are run on both machines, an instruction at a time.
+- That compiled blocks do what the plain machine does, and so that they leave protected bytes alone.
+  The two are compared on generated translations, 16-bit arithmetic and arbitrary R32 code, for their
+  output, memory, steps and reason to stop.
 - The assembler, the file's layout, the commands, and that a failed translation leaves the earlier
   output as it was.

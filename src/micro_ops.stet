@@ -58,7 +58,7 @@ pub type Op =
   | copy_of(to: Slot, Operand)
   | compute(Operation, to: Slot, Operand, Operand)
   | compare(Relation, to: Slot, Operand, Operand)
-  // where the first differs from the last, but not the second
+  // Finds the bits in which the operand differs from the first value but not from the second.
   | overflow(to: Slot, Bits, Bits, Operand)
   | load_8(to: Slot, address: u16)
   | load_16(to: Slot, address: WordAddress)
