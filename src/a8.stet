@@ -94,6 +94,8 @@ const output_opcode: u8 = 0x1e
 const jump_indirect_opcode: u8 = 0x30
 
 pub fn load_image(image: Image) -> Memory {
+  claim every address: u16 { result[address] == (image.get(address) else 0) }
+
   var memory = copy image
   memory.grow_to(memory_size, 0)
   memory

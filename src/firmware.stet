@@ -14,6 +14,10 @@ pub data Span { first: u16, last: u16 } where first <= last
 pub type Spans = List<Span> where every i in 1..it.size { it[i - 1].last < it[i].first }
 pub type Code = List<u8> where it.size <= max_code_size
 
+pub spec fn is_in_spans(spans: [Span], address: Int) -> Bool {
+  any span in spans { span.first <= address <= span.last }
+}
+
 pub data Firmware {
   code: Code,
   start: u32,  // the code address to boot at

@@ -106,6 +106,12 @@ fn operate<M: Runnable>(take machine: M, options: RunOptions) {
 }
 
 fn translate(input: Path, out: Path, options: TranslateOptions) {
+  // Nothing is written but the whole of a translation that wasn't refused.
+  claim never uses files except [files.read, io.save]
+  claim before io.save(_, bytes, _) {
+    last translator.translate returned translation and bytes == translation.firmware.encode()
+  }
+
   image = read_image(input)
   given = options.entries.map(entry => entry.value)
   entries = if options.any_target { translator.every_instruction(image, given) } else { given }

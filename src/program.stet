@@ -1,6 +1,6 @@
 // Finds which of an image's bytes are code, by following it from its entry points.
 import ./a8 { Instruction, Memory, address_text }
-import ./firmware { Span }
+import ./firmware { Span, is_in_spans }
 
 // One Bool for each address.
 pub type Marks = List<Bool> where it.size == a8.memory_size
@@ -16,13 +16,20 @@ fn node_at(memory: Memory, address: u16) -> Node {
   Node { address, instruction: a8.fetch(memory, address) }
 }
 
-// Both lists are in order of address, with no repeats.
 pub type Program {
   pub readonly entries: List<u16>,
   pub readonly nodes: List<Node>,
-  memory: Memory,
-  is_reached: Marks,
+  pub readonly memory: Memory,
+  pub readonly is_reached: Marks,
 }
+  // Both lists are in order of address, with no repeats.
+  claim every j in 0..@entries.size {
+    every i in 0..j { @entries[i] < @entries[j] }
+  }
+  claim every j in 0..@nodes.size {
+    every i in 0..j { @nodes[i].address < @nodes[j].address }
+  }
+  claim every entry in @entries { @is_reached[entry] }
   claim every node in @nodes {
     @is_reached[node.address] and node == node_at(@memory, node.address)
   }
@@ -43,9 +50,20 @@ spec fn leads_into(node: Node, marks: Marks, pending: [u16]) -> Bool {
     and (if node.instruction.target() is some(target) { marks[target] or pending.has(target) })
 }
 
+// Whether these addresses are in every closed set that has the entry points.
+spec fn is_needed(memory: Memory, entries: [u16], marks: Marks, pending: [u16]) -> Bool {
+  every closed: Marks {
+    if is_closed(memory, closed) and (every entry in entries { closed[entry] }) {
+      (every at: u16 {
+        if marks[at] { closed[at] }
+      }) and (every at in pending { closed[at] })
+    }
+  }
+}
+
 fn reach(memory: Memory, entries: [u16]) -> Marks {
   claim every entry in entries { result[entry] }
-  claim is_closed(memory, result)
+  claim is_closed(memory, result) and is_needed(memory, entries, result, [])
 
   var is_reached = List.filled(a8.memory_size, false), pending = copy entries
   while pending.pop() is some(address) {
@@ -53,6 +71,8 @@ fn reach(memory: Memory, entries: [u16]) -> Marks {
     invariant every at: u16 {
       if is_reached[at] { leads_into(node_at(memory, at), is_reached, pending) }
     }
+
+    invariant is_needed(memory, entries, is_reached, pending)
 
     if is_reached[address] { continue }
     is_reached[address] = true
@@ -66,6 +86,11 @@ fn reach(memory: Memory, entries: [u16]) -> Marks {
 
 pub fn Program.new(image: a8.Image, entries: [u16]) -> Program {
   claim every entry in entries { result.nodes.any(node => node.address == entry) }
+  claim every address: u16 { result.entries.has(address) == entries.has(address) }
+  claim result.memory == a8.load_image(image)
+
+  // Nothing is taken for code unless an entry point leads to it.
+  claim is_needed(result.memory, entries, result.is_reached, [])
 
   memory = a8.load_image(image)
   is_reached = reach(memory, entries)
@@ -76,6 +101,8 @@ pub fn Program.new(image: a8.Image, entries: [u16]) -> Program {
       if at < address and is_reached[at] { nodes.has(node_at(memory, at)) }
     }
 
+    invariant every node in nodes { node.address < address }
+
     if is_reached[address] { nodes.push(node_at(memory, u16(address))) }
   }
 
@@ -85,11 +112,12 @@ pub fn Program.new(image: a8.Image, entries: [u16]) -> Program {
 // Returns the position in `nodes` of an instruction that can be reached.
 pub fn Program.index_of(self, address: u16) -> Size {
   require @is_reached[address]
+  claim result < @nodes.size and @nodes[result].address == address
 
   @nodes.partition_point(node => node.address < address)
 }
 
-spec fn covers(node: Node, address: u16) -> Bool {
+pub spec fn covers(node: Node, address: u16) -> Bool {
   (Int(address) - node.address).floor_mod(a8.memory_size) < node.instruction.size()
 }
 
@@ -108,6 +136,12 @@ pub fn Program.is_code(self, address: u16) -> Bool {
 
 // Adds addresses to the spans, where none of those starts later.
 fn add_span(edit spans: List<Span>, first: u16, last: u16) {
+  proved require first <= last and every span in spans { span.first <= first }
+  claim every span in spans { span.first <= first }
+  claim every address: u16 {
+    is_in_spans(spans, address) == (is_in_spans(old spans, address) or first <= address <= last)
+  }
+
   if edit spans.last() is some(span) and first <= Int(span.last) + 1 {
     span.last = max(span.last, last)
   } else {
@@ -115,14 +149,24 @@ fn add_span(edit spans: List<Span>, first: u16, last: u16) {
   }
 }
 
-// Returns the addresses that `is_code`.
 pub fn Program.code_spans(self) -> List<Span> {
+  claim every address: u16 { is_in_spans(result, address) == @is_code(address) }
+
   var spans = List<Span>()
 
   // An instruction at the end of memory can wrap around into the first two bytes.
   if @is_code(0) { add_span(edit spans, 0, 0) }
   if @has_instruction_over(0xffff, 2) { add_span(edit spans, 0, 1) }
-  for node in @nodes {
+  spec wrapped = spans
+  for done, node in @nodes {
+    invariant done == @nodes.size or every span in spans { span.first <= @nodes[done].address }
+    invariant every address: u16 {
+      is_in_spans(spans, address)
+        == (is_in_spans(wrapped, address) or any earlier in @nodes[..done] {
+          earlier.address <= address and covers(earlier, address)
+        })
+    }
+
     last = min(Int(node.address) + node.instruction.size(), a8.memory_size) - 1
     add_span(edit spans, node.address, u16(last))
   }
@@ -142,10 +186,14 @@ spec fn writes_directly_into(writer: Node, victim: Node) -> Bool {
   writer.instruction is :write(_, place) and place.mode is :direct and covers(victim, place.address)
 }
 
-pub fn Program.refuse_writes_into_code(self) {
-  claim fails == any writer in @nodes {
+pub spec fn Program.writes_directly_into_itself(self) -> Bool {
+  any writer in @nodes {
     any victim in @nodes { writes_directly_into(writer, victim) }
   }
+}
+
+pub fn Program.refuse_writes_into_code(self) {
+  claim fails == @writes_directly_into_itself()
 
   for node in @nodes {
     if node.instruction is :write(_, place) and place.mode is :direct and @is_code(place.address) {

@@ -1,6 +1,6 @@
 // Runs the new machine.
 import ./a8
-import ./firmware { Firmware }
+import ./firmware { Firmware, is_in_spans }
 import ./r32 { Access, Instruction, Operand, Operation, Register, Relation, Test }
 import ./running { Processor, Serial, Stop }
 
@@ -62,8 +62,21 @@ pub data Machine {
 }
 
 pub fn Machine.new(take firmware: Firmware, entry: u16) -> Machine {
+  claim every address: u16 {
+    result.is_protected[address] == is_in_spans(firmware.protected, address)
+  }
+
+  claim result.memory == a8.load_image(firmware.data) and result.code == firmware.code
+
   var is_protected = List.filled(a8.memory_size, false), registers = Registers {}
-  for span in firmware.protected { is_protected[span.first..Int(span.last) + 1].fill(true) }
+  for done, span in firmware.protected {
+    invariant every address: u16 {
+      is_protected[address] == is_in_spans(firmware.protected[..done], address)
+    }
+
+    is_protected[span.first..Int(span.last) + 1].fill(true)
+  }
+
   registers.set(entry_register, entry)
   memory = a8.load_image(firmware.data)
   Machine { counter: firmware.start, code: take firmware.code, memory, is_protected, registers }

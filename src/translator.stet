@@ -3,12 +3,12 @@
 import bitset { BitSet }
 import ./a8
 import ./address_table
-import ./firmware { Firmware }
+import ./firmware { Firmware, is_in_spans }
 import ./flags { FlagSet }
 import ./linker { Label, Linker, Position }
 import ./liveness { Wanted }
 import ./lowering { Lowering, Purpose, Sink }
-import ./program { Node, Program }
+import ./program { Node, Program, covers }
 import ./r32 { Transfer }
 
 pub type Entries = List<u16> where it.size > 0
@@ -120,6 +120,18 @@ pub fn every_instruction(image: a8.Image, entries: Entries) -> Entries {
 }
 
 pub fn translate(image: a8.Image, entries: Entries) -> Translation {
+  spec found = Program(image, entries)
+  claim fails == found.writes_directly_into_itself()
+
+  // The new machine starts with the old memory, and just the bytes of instructions are protected.
+  claim if succeeds { result.firmware.data == image }
+  claim if succeeds {
+    every address: u16 {
+      is_in_spans(result.firmware.protected, address)
+        == any node in found.nodes { covers(node, address) }
+    }
+  }
+
   program = Program(image, entries)
   program.refuse_writes_into_code()
 
