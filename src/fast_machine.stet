@@ -1,9 +1,9 @@
 // Runs the new machine quickly, by compiling its code into blocks of micro-ops as it's reached. It
 // sends the same bytes as the plain machine, and stops for the same reason after as many steps.
 import ./constant_bytes { ConstantBytes }
-import ./firmware { Firmware }
+import ./firmware { Firmware, is_in_spans }
 import ./live_registers { LiveRegisters }
-import ./micro_ops { Block, Blocks, Premise, no_block }
+import ./micro_ops { Block, Blocks, Premise, any_writes, no_block }
 import ./r32_machine { entry_register }
 import ./recorder { Setting }
 import ./running { Progress, Runnable, Serial, Stop }
@@ -27,12 +27,40 @@ pub type Machine {
   plain_steps: Size,  // to take before the next block
   setting: Setting? = none,
   blocks: Blocks = Blocks {},
+  firmware: ProofOnly<Firmware>,
+}
+  // The bytes that the firmware protects are always protected, and always have their first values.
+  // Any other byte that's protected is a guess.
+  claim every method { @firmware == old @firmware }
+  claim every address: u16 {
+    is_in_spans(@firmware.protected, address) == is_code(@plain, @setting, address)
+  }
+  claim every address: u16 {
+    if is_in_spans(@firmware.protected, address) {
+      @plain.memory[address] == (@firmware.data.get(address) else 0)
+    }
+  }
+  claim every address: u16 {
+    if any_writes(@blocks.ops, address) {
+      @setting is some(setting) and setting.constants.is_variable(@plain, address)
+    }
+  }
+
+spec fn is_code(plain: r32_machine.Machine, setting: Setting?, address: u16) -> Bool {
+  if setting is some(known) {
+    known.constants.is_code(plain, address)
+  } else {
+    plain.is_protected[address]
+  }
 }
 
 pub fn Machine.new(take firmware: Firmware, entry: u16, tuning: Tuning = Tuning {}) -> Machine {
+  claim result.firmware == firmware
+
   (boot, image_size) = (firmware.start, firmware.data.size)
+  loaded: ProofOnly<Firmware> = proof_only(firmware)
   plain = r32_machine.Machine(firmware, entry)
-  Machine { plain, boot, image_size, tuning, plain_steps: tuning.warm_up_steps }
+  Machine { plain, boot, image_size, tuning, plain_steps: tuning.warm_up_steps, firmware: loaded }
 }
 
 // Returns what chooses the next block, if that isn't just the machine's place in the code.
@@ -86,6 +114,10 @@ fn Machine.run_blocks(edit self, first: Block, min_steps: Size, edit serial: Ser
 
 // Returns whether the plain machine only stopped because a variable was taken for a constant.
 fn Machine.overrules(edit self, stop: Stop) -> Bool {
+  claim if not result and stop is :write_into_code(address) and (old @plain).is_protected[address] {
+    is_in_spans(@firmware.protected, address)
+  }
+
   :write_into_code(address) = stop else return false
   edit setting = @setting else return false
   if not setting.constants.take_back(address, edit @plain) { return false }
@@ -95,6 +127,11 @@ fn Machine.overrules(edit self, stop: Stop) -> Bool {
 
 pub Machine is Runnable {
   fn run_turn(edit self, edit serial: Serial, max_steps: Size) -> Progress {
+    // A guess never stops the firmware.
+    claim if result.stop is some(:write_into_code(address)) {
+      is_in_spans(@firmware.protected, address)
+    }
+
     var steps = 0
     turn = min(max_steps, running.steps_per_turn)
     while steps < turn {

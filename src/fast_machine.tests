@@ -100,6 +100,25 @@ test "a message takes one op, until the firmware changes it" {
   expect serial.output == "fire!fire!fire!fire?fire?fire.".bytes
 }
 
+test "a write into code still stops it, after any number of guesses have been taken back" {
+  // Each pass sends a byte of the code and all of a table, and writes where the input says.
+  boot = boot_of("""
+    again: lda again / out / ldx #8 / next: lda 0xff,x / out / dex / jnz next
+    in / sta 0x200 / in / sta 0x201 / sta (0x200),x / jmp again
+    .org 0x100 / .byte "a table."
+    """)
+
+  var serial = Serial {}
+  for wrong_guess in 0..each(0..7) { serial.feed([9, 9, 9, 9, u8(wrong_guess), 1]) }
+  serial.feed([9, 9, 9, 9, 0, 0])
+  var expected = copy serial, plain = r32_machine.Machine(boot.firmware, 0)
+  var fast = Machine(boot.firmware, 0, Tuning { warm_up_steps: 0, detour_steps: 1 })
+  progress = fast.run_turn(edit serial, 1_000_000)
+  expect progress.stop == :write_into_code(0)
+  expect progress == running.run(edit plain, edit expected, 1_000_000)
+  expect serial == expected and fast.plain.memory == plain.memory
+}
+
 test "an input byte that chooses an indirect jump gets a block for each of its values" {
   source = "in / and #2 / tax / jmi table,x / table: .word 0, 0"
   var machine = Machine(boot_of(source).firmware, 0, Tuning { warm_up_steps: 0, detour_steps: 1 })

@@ -87,6 +87,21 @@ pub type Op =
   // Goes to a selector, whose blocks start at this position in `by_input`.
   | select(table: u32, Exit)
 
+// Whether the op writes this address without a test of its protection.
+pub spec fn Op.writes(self, address: Int) -> Bool {
+  match self {
+    :store_8(to, _) => address == to
+    :store_16(to, _) => to <= address <= to + 1
+    :store_batch(batch) => (any to in batch.word_addresses { to <= address <= to + 1 })
+      or batch.byte_addresses.has(address)
+    else => false
+  }
+}
+
+pub spec fn any_writes(ops: [Op], address: Int) -> Bool {
+  any op in ops { op.writes(address) }
+}
+
 pub type BlockTable = List<Block> where it.size == a8.memory_size
 
 pub data Blocks {
@@ -141,9 +156,16 @@ inline fn Core.times(self, bits: Bits, factor: Factor) -> Int { Int(@bits(bits))
 // There are no calls here, so that the compiler keeps the loop's variables in registers.
 simd fn Core.run(edit self, first: Size, ops: [Op], edit memory: [u8]) -> Size {
   require memory.size == a8.memory_size
+  claim every address: u16 {
+    memory[address] == (old memory)[address] or any_writes(ops, address)
+  }
 
   var at = first
   loop {
+    invariant every address: u16 {
+      memory[address] == (old memory)[address] or any_writes(ops, address)
+    }
+
     match ops[at] {
       :scale(to, bits, factor, constant) => @slots[to] = @times(bits, factor) + constant
       :add_two(to, one, factor, other, other_factor, constant) =>
@@ -257,6 +279,12 @@ pub fn Blocks.run(
   edit machine: Machine,
   edit serial: Serial,
 ) -> Departure {
+  proved require every address: u16 {
+    if machine.is_protected[address] { not any_writes(@ops, address) }
+  }
+
+  claim machine.keeps_protected(old machine)
+
   var core = Core {
     steps_left: min_steps,
     by_entry: @by_entry,
@@ -271,6 +299,8 @@ pub fn Blocks.run(
   var next: Size = first, steps_allowed: Int = min_steps
   var exit = Exit { counter: 0, steps: 0 }, reason: Reason = :stuck
   loop {
+    invariant machine.keeps_protected(old machine)
+
     at = core.run(next, @ops, edit machine.memory)
     next = at + 1
     match @ops[at] {
@@ -338,11 +368,19 @@ pub fn Blocks.run(
 
 // Has the jump at this position go straight to a block from now on.
 pub fn Blocks.link(edit self, position: Int, to: Block) {
+  claim every address: u16 {
+    if any_writes(@ops, address) { any_writes(old @ops, address) }
+  }
+
   if edit @ops[position] is :jump(_, block) | :jump_if(_, _, _, _, block) { block = to }
 }
 
 // Blocks that jump to the selector are linked to an op that only selects.
 pub fn Blocks.add_selector(edit self, counter: u32) {
+  claim every address: u16 {
+    if any_writes(@ops, address) { any_writes(old @ops, address) }
+  }
+
   table = u32(@by_input.size)
   @by_input.grow_by(256, no_block)
   @selectors[counter] = table

@@ -50,7 +50,7 @@ pub fn computed(operation: Operation, left: u32, right: u32) -> u32 {
   }
 }
 
-type Protection = List<Bool> where it.size == a8.memory_size
+pub type Protection = List<Bool> where it.size == a8.memory_size
 
 pub data Machine {
   code: List<u8>,
@@ -82,6 +82,13 @@ pub fn Machine.new(take firmware: Firmware, entry: u16) -> Machine {
   Machine { counter: firmware.start, code: take firmware.code, memory, is_protected, registers }
 }
 
+// Whether the code, the protection and each protected byte are all as they were.
+pub spec fn Machine.keeps_protected(self, earlier: Machine) -> Bool {
+  @code == earlier.code and @is_protected == earlier.is_protected and every address: u16 {
+    if @is_protected[address] { @memory[address] == earlier.memory[address] }
+  }
+}
+
 fn Machine.access(edit self, access: Access, register: Register, sum: u32) -> Stop? {
   address = u16.wrap(sum)
   match access {
@@ -107,12 +114,8 @@ pub fn Machine.execute(
   size: Size,
   edit serial: Serial,
 ) -> Stop? {
-  // Nothing changes a protected byte, or the protection.
-  claim every address: u16 {
-    if @is_protected[address] { @memory[address] == (old @memory)[address] }
-  }
-
-  claim @is_protected == old @is_protected and @code == old @code
+  claim @keeps_protected(old self)
+  claim if result is some(:write_into_code(address)) { @is_protected[address] }
 
   var next = @counter + size
   match instruction {

@@ -8,7 +8,7 @@ part recorder_branches
 import ./block_writer { BlockWriter }
 import ./constant_bytes { ConstantBytes }
 import ./live_registers { LiveRegisters, RegisterSet, only }
-import ./micro_ops { Blocks, Exit, Op, Premise, no_block }
+import ./micro_ops { Blocks, Exit, Op, Premise, any_writes, no_block }
 import ./r32 { Access, Instruction, Operand, Register, Test }
 import ./r32_machine { Machine, entry_register }
 import ./running { Serial }
@@ -21,6 +21,10 @@ pub data Setting {
   constants: ConstantBytes,
   max_block_steps: u16,
   multiplier_loads: Set<Int> = Set(),  // where they are in the code
+}
+
+pub spec fn Setting.follows(self, machine: Machine, earlier: Setting, before: Machine) -> Bool {
+  @constants.follows(machine, earlier.constants, before)
 }
 
 // A byte at a fixed address that the block has used. It's stale until memory has its value.
@@ -159,6 +163,8 @@ fn Recorder.load(
   edit machine: Machine,
   edit setting: Setting,
 ) -> Value {
+  claim setting.follows(machine, old setting, old machine)
+
   if address is :constant(number) {
     low = @load_fixed(u16.wrap(number), edit machine, edit setting)
     if not is_word { return low }
@@ -255,6 +261,8 @@ fn Recorder.add(
   edit machine: Machine,
   edit setting: Setting,
 ) -> Outcome {
+  claim setting.follows(machine, old setting, old machine)
+
   match instruction {
     :compute(operation, to, left, right) =>
       @set(to, @out.values.compute(operation, @registers[left], @read(right)))
@@ -317,8 +325,17 @@ pub fn record(
   edit setting: Setting,
   edit blocks: Blocks,
 ) -> Recording {
+  claim setting.follows(machine, old setting, old machine)
+  claim every address: u16 {
+    if any_writes(blocks.ops, address) {
+      any_writes((old blocks).ops, address) or setting.constants.is_variable(machine, address)
+    }
+  }
+
   var recorder = Recorder(machine.counter, premise), outcome: Outcome = :goes_on, steps = 0
   while outcome is :goes_on and not recorder.is_full(setting) {
+    invariant setting.follows(machine, old setting, old machine)
+
     at = machine.counter
     (instruction, size) = r32.decode_at(machine.code, at) else break
     if recorder.steps > 0 {
@@ -361,6 +378,13 @@ pub fn record(
     }
   }
 
-  (take recorder.out).finish(edit blocks.ops)
+  // With this check, no mistake in compiling a block can let it change a protected byte.
+  var ops = List<Op>()
+  (take recorder.out).finish(edit ops)
+  if not ops.all(op => setting.constants.allows(op, machine)) {
+    panic("a block only stores to variables")
+  }
+
+  blocks.ops.extend(ops)
   Recording { steps, has_block: true }
 }

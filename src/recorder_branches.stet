@@ -55,6 +55,8 @@ fn Recorder.add_carry(
   machine: Machine,
   edit setting: Setting,
 ) -> Bool {
+  claim setting.follows(machine, old setting, machine)
+
   Increment { operation, address, scratch } =
     increment_at(machine.code, start, end) else return false
   if machine.is_protected[address] { return false }
@@ -123,6 +125,8 @@ fn Recorder.branch(
   machine: Machine,
   edit setting: Setting,
 ) -> Outcome {
+  claim setting.follows(machine, old setting, machine)
+
   if @add_carry(test, next, target, machine, edit setting) { return :rejoins_at(target) }
   was_taken = machine.counter != next
   is_followed = was_taken and (target >= next or is_input_at(machine.code, target))
