@@ -141,6 +141,15 @@ pub fn Machine.write(edit self, write: Write, address: u16) {
   if write is :increment | :decrement { @registers.zero = value == 0 }
 }
 
+// Whether the instruction would do more than run on to the next one.
+pub spec fn Machine.jumps(self, instruction: a8.Instruction) -> Bool {
+  match instruction {
+    :branch(condition, _) => @registers.flag(condition.flag) == condition.is_set
+    :jump(_) | :jump_indirect(_) | :call(_) | :ret => true
+    else => false
+  }
+}
+
 pub Machine is Processor {
   fn step(edit self, edit serial: Serial) -> Stop? {
     instruction = a8.fetch(@memory, @counter)

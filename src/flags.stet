@@ -38,6 +38,8 @@ pub fn FlagSet.complement(self) -> FlagSet {
   FlagSet { carry: not @carry, zero: not @zero, overflow: not @overflow }
 }
 
+pub spec fn FlagSet.is_within(self, other: FlagSet) -> Bool { @union(other) == other }
+
 pub fn flags_read(instruction: Instruction) -> FlagSet {
   match instruction {
     :branch(condition, _) => FlagSet.of(condition.flag)
@@ -67,4 +69,9 @@ pub fn flags_set(instruction: Instruction) -> FlagSet {
     :write(:store_a | :store_x, _) | :output | :halt | :illegal => no_flags
     :branch(_, _) | :jump(_) | :jump_indirect(_) | :call(_) | :ret => no_flags
   }
+}
+
+// The flags that have to be right before an instruction, for it and for those that are read later.
+pub spec fn needed_before(instruction: Instruction, later: FlagSet) -> FlagSet {
+  flags_read(instruction).union(later.intersection(flags_set(instruction).complement()))
 }
