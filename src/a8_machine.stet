@@ -150,33 +150,36 @@ pub spec fn Machine.jumps(self, instruction: a8.Instruction) -> Bool {
   }
 }
 
+pub fn Machine.execute(edit self, instruction: a8.Instruction, edit serial: Serial) -> Stop? {
+  var next = @counter +% instruction.size()
+  match instruction {
+    :compute(operation, source) => @registers.compute(operation, @read(source))
+    :write(write, place) => @write(write, @address_of(place))
+    :implied(implied) => @registers.apply(implied)
+    :input => @registers.set_a(serial.receive() else return :out_of_input)
+    :output => serial.output.push(@registers.a)
+    :branch(condition, target) => if @registers.flag(condition.flag) == condition.is_set {
+      next = target
+    }
+    :jump(target) => next = target
+    :jump_indirect(place) => next = a8.read_word(@memory, @address_of(place))
+    :call(target) => {
+      if @returns.size == running.stack_depth { return :stack_overflow }
+      @returns.push(next)
+      next = target
+    }
+    :ret => next = @returns.pop() else return :stack_underflow
+    :halt => return :halted
+    :illegal => return :illegal_instruction(@counter)
+  }
+
+  @counter = next
+  none
+}
+
 pub Machine is Processor {
   fn step(edit self, edit serial: Serial) -> Stop? {
-    instruction = a8.fetch(@memory, @counter)
-    var next = @counter +% instruction.size()
-    match instruction {
-      :compute(operation, source) => @registers.compute(operation, @read(source))
-      :write(write, place) => @write(write, @address_of(place))
-      :implied(implied) => @registers.apply(implied)
-      :input => @registers.set_a(serial.receive() else return :out_of_input)
-      :output => serial.output.push(@registers.a)
-      :branch(condition, target) => if @registers.flag(condition.flag) == condition.is_set {
-        next = target
-      }
-      :jump(target) => next = target
-      :jump_indirect(place) => next = a8.read_word(@memory, @address_of(place))
-      :call(target) => {
-        if @returns.size == running.stack_depth { return :stack_overflow }
-        @returns.push(next)
-        next = target
-      }
-      :ret => next = @returns.pop() else return :stack_underflow
-      :halt => return :halted
-      :illegal => return :illegal_instruction(@counter)
-    }
-
-    @counter = next
-    none
+    @execute(a8.fetch(@memory, @counter), edit serial)
   }
 }
 

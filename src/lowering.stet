@@ -5,11 +5,12 @@
 // on the flag then becomes a branch on that test, and costs nothing more. The flag is only saved in
 // its own register if it's needed as a number, is needed where paths meet, or would otherwise be
 // lost.
-part lowering_proofs
+part lowering_pieces, lowering_proofs
 
 import ./a8 { Condition, Flag, Implied, Place, Source, Write }
-import ./flags { FlagSet }
-import ./r32 { Instruction, Operand, Operation, Register, Relation, Test }
+import ./flags { FlagSet, needed_before }
+import ./linker { Label }
+import ./r32 { Instruction, Operand, Operation, Register, Relation, Test, Transfer }
 
 // Between old instructions, these two hold 0 to 255.
 pub const a: Register = 1
@@ -31,7 +32,10 @@ const always_zero: Register = 0
 
 pub type Purpose = work | flags
 
-pub trait Sink { emit(edit self, instruction: Instruction, purpose: Purpose) }
+pub trait Sink {
+  emit(edit self, instruction: Instruction, purpose: Purpose)
+  emit_jump(edit self, transfer: Transfer, label: Label)
+}
 
 // Where a flag's value is, at some point in the new code.
 pub type Value = saved | known(Bool) | deferred(Test) | lost
@@ -87,17 +91,17 @@ fn Lowering.saved(edit self, value: Value, home: Register) -> Value {
 }
 
 // Puts these flags in their own registers, which is where code that's jumped to expects them.
-pub fn Lowering.save(edit self, wanted: FlagSet) {
+fn Lowering.save(edit self, wanted: FlagSet) {
   if wanted.carry { @carry = @saved(@carry, c) }
   if wanted.zero { @zero = @saved(@zero, z) }
   if wanted.overflow { @overflow = @saved(@overflow, v) }
 }
 
 // Call this where paths meet. Each of them has saved the flags that are wanted from here on.
-pub fn Lowering.join(edit self) { (@carry, @zero, @overflow) = (:saved, :saved, :saved) }
+fn Lowering.join(edit self) { (@carry, @zero, @overflow) = (:saved, :saved, :saved) }
 
 // Returns a test that passes just when the old branch would be taken.
-pub fn Lowering.test_for(self, condition: Condition) -> Test {
+fn Lowering.test_for(self, condition: Condition) -> Test {
   is_set = match @value(condition.flag) {
     :saved => test_of(register_of(condition.flag), :different, 0)
     :known(is_set) => test_of(always_zero, if is_set { :equal } else { :different }, 0)
@@ -119,7 +123,7 @@ fn Lowering.overwrite(edit self, register: Register, wanted: FlagSet) {
 }
 
 // Returns a base and an offset. The new machine wraps their sum at 16 bits, as the old one did.
-pub fn Lowering.locate(edit self, place: Place) -> (Register, Operand) {
+fn Lowering.locate(edit self, place: Place) -> (Register, Operand) {
   match place.mode {
     :direct => (always_zero, :constant(place.address))
     :indexed => (x, :constant(place.address))
@@ -216,7 +220,7 @@ fn Lowering.arithmetic(edit self, is_sum: Bool, source: Source, carry: Operand, 
 
 // In this and the other functions for a whole instruction, `wanted` is the flags that may be read
 // after it.
-pub fn Lowering.compute(edit self, operation: a8.Operation, source: Source, wanted: FlagSet) {
+fn Lowering.compute(edit self, operation: a8.Operation, source: Source, wanted: FlagSet) {
   carry: Operand = if operation is :add_carry | :subtract_carry {
     @carry_in()
   } else {
@@ -236,7 +240,7 @@ pub fn Lowering.compute(edit self, operation: a8.Operation, source: Source, want
   }
 }
 
-pub fn Lowering.write(edit self, write: Write, place: Place) {
+fn Lowering.write(edit self, write: Write, place: Place) {
   (base, offset) = @locate(place)
   if write is :store_a | :store_x {
     @out.emit(:access(:store_byte, if write is :store_a { a } else { x }, base, offset), :work)
@@ -288,7 +292,7 @@ fn Lowering.unpack_flag(edit self, home: Register, bit: u32, is_wanted: Bool) ->
   if bit == 1 { :saved } else { :deferred(test_of(home, :different, 0)) }
 }
 
-pub fn Lowering.implied(edit self, implied: Implied, wanted: FlagSet) {
+fn Lowering.implied(edit self, implied: Implied, wanted: FlagSet) {
   carry: Operand = if implied is :rotate_left | :rotate_right { @carry_in() } else { :constant(0) }
   match implied {
     :nothing => {}
@@ -309,7 +313,7 @@ pub fn Lowering.implied(edit self, implied: Implied, wanted: FlagSet) {
   }
 }
 
-pub fn Lowering.input(edit self, wanted: FlagSet) {
+fn Lowering.input(edit self, wanted: FlagSet) {
   @overwrite(a, wanted)
   @out.emit(:input(a), :work)
 }

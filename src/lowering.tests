@@ -11,6 +11,10 @@ Recorder is Sink {
     @instructions.push(instruction)
     if purpose is :flags { @for_flags += 1 }
   }
+
+  fn emit_jump(edit self, transfer: Transfer, _label: Label) {
+    @emit(:transfer(transfer, 0), :work)
+  }
 }
 
 type Step = compute(a8.Operation, u8) | implied(Implied)

@@ -1,18 +1,42 @@
 // Proves that each instruction's new code does what the old instruction did, for all values, for
 // each set of wanted flags, and wherever the flags were left by the instructions before. Nothing
 // calls these functions. Each runs one instruction on both machines, and claims that they agree.
+//
+// `live` is the flags that this run goes on to read. Other runs may want more, and those needn't be
+// right in this one, as when only another caller of a routine reads the carry that it passes on.
 part of lowering
 
 import ./a8_machine
 import ./r32_machine
 import ./running { Serial, Stop }
 
-// In place of a linker, this runs each new instruction as it's emitted.
-pub data Runner { machine: r32_machine.Machine, serial: Serial, stop: Stop? }
+// How the new machine left a piece, other than by running off its end.
+pub type Exit = stopped(Stop) | jumped(Label) | left_by(Instruction)
+
+// In place of a linker, this runs each new instruction as it's emitted, until one leaves the piece.
+// Instructions have no size here, so a call pushes the counter that the piece began with.
+pub data Runner { machine: r32_machine.Machine, serial: Serial, exit: Exit?, has_skipped: Bool }
 
 Runner is Sink {
   fn emit(edit self, instruction: Instruction, _purpose: Purpose) {
-    if @machine.execute(instruction, 0, edit @serial) is some(stop) { @stop = stop }
+    if @exit is not none {
+      @has_skipped = true
+    } else if @machine.execute(instruction, 0, edit @serial) is some(stop) {
+      @exit = :stopped(stop)
+    } else if instruction is :ret | :jump_to(_) | :transfer(_, _) {
+      @exit = :left_by(instruction)
+    }
+  }
+
+  fn emit_jump(edit self, transfer: Transfer, label: Label) {
+    counter = @machine.counter
+    if @exit is not none {
+      @has_skipped = true
+    } else if @machine.execute(:transfer(transfer, 1), 0, edit @serial) is some(stop) {
+      @exit = :stopped(stop)
+    } else if @machine.counter != counter {
+      @exit = :jumped(label)
+    }
   }
 }
 
@@ -36,44 +60,88 @@ fn has_value(registers: r32_machine.Registers, value: Value, home: Register, is_
   }
 }
 
-// Whether the new machine is still running, and has the old one's A, X and wanted flags.
-fn agrees(code: Code, registers: a8_machine.Registers, wanted: FlagSet) -> Bool {
+// Whether the new machine has the old one's A, X and live flags, where the lowering says they are.
+fn agrees(code: Code, registers: a8_machine.Registers, live: FlagSet) -> Bool {
   new = code.out.machine.registers
-  code.out.stop is none
-    and is_protected(code.carry, c)
+  is_protected(code.carry, c)
     and is_protected(code.zero, z)
     and is_protected(code.overflow, v)
     and new.get(a) == registers.a
     and new.get(x) == registers.x
-    and (not wanted.carry or has_value(new, code.carry, c, registers.carry))
-    and (not wanted.zero or has_value(new, code.zero, z, registers.zero))
-    and (not wanted.overflow or has_value(new, code.overflow, v, registers.overflow))
+    and (not live.carry or has_value(new, code.carry, c, registers.carry))
+    and (not live.zero or has_value(new, code.zero, z, registers.zero))
+    and (not live.overflow or has_value(new, code.overflow, v, registers.overflow))
 }
 
-// Whether they also have the same memory, and agree on each flag that this instruction reads or
-// passes on to `wanted`.
-fn is_ready(
-  code: Code,
-  machine: a8_machine.Machine,
-  next: a8.Instruction,
-  wanted: FlagSet,
+// The same, with each flag in its own register, which is where code that's jumped to expects it.
+fn agrees_at_join(code: Code, registers: a8_machine.Registers, live: FlagSet) -> Bool {
+  new = code.out.machine.registers
+  new.get(a) == registers.a
+    and new.get(x) == registers.x
+    and (not live.carry or has_value(new, :saved, c, registers.carry))
+    and (not live.zero or has_value(new, :saved, z, registers.zero))
+    and (not live.overflow or has_value(new, :saved, v, registers.overflow))
+}
+
+// The old machine, with the one stop that a translation adds to an instruction.
+pub data Original { machine: a8_machine.Machine, serial: Serial, stop: Stop? }
+
+fn Original.execute(edit self, instruction: a8.Instruction, is_code: r32_machine.Protection) {
+  @stop = if instruction is :write(_, place) and is_code[@machine.address_of(place)] {
+    :write_into_code(@machine.address_of(place))
+  } else {
+    @machine.execute(instruction, edit @serial)
+  }
+}
+
+// A return address on the new machine goes by the old one that it stands for.
+spec fn has_same_data(new: Runner, original: Original) -> Bool {
+  stack = original.machine.returns
+  new.machine.memory == original.machine.memory
+    and new.serial == original.serial
+    and new.machine.returns.size == stack.size
+    and every i, address in stack { new.machine.returns[i] == address }
+}
+
+// Whether the new machine has left for the translation of this address.
+spec fn Runner.goes_to(self, address: u16) -> Bool {
+  match @exit {
+    some(:jumped(:translation_of(target))) => target == address
+    some(:jumped(:lookup)) => @machine.registers.get(address_register) == address
+    some(:left_by(:ret)) => @machine.counter == address
+    else => false
+  }
+}
+
+// Whether both machines are about to run the node, and the flags that will be read are wanted.
+spec fn is_ready(
+  new: Runner,
+  original: Original,
+  node: Node,
+  wanted: Wanted,
+  live: FlagSet,
 ) -> Bool {
-  passed_on = wanted.intersection(flags.flags_set(next).complement())
-  code.out.machine.memory == machine.memory
-    and agrees(code, machine.registers, flags.flags_read(next).union(passed_on))
+  original.machine.counter == node.address
+    and new.machine.counter == node.address +% node.instruction.size()
+    and new.exit is none
+    and not new.has_skipped
+    and has_same_data(new, original)
+    and live.is_within(wanted.on_leaving(original.machine.jumps(node.instruction)))
 }
 
-pub fn implied_is_exact(
-  edit code: Code,
-  edit machine: a8_machine.Machine,
-  implied: Implied,
-  wanted: FlagSet,
-) {
-  proved require is_ready(code, machine, :implied(implied), wanted)
-  claim agrees(code, machine.registers, wanted) and code.out.machine.memory == machine.memory
-
-  code.implied(implied, wanted)
-  machine.registers.apply(implied)
+// Whether both machines have stopped for one reason, jumped to one place, or run on.
+spec fn ends_alike(code: Code, original: Original, node: Node, jumps: Bool, live: FlagSet) -> Bool {
+  machine = original.machine
+  has_same_data(code.out, original)
+    and if original.stop is some(stop) {
+      code.out.exit == :stopped(stop)
+    } else if jumps {
+      code.out.goes_to(machine.counter) and agrees_at_join(code, machine.registers, live)
+    } else {
+      code.out.exit is none
+        and node.next() == machine.counter
+        and agrees(code, machine.registers, live)
+    }
 }
 
 // What the three instructions for overflow find, for a sum and for a difference.
@@ -84,83 +152,144 @@ proof fn sign_rule(before: u8, operand: u8, after: u8) {
     == ((before > 127) != (operand > 127) and (after > 127) == (operand > 127)) by bits
 }
 
-pub fn compute_is_exact(
+// The search is too long for all instructions at once, so these each take some of them.
+fn compute_is_exact(
   edit code: Code,
-  edit machine: a8_machine.Machine,
+  edit original: Original,
   operation: a8.Operation,
   source: Source,
-  wanted: FlagSet,
+  wanted: Wanted,
+  live: FlagSet,
 ) {
-  proved require is_ready(code, machine, :compute(operation, source), wanted)
-  claim agrees(code, machine.registers, wanted)
-  claim code.out.machine.memory == machine.memory
+  spec node = Node {
+    address: (old original).machine.counter,
+    instruction: :compute(operation, source),
+  }
 
-  value = machine.read(source)
-  spec before = machine.registers.a
-  code.compute(operation, source, wanted)
-  machine.registers.compute(operation, value)
-  proof sign_rule(before, value, machine.registers.a)
+  proved require is_ready(code.out, original, node, wanted, live)
+  proved require agrees(code, original.machine.registers, needed_before(node.instruction, live))
+  claim ends_alike(code, original, node, false, live)
 
-  // The search is too long for one step, so it takes a few operations at a time.
-  spec is_exact = agrees(code, machine.registers, wanted)
+  spec before = original.machine
+  code.add_instruction(
+    Node { address: original.machine.counter, instruction: :compute(operation, source) },
+    wanted,
+  )
+  original.execute(:compute(operation, source), code.out.machine.is_protected)
+  prove code.out.exit is none and has_same_data(code.out, original)
+  proof sign_rule(before.registers.a, before.read(source), original.machine.registers.a)
+
+  spec is_exact = agrees(code, original.machine.registers, live)
   prove if operation is :add_carry and source is :immediate(_) { is_exact }
+  prove if operation is :add_carry and (old code).carry is :known(_) { is_exact }
   prove if operation is :add_carry { is_exact }
   prove if operation is :subtract_carry and source is :immediate(_) { is_exact }
+  prove if operation is :subtract_carry and (old code).carry is :known(_) { is_exact }
   prove if operation is :subtract_carry { is_exact }
   prove if operation is :add | :subtract { is_exact }
+  prove is_exact
 }
 
-pub fn write_is_exact(
+fn implied_is_exact(
   edit code: Code,
-  edit machine: a8_machine.Machine,
-  write: Write,
-  place: Place,
-  wanted: FlagSet,
+  edit original: Original,
+  node: Node,
+  wanted: Wanted,
+  live: FlagSet,
 ) {
-  proved require is_ready(code, machine, :write(write, place), wanted)
-  spec address = (old machine).address_of(place)
-  spec is_code = (old code).out.machine.is_protected[address]
-  claim if is_code { code.out.stop == :write_into_code(address) }
-  claim if is_code { code.out.machine.memory == (old machine).memory }
-  claim if not is_code { agrees(code, machine.registers, wanted) }
-  claim if not is_code { code.out.machine.memory == machine.memory }
+  proved require node.instruction is :implied(_)
+    and is_ready(code.out, original, node, wanted, live)
+  proved require agrees(code, original.machine.registers, needed_before(node.instruction, live))
+  claim ends_alike(code, original, node, false, live)
 
-  code.write(write, place)
-  machine.write(write, machine.address_of(place))
+  :implied(implied) = node.instruction else panic("it's required")
+  original.execute(node.instruction, code.out.machine.is_protected)
+  code.add_instruction(node, wanted)
+
+  spec is_exact = agrees(code, original.machine.registers, live)
+  prove if implied is :flags_to_a { is_exact }
+  prove if implied is :rotate_left { is_exact }
+  prove if implied is :rotate_right { is_exact }
+  prove is_exact
 }
 
-pub fn input_is_exact(edit code: Code, edit machine: a8_machine.Machine, wanted: FlagSet) {
-  proved require is_ready(code, machine, :input, wanted)
-  proved require code.out.serial.position < code.out.serial.input.size
-  claim agrees(code, machine.registers, wanted) and code.out.machine.memory == machine.memory
-
-  machine.registers.set_a(code.out.serial.input[code.out.serial.position])
-  code.input(wanted)
-}
-
-// Saving flags for a branch's target harms none of those that are wanted if it isn't taken.
-pub fn save_is_exact(
+fn transfer_is_exact(
   edit code: Code,
-  registers: a8_machine.Registers,
-  at_target: FlagSet,
-  at_next: FlagSet,
+  edit original: Original,
+  node: Node,
+  wanted: Wanted,
+  live: FlagSet,
 ) {
-  proved require agrees(code, registers, at_next.union(at_target))
-  claim agrees(code, registers, at_next.union(at_target))
+  proved require node.instruction is :branch(_, _) | :jump(_) | :jump_indirect(_) | :call(_) | :ret
+  proved require is_ready(code.out, original, node, wanted, live)
+  proved require agrees(code, original.machine.registers, needed_before(node.instruction, live))
+  claim ends_alike(code, original, node, (old original).machine.jumps(node.instruction), live)
 
-  code.save(at_target)
+  // A return comes back to just after the call, where each flag is taken to be saved.
+  claim if node.instruction is :call(_) {
+    not code.out.has_skipped and (code.carry, code.zero, code.overflow) == (:saved, :saved, :saved)
+  }
+
+  spec jumps = original.machine.jumps(node.instruction)
+  original.execute(node.instruction, code.out.machine.is_protected)
+  code.add_instruction(node, wanted)
+
+  spec is_exact = ends_alike(code, original, node, jumps, live)
+  prove if node.instruction is :jump(_) { is_exact }
+  prove if node.instruction is :call(_) { is_exact }
+  prove if node.instruction is :ret { is_exact }
+  prove if node.instruction is :jump_indirect(_) { is_exact }
+  prove if node.instruction is :branch(_, _) and jumps { is_exact }
 }
 
-pub fn join_is_exact(edit code: Code, registers: a8_machine.Registers, wanted: FlagSet) {
-  proved require agrees(code, registers, wanted)
-  claim agrees(code, registers, wanted)
+pub fn instruction_is_exact(
+  edit code: Code,
+  edit original: Original,
+  node: Node,
+  wanted: Wanted,
+  live: FlagSet,
+) {
+  proved require is_ready(code.out, original, node, wanted, live)
+  proved require agrees(code, original.machine.registers, needed_before(node.instruction, live))
+  claim ends_alike(code, original, node, (old original).machine.jumps(node.instruction), live)
 
-  code.save(wanted)
+  match node.instruction {
+    :compute(operation, source) =>
+      compute_is_exact(edit code, edit original, operation, source, wanted, live)
+    :implied(_) => implied_is_exact(edit code, edit original, node, wanted, live)
+    :branch(_, _) | :jump(_) | :jump_indirect(_) | :call(_) | :ret =>
+      transfer_is_exact(edit code, edit original, node, wanted, live)
+    :write(_, _) | :input | :output | :halt | :illegal => {
+      original.execute(node.instruction, code.out.machine.is_protected)
+      code.add_instruction(node, wanted)
+    }
+  }
+}
+
+pub fn join_is_exact(edit code: Code, registers: a8_machine.Registers, live: FlagSet) {
+  proved require agrees_at_join(code, registers, live)
+  claim agrees(code, registers, live) and code.out == (old code).out
+
   code.join()
 }
 
-pub proof fn branch_is_exact(code: Code, registers: a8_machine.Registers, condition: Condition) {
-  require agrees(code, registers, FlagSet.of(condition.flag))
-  claim code.out.machine.registers.passes(code.test_for(condition))
-    == (registers.flag(condition.flag) == condition.is_set)
+// This is for a run that hasn't left the piece, or has come back to it from a call.
+pub fn seam_is_exact(
+  edit code: Code,
+  original: Original,
+  seam: Seam,
+  wanted: FlagSet,
+  live: FlagSet,
+) {
+  spec registers = original.machine.registers
+  proved require code.out.exit is none and has_same_data(code.out, original)
+  proved require agrees(code, registers, live) and live.is_within(wanted)
+  claim has_same_data(code.out, original)
+  claim match seam {
+    :plain => code.out.exit is none and agrees(code, registers, live)
+    :joined => code.out.exit is none and agrees_at_join(code, registers, live)
+    :detached(next) => code.out.goes_to(next) and agrees_at_join(code, registers, live)
+  }
+
+  code.add_seam(seam, wanted)
 }

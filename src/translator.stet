@@ -4,10 +4,9 @@ import bitset { BitSet }
 import ./a8
 import ./address_table
 import ./firmware { Firmware, is_in_spans }
-import ./flags { FlagSet }
 import ./linker { Label, Linker, Position }
-import ./liveness { Wanted }
-import ./lowering { Lowering, Purpose, Sink }
+import ./liveness
+import ./lowering { Lowering, Purpose, Seam, Sink }
 import ./program { Node, Program, covers }
 import ./r32 { Transfer }
 
@@ -25,6 +24,8 @@ Output is Sink {
     @linker.add(instruction)
     if purpose is :flags { @flag_instructions += 1 }
   }
+
+  fn emit_jump(edit self, transfer: Transfer, label: Label) { @linker.add_jump(transfer, label) }
 }
 
 // Returns the next instruction's address if it isn't the next to be translated, which happens where
@@ -46,45 +47,9 @@ fn find_joins(program: Program) -> BitSet {
   joins
 }
 
-fn go(edit code: Lowering<Output>, transfer: Transfer, label: Label, wanted: FlagSet) {
-  code.save(wanted)
-  code.out.linker.add_jump(transfer, label)
-}
-
-fn add_instruction(edit code: Lowering<Output>, node: Node, wanted: Wanted) {
-  Wanted { at_next, at_target } = wanted
-  address = address_table.address_register
-  match node.instruction {
-    :compute(operation, source) => code.compute(operation, source, at_next)
-    :write(write, place) => code.write(write, place)
-    :implied(implied) => code.implied(implied, at_next)
-    :input => code.input(at_next)
-    :output => code.out.emit(:output(lowering.a), :work)
-    :branch(condition, target) => {
-      // Saving a flag can change its test, so that comes first.
-      code.save(at_target)
-      code.out.linker.add_jump(:branch(code.test_for(condition)), :translation_of(target))
-    }
-    :jump(target) => go(edit code, :jump, :translation_of(target), at_target)
-    :jump_indirect(place) => {
-      (base, offset) = code.locate(place)
-      code.out.emit(:access(:load_word, address, base, offset), :work)
-      go(edit code, :jump, :lookup, at_target)
-    }
-    :call(target) => {
-      go(edit code, :call, :translation_of(target), at_target)
-      code.join()
-    }
-    :ret => {
-      code.save(at_target)
-      code.out.emit(:ret, :work)
-    }
-    :halt => code.out.emit(:trap(:halt, 0), :work)
-    :illegal => {
-      code.out.emit(:compute(:bit_or, address, 0, :constant(node.address)), :work)
-      code.out.emit(:trap(:illegal, address), :work)
-    }
-  }
+fn seam_after(nodes: [Node], index: Size, joins: BitSet) -> Seam {
+  if detached_next(nodes, index) is some(next) { return :detached(next) }
+  if nodes[index].next() is some(next) and joins.has(next) { :joined } else { :plain }
 }
 
 // Where a node's new code starts, and how many instructions it needed for its flags alone.
@@ -97,17 +62,9 @@ fn add_program(edit code: Lowering<Output>, program: Program) -> List<Draft> {
   drafts.reserve_exact(program.nodes.size)
   for index, node in program.nodes {
     start = code.out.linker.here()
-    if joins.has(node.address) {
-      code.out.linker.mark(:translation_of(node.address))
-      code.join()
-    }
-
-    add_instruction(edit code, node, wanted[index])
-    if node.next() is some(next) and joins.has(next) { code.save(wanted[index].at_next) }
-    if detached_next(program.nodes, index) is some(next) {
-      code.out.linker.add_jump(:jump, :translation_of(next))
-    }
-
+    is_join = joins.has(node.address)
+    if is_join { code.out.linker.mark(:translation_of(node.address)) }
+    code.add_piece(node, wanted[index], is_join, seam_after(program.nodes, index, joins))
     drafts.push(Draft { start, flag_instructions: replace(edit code.out.flag_instructions, 0) })
   }
 
