@@ -1,5 +1,7 @@
 // Collects new code, and gives each jump the shortest encoding that reaches its label.
-import ./r32 { Instruction, Transfer }
+part linker_proofs
+
+import ./r32 { Instruction, Transfer, encoding }
 
 // `lookup` is the search of the address table, and `probe` is a step in that search.
 pub type Label = translation_of(u16) | lookup | probe(Int)
@@ -9,18 +11,33 @@ pub type Position { plain_bytes: u32, jumps: u32 }
 
 data Jump { position: Position, transfer: Transfer, label: Label }
 
+pub type Item = plain(Instruction) | jump(Transfer, Label)
+
+// Proofs keep one of these for each instruction that's added.
+pub data Added { item: Item, start: Position, end: Position }
+
 pub type Linker {
   plain: List<u8> = [],  // everything but the jumps, already encoded
   jumps: List<Jump> = [],
-  labels: Map<Label, Position> = Map(),
+  pub readonly labels: Map<Label, Position> = Map(),
   pub readonly instruction_count: Size = 0,
+  pub readonly added: ProofOnly<List<Added>> = proof_only([]),
 }
+  claim every i, jump in @jumps {
+    jump.position.jumps == i and jump.position.plain_bytes <= @plain.size
+  }
+  claim every added in @added { added.is_in(@plain, @jumps) }
+  claim every i in 1..@added.size { @added[i].start == @added[i - 1].end }
+  claim if @added.last() is some(added) {
+    added.end.plain_bytes == @plain.size and added.end.jumps == @jumps.size
+  }
 
 pub type Linked {
   pub readonly code: List<u8>,
-  origin: Size,
-  labels: Map<Label, Position>,
+  pub readonly origin: Size,
+  pub readonly labels: Map<Label, Position>,
   jump_bytes: List<Int>,
+  pub readonly added: ProofOnly<List<Added>>,
 }
 
 pub fn Linker.new() -> Linker { Linker {} }
@@ -32,13 +49,27 @@ pub fn Linker.here(self) -> Position {
 pub fn Linker.mark(edit self, label: Label) { @labels[label] = @here() }
 
 pub fn Linker.add(edit self, instruction: Instruction) {
-  instruction.encode(edit @plain)
+  claim @added
+    == old @added + [Added { item: :plain(instruction), start: (old self).here(), end: @here() }]
+  claim identical(@labels, old @labels)
+
+  start = @here()
+  instruction.append_to(edit @plain)
   @instruction_count += 1
+  end = Position { ..start, plain_bytes: u32(@plain.size) }
+  @added = proof_only(@added + [Added { item: :plain(instruction), start, end }])
 }
 
 pub fn Linker.add_jump(edit self, transfer: Transfer, label: Label) {
-  @jumps.push(Jump { position: @here(), transfer, label })
+  claim @added
+    == old @added + [Added { item: :jump(transfer, label), start: (old self).here(), end: @here() }]
+  claim identical(@labels, old @labels)
+
+  start = @here()
+  @jumps.push(Jump { position: start, transfer, label })
   @instruction_count += 1
+  end = Position { ..start, jumps: u32(@jumps.size) }
+  @added = proof_only(@added + [Added { item: :jump(transfer, label), start, end }])
 }
 
 // `jump_bytes[n]` is the size of the first n jumps.
@@ -51,10 +82,24 @@ fn Jump.distance(self, target: Position, jump_bytes: [Int]) -> i32 {
 // Starts from jumps of no size, and lets them grow until they all reach. A distance never shrinks,
 // so neither does a jump, and the first sizes that are stable are the smallest.
 fn Linker.settle(self, targets: [Position]) -> List<Int> {
+  proved require targets.size == @jumps.size
+  claim result.size == @jumps.size + 1 and result[0] == 0
+  claim every i, jump in @jumps {
+    result[i + 1] - result[i] == encoding(jump.instruction(targets[i], result)).size
+  }
+
   heads = @jumps.map(jump => jump.transfer.size_without_distance())
   var jump_bytes = List.filled(@jumps.size + 1, 0), grown = List.filled(@jumps.size + 1, 0)
   loop {
+    invariant jump_bytes.size == @jumps.size + 1 and grown.size == @jumps.size + 1
+    invariant jump_bytes[0] == 0 and grown[0] == 0
+
     for i, jump in @jumps {
+      invariant grown.size == @jumps.size + 1 and grown[0] == 0
+      invariant every k in 0..i {
+        grown[k + 1] - grown[k] == encoding(@jumps[k].instruction(targets[k], jump_bytes)).size
+      }
+
       grown[i + 1] = grown[i] + heads[i] + r32.distance_size(jump.distance(targets[i], jump_bytes))
     }
 
@@ -65,22 +110,73 @@ fn Linker.settle(self, targets: [Position]) -> List<Int> {
 
 // `origin` is the code address at which the result will be placed.
 pub fn Linker.link(take self, origin: Size) -> Linked {
+  claim result.added == @added and identical(result.labels, @labels) and result.origin == origin
+
+  // The code has all that was added, in order and with nothing between, and each jump lands on its
+  // label.
+  claim every added in @added { result.has(added) }
+  claim every i in 1..@added.size { @added[i].start == @added[i - 1].end }
+
   targets = @jumps.map(jump => @labels.get(jump.label) else panic("every label has been marked"))
   jump_bytes = @settle(targets)
   var code = List<u8>(), copied = 0
   code.reserve_exact(@plain.size + jump_bytes[@jumps.size])
   for i, jump in @jumps {
+    invariant copied == run_start(@jumps, i) and code.size == copied + jump_bytes[i]
+    invariant every k in 0..i { has_run(code, @plain, @jumps, jump_bytes, k) }
+    invariant every k in 0..i { has_jump(code, @jumps[k], targets[k], jump_bytes) }
+
     code.extend(@plain[copied..jump.position.plain_bytes])
     copied = jump.position.plain_bytes
-    Instruction.transfer(jump.transfer, jump.distance(targets[i], jump_bytes)).encode(edit code)
+    Instruction.transfer(jump.transfer, jump.distance(targets[i], jump_bytes)).append_to(edit code)
   }
 
   code.extend(@plain[copied..])
-  Linked { code, origin, labels: take @labels, jump_bytes }
+  prove every k in 0..=@jumps.size { has_run(code, @plain, @jumps, jump_bytes, k) }
+  prove every k in 0..@jumps.size { has_jump(code, @jumps[k], targets[k], jump_bytes) }
+  Linked { code, origin, labels: take @labels, jump_bytes, added: @added }
 }
 
-pub fn Linked.offset_at(self, position: Position) -> Int { @origin + position.offset(@jump_bytes) }
+// The code address of a place, and of a label.
+pub spec fn Linked.address(self, position: Position) -> Int {
+  @origin + offset(position, @jump_bytes)
+}
+
+pub spec fn Linked.address_of(self, label: Label) -> Int {
+  if @labels.get(label) is some(position) { @address(position) } else { -1 }
+}
+
+// What was added, with a distance in place of a jump's label.
+pub spec fn Linked.instruction(self, added: Added) -> Instruction {
+  match added.item {
+    :plain(instruction) => instruction
+    :jump(transfer, label) =>
+      :transfer(transfer, i32.wrap(@address_of(label) - @address(added.start)))
+  }
+}
+
+// Whether the code has just this from its start to its end, and if it's a jump, it lands on its
+// label.
+pub spec fn Linked.has(self, added: Added) -> Bool {
+  start = @address(added.start)
+  instruction = @instruction(added)
+  appears_at(@code, encoding(instruction), start - @origin)
+    and @address(added.end) == start + encoding(instruction).size
+    and if added.item is :jump(_, label) {
+      @labels.has(label)
+        and instruction is :transfer(_, distance)
+        and start + distance == @address_of(label)
+    }
+}
+
+pub fn Linked.offset_at(self, position: Position) -> Int {
+  claim result == @address(position)
+
+  @origin + position.offset(@jump_bytes)
+}
 
 pub fn Linked.offset_of(self, label: Label) -> Int {
+  claim @labels.has(label) and result == @address_of(label)
+
   @offset_at(@labels.get(label) else panic("every label has been marked"))
 }

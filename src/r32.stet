@@ -145,10 +145,35 @@ pub fn Instruction.encode(self, edit out: List<u8>) {
   }
 }
 
-pub fn Transfer.size_without_distance(self) -> Int {
+pub fn Instruction.bytes(self) -> List<u8> {
+  claim never panics
+
   var bytes = List<u8>()
-  Instruction.transfer(self, 0).encode(edit bytes)
-  bytes.size - distance_size(0)
+  @encode(edit bytes)
+  bytes
+}
+
+pub fn Transfer.size_without_distance(self) -> Int {
+  claim every distance: i32 {
+    encoding(:transfer(self, distance)).size == result + distance_size(distance)
+  }
+
+  Instruction.transfer(self, 0).bytes().size - distance_size(0)
+}
+
+pub spec fn encoding(instruction: Instruction) -> [u8] {
+  opaque
+
+  claim 1 <= result.size <= 10
+
+  instruction.bytes()
+}
+
+// The same as `encode`, with a claim that can't be made there, since `encoding` calls that.
+pub inline fn Instruction.append_to(self, edit out: List<u8>) {
+  claim out == old out + encoding(self)
+
+  @encode(edit out)
 }
 
 type NotAnInstruction {}
@@ -239,4 +264,11 @@ pub fn reads_back(instruction: Instruction, rest: [u8]) -> Bool {
   size = bytes.size
   bytes.extend(rest)
   decode(bytes) == (instruction, size)
+}
+
+pub proof fn decodes_in_place(code: [u8], at: Int, instruction: Instruction) {
+  require code.size <= Size.max_items(), appears_at(code, encoding(instruction), at)
+  claim decode_at(code, at) == (instruction, encoding(instruction).size)
+
+  unfold encoding(instruction)
 }
