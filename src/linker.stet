@@ -115,7 +115,7 @@ pub fn Linker.link(take self, origin: Size) -> Linked {
   // The code has all that was added, in order and with nothing between, and each jump lands on its
   // label.
   claim every added in @added { result.has(added) }
-  claim every i in 1..@added.size { @added[i].start == @added[i - 1].end }
+  claim every i in 1..result.added.size { result.added[i].start == result.added[i - 1].end }
 
   targets = @jumps.map(jump => @labels.get(jump.label) else panic("every label has been marked"))
   jump_bytes = @settle(targets)
@@ -167,6 +167,32 @@ pub spec fn Linked.has(self, added: Added) -> Bool {
         and instruction is :transfer(_, distance)
         and start + distance == @address_of(label)
     }
+}
+
+// Whether the machine's code has all that was added, in order, where it was linked to be.
+pub spec fn Linked.is_loaded_in(self, code: [u8]) -> Bool {
+  appears_at(code, @code, @origin)
+    and (every added in @added { @has(added) })
+    and every i in 1..@added.size { @added[i].start == @added[i - 1].end }
+}
+
+// The machine reads each instruction as it was added, and then gets to the next or to its label.
+pub proof fn runs_as_added(linked: Linked, code: [u8], index: Int) {
+  require code.size <= Size.max_items(), linked.is_loaded_in(code), 0 <= index < linked.added.size
+
+  spec added = linked.added[index]
+  spec start = linked.address(added.start)
+  claim r32.decode_at(code, start) is some((instruction, size))
+    and instruction == linked.instruction(added)
+    and start + size == linked.address(added.end)
+  claim if added.item is :jump(transfer, label) {
+    linked.instruction(added) is :transfer(kind, distance)
+      and kind == transfer
+      and start + distance == linked.address_of(label)
+  }
+
+  prove linked.has(added)
+  r32.decodes_in_place(code, start, linked.instruction(added))
 }
 
 pub fn Linked.offset_at(self, position: Position) -> Int {
