@@ -27,12 +27,20 @@ pub fn add_lookup(edit out: Linker, rows: Size) {
     has_lookup(out.added, out.labels, rows)
   }
 
+  claim every address: u16 {
+    out.labels.has(:translation_of(address)) == (old out).labels.has(:translation_of(address))
+  }
+
   out.mark(:lookup)
   out.add(:compute(:bit_or, row_register, 0, :constant(0)))
   var remaining = rows
   spec is_first = (old out).added.size == 0 and rows <= a8.memory_size
   spec var probes = 0
   while remaining > 1 {
+    invariant every address: u16 {
+      out.labels.has(:translation_of(address)) == (old out).labels.has(:translation_of(address))
+    }
+
     invariant probes >= 0 and remaining == rows_left(rows, probes)
     invariant probes + probe_count(remaining) == probe_count(rows)
     invariant if is_first {
@@ -70,6 +78,7 @@ fn key_is(relation: r32.Relation) -> Test {
 pub fn encode(entries: [u16], linked: Linked) -> List<u8> {
   require entries.is_sorted()
   claim result.size == entries.size * row_size
+  claim every entry in entries { linked.labels.has(:translation_of(entry)) }
   claim every i, entry in entries {
     has_row(result, i, entry, linked.address_of(:translation_of(entry)))
   }
@@ -77,6 +86,7 @@ pub fn encode(entries: [u16], linked: Linked) -> List<u8> {
   var table = List<u8>()
   for row, entry in entries {
     invariant table.size == row * row_size
+    invariant every i in 0..row { linked.labels.has(:translation_of(entries[i])) }
     invariant every i in 0..row {
       has_row(table, i, entries[i], linked.address_of(:translation_of(entries[i])))
     }

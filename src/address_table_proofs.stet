@@ -95,7 +95,12 @@ pub spec fn has_only_searched(now: Machine, before: Machine) -> Bool {
 }
 
 // Takes a step, where the machine is about to run this instruction of the linked code.
-inline fn step_at(edit machine: Machine, edit serial: Serial, linked: Linked, index: Int) -> Stop? {
+inline fn step_at(
+  edit machine: Machine,
+  edit serial: Serial,
+  linked: ProofOnly<Linked>,
+  index: Int,
+) -> Stop? {
   proved require linked.is_loaded_in(machine.code) and 0 <= index < linked.added.size
 
   proof linker.runs_as_added(linked, machine.code, index)
@@ -106,7 +111,7 @@ fn probe_is_exact(
   edit machine: Machine,
   edit serial: Serial,
   entries: [u16],
-  linked: Linked,
+  linked: ProofOnly<Linked>,
   at: Int,
   row: Int,
   remaining: Int,
@@ -144,7 +149,7 @@ fn ending_is_exact(
   edit machine: Machine,
   edit serial: Serial,
   entries: [u16],
-  linked: Linked,
+  linked: ProofOnly<Linked>,
   at: Int,
   row: Int,
 ) -> Stop? {
@@ -164,6 +169,8 @@ fn ending_is_exact(
 
   prove has_row(machine.code, row, entries[row], linked.address_of(:translation_of(entries[row])))
   if step_at(edit machine, edit serial, linked, at) is some(stop) { return stop }
+  prove machine.registers.get(key_register)
+    == machine.code[5 * row] + 0x100 * machine.code[5 * row + 1]
   prove machine.registers.get(key_register) == entries[row]
   is_missing = machine.registers.passes(key_is(:different))
   if step_at(edit machine, edit serial, linked, at + 1) is some(stop) { return stop }
@@ -177,7 +184,7 @@ pub fn lookup_is_exact(
   edit machine: Machine,
   edit serial: Serial,
   entries: [u16],
-  linked: Linked,
+  linked: ProofOnly<Linked>,
   address: u16,
 ) -> Stop? {
   proved require is_laid_out(machine.code, entries, linked) and 0 < entries.size <= a8.memory_size

@@ -81,7 +81,7 @@ pub fn side_by_side(translation: Translation) -> Text {
 }
 
 pub fn summary(translation: Translation) -> Text {
-  Translation { firmware, pieces, instruction_count } = translation
+  Translation { firmware, pieces, instruction_count, linked: _ } = translation
   old_bytes = firmware.protected.sum(span => Int(span.last) - span.first + 1)
   for_flags = pieces.sum(piece => Int(piece.flag_instructions))
   "A8:  {pieces.size.with_noun("instruction", "instructions")} in {old_bytes.with_noun("byte", "bytes")}\n"

@@ -1,11 +1,13 @@
 // Translates a whole image. The new code has the address table, then the search of that table, and
 // then each old instruction's translation, in the old order.
+part translator_proofs
+
 import bitset { BitSet }
 import ./a8
 import ./address_table
 import ./firmware { Firmware, is_in_spans }
-import ./linker { Label, Linker, Position }
-import ./liveness
+import ./linker { Label, Linked, Linker, Position }
+import ./liveness { Wanted }
 import ./lowering { Lowering, Purpose, Seam, Sink }
 import ./program { Node, Program, covers }
 import ./r32 { Transfer }
@@ -15,9 +17,15 @@ pub type Entries = List<u16> where it.size > 0
 // The new code for one old instruction, which may be none at all.
 pub data Piece { node: Node, start: u32, end: u32, flag_instructions: u8 }
 
-pub data Translation { firmware: Firmware, pieces: List<Piece>, instruction_count: Size }
+pub data Translation {
+  firmware: Firmware,
+  pieces: List<Piece>,
+  instruction_count: Size,
+  linked: ProofOnly<Linked>,
+}
 
-type Output { linker: Linker, flag_instructions: u8 = 0 }
+type Output { linker: Linker, rows: ProofOnly<Size>, flag_instructions: u8 = 0 }
+  claim address_table.has_lookup(@linker.added, @linker.labels, @rows)
 
 Output is Sink {
   fn emit(edit self, instruction: r32.Instruction, purpose: Purpose) {
@@ -37,9 +45,15 @@ fn detached_next(nodes: [Node], index: Size) -> u16? {
 
 // The addresses that can be reached other than by running on from the translation before.
 fn find_joins(program: Program) -> BitSet {
+  claim every entry in program.entries { result.has(entry) }
+  claim every i in 0..program.nodes.size { has_joins_for(result, program.nodes, i) }
+
   var joins = BitSet()
   for entry in program.entries { joins.add(entry) }
   for index, node in program.nodes {
+    invariant every entry in program.entries { joins.has(entry) }
+    invariant every i in 0..index { has_joins_for(joins, program.nodes, i) }
+
     if node.instruction.target() is some(target) { joins.add(target) }
     if detached_next(program.nodes, index) is some(next) { joins.add(next) }
   }
@@ -55,17 +69,58 @@ fn seam_after(nodes: [Node], index: Size, joins: BitSet) -> Seam {
 // Where a node's new code starts, and how many instructions it needed for its flags alone.
 data Draft { start: Position, flag_instructions: u8 }
 
+// Its requirements are what the lowering's proofs suppose of a piece, and of its place in the code.
+fn add_node(
+  edit code: Lowering<Output>,
+  program: Program,
+  index: Size,
+  wanted: Wanted,
+  joins: BitSet,
+) -> Draft {
+  proved require index < program.nodes.size and has_joins_for(joins, program.nodes, index)
+  spec address = program.nodes[index].address
+  proved require wanted.is_enough_at(program, address)
+  claim if joins.has(address) {
+    code.out.linker.labels.get(:translation_of(address)) == result.start
+  }
+
+  claim every other: u16 {
+    if other != address or not joins.has(address) {
+      code.out.linker.labels.get(:translation_of(other))
+        == (old code).out.linker.labels.get(:translation_of(other))
+    }
+  }
+
+  claim code.out.rows == (old code).out.rows
+  claim before Lowering<Output>.add_piece(_, node, flags, is_join, seam) {
+    node == program.nodes[index]
+      and flags == wanted
+      and is_join == joins.has(address)
+      and is_seam_after(seam, program.nodes, index, joins)
+  }
+
+  node = program.nodes[index]
+  start = code.out.linker.here()
+  is_join = joins.has(node.address)
+  if is_join { code.out.linker.mark(:translation_of(node.address)) }
+  code.add_piece(node, wanted, is_join, seam_after(program.nodes, index, joins))
+  Draft { start, flag_instructions: replace(edit code.out.flag_instructions, 0) }
+}
+
 fn add_program(edit code: Lowering<Output>, program: Program) -> List<Draft> {
+  proved require every address: u16 { not code.out.linker.labels.has(:translation_of(address)) }
+  claim result.size == program.nodes.size and code.out.rows == (old code).out.rows
+  claim labels_start_drafts(code.out.linker.labels, program.nodes, result)
+
   joins = find_joins(program)
   wanted = liveness.find_wanted(program)
   var drafts = List<Draft>()
   drafts.reserve_exact(program.nodes.size)
-  for index, node in program.nodes {
-    start = code.out.linker.here()
-    is_join = joins.has(node.address)
-    if is_join { code.out.linker.mark(:translation_of(node.address)) }
-    code.add_piece(node, wanted[index], is_join, seam_after(program.nodes, index, joins))
-    drafts.push(Draft { start, flag_instructions: replace(edit code.out.flag_instructions, 0) })
+  for index in 0..program.nodes.size {
+    invariant drafts.size == index and code.out.rows == (old code).out.rows
+    invariant labels_start_drafts(code.out.linker.labels, program.nodes, drafts)
+
+    drafts.push(add_node(edit code, program, index, wanted[index], joins))
   }
 
   drafts
@@ -89,11 +144,15 @@ pub fn translate(image: a8.Image, entries: Entries) -> Translation {
     }
   }
 
+  claim if succeeds { result.is_laid_out(found.entries) }
+
   program = Program(image, entries)
   program.refuse_writes_into_code()
 
-  var code = Lowering { out: Output { linker: Linker() } }
-  address_table.add_lookup(edit code.out.linker, program.entries.size)
+  var lookup = Linker()
+  proof pigeonhole_in_range(program.entries, entry => entry, 0, a8.memory_size)
+  address_table.add_lookup(edit lookup, program.entries.size)
+  var code = Lowering { out: Output { linker: lookup, rows: proof_only(program.entries.size) } }
   drafts = add_program(edit code, program)
   instruction_count = code.out.linker.instruction_count
   linked = (take code.out.linker).link(address_table.size(program.entries.size))
@@ -113,5 +172,5 @@ pub fn translate(image: a8.Image, entries: Entries) -> Translation {
     flag_instructions: drafts[i].flag_instructions,
   })
 
-  Translation { firmware, pieces, instruction_count }
+  Translation { firmware, pieces, instruction_count, linked: proof_only(linked) }
 }
