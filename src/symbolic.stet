@@ -4,8 +4,15 @@
 // as wide as they need to be. So arithmetic that the firmware does a byte at a time comes together
 // again: a carry is the top of a sum, adding it to the next byte makes one wider sum, and a rotate
 // picks other bits of it. A shift-and-add loop with a constant multiplier ends up as one product.
-part symbolic_sums
+part symbolic_sums, symbolic_meaning, symbolic_proofs
 
+import ./bit_math {
+  adding_keeps_ends, apart_add_up, bits_are_among, bits_move_up, bits_of, bits_of_apart,
+  bits_of_bits, bits_of_bottom, bits_of_multiple, bottom, differ_by_multiple, end_alike,
+  fits_its_width, has_trailing_zeros, is_among, is_shift, known_powers, masking_is_bottom,
+  neighbors_join, no_shift, powers_add, shifted_is_among, small_is_whole, splits, splits_twice, top,
+  top_is_at_least, top_keeps_order, two_to, wrapping_is_bottom,
+}
 import ./r32 { Operation, Relation }
 import ./r32_machine
 
@@ -36,26 +43,73 @@ pub data Node {
 data Alias { shift: u32, field: Field }
 
 fn Alias.of(self, field: Field) -> Field? {
+  claim if result is some(same) {
+    same.width == field.width and every world: World {
+      if world.has_alias(world.number(field.node), self) { world.field(same) == world.field(field) }
+    }
+  }
+
   offset = Int(field.shift) - @shift
   if offset < 0 or offset + field.width > @field.width { return none }
+  prove every world: World {
+    if world.has_alias(world.number(field.node), self) {
+      bits_of(world.number(@field.node), @field.shift + offset, field.width) == world.field(field)
+    }
+  } by {
+    bits_of_bits(world.number(field.node), @shift, @field.width, offset, field.width)
+    bits_of_bits(world.number(@field.node), @field.shift, @field.width, offset, field.width)
+  }
+
   Field { ..field, node: @field.node, shift: @field.shift + u32(offset) }
 }
 
 // A node is only calculated from earlier ones.
-pub type Values { pub readonly nodes: List<Node> = [], last_addition: Addition? = none }
+pub type Values {
+  pub readonly nodes: List<Node> = [],
+  last_addition: Addition? = none,
+  pub readonly world: ProofOnly<World>,
+}
+  claim if @world.fits(@nodes) {
+    every id, node in @nodes { @world.bears_out(node, @world.number(id)) }
+  }
+  claim if @world.fits(@nodes) and @last_addition is some(last) {
+    @world.adds_up(last.left, last.factor, last.right, last.result)
+  }
+  claim every method { @extends(old self) }
 
 data Addition { left: Value, factor: Int, right: Value, result: Value }
 
-pub fn Values.new() -> Values { Values {} }
+pub fn Values.new() -> Values { Values.in_world(proof_only(World {})) }
 
-pub fn mask(width: Width) -> u32 { u32.max_value() >> (32 - width) }
+fn Values.in_world(world: ProofOnly<World>) -> Values { Values { world } }
+
+pub fn mask(width: Width) -> u32 {
+  claim result == two_to(width) - 1 by { masking_is_bottom(0, width) }
+
+  u32.max_value() >> (32 - width)
+}
 
 fn Values.add_node(edit self, take node: Node) -> NodeId {
+  spec number = (old @world).number((old @nodes).size)
+  proved require if @is_run() and @world.calculates(node, number) { @world.bears_out(node, number) }
+  claim result == (old @nodes).size and @nodes == old @nodes + [node]
+  claim if @is_run() { @world.calculates(node, number) }
+
   @nodes.push(node)
   u16(@nodes.size - 1)
 }
 
 fn Values.add_whole(edit self, take kind: Kind, high: u32) -> Value {
+  spec world = old @world
+  proved require kind is :computed(_, _, _) | :compared(_, _, _)
+  proved require if @is_run() { world.outcome(kind) <= high }
+  claim if @is_run() { world.value(result) == world.outcome(kind) }
+
+  proof {
+    no_shift(world.outcome(kind))
+    wrapping_is_bottom(world.outcome(kind))
+  }
+
   @field_of(@add_node(Node { kind, low: 0, high }), 0, 32)
 }
 
@@ -71,21 +125,44 @@ pub fn byte_at(memory: NodeId, address: u16) -> Value {
 
 // Whether the field's node is never negative, and has no bits above the field.
 pub fn Values.is_top(self, field: Field) -> Bool {
+  claim if @is_run() and result {
+    @world.field(field)
+      == top(@world.number(field.node), field.shift)
+      <= @nodes[field.node].high >> field.shift
+  }
+
   node = @nodes[field.node]
+  spec number = @world.number(field.node)
+  proof {
+    top_is_bounded(number, 0, node.high, field.shift)
+    small_is_whole(top(number, field.shift), field.width)
+  }
+
   node.kind is not :memory and node.low >= 0 and (node.high >> field.shift) <= mask(field.width)
 }
 
 // Whether all of a node's bits from `position` up are copies of its sign.
 fn Values.has_sign_at(self, id: NodeId, position: Int) -> Bool {
+  claim if @is_run() and result { -1 <= top(@world.number(id), position) <= 0 }
+
   node = @nodes[id]
+  proof if position >= 0 {
+    top_is_bounded(@world.number(id), node.low, node.high, position)
+  }
+
   node.kind is :sum(_) and node.low >> position >= -1 and node.high >> position <= 0
 }
 
 fn Values.highest_of(self, field: Field) -> u32 {
+  claim result <= mask(field.width) and if @is_run() { @world.field(field) <= result }
+
   if @is_top(field) { u32(@nodes[field.node].high >> field.shift) } else { mask(field.width) }
 }
 
 pub fn Values.highest(self, value: Value) -> u32 {
+  claim if @is_run() { @world.value(value) <= result }
+  claim if value is :bits(field) { result <= mask(field.width) }
+
   match value {
     :constant(number) => number
     :bits(field) => @highest_of(field)
@@ -94,6 +171,12 @@ pub fn Values.highest(self, value: Value) -> u32 {
 
 // The bits that may be 1.
 fn Values.possible_ones(self, value: Value) -> u32 {
+  claim if @is_run() { @world.value(value) & ~result == 0 }
+
+  proof if @is_run() and value is :bits(field) and field.node < @nodes.size {
+    ones_of_field(@world, field, @nodes[field.node])
+  }
+
   match value {
     :constant(number) => number
     :bits(field) => match @nodes[field.node].layout {
@@ -105,8 +188,13 @@ fn Values.possible_ones(self, value: Value) -> u32 {
 
 // Returns the simplest value for some bits of a node.
 fn Values.field_of(edit self, id: NodeId, shift: u32, width: Width) -> Value {
+  claim if @is_run() {
+    @world.value(result) == bits_of(@world.number(id), shift, width)
+  }
+
   node = @nodes[id]
   if node.kind is :memory { return :bits(Field { node: id, shift, width }) }
+  proof if @is_run() and shift < 64 { bounded_field(@world.number(id), node, shift, width) }
   if node.low >> shift == node.high >> shift {
     return :constant(u32.wrap(node.low >> shift) & mask(width))
   }
@@ -123,7 +211,11 @@ fn Values.field_of(edit self, id: NodeId, shift: u32, width: Width) -> Value {
 // Returns the value's bits from `shift` up, and no more than `width` of them.
 pub fn Values.bits(edit self, value: Value, shift: u32, width: Width) -> Value {
   require shift < 32
+  claim if @is_run() {
+    @world.value(result) == bits_of(@world.value(value), shift, width)
+  }
 
+  proof bits_of_value(@world, value, shift, width)
   match value {
     :constant(number) => :constant((number >> shift) & mask(width))
     :bits(field) => {
@@ -136,17 +228,28 @@ pub fn Values.bits(edit self, value: Value, shift: u32, width: Width) -> Value {
 
 // Returns the latest field that's known to have the same bits.
 fn Values.latest(self, field: Field) -> Field {
+  claim if @is_run() { @world.field(result) == @world.field(field) }
+
   var same = field
-  while @nodes[same.node].alias is some(alias) { same = alias.of(same) else break }
+  while @nodes[same.node].alias is some(alias) {
+    invariant if @is_run() { @world.field(same) == @world.field(field) }
+
+    same = alias.of(same) else break
+  }
+
   same
 }
 
 // Returns low bytes as part of the sum that their carry went into, which is likely to be needed
 // too.
 pub fn Values.after_carries(self, value: Value) -> Value {
+  claim if @is_run() { @world.value(result) == @world.value(value) }
+
   :bits(first) = value else return value
   var field = first
   while @nodes[field.node].alias is some(alias) and @is_carried(field.node, alias) {
+    invariant if @is_run() { @world.field(field) == @world.field(first) }
+
     field = alias.of(field) else break
   }
 
@@ -159,34 +262,64 @@ fn Values.is_carried(self, id: NodeId, alias: Alias) -> Bool {
 }
 
 fn Values.extended_down(self, high: Field, low: Field) -> Field? {
+  claim if @is_run() and result is some(both) {
+    @world.field(both) == @world.field(low) + two_to(low.width) * @world.field(high)
+  }
+
   if high.shift < low.width { return none }
   below = Field { node: high.node, shift: high.shift - low.width, width: low.width }
   if below.shift % 8 + low.width + high.width > 32 { return none }
   if below != low and @latest(below) != @latest(low) { return none }
+  proof neighbors_join(@world.number(high.node), below.shift, low.width, high.width)
   Field { ..below, width: low.width + high.width }
 }
 
 // Returns one field for both, if `low` is the bits just below `high`. It spans at most four bytes.
 pub fn Values.joined(self, low: Field, high: Field) -> Field? {
+  claim if @is_run() and result is some(both) {
+    @world.field(both) == @world.field(low) + two_to(low.width) * @world.field(high)
+  }
+
   @extended_down(high, low) else @extended_down(@latest(high), low)
 }
 
 fn Values.shifted_left(edit self, value: Value, count: u32) -> Value? {
+  claim if @is_run() and result is some(shifted) {
+    count < 32 and @world.value(shifted) == @world.value(value) <<% count
+  }
+
+  proof if count < 32 { shifts(@world.value(value), count) }
   if count > 16 { none } else { @add_up(:constant(0), 1 << count, value) }
 }
 
 fn Values.masked(edit self, value: Value, kept: u32) -> Value? {
+  claim if @is_run() and result is some(part) { @world.value(part) == @world.value(value) & kept }
+
   ones = @possible_ones(value)
+  proof if @is_run() { keeps_ones(@world.value(value), ones, kept, kept) }
   if ones & kept == 0 { return :constant(0) }
   if ones & ~kept == 0 { return value }
   shift = u32(kept.trailing_zeros())
   width = u8(kept.count_ones())
   if kept >> shift != mask(width) { return none }
+  proof masks_a_run(@world.value(value), kept, width)
   @shifted_left(@bits(value, shift, width), shift)
 }
 
 // Returns none if the operation can't be put as a field or a sum.
 fn Values.simplified(edit self, operation: Operation, left: Value, right: Value) -> Value? {
+  claim if @is_run() and result is some(value) {
+    @world.value(value) == r32_machine.computed(operation, @world.value(left), @world.value(right))
+  }
+
+  spec first = @world.value(left)
+  spec second = @world.value(right)
+  proof {
+    wraps(first, second)
+    wraps(second, first)
+    shifts(first, second % 32)
+  }
+
   match (operation, left, right) {
     (:add, _, _) => @add_up(left, 1, right)
     (:subtract, _, _) => @add_up(left, -1, right)
@@ -203,6 +336,10 @@ fn Values.simplified(edit self, operation: Operation, left: Value, right: Value)
 }
 
 pub fn Values.compute(edit self, operation: Operation, left: Value, right: Value) -> Value {
+  claim if @is_run() {
+    @world.value(result) == r32_machine.computed(operation, @world.value(left), @world.value(right))
+  }
+
   if left is :constant(first) and right is :constant(second) {
     return :constant(r32_machine.computed(operation, first, second))
   }
@@ -220,14 +357,25 @@ pub fn Values.compute(edit self, operation: Operation, left: Value, right: Value
 
 // Returns the two values that this is the exclusive or of.
 pub fn Values.as_xor(self, value: Value) -> (Value, Value)? {
+  claim if @is_run() and result is some((left, right)) {
+    @world.value(value) == @world.value(left) ^ @world.value(right)
+  }
+
   :bits(field) = value else return none
   :computed(:bit_xor, left, right) = @nodes[field.node].kind else return none
+  proof no_shift(@world.number(field.node))
   if field.shift == 0 and @is_top(field) { (left, right) } else { none }
 }
 
 // Returns the carry or the borrow of a sum, if that's all that a field has above `width` bits.
 fn Values.overflow_bit(edit self, field: Field, width: Int) -> Value? {
+  proved require 0 <= width < field.width
+  claim if @is_run() and result is some(bit) {
+    @world.value(bit) == Int(@world.field(field) >= two_to(width))
+  }
+
   if field.width == width + 1 or @has_sign_at(field.node, field.shift + width) {
+    proof if @is_run() { overflows(@world, field, width) }
     @bits(:bits(field), u32(width), 1)
   } else {
     none
@@ -236,12 +384,26 @@ fn Values.overflow_bit(edit self, field: Field, width: Int) -> Value? {
 
 // Returns `left < right` as the borrow of a difference, so that a later byte can take it up.
 fn Values.borrow(edit self, left: Value, right: Value) -> Value? {
+  claim if @is_run() and result is some(bit) {
+    @world.value(bit) == Int(@world.value(left) < @world.value(right))
+  }
+
   width = max(Int(@highest(left) | @highest(right)).bit_width(), 8)
+  proof if @is_run() and width < 32 {
+    is_shift(0, width)
+    borrows(@world.value(left), @world.value(right), width)
+  }
+
   if width == 32 { none } else { @bits(try @add_up(left, -1, right), u32(width), 1) }
 }
 
 // Returns 1 if the relation holds, and otherwise 0.
 pub fn Values.compare(edit self, left: Value, relation: Relation, right: Value) -> Value {
+  claim if @is_run() {
+    @world.value(result)
+      == Int(r32_machine.holds(@world.value(left), relation, @world.value(right)))
+  }
+
   if left is :constant(first) and right is :constant(second) {
     return :constant(if r32_machine.holds(first, relation, second) { 1 } else { 0 })
   }
@@ -249,6 +411,12 @@ pub fn Values.compare(edit self, left: Value, relation: Relation, right: Value) 
   if relation is :above and left is :bits(field) and right is :constant(limit) {
     if @highest(left) <= limit { return :constant(0) }
     if (Int(limit) + 1).is_power_of_two() {
+      proof {
+        is_shift(0, Int(limit).bit_width())
+        is_shift(0, field.width)
+      }
+
+      prove two_to(Int(limit).bit_width()) == limit + 1
       if @overflow_bit(field, Int(limit).bit_width()) is some(bit) { return bit }
     }
   }
@@ -266,6 +434,8 @@ pub fn Range.has(self, number: u32) -> Bool { number -% @first <= @span }
 pub type Condition = known(Bool) | within(Field, Range)
 
 pub fn Condition.opposite(self) -> Condition {
+  claim every world: World { world.meets(result) != world.meets(self) }
+
   match self {
     :known(answer) => :known(not answer)
     :within(field, range) => {
@@ -278,6 +448,8 @@ pub fn Condition.opposite(self) -> Condition {
 }
 
 fn Values.is_between(self, field: Field, from: Int, to: Int) -> Condition {
+  claim if @is_run() { @world.meets(result) == (from <= @world.field(field) <= to) }
+
   high = @highest_of(field)
   (first, last) = (max(from, 0), min(to, high))
   if first > last { return :known(false) }
@@ -289,6 +461,13 @@ fn Values.is_between(self, field: Field, from: Int, to: Int) -> Condition {
   is_small_top = field.width == 32 and last < 1 << 31 and field.shift <= max_shift
   if node.kind is :sum(sum) and sum.terms is [Term { factor: 1, field: inner }] {
     if @is_top(field) or (is_small_top and node.high >> field.shift <= mask(32)) {
+      spec number = @world.number(field.node)
+      proof {
+        top_is_between(number, field.shift, first, last)
+        top_is_bounded(number, node.low, node.high, field.shift)
+        wrapping_is_bottom(top(number, field.shift))
+      }
+
       lowest = (first << field.shift) - sum.constant
       return @is_between(inner, lowest, ((last + 1) << field.shift) - 1 - sum.constant)
     }
@@ -298,6 +477,10 @@ fn Values.is_between(self, field: Field, from: Int, to: Int) -> Condition {
 }
 
 fn Values.condition_on(self, value: Value, relation: Relation, limit: u32) -> Condition {
+  claim if @is_run() {
+    @world.meets(result) == r32_machine.holds(@world.value(value), relation, limit)
+  }
+
   field = match value {
     :constant(number) => return :known(r32_machine.holds(number, relation, limit))
     :bits(field) => field
@@ -314,10 +497,19 @@ fn Values.condition_on(self, value: Value, relation: Relation, limit: u32) -> Co
 }
 
 pub fn Values.condition(edit self, left: Value, relation: Relation, right: Value) -> Condition {
+  claim if @is_run() {
+    @world.meets(result) == r32_machine.holds(@world.value(left), relation, @world.value(right))
+  }
+
   if right is :constant(limit) {
     // A carry that was only shifted out is tested where it came from.
     if relation is :above | :at_most and limit == 255 and @highest(left) <= 511 {
       if left is :bits(field) and @nodes[field.node].layout is not none {
+        proof {
+          is_shift(@world.value(left), 8)
+          masking_is_bottom(@world.value(left) >> 8, 1)
+        }
+
         return @condition_on(@bits(left, 8, 1), relation, 0)
       }
     }
