@@ -134,6 +134,21 @@ pub fn Program.is_code(self, address: u16) -> Bool {
     or @has_instruction_over(address -% 2, 2)
 }
 
+// While the bytes that are code stay as they are, so does each instruction that was translated.
+pub proof fn code_decides_instructions(program: Program, memory: Memory, node: Node) {
+  require program.nodes.has(node)
+  require every address: u16 {
+    if program.is_code(address) { memory[address] == program.memory[address] }
+  }
+
+  claim a8.fetch(memory, node.address) == node.instruction
+
+  at = node.address
+  prove program.is_code(at)
+  prove if node.instruction.size() > 1 { program.is_code(at +% 1) }
+  prove if node.instruction.size() > 2 { program.is_code(at +% 2) }
+}
+
 // Adds addresses to the spans, where none of those starts later.
 fn add_span(edit spans: List<Span>, first: u16, last: u16) {
   proved require first <= last and every span in spans { span.first <= first }

@@ -31,6 +31,15 @@ pub type Kind =
   | computed(Operation, Value, Value)
   | compared(Relation, Value, Value)
 
+fn Kind.only_uses_below(self, id: Int) -> Bool {
+  match self {
+    :unknown | :memory => true
+    :sum(sum) => sum.terms.all(term => term.field.node < id)
+    :computed(_, left, right) | :compared(_, left, right) =>
+      [left, right].all(value => if value is :bits(field) { field.node < id } else { true })
+  }
+}
+
 pub data Node {
   kind: Kind,
   low: Int,  // These two bound its number, unless it's memory.
@@ -63,12 +72,13 @@ fn Alias.of(self, field: Field) -> Field? {
   Field { ..field, node: @field.node, shift: @field.shift + u32(offset) }
 }
 
-// A node is only calculated from earlier ones.
 pub type Values {
   pub readonly nodes: List<Node> = [],
   last_addition: Addition? = none,
   pub readonly world: ProofOnly<World>,
 }
+  // A node is only calculated from earlier ones, so each choice of the unknowns gives a run.
+  claim every id, node in @nodes { node.kind.only_uses_below(id) }
   claim if @world.fits(@nodes) {
     every id, node in @nodes { @world.bears_out(node, @world.number(id)) }
   }
@@ -81,6 +91,7 @@ data Addition { left: Value, factor: Int, right: Value, result: Value }
 
 pub fn Values.new() -> Values { Values.in_world(proof_only(World {})) }
 
+// The type's claims hold from the start in any world, and not just in the one that `new` names.
 fn Values.in_world(world: ProofOnly<World>) -> Values { Values { world } }
 
 pub fn mask(width: Width) -> u32 {
@@ -90,6 +101,7 @@ pub fn mask(width: Width) -> u32 {
 }
 
 fn Values.add_node(edit self, take node: Node) -> NodeId {
+  require node.kind.only_uses_below(@nodes.size)
   spec number = (old @world).number((old @nodes).size)
   proved require if @is_run() and @world.calculates(node, number) { @world.bears_out(node, number) }
   claim result == (old @nodes).size and @nodes == old @nodes + [node]

@@ -72,7 +72,7 @@ pub spec fn Values.is_run(self) -> Bool { @world.fits(@nodes) }
 pub spec fn Values.extends(self, earlier: Values) -> Bool {
   @world == earlier.world
     and @nodes.size >= earlier.nodes.size
-    and (every id, node in earlier.nodes { @nodes[id].kind == node.kind })
+    and (every id, node in earlier.nodes { @nodes[id] == Node { ..node, alias: @nodes[id].alias } })
     and if @is_run() { earlier.is_run() }
 }
 
