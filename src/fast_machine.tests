@@ -1,5 +1,6 @@
 import random
 import ./assembler
+import ./r32_idioms
 import ./r32_samples { Boot }
 import ./samples { Sample, any_of }
 
@@ -43,6 +44,17 @@ test "it does just what the plain machine does" (seed: u64) { expect_same_for(se
 test "the same, for a fixed batch of programs" {
   set_time_limit(120s)
   for seed in 0..500 { expect_same_for(u64(seed)) }
+}
+
+test "the same, for the idioms that have shortcuts, and near misses of them" (seed: u64) {
+  expect_same_as_plain(r32_idioms.idioms(seed), seed)
+}
+
+test "the same, for a fixed batch of those" {
+  set_time_limit(120s)
+  for seed in 0..1000 {
+    expect_same_as_plain(r32_idioms.idioms(u64(seed)), u64(seed))
+  }
 }
 
 test "the same, for any firmware at all" (boot: Boot, seed: u64) {
