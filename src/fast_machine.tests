@@ -1,5 +1,6 @@
 import random
 import ./assembler
+import ./r32 { Instruction }
 import ./r32_idioms
 import ./r32_samples { Boot }
 import ./samples { Sample, any_of }
@@ -75,6 +76,84 @@ fn boot_of(source: Str) -> Boot {
   image = assembler.assemble(source.replace(" / ", "\n")).image
   sample = Sample { image, entries: [0], input: random.new(1).bytes(400) }
   r32_samples.translated(sample) else panic("it's accepted")
+}
+
+// Runs both machines for a turn of each length, with all of the input there from the start.
+fn expect_same_turns(boot: Boot, tuning: Tuning, limits: [Size]) {
+  var fast = Machine(boot.firmware, boot.entry, tuning), serial = Serial { input: boot.input }
+  var plain = r32_machine.Machine(boot.firmware, boot.entry), expected = copy serial
+  for limit in limits {
+    expect fast.run_turn(edit serial, limit) == running.run(edit plain, edit expected, limit)
+    expect serial == expected and fast.plain.counter == plain.counter
+  }
+
+  expect fast.plain.memory == plain.memory
+}
+
+test "no loop runs past its limit, however it gets from one block to the next" {
+  carries = List.filled_by(12, i => "lda 0x100 / shl / jnc skip{i} / inc 0x101 / skip{i}: nop")
+  source = each(
+    "again: inc 0x100 / jmp again",
+    "again: inc 0x100 / jnz again / jmp again",
+    "inc 0x100 / jmi 0x200",
+    // Returns that go elsewhere than when they were recorded.
+    "again: call f / call f / call f / jmp again / f: inc 0x100 / jnz back / out / back: ret",
+    "again: call f / jmp again / f: call g / call g / ret / g: inc 0x100 / jnz g / ret",
+    "again: {"call f / ".repeat(40)}jmp again / f: {"inc 0x100 / ".repeat(12)}ret",
+    // Carries that are added without a branch, and each take more steps than the block shows.
+    "dec 0x100 / again: {carries.join(" / ")} / jmp again",
+  )
+
+  tuning = Tuning { warm_up_steps: 0, detour_steps: 1, max_block_steps: each(9, 30, 50) }
+  expect_same_turns(boot_of(source), tuning, List.filled_by(300, limit => limit))
+}
+
+fn boot_with(instructions: [Instruction], input: [u8]) -> Boot {
+  var code = List<u8>()
+  for instruction in instructions { instruction.encode(edit code) }
+  Instruction.transfer(:jump, i32(-code.size)).encode(edit code)
+  Boot { firmware: Firmware { code, start: 0, data: [], protected: [] }, entry: 0, input }
+}
+
+test "a block ends before it runs out of slots, for its values or for its loads" {
+  is_for_loads = each(false, true)
+  var body = List<Instruction>()
+  for i in 0..1500 {
+    body.push(
+      if is_for_loads {
+        :access(:load_byte, 1, 0, :constant(u32(i)))
+      } else {
+        :compute(:bit_xor, 1, 1, :register(2))
+      }
+    )
+
+    body.push(:output(1))
+  }
+
+  boot = boot_with([Instruction.input(2)] + body, [1, 2, 3, 4])
+  expect_same_turns(boot, Tuning { warm_up_steps: 0, max_block_steps: 10_000 }, [100_000])
+}
+
+test "a register is kept for code that only a jump through a register leads to" {
+  // The branch keeps `jr` in a run of its own, and the byte that's read is where that goes.
+  start: List<Instruction> = [
+    :input(1),
+    :input(2),
+    :transfer(:branch(r32.Test { left: 1, relation: :equal, right: :constant(0) }), 3),
+    :jump_to(2),
+  ]
+
+  target = u8(start.sum(instruction => instruction.bytes().size))
+  boot = boot_with(start + [:output(1)], [7, target, 8, target, 0, target, 9, target])
+  expect_same_turns(boot, Tuning { warm_up_steps: 0, detour_steps: 1 }, [100_000])
+}
+
+test "firmware that never stops still ends its turn, so that its output is written" {
+  var machine = Machine(boot_of("out / again: inc 0x100 / jmp again").firmware, 0)
+  var serial = Serial {}
+  progress = machine.run_turn(edit serial, 20 * running.steps_per_turn)
+  expect progress.stop is none and serial.output == [0]
+  expect running.steps_per_turn <= progress.steps <= running.steps_per_turn + 4000
 }
 
 // Returns how many ops the program's longest block has, once it has run for a while.

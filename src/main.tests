@@ -83,6 +83,19 @@ test "the translated panel does what the old one did" with scenarios {
   })
 }
 
+test "a long run counts each instruction, and stops just at its limit" with scenarios {
+  with_tool(() => {
+    // The lookup takes five instructions, and then each pass takes four and sends a byte.
+    make_image("again: xor #1\nxor #2\nout\njmp again")
+    expect run_command("translate old -o new -e 0").exit_code == 0
+    limit = each(1_500_003..1_500_007)
+    stopped = run_command("run new --max-steps {limit} --stats")
+    expect stopped.exit_code == 1 and stopped.stdout.size == (limit - 4) / 4
+    expect stopped.stderr
+      == "ran {limit} instructions\nrefit: still running after {limit} instructions\n"
+  })
+}
+
 test "an indirect jump to an address that wasn't translated stops with an error" with scenarios {
   with_tool(() => {
     make_image(panel_source)
