@@ -83,6 +83,10 @@ fn agrees_at_join(code: Code, registers: a8_machine.Registers, live: FlagSet) ->
     and (not live.overflow or has_value(new, :saved, v, registers.overflow))
 }
 
+spec fn has_all_saved(code: Code) -> Bool {
+  code.carry is :saved and code.zero is :saved and code.overflow is :saved
+}
+
 // The old machine, with the one stop that a translation adds to an instruction.
 pub data Original { machine: a8_machine.Machine, serial: Serial, stop: Stop? }
 
@@ -152,6 +156,12 @@ proof fn sign_rule(before: u8, operand: u8, after: u8) {
     == ((before > 127) != (operand > 127) and (after > 127) == (operand > 127)) by bits
 }
 
+fn with_instruction(before: Code, node: Node, wanted: Wanted) -> Code {
+  var code = copy before
+  code.add_instruction(node, wanted)
+  code
+}
+
 // The search is too long for all instructions at once, so these each take some of them.
 fn compute_is_exact(
   edit code: Code,
@@ -168,6 +178,7 @@ fn compute_is_exact(
 
   proved require is_ready(code.out, original, node, wanted, live)
   proved require agrees(code, original.machine.registers, needed_before(node.instruction, live))
+  claim code == with_instruction(old code, node, wanted)
   claim ends_alike(code, original, node, false, live)
 
   spec before = original.machine
@@ -200,6 +211,7 @@ fn implied_is_exact(
   proved require node.instruction is :implied(_)
     and is_ready(code.out, original, node, wanted, live)
   proved require agrees(code, original.machine.registers, needed_before(node.instruction, live))
+  claim code == with_instruction(old code, node, wanted)
   claim ends_alike(code, original, node, false, live)
 
   :implied(implied) = node.instruction else panic("it's required")
@@ -223,12 +235,11 @@ fn transfer_is_exact(
   proved require node.instruction is :branch(_, _) | :jump(_) | :jump_indirect(_) | :call(_) | :ret
   proved require is_ready(code.out, original, node, wanted, live)
   proved require agrees(code, original.machine.registers, needed_before(node.instruction, live))
+  claim code == with_instruction(old code, node, wanted)
   claim ends_alike(code, original, node, (old original).machine.jumps(node.instruction), live)
 
   // A return comes back to just after the call, where each flag is taken to be saved.
-  claim if node.instruction is :call(_) {
-    not code.out.has_skipped and (code.carry, code.zero, code.overflow) == (:saved, :saved, :saved)
-  }
+  claim if node.instruction is :call(_) { not code.out.has_skipped and has_all_saved(code) }
 
   spec jumps = original.machine.jumps(node.instruction)
   original.execute(node.instruction, code.out.machine.is_protected)
@@ -242,7 +253,7 @@ fn transfer_is_exact(
   prove if node.instruction is :branch(_, _) and jumps { is_exact }
 }
 
-pub fn instruction_is_exact(
+fn instruction_is_exact(
   edit code: Code,
   edit original: Original,
   node: Node,
@@ -251,6 +262,7 @@ pub fn instruction_is_exact(
 ) {
   proved require is_ready(code.out, original, node, wanted, live)
   proved require agrees(code, original.machine.registers, needed_before(node.instruction, live))
+  claim code == with_instruction(old code, node, wanted)
   claim ends_alike(code, original, node, (old original).machine.jumps(node.instruction), live)
 
   match node.instruction {
@@ -266,14 +278,23 @@ pub fn instruction_is_exact(
   }
 }
 
-pub fn join_is_exact(edit code: Code, registers: a8_machine.Registers, live: FlagSet) {
-  proved require agrees_at_join(code, registers, live)
-  claim agrees(code, registers, live) and code.out == (old code).out
-
-  code.join()
+// Whether a run that hasn't stopped or jumped has got to the next piece, with the flags where that
+// expects them.
+spec fn is_past(seam: Seam, code: Code, machine: a8_machine.Machine, live: FlagSet) -> Bool {
+  match seam {
+    :plain => code.out.exit is none and agrees(code, machine.registers, live)
+    :joined => code.out.exit is none and agrees_at_join(code, machine.registers, live)
+    :detached(next) => code.out.goes_to(next) and agrees_at_join(code, machine.registers, live)
+  }
 }
 
-// This is for a run that hasn't left the piece, or has come back to it from a call.
+fn with_seam(before: Code, seam: Seam, wanted: FlagSet) -> Code {
+  var code = copy before
+  code.add_seam(seam, wanted)
+  code
+}
+
+// This also covers a run that has come back from a call, with all of its live flags saved.
 pub fn seam_is_exact(
   edit code: Code,
   original: Original,
@@ -281,15 +302,59 @@ pub fn seam_is_exact(
   wanted: FlagSet,
   live: FlagSet,
 ) {
-  spec registers = original.machine.registers
-  proved require code.out.exit is none and has_same_data(code.out, original)
-  proved require agrees(code, registers, live) and live.is_within(wanted)
-  claim has_same_data(code.out, original)
-  claim match seam {
-    :plain => code.out.exit is none and agrees(code, registers, live)
-    :joined => code.out.exit is none and agrees_at_join(code, registers, live)
-    :detached(next) => code.out.goes_to(next) and agrees_at_join(code, registers, live)
+  spec start = (old code).out
+  proved require if start.exit is none {
+    agrees(code, original.machine.registers, live)
+      and (live.is_within(wanted) or has_all_saved(code))
+  }
+
+  proved require has_same_data(code.out, original)
+  claim code == with_seam(old code, seam, wanted) and has_same_data(code.out, original)
+  claim if start.exit is none {
+    is_past(seam, code, original.machine, live)
+  } else {
+    code.out.exit == start.exit and code.out.machine == start.machine
   }
 
   code.add_seam(seam, wanted)
+}
+
+pub fn piece_is_exact(
+  edit code: Code,
+  edit original: Original,
+  node: Node,
+  wanted: Wanted,
+  is_join: Bool,
+  seam: Seam,
+  live: FlagSet,
+) {
+  spec jumps = (old original).machine.jumps(node.instruction)
+  spec needed = needed_before(node.instruction, live)
+  proved require is_ready(code.out, original, node, wanted, live)
+  proved require if is_join {
+    agrees_at_join(code, original.machine.registers, needed)
+  } else {
+    agrees(code, original.machine.registers, needed)
+  }
+
+  claim if original.stop is none and not jumps {
+    has_same_data(code.out, original)
+      and node.next() == original.machine.counter
+      and is_past(seam, code, original.machine, live)
+  } else {
+    ends_alike(code, original, node, jumps, live)
+  }
+
+  // The parts are proved on a copy, which has to come out the same.
+  var in_parts = copy code
+  if is_join { in_parts.join() }
+  middle = with_instruction(in_parts, node, wanted)
+  end = with_seam(middle, seam, wanted.at_next)
+  code.add_piece(node, wanted, is_join, seam)
+  prove code == end
+
+  instruction_is_exact(edit in_parts, edit original, node, wanted, live)
+  prove in_parts == middle
+  seam_is_exact(edit in_parts, original, seam, wanted.at_next, live)
+  prove in_parts == end
 }

@@ -67,6 +67,10 @@ pub fn Machine.new(take firmware: Firmware, entry: u16) -> Machine {
   }
 
   claim result.memory == a8.load_image(firmware.data) and result.code == firmware.code
+  claim result.counter == firmware.start and result.returns.is_empty()
+  claim every register: Register {
+    result.registers.get(register) == if register == entry_register { entry } else { 0 }
+  }
 
   var is_protected = List.filled(a8.memory_size, false), registers = Registers {}
   for done, span in firmware.protected {
