@@ -42,6 +42,8 @@ pub type Linked {
 
 pub fn Linker.new() -> Linker { Linker {} }
 
+pub spec fn Linker.items(self) -> [Item] { @added.map(added => added.item) }
+
 pub fn Linker.here(self) -> Position {
   Position { plain_bytes: u32(@plain.size), jumps: u32(@jumps.size) }
 }

@@ -29,11 +29,17 @@ type Output { linker: Linker, rows: ProofOnly<Size>, flag_instructions: u8 = 0 }
 
 Output is Sink {
   fn emit(edit self, instruction: r32.Instruction, purpose: Purpose) {
+    claim @linker.items() == (old @linker).items() + [:plain(instruction)]
+
     @linker.add(instruction)
     if purpose is :flags { @flag_instructions += 1 }
   }
 
-  fn emit_jump(edit self, transfer: Transfer, label: Label) { @linker.add_jump(transfer, label) }
+  fn emit_jump(edit self, transfer: Transfer, label: Label) {
+    claim @linker.items() == (old @linker).items() + [:jump(transfer, label)]
+
+    @linker.add_jump(transfer, label)
+  }
 }
 
 // Returns the next instruction's address if it isn't the next to be translated, which happens where
@@ -91,7 +97,8 @@ fn add_node(
     }
   }
 
-  claim code.out.rows == (old code).out.rows
+  claim code.out.rows == (old code).out.rows and result.start == (old code).out.linker.here()
+  claim Lowering<Output>.add_piece.calls.size == 1
   claim before Lowering<Output>.add_piece(_, node, flags, is_join, seam) {
     node == program.nodes[index]
       and flags == wanted
