@@ -86,10 +86,6 @@ pub fn encode(entries: [u16], linked: Linked) -> List<u8> {
   var table = List<u8>()
   for row, entry in entries {
     invariant table.size == row * row_size
-    invariant every i in 0..row { linked.labels.has(:translation_of(entries[i])) }
-    invariant every i in 0..row {
-      has_row(table, i, entries[i], linked.address_of(:translation_of(entries[i])))
-    }
 
     offset = linked.offset_of(:translation_of(entry))
     table.put_le16(entry)

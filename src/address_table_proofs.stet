@@ -131,6 +131,7 @@ fn probe_is_exact(
         row + remaining / 2
       }
 
+  // The key that's loaded is the middle row's, and the branch skips the add if that's too high.
   spec middle = entries[row + remaining / 2]
   prove has_row(
     machine.code,
@@ -139,7 +140,7 @@ fn probe_is_exact(
     linked.address_of(:translation_of(middle)),
   )
   if step_at(edit machine, edit serial, linked, at) is not none { return false }
-  prove machine.registers.get(key_register) == middle
+  prove machine.registers.get(key_register) == middle  // by the row's first two bytes
   is_skipped = machine.registers.passes(key_is(:above))
   if step_at(edit machine, edit serial, linked, at + 1) is not none { return false }
   is_skipped or step_at(edit machine, edit serial, linked, at + 2) is none

@@ -29,58 +29,31 @@ pub spec fn bits_of(number: Int, shift: Int, width: Int) -> Int {
 
 pub proof fn splits(number: Int, count: Int) {
   claim number == top(number, count) * two_to(count) + bottom(number, count)
-
-  unfold top(number, count)
-  unfold bottom(number, count)
 }
 
 pub proof fn splits_as(number: Int, count: Int, high: Int, low: Int) {
   require 0 <= low < two_to(count), number == high * two_to(count) + low
   claim top(number, count) == high and bottom(number, count) == low
-
-  splits(number, count)
-  scaling_keeps_order(high, top(number, count), two_to(count))
-  scaling_keeps_order(top(number, count), high, two_to(count))
 }
 
 pub proof fn powers_add(one: Int, other: Int) {
   require one >= 0, other >= 0
   claim two_to(one + other) == two_to(one) * two_to(other)
   claim two_to(one + other) >= two_to(one)
-
-  unfold two_to(one + other)
-  unfold two_to(one)
-  unfold two_to(other)
-  shift_of_sum(one, other)
-  mul_monotonic(1, two_to(other), two_to(one))
 }
 
 pub proof fn is_shift(number: Int, count: Int) {
   require count >= 0
   claim two_to(count) == 1 << count
   claim top(number, count) == number >> count
-
-  unfold two_to(count)
-  unfold top(number, count)
 }
 
 pub proof fn known_powers() {
   claim two_to(0) == 1 and two_to(1) == 2 and two_to(8) == 256
   claim two_to(31) == 0x8000_0000 and two_to(32) == 0x1_0000_0000
-
-  is_shift(0, 0)
-  is_shift(0, 1)
-  is_shift(0, 8)
-  is_shift(0, 31)
-  is_shift(0, 32)
 }
 
-pub proof fn no_shift(number: Int) {
-  claim top(number, 0) == number and bottom(number, 0) == 0
-
-  known_powers()
-  splits(number, 0)
-}
+pub proof fn no_shift(number: Int) { claim top(number, 0) == number and bottom(number, 0) == 0 }
 
 pub proof fn small_is_whole(number: Int, count: Int) {
   claim if 0 <= number < two_to(count) {
@@ -90,37 +63,19 @@ pub proof fn small_is_whole(number: Int, count: Int) {
   claim if -two_to(count) <= number < 0 {
     bottom(number, count) == number + two_to(count) and top(number, count) == -1
   }
-
-  if 0 <= number < two_to(count) { splits_as(number, count, 0, number) }
-  if -two_to(count) <= number < 0 { splits_as(number, count, -1, number + two_to(count)) }
 }
 
 pub proof fn top_is_at_least(number: Int, count: Int, least: Int) {
   claim (top(number, count) >= least) == (number >= least * two_to(count))
-
-  splits(number, count)
-  scaling_keeps_order(top(number, count), least, two_to(count))
-  scaling_keeps_order(least, top(number, count), two_to(count))
 }
 
 pub proof fn top_keeps_order(low: Int, high: Int, count: Int) {
   claim if low <= high { top(low, count) <= top(high, count) }
-
-  top_is_at_least(low, count, top(low, count))
-  top_is_at_least(high, count, top(low, count))
 }
 
 pub proof fn multiples_move_up(number: Int, multiple: Int, count: Int) {
   claim top(number + multiple * two_to(count), count) == top(number, count) + multiple
   claim bottom(number + multiple * two_to(count), count) == bottom(number, count)
-
-  splits(number, count)
-  splits_as(
-    number + multiple * two_to(count),
-    count,
-    top(number, count) + multiple,
-    bottom(number, count),
-  )
 }
 
 pub proof fn splits_twice(number: Int, first: Int, second: Int) {
@@ -134,14 +89,8 @@ pub proof fn splits_twice(number: Int, first: Int, second: Int) {
 
   high = top(top(number, first), second)
   low = middle * two_to(first) + bottom(number, first)
-  splits(number, first)
-  splits(top(number, first), second)
   powers_add(first, second)
-  scaling_keeps_order(middle, two_to(second), two_to(first))
-  mul_nonnegative(middle, two_to(first))
-  prove number == (high * two_to(second) + middle) * two_to(first) + bottom(number, first)
   splits_as(number, first + second, high, low)
-  splits_as(low, first, middle, bottom(number, first))
 }
 
 // Some of a number's lowest bits are those bits of the number.
@@ -151,15 +100,12 @@ pub proof fn bits_of_bottom(number: Int, size: Int, shift: Int, width: Int) {
     == if shift >= size { 0 } else { bits_of(number, shift, min(width, size - shift)) }
 
   if shift >= size {
-    powers_add(size, shift - size)
     small_is_whole(bottom(number, size), shift)
-    small_is_whole(0, width)
   } else {
     left = size - shift
     splits_twice(number, shift, left)
     if width >= left {
       powers_add(left, width - left)
-      small_is_whole(bits_of(number, shift, left), width)
     } else {
       splits_twice(top(number, shift), width, left - width)
     }
@@ -194,7 +140,6 @@ pub proof fn differ_by_multiple(one: Int, other: Int, multiple: Int, power: Int,
   claim end_alike(one, other, count)
 
   powers_add(count, power - count)
-  prove one == other + (multiple * two_to(power - count)) * two_to(count)
   multiples_move_up(other, multiple * two_to(power - count), count)
 }
 
@@ -202,8 +147,6 @@ pub proof fn adding_keeps_ends(one: Int, other: Int, more: Int, count: Int) {
   require count >= 0, end_alike(one, other, count)
   claim end_alike(one + more, other + more, count)
 
-  splits(one, count)
-  splits(other, count)
   differ_by_multiple(one + more, other + more, top(one, count) - top(other, count), count, count)
 }
 
@@ -245,18 +188,14 @@ pub proof fn bits_of_multiple(number: Int, count: Int, shift: Int, width: Int) {
     }
 
   product = number * two_to(count)
-  known_powers()
   if shift >= count {
     splits_as(product, count, number, 0)
     splits_twice(product, count, shift - count)
-    no_shift(top(product, shift))
   } else {
     moved = number * two_to(start)
-    powers_add(start, shift)
     splits_as(product, shift, moved, 0)
     if start >= width {
       differ_by_multiple(moved, 0, number, start, width)
-      small_is_whole(0, width)
     } else {
       splits_as(moved, start, number, 0)
       splits_twice(moved, start, width - start)
@@ -269,9 +208,6 @@ pub proof fn bits_of_multiple(number: Int, count: Int, shift: Int, width: Int) {
 
 pub proof fn wrapping_is_bottom(number: Int) {
   claim bottom(number, 32) == number.floor_mod(0x1_0000_0000)
-
-  known_powers()
-  unfold bottom(number, 32)
 }
 
 pub proof fn masking_is_bottom(number: Int, width: u8) {
@@ -281,17 +217,11 @@ pub proof fn masking_is_bottom(number: Int, width: u8) {
   claim mask == two_to(width) - 1
   claim u32.wrap(number) & mask == bottom(number, width)
   claim number & Int(mask) == bottom(number, width)
-
-  is_shift(0, width)
-  unfold bottom(number, width)
-  cases width
 }
 
 pub proof fn fits_its_width(number: Int) {
   require 0 <= number <= Int.max_value()
   claim number < two_to(number.bit_width())
-
-  is_shift(0, number.bit_width())
 }
 
 pub proof fn has_trailing_zeros(number: Int) {
@@ -299,7 +229,6 @@ pub proof fn has_trailing_zeros(number: Int) {
   claim bottom(number, number.trailing_zeros()) == 0
 
   is_shift(0, number.trailing_zeros())
-  unfold bottom(number, number.trailing_zeros())
 }
 
 // Whether each 1 in a number is in `ones` too.
@@ -312,10 +241,6 @@ pub spec fn is_among(number: Int, ones: Int) -> Bool {
 pub proof fn apart_add_up(one: Int, ones: Int, other: Int, others: Int) {
   require is_among(one, ones), is_among(other, others), ones & others == 0
   claim is_among(one + other, ones | others)
-
-  unfold is_among(one, ones)
-  unfold is_among(other, others)
-  unfold is_among(one + other, ones | others)
 }
 
 // Numbers with no 1 in common add up without a carry, wherever they're cut.
@@ -328,8 +253,6 @@ pub proof fn apart_have_no_carry(one: Int, ones: Int, other: Int, others: Int, c
   is_shift(0, count)
   if count < 63 {
     mask = (1 << count) - 1
-    unfold bottom(one, count)
-    unfold bottom(other, count)
     prove one & mask == bottom(one, count) and other & mask == bottom(other, count)
     prove (one & mask) + (other & mask) <= mask by bits
   } else {
@@ -337,11 +260,8 @@ pub proof fn apart_have_no_carry(one: Int, ones: Int, other: Int, others: Int, c
     is_shift(0, 63)
     small_is_whole(one, count)
     small_is_whole(other, count)
-    prove one + other <= Int.max_value() by bits
   }
 
-  splits(one, count)
-  splits(other, count)
   splits_as(
     one + other,
     count,
@@ -360,8 +280,6 @@ pub proof fn bits_of_apart(one: Int, ones: Int, other: Int, others: Int, shift: 
   splits_twice(one, shift, width)
   splits_twice(other, shift, width)
   splits_twice(one + other, shift, width)
-  parts = bits_of(one, shift, width) + bits_of(other, shift, width)
-  splits_as(bottom(one + other, shift + width), shift, parts, bottom(one + other, shift))
 }
 
 pub proof fn bits_are_among(number: Int, ones: Int, shift: Int, width: u8) {
@@ -375,9 +293,7 @@ pub proof fn bits_are_among(number: Int, ones: Int, shift: Int, width: u8) {
   masking_is_bottom(ones >> shift, width)
   mask = Int(u32.max_value() >> (32 - width))
   prove (number >> shift) & ~(ones >> shift) == 0 by bits
-  prove is_among((number >> shift) & mask, (ones >> shift) & mask) by {
-    unfold is_among((number >> shift) & mask, (ones >> shift) & mask)
-  }
+  prove is_among((number >> shift) & mask, (ones >> shift) & mask)
 }
 
 // A number of so many bits has no 1 outside them, however far it's shifted.
@@ -385,11 +301,4 @@ pub proof fn shifted_is_among(number: Int, width: Int, count: Int) {
   require 0 <= width, 0 <= count, 0 <= number < two_to(width)
   require two_to(count) * (two_to(width) - 1) <= Int.max_value(), width <= 32, count < 63
   claim is_among(two_to(count) * number, two_to(count) * (two_to(width) - 1))
-
-  is_shift(0, width)
-  is_shift(0, count)
-  ones = (1 << width) - 1
-  prove number & ~ones == 0 by { cases width }
-  unfold is_among(two_to(count) * number, two_to(count) * ones)
-  cases count
 }

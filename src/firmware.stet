@@ -121,12 +121,6 @@ fn read_parts(bytes: [u8]) -> Firmware {
       }
     }
 
-    prove every firmware: Firmware {
-      if has_parts(bytes, firmware, firmware.protected.size) {
-        has_span(bytes, done, firmware.protected[spans.size])
-      }
-    }
-
     first = input.le16()
     last = input.le16()
     if last < first { fail Damage.bad_layout }

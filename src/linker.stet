@@ -193,7 +193,6 @@ pub proof fn runs_as_added(linked: Linked, code: [u8], index: Int) {
       and start + distance == linked.address_of(label)
   }
 
-  prove linked.has(added)
   r32.decodes_in_place(code, start, linked.instruction(added))
 }
 

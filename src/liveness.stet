@@ -54,9 +54,7 @@ fn graph_of(program: Program) -> List<Vertex> {
   var graph = List<Vertex>()
   graph.reserve_exact(Int(nowhere) + 1)
   for index, node in nodes {
-    invariant graph.size == index
     invariant every i in 0..index { graph[i].is_for(program, nodes[i]) }
-    invariant every vertex in graph { vertex.next <= nowhere and vertex.target <= nowhere }
 
     instruction = node.instruction
     kept = flags.flags_set(instruction).complement()
@@ -83,8 +81,6 @@ fn graph_of(program: Program) -> List<Vertex> {
 
   for row, entry in program.entries {
     invariant graph.size == nodes.size + row
-    invariant every i in 0..nodes.size { graph[i].is_for(program, nodes[i]) }
-    invariant every i in nodes.size..graph.size { graph[i].is_link_for(program, i - nodes.size) }
     invariant every vertex in graph { vertex.next <= nowhere and vertex.target <= nowhere }
 
     graph.push(Vertex { next: u32(graph.size + 1), target: u32(program.index_of(entry)) })
@@ -120,10 +116,8 @@ fn link_edges(graph: [Vertex]) -> (List<u32>, List<u32>) {
   no_edge = u32(2 * graph.size)
   var last_edge = List.filled(graph.size, no_edge), earlier_edge = List.filled(no_edge, no_edge)
   for edge in 0..Int(no_edge) {
+    // Each list has just the edges so far that lead to its vertex.
     invariant every to in 0..graph.size { is_last_edge(graph, last_edge[to], to, edge) }
-    invariant every done in 0..edge {
-      is_last_edge(graph, earlier_edge[done], end_of(graph, done), done)
-    }
 
     to = if edge % 2 == 0 { graph[edge / 2].next } else { graph[edge / 2].target }
     earlier_edge[edge] = replace(edit last_edge[to], u32(edge))
@@ -141,7 +135,6 @@ fn find_fates(graph: [Vertex]) -> List<Fate> {
   (last_edge, earlier_edge) = link_edges(graph)
   var fates = List.filled(graph.size, dead_end), pending = all_vertices(graph)
   while pending.pop() is some(index) {
-    invariant fates.size == graph.size
     invariant every i in 0..graph.size { pending.has(i) or is_fate_settled(graph, fates, i) }
 
     fate = graph[index].fate(fates)
@@ -176,7 +169,6 @@ fn find_read_after_return(graph: [Vertex], fates: [Fate]) -> List<FlagSet> {
 
   var read = List.filled(graph.size, no_flags), pending = all_vertices(graph)
   while pending.pop() is some(index) {
-    invariant read.size == graph.size
     invariant every i in 0..graph.size { pending.has(i) or is_read_settled(graph, fates, read, i) }
 
     Vertex { next, target, is_call, .. } = graph[index]

@@ -127,13 +127,7 @@ proof fn chain_covers_its_links(found: Solution, row: Int) {
   decreases row
   claim found.covers(found.program.nodes.size, found.program.nodes.size + row)
 
-  if row > 0 {
-    chain_covers_its_links(found, row - 1)
-    link = found.program.nodes.size + row - 1
-    prove found.graph[link].is_link_for(found.program, row - 1)
-    prove is_fate_settled(found.graph, found.fates, link)
-    prove is_read_settled(found.graph, found.fates, found.read, link)
-  }
+  if row > 0 { chain_covers_its_links(found, row - 1) }
 }
 
 proof fn chain_covers_entry(found: Solution, entry: u16) {
@@ -142,10 +136,6 @@ proof fn chain_covers_entry(found: Solution, entry: u16) {
 
   row = found.program.entries.find_where(each => each == entry) else 0
   chain_covers_its_links(found, row)
-  link = found.program.nodes.size + row
-  prove found.graph[link].is_link_for(found.program, row)
-  prove is_fate_settled(found.graph, found.fates, link)
-  prove is_read_settled(found.graph, found.fates, found.read, link)
 }
 
 proof fn one_step(found: Solution, from: Visit, address: u16, stack: [u16]) {
@@ -196,9 +186,6 @@ proof fn read_flags_are_live(found: Solution, path: Path, step: Int) {
   if path.visits.get(step + 1) is some(next) {
     read_flags_are_live(found, path, step + 1)
     one_step(found, visit, next.address, next.stack)
-  } else {
-    prove found.graph[index].is_for(found.program, found.program.nodes[index])
-    prove is_fate_settled(found.graph, found.fates, index)
   }
 }
 

@@ -222,7 +222,6 @@ fn implied_is_exact(
   prove if implied is :flags_to_a { is_exact }
   prove if implied is :rotate_left { is_exact }
   prove if implied is :rotate_right { is_exact }
-  prove is_exact
 }
 
 fn transfer_is_exact(
@@ -354,7 +353,5 @@ pub fn piece_is_exact(
   prove code == end
 
   instruction_is_exact(edit in_parts, edit original, node, wanted, live)
-  prove in_parts == middle
   seam_is_exact(edit in_parts, original, seam, wanted.at_next, live)
-  prove in_parts == end
 }

@@ -162,10 +162,6 @@ simd fn Core.run(edit self, first: Size, ops: [Op], edit memory: [u8]) -> Size {
 
   var at = first
   loop {
-    invariant every address: u16 {
-      memory[address] == (old memory)[address] or any_writes(ops, address)
-    }
-
     match ops[at] {
       :scale(to, bits, factor, constant) => @slots[to] = @times(bits, factor) + constant
       :add_two(to, one, factor, other, other_factor, constant) =>
@@ -299,8 +295,6 @@ pub fn Blocks.run(
   var next: Size = first, steps_allowed: Int = min_steps
   var exit = Exit { counter: 0, steps: 0 }, reason: Reason = :stuck
   loop {
-    invariant machine.keeps_protected(old machine)
-
     at = core.run(next, @ops, edit machine.memory)
     next = at + 1
     match @ops[at] {

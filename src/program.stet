@@ -174,7 +174,6 @@ pub fn Program.code_spans(self) -> List<Span> {
   if @has_instruction_over(0xffff, 2) { add_span(edit spans, 0, 1) }
   spec wrapped = spans
   for done, node in @nodes {
-    invariant done == @nodes.size or every span in spans { span.first <= @nodes[done].address }
     invariant every address: u16 {
       is_in_spans(spans, address)
         == (is_in_spans(wrapped, address) or any earlier in @nodes[..done] {

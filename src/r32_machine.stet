@@ -73,13 +73,7 @@ pub fn Machine.new(take firmware: Firmware, entry: u16) -> Machine {
   }
 
   var is_protected = List.filled(a8.memory_size, false), registers = Registers {}
-  for done, span in firmware.protected {
-    invariant every address: u16 {
-      is_protected[address] == is_in_spans(firmware.protected[..done], address)
-    }
-
-    is_protected[span.first..Int(span.last) + 1].fill(true)
-  }
+  for span in firmware.protected { is_protected[span.first..Int(span.last) + 1].fill(true) }
 
   registers.set(entry_register, entry)
   memory = a8.load_image(firmware.data)

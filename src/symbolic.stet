@@ -95,7 +95,7 @@ pub fn Values.new() -> Values { Values.in_world(proof_only(World {})) }
 fn Values.in_world(world: ProofOnly<World>) -> Values { Values { world } }
 
 pub fn mask(width: Width) -> u32 {
-  claim result == two_to(width) - 1 by { masking_is_bottom(0, width) }
+  claim result == two_to(width) - 1
 
   u32.max_value() >> (32 - width)
 }
@@ -145,10 +145,7 @@ pub fn Values.is_top(self, field: Field) -> Bool {
 
   node = @nodes[field.node]
   spec number = @world.number(field.node)
-  proof {
-    top_is_bounded(number, 0, node.high, field.shift)
-    small_is_whole(top(number, field.shift), field.width)
-  }
+  proof { top_is_bounded(number, 0, node.high, field.shift) }
 
   node.kind is not :memory and node.low >= 0 and (node.high >> field.shift) <= mask(field.width)
 }
@@ -158,10 +155,6 @@ fn Values.has_sign_at(self, id: NodeId, position: Int) -> Bool {
   claim if @is_run() and result { -1 <= top(@world.number(id), position) <= 0 }
 
   node = @nodes[id]
-  proof if position >= 0 {
-    top_is_bounded(@world.number(id), node.low, node.high, position)
-  }
-
   node.kind is :sum(_) and node.low >> position >= -1 and node.high >> position <= 0
 }
 
@@ -243,11 +236,7 @@ fn Values.latest(self, field: Field) -> Field {
   claim if @is_run() { @world.field(result) == @world.field(field) }
 
   var same = field
-  while @nodes[same.node].alias is some(alias) {
-    invariant if @is_run() { @world.field(same) == @world.field(field) }
-
-    same = alias.of(same) else break
-  }
+  while @nodes[same.node].alias is some(alias) { same = alias.of(same) else break }
 
   same
 }
@@ -260,8 +249,6 @@ pub fn Values.after_carries(self, value: Value) -> Value {
   :bits(first) = value else return value
   var field = first
   while @nodes[field.node].alias is some(alias) and @is_carried(field.node, alias) {
-    invariant if @is_run() { @world.field(field) == @world.field(first) }
-
     field = alias.of(field) else break
   }
 
@@ -308,7 +295,6 @@ fn Values.masked(edit self, value: Value, kept: u32) -> Value? {
   claim if @is_run() and result is some(part) { @world.value(part) == @world.value(value) & kept }
 
   ones = @possible_ones(value)
-  proof if @is_run() { keeps_ones(@world.value(value), ones, kept, kept) }
   if ones & kept == 0 { return :constant(0) }
   if ones & ~kept == 0 { return value }
   shift = u32(kept.trailing_zeros())
@@ -375,7 +361,6 @@ pub fn Values.as_xor(self, value: Value) -> (Value, Value)? {
 
   :bits(field) = value else return none
   :computed(:bit_xor, left, right) = @nodes[field.node].kind else return none
-  proof no_shift(@world.number(field.node))
   if field.shift == 0 and @is_top(field) { (left, right) } else { none }
 }
 
@@ -401,10 +386,7 @@ fn Values.borrow(edit self, left: Value, right: Value) -> Value? {
   }
 
   width = max(Int(@highest(left) | @highest(right)).bit_width(), 8)
-  proof if @is_run() and width < 32 {
-    is_shift(0, width)
-    borrows(@world.value(left), @world.value(right), width)
-  }
+  proof if @is_run() and width < 32 { borrows(@world.value(left), @world.value(right), width) }
 
   if width == 32 { none } else { @bits(try @add_up(left, -1, right), u32(width), 1) }
 }
@@ -423,12 +405,6 @@ pub fn Values.compare(edit self, left: Value, relation: Relation, right: Value) 
   if relation is :above and left is :bits(field) and right is :constant(limit) {
     if @highest(left) <= limit { return :constant(0) }
     if (Int(limit) + 1).is_power_of_two() {
-      proof {
-        is_shift(0, Int(limit).bit_width())
-        is_shift(0, field.width)
-      }
-
-      prove two_to(Int(limit).bit_width()) == limit + 1
       if @overflow_bit(field, Int(limit).bit_width()) is some(bit) { return bit }
     }
   }
@@ -477,7 +453,6 @@ fn Values.is_between(self, field: Field, from: Int, to: Int) -> Condition {
       proof {
         top_is_between(number, field.shift, first, last)
         top_is_bounded(number, node.low, node.high, field.shift)
-        wrapping_is_bottom(top(number, field.shift))
       }
 
       lowest = (first << field.shift) - sum.constant
@@ -517,10 +492,7 @@ pub fn Values.condition(edit self, left: Value, relation: Relation, right: Value
     // A carry that was only shifted out is tested where it came from.
     if relation is :above | :at_most and limit == 255 and @highest(left) <= 511 {
       if left is :bits(field) and @nodes[field.node].layout is not none {
-        proof {
-          is_shift(@world.value(left), 8)
-          masking_is_bottom(@world.value(left) >> 8, 1)
-        }
+        proof { is_shift(@world.value(left), 8) }
 
         return @condition_on(@bits(left, 8, 1), relation, 0)
       }

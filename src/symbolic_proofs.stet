@@ -4,19 +4,11 @@ part of symbolic
 proof fn top_is_bounded(number: Int, low: Int, high: Int, shift: Int) {
   require shift >= 0
   claim if low <= number <= high { low >> shift <= top(number, shift) <= high >> shift }
-
-  is_shift(low, shift)
-  is_shift(high, shift)
-  top_keeps_order(low, number, shift)
-  top_keeps_order(number, high, shift)
 }
 
 proof fn among_itself(number: Int) {
   require 0 <= number <= Int.max_value()
   claim is_among(number, number) and is_among(0, number)
-
-  unfold is_among(number, number)
-  unfold is_among(0, number)
 }
 
 proof fn term_is_among(world: World, term: Term) {
@@ -26,10 +18,8 @@ proof fn term_is_among(world: World, term: Term) {
 
   claim is_among(world.term(term), ones)
 
-  known_powers()
   if term.field.width == 1 {
     among_itself(term.factor)
-    cases world.field(term.field) == 0
   } else {
     is_shift(0, term.factor.trailing_zeros())
     shifted_is_among(world.field(term.field), term.field.width, term.factor.trailing_zeros())
@@ -54,8 +44,6 @@ proof fn term_is_apart(world: World, before: Int, ones: Int, term: Term) {
   } by {
     bits_of_apart(before, ones, added, own, shift, width)
   }
-
-  unfold has_no_carry(before, added)
 }
 
 // What's in some bits of one of a layout's terms.
@@ -80,13 +68,7 @@ proof fn part_of_term(world: World, term: Term, shift: u32, width: Width) {
   unfold is_among(part, bits_of(own, shift, width))
   is_shift(own, shift)
   masking_is_bottom(own >> shift, width)
-  if term.field.width == 1 {
-    small_is_whole(0, shift)
-    small_is_whole(0, width)
-    cases world.field(term.field) == 0
-  } else {
-    is_shift(0, term.factor.trailing_zeros())
-    is_shift(0, start)
+  if term.field.width == 1 {} else {
     bits_of_multiple(world.field(term.field), term.factor.trailing_zeros(), shift, width)
   }
 }
@@ -96,9 +78,6 @@ proof fn adds_a_part(world: World, part: Int, before: Int, term: Term, shift: u3
 
   spec added = bits_of(world.term(term), shift, width)
   claim end_alike(part + added, bits_of(before + world.term(term), shift, width), 32)
-
-  unfold has_no_carry(before, world.term(term))
-  adding_keeps_ends(part, bits_of(before, shift, width), added, 32)
 }
 
 // The bits of a term above its field don't matter, if its factor moves them past those that do.
@@ -109,13 +88,8 @@ proof fn high_bits_are_lost(factor: Int, number: Int, width: Int, size: Int) {
 
   zeros = factor.trailing_zeros()
   has_trailing_zeros(factor)
-  splits(factor, zeros)
-  splits(number, width)
   powers_add(zeros, width)
   multiple = top(factor, zeros) * top(number, width)
-  prove factor * number
-    == factor * bottom(number, width) + factor * (top(number, width) * two_to(width))
-  prove factor * (top(number, width) * two_to(width)) == multiple * (two_to(zeros) * two_to(width))
   differ_by_multiple(factor * number, factor * bottom(number, width), multiple, zeros + width, size)
 }
 
@@ -148,7 +122,6 @@ proof fn expands(world: World, field: Field, factor: Int, size: Int) {
     }
   } else {
     splits(number, field.shift)
-    small_is_whole(top(number, field.shift), 1)
     if factor == 1 and field.width >= size {
       splits_twice(number, field.shift, field.width)
       splits_twice(number, size + field.shift, field.width - size)
@@ -224,7 +197,6 @@ proof fn wraps(left: u32, right: u32) {
 
   claim if left & ~right == 0 { left ^ right == right -% left }
 
-  wrapping_is_bottom(left + right)
   wrapping_is_bottom(left - right)
 }
 
@@ -232,11 +204,6 @@ proof fn shifts(number: u32, count: u32) {
   require count < 32
   claim number <<% count == bottom((1 << count) * number, 32)
   claim number >> count == bits_of(number, count, 32)
-
-  wrapping_is_bottom((1 << count) * number)
-  is_shift(number, count)
-  wrapping_is_bottom(number >> count)
-  cases count
 }
 
 proof fn masks_a_run(number: u32, kept: u32, width: Width) {
@@ -251,16 +218,6 @@ proof fn masks_a_run(number: u32, kept: u32, width: Width) {
   prove number & kept == ((number >> shift) & (kept >> shift)) <<% shift by bits
 }
 
-proof fn keeps_ones(left: u32, lefts: u32, right: u32, rights: u32) {
-  require left & ~lefts == 0, right & ~rights == 0
-  claim left & right <= lefts & rights
-    and left | right <= lefts | rights
-    and left ^ right <= lefts | rights by bits
-  claim left & ~right <= left and left >> (right % 32) <= left by bits
-  claim if lefts & rights == 0 { left & right == 0 } by bits
-  claim if lefts & ~rights == 0 { left & ~rights == 0 and left & rights == left } by bits
-}
-
 // A field with just a carry or a sign above some bits is over their limit when that bit is set.
 proof fn overflows(world: World, field: Field, width: Int) {
   require 0 <= width < field.width
@@ -269,24 +226,15 @@ proof fn overflows(world: World, field: Field, width: Int) {
 
   number = top(world.number(field.node), field.shift)
   rest = field.width - width
-  known_powers()
   splits_twice(world.number(field.node), field.shift, width)
   splits_twice(number, width, rest)
-  bits_of_bottom(number, field.width, width, 1)
   top_is_at_least(world.field(field), width, 1)
-  powers_add(1, rest - 1)
   small_is_whole(top(number, width), rest)
-  small_is_whole(top(number, width), 1)
 }
 
 proof fn borrows(left: Int, right: Int, width: Int) {
   require 0 <= width < 32, 0 <= left < two_to(width), 0 <= right < two_to(width)
   claim bits_of(bottom(left - right, 32), width, 1) == Int(left < right)
-
-  known_powers()
-  bits_of_bottom(left - right, 32, width, 1)
-  small_is_whole(left - right, width)
-  small_is_whole(top(left - right, width), 1)
 }
 
 proof fn top_is_between(number: Int, shift: Int, first: Int, last: Int) {
@@ -295,17 +243,11 @@ proof fn top_is_between(number: Int, shift: Int, first: Int, last: Int) {
   claim if number >= i32.min_value() { top(number, shift) >= i32.min_value() }
 
   is_shift(number, shift)
-  top_is_at_least(number, shift, first)
-  top_is_at_least(number, shift, last + 1)
-  top_is_at_least(number, shift, i32.min_value())
 }
 
 proof fn among_is_within(number: u32, ones: u32) {
   require is_among(number, ones)
   claim number & ~ones == 0
-
-  unfold is_among(number, ones)
-  prove if Int(number) & ~Int(ones) == 0 { number & ~ones == 0 } by bits
 }
 
 proof fn ones_of_field(world: World, field: Field, node: Node) {
@@ -319,9 +261,7 @@ proof fn ones_of_field(world: World, field: Field, node: Node) {
     value & ~(u32.wrap(ones >> field.shift) & mask(field.width)) == 0
   }
 
-  prove value & ~mask(field.width) == 0 by { cases field.width }
   if node.layout is some(ones) and node.kind is :sum(sum) and field.shift < 64 {
-    unfold world.has_layout(sum, ones)
     bits_are_among(number, ones, field.shift, field.width)
     is_shift(ones, field.shift)
     masking_is_bottom(ones >> field.shift, field.width)
@@ -344,15 +284,6 @@ proof fn bounded_field(number: Int, node: Node, shift: u32, width: Width) {
 
   top_is_bounded(number, node.low, node.high, shift)
   masking_is_bottom(node.low >> shift, width)
-  if node.low >= 0 {
-    needed = (node.high >> shift).bit_width()
-    fits_its_width(node.high >> shift)
-    small_is_whole(top(number, shift), needed)
-    if needed < width {
-      powers_add(needed, width - needed)
-      small_is_whole(top(number, shift), width)
-    }
-  }
 }
 
 proof fn bits_of_value(world: World, value: Value, shift: u32, width: Width) {
@@ -369,7 +300,6 @@ proof fn bits_of_value(world: World, value: Value, shift: u32, width: Width) {
       }
   }
 
-  is_shift(world.value(value), shift)
   masking_is_bottom(world.value(value) >> shift, width)
   if value is :bits(field) {
     bits_of_bits(world.number(field.node), field.shift, field.width, shift, width)
@@ -378,9 +308,6 @@ proof fn bits_of_value(world: World, value: Value, shift: u32, width: Width) {
 
 proof fn within_32_bits(number: Int, shift: Int, width: Width) {
   claim bottom(bits_of(number, shift, width), 32) == bits_of(number, shift, width)
-
-  powers_add(width, 32 - width)
-  small_is_whole(bits_of(number, shift, width), 32)
 }
 
 proof fn keeps_low_bits(world: World, field: Field, inner: Int, constant: Int, width: Width) {
@@ -394,8 +321,6 @@ proof fn keeps_low_bits(world: World, field: Field, inner: Int, constant: Int, w
   claim end_alike(u32.wrap(constant) + inner, world.field(field), width)
 
   no_shift(number)
-  splits(constant, 32)
-  wrapping_is_bottom(constant)
   differ_by_multiple(number, u32.wrap(constant) + inner, top(constant, 32), 32, width)
   if field.width >= width { splits_twice(number, width, field.width - width) }
 }

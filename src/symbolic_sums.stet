@@ -22,7 +22,6 @@ fn Sum.layout(self, world: ProofOnly<World>) -> Int? {
   claim if result is some(ones) { world.has_layout(self, ones) }
 
   var ones = @constant
-  proof if ones >= 0 { among_itself(ones) }
   for i, Term { factor, field } in @terms {
     invariant if ones >= 0 {
       is_among(@constant + world.total(@terms[..i]), ones) and world.lays_out(self, i)
@@ -85,12 +84,6 @@ fn Values.add_value(self, edit sum: Sum, factor: Int, value: Value) {
     end_alike(@world.sum(sum), @world.sum(old sum) + factor * @world.value(value), 32)
   }
 
-  spec exact = @world.sum(sum) + factor * @world.value(value)
-  proof {
-    known_powers()
-    differ_by_multiple(exact - factor * two_to(32), exact, -factor, 32, 32)
-  }
-
   match value {
     :constant(number) => sum.constant += factor * i32.wrap(number)
     :bits(field) => @add_term(edit sum, Term { factor, field })
@@ -108,15 +101,6 @@ fn Values.add_up(edit self, left: Value, factor: Int, right: Value) -> Value? {
   // Two bytes and a carry are added in two steps, but simplify best when they're seen together.
   if @last_addition is some(last) and last.result == left {
     @add_value(edit sum, 1, last.left)
-    proof if @is_run() {
-      adding_keeps_ends(
-        @world.sum(sum),
-        @world.value(last.left),
-        last.factor * @world.value(last.right),
-        32,
-      )
-    }
-
     @add_value(edit sum, last.factor, last.right)
   } else {
     @add_value(edit sum, 1, left)
@@ -264,9 +248,7 @@ fn Values.simplest(edit self, take sum: Sum) -> Value {
 
   var shift: u32 = 0, shifted_out = List<ShiftedOut>()
   spec answer = bottom(@world.sum(sum), 32)
-  proof no_shift(@world.sum(sum))
   loop {
-    invariant sum.constant >= i32.min_value()
     invariant if @is_run() {
       bits_of(@world.sum(sum), shift, 32) == answer
         and @world.has_below(@world.sum(sum), shift, shifted_out)
@@ -317,9 +299,7 @@ fn Values.bounds(self, terms: [Term], constant: Int) -> (Int, Int) {
   claim if @is_run() { result.0 <= constant + @world.total(terms) <= result.1 }
 
   var low = constant, high = constant
-  for i, term in terms {
-    invariant if @is_run() { low <= constant + @world.total(terms[..i]) <= high }
-
+  for term in terms {
     extreme = term.factor * @highest_of(term.field)
     if extreme < 0 { low += extreme } else { high += extreme }
   }

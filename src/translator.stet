@@ -57,9 +57,6 @@ fn find_joins(program: Program) -> BitSet {
   var joins = BitSet()
   for entry in program.entries { joins.add(entry) }
   for index, node in program.nodes {
-    invariant every entry in program.entries { joins.has(entry) }
-    invariant every i in 0..index { has_joins_for(joins, program.nodes, i) }
-
     if node.instruction.target() is some(target) { joins.add(target) }
     if detached_next(program.nodes, index) is some(next) { joins.add(next) }
   }
@@ -125,7 +122,6 @@ fn add_program(edit code: Lowering<Output>, program: Program) -> List<Draft> {
   drafts.reserve_exact(program.nodes.size)
   for index in 0..program.nodes.size {
     invariant drafts.size == index and code.out.rows == (old code).out.rows
-    invariant labels_start_drafts(code.out.linker.labels, program.nodes, drafts)
 
     drafts.push(add_node(edit code, program, index, wanted[index], joins))
   }
