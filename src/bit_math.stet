@@ -69,10 +69,6 @@ pub proof fn top_is_at_least(number: Int, count: Int, least: Int) {
   claim (top(number, count) >= least) == (number >= least * two_to(count))
 }
 
-pub proof fn top_keeps_order(low: Int, high: Int, count: Int) {
-  claim if low <= high { top(low, count) <= top(high, count) }
-}
-
 pub proof fn multiples_move_up(number: Int, multiple: Int, count: Int) {
   claim top(number + multiple * two_to(count), count) == top(number, count) + multiple
   claim bottom(number + multiple * two_to(count), count) == bottom(number, count)
@@ -217,11 +213,6 @@ pub proof fn masking_is_bottom(number: Int, width: u8) {
   claim mask == two_to(width) - 1
   claim u32.wrap(number) & mask == bottom(number, width)
   claim number & Int(mask) == bottom(number, width)
-}
-
-pub proof fn fits_its_width(number: Int) {
-  require 0 <= number <= Int.max_value()
-  claim number < two_to(number.bit_width())
 }
 
 pub proof fn has_trailing_zeros(number: Int) {

@@ -9,9 +9,9 @@ part symbolic_sums, symbolic_meaning, symbolic_proofs
 import ./bit_math {
   adding_keeps_ends, apart_add_up, bits_are_among, bits_move_up, bits_of, bits_of_apart,
   bits_of_bits, bits_of_bottom, bits_of_multiple, bottom, differ_by_multiple, end_alike,
-  fits_its_width, has_trailing_zeros, is_among, is_shift, known_powers, masking_is_bottom,
-  neighbors_join, no_shift, powers_add, shifted_is_among, small_is_whole, splits, splits_twice, top,
-  top_is_at_least, top_keeps_order, two_to, wrapping_is_bottom,
+  has_trailing_zeros, is_among, is_shift, known_powers, masking_is_bottom, neighbors_join, no_shift,
+  powers_add, shifted_is_among, small_is_whole, splits, splits_twice, top, top_is_at_least, two_to,
+  wrapping_is_bottom,
 }
 import ./r32 { Operation, Relation }
 import ./r32_machine
