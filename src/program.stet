@@ -200,14 +200,23 @@ spec fn writes_directly_into(writer: Node, victim: Node) -> Bool {
   writer.instruction is :write(_, place) and place.mode is :direct and covers(victim, place.address)
 }
 
+spec fn Program.writes_into_code(self, writer: Node) -> Bool {
+  any victim in @nodes { writes_directly_into(writer, victim) }
+}
+
 pub spec fn Program.writes_directly_into_itself(self) -> Bool {
-  any writer in @nodes {
-    any victim in @nodes { writes_directly_into(writer, victim) }
-  }
+  any writer in @nodes { @writes_into_code(writer) }
 }
 
 pub fn Program.refuse_writes_into_code(self) {
   claim fails == @writes_directly_into_itself()
+
+  // It names the write with the lowest address.
+  claim if fails WriteIntoCode { writer } {
+    @nodes.has(writer) and @writes_into_code(writer) and every node in @nodes {
+      if @writes_into_code(node) { writer.address <= node.address }
+    }
+  }
 
   for node in @nodes {
     if node.instruction is :write(_, place) and place.mode is :direct and @is_code(place.address) {
