@@ -73,28 +73,70 @@ instead of a gain's takes 0.3 s. Code that only runs once takes about five times
 steps would, and compiled code can take up to 8 MB.
 
 ## What's proved, and what's tested
-Proved:
-- The new code for each load, store, arithmetic, logic, shift, compare, flag and `in` instruction
-  leaves A, X, memory and each wanted flag as the old instruction did, unless it stops at a write to
-  a protected byte. That holds for all values and addressing modes, given that the flags it needs
-  were right before it. Each branch's test passes just when the old branch would be taken.
-- On the old machine, a sum or a difference with its carry is the exact answer, and overflow is set
-  just when the signed answer is wrong.
-- The code that's found has every entry point, and everything that it runs on, jumps or calls to by
-  a fixed address. The check for direct writes fails just when one of those instructions writes
-  directly to a byte of one of them.
-- The new machine reads each instruction as it was encoded, and none changes a protected byte when
-  they're run one at a time. This and the first rule are about that plain machine, and not the
-  compiled blocks that `run` mostly uses.
+The proofs are about calls that return, so they don't rule out a panic unless they say so. They take
+a8_machine and r32_machine for what the two machines do.
+
+### Proved of a translation
+- **What's code.** It's the entry points, all that they run on, jump or call to by a fixed address,
+  and nothing else.
+- **The refusal.** `translate` fails just when one of those instructions writes directly to a byte of
+  one of them, and that check names the first such write. Otherwise the firmware protects just their
+  bytes, and has the old image as its data. The command saves nothing but the file of a translation
+  that wasn't refused, which reads back as the same firmware.
+- **Wanted flags.** If any path from an entry point goes on to read a flag, that flag is wanted at
+  each step on the way there from where it was set. That holds through branches, indirect jumps to
+  entry points, and calls of any depth. Each instruction is translated with its own wanted flags.
+- **Each instruction's new code,** for all values and addressing modes. Say that both machines agree
+  before it on A, X, memory, the serial line, the return stack and the flags that will be read. Then
+  they agree after it, and they stop for the same reason or go to the same old address. The one
+  exception is a write to a protected byte, which stops the new machine instead.
+- **Linking.** The code has each instruction that the linker was given, in order, and the new machine
+  reads each as it was encoded. Each jump lands on its label, and an old address's label is at the
+  start of that instruction's new code.
+- **Indirect jumps.** For a table of any size, the new machine's search of it arrives at the
+  address's new code if that's an entry point, and otherwise stops with an error that names it. It
+  changes only its own two registers.
+- **The old machine's arithmetic.** A sum or a difference with its carry is the exact answer, and
+  overflow is set just when the signed answer is wrong.
+
+These stop short of one proof about a whole run. An instruction's new code is proved as it's emitted,
+before it's linked, with a return address going by the old one that it stands for. That the parts
+chain together into a run is only tested.
+
+### Proved of `run`
+- **Code never changes.** Each byte that the firmware protects stays protected and keeps its first
+  value, in plain steps and in compiled blocks. Taking back a guess that a byte is constant never
+  frees one of them, and a guess never stops the firmware. Part of this is checked at run time: as
+  each block is compiled, `run` checks that its stores to fixed addresses are to variables, and
+  panics if not.
+- **Symbolic arithmetic.** Each value that's made for a sum, a difference, a shift, a bit operation,
+  a comparison or a branch's test comes to what the plain machine would get, whatever the unknowns
+  are. So sums wrap and carry as they should, however they're merged into words. That a value only
+  uses earlier ones is checked on every call. Turning those values into ops is only tested.
 - No bytes can crash the readers of R32 instructions and firmware files.
 
-Only tested:
-- Finding which flags are wanted. It's compared with a search of every path of small programs. The
-  translator also panics if it comes to need a flag that it has just dropped.
-- Whole translations, including jumps, calls, returns, the address table, and which bytes are
-  protected. Over a thousand generated programs are run on both machines, an instruction at a time.
-- That compiled blocks do what the plain machine does, and so that they leave protected bytes alone.
-  The two are compared on generated translations, 16-bit arithmetic and arbitrary R32 code, for their
-  output, memory, steps and reason to stop.
-- The assembler, the file's layout, the commands, and that a failed translation leaves the earlier
-  output as it was.
+### Only tested
+- Whole runs of translations. Over a thousand generated programs are run on both machines, an
+  instruction at a time.
+- That a flag which nothing can read isn't wanted. The search is compared with one that tries every
+  path of small programs. The translator also panics if it comes to need a flag that it has dropped.
+- That the output is compact, and that each jump is as short as it can be.
+- That compiled blocks otherwise do what the plain machine does: recording them, finding the live
+  registers, writing and running their ops, and counting their steps. The two are compared on
+  generated translations, 16-bit arithmetic, arbitrary R32 code, and near misses of the idioms that
+  have shortcuts, for their output, memory, steps and reason to stop. They're also compared at the
+  limits on steps and on a block's size.
+- That the two machines are as MACHINES.md describes them, apart from the arithmetic above.
+- The assembler, the listing, the commands, and that a save which fails leaves the earlier output as
+  it was.
+
+`stet prove --list-claims` lists the claims. The main ones are on these:
+
+| Rule | Claims |
+|-|-|
+| What's code, and the refusal | `Program.new`, `translator.translate` |
+| Wanted flags | `find_wanted`, in the terms of paths.stet, and `add_node` |
+| Each instruction's new code | `piece_is_exact` |
+| Linking and indirect jumps | `Linker.link`, `translator.translate`, `indirect_jump_is_exact` |
+| Code never changes | the type `fast_machine.Machine`, and its `run_turn` |
+| Symbolic arithmetic | `Values.compute`, `compare` and `condition`, in the terms of symbolic_meaning.stet |
