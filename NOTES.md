@@ -29,5 +29,7 @@
 - A refusal names the direct write with the lowest address.
 - The output keeps the whole old image as data, since firmware may read its own code. The summary's
   sizes are for the code alone.
+- The output can't be the input, or where standard output or standard error goes, except for
+  /dev/null.
 - A run ends without an error at `halt`, or at an `in` after the input has ended. Without
   `--max-steps`, it has no limit.

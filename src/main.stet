@@ -73,8 +73,18 @@ fn read_firmware(path: Path) -> Firmware {
   }
 }
 
+// Whether what's printed would end up in this file. Nothing ends up in /dev/null.
+fn is_printed_to(path: Path) -> Bool {
+  (io.is_same_file(path, "/dev/stdout") or io.is_same_file(path, "/dev/stderr"))
+    and not io.is_same_file(path, "/dev/null")
+}
+
 fn save_output(out: Path, input: Path, bytes: [u8]) {
   if io.is_same_file(out, input) { fail Failure.usage("the output would replace the input") }
+  if is_printed_to(out) {
+    fail Failure.usage("the output would be mixed with what refit prints")
+  }
+
   io.save(out, bytes)
 }
 
