@@ -143,6 +143,25 @@ test "whatever fails, the output is the earlier file or the whole new one" with 
   })
 }
 
+test "a command that fails because it can't print leaves the output alone" with scenarios {
+  with_tool(() => {
+    make_image("start: halt")
+    write_file("new", "earlier")
+    command = scenarios.start_command(
+      each(
+        "translate old -o new -e 0",
+        "translate old -o new -e 0 --listing",
+        "assemble source -o new",
+      )
+    )
+
+    command.close_output()
+    exit_code = command.wait_for_exit(1s)
+    expect read_file("new") == "earlier"
+    expect exit_code == 2 and command.stderr() == "refit: \"standard output\": it's closed\n"
+  })
+}
+
 test "translate can print a listing, and warns of an illegal instruction" with scenarios {
   with_tool(() => {
     make_image("nop")
