@@ -148,6 +148,10 @@ fn assemble(source: Path, out: Path) {
 }
 
 fn perform(command: Command) {
+  // A command that fails has saved nothing. A Console line that's lost would only fail it later.
+  claim if fails { io.save never returned _ }
+  claim never uses Console except [io.write_stdout]
+
   match command {
     :translate(image, options) => translate(image.path(), options.out.path(), options)
     :run(file, options) =>
