@@ -31,5 +31,7 @@
   sizes are for the code alone.
 - The output can't be the input, or where standard output or standard error goes, except for
   /dev/null.
+- The output is saved last. So if the listing, the summary or the labels can't be printed, as when
+  `| head` cuts a long listing short, the command fails and saves nothing.
 - A run ends without an error at `halt`, or at an `in` after the input has ended. Without
   `--max-steps`, it has no limit.

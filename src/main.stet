@@ -79,13 +79,11 @@ fn is_printed_to(path: Path) -> Bool {
     and not io.is_same_file(path, "/dev/null")
 }
 
-fn save_output(out: Path, input: Path, bytes: [u8]) {
+fn check_output(out: Path, input: Path) {
   if io.is_same_file(out, input) { fail Failure.usage("the output would replace the input") }
   if is_printed_to(out) {
     fail Failure.usage("the output would be mixed with what refit prints")
   }
-
-  io.save(out, bytes)
 }
 
 // Runs a machine with its serial line on standard input and output.
@@ -129,13 +127,14 @@ fn translate(input: Path, out: Path, options: TranslateOptions) {
     fail Failure.firmware("refused: {write}")
   }
 
-  save_output(out, input, translation.firmware.encode())
+  check_output(out, input)
   if listing.warning(translation) is some(warning) {
     Log.line("refit: warning: {system.unquoted_line(warning)}")
   }
 
   if options.listing { io.write_stdout(listing.side_by_side(translation)) }
   io.write_stdout(listing.summary(translation))
+  io.save(out, translation.firmware.encode())
 }
 
 fn assemble(source: Path, out: Path) {
@@ -143,14 +142,17 @@ fn assemble(source: Path, out: Path) {
     fail Failure.firmware("line {mistake.line_number}: {mistake.message}")
   }
 
-  save_output(out, source, assembled.image)
-  for name, value in assembled.names { Console.print("{a8.address_text(value)} {name}") }
+  check_output(out, source)
+  labels = assembled.names.map((name, value) => "{a8.address_text(value)} {name}\n")
+  io.write_stdout(labels.join(""))
+  io.save(out, assembled.image)
 }
 
 fn perform(command: Command) {
   // A command that fails has saved nothing. A Console line that's lost would only fail it later.
   claim if fails { io.save never returned _ }
   claim never uses Console except [io.write_stdout]
+  claim before io.save(out, _, _) { check_output(out, _) returned _ }
 
   match command {
     :translate(image, options) => translate(image.path(), options.out.path(), options)
