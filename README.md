@@ -70,7 +70,7 @@ test/voyage.sh makes the load that it's tuned on: a panel with 200 channels, and
 that take 393 million R32 instructions. That translates in 5 ms and runs in about 0.07 s, each in
 under 2 MB. Branches that the data decides cost the most, so multiplying by the reading's bits
 instead of a gain's takes 0.3 s. Code that only runs once takes about five times as long as plain
-steps would, and compiled code can take up to 8 MB.
+steps would, and a full image of branches or indirect jumps can take about 20 MB.
 
 ## What's proved, and what's tested
 The proofs are about calls that return, so they don't rule out a panic unless they say so. They take
@@ -83,6 +83,7 @@ a8_machine and r32_machine for what the two machines do.
   one of them, and that check names the first such write. Otherwise the firmware protects just their
   bytes, and has the old image as its data. The command saves nothing but the file of a translation
   that wasn't refused, which reads back as the same firmware.
+- **Failures.** A command that fails, even just at printing, hasn't finished a save.
 - **Wanted flags.** If any path from an entry point goes on to read a flag, that flag is wanted at
   each step on the way there from where it was set. That holds through branches, indirect jumps to
   entry points, and calls of any depth. Each instruction is translated with its own wanted flags.
@@ -119,7 +120,8 @@ chain together into a run is only tested.
 - Whole runs of translations. Over a thousand generated programs are run on both machines, an
   instruction at a time.
 - That a flag which nothing can read isn't wanted. The search is compared with one that tries every
-  path of small programs. The translator also panics if it comes to need a flag that it has dropped.
+  path of small programs, supposing that each branch can go both ways and each call can return. The
+  translator also panics if it comes to need a flag that it has dropped.
 - That the output is compact, and that each jump is as short as it can be.
 - That compiled blocks otherwise do what the plain machine does: recording them, finding the live
   registers, writing and running their ops, and counting their steps. The two are compared on
@@ -127,14 +129,15 @@ chain together into a run is only tested.
   have shortcuts, for their output, memory, steps and reason to stop. They're also compared at the
   limits on steps and on a block's size.
 - That the two machines are as MACHINES.md describes them, apart from the arithmetic above.
-- The assembler, the listing, the commands, and that a save which fails leaves the earlier output as
-  it was.
+- The assembler, the listing and the rest of the commands, including that nothing printed ends up in
+  the output, and that a save which fails leaves the earlier file or the whole new one.
 
 `stet prove --list-claims` lists the claims. The main ones are on these:
 
 | Rule | Claims |
 |-|-|
 | What's code, and the refusal | `Program.new`, `translator.translate` |
+| Failures | `main.perform` |
 | Wanted flags | `find_wanted`, in the terms of paths.stet, and `add_node` |
 | Each instruction's new code | `piece_is_exact` |
 | Linking and indirect jumps | `Linker.link`, `translator.translate`, `indirect_jump_is_exact` |
