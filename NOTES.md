@@ -1,36 +1,39 @@
 # Notes
 
 ## Open questions
-- **Where may an indirect jump land?** The spec only says that an untranslated address is an error.
-  The address table lists the entry points, so a jump into the middle of a translated routine stops
-  with that error too. `--any-target` lists every translated instruction. It isn't the default, since
-  it makes the output larger, and saves each flag that's read in a register. The example panel's
-  code would be 1,099 bytes instead of 504, with 28 instructions for flags instead of 8.
-- **What about a write into code through an index or a pointer?** The spec only refuses direct ones,
-  and these can't be seen beforehand. The new machine stops with an error just before such a write,
-  since going on would run a stale translation. It does so even if the byte would keep its value, so
-  a memory test that writes each byte back stops too. The alternative is to let that write pass.
-- **Is it code after a branch that's always taken, or a call that never returns?** It's taken to be.
-  So firmware that keeps a variable just after `sec` and `jc`, or after such a call, runs on the old
-  machine but is refused, or stopped if it writes there by an index. A flag that's only read there
-  is worked out, too. The alternative is an option that marks such addresses as data.
+None.
 
 ## Rules that must always hold
 1. Translated firmware sends the same bytes, leaves the same memory and stops for the same reason as
-   the original, unless rule 4 or 5 stops it first.
+   the original, unless rule 4, 5 or 8 stops it first.
 2. Arithmetic wraps exactly as it did on the old machine.
 3. Every flag that can be read has its old value, and a flag that nothing can read isn't worked out.
 4. An indirect jump arrives at the translation of its address, or stops with an error that names the
-   address. It never lands anywhere else.
-5. Firmware that writes directly into its own code is refused, and no other write ever changes code.
+   address. It never lands anywhere else. The address table lists only the entry points, unless
+   `--any-target` is given.
+5. Whatever is marked as data, a direct write into an instruction that's translated is refused, and
+   no other write ever changes one. A write into code through an index or a pointer stops the
+   firmware, even if the byte would keep its value.
 6. A refused or failed translation leaves the output file as it was. The one exception is a disk
    that fails in the save's last sync, which may leave the whole new file.
 7. However `run` speeds up the firmware, it sends the same bytes and stops for the same reason, after
    the same number of instructions, as running them one at a time would.
+8. A byte that's marked as data is never code. An instruction with such a byte isn't translated, and
+   firmware that arrives at it stops with an error that names its address. So a wrong mark can stop
+   the firmware, but never makes it do anything else that the original wouldn't. Up to that stop, it
+   sends the same bytes and leaves the same memory.
 
 ## Other rules
-- Both sides of every branch are taken to be code, and so is what follows every call, even if it
-  could never run. So a direct write to a variable that's placed there is refused too.
+- Unless they're marked, both sides of every branch are taken to be code, and so is what follows
+  every call, even if it could never run. So a flag that's only read there is still worked out.
+- No flag counts as read at an instruction that isn't translated. Its other bytes aren't code
+  either, unless a translated instruction overlaps them.
+- Its stop takes as much new code as an illegal instruction's. The summary counts that code on its
+  R32 line, and leaves the instruction and its bytes out of the A8 line.
+- One warning names the lowest of those stops, and counts any others. It comes after the warning of
+  illegal instructions, if there's one of those too.
+- An `-e` whose instruction has a marked byte exits with 2, even if the translation would also be
+  refused. The error names the lowest such entry point.
 - An illegal opcode that may be reached is translated as a stop, with a warning. Its byte counts as
   code, so firmware that builds code in empty memory and jumps to it is refused or stopped.
 - A refusal names the direct write with the lowest address.
