@@ -86,7 +86,7 @@ unsigned numbers.
 | 25 to 27 | `jmp target`, `call target`, `ret` | as on the A8 |
 | 28 | `jr d` | jumps to the code address in d |
 | 29, 30 | `in d`, `out d` | reads a byte, or sends d's low byte |
-| 31 | `trap reason, d` | stops: 0 halt, 1 illegal, 2 untranslated. d holds the A8 address at fault |
+| 31 | `trap reason, d` | stops: 0 halt, 1 illegal, 2 untranslated, 3 marked as data. d holds the A8 address at fault |
 
 The first byte is 8 × opcode + form, and the second is 16 × d + s. The form says where t is:
 

@@ -42,7 +42,7 @@ pub table Access | mnemonic: Str {
   load_code_24   | "ldc24"
 }
 
-pub type Trap = halt | illegal | untranslated
+pub type Trap = halt | illegal | untranslated | marked
 pub data Test { left: Register, relation: Relation, right: Operand }
 
 pub fn Test.opposite(self) -> Test { Test { ..self, relation: @relation.opposite() } }

@@ -12,6 +12,11 @@ test "encodings, worked by hand" {
   expect bytes_of(:transfer(:jump, -2)) == [0b11001_001, 0xfe]
   is_five = Test { left: 1, relation: :equal, right: :constant(5) }
   expect bytes_of(:transfer(:branch(is_five), 128)) == [0b10011_011, 0x12, 5, 128, 0]
+
+  // Saved firmware depends on the number of each reason to stop.
+  for reason, trap in [Trap.halt, :illegal, :untranslated, :marked] {
+    expect bytes_of(:trap(trap, 15)) == [0b11111_000, u8(0xf0 + reason)]
+  }
 }
 
 test "an instruction's bytes read back, and no fewer do" (instruction: Instruction, rest: [u8]) {
@@ -31,5 +36,5 @@ test "bytes that aren't an instruction" {
   expect decode([0b00000_110, 0x11, 16]) is none  // There's no such register,
   expect decode([0b11001_011, 0, 0, 0]) is none   // size of distance,
   expect decode([0b10011_111, 0x11, 0]) is none   // form of branch
-  expect decode([0b11111_000, 0x03]) is none      // or trap.
+  expect decode([0b11111_000, 0x04]) is none      // or trap.
 }

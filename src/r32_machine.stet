@@ -138,6 +138,7 @@ pub fn Machine.execute(
     :trap(:halt, _) => return :halted
     :trap(:illegal, register) => return :illegal_instruction(u16.wrap(@registers.get(register)))
     :trap(:untranslated, register) => return :untranslated(u16.wrap(@registers.get(register)))
+    :trap(:marked, register) => return :marked_as_data(u16.wrap(@registers.get(register)))
   }
 
   @counter = next

@@ -39,6 +39,7 @@ test "r0 stays zero" {
 
 test "each way to stop" {
   expect outcome([:trap(:untranslated, 15)]).1 == :untranslated(7)
+  expect outcome([:trap(:marked, 15)]).1 == :marked_as_data(7)
   expect outcome([:trap(:illegal, 15)]).1 == :illegal_instruction(7)
   expect outcome([:input(1)]).1 == :out_of_input
   expect outcome([:ret]).1 == :stack_underflow

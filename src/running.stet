@@ -11,6 +11,7 @@ pub type Stop =
   | stack_underflow
   // Only the new machine stops for the rest.
   | untranslated(u16)
+  | marked_as_data(u16)
   | write_into_code(u16)
   | bad_code(Int)
 
@@ -24,6 +25,7 @@ pub Stop is Shown {
       :stack_underflow => "a return has no call to go back to"
       :untranslated(address) =>
         "jump to {address_text(address)}, which isn't a translated entry point"
+      :marked_as_data(address) => "the instruction at {address_text(address)} wasn't translated, since it has a byte that's marked as data"
       :write_into_code(address) => "write into the code at {address_text(address)}"
       :bad_code(offset) => "invalid R32 code at offset {offset}"
     }
