@@ -3,7 +3,7 @@ import ./a8 { Instruction, Memory, address_text }
 import ./firmware { Span, is_in_spans }
 
 // One Bool for each address.
-pub type Marks = List<Bool> where it.size == a8.memory_size
+pub type AddressSet = List<Bool> where it.size == a8.memory_size
 
 // An instruction that can be reached. Two may overlap, if something jumps into the middle of one.
 pub data Node { address: u16, instruction: Instruction }
@@ -20,7 +20,7 @@ pub type Program {
   pub readonly entries: List<u16>,
   pub readonly nodes: List<Node>,
   pub readonly memory: Memory,
-  pub readonly is_reached: Marks,
+  pub readonly is_reached: AddressSet,
 }
   // Both lists are in order of address, with no repeats.
   claim every j in 0..@entries.size {
@@ -38,30 +38,30 @@ pub type Program {
   }
   claim is_closed(@memory, @is_reached)
 
-// Whether each marked instruction can only run on, jump or call to another that's marked.
-spec fn is_closed(memory: Memory, marks: Marks) -> Bool {
+// Whether each instruction in the set can only run on, jump or call to another that is.
+spec fn is_closed(memory: Memory, members: AddressSet) -> Bool {
   every address: u16 {
-    if marks[address] { leads_into(node_at(memory, address), marks, []) }
+    if members[address] { leads_into(node_at(memory, address), members, []) }
   }
 }
 
-spec fn leads_into(node: Node, marks: Marks, pending: [u16]) -> Bool {
-  (if node.next() is some(next) { marks[next] or pending.has(next) })
-    and (if node.instruction.target() is some(target) { marks[target] or pending.has(target) })
+spec fn leads_into(node: Node, members: AddressSet, pending: [u16]) -> Bool {
+  (if node.next() is some(next) { members[next] or pending.has(next) })
+    and (if node.instruction.target() is some(target) { members[target] or pending.has(target) })
 }
 
 // Whether these addresses are in every closed set that has the entry points.
-spec fn is_needed(memory: Memory, entries: [u16], marks: Marks, pending: [u16]) -> Bool {
-  every closed: Marks {
+spec fn is_needed(memory: Memory, entries: [u16], members: AddressSet, pending: [u16]) -> Bool {
+  every closed: AddressSet {
     if is_closed(memory, closed) and (every entry in entries { closed[entry] }) {
       (every at: u16 {
-        if marks[at] { closed[at] }
+        if members[at] { closed[at] }
       }) and (every at in pending { closed[at] })
     }
   }
 }
 
-fn reach(memory: Memory, entries: [u16]) -> Marks {
+fn reach(memory: Memory, entries: [u16]) -> AddressSet {
   claim every entry in entries { result[entry] }
   claim is_closed(memory, result) and is_needed(memory, entries, result, [])
 
