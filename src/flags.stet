@@ -72,6 +72,8 @@ pub fn flags_set(instruction: Instruction) -> FlagSet {
 }
 
 // The flags that have to be right before an instruction, for it and for those that are read later.
-pub spec fn needed_before(instruction: Instruction, later: FlagSet) -> FlagSet {
+// None do at an instruction that isn't translated.
+pub spec fn needed_before(translated: Instruction?, later: FlagSet) -> FlagSet {
+  instruction = translated else return no_flags
   flags_read(instruction).union(later.intersection(flags_set(instruction).complement()))
 }

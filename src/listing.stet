@@ -73,7 +73,7 @@ pub fn side_by_side(translation: Translation) -> Text {
     disassemble(code, translation.firmware.start, translation.pieces[0].start),
   )
   for piece in translation.pieces {
-    heading = "{address_text(piece.node.address)}  {piece.node.instruction}"
+    heading = "{address_text(piece.node.address)}  {piece.node}"
     add_rows(edit text, heading, disassemble(code, piece.start, piece.end))
   }
 
@@ -82,16 +82,17 @@ pub fn side_by_side(translation: Translation) -> Text {
 
 pub fn summary(translation: Translation) -> Text {
   Translation { firmware, pieces, instruction_count, linked: _ } = translation
+  old_count = pieces.count(piece => piece.node.instruction is not none)
   old_bytes = firmware.protected.sum(span => Int(span.last) - span.first + 1)
   for_flags = pieces.sum(piece => Int(piece.flag_instructions))
-  "A8:  {pieces.size.with_noun("instruction", "instructions")} in {old_bytes.with_noun("byte", "bytes")}\n"
+  "A8:  {old_count.with_noun("instruction", "instructions")} in {old_bytes.with_noun("byte", "bytes")}\n"
     + "R32: {instruction_count.with_commas()} instructions in {firmware.code.size.with_commas()} bytes, with the address table\n"
     + "instructions that only imitate flags: {for_flags.with_commas()}\n"
 }
 
 // Firmware seldom means to run an illegal opcode, so one suggests that data was taken for code.
 pub fn warning(translation: Translation) -> Text? {
-  illegal = translation.pieces.filter(piece => piece.node.instruction is :illegal)
+  illegal = translation.pieces.filter(piece => piece.node.instruction is some(:illegal))
   first = address_text((try illegal.first()).node.address)
   others = if illegal.size > 1 { ", and {(illegal.size - 1).with_commas()} more," } else { "" }
   "an illegal instruction at {first}{others} may be reached, and would stop the firmware"

@@ -56,7 +56,11 @@ fn graph_of(program: Program) -> List<Vertex> {
   for index, node in nodes {
     invariant every i in 0..index { graph[i].is_for(program, nodes[i]) }
 
-    instruction = node.instruction
+    instruction = node.instruction else {
+      graph.push(Vertex { next: nowhere, target: nowhere })
+      continue
+    }
+
     kept = flags.flags_set(instruction).complement()
     next = match node.next() {
       some(address) if nodes.get(index + 1)?.address == address => u32(index + 1)

@@ -85,7 +85,7 @@ fn compare_with_model(seed: u64) -> Bool {
   // The analysis supposes that every call can return.
   is_exact = states.all(state => state.returns.size <= max_model_depth)
     and program.nodes.all(
-      node => node.instruction is not :call(_) or returned_to.has(node.address +% 3)
+      node => node.instruction is not some(:call(_)) or returned_to.has(node.address +% 3)
     )
 
   for index, wanted in find_wanted(program) {
@@ -102,7 +102,7 @@ fn compare_with_model(seed: u64) -> Bool {
         reached.any(state => flags.flags_read(a8.fetch(memory, state.address)).has(flag))
       is_wanted = wanted.at_next.has(flag) or wanted.at_target.has(flag)
       if can_be_read { expect is_wanted }
-      if is_exact and program.nodes[index].instruction is not :call(_) {
+      if is_exact and program.nodes[index].instruction is not some(:call(_)) {
         expect is_wanted == can_be_read
       }
     }

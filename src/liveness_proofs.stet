@@ -9,7 +9,7 @@ spec fn is_vertex_of(program: Program, edge: Int, address: u16) -> Bool {
 }
 
 spec fn Vertex.is_for(self, program: Program, node: Node) -> Bool {
-  instruction = node.instruction
+  instruction = node.instruction else return true
   @own.read == flags.flags_read(instruction)
     and @own.returned == flags.flags_set(instruction).complement()
     and @is_call == (instruction is :call(_))
@@ -156,7 +156,7 @@ proof fn one_step(found: Solution, from: Visit, address: u16, stack: [u16]) {
   prove found.graph[index].is_for(found.program, found.program.nodes[index])
   prove is_fate_settled(found.graph, found.fates, index)
   prove is_read_settled(found.graph, found.fates, found.read, index)
-  if from.jumps and instruction is :jump_indirect(_) { chain_covers_entry(found, address) }
+  if from.jumps and instruction is some(:jump_indirect(_)) { chain_covers_entry(found, address) }
 }
 
 proof fn path_is_allowed_for(found: Solution, path: Path, step: Int) {

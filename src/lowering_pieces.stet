@@ -10,9 +10,19 @@ fn Lowering.go(edit self, transfer: Transfer, label: Label, wanted: FlagSet) {
   @out.emit_jump(transfer, label)
 }
 
+fn Lowering.stop_at(edit self, address: u16, reason: r32.Trap) {
+  @work(:bit_or, address_register, always_zero, :constant(address))
+  @out.emit(:trap(reason, address_register), :work)
+}
+
 fn Lowering.add_instruction(edit self, node: Node, wanted: Wanted) {
   Wanted { at_next, at_target } = wanted
-  match node.instruction {
+  instruction = node.instruction else {
+    @stop_at(node.address, :marked)
+    return
+  }
+
+  match instruction {
     :compute(operation, source) => @compute(operation, source, at_next)
     :write(write, place) => @write(write, place)
     :implied(implied) => @implied(implied, at_next)
@@ -38,10 +48,7 @@ fn Lowering.add_instruction(edit self, node: Node, wanted: Wanted) {
       @out.emit(:ret, :work)
     }
     :halt => @out.emit(:trap(:halt, 0), :work)
-    :illegal => {
-      @work(:bit_or, address_register, always_zero, :constant(node.address))
-      @out.emit(:trap(:illegal, address_register), :work)
-    }
+    :illegal => @stop_at(node.address, :illegal)
   }
 }
 

@@ -87,15 +87,20 @@ spec fn has_all_saved(code: Code) -> Bool {
   code.carry is :saved and code.zero is :saved and code.overflow is :saved
 }
 
-// The old machine, with the one stop that a translation adds to an instruction.
+// The old machine, with the two stops that a translation adds to an instruction.
 pub data Original { machine: a8_machine.Machine, serial: Serial, stop: Stop? }
 
-fn Original.execute(edit self, instruction: a8.Instruction, is_code: r32_machine.Protection) {
-  @stop = if instruction is :write(_, place) and is_code[@machine.address_of(place)] {
-    :write_into_code(@machine.address_of(place))
-  } else {
-    @machine.execute(instruction, edit @serial)
+fn Original.execute(edit self, translated: a8.Instruction?, is_code: r32_machine.Protection) {
+  @stop = match translated {
+    none => :marked_as_data(@machine.counter)
+    some(:write(_, place)) if is_code[@machine.address_of(place)] =>
+      :write_into_code(@machine.address_of(place))
+    some(instruction) => @machine.execute(instruction, edit @serial)
   }
+}
+
+spec fn Original.jumps(self, node: Node) -> Bool {
+  node.instruction is some(instruction) and @machine.jumps(instruction)
 }
 
 // A return address on the new machine goes by the old one that it stands for.
@@ -126,11 +131,11 @@ spec fn is_ready(
   live: FlagSet,
 ) -> Bool {
   original.machine.counter == node.address
-    and new.machine.counter == node.address +% node.instruction.size()
+    and new.machine.counter == node.address +% node.size()
     and new.exit is none
     and not new.has_skipped
     and has_same_data(new, original)
-    and live.is_within(wanted.on_leaving(original.machine.jumps(node.instruction)))
+    and live.is_within(wanted.on_leaving(original.jumps(node)))
 }
 
 // Whether both machines have stopped for one reason, jumped to one place, or run on.
@@ -208,13 +213,13 @@ fn implied_is_exact(
   wanted: Wanted,
   live: FlagSet,
 ) {
-  proved require node.instruction is :implied(_)
+  proved require node.instruction is some(:implied(_))
     and is_ready(code.out, original, node, wanted, live)
   proved require agrees(code, original.machine.registers, needed_before(node.instruction, live))
   claim code == with_instruction(old code, node, wanted)
   claim ends_alike(code, original, node, false, live)
 
-  :implied(implied) = node.instruction else panic("it's required")
+  some(:implied(implied)) = node.instruction else panic("it's required")
   original.execute(node.instruction, code.out.machine.is_protected)
   code.add_instruction(node, wanted)
 
@@ -231,25 +236,26 @@ fn transfer_is_exact(
   wanted: Wanted,
   live: FlagSet,
 ) {
-  proved require node.instruction is :branch(_, _) | :jump(_) | :jump_indirect(_) | :call(_) | :ret
+  proved require node.instruction
+    is some(:branch(_, _) | :jump(_) | :jump_indirect(_) | :call(_) | :ret)
   proved require is_ready(code.out, original, node, wanted, live)
   proved require agrees(code, original.machine.registers, needed_before(node.instruction, live))
   claim code == with_instruction(old code, node, wanted)
-  claim ends_alike(code, original, node, (old original).machine.jumps(node.instruction), live)
+  claim ends_alike(code, original, node, (old original).jumps(node), live)
 
   // A return comes back to just after the call, where each flag is taken to be saved.
-  claim if node.instruction is :call(_) { not code.out.has_skipped and has_all_saved(code) }
+  claim if node.instruction is some(:call(_)) { not code.out.has_skipped and has_all_saved(code) }
 
-  spec jumps = original.machine.jumps(node.instruction)
+  spec jumps = original.jumps(node)
   original.execute(node.instruction, code.out.machine.is_protected)
   code.add_instruction(node, wanted)
 
   spec is_exact = ends_alike(code, original, node, jumps, live)
-  prove if node.instruction is :jump(_) { is_exact }
-  prove if node.instruction is :call(_) { is_exact }
-  prove if node.instruction is :ret { is_exact }
-  prove if node.instruction is :jump_indirect(_) { is_exact }
-  prove if node.instruction is :branch(_, _) and jumps { is_exact }
+  prove if node.instruction is some(:jump(_)) { is_exact }
+  prove if node.instruction is some(:call(_)) { is_exact }
+  prove if node.instruction is some(:ret) { is_exact }
+  prove if node.instruction is some(:jump_indirect(_)) { is_exact }
+  prove if node.instruction is some(:branch(_, _)) and jumps { is_exact }
 }
 
 fn instruction_is_exact(
@@ -262,15 +268,15 @@ fn instruction_is_exact(
   proved require is_ready(code.out, original, node, wanted, live)
   proved require agrees(code, original.machine.registers, needed_before(node.instruction, live))
   claim code == with_instruction(old code, node, wanted)
-  claim ends_alike(code, original, node, (old original).machine.jumps(node.instruction), live)
+  claim ends_alike(code, original, node, (old original).jumps(node), live)
 
   match node.instruction {
-    :compute(operation, source) =>
+    some(:compute(operation, source)) =>
       compute_is_exact(edit code, edit original, operation, source, wanted, live)
-    :implied(_) => implied_is_exact(edit code, edit original, node, wanted, live)
-    :branch(_, _) | :jump(_) | :jump_indirect(_) | :call(_) | :ret =>
+    some(:implied(_)) => implied_is_exact(edit code, edit original, node, wanted, live)
+    some(:branch(_, _) | :jump(_) | :jump_indirect(_) | :call(_) | :ret) =>
       transfer_is_exact(edit code, edit original, node, wanted, live)
-    :write(_, _) | :input | :output | :halt | :illegal => {
+    some(:write(_, _) | :input | :output | :halt | :illegal) | none => {
       original.execute(node.instruction, code.out.machine.is_protected)
       code.add_instruction(node, wanted)
     }
@@ -327,7 +333,7 @@ pub fn piece_is_exact(
   seam: Seam,
   live: FlagSet,
 ) {
-  spec jumps = (old original).machine.jumps(node.instruction)
+  spec jumps = (old original).jumps(node)
   spec needed = needed_before(node.instruction, live)
   proved require is_ready(code.out, original, node, wanted, live)
   proved require if is_join {

@@ -6,20 +6,33 @@ import ./firmware { Span, is_in_spans }
 pub type AddressSet = List<Bool> where it.size == a8.memory_size
 
 // An instruction that can be reached. Two may overlap, if something jumps into the middle of one.
-pub data Node { address: u16, instruction: Instruction }
-
-pub fn Node.next(self) -> u16? {
-  if @instruction.continues() { @address +% @instruction.size() } else { none }
+pub data Node {
+  address: u16,
+  instruction: Instruction?,  // none if any of its bytes is marked as data, so the firmware stops
 }
 
-fn node_at(memory: Memory, address: u16) -> Node {
-  Node { address, instruction: a8.fetch(memory, address) }
+// How many bytes it makes code.
+pub fn Node.size(self) -> u16 { @instruction?.size() else 0 }
+
+pub fn Node.next(self) -> u16? {
+  if (try @instruction).continues() { @address +% @size() } else { none }
+}
+
+pub fn Node.target(self) -> u16? { (try @instruction).target() }
+
+pub fn node_at(memory: Memory, is_marked: AddressSet, address: u16) -> Node {
+  instruction = a8.fetch(memory, address)
+  has_mark = is_marked[address]
+    or (instruction.size() > 1 and is_marked[address +% 1])
+    or (instruction.size() > 2 and is_marked[address +% 2])
+  Node { address, instruction: if has_mark { none } else { instruction } }
 }
 
 pub type Program {
   pub readonly entries: List<u16>,
   pub readonly nodes: List<Node>,
   pub readonly memory: Memory,
+  pub readonly is_marked: AddressSet,
   pub readonly is_reached: AddressSet,
 }
   // Both lists are in order of address, with no repeats.
@@ -31,29 +44,35 @@ pub type Program {
   }
   claim every entry in @entries { @is_reached[entry] }
   claim every node in @nodes {
-    @is_reached[node.address] and node == node_at(@memory, node.address)
+    @is_reached[node.address] and node == node_at(@memory, @is_marked, node.address)
   }
   claim every address: u16 {
-    if @is_reached[address] { @nodes.has(node_at(@memory, address)) }
+    if @is_reached[address] { @nodes.has(node_at(@memory, @is_marked, address)) }
   }
-  claim is_closed(@memory, @is_reached)
+  claim is_closed(@memory, @is_marked, @is_reached)
 
 // Whether each instruction in the set can only run on, jump or call to another that is.
-spec fn is_closed(memory: Memory, members: AddressSet) -> Bool {
+spec fn is_closed(memory: Memory, is_marked: AddressSet, members: AddressSet) -> Bool {
   every address: u16 {
-    if members[address] { leads_into(node_at(memory, address), members, []) }
+    if members[address] { leads_into(node_at(memory, is_marked, address), members, []) }
   }
 }
 
 spec fn leads_into(node: Node, members: AddressSet, pending: [u16]) -> Bool {
   (if node.next() is some(next) { members[next] or pending.has(next) })
-    and (if node.instruction.target() is some(target) { members[target] or pending.has(target) })
+    and (if node.target() is some(target) { members[target] or pending.has(target) })
 }
 
 // Whether these addresses are in every closed set that has the entry points.
-spec fn is_needed(memory: Memory, entries: [u16], members: AddressSet, pending: [u16]) -> Bool {
+spec fn is_needed(
+  memory: Memory,
+  is_marked: AddressSet,
+  entries: [u16],
+  members: AddressSet,
+  pending: [u16],
+) -> Bool {
   every closed: AddressSet {
-    if is_closed(memory, closed) and (every entry in entries { closed[entry] }) {
+    if is_closed(memory, is_marked, closed) and (every entry in entries { closed[entry] }) {
       (every at: u16 {
         if members[at] { closed[at] }
       }) and (every at in pending { closed[at] })
@@ -61,52 +80,65 @@ spec fn is_needed(memory: Memory, entries: [u16], members: AddressSet, pending: 
   }
 }
 
-fn reach(memory: Memory, entries: [u16]) -> AddressSet {
+fn reach(memory: Memory, is_marked: AddressSet, entries: [u16]) -> AddressSet {
   claim every entry in entries { result[entry] }
-  claim is_closed(memory, result) and is_needed(memory, entries, result, [])
+  claim is_closed(memory, is_marked, result) and is_needed(memory, is_marked, entries, result, [])
 
   var is_reached = List.filled(a8.memory_size, false), pending = copy entries
   while pending.pop() is some(address) {
     invariant every entry in entries { is_reached[entry] or pending.has(entry) }
     invariant every at: u16 {
-      if is_reached[at] { leads_into(node_at(memory, at), is_reached, pending) }
+      if is_reached[at] {
+        leads_into(node_at(memory, is_marked, at), is_reached, pending)
+      }
     }
 
-    invariant is_needed(memory, entries, is_reached, pending)
+    invariant is_needed(memory, is_marked, entries, is_reached, pending)
 
     if is_reached[address] { continue }
     is_reached[address] = true
-    node = node_at(memory, address)
+    node = node_at(memory, is_marked, address)
     if node.next() is some(next) { pending.push(next) }
-    if node.instruction.target() is some(target) { pending.push(target) }
+    if node.target() is some(target) { pending.push(target) }
   }
 
   is_reached
 }
 
-pub fn Program.new(image: a8.Image, entries: [u16]) -> Program {
+fn addresses_in(spans: [Span]) -> AddressSet {
+  claim every address: u16 { result[address] == is_in_spans(spans, address) }
+
+  var addresses = List.filled(a8.memory_size, false)
+  for span in spans { addresses[span.first..Int(span.last) + 1].fill(true) }
+  addresses
+}
+
+// `marked` is the addresses that are known to be data. Its spans may overlap, in any order.
+pub fn Program.new(image: a8.Image, entries: [u16], marked: [Span] = []) -> Program {
   claim every entry in entries { result.nodes.any(node => node.address == entry) }
   claim every address: u16 { result.entries.has(address) == entries.has(address) }
   claim result.memory == a8.load_image(image)
+  claim every address: u16 { result.is_marked[address] == is_in_spans(marked, address) }
 
   // Nothing is taken for code unless an entry point leads to it.
-  claim is_needed(result.memory, entries, result.is_reached, [])
+  claim is_needed(result.memory, result.is_marked, entries, result.is_reached, [])
 
   memory = a8.load_image(image)
-  is_reached = reach(memory, entries)
+  is_marked = addresses_in(marked)
+  is_reached = reach(memory, is_marked, entries)
   var nodes = List<Node>(), distinct_entries = entries.sorted()
   distinct_entries.dedup()
   for address in 0..a8.memory_size {
     invariant every at: u16 {
-      if at < address and is_reached[at] { nodes.has(node_at(memory, at)) }
+      if at < address and is_reached[at] { nodes.has(node_at(memory, is_marked, at)) }
     }
 
     invariant every node in nodes { node.address < address }
 
-    if is_reached[address] { nodes.push(node_at(memory, u16(address))) }
+    if is_reached[address] { nodes.push(node_at(memory, is_marked, u16(address))) }
   }
 
-  Program { entries: distinct_entries, nodes, memory, is_reached }
+  Program { entries: distinct_entries, nodes, memory, is_marked, is_reached }
 }
 
 // Returns the position in `nodes` of an instruction that can be reached.
@@ -118,25 +150,25 @@ pub fn Program.index_of(self, address: u16) -> Size {
 }
 
 pub spec fn covers(node: Node, address: u16) -> Bool {
-  (Int(address) - node.address).floor_mod(a8.memory_size) < node.instruction.size()
+  (Int(address) - node.address).floor_mod(a8.memory_size) < node.size()
 }
 
 fn Program.has_instruction_over(self, start: u16, size: u16) -> Bool {
-  @is_reached[start] and a8.fetch(@memory, start).size() > size
+  @is_reached[start] and node_at(@memory, @is_marked, start).size() > size
 }
 
 // An operand is code too, and so is an illegal opcode, since a write could make it a legal one.
 pub fn Program.is_code(self, address: u16) -> Bool {
   claim result == any node in @nodes { covers(node, address) }
 
-  @is_reached[address]
+  @has_instruction_over(address, 0)
     or @has_instruction_over(address -% 1, 1)
     or @has_instruction_over(address -% 2, 2)
 }
 
 // While the bytes that are code stay as they are, so does each instruction that was translated.
 pub proof fn code_decides_instructions(program: Program, memory: Memory, node: Node) {
-  require program.nodes.has(node)
+  require program.nodes.has(node), node.instruction is not none
   require every address: u16 {
     if program.is_code(address) { memory[address] == program.memory[address] }
   }
@@ -145,8 +177,8 @@ pub proof fn code_decides_instructions(program: Program, memory: Memory, node: N
 
   at = node.address
   prove program.is_code(at)
-  prove if node.instruction.size() > 1 { program.is_code(at +% 1) }
-  prove if node.instruction.size() > 2 { program.is_code(at +% 2) }
+  prove if node.size() > 1 { program.is_code(at +% 1) }
+  prove if node.size() > 2 { program.is_code(at +% 2) }
 }
 
 // Adds addresses to the spans, where none of those starts later.
@@ -181,23 +213,32 @@ pub fn Program.code_spans(self) -> List<Span> {
         })
     }
 
-    last = min(Int(node.address) + node.instruction.size(), a8.memory_size) - 1
+    if node.instruction is none { continue }
+    last = min(Int(node.address) + node.size(), a8.memory_size) - 1
     add_span(edit spans, node.address, u16(last))
   }
 
   spans
 }
 
+pub Node is Shown {
+  fn text(self) -> Text {
+    if @instruction is some(instruction) { "{instruction}" } else { "not translated" }
+  }
+}
+
 pub data WriteIntoCode { writer: Node }
 
 pub WriteIntoCode is Shown {
   fn text(self) -> Text {
-    "`{@writer.instruction}` at {address_text(@writer.address)} writes into code"
+    "`{@writer}` at {address_text(@writer.address)} writes into code"
   }
 }
 
 spec fn writes_directly_into(writer: Node, victim: Node) -> Bool {
-  writer.instruction is :write(_, place) and place.mode is :direct and covers(victim, place.address)
+  writer.instruction is some(:write(_, place))
+    and place.mode is :direct
+    and covers(victim, place.address)
 }
 
 spec fn Program.writes_into_code(self, writer: Node) -> Bool {
@@ -219,7 +260,9 @@ pub fn Program.refuse_writes_into_code(self) {
   }
 
   for node in @nodes {
-    if node.instruction is :write(_, place) and place.mode is :direct and @is_code(place.address) {
+    if node.instruction is some(:write(_, place))
+        and place.mode is :direct
+        and @is_code(place.address) {
       fail WriteIntoCode { writer: node }
     }
   }

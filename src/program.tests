@@ -1,8 +1,8 @@
 import ./assembler
 import ./samples
 
-fn program_of(source: Str, entries: [u16] = [0]) -> Program {
-  Program(assembler.assemble(source).image, entries)
+fn program_of(source: Str, entries: [u16] = [0], marked: [Span] = []) -> Program {
+  Program(assembler.assemble(source).image, entries, marked)
 }
 
 fn found(source: Str) -> List<u16> { program_of(source).nodes.map(node => node.address) }
@@ -29,6 +29,29 @@ test "an instruction can wrap around the end of memory" {
   expect program.code_spans() == [Span { first: 0, last: 2 }, Span { first: 0xffff, last: 0xffff }]
 }
 
+fn mark(address: u16) -> Span { Span { first: address, last: address } }
+
+test "a mark on any byte of an instruction leaves all of it out, and what only it leads to" {
+  program = program_of("nop\ncall 5\nhalt\nret", [0], [mark(each(1, 2, 3))])
+  expect program.nodes == [
+    Node { address: 0, instruction: :implied(:nothing) },
+    Node { address: 1, instruction: none },
+  ]
+  expect program.code_spans() == [mark(0)]
+}
+
+test "a mark is found in an operand that wraps around the end of memory" {
+  source = ".byte 0, 0, 1\n.org 0xffff\n.byte 0x41"
+  expect program_of(source, [2, 0xffff], [mark(each(0xffff, 0, 1))]).code_spans() == [mark(2)]
+}
+
+test "a byte is still code if a translated instruction overlaps one that isn't" {
+  // The jump is to the operand of `lda`, which begins a second `lda` that has the marked byte.
+  program = program_of("sta 7\njz 7\nlda #0x41\nhalt\n.byte 0", [0], [mark(9)])
+  expect program.nodes[program.index_of(7)].instruction is none
+  expect program.refuse_writes_into_code() fails WriteIntoCode { writer: Node { address: 0, .. } }
+}
+
 test "a direct write is refused if it's to any byte of any instruction" {
   mnemonic = each("sta", "stx", "inc", "dec")
   address = each(0..12)
@@ -46,8 +69,9 @@ test "other writes aren't refused" {
 }
 
 test "the spans have just the bytes that are code" (seed: u64) {
-  sample = samples.sample(seed, 20)
-  program = Program(sample.image, sample.entries + [0xfffe, 0xffff])
+  sample = samples.marked_sample(seed, 20)
+  marked = sample.marked.first_items(each(0, 3))
+  program = Program(sample.image, sample.entries + [0xfffe, 0xffff], marked)
   var expected = List<Span>()
   for address in 0..a8.memory_size {
     if not program.is_code(u16(address)) { continue }

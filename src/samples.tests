@@ -2,8 +2,9 @@
 // instructions that mostly jump to each other, and share a few variables.
 import random { Rng }
 import ./a8 { Condition, Implied, Instruction, Operation, Place, Write }
+import ./firmware { Span }
 
-pub data Sample { image: a8.Image, entries: List<u16>, input: List<u8> }
+pub data Sample { image: a8.Image, entries: List<u16>, input: List<u8>, marked: List<Span> = [] }
 
 const variables: u16 = 0x400
 const jump_table: u16 = 0x410
@@ -87,4 +88,42 @@ pub fn sample(seed: u64, max_instructions: Int) -> Sample {
 
   if origin == 0 { image.truncate(jump_table + 8) }
   Sample { image, entries, input: List.filled_by(20, _ => any_byte(edit rng)) }
+}
+
+// The same, with marks that are mostly wrong. They fall on opcodes and operands as well as on
+// variables, and the firmware writes beside some of them.
+pub fn marked_sample(seed: u64, max_instructions: Int) -> Sample {
+  var made = sample(seed, max_instructions), rng = random.new(~seed)
+  origin = made.entries[0]
+  for _ in 0..rng.between(1, 3) {
+    first = if rng.chance(0.1) {
+      variables
+    } else {
+      origin +% u16(rng.between(1, max_instructions))
+    }
+
+    last = u16(min(Int(first) + any_of(edit rng, [0, 0, 0, 1, 4]), 0xffff))
+    made.marked.push(Span { first, last })
+
+    var code = List<u8>()
+    place = Place { mode: any_of(edit rng, [:direct, a8.Mode.indexed]), address: first }
+    written = Place { ..place, address: first +% u16.wrap(any_of(edit rng, [0, 0, 1, -1])) }
+    Instruction.write(any_of(edit rng, Write.all), written).encode(edit code)
+    start = any_of(edit rng, made.entries)
+    if rng.chance(0.5) and a8.fetch(a8.load_image(made.image), start).size() == code.size {
+      for i, byte in code { made.image[start +% u16(i)] = byte }
+    }
+  }
+
+  made
+}
+
+// Returns none if the instruction has a marked byte. This is the plain version, for the models.
+pub fn unmarked_instruction(memory: a8.Memory, marked: [Span], start: u16) -> Instruction? {
+  instruction = a8.fetch(memory, start)
+  for i in 0..instruction.size() {
+    if marked.any(span => span.first <= start +% u16(i) <= span.last) { return none }
+  }
+
+  instruction
 }

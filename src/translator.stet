@@ -5,7 +5,7 @@ part translator_proofs
 import bitset { BitSet }
 import ./a8
 import ./address_table
-import ./firmware { Firmware, is_in_spans }
+import ./firmware { Firmware, Span, is_in_spans }
 import ./linker { Label, Linked, Linker, Position }
 import ./liveness { Wanted }
 import ./lowering { Lowering, Purpose, Seam, Sink }
@@ -57,7 +57,7 @@ fn find_joins(program: Program) -> BitSet {
   var joins = BitSet()
   for entry in program.entries { joins.add(entry) }
   for index, node in program.nodes {
-    if node.instruction.target() is some(target) { joins.add(target) }
+    if node.target() is some(target) { joins.add(target) }
     if detached_next(program.nodes, index) is some(next) { joins.add(next) }
   }
 
@@ -130,12 +130,13 @@ fn add_program(edit code: Lowering<Output>, program: Program) -> List<Draft> {
 }
 
 // With these as the entry points, an indirect jump can go to any instruction that's translated.
-pub fn every_instruction(image: a8.Image, entries: Entries) -> Entries {
-  Program(image, entries).nodes.map(node => node.address)
+pub fn every_instruction(image: a8.Image, entries: Entries, marked: [Span] = []) -> Entries {
+  translated = Program(image, entries, marked).nodes.filter(node => node.instruction is not none)
+  entries + translated.map(node => node.address)
 }
 
-pub fn translate(image: a8.Image, entries: Entries) -> Translation {
-  spec found = Program(image, entries)
+pub fn translate(image: a8.Image, entries: Entries, marked: [Span] = []) -> Translation {
+  spec found = Program(image, entries, marked)
   claim fails == found.writes_directly_into_itself()
 
   // The new machine starts with the old memory, and just the bytes of instructions are protected.
@@ -149,7 +150,7 @@ pub fn translate(image: a8.Image, entries: Entries) -> Translation {
 
   claim if succeeds { result.is_laid_out(found.entries) }
 
-  program = Program(image, entries)
+  program = Program(image, entries, marked)
   program.refuse_writes_into_code()
 
   var lookup = Linker()

@@ -3,21 +3,20 @@ import ./a8_machine
 import ./assembler
 import ./r32_machine
 import ./running { Serial, Stop }
-import ./samples { Sample }
+import ./samples { Sample, unmarked_instruction }
 
-// Every byte of every instruction that can be reached, found in the plainest way.
-fn code_of(memory: a8.Memory, entries: [u16]) -> Set<u16> {
+// Every byte of every instruction that's translated, found in the plainest way.
+fn code_of(memory: a8.Memory, entries: [u16], marked: [Span] = []) -> Set<u16> {
   var starts = Set.of(entries).keys(), bytes = Set<u16>(), done = 0
   while done < starts.size {
     start = starts[done]
-    instruction = a8.fetch(memory, start)
+    done += 1
+    instruction = unmarked_instruction(memory, marked, start) else continue
     for i in 0..instruction.size() { bytes.add(start +% u16(i)) }
     if instruction is :branch(_, to) | :jump(to) | :call(to) { starts.push_unique(to) }
     if instruction is not (:jump(_) | :jump_indirect(_) | :ret | :halt | :illegal) {
       starts.push_unique(start +% instruction.size())
     }
-
-    done += 1
   }
 
   bytes
@@ -69,7 +68,7 @@ fn Pair.run_piece(edit self) -> Stop? {
   // A call whose next instruction is detached ends with a jump to it, and is returned to there.
   if @after.counter != piece.start {
     expect @pieces.any((address, call) => {
-      is_call = call.node.instruction is :call(_) and address +% 3 == piece.node.address
+      is_call = call.node.instruction is some(:call(_)) and address +% 3 == piece.node.address
       is_call and call.start < @after.counter < call.end
     })
 
@@ -86,8 +85,12 @@ fn Pair.run_piece(edit self) -> Stop? {
   @run_lookup()
 }
 
-// Runs an old instruction, with the two stops that the spec adds for a translation.
-fn Pair.run_old(edit self, code: Set<u16>, entries: [u16]) -> Stop? {
+// Runs an old instruction, with the three stops that a translation adds.
+fn Pair.run_old(edit self, sample: Sample, first_memory: a8.Memory, code: Set<u16>) -> Stop? {
+  if unmarked_instruction(first_memory, sample.marked, @before.counter) is none {
+    return :marked_as_data(@before.counter)
+  }
+
   instruction = a8.fetch(@before.memory, @before.counter)
   if instruction is :write(_, place) and code.has(@before.address_of(place)) {
     expect place.mode is not :direct
@@ -95,14 +98,15 @@ fn Pair.run_old(edit self, code: Set<u16>, entries: [u16]) -> Stop? {
   }
 
   stop = @before.step(edit @serial_before)
-  is_lost = instruction is :jump_indirect(_) and not entries.has(@before.counter)
+  is_lost = instruction is :jump_indirect(_) and not sample.entries.has(@before.counter)
   if is_lost { :untranslated(@before.counter) } else { stop }
 }
 
 fn expect_lockstep(sample: Sample, seed: u64) {
-  code = code_of(a8.load_image(sample.image), sample.entries)
-  translation = translate(sample.image, sample.entries) catch refusal {
-    expect refusal.writer.instruction is :write(_, place)
+  memory = a8.load_image(sample.image)
+  code = code_of(memory, sample.entries, sample.marked)
+  translation = translate(sample.image, sample.entries, sample.marked) catch refusal {
+    expect refusal.writer.instruction is some(:write(_, place))
       and place.mode is :direct
       and code.has(place.address)
     return
@@ -113,7 +117,7 @@ fn expect_lockstep(sample: Sample, seed: u64) {
     expect pair.run_lookup() is none
     for _ in 0..200 {
       stop = pair.run_piece()
-      expect stop == pair.run_old(code, sample.entries)
+      expect stop == pair.run_old(sample, memory, code)
       if stop is not none { break }
       expect pair.after.registers.get(lowering.a) == pair.before.registers.a
       expect pair.after.registers.get(lowering.x) == pair.before.registers.x
@@ -134,15 +138,31 @@ test "the same, for a fixed batch of programs" {
 }
 
 test "the same, with every instruction in the address table" (seed: u64) {
-  sample = samples.sample(seed, 20)
-  expect_lockstep(
-    Sample { ..sample, entries: every_instruction(sample.image, sample.entries) },
-    seed,
-  )
+  for sample in [samples.sample(seed, 20), samples.marked_sample(seed, 20)] {
+    entries = every_instruction(sample.image, sample.entries, sample.marked)
+    expect_lockstep(Sample { ..sample, entries }, seed)
+  }
 }
 
-test "the same, for any bytes at all" (image: a8.Image, entries: Entries, input: List<u8>) {
+test "the same, whatever is marked as data" (seed: u64) {
+  expect_lockstep(samples.marked_sample(seed, 100), seed)
+}
+
+test "the same, for a fixed batch of marked programs" {
+  set_time_limit(120s)
+  for seed in 0..1000 {
+    expect_lockstep(samples.marked_sample(u64(seed), 40), u64(seed))
+  }
+}
+
+test "the same, for any bytes at all" (
+  image: a8.Image,
+  entries: Entries,
+  input: List<u8>,
+  marked: List<Span>,
+) {
   expect_lockstep(Sample { image, entries, input }, 0)
+  expect_lockstep(Sample { image, entries, input, marked }, 0)
 }
 
 const panel_source: Str = embed "../examples/panel.asm"

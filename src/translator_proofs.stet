@@ -7,7 +7,7 @@ import ./running { Serial, Stop }
 // Whether paths meet at each place that the node can get to, other than by running on into it.
 spec fn has_joins_for(joins: BitSet, nodes: [Node], index: Int) -> Bool {
   node = nodes.get(index) else return false
-  (if node.instruction.target() is some(target) { joins.has(target) })
+  (if node.target() is some(target) { joins.has(target) })
     and (if node.next() is some(next) { joins.has(next) or nodes.get(index + 1)?.address == next })
 }
 
