@@ -35,8 +35,8 @@ fn expect_same_as_plain(boot: Boot, seed: u64, pieces: Int = 12) {
 fn expect_same_for(seed: u64) {
   expect_same_as_plain(r32_samples.handwritten(seed), seed)
   expect_same_as_plain(r32_samples.word_arithmetic(seed), seed)
-  if r32_samples.translated(samples.sample(seed, 60)) is some(boot) {
-    expect_same_as_plain(boot, seed)
+  for sample in [samples.sample(seed, 60), samples.marked_sample(seed, 60)] {
+    if r32_samples.translated(sample) is some(boot) { expect_same_as_plain(boot, seed) }
   }
 }
 

@@ -78,7 +78,10 @@ pub fn handwritten(seed: u64) -> Boot {
 
 // Returns none if the translation is refused.
 pub fn translated(sample: samples.Sample) -> Boot? {
-  translation = translator.translate(sample.image, sample.entries) catch _ { return none }
+  translation = translator.translate(sample.image, sample.entries, sample.marked) catch _ {
+    return none
+  }
+
   Boot { firmware: translation.firmware, entry: sample.entries[0], input: sample.input }
 }
 
