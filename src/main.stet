@@ -5,7 +5,7 @@ import ./a8
 import ./a8_machine
 import ./assembler
 import ./fast_machine
-import ./firmware { Firmware }
+import ./firmware { Firmware, Span }
 import ./listing
 import ./program
 import ./running { Progress, Runnable, Serial }
@@ -19,10 +19,11 @@ type Command =
   | assemble(source: cli.File, AssembleOptions)   // make an A8 image, and print its labels
 
 data TranslateOptions {
-  entries: Addresses,  // where the firmware can start, or an indirect jump can go
-  out: cli.File,       // where to write the firmware
-  any_target: Bool,    // let indirect jumps go to any translated instruction, at a cost in size
-  listing: Bool,       // print each old instruction beside its translation
+  entries: Addresses,   // where the firmware can start, or an indirect jump can go
+  out: cli.File,        // where to write the firmware
+  marked: List<Range>,  // addresses that aren't code, as FIRST-LAST or just one
+  any_target: Bool,     // let indirect jumps go to any translated instruction, at a cost in size
+  listing: Bool,        // print each old instruction beside its translation
 }
 
 type Addresses = List<Address> where it.size > 0, "is needed at least once"
@@ -38,7 +39,11 @@ data AssembleOptions {
 }
 
 Command is cli.Cli
-TranslateOptions is cli.Cli { entries as "-e --entry ADDRESS", out as "-o --out FILE" }
+
+TranslateOptions is cli.Cli {
+  entries as "-e --entry ADDRESS", out as "-o --out FILE", marked as "--data RANGE"
+}
+
 RunOptions is cli.Cli { entry as "-e --entry ADDRESS" }
 AssembleOptions is cli.Cli { out as "-o --out FILE" }
 
@@ -54,8 +59,27 @@ Address is FromText {
   fn read(text: Str) -> Address? { Address { value: try assembler.parse_number(text) } }
 }
 
-// `firmware` is a fault in the firmware or its source, and `usage` one in the files that were
-// named.
+data Range { span: Span }
+
+Range is Shown {
+  fn text(self) -> Text {
+    "{a8.address_text(@span.first)}-{a8.address_text(@span.last)}"
+  }
+}
+
+Range is FromText {
+  misfit = "must be an address from 0 to 0xffff, or FIRST-LAST where FIRST isn't above LAST"
+
+  fn read(text: Str) -> Range? {
+    (start, end) = text.cut('-')
+    first = try assembler.parse_number(start)
+    last = try assembler.parse_number(end else start)
+    if first <= last { Range { span: Span { first, last } } } else { none }
+  }
+}
+
+// `firmware` is a fault in the firmware or its source, and `usage` one in the options or the files
+// that were named.
 type Failure = firmware(Text) | usage(Text)
 
 fn read_image(path: Path) -> a8.Image {
@@ -122,9 +146,18 @@ fn translate(input: Path, out: Path, options: TranslateOptions) {
 
   image = read_image(input)
   given = options.entries.map(entry => entry.value)
-  entries = if options.any_target { translator.every_instruction(image, given) } else { given }
-  translation = translator.translate(image, entries) catch program.WriteIntoCode(write) {
-    fail Failure.firmware("refused: {write}")
+  marked = options.marked.map(range => range.span)
+  entries = if options.any_target {
+    translator.every_instruction(image, given, marked)
+  } else {
+    given
+  }
+
+  translation = translator.translate(image, entries, marked) catch e {
+    match e {
+      program.MarkedEntry(entry) => fail Failure.usage("{entry}")
+      program.WriteIntoCode(write) => fail Failure.firmware("refused: {write}")
+    }
   }
 
   check_output(out, input)

@@ -227,6 +227,35 @@ pub Node is Shown {
   }
 }
 
+pub data MarkedEntry { address: u16 }
+
+pub MarkedEntry is Shown {
+  fn text(self) -> Text {
+    "the instruction at the entry point {address_text(@address)} has a byte that's marked as data"
+  }
+}
+
+pub spec fn Program.has_marked_entry(self) -> Bool {
+  any entry in @entries { node_at(@memory, @is_marked, entry).instruction is none }
+}
+
+pub fn Program.refuse_marked_entries(self) {
+  claim fails == @has_marked_entry()
+
+  // It names the lowest.
+  claim if fails MarkedEntry { address } {
+    @entries.has(address)
+      and node_at(@memory, @is_marked, address).instruction is none
+      and every entry in @entries {
+        if node_at(@memory, @is_marked, entry).instruction is none { address <= entry }
+      }
+  }
+
+  for address in @entries {
+    if node_at(@memory, @is_marked, address).instruction is none { fail MarkedEntry { address } }
+  }
+}
+
 pub data WriteIntoCode { writer: Node }
 
 pub WriteIntoCode is Shown {

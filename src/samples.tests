@@ -115,6 +115,11 @@ pub fn marked_sample(seed: u64, max_instructions: Int) -> Sample {
     }
   }
 
+  // A marked entry point is refused, so most are left out.
+  memory = a8.load_image(made.image)
+  usable =
+    made.entries.filter(entry => unmarked_instruction(memory, made.marked, entry) is not none)
+  if not usable.is_empty() and rng.chance(0.9) { made.entries = usable }
   made
 }
 

@@ -130,6 +130,7 @@ fn add_program(edit code: Lowering<Output>, program: Program) -> List<Draft> {
 }
 
 // With these as the entry points, an indirect jump can go to any instruction that's translated.
+// The given ones all stay, so that one that's marked is still refused.
 pub fn every_instruction(image: a8.Image, entries: Entries, marked: [Span] = []) -> Entries {
   translated = Program(image, entries, marked).nodes.filter(node => node.instruction is not none)
   entries + translated.map(node => node.address)
@@ -137,7 +138,7 @@ pub fn every_instruction(image: a8.Image, entries: Entries, marked: [Span] = [])
 
 pub fn translate(image: a8.Image, entries: Entries, marked: [Span] = []) -> Translation {
   spec found = Program(image, entries, marked)
-  claim fails == found.writes_directly_into_itself()
+  claim fails == (found.has_marked_entry() or found.writes_directly_into_itself())
 
   // The new machine starts with the old memory, and just the bytes of instructions are protected.
   claim if succeeds { result.firmware.data == image }
@@ -151,6 +152,7 @@ pub fn translate(image: a8.Image, entries: Entries, marked: [Span] = []) -> Tran
   claim if succeeds { result.is_laid_out(found.entries) }
 
   program = Program(image, entries, marked)
+  program.refuse_marked_entries()
   program.refuse_writes_into_code()
 
   var lookup = Linker()

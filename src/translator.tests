@@ -105,7 +105,19 @@ fn Pair.run_old(edit self, sample: Sample, first_memory: a8.Memory, code: Set<u1
 fn expect_lockstep(sample: Sample, seed: u64) {
   memory = a8.load_image(sample.image)
   code = code_of(memory, sample.entries, sample.marked)
-  translation = translate(sample.image, sample.entries, sample.marked) catch refusal {
+  marked_entries =
+    sample.entries.filter(at => unmarked_instruction(memory, sample.marked, at) is none)
+  if marked_entries.min() is some(lowest) {
+    expect translate(sample.image, sample.entries, sample.marked) fails program.MarkedEntry {
+      address: lowest,
+    }
+
+    return
+  }
+
+  translation = translate(
+    sample.image, sample.entries, sample.marked,
+  ) catch program.WriteIntoCode(refusal) {
     expect refusal.writer.instruction is some(:write(_, place))
       and place.mode is :direct
       and code.has(place.address)
