@@ -90,10 +90,27 @@ pub fn summary(translation: Translation) -> Text {
     + "instructions that only imitate flags: {for_flags.with_commas()}\n"
 }
 
-// Firmware seldom means to run an illegal opcode, so one suggests that data was taken for code.
-pub fn warning(translation: Translation) -> Text? {
-  illegal = translation.pieces.filter(piece => piece.node.instruction is some(:illegal))
-  first = address_text((try illegal.first()).node.address)
-  others = if illegal.size > 1 { ", and {(illegal.size - 1).with_commas()} more," } else { "" }
-  "an illegal instruction at {first}{others} may be reached, and would stop the firmware"
+// Names the lowest of the addresses that have this instruction, and counts the others.
+fn places_of(translation: Translation, instruction: a8.Instruction?) -> Text? {
+  pieces = translation.pieces.filter(piece => piece.node.instruction == instruction)
+  first = address_text((try pieces.first()).node.address)
+  others = if pieces.size > 1 { ", and {(pieces.size - 1).with_commas()} more," } else { "" }
+  "{first}{others}"
+}
+
+pub fn warnings(translation: Translation) -> List<Text> {
+  var lines = List<Text>()
+
+  // Firmware seldom means to run an illegal opcode, so one suggests that data was taken for code.
+  if places_of(translation, :illegal) is some(places) {
+    lines.push("an illegal instruction at {places} may be reached, and would stop the firmware")
+  }
+
+  if places_of(translation, none) is some(places) {
+    lines.push(
+      "the instruction at {places} is marked as data, and would stop the firmware if reached"
+    )
+  }
+
+  lines
 }

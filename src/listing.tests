@@ -1,7 +1,8 @@
 import ./assembler
+import ./firmware { Span }
 
-fn translation_of(source: Str) -> Translation {
-  translator.translate(assembler.assemble(source).image, [0])
+fn translation_of(source: Str, marked: [Span] = []) -> Translation {
+  translator.translate(assembler.assemble(source).image, [0], marked)
 }
 
 test "a listing, in which two flags are read and neither is saved" {
@@ -31,12 +32,44 @@ test "a listing, in which two flags are read and neither is saved" {
 
     """
 
-  expect warning(translation) is none
+  expect warnings(translation) == []
 }
 
 test "illegal instructions that may be reached get a warning" {
-  expect warning(translation_of("nop"))
-    == "an illegal instruction at 0x0001 may be reached, and would stop the firmware"
-  expect warning(translation_of("jz 9"))
-    == "an illegal instruction at 0x0003, and 1 more, may be reached, and would stop the firmware"
+  expect warnings(translation_of("nop"))
+    == ["an illegal instruction at 0x0001 may be reached, and would stop the firmware"]
+  expect warnings(translation_of("jz 9"))
+    == ["an illegal instruction at 0x0003, and 1 more, may be reached, and would stop the firmware"]
+}
+
+test "a marked instruction is listed as a stop, and isn't counted as old code" {
+  translation = translation_of("add #1\nadc 0x200\nhalt", [Span { first: 4, last: 4 }])
+  expect side_by_side(translation).ends_with("""
+    0x0000  add #1            0x0014  add a, a, 1
+                              0x0016  and a, a, 255
+    0x0002  not translated    0x0018  or r15, r0, 2
+                              0x001b  trap marked, r15
+
+    """)
+  expect summary(translation).starts_with("A8:  1 instruction in 2 bytes\n")
+}
+
+test "a marked instruction's stop is as large as an illegal one's" {
+  address = each(u16(1), 2, 255, 256, 0xffff)
+  source = if address < 3 { "nop\n".repeat(address) } else { "jmp {address}" }
+  marked = translation_of(source, [Span { first: address, last: address }])
+  illegal = translation_of(source)
+  expect marked.firmware.code.size == illegal.firmware.code.size
+  expect marked.instruction_count == illegal.instruction_count
+}
+
+test "marked instructions get one warning, and don't count as illegal" {
+  source = "jz 30\njc 20\njv 10"
+  expect warnings(translation_of(source, [Span { first: 9, last: 30 }])) == [
+    "the instruction at 0x0009, and 3 more, is marked as data, and would stop the firmware if reached",
+  ]
+  expect warnings(translation_of(source, [Span { first: 20, last: 29 }])) == [
+    "an illegal instruction at 0x0009, and 2 more, may be reached, and would stop the firmware",
+    "the instruction at 0x0014 is marked as data, and would stop the firmware if reached",
+  ]
 }

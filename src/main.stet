@@ -161,7 +161,7 @@ fn translate(input: Path, out: Path, options: TranslateOptions) {
   }
 
   check_output(out, input)
-  if listing.warning(translation) is some(warning) {
+  for warning in listing.warnings(translation) {
     Log.line("refit: warning: {system.unquoted_line(warning)}")
   }
 

@@ -206,6 +206,10 @@ fn translate_with(options: Str) -> CommandResult {
   run_command("translate old -o new -e 0 {options}")
 }
 
+fn marked_warning(places: Str) -> Text {
+  "refit: warning: the instruction at {places} is marked as data, and would stop the firmware if reached\n"
+}
+
 fn marked_stop(address: Str, stdout: Str = "") -> CommandResult {
   message =
     "the instruction at {address} wasn't translated, since it has a byte that's marked as data"
@@ -231,6 +235,7 @@ test "a variable that's taken for code is refused until it's marked" with scenar
 
       """
 
+    expect translated.stderr == marked_warning("0x0017")
     expect run_command("run new", input: "ab!c") == CommandResult { stdout: "12F" }
   })
 }
@@ -246,6 +251,7 @@ test "a wrong mark stops the firmware when it gets there" with scenarios {
 
       """
 
+    expect translated.stderr == marked_warning("0x0010, and 1 more,")
     expect run_command("run new", input: "ab!c") == marked_stop("0x0010", "12")
   })
 }
