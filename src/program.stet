@@ -21,6 +21,10 @@ pub fn Node.next(self) -> u16? {
 pub fn Node.target(self) -> u16? { (try @instruction).target() }
 
 pub fn node_at(memory: Memory, is_marked: AddressSet, address: u16) -> Node {
+  spec whole = Node { address, instruction: a8.fetch(memory, address) }
+  spec is_data = any byte: u16 { is_marked[byte] and covers(whole, byte) }
+  claim result == if is_data { Node { address, instruction: none } } else { whole }
+
   instruction = a8.fetch(memory, address)
   has_mark = is_marked[address]
     or (instruction.size() > 1 and is_marked[address +% 1])
@@ -160,6 +164,7 @@ fn Program.has_instruction_over(self, start: u16, size: u16) -> Bool {
 // An operand is code too, and so is an illegal opcode, since a write could make it a legal one.
 pub fn Program.is_code(self, address: u16) -> Bool {
   claim result == any node in @nodes { covers(node, address) }
+  claim if @is_marked[address] { not result }
 
   @has_instruction_over(address, 0)
     or @has_instruction_over(address -% 1, 1)

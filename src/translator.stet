@@ -139,6 +139,7 @@ pub fn every_instruction(image: a8.Image, entries: Entries, marked: [Span] = [])
 pub fn translate(image: a8.Image, entries: Entries, marked: [Span] = []) -> Translation {
   spec found = Program(image, entries, marked)
   claim fails == (found.has_marked_entry() or found.writes_directly_into_itself())
+  claim if found.has_marked_entry() { fails program.MarkedEntry { .. } }
 
   // The new machine starts with the old memory, and just the bytes of instructions are protected.
   claim if succeeds { result.firmware.data == image }
@@ -146,6 +147,13 @@ pub fn translate(image: a8.Image, entries: Entries, marked: [Span] = []) -> Tran
     every address: u16 {
       is_in_spans(result.firmware.protected, address)
         == any node in found.nodes { covers(node, address) }
+    }
+  }
+
+  // So no write to a marked byte can stop the firmware.
+  claim if succeeds {
+    every address: u16 {
+      if is_in_spans(marked, address) { not is_in_spans(result.firmware.protected, address) }
     }
   }
 
