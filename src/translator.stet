@@ -132,8 +132,9 @@ fn add_program(edit code: Lowering<Output>, program: Program) -> List<Draft> {
 // With these as the entry points, an indirect jump can go to any instruction that's translated.
 // The given ones all stay, so that one that's marked is still refused.
 pub fn every_instruction(image: a8.Image, entries: Entries, marked: [Span] = []) -> Entries {
-  translated = Program(image, entries, marked).nodes.filter(node => node.instruction is not none)
-  entries + translated.map(node => node.address)
+  Program(image, entries, marked).nodes.filter_map(node => {
+    if node.instruction is not none or entries.has(node.address) { node.address } else { none }
+  })
 }
 
 pub fn translate(image: a8.Image, entries: Entries, marked: [Span] = []) -> Translation {
