@@ -22,7 +22,7 @@ and sends it three readings:
 
 | Command | Does |
 |-|-|
-| `translate IMAGE -o FILE -e ADDRESS...` | Translates all the code that the entry points lead to. `--listing` prints it beside the old code |
+| `translate IMAGE -o FILE -e ADDRESS...` | Translates all the code that the entry points lead to. `--listing` prints it beside the old code, and `--data RANGE` marks addresses that aren't code |
 | `run FILE`, `run-old IMAGE` | Runs it on the R32 or the A8, with the serial line on standard input and output. They take `-e ADDRESS` (0 by default), `--max-steps N` and `--stats` |
 | `assemble SOURCE -o IMAGE` | Makes an A8 image to try, and prints its labels |
 
@@ -35,6 +35,41 @@ translated firmware just before the write.
 
 The exit code is 1 for a refusal, a mistake in the source or a run that ends in an error, and 2 for
 an option or a file that can't be used.
+
+## When data is taken for code
+The image can't always settle what's code, and refit doesn't guess. It takes what follows every
+branch and every call for code, unless it's marked. So a variable that's just after a branch that's
+always taken, or a call that never returns, gets working firmware refused:
+
+    $ ./refit assemble ../examples/counter.asm -o counter.a8 > labels
+    $ ./refit translate counter.a8 -o counter.r32 -e 0
+    refit: refused: `inc 0x0017` at 0x0006 writes into code
+
+If the address that's written, here 0x0017, is really a variable, mark it with `--data`. The listing
+then shows what comes before it, and the port can be compared with the original:
+
+    $ ./refit translate counter.a8 -o counter.r32 -e 0 --data 0x17 --listing
+    refit: warning: the instruction at 0x0017 is marked as data, and would stop the firmware if reached
+    ...
+    0x0014  call 0x0010       0x0030  call 0x0029
+    0x0017  not translated    0x0032  or r15, r0, 23
+                              0x0035  trap marked, r15
+    ...
+    $ printf 'ab!' | ./refit run-old counter.a8
+    12F
+    $ printf 'ab!' | ./refit run counter.r32
+    12F
+
+The warning is expected, since refit still can't tell that the call never returns. If another write
+is refused, mark that too. A run that stops at a write into the code may need the same cure.
+
+A range is one address, or `FIRST-LAST` with both ends included, as in `--data 0x17-0xffff`. The
+option can be repeated, and ranges may overlap or lie past the image's end. The firmware can read
+and write marked bytes freely.
+
+An instruction with any marked byte isn't translated, and code isn't followed on from it. An `-e`
+can't name one. If a mark is wrong and the firmware does arrive there, it stops with an error that
+names the address, having done only what the original did.
 
 ## What becomes of the flags
 refit first finds which flags can be read after each instruction, through branches, calls, returns
@@ -78,10 +113,12 @@ a8_machine and r32_machine for what the two machines do.
 
 ### Proved of a translation
 - **What's code.** It's the entry points, all that they run on, jump or call to by a fixed address,
-  and nothing else.
-- **The refusal.** `translate` fails just when one of those instructions writes directly to a byte of
-  one of them, and that check names the first such write. Otherwise the firmware protects just their
-  bytes, and has the old image as its data. The command saves nothing but the file of a translation
+  and nothing else. An instruction is left out just when one of its bytes is marked, and then
+  nothing is followed on from it.
+- **The refusal.** `translate` fails just when an entry point is left out, or a translated
+  instruction writes directly to a byte of one. Those checks name the lowest such entry point or
+  write. Otherwise the firmware protects just the translated instructions' bytes, none of which is
+  marked, and has the old image as its data. The command saves nothing but the file of a translation
   that wasn't refused, which reads back as the same firmware.
 - **Failures.** A command that fails, even just at printing, hasn't finished a save.
 - **Wanted flags.** If any path from an entry point goes on to read a flag, that flag is wanted at
@@ -89,8 +126,9 @@ a8_machine and r32_machine for what the two machines do.
   entry points, and calls of any depth. Each instruction is translated with its own wanted flags.
 - **Each instruction's new code,** for all values and addressing modes. Say that both machines agree
   before it on A, X, memory, the serial line, the return stack and the flags that will be read. Then
-  they agree after it, and they stop for the same reason or go to the same old address. The one
-  exception is a write to a protected byte, which stops the new machine instead.
+  they agree after it, and they stop for the same reason or go to the same old address. There are
+  two exceptions, which stop the new machine instead: a write to a protected byte, and an
+  instruction that was left out. That one names its address, and changes no memory and sends nothing.
 - **Linking.** The code has each instruction that the linker was given, in order, and the new machine
   reads each as it was encoded. Each jump lands on its label, and an old address's label is at the
   start of that instruction's new code.
@@ -118,7 +156,7 @@ chain together into a run is only tested.
 
 ### Only tested
 - Whole runs of translations. Over a thousand generated programs are run on both machines, an
-  instruction at a time.
+  instruction at a time, and as many again with wrong marks.
 - That a flag which nothing can read isn't wanted. The search is compared with one that tries every
   path of small programs, supposing that each branch can go both ways and each call can return. The
   translator also panics if it comes to need a flag that it has dropped.
@@ -129,14 +167,15 @@ chain together into a run is only tested.
   have shortcuts, for their output, memory, steps and reason to stop. They're also compared at the
   limits on steps and on a block's size.
 - That the two machines are as MACHINES.md describes them, apart from the arithmetic above.
-- The assembler, the listing and the rest of the commands, including that nothing printed ends up in
+- The assembler, the listing, the warnings and the rest of the commands. That includes reading the
+  ranges of `--data`, choosing the entry points for `--any-target`, that nothing printed ends up in
   the output, and that a save which fails leaves the earlier file or the whole new one.
 
 `stet prove --list-claims` lists the claims. The main ones are on these:
 
 | Rule | Claims |
 |-|-|
-| What's code, and the refusal | `Program.new`, `translator.translate` |
+| What's code, and the refusal | `Program.new`, `node_at`, `translator.translate` |
 | Failures | `main.perform` |
 | Wanted flags | `find_wanted`, in the terms of paths.stet, and `add_node` |
 | Each instruction's new code | `piece_is_exact` |

@@ -186,21 +186,7 @@ test "--any-target lets an indirect jump into the middle of a routine" with scen
   })
 }
 
-// `count` follows a call that never returns.
-const counter_source = """
-  start:  in
-          cmp #'!'
-          jz fault
-          inc count
-          lda count
-          out
-          jmp start
-  fatal:  lda #'F'
-          out
-          halt
-  fault:  call fatal
-  count:  .byte '0'
-  """
+const counter_source: [u8] = embed "../examples/counter.asm"
 
 fn translate_with(options: Str) -> CommandResult {
   run_command("translate old -o new -e 0 {options}")
