@@ -1,7 +1,11 @@
 # Notes
 
 ## Open questions
-None.
+1. May a write through a pointer reopen a jump? The ticket calls a byte constant if only a pointer
+   could write it, but rule 9 only excuses a change to the jump's own table or vector. They clash
+   where an index, a mask or a bound is read from such a byte, as in `cmp limit`. Rule 9 is kept: once
+   any write through a pointer is reached, those bytes aren't trusted. Nor is an indirect jump inside
+   a routine, which might then go to any entry point and return from there.
 
 ## Rules that must always hold
 1. Translated firmware sends the same bytes, leaves the same memory and stops for the same reason as
@@ -9,8 +13,8 @@ None.
 2. Arithmetic wraps exactly as it did on the old machine.
 3. Every flag that can be read has its old value, and a flag that nothing can read isn't worked out.
 4. An indirect jump arrives at the translation of its address, or stops with an error that names the
-   address. It never lands anywhere else. The address table lists only the entry points, unless
-   `--any-target` is given.
+   address. It never lands anywhere else, even if it's settled and its table has changed. The address
+   table lists only the entry points, given or found, unless `--any-target` is given.
 5. Whatever is marked as data, a direct write into an instruction that's translated is refused, and
    no other write ever changes one. A write into code through an index or a pointer stops the
    firmware, even if the byte would keep its value.
@@ -22,6 +26,11 @@ None.
    firmware that arrives at it stops with an error that names its address. So a wrong mark can stop
    the firmware, but never makes it do anything else that the original wouldn't. Up to that stop, it
    sends the same bytes and leaves the same memory.
+9. In firmware made with `--find-targets` and without `--any-target`, from any entry point and on any
+   input, a settled jump goes only where `survey` lists, unless a write through a pointer has changed
+   its table or vector.
+10. `--find-targets` makes the same file as an `-e` for each entry point that `survey` finds.
+11. A table's length is never guessed. A jump is open if its index isn't limited on some path.
 
 ## Other rules
 - Unless they're marked, both sides of every branch are taken to be code, and so is what follows
@@ -32,6 +41,16 @@ None.
   R32 line, and leaves the instruction and its bytes out of the A8 line.
 - One warning names the lowest of those stops, and counts any others. It comes after the warning of
   illegal instructions, if there's one of those too.
+- With `--find-targets`, the warning of open jumps comes after those two.
+- `survey` works in rounds. Each adds the targets of all the jumps that the code so far leaves
+  settled. They stay entry points even if a later round reopens the jump.
+- A path that an index's own value rules out gives no targets, and nor does one that holds it across
+  a call that never returns. So a jump can be settled with none, as in `jump 0x0010:`.
+- An operand such as `#3` is a constant even if something could write it, by rule 5.
+- An index that's read from a variable, or from a table by an index that isn't a constant, has to be
+  limited after that. A vector is only known from direct stores, and is lost at an `inc`, a `dec` or
+  an indexed write that could reach it.
+- A routine that takes an open jump may return with anything changed.
 - An `-e` whose instruction has a marked byte exits with 2, even if the translation would also be
   refused. The error names the lowest such entry point.
 - An illegal opcode that may be reached is translated as a stop, with a warning. Its byte counts as
