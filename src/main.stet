@@ -9,11 +9,13 @@ import ./firmware { Firmware, Span }
 import ./listing
 import ./program
 import ./running { Progress, Runnable, Serial }
+import ./survey { Survey }
 import ./translator
 
 // Ports firmware from the A8, an accumulator machine, to the R32, which has no flags.
 type Command =
   | translate(image: cli.File, TranslateOptions)  // translate an A8 image into R32 firmware
+  | survey(image: cli.File, SurveyOptions)        // find where an A8 image's indirect jumps go
   | run(firmware: cli.File, RunOptions)           // run R32 firmware
   | run_old(image: cli.File, RunOptions)          // run an A8 image
   | assemble(source: cli.File, AssembleOptions)   // make an A8 image, and print its labels
@@ -24,6 +26,11 @@ data TranslateOptions {
   marked: List<Range>,  // addresses that aren't code, as FIRST-LAST or just one
   any_target: Bool,     // let indirect jumps go to any translated instruction, at a cost in size
   listing: Bool,        // print each old instruction beside its translation
+}
+
+data SurveyOptions {
+  entries: Addresses,   // where the firmware can start, or an open jump can go
+  marked: List<Range>,  // addresses that aren't code, as FIRST-LAST or just one
 }
 
 type Addresses = List<Address> where it.size > 0, "is needed at least once"
@@ -44,6 +51,7 @@ TranslateOptions is cli.Cli {
   entries as "-e --entry ADDRESS", out as "-o --out FILE", marked as "--data RANGE"
 }
 
+SurveyOptions is cli.Cli { entries as "-e --entry ADDRESS", marked as "--data RANGE" }
 RunOptions is cli.Cli { entry as "-e --entry ADDRESS" }
 AssembleOptions is cli.Cli { out as "-o --out FILE" }
 
@@ -137,6 +145,16 @@ fn operate<M: Runnable>(take machine: M, options: RunOptions) {
   if stop.is_error() { fail Failure.firmware("stopped: {stop}") }
 }
 
+fn survey_of(image: a8.Image, given: [u16], marked: [Span]) -> Survey {
+  Survey(image, given, marked) catch program.MarkedEntry(entry) { fail Failure.usage("{entry}") }
+}
+
+fn print_survey(input: Path, options: SurveyOptions) {
+  given = options.entries.map(entry => entry.value)
+  marked = options.marked.map(range => range.span)
+  io.write_stdout(survey_of(read_image(input), given, marked).report())
+}
+
 fn translate(input: Path, out: Path, options: TranslateOptions) {
   // Nothing is written but the whole of a translation that wasn't refused.
   claim never uses files except [files.read, io.save]
@@ -189,6 +207,7 @@ fn perform(command: Command) {
 
   match command {
     :translate(image, options) => translate(image.path(), options.out.path(), options)
+    :survey(image, options) => print_survey(image.path(), options)
     :run(file, options) =>
       operate(fast_machine.Machine(read_firmware(file.path()), options.entry.value), options)
     :run_old(image, options) =>

@@ -323,3 +323,30 @@ test "marks on bytes that weren't taken for code change nothing" with scenarios 
     expect read_file_bytes("new") == unmarked
   })
 }
+
+test "survey lists a write into code without failing" with scenarios {
+  with_tool(() => {
+    make_image(counter_source)
+    expect run_command("survey old -e 0")
+      == CommandResult { stdout: "write 0x0006: 0x0017\njumps: 0 settled, 0 open\n" }
+    expect run_command("survey old -e 0 --data 0x17")
+      == CommandResult { stdout: "jumps: 0 settled, 0 open\n" }
+  })
+}
+
+test "survey fails as translate does for bad options, files and marked entry points"
+    with scenarios {
+  with_tool(() => {
+    make_image(counter_source)
+    write_file("large", List.filled(65_537, u8(1)))
+    for arguments in ["missing -e 0", "large -e 0", "old -e 0x17 -e 0x14 --data 0x16-0x17"] {
+      refused = run_command("survey {arguments}")
+      expect refused.exit_code == 2 and refused == run_command("translate {arguments} -o new")
+    }
+
+    for arguments in ["old", "old -e 0x10000", "old -e 0 --data 2-1", "old -e 0 -o new"] {
+      refused = run_command("survey {arguments}")
+      expect refused.exit_code == 2 and refused.stdout == ""
+    }
+  })
+}

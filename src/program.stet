@@ -187,7 +187,7 @@ pub proof fn code_decides_instructions(program: Program, memory: Memory, node: N
 }
 
 // Adds addresses to the spans, where none of those starts later.
-fn add_span(edit spans: List<Span>, first: u16, last: u16) {
+pub fn add_span(edit spans: List<Span>, first: u16, last: u16) {
   proved require first <= last and every span in spans { span.first <= first }
   claim every span in spans { span.first <= first }
   claim every address: u16 {

@@ -1,0 +1,48 @@
+// Which of an image's bytes keep their values, as far as the code that's been reached can tell.
+import ./a8 { Place }
+import ./program { AddressSet }
+
+pub type Constants {
+  memory: a8.Memory,
+  is_constant: AddressSet,
+  readers: Map<u16, Set<u16>> = Map(),  // the instructions that have relied on each byte
+}
+
+pub fn Constants.new(image: a8.Image) -> Constants {
+  is_constant = List.filled_by(a8.memory_size, address => address < image.size)
+  Constants { memory: a8.load_image(image), is_constant }
+}
+
+// How many bytes a write can reach, from its address on. One through a pointer is taken to reach
+// no table or vector.
+fn reach_of(place: Place) -> u16 {
+  match place.mode {
+    :direct => 1
+    :indexed => 256
+    :pointer => 0
+  }
+}
+
+// Returns the instructions that relied on a byte which this write could change.
+pub fn Constants.add_write(edit self, place: Place) -> List<u16> {
+  var misled = List<u16>()
+  for offset in 0..reach_of(place) {
+    address = place.address +% u16(offset)
+    if not @is_constant[address] { continue }
+    @is_constant[address] = false
+    if @readers.swap_remove(address) is some(readers) { misled.append(readers.into_list()) }
+  }
+
+  misled
+}
+
+// `reader` is the address of the instruction that relies on the answer.
+pub fn Constants.byte(edit self, address: u16, reader: u16) -> u8? {
+  if not @is_constant[address] { return none }
+  @readers.get_or_insert(address, Set()).add(reader)
+  @memory[address]
+}
+
+pub fn Constants.word(edit self, address: u16, reader: u16) -> u16? {
+  u16(try @byte(address, reader)) | (u16(try @byte(address +% 1, reader)) << 8)
+}

@@ -1,0 +1,93 @@
+// Finds an image's entry points, by following its indirect jumps, and reports what that leaves.
+import ./a8 { address_text }
+import ./firmware { Span }
+import ./program { Program, add_span }
+import ./tracer { Tracer }
+
+pub data Jump {
+  address: u16,
+  targets: List<u16>?,  // none if the jump is open
+}
+
+pub data Write { address: u16, written: u16 }
+
+pub data Survey {
+  program: Program,  // with the entry points that were given, and those that were found
+  jumps: List<Jump>,
+  writes: List<Write>,
+  unreached: List<Span>,
+}
+
+fn writes_into_code(program: Program) -> List<Write> {
+  program.nodes.filter_map(node => {
+    some(:write(_, place)) = node.instruction else return none
+    if place.mode is :direct and program.is_code(place.address) {
+      Write { address: node.address, written: place.address }
+    } else {
+      none
+    }
+  })
+}
+
+fn unreached_spans(program: Program, image: a8.Image) -> List<Span> {
+  var spans = List<Span>()
+  for at in 0..image.size {
+    address = u16(at)
+    if not program.is_code(address) and not program.is_marked[address] {
+      add_span(edit spans, address, address)
+    }
+  }
+
+  spans
+}
+
+pub fn Survey.new(image: a8.Image, given: [u16], marked: [Span] = []) -> Survey {
+  start = Program(image, given, marked)
+  start.refuse_marked_entries()
+
+  // Each round adds all of its entry points before any is traced, so their order doesn't matter.
+  var tracer = Tracer(image, start), entries = Set<u16>(), found = copy given
+  while not found.is_empty() {
+    for entry in found {
+      if tracer.code.node(entry).instruction is not none and entries.add(entry) {
+        tracer.add_entry(entry)
+      }
+    }
+
+    found = tracer.trace()
+  }
+
+  program = Program(image, entries.keys(), marked)
+  jumps = program.nodes
+    .filter(node => node.instruction is some(:jump_indirect(_)))
+    .map(node => Jump { address: node.address, targets: tracer.targets(node.address) })
+  Survey {
+    jumps,
+    writes: writes_into_code(program),
+    unreached: unreached_spans(program, image),
+    program,
+  }
+}
+
+pub fn Survey.open_jumps(self) -> List<u16> {
+  @jumps.filter(jump => jump.targets is none).map(jump => jump.address)
+}
+
+pub fn Survey.report(self) -> Text {
+  var text = ""
+  for jump in @jumps {
+    targets = jump.targets.map(all => all.map(target => " {address_text(target)}").join(""))
+    text.add("jump {address_text(jump.address)}:{targets else " open"}\n")
+  }
+
+  for write in @writes {
+    text.add("write {address_text(write.address)}: {address_text(write.written)}\n")
+  }
+
+  for span in @unreached {
+    text.add("unreached {address_text(span.first)}-{address_text(span.last)}\n")
+  }
+
+  open = @open_jumps().size
+  text + "jumps: {@jumps.size - open} settled, {open} open\n"
+}
