@@ -90,15 +90,19 @@ pub fn summary(translation: Translation) -> Text {
     + "instructions that only imitate flags: {for_flags.with_commas()}\n"
 }
 
-// Names the lowest of the addresses that have this instruction, and counts the others.
-fn places_of(translation: Translation, instruction: a8.Instruction?) -> Text? {
-  pieces = translation.pieces.filter(piece => piece.node.instruction == instruction)
-  first = address_text((try pieces.first()).node.address)
-  others = if pieces.size > 1 { ", and {(pieces.size - 1).with_commas()} more," } else { "" }
+// Names the first of the addresses, and counts the others.
+fn first_and_others(addresses: [u16]) -> Text? {
+  first = address_text(try addresses.first())
+  others = if addresses.size > 1 { ", and {(addresses.size - 1).with_commas()} more," } else { "" }
   "{first}{others}"
 }
 
-pub fn warnings(translation: Translation) -> List<Text> {
+fn places_of(translation: Translation, instruction: a8.Instruction?) -> Text? {
+  pieces = translation.pieces.filter(piece => piece.node.instruction == instruction)
+  first_and_others(pieces.map(piece => piece.node.address))
+}
+
+pub fn warnings(translation: Translation, open_jumps: [u16] = []) -> List<Text> {
   var lines = List<Text>()
 
   // Firmware seldom means to run an illegal opcode, so one suggests that data was taken for code.
@@ -109,6 +113,12 @@ pub fn warnings(translation: Translation) -> List<Text> {
   if places_of(translation, none) is some(places) {
     lines.push(
       "the instruction at {places} is marked as data, and would stop the firmware if reached"
+    )
+  }
+
+  if first_and_others(open_jumps) is some(places) {
+    lines.push(
+      "the jump at {places} is open, and would stop the firmware if its target isn't an entry point"
     )
   }
 

@@ -24,6 +24,7 @@ data TranslateOptions {
   entries: Addresses,   // where the firmware can start, or an indirect jump can go
   out: cli.File,        // where to write the firmware
   marked: List<Range>,  // addresses that aren't code, as FIRST-LAST or just one
+  find_targets: Bool,   // add the entry points that survey finds
   any_target: Bool,     // let indirect jumps go to any translated instruction, at a cost in size
   listing: Bool,        // print each old instruction beside its translation
 }
@@ -165,10 +166,12 @@ fn translate(input: Path, out: Path, options: TranslateOptions) {
   image = read_image(input)
   given = options.entries.map(entry => entry.value)
   marked = options.marked.map(range => range.span)
+  surveyed = if options.find_targets { survey_of(image, given, marked) } else { none }
+  known = surveyed?.program.entries else given
   entries = if options.any_target {
-    translator.every_instruction(image, given, marked)
+    translator.every_instruction(image, known, marked)
   } else {
-    given
+    known
   }
 
   translation = translator.translate(image, entries, marked) catch e {
@@ -179,7 +182,7 @@ fn translate(input: Path, out: Path, options: TranslateOptions) {
   }
 
   check_output(out, input)
-  for warning in listing.warnings(translation) {
+  for warning in listing.warnings(translation, surveyed?.open_jumps() else []) {
     Log.line("refit: warning: {system.unquoted_line(warning)}")
   }
 

@@ -350,3 +350,51 @@ test "survey fails as translate does for bad options, files and marked entry poi
     }
   })
 }
+
+fn open_warning(places: Str) -> Text {
+  "refit: warning: the jump at {places} is open, and would stop the firmware if its target isn't an entry point\n"
+}
+
+test "--find-targets does what an -e for each target does" with scenarios {
+  with_tool(() => {
+    make_image("jmi w\njmi w + 2\nlda #'k'\nout\nhalt\nw: .word 3, 6")
+    options = each("", "--any-target", "--listing")
+    by_hand = run_command("translate old -o by_hand -e 0 -e 3 -e 6 {options}")
+    expect by_hand.exit_code == 0 and translate_with("--find-targets {options}") == by_hand
+    expect read_file_bytes("new") == read_file_bytes("by_hand")
+    expect run_command("run new") == CommandResult { stdout: "k" }
+  })
+}
+
+test "--find-targets warns of open jumps, after the other warnings" with scenarios {
+  with_tool(() => {
+    make_image("jz 6\njmi 0x100\njc 12\njmi 0x100\nhalt")
+    expect translate_with("").stderr == ""
+    expect translate_with("--find-targets").stderr == open_warning("0x0003, and 1 more,")
+    expect translate_with("--find-targets --data 9").stderr
+      == marked_warning("0x0009") + open_warning("0x0003")
+  })
+}
+
+test "a found target that's marked stops the firmware, and one that's given is refused"
+    with scenarios {
+  with_tool(() => {
+    make_image("jmi w\nhalt\nw: .word 3")
+    options = "--find-targets --data 3 {each("", "--any-target")}"
+    expect translate_with(options).exit_code == 0
+    expect run_command("run new")
+      == failure(1, "stopped: jump to 0x0003, which isn't a translated entry point")
+    expect translate_with("{options} -e 3")
+      == failure(2, "the instruction at the entry point 0x0003 has a byte that's marked as data")
+  })
+}
+
+test "a settled jump whose word a pointer changes still arrives or stops" with scenarios {
+  with_tool(() => {
+    make_image("in\nsta (p),x\njmi w\nlda #'k'\nout\nhalt\nw: .word 7\np: .word w")
+    expect translate_with("--find-targets").stderr == ""
+    expect run_command("run new", input: "\u{0}\u{7}") == CommandResult { stdout: "k" }
+    expect run_command("run new", input: "\u{9}")
+      == failure(1, "stopped: jump to 0x0009, which isn't a translated entry point")
+  })
+}
