@@ -1,0 +1,181 @@
+// One way that things can stand on a path to an indirect jump. An index that isn't known is split
+// into a case for each of its values. Each is then worked out just as the old machine would, so
+// copies, shifts, sums and branches need no rules of their own.
+import ./a8 { Condition, Flag, Instruction }
+import ./a8_machine { Registers }
+import ./flags { flags_read, flags_set }
+import ./needs { Need, Register, flow_of }
+
+// Where a byte came from. That decides whether a jump may rely on it, and not what it is.
+pub table Kind | is_known: Bool | is_limited: Bool {
+  unknown      | false          | false
+  fresh        | false          | false  // just made from something unknown, so Z says whether it's zero
+  masked       | false          | false  // the same, but by `and` with the constant that's in `value`
+  constant     | true           | true
+  limited      | true           | true
+  loose        | true           | false  // from an index that hasn't been limited yet
+}
+
+pub data Byte { kind: Kind = :unknown, value: u8 = 0 }
+
+pub data Case {
+  a: Byte = Byte {},
+  x: Byte = Byte {},
+  carry: Bool? = none,
+  zero: Bool? = none,
+  overflow: Bool? = none,
+  is_below: Bool = false,  // whether C says that the loose index is below a compare's constant
+}
+
+pub const blank = Case {}
+
+pub fn Case.byte(self, register: Register) -> Byte {
+  match register {
+    :a => @a
+    :x => @x
+  }
+}
+
+fn Case.set_byte(edit self, register: Register, byte: Byte) {
+  match register {
+    :a => @a = byte
+    :x => @x = byte
+  }
+}
+
+fn Case.flag(self, flag: Flag) -> Bool? {
+  match flag {
+    :carry => @carry
+    :zero => @zero
+    :overflow => @overflow
+  }
+}
+
+// A case follows one index at a time, since two would take 65,536 cases.
+fn Case.can_start_index(self, register: Register, need: Need) -> Bool {
+  other: Register = if register is :a { :x } else { :a }
+  need.role(register) is :index
+    and (need.role(other) is :unneeded or @byte(other).kind is :constant)
+}
+
+// What isn't needed is only kept because it can narrow the index, so it goes when a new one starts.
+fn Case.only_needed(self, need: Need) -> Case {
+  Case {
+    a: if need.a is :unneeded { Byte {} } else { @a },
+    x: if need.x is :unneeded { Byte {} } else { @x },
+    carry: if need.carry { @carry } else { none },
+  }
+}
+
+// Returns the cases that stand for this one, or none if it knows all that it can of what's needed.
+pub fn Case.split(self, need: Need) -> List<Case>? {
+  if need.carry and @carry is none {
+    return [Case { ..self, carry: false }, Case { ..self, carry: true }]
+  }
+
+  for register in Register.all {
+    byte = @byte(register)
+    if byte.kind.is_known or not @can_start_index(register, need) { continue }
+
+    // Many cases come to the same bare one, which is then split only once.
+    bare = @only_needed(need)
+    return if bare == self { @each_value(register) } else { [bare] }
+  }
+
+  none
+}
+
+fn Case.each_value(self, register: Register) -> List<Case> {
+  Byte { kind, value: mask } = @byte(register)
+  var cases = List<Case>()
+  for number in 0..256 {
+    value = u8(number)
+    if kind is :masked and value & mask != value { continue }
+    var case = self
+    case.set_byte(register, Byte { kind: if kind is :masked { :limited } else { :loose }, value })
+    if kind is :fresh | :masked { case.zero = value == 0 }
+    cases.push(case)
+  }
+
+  cases
+}
+
+// Whether the branch is taken, if that's known.
+pub fn Case.takes(self, condition: Condition) -> Bool? {
+  (try @flag(condition.flag)) == condition.is_set
+}
+
+fn Byte.limited(self) -> Byte {
+  if @kind is :loose { Byte { ..self, kind: :limited } } else { self }
+}
+
+// The kind of a byte that's loaded from constants, where `index` is the kind of its address.
+fn Case.kind_loaded(self, to: Register, index: Kind, need: Need) -> Kind {
+  if need.role(to) is :unneeded { return :unknown }
+  if index is :constant { return :constant }
+
+  // A table's entry is a new index, whatever limits the one that chose it.
+  if @can_start_index(to, need) { :loose } else { :unknown }
+}
+
+// The kind of an instruction's result. It's known just when all that goes into it is.
+fn Case.kind_made(self, instruction: Instruction, operand: u8?, need: Need) -> Kind {
+  flow = flow_of(instruction)
+  from = if flow.from is some(register) { @byte(register).kind } else { Kind.constant }
+  match instruction {
+    :compute(:load_a | :load_x, _) if operand is not none and from.is_known =>
+      @kind_loaded(flow.to else panic("a load sets a register"), from, need)
+    :compute(:bit_and, _) if operand is none => if from is :constant { :masked } else { :fresh }
+    :compute(:bit_and, _) if from is not :constant => if from.is_known { :limited } else { :masked }
+    :compute(_, _) if operand is none => :fresh
+    :implied(:flags_to_a) | :write(_, _) => :unknown
+    :input => :fresh
+    else => {
+      has_carry = @carry is not none or not flags_read(instruction).carry
+      if from.is_known and has_carry { from } else { :fresh }
+    }
+  }
+}
+
+// `operand` is the byte that the instruction reads, if it's a constant, and `need` is for after it.
+pub fn Case.after(self, instruction: Instruction, operand: u8?, need: Need) -> Case {
+  if instruction is :branch(condition, _) and condition.flag is :carry and @is_below {
+    return Case { ..self, a: @a.limited(), x: @x.limited(), is_below: false }
+  }
+
+  var registers = Registers { a: @a.value, x: @x.value, carry: @carry == true }
+  if instruction is :implied(implied) { registers.apply(implied) }
+  if instruction is :compute(operation, _) and operand is some(value) {
+    registers.compute(operation, value)
+  }
+
+  kind = @kind_made(instruction, operand, need)
+  starts_index = instruction is :compute(:load_a | :load_x, _) and kind is :loose
+  var next = if starts_index { @only_needed(need) } else { self }
+  set = flags_set(instruction)
+  if set.zero {
+    next.zero = if kind.is_known { registers.zero } else { none }
+  }
+
+  if set.overflow {
+    next.overflow = if kind.is_known { registers.overflow } else { none }
+  }
+
+  if set.carry {
+    next.carry = if kind.is_known { registers.carry } else { none }
+    is_compare = instruction is :compute(:compare_a | :compare_x, _)
+    next.is_below = is_compare and kind is :loose and registers.carry
+  }
+
+  to = flow_of(instruction).to else return next
+  made = if kind.is_known {
+    Byte { kind, value: if to is :a { registers.a } else { registers.x } }
+  } else if not @can_start_index(to, need) {
+    Byte {}
+  } else {
+    Byte { kind, value: if kind is :masked { operand else @a.value } else { 0 } }
+  }
+
+  next.set_byte(to, made)
+  next
+}

@@ -1,0 +1,73 @@
+// What an indirect jump's target still depends on, at some point on the way to it.
+import ./a8 { Instruction }
+import ./flags { flags_read, flags_set }
+
+pub type Register = a | x
+pub type Role = unneeded | index
+
+pub data Need { a: Role = :unneeded, x: Role = :unneeded, carry: Bool = false }
+
+pub const nothing = Need {}
+
+pub fn Need.role(self, register: Register) -> Role {
+  match register {
+    :a => @a
+    :x => @x
+  }
+}
+
+fn Need.set_role(edit self, register: Register, role: Role) {
+  match register {
+    :a => @a = role
+    :x => @x = role
+  }
+}
+
+// The register that an instruction's result is worked out from, and the one that it's put in.
+pub data Flow { from: Register? = none, to: Register? = none }
+
+pub fn flow_of(instruction: Instruction) -> Flow {
+  match instruction {
+    :compute(operation, source) => {
+      is_indexed = source is :memory(place) and place.mode is not :direct
+      index = if is_indexed { Register.x } else { none }
+      match operation {
+        :load_a => Flow { from: index, to: :a }
+        :load_x => Flow { from: index, to: :x }
+        :add | :add_carry | :subtract | :subtract_carry => Flow { from: :a, to: :a }
+        :bit_and | :bit_or | :bit_xor => Flow { from: :a, to: :a }
+        :compare_a => Flow { from: :a }
+        :compare_x => Flow { from: :x }
+      }
+    }
+    :implied(implied) => match implied {
+      :shift_left | :shift_right | :rotate_left | :rotate_right => Flow { from: :a, to: :a }
+      :increment_x | :decrement_x => Flow { from: :x, to: :x }
+      :a_to_x => Flow { from: :a, to: :x }
+      :x_to_a => Flow { from: :x, to: :a }
+      :flags_to_a => Flow { to: :a }
+      :a_to_flags => Flow { from: :a }
+      :nothing | :clear_carry | :set_carry => Flow {}
+    }
+    :input => Flow { to: :a }
+    :write(_, _) | :output | :halt | :illegal => Flow {}
+    :branch(_, _) | :jump(_) | :jump_indirect(_) | :call(_) | :ret => Flow {}
+  }
+}
+
+// What's needed before an instruction, if this is needed after it.
+pub fn Need.before(self, instruction: Instruction) -> Need {
+  var earlier = self
+
+  // A carry is traced back only to where it's set. Going on would need a second index.
+  if flags_set(instruction).carry { earlier.carry = false }
+
+  flow = flow_of(instruction)
+  if flow.to is some(to) and @role(to) is not :unneeded {
+    earlier.set_role(to, :unneeded)
+    if flow.from is some(from) { earlier.set_role(from, :index) }
+    if flags_read(instruction).carry { earlier.carry = true }
+  }
+
+  earlier
+}
