@@ -18,6 +18,10 @@ pub table Kind | is_known: Bool | is_limited: Bool {
 
 pub data Byte { kind: Kind = :unknown, value: u8 = 0 }
 
+pub fn Byte.known(self) -> u8? {
+  if @kind.is_known { @value } else { none }
+}
+
 pub data Case {
   a: Byte = Byte {},
   x: Byte = Byte {},

@@ -6,6 +6,8 @@ pub type Constants {
   memory: a8.Memory,
   is_constant: AddressSet,
   readers: Map<u16, Set<u16>> = Map(),  // the instructions that have relied on each byte
+  has_pointer_write: Bool = false,
+  trusting: Set<u16> = Set(),  // the instructions that have relied on there being none
 }
 
 pub fn Constants.new(image: a8.Image) -> Constants {
@@ -23,9 +25,14 @@ fn reach_of(place: Place) -> u16 {
   }
 }
 
-// Returns the instructions that relied on a byte which this write could change.
+// Returns the instructions that relied on something which this write could change.
 pub fn Constants.add_write(edit self, place: Place) -> List<u16> {
   var misled = List<u16>()
+  if place.mode is :pointer {
+    @has_pointer_write = true
+    misled = replace(edit @trusting, Set()).into_list()
+  }
+
   for offset in 0..reach_of(place) {
     address = place.address +% u16(offset)
     if not @is_constant[address] { continue }
@@ -45,4 +52,20 @@ pub fn Constants.byte(edit self, address: u16, reader: u16) -> u8? {
 
 pub fn Constants.word(edit self, address: u16, reader: u16) -> u16? {
   u16(try @byte(address, reader)) | (u16(try @byte(address +% 1, reader)) << 8)
+}
+
+// Whether no write through a pointer has been reached. One that changes a jump's own table is
+// excused, but one that changes anything else mustn't send the jump astray.
+pub fn Constants.is_safe_from_pointers(edit self, reader: u16) -> Bool {
+  if not @has_pointer_write { @trusting.add(reader) }
+  not @has_pointer_write
+}
+
+// Returns none unless the address is known, given this value of X.
+pub fn Constants.address_of(edit self, place: Place, x: u8?, reader: u16) -> u16? {
+  match place.mode {
+    :direct => place.address
+    :indexed => place.address +% u16(try x)
+    :pointer => (try @word(place.address, reader)) +% u16(try x)
+  }
 }

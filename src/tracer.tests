@@ -1,0 +1,93 @@
+import ./assembler
+import ./survey { Survey }
+
+// A table `t` of words, and tables `lo` and `hi` of bytes, lead to t0, t1, t2 and t3, which halt.
+// No indexed write to the code or to `v` can reach them.
+const tables = """
+  .org 0x200
+  t: .word t0, t1, t2, t3
+  lo: .byte <t0, <t1, <t2, <t3
+  hi: .byte >t0, >t1, >t2, >t3
+  p: .word t
+  two: .byte 2
+  .org 0x400
+  t0: halt
+  .org 0x501
+  t1: halt
+  .org 0x602
+  t2: halt
+  .org 0x703
+  t3: halt
+  """
+
+// Names the targets of the jump at `j`. The entry points are 0, and `e` if there's such a label.
+fn targets(lines: Str) -> Text {
+  source = "v = 0xf000\n{lines.replace(";", "\n")}\nend: halt\n{tables}"
+  assembler.Assembled { image, names } = assembler.assemble(source)
+  jumps = Survey(image, [0, names.get("e") else 0]).jumps
+  jump = jumps.first_where(jump => jump.address == names["j"]) else return "unreached"
+  found = jump.targets else return "open"
+  name_at = Map.of_pairs(names.map((name, address) => (address, name)))
+  found.map(target => name_at.get(target) else a8.address_text(target)).join(" ")
+}
+
+test "a table with a limited index" {
+  expect targets("ldx #2; j: jmi t,x") == "t1"
+  expect targets("in; and #4; tax; j: jmi t,x") == "t0 t2"
+  expect targets("in; and #4; tax; j: jmi (p),x") == "t0 t2"
+  expect targets("txa; cmp #3; jnc end; shl; tax; j: jmi t,x") == "t0 t1 t2"
+  expect targets("cpx #2; jc ok; halt; ok: txa; shl; tax; j: jmi t + 2,x") == "t1 t2"
+  expect targets("ldx #4; cpx #2; jnc end; j: jmi t,x") == ""
+}
+
+test "a table's length is never guessed" {
+  expect targets("in; shl; tax; j: jmi t,x") == "open"
+  expect targets("cpx #1; jc j; j: jmi t,x") == "open"
+  expect targets("in; and #2; tax; j: jmi t3 - 2,x") == "open"
+  expect targets("in; and #2; sta v; ldx v; j: jmi t,x") == "open"
+  expect targets("in; and #2; tax; j: jmi (v),x") == "open"
+}
+
+test "where paths join, each one's targets count" {
+  expect targets("in; ldx #0; jc j; ldx #6; j: jmi t,x") == "t0 t3"
+  expect targets("in; cmp #2; jc ok; lda #3; ok: shl; tax; j: jmi t,x") == "t0 t1 t3"
+  expect targets("in; jz j; ldx #6; j: jmi t,x") == "open"
+  expect targets("ldx #0; a: in; jz j; inx; inx; cpx #6; jnz a; halt; j: jmi t,x") == "t0 t1 t2"
+  expect targets("ldx #0; call j; ldx #4; call j; halt; j: jmi t,x") == "t0 t2"
+}
+
+test "nothing is known at an entry point, given or found" {
+  expect targets("ldx #2; e: nop; j: jmi t,x") == "open"
+  expect targets("ldx #2; jmi w; j: jmi t,x; w: .word j") == "open"
+  expect targets("ldx #0; a: nop; j: jmi w,x; w: .word a") == "open"
+}
+
+test "found code can add to a jump's targets" {
+  expect targets("ldx #0; j: jmi w,x; a: ldx #2; jmp j; w: .word a, t3") == "a t3"
+}
+
+test "only the words that an index selects have to be constant" {
+  expect targets("sta t + 2; in; and #4; tax; j: jmi t,x") == "t0 t2"
+  expect targets("sta t + 5; in; and #4; tax; j: jmi t,x") == "open"
+  expect targets("in; and #2; tax; j: jmi w,x; a: sta w + 3; halt; w: .word a, a") == "open"
+}
+
+test "an index, a mask or a bound can be a constant byte, until something could write it" {
+  (limit, settled) = each(
+    ("ldx two", "t1"),
+    ("in; and two; tax", "t0 t1"),
+    ("in; cmp two; jnc end; shl; tax", "t0 t1"),
+  )
+  expect targets("{limit}; j: jmi t,x") == settled
+
+  // The write is only found in the second round.
+  write = each("inc two", "sta (v),x")
+  expect targets("jc b; {limit}; j: jmi t,x; b: jmi w; w: .word a; a: {write}") == "open"
+}
+
+test "a table's entry has to be limited before it's an index" {
+  expect targets("ldx #1; ldx two - 1,x; j: jmi t,x") == "t1"
+  expect targets("in; and #1; tax; ldx m,x; j: jmi t,x; m: .byte 0, 6") == "open"
+  expect targets("in; and #1; tax; lda m,x; and #6; tax; j: jmi t,x; m: .byte 0, 7") == "t0 t3"
+  expect targets("lda t,x; cmp #1; jnc end; j: jmi t,x") == "open"
+}
