@@ -3,8 +3,9 @@
 // copies, shifts, sums and branches need no rules of their own.
 import ./a8 { Condition, Flag, Instruction }
 import ./a8_machine { Registers }
+import ./constants { can_reach }
 import ./flags { flags_read, flags_set }
-import ./needs { Need, Register, flow_of }
+import ./needs { Need, Register, flow_of, register_stored }
 
 // Where a byte came from. That decides whether a jump may rely on it, and not what it is.
 pub table Kind | is_known: Bool | is_limited: Bool {
@@ -14,6 +15,7 @@ pub table Kind | is_known: Bool | is_limited: Bool {
   constant     | true           | true
   limited      | true           | true
   loose        | true           | false  // from an index that hasn't been limited yet
+  listed       | true           | false  // a vector's byte, read from a table by that index
 }
 
 pub data Byte { kind: Kind = :unknown, value: u8 = 0 }
@@ -22,9 +24,15 @@ pub fn Byte.known(self) -> u8? {
   if @kind.is_known { @value } else { none }
 }
 
+pub fn Byte.if_limited(self) -> u8? {
+  if @kind.is_limited { @value } else { none }
+}
+
 pub data Case {
   a: Byte = Byte {},
   x: Byte = Byte {},
+  low: Byte = Byte {},  // the vector's two bytes
+  high: Byte = Byte {},
   carry: Bool? = none,
   zero: Bool? = none,
   overflow: Bool? = none,
@@ -60,6 +68,8 @@ fn Case.can_start_index(self, register: Register, need: Need) -> Bool {
   other: Register = if register is :a { :x } else { :a }
   need.role(register) is :index
     and (need.role(other) is :unneeded or @byte(other).kind is :constant)
+    and (not need.low or @low.kind is :constant)
+    and (not need.high or @high.kind is :constant)
 }
 
 // What isn't needed is only kept because it can narrow the index, so it goes when a new one starts.
@@ -67,6 +77,8 @@ fn Case.only_needed(self, need: Need) -> Case {
   Case {
     a: if need.a is :unneeded { Byte {} } else { @a },
     x: if need.x is :unneeded { Byte {} } else { @x },
+    low: @low,
+    high: @high,
     carry: if need.carry { @carry } else { none },
   }
 }
@@ -110,13 +122,16 @@ pub fn Case.takes(self, condition: Condition) -> Bool? {
 }
 
 fn Byte.limited(self) -> Byte {
-  if @kind is :loose { Byte { ..self, kind: :limited } } else { self }
+  if @kind is :loose | :listed { Byte { ..self, kind: :limited } } else { self }
 }
 
 // The kind of a byte that's loaded from constants, where `index` is the kind of its address.
 fn Case.kind_loaded(self, to: Register, index: Kind, need: Need) -> Kind {
   if need.role(to) is :unneeded { return :unknown }
   if index is :constant { return :constant }
+  if need.role(to) is :vector_byte {
+    return if index.is_limited { :limited } else { :listed }
+  }
 
   // A table's entry is a new index, whatever limits the one that chose it.
   if @can_start_index(to, need) { :loose } else { :unknown }
@@ -144,7 +159,8 @@ fn Case.kind_made(self, instruction: Instruction, operand: u8?, need: Need) -> K
 // `operand` is the byte that the instruction reads, if it's a constant, and `need` is for after it.
 pub fn Case.after(self, instruction: Instruction, operand: u8?, need: Need) -> Case {
   if instruction is :branch(condition, _) and condition.flag is :carry and @is_below {
-    return Case { ..self, a: @a.limited(), x: @x.limited(), is_below: false }
+    (a, x, low, high) = (@a.limited(), @x.limited(), @low.limited(), @high.limited())
+    return Case { ..self, a, x, low, high, is_below: false }
   }
 
   var registers = Registers { a: @a.value, x: @x.value, carry: @carry == true }
@@ -169,6 +185,12 @@ pub fn Case.after(self, instruction: Instruction, operand: u8?, need: Need) -> C
     next.carry = if kind.is_known { registers.carry } else { none }
     is_compare = instruction is :compute(:compare_a | :compare_x, _)
     next.is_below = is_compare and kind is :loose and registers.carry
+  }
+
+  if instruction is :write(write, place) {
+    stored = register_stored(write, place).map(register => @byte(register)) else Byte {}
+    if need.low and can_reach(place, need.vector) { next.low = stored }
+    if need.high and can_reach(place, need.vector +% 1) { next.high = stored }
   }
 
   to = flow_of(instruction).to else return next

@@ -25,6 +25,8 @@ fn reach_of(place: Place) -> u16 {
   }
 }
 
+pub fn can_reach(write: Place, address: u16) -> Bool { address -% write.address < reach_of(write) }
+
 // Returns the instructions that relied on something which this write could change.
 pub fn Constants.add_write(edit self, place: Place) -> List<u16> {
   var misled = List<u16>()

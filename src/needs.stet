@@ -1,11 +1,22 @@
 // What an indirect jump's target still depends on, at some point on the way to it.
 import ./a8 { Instruction }
+import ./constants { can_reach }
 import ./flags { flags_read, flags_set }
 
 pub type Register = a | x
-pub type Role = unneeded | index
 
-pub data Need { a: Role = :unneeded, x: Role = :unneeded, carry: Bool = false }
+// A `vector_byte` is only copied on its way into the vector. Anything else that's needed is an
+// index.
+pub type Role = unneeded | vector_byte | index
+
+pub data Need {
+  a: Role = :unneeded,
+  x: Role = :unneeded,
+  carry: Bool = false,
+  low: Bool = false,
+  high: Bool = false,
+  vector: u16 = 0,  // the address of `low`, or 0 if neither byte is needed, so that jumps can share
+}
 
 pub const nothing = Need {}
 
@@ -21,6 +32,31 @@ fn Need.set_role(edit self, register: Register, role: Role) {
     :a => @a = role
     :x => @x = role
   }
+}
+
+fn Need.add(edit self, register: Register, role: Role) {
+  if @role(register) is not :index { @set_role(register, role) }
+}
+
+// The register that's sure to be in each byte that an instruction can reach.
+pub fn register_stored(write: a8.Write, place: a8.Place) -> Register? {
+  if place.mode is not :direct { return none }
+  match write {
+    :store_a => :a
+    :store_x => :x
+    :increment | :decrement => none
+  }
+}
+
+fn Need.before_write(self, write: a8.Write, place: a8.Place) -> Need {
+  low = @low and not can_reach(place, @vector)
+  high = @high and not can_reach(place, @vector +% 1)
+  var earlier = Need { ..self, low, high, vector: if low or high { @vector } else { 0 } }
+  if earlier != self and register_stored(write, place) is some(register) {
+    earlier.add(register, :vector_byte)
+  }
+
+  earlier
 }
 
 // The register that an instruction's result is worked out from, and the one that it's put in.
@@ -57,6 +93,7 @@ pub fn flow_of(instruction: Instruction) -> Flow {
 
 // What's needed before an instruction, if this is needed after it.
 pub fn Need.before(self, instruction: Instruction) -> Need {
+  if instruction is :write(write, place) { return @before_write(write, place) }
   var earlier = self
 
   // A carry is traced back only to where it's set. Going on would need a second index.
@@ -65,7 +102,11 @@ pub fn Need.before(self, instruction: Instruction) -> Need {
   flow = flow_of(instruction)
   if flow.to is some(to) and @role(to) is not :unneeded {
     earlier.set_role(to, :unneeded)
-    if flow.from is some(from) { earlier.set_role(from, :index) }
+    is_copy = instruction is :implied(:a_to_x | :x_to_a)
+    if flow.from is some(from) {
+      earlier.add(from, if is_copy { @role(to) } else { :index })
+    }
+
     if flags_read(instruction).carry { earlier.carry = true }
   }
 

@@ -9,11 +9,12 @@ import ./cases { Case, blank }
 import ./code_map { CodeMap, Edge }
 import ./constants { Constants }
 import ./findings { Findings }
-import ./needs { Need, nothing }
+import ./needs { Need, flow_of, nothing }
 import ./program { Program }
 
 type Jump {
   place: Place,
+  need: Need = nothing,
   is_open: Bool = false,
   targets: Set<u16> = Set(),
   reported: Size = 0,  // how many of the targets `trace` has returned
@@ -34,7 +35,7 @@ pub type Tracer {
 
   new_questions: List<Question> = [],
   new_cases: List<(Question, Case)> = [],
-  misled: Set<u16> = Set(),  // the instructions that read a byte which isn't constant after all
+  stale: Set<u16> = Set(),  // new jumps, and instructions that read what isn't constant after all
 }
 
 pub fn Tracer.new(image: a8.Image, program: Program) -> Tracer {
@@ -49,18 +50,18 @@ pub fn Tracer.add_entry(edit self, entry: u16) {
   }
 
   for node in growth.nodes {
-    if node.instruction is some(:write(_, place)) { @misled.extend(@constants.add_write(place)) }
+    if node.instruction is some(:write(_, place)) { @stale.extend(@constants.add_write(place)) }
     if node.instruction is some(:jump_indirect(place)) {
       @jumps[node.address] = Jump { place }
-      need = if place.mode is :direct { nothing } else { Need { x: :index } }
-      @ask(Question { address: node.address, need })
+      @stale.add(node.address)
     }
   }
 }
 
 // Returns the targets that settled jumps have gained since the last call.
 pub fn Tracer.trace(edit self) -> List<u16> {
-  for address in replace(edit @misled, Set()) {
+  for address in replace(edit @stale, Set()) {
+    if @jumps.has(address) { @aim(address) }
     for need in @findings.questions(address) {
       for case in @findings.answers(address, need) {
         @new_cases.push((Question { address, need }, case))
@@ -131,7 +132,7 @@ fn Tracer.carry_forward(edit self, question: Question, case: Case) {
   }
 
   instruction = @instruction_at(address)
-  if instruction is :jump_indirect(_) { return @arrive(address, case) }
+  if instruction is :jump_indirect(_) { return @arrive(question, case) }
   if need.before(instruction) == need {
     if instruction.continues() and instruction is not :call(_) {
       @cross(address, case, Question { address: address +% instruction.size(), need })
@@ -152,12 +153,12 @@ fn Tracer.cross(edit self, from: u16, case: Case, later: Question) {
     if later.address != if is_taken { target } else { from +% instruction.size() } { return }
   }
 
-  operand = @operand(from, instruction, case)
+  operand = @operand(from, instruction, case, later.need)
   @add_case(later, case.after(instruction, operand, later.need))
 }
 
 // The byte that an instruction reads, if it's a constant.
-fn Tracer.operand(edit self, reader: u16, instruction: Instruction, case: Case) -> u8? {
+fn Tracer.operand(edit self, reader: u16, instruction: Instruction, case: Case, need: Need) -> u8? {
   :compute(operation, source) = instruction else return none
   match source {
     :immediate(value) => value
@@ -170,19 +171,40 @@ fn Tracer.operand(edit self, reader: u16, instruction: Instruction, case: Case) 
       }
 
       value = try @constants.byte(try @constants.address_of(place, x, reader), reader)
-      if @constants.is_safe_from_pointers(reader) { value } else { none }
+      is_for_vector = flow_of(instruction).to is some(to) and need.role(to) is :vector_byte
+      if is_for_vector or @constants.is_safe_from_pointers(reader) { value } else { none }
     }
   }
 }
 
-fn Tracer.arrive(edit self, address: u16, case: Case) {
-  if @jumps[address].is_open { return }
-  x = if case.x.kind.is_limited { case.x.known() } else { none }
-  word = @constants.address_of(@jumps[address].place, x, address)
-  edit jump = @jumps[address]
-  if word is some(at) and @constants.word(at, address) is some(target) {
-    if jump.targets.add(target) { @changed_jumps.add(address) }
-  } else {
-    jump.is_open = true
+// Asks for what a jump needs, which for a vector depends on which of its bytes are constant.
+fn Tracer.aim(edit self, address: u16) {
+  place = @jumps[address].place
+  var need = Need { x: :index }
+  if place.mode is :direct {
+    low = @constants.byte(place.address, address) is none
+    high = @constants.byte(place.address +% 1, address) is none
+    need = Need { low, high, vector: if low or high { place.address } else { 0 } }
+  }
+
+  if @ask(Question { address, need }) {
+    @jumps[address] = Jump { place, need, is_open: @jumps[address].is_open }
+  }
+}
+
+fn Tracer.target_of(edit self, address: u16, case: Case) -> u16? {
+  Jump { place, need, .. } = @jumps[address]
+  word = try @constants.address_of(place, case.x.if_limited(), address)
+  low = try if need.low { case.low.if_limited() } else { @constants.byte(word, address) }
+  high = try if need.high { case.high.if_limited() } else { @constants.byte(word +% 1, address) }
+  u16(low) | (u16(high) << 8)
+}
+
+fn Tracer.arrive(edit self, question: Question, case: Case) {
+  Question { address, need } = question
+  if @jumps[address].is_open or need != @jumps[address].need { return }
+  match @target_of(address, case) {
+    some(target) => if @jumps[address].targets.add(target) { @changed_jumps.add(address) }
+    none => @jumps[address].is_open = true
   }
 }

@@ -91,3 +91,45 @@ test "a table's entry has to be limited before it's an index" {
   expect targets("in; and #1; tax; lda m,x; and #6; tax; j: jmi t,x; m: .byte 0, 7") == "t0 t3"
   expect targets("lda t,x; cmp #1; jnc end; j: jmi t,x") == "open"
 }
+
+const set_t1 = "lda #<t1; sta v; lda #>t1; sta v + 1"
+const look_up = "lda lo,x; sta v; lda hi,x; sta v + 1"
+
+test "a vector that's stored from constants" {
+  expect targets("{set_t1}; j: jmi v") == "t1"
+  expect targets("ldx #>t2; lda two; stx v + 1; tax; stx v; j: jmi v") == "t2"
+  expect targets("lda #>t1; sta w + 1; j: jmi w; w: .word t1 - 0x100") == "t1"
+}
+
+test "where paths join, a vector's bytes stay in their pairs" {
+  expect targets("{set_t1}; jc j; lda #<t2; sta v; lda #>t2; sta v + 1; j: jmi v") == "t1 t2"
+  expect targets("lda #<t0; ldx #>t0; jc a; lda #<t3; ldx #>t3; a: sta v; stx v + 1; j: jmi v")
+    == "t0 t3"
+}
+
+test "a vector that's stored from tables with the same index" {
+  expect targets("cpx #3; jnc end; {look_up}; j: jmi v") == "t0 t1 t2"
+  expect targets("in; and #4; tax; lda t,x; inx; ldx t,x; sta v; stx v + 1; j: jmi v") == "t0 t2"
+  expect targets("in; and #3; tax; {look_up}; cpx #1; jz end; j: jmi v") == "t0 t2 t3"
+  expect targets("in; tax; {look_up}; cpx #2; jnc end; j: jmi v") == "t0 t1"
+  expect targets("lda #>t0; sta v + 1; cpx #2; jnc end; lda lo,x; sta v; j: jmi v") == "t0 0x0401"
+  expect targets("sta (v),x; cpx #2; jnc end; {look_up}; sta (v),x; j: jmi v") == "t0 t1"
+}
+
+test "a vector that isn't known on some path" {
+  expect targets("j: jmi v") == "open"
+  expect targets("lda #<t1; sta v; j: jmi v") == "open"
+  expect targets("jc j; {set_t1}; j: jmi v") == "open"
+  expect targets("{set_t1}; e: nop; j: jmi v") == "open"
+  expect targets("{set_t1}; {each("inc v", "dec v + 1", "sta v - 255,x", "in; sta v")}; j: jmi v")
+    == "open"
+  expect targets("{look_up}; j: jmi v") == "open"
+  expect targets("{look_up}; cmp #5; jnc end; j: jmi v") == "open"
+  expect targets("lda lo,x; sta v; in; and #1; tax; lda hi,x; sta v + 1; j: jmi v") == "open"
+  expect targets("inc hi + 1; cpx #2; jnc end; {look_up}; j: jmi v") == "open"
+}
+
+test "found code that writes a vector's table reopens its jump" {
+  expect targets("ldx #0; lda w,x; sta v; stx v + 1; j: jmi v; a: inc w; halt; w: .byte a")
+    == "open"
+}
