@@ -205,3 +205,8 @@ pub fn Case.after(self, instruction: Instruction, operand: u8?, need: Need) -> C
   next.set_byte(to, made)
   next
 }
+
+// Nothing is worked out from a vector's value, so calls that differ only in that can share a run.
+pub fn Case.without_vector(self) -> Case {
+  Case { ..self, low: Byte { kind: @low.kind }, high: Byte { kind: @high.kind } }
+}

@@ -398,3 +398,84 @@ test "a settled jump whose word a pointer changes still arrives or stops" with s
       == failure(1, "stopped: jump to 0x0009, which isn't a translated entry point")
   })
 }
+
+const tables_source: [u8] = embed "../examples/tables.asm"
+
+test "survey settles a table of words and a vector, each with an index that's held across a call"
+    with scenarios {
+  with_tool(() => {
+    make_image(tables_source)
+    expect run_command("survey old -e 0") == CommandResult {
+      stdout: """
+        jump 0x000d: 0x0010 0x0016
+        jump 0x002e: 0x0035 0x0100
+        unreached 0x003b-0x00ff
+        unreached 0x0106-0x0115
+        jumps: 2 settled, 0 open
+
+        """,
+    }
+
+    marks = "--data 0x36 --data 0x54-0xff --data 0x106-0xffff"
+    expect run_command("survey old -e 0 -e 0x3b {marks}") == CommandResult {
+      stdout: """
+        jump 0x000d: 0x0010 0x0016
+        jump 0x002e: 0x0035 0x0100
+        jump 0x003e: open
+        unreached 0x0035-0x0035
+        unreached 0x0037-0x003a
+        unreached 0x0041-0x0053
+        jumps: 2 settled, 1 open
+
+        """,
+    }
+
+    expect run_command("survey old -e 0 -e 0x35 --data 0x36")
+      == failure(2, "the instruction at the entry point 0x0035 has a byte that's marked as data")
+  })
+}
+
+test "found code can reopen a jump, and get the translation refused" with scenarios {
+  with_tool(() => {
+    make_image(tables_source)
+    expect run_command("survey old -e 0x41") == CommandResult {
+      stdout: """
+        jump 0x0045: open
+        write 0x004e: 0x0043
+        unreached 0x0000-0x0040
+        unreached 0x0054-0x0115
+        jumps: 0 settled, 1 open
+
+        """,
+    }
+
+    expect run_command("translate old -o new -e 0x41 --find-targets")
+      == failure(1, "refused: `inc 0x0043` at 0x004e writes into code")
+    expect read_file("new") is none
+  })
+}
+
+test "firmware with an open jump is translated with a warning, and runs" with scenarios {
+  with_tool(() => {
+    make_image(tables_source)
+    stdout = """
+      A8:  35 instructions in 71 bytes
+      R32: 55 instructions in 179 bytes, with the address table
+      instructions that only imitate flags: 0
+
+      """
+    expect translate_with("-e 0x3b --find-targets")
+      == CommandResult { stdout, stderr: open_warning("0x003e") }
+    expect run_command("run new", input: "BA0DC1A2B") == CommandResult { stdout: ">s>>c>>b>>>s" }
+  })
+}
+
+test "the panel ports from its start alone" with scenarios {
+  with_tool(() => {
+    make_image(panel_source)
+    expect run_command(translate_panel).exit_code == 0
+    by_hand = read_file_bytes("new")
+    expect translate_with("--find-targets") == CommandResult { stdout: panel_summary }
+    expect read_file_bytes("new") == by_hand
+  })
+}

@@ -4,9 +4,11 @@
 // is needed or nothing is known. Cases start there, and are carried forward for as long as they're
 // needed. So code that no jump depends on costs nothing, and jumps share the work on what they have
 // in common. New code only ever adds needs and cases, so none of the work has to be undone.
+part tracer_calls
+
 import ./a8 { Instruction, Place }
 import ./cases { Case, blank }
-import ./code_map { CodeMap, Edge }
+import ./code_map { CodeMap, Edge, Way }
 import ./constants { Constants }
 import ./findings { Findings }
 import ./needs { Need, flow_of, nothing }
@@ -20,21 +22,34 @@ type Jump {
   reported: Size = 0,  // how many of the targets `trace` has returned
 }
 
-// A need before the instruction at an address.
-data Question { address: u16, need: Need }
+// `at_return` is none on the way to a jump. On the way through a routine that's called before one,
+// it's what's needed when the routine returns.
+data Goal { need: Need, at_return: Need? = none }
+
+// A goal before the instruction at an address.
+data Question { address: u16, goal: Goal }
+
+// Inside a routine, `run` is a position in `runs`, which keeps its callers' cases apart.
+data Answer { case: Case, run: u32 = 0 }
+
+data Link { later: Question, way: Way }
 
 pub type Tracer {
   pub readonly code: CodeMap,
   constants: Constants,
-  findings: Findings<Need, Case> = Findings(),
+  findings: Findings<Goal, Answer> = Findings(),
   jumps: Map<u16, Jump> = Map(),
   changed_jumps: Set<u16> = Set(),
 
-  // The later questions that each one is asked for, apart from any that have just the same need.
-  links: Map<Question, List<Question>> = Map(),
+  // The later questions that each one is asked for, apart from direct steps that keep its goal.
+  links: Map<Question, List<Link>> = Map(),
+
+  routines: Map<(u16, Need), Routine> = Map(),  // by address, and what's needed at the return
+  explored: Map<Need, BitSet> = Map(),          // their code, by what's needed at the return
+  runs: Map<(Question, Case), Run> = Map(),     // by how they start
 
   new_questions: List<Question> = [],
-  new_cases: List<(Question, Case)> = [],
+  new_answers: List<(Question, Answer)> = [],
   stale: Set<u16> = Set(),  // new jumps, and instructions that read what isn't constant after all
 }
 
@@ -43,10 +58,15 @@ pub fn Tracer.new(image: a8.Image, program: Program) -> Tracer {
 }
 
 pub fn Tracer.add_entry(edit self, entry: u16) {
-  for need in @findings.questions(entry) { @add_case(Question { address: entry, need }, blank) }
+  for goal in @findings.questions(entry) {
+    if goal.at_return is none {
+      @add(Question { address: entry, goal }, Answer { case: blank })
+    }
+  }
+
   growth = @code.add_entry(entry)
   for edge in growth.joins {
-    for need in @findings.questions(edge.to) { @cross_back(edge, need) }
+    for goal in @findings.questions(edge.to) { @cross_back(edge, goal) }
   }
 
   for node in growth.nodes {
@@ -62,15 +82,15 @@ pub fn Tracer.add_entry(edit self, entry: u16) {
 pub fn Tracer.trace(edit self) -> List<u16> {
   for address in replace(edit @stale, Set()) {
     if @jumps.has(address) { @aim(address) }
-    for need in @findings.questions(address) {
-      for case in @findings.answers(address, need) {
-        @new_cases.push((Question { address, need }, case))
+    for goal in @findings.questions(address) {
+      for answer in @findings.answers(address, goal) {
+        @new_answers.push((Question { address, goal }, answer))
       }
     }
   }
 
   while @new_questions.pop() is some(question) { @trace_back(question) }
-  while @new_cases.pop() is some((question, case)) { @carry_forward(question, case) }
+  while @new_answers.pop() is some((question, answer)) { @carry_forward(question, answer) }
 
   var found = List<u16>()
   for address in replace(edit @changed_jumps, Set()) {
@@ -91,13 +111,15 @@ pub fn Tracer.targets(self, address: u16) -> List<u16>? {
 
 // Returns whether the question is new.
 fn Tracer.ask(edit self, question: Question) -> ignorable Bool {
-  is_new = @findings.ask(question.address, question.need)
+  is_new = @findings.ask(question.address, question.goal)
   if is_new { @new_questions.push(question) }
   is_new
 }
 
-fn Tracer.add_case(edit self, question: Question, case: Case) {
-  if @findings.add(question.address, question.need, case) { @new_cases.push((question, case)) }
+fn Tracer.add(edit self, question: Question, answer: Answer) {
+  if @findings.add(question.address, question.goal, answer) {
+    @new_answers.push((question, answer))
+  }
 }
 
 fn Tracer.instruction_at(self, address: u16) -> Instruction {
@@ -105,56 +127,88 @@ fn Tracer.instruction_at(self, address: u16) -> Instruction {
 }
 
 fn Tracer.trace_back(edit self, question: Question) {
-  Question { address, need } = question
-  if need == nothing or @code.is_entry[address] { @add_case(question, blank) }
-  for i in 0..@code.edges_into[address].size { @cross_back(@code.edges_into[address][i], need) }
+  Question { address, goal } = question
+  if goal.at_return is some(at_return) {
+    @add_routine_need(address, at_return, goal.need)
+  } else if goal.need == nothing or @code.is_entry[address] {
+    @add(question, Answer { case: blank })
+  }
+
+  for i in 0..@code.edges_into[address].size { @cross_back(@code.edges_into[address][i], goal) }
 }
 
-// Asks for what's needed at the start of an edge, if this is needed at its end.
-fn Tracer.cross_back(edit self, edge: Edge, need: Need) {
-  if need == nothing { return }
-  later = Question { address: edge.to, need }
-  if edge.way is :returning { return @add_case(later, blank) }
+// Asks for what's needed at the start of an edge, if this is the goal at its end.
+fn Tracer.cross_back(edit self, edge: Edge, goal: Goal) {
+  if goal == Goal { need: nothing } { return }
+  later = Question { address: edge.to, goal }
+  instruction = @instruction_at(edge.from)
+  if instruction is :call(routine) {
+    if edge.way is :returning { return @add_caller(routine, later) }
+    if goal.at_return is not none { return }
+  }
 
-  earlier = Question { address: edge.from, need: need.before(@instruction_at(edge.from)) }
-  if earlier.need != need { @links.get_or_insert(earlier, []).push(later) }
+  @link(edge.from, goal.need.before(instruction), Link { later, way: edge.way })
+}
+
+// Asks for what the link needs, and passes on any answers that have been found already.
+fn Tracer.link(edit self, from: u16, need: Need, link: Link) {
+  earlier = Question { address: from, goal: Goal { ..link.later.goal, need } }
+  if link.way is not :direct or need != link.later.goal.need {
+    @links.get_or_insert(earlier, []).push(link)
+  }
+
   if @ask(earlier) { return }
-  for case in @findings.answers(earlier.address, earlier.need) {
-    if case.split(earlier.need) is none { @cross(earlier.address, case, later) }
+  for answer in @findings.answers(from, earlier.goal) {
+    if answer.case.split(need) is none { @cross(earlier, answer, link) }
   }
 }
 
-fn Tracer.carry_forward(edit self, question: Question, case: Case) {
-  Question { address, need } = question
-  if case.split(need) is some(parts) {
-    for part in parts { @add_case(question, part) }
+fn Tracer.carry_forward(edit self, question: Question, answer: Answer) {
+  Question { address, goal } = question
+  if answer.case.split(goal.need) is some(cases) {
+    for case in cases { @add(question, Answer { ..answer, case }) }
     return
   }
 
-  instruction = @instruction_at(address)
-  if instruction is :jump_indirect(_) { return @arrive(question, case) }
-  if need.before(instruction) == need {
+  instruction = @code.instructions[address] else return
+  if goal.at_return is none and instruction is :jump_indirect(_) { @arrive(question, answer.case) }
+  if goal.at_return is not none and instruction is :ret | :jump_indirect(_) {
+    @finish_run(answer.run, if instruction is :ret { answer.case } else { blank })
+  }
+
+  if goal.need.before(instruction) == goal.need {
     if instruction.continues() and instruction is not :call(_) {
-      @cross(address, case, Question { address: address +% instruction.size(), need })
+      @cross_to(question, answer, address +% instruction.size())
     }
 
-    if instruction.target() is some(target) {
-      @cross(address, case, Question { address: target, need })
+    stays_out = instruction is :call(_) and goal.at_return is not none
+    if instruction.target() is some(target) and not stays_out {
+      @cross_to(question, answer, target)
     }
   }
 
-  for i in 0..(@links.get(question)?.size else 0) { @cross(address, case, @links[question][i]) }
+  for i in 0..(@links.get(question)?.size else 0) { @cross(question, answer, @links[question][i]) }
 }
 
-// Takes a case through the instruction at `from`, if that can lead it to the later question.
-fn Tracer.cross(edit self, from: u16, case: Case, later: Question) {
+fn Tracer.cross_to(edit self, question: Question, answer: Answer, address: u16) {
+  @cross(question, answer, Link { later: Question { ..question, address }, way: :direct })
+}
+
+// Takes an answer through its instruction, if that can lead it to the link's question.
+fn Tracer.cross(edit self, question: Question, answer: Answer, link: Link) {
+  (from, case, later) = (question.address, answer.case, link.later)
   instruction = @instruction_at(from)
+  if instruction is :call(routine) and link.way is :returning {
+    goal = Goal { need: question.goal.need, at_return: later.goal.need }
+    return @run_routine(Question { address: routine, goal }, Caller { answer, later })
+  }
+
   if instruction is :branch(condition, target) and case.takes(condition) is some(is_taken) {
     if later.address != if is_taken { target } else { from +% instruction.size() } { return }
   }
 
-  operand = @operand(from, instruction, case, later.need)
-  @add_case(later, case.after(instruction, operand, later.need))
+  operand = @operand(from, instruction, case, later.goal.need)
+  @add(later, Answer { ..answer, case: case.after(instruction, operand, later.goal.need) })
 }
 
 // The byte that an instruction reads, if it's a constant.
@@ -187,7 +241,7 @@ fn Tracer.aim(edit self, address: u16) {
     need = Need { low, high, vector: if low or high { place.address } else { 0 } }
   }
 
-  if @ask(Question { address, need }) {
+  if @ask(Question { address, goal: Goal { need } }) {
     @jumps[address] = Jump { place, need, is_open: @jumps[address].is_open }
   }
 }
@@ -201,8 +255,8 @@ fn Tracer.target_of(edit self, address: u16, case: Case) -> u16? {
 }
 
 fn Tracer.arrive(edit self, question: Question, case: Case) {
-  Question { address, need } = question
-  if @jumps[address].is_open or need != @jumps[address].need { return }
+  Question { address, goal } = question
+  if @jumps[address].is_open or goal.need != @jumps[address].need { return }
   match @target_of(address, case) {
     some(target) => if @jumps[address].targets.add(target) { @changed_jumps.add(address) }
     none => @jumps[address].is_open = true

@@ -133,3 +133,46 @@ test "found code that writes a vector's table reopens its jump" {
   expect targets("ldx #0; lda w,x; sta v; stx v + 1; j: jmi v; a: inc w; halt; w: .byte a")
     == "open"
 }
+
+test "an index is held across a call that leaves it alone, whoever else calls it" {
+  routine =
+    each("out; ret", "in; jz s; out; s: ret", "txa; ldx #9; tax; ret", "in; jz s; call r; s: ret")
+  other = each("in; tax", "ldx #6")
+  expect targets("{other}; call r; in; and #2; tax; call r; j: jmi t,x; e:; r: {routine}")
+    == "t0 t1"
+}
+
+test "a flag is held across a call too" {
+  expect targets("in; tax; cmp #1; call r; jnc end; j: jmi t,x; r: in; ret") == "t0"
+  expect targets("in; tax; cmp #1; call r; jnc end; j: jmi t,x; r: in; shl; ret") == "open"
+}
+
+test "a routine that can change the index" {
+  (routine, expected) = each(
+    ("in; tax; ret", "open"),
+    ("jz s; ldx v; s: ret", "open"),
+    ("call s; ret; s: jmp u; u: ldx v; ret", "open"),
+    ("jmi v", "open"),
+    ("inx; inx; ret", "t1 t2"),
+    ("in; jz s; ldx #6; s: ret", "t0 t1 t3"),
+    ("cpx #0; jz end; ret", "t1"),
+  )
+  expect targets("in; and #2; tax; call r; j: jmi t,x; r: {routine}") == expected
+}
+
+test "a routine can limit the index, and say so in the carry" {
+  check = "r: in; cmp #3; jnc s; shl; tax; clc; ret; s: sec; ret"
+  expect targets("call r; jc end; j: jmi t,x; {check}") == "t0 t1 t2"
+  expect targets("call r; j: jmi t,x; {check}") == "open"
+  expect targets("in; cmp #2; jc a; call end; a: shl; tax; j: jmi t,x") == "t0 t1"
+}
+
+test "a vector is held across a call, or stored in one" {
+  store = "r: sta v; stx v + 1; ret"
+  expect targets("lda #0; tax; call r; lda #<t2; ldx #>t2; call r; j: jmi v; {store}") == "t2"
+  expect targets("call r; {set_t1}; call r; j: jmi v; r: sta v + 2; ret") == "t1"
+  expect targets("{set_t1}; call r; j: jmi v; r: jc s; lda #4; sta v + 1; s: ret") == "0x0401 t1"
+  expect targets("{set_t1}; call r; j: jmi v; r: jc s; sta v - 9,x; s: ret") == "open"
+  expect targets("{look_up}; call r; j: jmi v; r: cpx #2; jnc end; ret") == "t0 t1"
+  expect targets("{look_up}; call r; j: jmi v; r: in; tax; cpx #2; jnc end; ret") == "open"
+}

@@ -64,7 +64,10 @@ test "$(wc -c < log)" -eq 3000000
 
 "$PROGRAM" assemble source -o image > labels
 awk '$2 ~ /^(main|channel)/ { print "-e", $1 }' labels > entries
-"$PROGRAM" translate image -o firmware $(cat entries) > summary
+"$PROGRAM" translate image -o by_hand $(cat entries) > summary
+"$PROGRAM" translate image -o firmware -e 0 --find-targets > summary 2> warnings
+test ! -s warnings
+cmp by_hand firmware
 "$PROGRAM" run-old image < log > old
 "$PROGRAM" run firmware --stats < log > new 2> stats
 cmp old new
