@@ -19,7 +19,8 @@ type Jump {
   need: Need = nothing,
   is_open: Bool = false,
   targets: Set<u16> = Set(),
-  reported: Size = 0,  // how many of the targets `trace` has returned
+  reported: Size = 0,             // how many of the targets `trace` has returned
+  return_needs: List<Need> = [],  // of the routines that it's in
 }
 
 // `at_return` is none on the way to a jump. On the way through a routine that's called before one,
@@ -48,6 +49,7 @@ pub type Tracer {
   explored: Map<Need, BitSet> = Map(),          // their code, by what's needed at the return
   runs: Map<(Question, Case), Run> = Map(),     // by how they start
 
+  new_onward: List<Onward> = [],
   new_questions: List<Question> = [],
   new_answers: List<(Question, Answer)> = [],
   stale: Set<u16> = Set(),  // new jumps, and instructions that read what isn't constant after all
@@ -78,25 +80,35 @@ pub fn Tracer.add_entry(edit self, entry: u16) {
   }
 }
 
-// Returns the targets that settled jumps have gained since the last call.
+// Returns the targets that settled jumps have gained since the last call. Unless there are none, it
+// has to be called again, once those that aren't marked have been added as entry points.
 pub fn Tracer.trace(edit self) -> List<u16> {
   for address in replace(edit @stale, Set()) {
     if @jumps.has(address) { @aim(address) }
-    for goal in @findings.questions(address) {
-      for answer in @findings.answers(address, goal) {
-        @new_answers.push((Question { address, goal }, answer))
-      }
+    @reconsider(address)
+  }
+
+  while not @new_questions.is_empty() or not @new_onward.is_empty() {
+    while @new_questions.pop() is some(question) { @trace_back(question) }
+    while @new_onward.pop() is some(onward) {
+      @add_entrance(onward.target, onward.at_return, :jump(onward.jump))
     }
   }
 
-  while @new_questions.pop() is some(question) { @trace_back(question) }
   while @new_answers.pop() is some((question, answer)) { @carry_forward(question, answer) }
 
   var found = List<u16>()
   for address in replace(edit @changed_jumps, Set()) {
     edit jump = @jumps[address]
     if jump.is_open { continue }
-    for i in jump.reported..jump.targets.size { found.push(jump.targets.key_at(i)) }
+    for i in jump.reported..jump.targets.size {
+      target = jump.targets.key_at(i)
+      found.push(target)
+      for at_return in jump.return_needs {
+        @new_onward.push(Onward { jump: address, target, at_return })
+      }
+    }
+
     jump.reported = jump.targets.size
   }
 
@@ -122,6 +134,14 @@ fn Tracer.add(edit self, question: Question, answer: Answer) {
   }
 }
 
+fn Tracer.reconsider(edit self, address: u16) {
+  for goal in @findings.questions(address) {
+    for answer in @findings.answers(address, goal) {
+      @new_answers.push((Question { address, goal }, answer))
+    }
+  }
+}
+
 fn Tracer.instruction_at(self, address: u16) -> Instruction {
   @code.instructions[address] else panic("only a translated instruction leads anywhere")
 }
@@ -129,7 +149,7 @@ fn Tracer.instruction_at(self, address: u16) -> Instruction {
 fn Tracer.trace_back(edit self, question: Question) {
   Question { address, goal } = question
   if goal.at_return is some(at_return) {
-    @add_routine_need(address, at_return, goal.need)
+    @add_routine_need(question, at_return)
   } else if goal.need == nothing or @code.is_entry[address] {
     @add(question, Answer { case: blank })
   }
@@ -143,7 +163,7 @@ fn Tracer.cross_back(edit self, edge: Edge, goal: Goal) {
   later = Question { address: edge.to, goal }
   instruction = @instruction_at(edge.from)
   if instruction is :call(routine) {
-    if edge.way is :returning { return @add_caller(routine, later) }
+    if edge.way is :returning { return @add_entrance(routine, goal.need, :call(later)) }
     if goal.at_return is not none { return }
   }
 
@@ -173,7 +193,11 @@ fn Tracer.carry_forward(edit self, question: Question, answer: Answer) {
   instruction = @code.instructions[address] else return
   if goal.at_return is none and instruction is :jump_indirect(_) { @arrive(question, answer.case) }
   if goal.at_return is not none and instruction is :ret | :jump_indirect(_) {
-    @finish_run(answer.run, if instruction is :ret { answer.case } else { blank })
+    if instruction is :ret {
+      @finish_run(answer.run, answer.case)
+    } else if @may_go_anywhere(address) {
+      @finish_run(answer.run, blank)
+    }
   }
 
   if goal.need.before(instruction) == goal.need {
@@ -197,6 +221,7 @@ fn Tracer.cross_to(edit self, question: Question, answer: Answer, address: u16) 
 // Takes an answer through its instruction, if that can lead it to the link's question.
 fn Tracer.cross(edit self, question: Question, answer: Answer, link: Link) {
   (from, case, later) = (question.address, answer.case, link.later)
+  if link.way is :indirect { return @add(later, Answer { ..answer, case: blank }) }
   instruction = @instruction_at(from)
   if instruction is :call(routine) and link.way is :returning {
     goal = Goal { need: question.goal.need, at_return: later.goal.need }
@@ -242,7 +267,8 @@ fn Tracer.aim(edit self, address: u16) {
   }
 
   if @ask(Question { address, goal: Goal { need } }) {
-    @jumps[address] = Jump { place, need, is_open: @jumps[address].is_open }
+    edit jump = @jumps[address]
+    (jump.need, jump.targets, jump.reported) = (need, Set(), 0)
   }
 }
 
@@ -259,6 +285,9 @@ fn Tracer.arrive(edit self, question: Question, case: Case) {
   if @jumps[address].is_open or goal.need != @jumps[address].need { return }
   match @target_of(address, case) {
     some(target) => if @jumps[address].targets.add(target) { @changed_jumps.add(address) }
-    none => @jumps[address].is_open = true
+    none => {
+      @jumps[address].is_open = true
+      @reconsider(address)
+    }
   }
 }

@@ -176,3 +176,18 @@ test "a vector is held across a call, or stored in one" {
   expect targets("{look_up}; call r; j: jmi v; r: cpx #2; jnc end; ret") == "t0 t1"
   expect targets("{look_up}; call r; j: jmi v; r: in; tax; cpx #2; jnc end; ret") == "open"
 }
+
+test "a routine goes on at a settled jump's targets, where nothing is known" {
+  dispatch = "r: in; and #2; tax; jmi w,x; w: .word a, b"
+  expect targets("call r; j: jmi t,x; {dispatch}; a: ldx #2; ret; b: ldx #6; ret") == "t1 t3"
+  expect targets("call r; j: jmi v; {dispatch}; a: {set_t1}; ret; b: halt") == "t1"
+  expect targets("call r; j: jmi u; {dispatch}; a:; b: lda #4; sta u + 1; ret; u: .word 0") == "t0"
+  expect targets("call r; j: jmi t,x; {dispatch}; a: ldx #2; ret; b: ret") == "open"
+  expect targets("call r; j: jmi t,x; {dispatch}; a: ldx #2; ret; b: inc w; halt") == "open"
+}
+
+test "a pointer could send a routine's jump elsewhere, which mustn't spoil a later jump" {
+  source = "call r; j: jmi t,x; r: jmi w; w: .word a; a: ldx #2; ret; e: ldx #6"
+  expect targets("{source}; ret") == "t1"
+  expect targets("{source}; sta (v),x; ret") == "open"
+}

@@ -5,8 +5,15 @@ part of tracer
 
 import bitset { BitSet }
 
-// What may be needed at a routine's start, and the questions after the calls that need it.
-type Routine { needs: List<Need>, returns_to: List<Question> = [] }
+// A way into a routine: by a call, with the question after it, or by another routine's indirect
+// jump.
+type Entrance = call(Question) | jump(u16)
+
+// What may be needed at a routine's start, for one need at its return.
+type Routine { needs: List<Need>, entrances: List<Entrance> = [] }
+
+// A settled jump's target, which goes on with the routine that the jump is in.
+data Onward { jump: u16, target: u16, at_return: Need }
 
 data Caller { answer: Answer, later: Question }
 
@@ -14,28 +21,35 @@ type Run { results: Set<Case> = Set(), callers: List<Caller> = [] }
 
 const call_size = a8.Instruction.call(0).size()
 
-fn Tracer.link_call(edit self, need: Need, later: Question) {
-  @link(later.address -% call_size, need, Link { later, way: :returning })
+// `start` is a question at the start of a routine.
+fn Tracer.link_entrance(edit self, entrance: Entrance, start: Question) {
+  match entrance {
+    :call(later) =>
+      @link(later.address -% call_size, start.goal.need, Link { later, way: :returning })
+    :jump(address) => @link(address, nothing, Link { later: start, way: :indirect })
+  }
 }
 
-fn Tracer.add_caller(edit self, address: u16, later: Question) {
-  key = (address, later.goal.need)
+fn Tracer.add_entrance(edit self, address: u16, at_return: Need, entrance: Entrance) {
+  key = (address, at_return)
   if not @routines.has(key) {
     // Its code may have been traced already, as a part of another routine.
-    goals = @findings.questions(address).filter(goal => goal.at_return == later.goal.need)
+    goals = @findings.questions(address).filter(goal => goal.at_return == at_return)
     @routines[key] = Routine { needs: goals.map(goal => goal.need) }
-    @explore(address, later.goal.need)
+    @explore(address, at_return)
   }
 
-  @routines[key].returns_to.push(later)
-  for need in copy @routines[key].needs { @link_call(need, later) }
+  @routines[key].entrances.push(entrance)
+  for need in copy @routines[key].needs {
+    @link_entrance(entrance, Question { address, goal: Goal { need, at_return } })
+  }
 }
 
-fn Tracer.add_routine_need(edit self, address: u16, at_return: Need, need: Need) {
-  edit routine = @routines.get((address, at_return)) else return
-  if routine.needs.has(need) { return }
-  routine.needs.push(need)
-  for later in copy routine.returns_to { @link_call(need, later) }
+fn Tracer.add_routine_need(edit self, start: Question, at_return: Need) {
+  edit routine = @routines.get((start.address, at_return)) else return
+  if routine.needs.has(start.goal.need) { return }
+  routine.needs.push(start.goal.need)
+  for entrance in copy routine.entrances { @link_entrance(entrance, start) }
 }
 
 // Finds where a routine can return from, and asks there for what's needed.
@@ -49,11 +63,24 @@ fn Tracer.explore(edit self, start: u16, at_return: Need) {
       :branch(_, target) | :jump(target) => pending.push(target)
       :ret => @ask(Question { address, goal: Goal { need: at_return, at_return } })
 
-      // Where it goes may change anything, and then return.
-      :jump_indirect(_) => @ask(Question { address, goal: Goal { need: nothing, at_return } })
+      :jump_indirect(_) => @explore_jump(address, at_return)
       else => {}
     }
   }
+}
+
+fn Tracer.explore_jump(edit self, address: u16, at_return: Need) {
+  @ask(Question { address, goal: Goal { need: nothing, at_return } })
+  edit jump = @jumps[address]
+  jump.return_needs.push(at_return)
+  for i in 0..jump.reported {
+    @new_onward.push(Onward { jump: address, target: jump.targets.key_at(i), at_return })
+  }
+}
+
+// Such a jump may go to code that changes anything, and then returns.
+fn Tracer.may_go_anywhere(edit self, address: u16) -> Bool {
+  @jumps[address].is_open or not @constants.is_safe_from_pointers(address)
 }
 
 fn Tracer.run_routine(edit self, start: Question, caller: Caller) {
