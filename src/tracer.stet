@@ -67,16 +67,17 @@ pub fn Tracer.add_entry(edit self, entry: u16) {
   }
 
   growth = @code.add_entry(entry)
-  for edge in growth.joins {
-    for goal in @findings.questions(edge.to) { @cross_back(edge, goal) }
-  }
-
   for node in growth.nodes {
     if node.instruction is some(:write(_, place)) { @stale.extend(@constants.add_write(place)) }
     if node.instruction is some(:jump_indirect(place)) {
       @jumps[node.address] = Jump { place }
       @stale.add(node.address)
     }
+  }
+
+  // This comes last, since it can explore a new routine, and its jumps.
+  for edge in growth.joins {
+    for goal in @findings.questions(edge.to) { @cross_back(edge, goal) }
   }
 }
 

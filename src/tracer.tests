@@ -191,3 +191,7 @@ test "a pointer could send a routine's jump elsewhere, which mustn't spoil a lat
   expect targets("{source}; ret") == "t1"
   expect targets("{source}; sta (v),x; ret") == "open"
 }
+
+test "found code can return into code that's been traced, from a routine that has a jump" {
+  expect targets("ldx #0; jmp j; a: call r; j: jmi w,x; r: jmi v; w: .word a") == "open"
+}
