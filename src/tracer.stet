@@ -49,6 +49,7 @@ pub type Tracer {
   explored: Map<Need, BitSet> = Map(),          // their code, by what's needed at the return
   runs: Map<(Question, Case), Run> = Map(),     // by how they start
 
+  waiting_onward: Map<u16, List<Onward>> = Map(),  // by a target that isn't an entry point yet
   new_onward: List<Onward> = [],
   new_questions: List<Question> = [],
   new_answers: List<(Question, Answer)> = [],
@@ -66,6 +67,7 @@ pub fn Tracer.add_entry(edit self, entry: u16) {
     }
   }
 
+  @new_onward.append(@waiting_onward.swap_remove(entry) else [])
   growth = @code.add_entry(entry)
   for node in growth.nodes {
     if node.instruction is some(:write(_, place)) { @stale.extend(@constants.add_write(place)) }
@@ -81,35 +83,30 @@ pub fn Tracer.add_entry(edit self, entry: u16) {
   }
 }
 
-// Returns the targets that settled jumps have gained since the last call. Unless there are none, it
-// has to be called again, once those that aren't marked have been added as entry points.
+// Returns the targets that settled jumps have gained since the last call.
 pub fn Tracer.trace(edit self) -> List<u16> {
   for address in replace(edit @stale, Set()) {
     if @jumps.has(address) { @aim(address) }
     @reconsider(address)
   }
 
-  while not @new_questions.is_empty() or not @new_onward.is_empty() {
-    while @new_questions.pop() is some(question) { @trace_back(question) }
-    while @new_onward.pop() is some(onward) {
-      @add_entrance(onward.target, onward.at_return, :jump(onward.jump))
+  // Questions come first, so that few answers have to be passed on a second time.
+  loop {
+    if @new_onward.pop() is some(onward) {
+      @add_onward(onward)
+    } else if @new_questions.pop() is some(question) {
+      @trace_back(question)
+    } else {
+      (question, answer) = @new_answers.pop() else break
+      @carry_forward(question, answer)
     }
   }
-
-  while @new_answers.pop() is some((question, answer)) { @carry_forward(question, answer) }
 
   var found = List<u16>()
   for address in replace(edit @changed_jumps, Set()) {
     edit jump = @jumps[address]
     if jump.is_open { continue }
-    for i in jump.reported..jump.targets.size {
-      target = jump.targets.key_at(i)
-      found.push(target)
-      for at_return in jump.return_needs {
-        @new_onward.push(Onward { jump: address, target, at_return })
-      }
-    }
-
+    for i in jump.reported..jump.targets.size { found.push(jump.targets.key_at(i)) }
     jump.reported = jump.targets.size
   }
 
@@ -285,7 +282,12 @@ fn Tracer.arrive(edit self, question: Question, case: Case) {
   Question { address, goal } = question
   if @jumps[address].is_open or goal.need != @jumps[address].need { return }
   match @target_of(address, case) {
-    some(target) => if @jumps[address].targets.add(target) { @changed_jumps.add(address) }
+    some(target) => if @jumps[address].targets.add(target) {
+      @changed_jumps.add(address)
+      for at_return in @jumps[address].return_needs {
+        @new_onward.push(Onward { jump: address, target, at_return })
+      }
+    }
     none => {
       @jumps[address].is_open = true
       @reconsider(address)

@@ -195,3 +195,8 @@ test "a pointer could send a routine's jump elsewhere, which mustn't spoil a lat
 test "found code can return into code that's been traced, from a routine that has a jump" {
   expect targets("ldx #0; jmp j; a: call r; j: jmi w,x; r: jmi v; w: .word a") == "open"
 }
+
+test "a routine's jump to an entry point counts at once, so nothing is found by a jump that it opens" {
+  source = "ldx #0; call r; jmi w,x; j: jmi v; r: jc e; jmi w + 2; e: ret; w: .word j, e"
+  expect targets(source) == "unreached"
+}

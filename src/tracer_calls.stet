@@ -73,8 +73,16 @@ fn Tracer.explore_jump(edit self, address: u16, at_return: Need) {
   @ask(Question { address, goal: Goal { need: nothing, at_return } })
   edit jump = @jumps[address]
   jump.return_needs.push(at_return)
-  for i in 0..jump.reported {
-    @new_onward.push(Onward { jump: address, target: jump.targets.key_at(i), at_return })
+  for target in jump.targets {
+    @new_onward.push(Onward { jump: address, target, at_return })
+  }
+}
+
+fn Tracer.add_onward(edit self, onward: Onward) {
+  if @code.is_entry[onward.target] {
+    @add_entrance(onward.target, onward.at_return, :jump(onward.jump))
+  } else {
+    @waiting_onward.get_or_insert(onward.target, []).push(onward)
   }
 }
 
