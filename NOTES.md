@@ -3,9 +3,10 @@
 ## Open questions
 1. May a write through a pointer reopen a jump? The ticket calls a byte constant if only a pointer
    could write it, but rule 9 only excuses a change to the jump's own table or vector. They clash
-   where an index, a mask or a bound is read from such a byte, as in `cmp limit`. Rule 9 is kept: once
-   any write through a pointer is reached, those bytes aren't trusted. Nor is an indirect jump inside
-   a routine, which might then go to any entry point and return from there.
+   where an index, a mask, a bound or a table's address is read from such a byte, as in `cmp limit`
+   or `jmi (base),x`. Rule 9 is kept: once any write through a pointer is reached, those bytes aren't
+   trusted. Nor is an indirect jump inside a routine, which might then go to any entry point and
+   return from there.
 
 ## Rules that must always hold
 1. Translated firmware sends the same bytes, leaves the same memory and stops for the same reason as

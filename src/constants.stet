@@ -68,6 +68,7 @@ pub fn Constants.address_of(edit self, place: Place, x: u8?, reader: u16) -> u16
   match place.mode {
     :direct => place.address
     :indexed => place.address +% u16(try x)
-    :pointer => (try @word(place.address, reader)) +% u16(try x)
+    :pointer if @is_safe_from_pointers(reader) => (try @word(place.address, reader)) +% u16(try x)
+    :pointer => none
   }
 }

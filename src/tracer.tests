@@ -200,3 +200,8 @@ test "a routine's jump to an entry point counts at once, so nothing is found by 
   source = "ldx #0; call r; jmi w,x; j: jmi v; r: jc e; jmi w + 2; e: ret; w: .word j, e"
   expect targets(source) == "unreached"
 }
+
+test "a pointer may be taken to leave a table alone, but not the word that says where it is" {
+  expect targets("sta (p),x; ldx #2; j: jmi t,x") == "t1"
+  expect targets("sta (p),x; ldx #2; j: jmi (p),x") == "open"
+}
