@@ -1,4 +1,8 @@
+import random
+import ./a8_machine { Machine, Registers }
 import ./assembler
+import ./jump_samples
+import ./running { Serial }
 
 // A semicolon separates the source's lines. It has a vector `v` that's past the image's end.
 fn assembled(source: Str) -> assembler.Assembled {
@@ -55,3 +59,112 @@ test "each direct write into code is listed" {
 }
 
 test "an empty image has nothing to list" { expect report_of("") == "jumps: 0 settled, 0 open\n" }
+
+// Runs the old machine for as long as its translation would, and returns how many settled jumps
+// it took. A change by a pointer only excuses the jumps whose own table or vector it's in.
+fn settled_jumps_taken(survey: Survey, names: Map<Text, u16>, entry: u16, seed: u64) -> Int {
+  var rng = random.new(seed), serial = Serial {}, changed = Set<u16>(), taken = 0
+  var machine = Machine { memory: survey.program.memory, counter: entry }
+  machine.registers = Registers { a: u8(rng.below(9)), x: u8(rng.below(9)), carry: rng.chance(0.5) }
+  serial.feed(List.filled_by(40, _ => u8(rng.below(if rng.chance(0.8) { 8 } else { 256 }))))
+  for _ in 0..200 {
+    (from, instruction) = (machine.counter, a8.fetch(machine.memory, machine.counter))
+    if instruction is :write(_, place) {
+      if survey.program.is_code(machine.address_of(place)) { break }
+      if place.mode is :pointer { changed.add(machine.address_of(place)) }
+    }
+
+    if machine.step(edit serial) is not none { break }
+    :jump_indirect(place) = instruction else continue
+    word = machine.address_of(place)
+    is_excused =
+      changed.has(word) or changed.has(word +% 1) or (word == names["v"] and changed.size > 0)
+    jump = survey.jumps.first_where(jump => jump.address == from) else panic("it wasn't listed")
+    if jump.targets is some(targets) and not is_excused {
+      expect targets.has(machine.counter)
+      taken += 1
+    }
+
+    if not survey.program.entries.has(machine.counter) { break }
+  }
+
+  taken
+}
+
+fn check_tangle(seed: u64) -> Int {
+  assembler.Assembled { image, names } = assembler.assemble(jump_samples.tangle(seed))
+  survey = Survey(image, [0])
+
+  // Adding to what was known comes to the same as starting again.
+  again = Survey(image, survey.program.entries)
+  expect again.report() == survey.report() and again.program.entries == survey.program.entries
+
+  var taken = 0
+  for entry in survey.program.entries.first_items(8) {
+    for run in 0..4 {
+      taken += settled_jumps_taken(survey, names, entry, seed +% u64(run))
+    }
+  }
+
+  taken
+}
+
+test "a settled jump only goes where it's said to" (seed: u64) { _ = check_tangle(seed) }
+
+test "the same, for a fixed batch of programs" {
+  set_time_limit(120s)
+  var with_settled_jumps = 0
+  for seed in 0..500 { with_settled_jumps += Int(check_tangle(u64(seed)) > 0) }
+  expect with_settled_jumps > 100
+}
+
+// Where the jump goes, for every input and every way through the forks.
+fn targets_taken(image: a8.Image, names: Map<Text, u16>) -> List<u16> {
+  var machine = Machine(image, 0), targets = Set<u16>()
+  for input in 0..256 {
+    for forks in 0..1 << jump_samples.choices {
+      var serial = Serial { input: List.filled(20, u8(input)) }
+      for i in 0..jump_samples.choices {
+        machine.memory[names["choice"] + i] = u8((forks >> i) & 1)
+      }
+
+      machine.counter = 0
+      loop {
+        is_jump = machine.counter == names["j"]
+        if machine.step(edit serial) is not none { break }
+        if is_jump {
+          targets.add(machine.counter)
+          break
+        }
+      }
+    }
+  }
+
+  targets.keys().sorted()
+}
+
+fn check_dispatch(seed: u64) {
+  for is_limited in [true, false] {
+    assembler.Assembled { image, names } =
+      assembler.assemble(jump_samples.dispatch(seed, is_limited))
+    taken = targets_taken(image, names)
+
+    // The targets are marked, so that nothing is followed on from them.
+    jumps = Survey(image, [0, names["other"]], [Span { first: 0x800, last: 0xffff }]).jumps
+    expect jumps == [
+      Jump {
+        address: names["j"],
+        targets: if is_limited or taken.is_empty() { taken } else { none },
+      },
+    ]
+  }
+}
+
+test "a limited index settles a jump with just the targets that it takes" (seed: u64) {
+  check_dispatch(seed)
+}
+
+test "the same, for a fixed batch of dispatches" {
+  set_time_limit(120s)
+  for seed in 0..200 { check_dispatch(u64(seed)) }
+}

@@ -1,0 +1,113 @@
+// Makes up firmware for testing surveys, as source, with tables that any index can select from.
+import random { Rng }
+import ./samples { any_of }
+
+// `k` is constant bytes, `p` points at them or at the table `t`, and `v` is a vector.
+fn with_tables(code: Str, edit rng: Rng, targets: [Text]) -> Text {
+  chosen = List.filled_by(256, _ => any_of(edit rng, targets))
+  lines = [
+    "v = 0xf000; choice = 0xf100",
+    "{code}",
+    ".org 0x800; t: .word {chosen[..129].join(", ")}",
+    "lo: .byte <{chosen.join(", <")}",
+    "hi: .byte >{chosen.join(", >")}",
+    "k: .byte 2, 4, 6, 0; p: .word {any_of(edit rng, ["k", "k", "t"])}",
+  ]
+
+  lines.join("\n").replace(";", "\n")
+}
+
+const look_up = "lda lo,x; sta v; lda hi,x; sta v + 1"
+
+// Chooses from options that are separated by bars or lines, and puts a number for each `%`.
+fn pick(edit rng: Rng, options: Str, largest: Int) -> Text {
+  chosen = any_of(edit rng, options.replace("\n", "|").split('|').map(option => "{option}"))
+  chosen.replace("%", "{rng.between(0, largest)}")
+}
+
+// `@` is any label.
+const fragments = """
+  in|in|tax|txa|shl|shr|rol|ror|inx|dex|clc|sec|tfa|taf|sta v|sta choice|inc choice
+  lda #%|ldx #%|and #%|add #%|sub #%|adc #%|sbc #%|xor #%|cmp #%|cpx #%
+  ldx k|and k + 2|cmp k + 1|lda k,x|lda choice|add choice|lda #6; and choice
+  jc @|jnc @|jz @|jnz @|jv @|jmp @|call @|call @|call @|ret|ret|ret
+  and #6; tax|and #6; tax; ret|cmp #%; jnc @; shl; tax|cpx #%; jnc @|in; and #6; tax
+  jmi t,x|call @; jmi t,x|jmi t + 2|jmi (p),x|jmi v|call @; jmi v
+  {look_up}|cpx #%; jnc @; {look_up}|lda lo; ldx hi; sta v; stx v + 1
+  """
+
+const limits = "and #6; tax|in; and #6; tax|cmp #%; jnc @; shl; tax|ldx k|cpx #%; jnc @; {look_up}"
+const writes = "inc k|sta t + 2|sta v - 1,x|dec v|ldx #0; sta (p),x|sta (p),x|inc lo"
+
+// Jumps, calls and indexes in any order, so that some jumps are settled and some aren't.
+pub fn tangle(seed: u64) -> Text {
+  var rng = random.new(seed), lines = List<Text>()
+  labels = List.filled_by(rng.between(4, 24), i => "at{i}")
+  for label in labels {
+    options = if rng.chance(0.05) { writes } else { fragments }
+    var parts: List<Text> = [pick(edit rng, options, 7)]
+    if rng.chance(0.2) {
+      parts.insert(0, pick(edit rng, limits, 7))
+      parts.push(if parts[0].contains("sta v") { "jmi v" } else { "jmi t,x" })
+    }
+
+    lines.push(
+      "{label}: {parts.map(part => part.replace("@", any_of(edit rng, labels))).join(";")}"
+    )
+  }
+
+  with_tables("{lines.join(";")}; ret", edit rng, labels)
+}
+
+// The steps of a dispatch can go either way on this many bytes, from `choice` on.
+pub const choices = 3
+
+type Dispatch { rng: Rng, lines: List<Text> = [], is_in_x: Bool = false, forks: Int = 0 }
+
+// A step that leaves the index in the same register.
+fn Dispatch.step(edit self) -> Text {
+  steps = if @is_in_x {
+    "inx|dex|lda 0xf200|call keeps_x|txa; shl; tax|txa; sub #%; tax; out|cpx #%; jz end|cpx #%; jc end"
+  } else {
+    "shl|shr|add #%|sub #%|sec; adc #%|clc; sbc #%|clc; rol|shr; ror|ldx #%|call keeps_a|cmp #%; jz end"
+  }
+
+  pick(edit @rng, steps, 4)
+}
+
+fn Dispatch.wander(edit self) {
+  for _ in 0..@rng.below(4) {
+    step = @step()
+    if @rng.chance(0.3) {
+      @lines.push(if @is_in_x { "txa" } else { "tax" })
+      @is_in_x = not @is_in_x
+    } else if @forks < choices and @rng.chance(0.3) {
+      @lines.push("dec choice + {@forks}; jz join{@forks}; {step}; join{@forks}:")
+      @forks += 1
+    } else {
+      @lines.push(step)
+    }
+  }
+}
+
+// One input is the index for the jump at `j`, in a way that has to be settled if it's limited.
+pub fn dispatch(seed: u64, is_limited: Bool) -> Text {
+  var made = Dispatch { rng: random.new(seed) }
+  made.lines.push("in")
+  made.wander()
+  limit = if made.is_in_x {
+    "cpx #%; jnc end|cpx #%; call keeps_x; jc ok; halt; ok:|txa; cmp #%; jnc end|txa; and #%; tax"
+  } else {
+    "cmp #%; jnc end|and #%|tax; cpx #%; jnc end"
+  }
+
+  if is_limited { made.lines.push(pick(edit made.rng, limit, 40)) }
+  made.wander()
+  if not made.is_in_x { made.lines.push("tax") }
+  jump = any_of(edit made.rng, ["j: jmi t,x", "{look_up}; call keeps_x; j: jmi v"])
+
+  // The routines have another caller, which knows nothing.
+  rest = "keeps_x: in; keeps_a: out; ret; other: call keeps_x; call keeps_a; end: halt"
+  targets = List.filled_by(200, i => "{0x2020 + 257 * i}")
+  with_tables("{made.lines.join(";")}; {jump}; {rest}", edit made.rng, targets)
+}
