@@ -5,6 +5,7 @@ import ./a8 { Condition, Flag, Instruction }
 import ./a8_machine { Registers }
 import ./constants { can_reach }
 import ./flags { flags_read, flags_set }
+import ./footprints { Footprint }
 import ./needs { Need, Register, flow_of, register_stored }
 
 // Where a byte came from. That decides whether a jump may rely on it, and not what it is.
@@ -209,4 +210,27 @@ pub fn Case.after(self, instruction: Instruction, operand: u8?, need: Need) -> C
 // Nothing is worked out from a vector's value, so calls that differ only in that can share a run.
 pub fn Case.without_vector(self) -> Case {
   Case { ..self, low: Byte { kind: @low.kind }, high: Byte { kind: @high.kind } }
+}
+
+// The case after a routine, unless that could change what's needed or learn from what's known.
+pub fn Case.past(self, routine: Footprint, need: Need) -> Case? {
+  Footprint { used, changed } = routine
+  is_involved = need.low
+    or need.high
+    or (changed.a and need.a is not :unneeded)
+    or (changed.x and need.x is not :unneeded)
+    or (changed.flags.carry and need.carry)
+    or (used.a and @a.kind.is_known)
+    or (used.x and @x.kind.is_known)
+    or Flag.all.any(flag => used.flags.has(flag) and @flag(flag) is not none)
+  if is_involved { return none }
+
+  Case {
+    a: if changed.a { Byte {} } else { @a },
+    x: if changed.x { Byte {} } else { @x },
+    carry: if changed.flags.carry { none } else { @carry },
+    zero: if changed.flags.zero { none } else { @zero },
+    overflow: if changed.flags.overflow { none } else { @overflow },
+    is_below: @is_below and not changed.flags.carry,
+  }
 }

@@ -11,6 +11,7 @@ import ./cases { Case, blank }
 import ./code_map { CodeMap, Edge, Way }
 import ./constants { Constants }
 import ./findings { Findings }
+import ./footprints { Footprints }
 import ./needs { Need, flow_of, nothing }
 import ./program { Program }
 
@@ -38,6 +39,7 @@ data Link { later: Question, way: Way }
 pub type Tracer {
   pub readonly code: CodeMap,
   constants: Constants,
+  footprints: Footprints = Footprints(),
   findings: Findings<Goal, Answer> = Findings(),
   jumps: Map<u16, Jump> = Map(),
   changed_jumps: Set<u16> = Set(),
@@ -69,6 +71,7 @@ pub fn Tracer.add_entry(edit self, entry: u16) {
 
   @new_onward.append(@waiting_onward.swap_remove(entry) else [])
   growth = @code.add_entry(entry)
+  @footprints.add(@code, growth.nodes)
   for node in growth.nodes {
     if node.instruction is some(:write(_, place)) { @stale.extend(@constants.add_write(place)) }
     if node.instruction is some(:jump_indirect(place)) {
@@ -222,6 +225,10 @@ fn Tracer.cross(edit self, question: Question, answer: Answer, link: Link) {
   if link.way is :indirect { return @add(later, Answer { ..answer, case: blank }) }
   instruction = @instruction_at(from)
   if instruction is :call(routine) and link.way is :returning {
+    if case.past(@footprints.at(routine), later.goal.need) is some(past) {
+      return @add(later, Answer { ..answer, case: past })
+    }
+
     goal = Goal { need: question.goal.need, at_return: later.goal.need }
     return @run_routine(Question { address: routine, goal }, Caller { answer, later })
   }
