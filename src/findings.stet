@@ -19,7 +19,10 @@ fn Offsets.add(edit self, address: u16) -> Bool {
 
 type Topic<A: Key> { asked: Offsets, answers: Map<A, Offsets> }
 
-pub type Findings<Q: Key, A: Key> { pages: List<Map<Q, Topic<A>>> }
+pub type Findings<Q: Key, A: Key> {
+  pages: List<Map<Q, Topic<A>>>,
+  pub readonly size: Size = 0,  // how many questions and answers are kept
+}
 
 pub fn Findings.new<Q: Key, A: Key>() -> Findings<Q, A> {
   Findings { pages: List.filled_by(a8.memory_size / page_size, _ => Map()) }
@@ -28,7 +31,11 @@ pub fn Findings.new<Q: Key, A: Key>() -> Findings<Q, A> {
 // Returns whether the question is new there.
 pub fn Findings.ask<Q: Key + Plain, A: Key>(edit self, address: u16, question: Q) -> Bool {
   edit page = @pages[address / page_size]
-  page.get_or_insert(question, Topic { asked: Offsets {}, answers: Map() }).asked.add(address)
+  before = page.size
+  is_new =
+    page.get_or_insert(question, Topic { asked: Offsets {}, answers: Map() }).asked.add(address)
+  @size += page.size - before
+  is_new
 }
 
 // Returns whether the answer is new there. One to a question that hasn't been asked isn't kept.
@@ -39,7 +46,11 @@ pub fn Findings.add<Q: Key, A: Key + Plain>(
   answer: A,
 ) -> Bool {
   edit topic = @pages[address / page_size].get(question) else return false
-  topic.asked.has(address) and topic.answers.get_or_insert(answer, Offsets {}).add(address)
+  if not topic.asked.has(address) { return false }
+  before = topic.answers.size
+  is_new = topic.answers.get_or_insert(answer, Offsets {}).add(address)
+  @size += topic.answers.size - before
+  is_new
 }
 
 pub fn Findings.questions<Q: Key + Copy, A: Key>(self, address: u16) -> List<Q> {

@@ -147,7 +147,15 @@ fn operate<M: Runnable>(take machine: M, options: RunOptions) {
 }
 
 fn survey_of(image: a8.Image, given: [u16], marked: [Span]) -> Survey {
-  Survey(image, given, marked) catch program.MarkedEntry(entry) { fail Failure.usage("{entry}") }
+  surveyed = Survey(image, given, marked) catch program.MarkedEntry(entry) {
+    fail Failure.usage("{entry}")
+  }
+
+  if surveyed.is_cut_short {
+    Log.line("refit: warning: the paths were too many to follow, so more jumps may be open")
+  }
+
+  surveyed
 }
 
 fn print_survey(input: Path, options: SurveyOptions) {

@@ -2,7 +2,7 @@
 import ./a8 { address_text }
 import ./firmware { Span }
 import ./program { Program, add_span }
-import ./tracer { Tracer }
+import ./tracer { Tracer, max_effort }
 
 pub data Jump {
   address: u16,
@@ -16,6 +16,7 @@ pub data Survey {
   jumps: List<Jump>,
   writes: List<Write>,
   unreached: List<Span>,
+  is_cut_short: Bool,  // whether jumps may be open only because they took too much effort
 }
 
 fn writes_into_code(program: Program) -> List<Write> {
@@ -41,12 +42,17 @@ fn unreached_spans(program: Program, image: a8.Image) -> List<Span> {
   spans
 }
 
-pub fn Survey.new(image: a8.Image, given: [u16], marked: [Span] = []) -> Survey {
+pub fn Survey.new(
+  image: a8.Image,
+  given: [u16],
+  marked: [Span] = [],
+  effort: Size = max_effort,
+) -> Survey {
   start = Program(image, given, marked)
   start.refuse_marked_entries()
 
   // Each round adds all of its entry points before any is traced, so their order doesn't matter.
-  var tracer = Tracer(image, start), entries = Set<u16>(), found = copy given
+  var tracer = Tracer(image, start, effort), entries = Set<u16>(), found = copy given
   while not found.is_empty() {
     for entry in found {
       if tracer.code.node(entry).instruction is not none and entries.add(entry) {
@@ -65,6 +71,7 @@ pub fn Survey.new(image: a8.Image, given: [u16], marked: [Span] = []) -> Survey 
     jumps,
     writes: writes_into_code(program),
     unreached: unreached_spans(program, image),
+    is_cut_short: tracer.has_given_up,
     program,
   }
 }

@@ -99,10 +99,16 @@ fn check_tangle(seed: u64) -> Int {
   again = Survey(image, survey.program.entries)
   expect again.report() == survey.report() and again.program.entries == survey.program.entries
 
+  // A survey that gives up, at whatever point, is still right about what it settles.
+  hurried = Survey(image, [0], effort: 1 << Int(seed % 16))
   var taken = 0
-  for entry in survey.program.entries.first_items(8) {
-    for run in 0..4 {
+  for run in 0..4 {
+    for entry in survey.program.entries.first_items(8) {
       taken += settled_jumps_taken(survey, names, entry, seed +% u64(run))
+    }
+
+    for entry in hurried.program.entries.first_items(8) {
+      _ = settled_jumps_taken(hurried, names, entry, seed +% u64(run))
     }
   }
 
@@ -167,4 +173,21 @@ test "a limited index settles a jump with just the targets that it takes" (seed:
 test "the same, for a fixed batch of dispatches" {
   set_time_limit(120s)
   for seed in 0..200 { check_dispatch(u64(seed)) }
+}
+
+test "a survey that gives up lists all of a jump's targets or none, and still follows a word" {
+  routine = "r: cmp #2; jnc a; shl; tax; ret"
+  image = assembled("in; call r; jmi w,x; {routine}; a: jmi w; b: jmi w + 2; w: .word b, a").image
+  whole = Survey(image, [0])
+  expect not whole.is_cut_short and whole.open_jumps().is_empty()
+  var opened = 0
+  for effort in 0..40_000 by 197 {
+    hurried = Survey(image, [0], effort: effort)
+    expect hurried.jumps[1..] == whole.jumps[1..]
+    if hurried.jumps[0] == whole.jumps[0] { continue }
+    expect hurried.is_cut_short and hurried.open_jumps() == [4]
+    opened += 1
+  }
+
+  expect opened > 10
 }

@@ -15,6 +15,11 @@ import ./footprints { Footprints }
 import ./needs { Need, flow_of, nothing }
 import ./program { Program }
 
+// Paths can be tangled so as to have billions of cases, and a survey has to end within seconds.
+// The effort is a count of steps, in which keeping something counts for more, to limit the memory.
+pub const max_effort = 150_000_000
+const effort_to_keep = 16
+
 type Jump {
   place: Place,
   need: Need = nothing,
@@ -56,10 +61,13 @@ pub type Tracer {
   new_questions: List<Question> = [],
   new_answers: List<(Question, Answer)> = [],
   stale: Set<u16> = Set(),  // new jumps, and instructions that read what isn't constant after all
+
+  effort_left: Int,  // before what `findings` keeps is taken off
+  pub readonly has_given_up: Bool = false,
 }
 
-pub fn Tracer.new(image: a8.Image, program: Program) -> Tracer {
-  Tracer { code: CodeMap(program), constants: Constants(image) }
+pub fn Tracer.new(image: a8.Image, program: Program, effort: Size) -> Tracer {
+  Tracer { code: CodeMap(program), constants: Constants(image), effort_left: effort }
 }
 
 pub fn Tracer.add_entry(edit self, entry: u16) {
@@ -95,6 +103,7 @@ pub fn Tracer.trace(edit self) -> List<u16> {
 
   // Questions come first, so that few answers have to be passed on a second time.
   loop {
+    if not @has_given_up and @effort_left <= effort_to_keep * @findings.size { @give_up() }
     if @new_onward.pop() is some(onward) {
       @add_onward(onward)
     } else if @new_questions.pop() is some(question) {
@@ -122,17 +131,29 @@ pub fn Tracer.targets(self, address: u16) -> List<u16>? {
   if jump.is_open { none } else { jump.targets.keys().sorted() }
 }
 
+// From here on, nothing is known of any case that's added, and no routine is followed. Each
+// question then has at most one more answer, and that opens the jumps which were waiting for it.
+fn Tracer.give_up(edit self) {
+  @has_given_up = true
+  for _, routine in replace(edit @routines, Map()) {
+    for entrance in routine.entrances {
+      if entrance is :call(later) { @add(later, Answer { case: blank }) }
+    }
+  }
+}
+
 // Returns whether the question is new.
 fn Tracer.ask(edit self, question: Question) -> ignorable Bool {
+  @effort_left -= 1
   is_new = @findings.ask(question.address, question.goal)
   if is_new { @new_questions.push(question) }
   is_new
 }
 
 fn Tracer.add(edit self, question: Question, answer: Answer) {
-  if @findings.add(question.address, question.goal, answer) {
-    @new_answers.push((question, answer))
-  }
+  @effort_left -= 1
+  kept = if @has_given_up { Answer { case: blank } } else { answer }
+  if @findings.add(question.address, question.goal, kept) { @new_answers.push((question, kept)) }
 }
 
 fn Tracer.reconsider(edit self, address: u16) {
@@ -148,6 +169,7 @@ fn Tracer.instruction_at(self, address: u16) -> Instruction {
 }
 
 fn Tracer.trace_back(edit self, question: Question) {
+  if @has_given_up { return @add(question, Answer { case: blank }) }
   Question { address, goal } = question
   if goal.at_return is some(at_return) {
     @add_routine_need(question, at_return)
@@ -162,6 +184,7 @@ fn Tracer.trace_back(edit self, question: Question) {
 fn Tracer.cross_back(edit self, edge: Edge, goal: Goal) {
   if goal == Goal { need: nothing } { return }
   later = Question { address: edge.to, goal }
+  if @has_given_up { return @add(later, Answer { case: blank }) }
   instruction = @instruction_at(edge.from)
   if instruction is :call(routine) {
     if edge.way is :returning { return @add_entrance(routine, goal.need, :call(later)) }
@@ -176,6 +199,7 @@ fn Tracer.link(edit self, from: u16, need: Need, link: Link) {
   earlier = Question { address: from, goal: Goal { ..link.later.goal, need } }
   if link.way is not :direct or need != link.later.goal.need {
     @links.get_or_insert(earlier, []).push(link)
+    @effort_left -= effort_to_keep
   }
 
   if @ask(earlier) { return }
@@ -186,7 +210,8 @@ fn Tracer.link(edit self, from: u16, need: Need, link: Link) {
 
 fn Tracer.carry_forward(edit self, question: Question, answer: Answer) {
   Question { address, goal } = question
-  if answer.case.split(goal.need) is some(cases) {
+  if @has_given_up and goal.at_return is not none { return }
+  if not @has_given_up and answer.case.split(goal.need) is some(cases) {
     for case in cases { @add(question, Answer { ..answer, case }) }
     return
   }
@@ -225,6 +250,7 @@ fn Tracer.cross(edit self, question: Question, answer: Answer, link: Link) {
   if link.way is :indirect { return @add(later, Answer { ..answer, case: blank }) }
   instruction = @instruction_at(from)
   if instruction is :call(routine) and link.way is :returning {
+    if @has_given_up { return }
     if case.past(@footprints.at(routine), later.goal.need) is some(past) {
       return @add(later, Answer { ..answer, case: past })
     }

@@ -40,6 +40,7 @@ fn Tracer.add_entrance(edit self, address: u16, at_return: Need, entrance: Entra
   }
 
   @routines[key].entrances.push(entrance)
+  @effort_left -= effort_to_keep
   for need in copy @routines[key].needs {
     @link_entrance(entrance, Question { address, goal: Goal { need, at_return } })
   }
@@ -57,6 +58,7 @@ fn Tracer.explore(edit self, start: u16, at_return: Need) {
   var pending: List<u16> = [start]
   while pending.pop() is some(address) {
     if not @explored.get_or_insert(at_return, BitSet()).add(address) { continue }
+    @effort_left -= 1
     instruction = @code.instructions[address] else continue
     if instruction.continues() { pending.push(address +% instruction.size()) }
     match instruction {
@@ -79,6 +81,7 @@ fn Tracer.explore_jump(edit self, address: u16, at_return: Need) {
 }
 
 fn Tracer.add_onward(edit self, onward: Onward) {
+  if @has_given_up { return }
   if @code.is_entry[onward.target] {
     @add_entrance(onward.target, onward.at_return, :jump(onward.jump))
   } else {
@@ -95,6 +98,7 @@ fn Tracer.run_routine(edit self, start: Question, caller: Caller) {
   case = caller.answer.case.without_vector()
   run = u32(@runs.position_or_insert((start, case), Run {}))
   @runs.value_at(run).callers.push(caller)
+  @effort_left -= 2 * effort_to_keep
   @add(start, Answer { case, run })
   for i in 0..@runs.value_at(run).results.size {
     @resume(caller, start.goal.need, @runs.value_at(run).results.key_at(i))
@@ -103,6 +107,7 @@ fn Tracer.run_routine(edit self, start: Question, caller: Caller) {
 
 fn Tracer.finish_run(edit self, run: u32, result: Case) {
   if not @runs.value_at(run).results.add(result) { return }
+  @effort_left -= effort_to_keep
   need = @runs.key_at(run).0.goal.need
   for i in 0..@runs.value_at(run).callers.size {
     @resume(@runs.value_at(run).callers[i], need, result)

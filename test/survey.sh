@@ -1,0 +1,77 @@
+#!/bin/sh
+# Surveys images that fill the old machine's 64 KiB, each in a shape that could make a survey slow.
+set -eu
+
+# Takes the assembly source on standard input, and the last line that survey should print.
+check() {
+  { cat; printf '.org 0xffff\nhalt\n'; } | tr ';' '\n' > source
+  "$PROGRAM" assemble source -o image > labels
+  "$PROGRAM" survey image -e 0 > report 2> warnings
+  test "$(tail -n 1 report)" = "jumps: $1"
+}
+
+# The same, and the port has to send what the original does.
+port() {
+  check "$1"
+  test ! -s warnings
+  "$PROGRAM" translate image -o firmware -e 0 --find-targets > summary
+  "$PROGRAM" run-old image < input > old
+  "$PROGRAM" run firmware < input > new
+  test -s old
+  cmp old new
+}
+
+awk 'BEGIN { for (i = 0; i < 30000; i++) printf "a" }' > input
+
+# Each jump is only found by way of the one before, so there are thousands of rounds.
+awk 'BEGIN {
+  for (i = 0; i < 5000; i++) print "c" i ": in;out;and #2;tax;jmi w" i ",x;w" i ": .word c" i + 1 ", 0"
+  print "c5000: halt"
+}' | port '5000 settled, 0 open'
+
+# Each round adds one target to the same jump.
+awk 'BEGIN {
+  for (i = 0; i < 9000; i++) print "c" i ": lda #<c" i + 1 ";ldx #>c" i + 1 ";jmp go"
+  print "c9000: halt;go: sta 0xfff0;stx 0xfff1;call send;jmi 0xfff0;send: out;ret"
+}' | port '1 settled, 0 open'
+
+# Each round reopens the jump before.
+awk 'BEGIN {
+  for (i = 1; i <= 7000; i++) print "c" i ": out;sta w" i - 1 ";jmi w" i ";w" i ": .word c" i + 1
+  print "c7001: halt;w0: .byte 0"
+}' | port '1 settled, 6999 open'
+
+# All 256 values of an index are held through 15,000 forks before it's limited.
+awk 'BEGIN {
+  print "in;tax"
+  for (i = 0; i < 15000; i++) print "in;jz c" i ";c" i ":"
+  print "cpx #98;jnc 0;jmi table,x;table:"
+  for (i = 0; i < 50; i++) print ".word 0"
+}' | check '1 settled, 0 open'
+
+# Indexes are held across 2,000 routines, which all share a long ending.
+awk 'BEGIN {
+  for (i = 0; i < 2000; i++) print "in;and #2;tax;call r" i ";jz c" i ";jmi table,x;c" i ":"
+  print "halt;table: .word 0, 0"
+  for (i = 0; i < 2000; i++) print "r" i ": jmp ending"
+  print "ending:"
+  for (i = 0; i < 30000; i++) print "nop"
+  print "out;ret"
+}' | port '2000 settled, 0 open'
+
+# 256 vectors are all stored at the start, and only used at the end.
+awk 'BEGIN {
+  for (i = 0; i < 256; i++) print "lda #<c" i ";sta " 64000 + 2 * i ";lda #>c" i ";sta " 64001 + 2 * i
+  for (i = 0; i < 14000; i++) print "in;jz f" i ";f" i ":"
+  for (i = 0; i < 256; i++) print "in;jnz d" i ";jmi " 64000 + 2 * i ";d" i ":"
+  for (i = 0; i < 256; i++) print "c" i ": out"
+  print "halt"
+}' | port '256 settled, 0 open'
+
+# A routine can turn any index into any other, in every part of it, which is too much to follow.
+awk 'BEGIN {
+  print "in;tax;call r;cpx #1;jnc 0;jmi table,x;table: .word 0;r:"
+  for (i = 0; i < 13000; i++) print "in;jz c" i ";inx;c" i ":"
+  print "ret"
+}' | check '0 settled, 1 open'
+grep -q 'too many to follow' warnings
