@@ -1,6 +1,8 @@
 // One way that things can stand on a path to an indirect jump. An index that isn't known is split
 // into a case for each of its values. Each is then worked out just as the old machine would, so
 // copies, shifts, sums and branches need no rules of their own.
+part cases_proofs
+
 import ./a8 { Condition, Flag, Instruction }
 import ./a8_machine { Registers }
 import ./constants { can_reach }
@@ -11,8 +13,8 @@ import ./needs { Need, Register, flow_of, register_stored }
 // Where a byte came from. That decides whether a jump may rely on it, and not what it is.
 pub table Kind | is_known: Bool | is_limited: Bool {
   unknown      | false          | false
-  fresh        | false          | false  // just made from something unknown, so Z says whether it's zero
-  masked       | false          | false  // the same, but by `and` with the constant that's in `value`
+  fresh        | false          | false  // just made from an unknown, so Z says whether it's zero
+  masked       | false          | false  // the same, but by `and` with the constant in `value`
   constant     | true           | true
   limited      | true           | true
   loose        | true           | false  // from an index that hasn't been limited yet
@@ -103,9 +105,21 @@ pub fn Case.split(self, need: Need) -> List<Case>? {
 }
 
 fn Case.each_value(self, register: Register) -> List<Case> {
+  claim every value: u8 {
+    if @byte(register).kind is not :masked or value & @byte(register).value == value {
+      result.has(@with_value(register, value))
+    }
+  }
+
   Byte { kind, value: mask } = @byte(register)
   var cases = List<Case>()
   for number in 0..256 {
+    invariant every done: u8 {
+      if done < number and (kind is not :masked or done & mask == done) {
+        cases.has(@with_value(register, done))
+      }
+    }
+
     value = u8(number)
     if kind is :masked and value & mask != value { continue }
     var case = self

@@ -29,6 +29,10 @@ pub fn can_reach(write: Place, address: u16) -> Bool { address -% write.address 
 
 // Returns the instructions that relied on something which this write could change.
 pub fn Constants.add_write(edit self, place: Place) -> List<u16> {
+  claim every address: u16 {
+    @is_constant[address] == ((old @is_constant)[address] and not can_reach(place, address))
+  }
+
   var misled = List<u16>()
   if place.mode is :pointer {
     @has_pointer_write = true

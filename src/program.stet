@@ -153,6 +153,10 @@ pub fn Program.index_of(self, address: u16) -> Size {
   @nodes.partition_point(node => node.address < address)
 }
 
+pub fn Program.can_translate(self, address: u16) -> Bool {
+  node_at(@memory, @is_marked, address).instruction is not none
+}
+
 pub spec fn covers(node: Node, address: u16) -> Bool {
   (Int(address) - node.address).floor_mod(a8.memory_size) < node.size()
 }

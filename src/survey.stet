@@ -1,6 +1,6 @@
 // Finds an image's entry points, by following its indirect jumps, and reports what that leaves.
 import ./a8 { address_text }
-import ./firmware { Span }
+import ./firmware { Span, is_in_spans }
 import ./program { Program, add_span }
 import ./tracer { Tracer, max_effort }
 
@@ -20,6 +20,15 @@ pub data Survey {
 }
 
 fn writes_into_code(program: Program) -> List<Write> {
+  claim every write: Write {
+    result.has(write)
+      == (program.is_code(write.written) and any node in program.nodes {
+        node.address == write.address
+          and node.instruction is some(:write(_, place))
+          and place == a8.Place { mode: :direct, address: write.written }
+      })
+  }
+
   program.nodes.filter_map(node => {
     some(:write(_, place)) = node.instruction else return none
     if place.mode is :direct and program.is_code(place.address) {
@@ -31,6 +40,11 @@ fn writes_into_code(program: Program) -> List<Write> {
 }
 
 fn unreached_spans(program: Program, image: a8.Image) -> List<Span> {
+  claim every address: u16 {
+    is_in_spans(result, address)
+      == (address < image.size and not program.is_code(address) and not program.is_marked[address])
+  }
+
   var spans = List<Span>()
   for at in 0..image.size {
     address = u16(at)
@@ -42,28 +56,45 @@ fn unreached_spans(program: Program, image: a8.Image) -> List<Span> {
   spans
 }
 
+// Each round adds all of its entry points before any is traced, so their order doesn't matter.
+fn find_entries(edit tracer: Tracer, start: Program) -> List<u16> {
+  claim every entry in start.entries { result.has(entry) }
+  claim every entry in result { start.entries.has(entry) or start.can_translate(entry) }
+
+  var entries = copy start.entries
+  for entry in entries { tracer.add_entry(entry) }
+  loop {
+    found = tracer.trace()
+    if found.is_empty() { return entries }
+    for target in found {
+      if start.can_translate(target) and not tracer.code.is_entry[target] {
+        tracer.add_entry(target)
+        entries.push(target)
+      }
+    }
+  }
+}
+
 pub fn Survey.new(
   image: a8.Image,
   given: [u16],
   marked: [Span] = [],
   effort: Size = max_effort,
 ) -> Survey {
+  claim fails == Program(image, given, marked).has_marked_entry()
+  claim if succeeds {
+    every entry in given { result.program.entries.has(entry) }
+  }
+
+  // So a marked target never gets a translation refused.
+  claim if succeeds { not result.program.has_marked_entry() }
+
   start = Program(image, given, marked)
   start.refuse_marked_entries()
 
-  // Each round adds all of its entry points before any is traced, so their order doesn't matter.
-  var tracer = Tracer(image, start, effort), entries = Set<u16>(), found = copy given
-  while not found.is_empty() {
-    for entry in found {
-      if tracer.code.node(entry).instruction is not none and entries.add(entry) {
-        tracer.add_entry(entry)
-      }
-    }
-
-    found = tracer.trace()
-  }
-
-  program = Program(image, entries.keys(), marked)
+  var tracer = Tracer(image, start, effort)
+  entries = find_entries(edit tracer, start)
+  program = Program(image, entries, marked)
   jumps = program.nodes
     .filter(node => node.instruction is some(:jump_indirect(_)))
     .map(node => Jump { address: node.address, targets: tracer.targets(node.address) })

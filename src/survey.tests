@@ -95,6 +95,10 @@ fn check_tangle(seed: u64) -> Int {
   assembler.Assembled { image, names } = assembler.assemble(jump_samples.tangle(seed))
   survey = Survey(image, [0])
 
+  for jump in survey.jumps {
+    expect (jump.targets else []).all(target => survey.program.entries.has(target))
+  }
+
   // Adding to what was known comes to the same as starting again.
   again = Survey(image, survey.program.entries)
   expect again.report() == survey.report() and again.program.entries == survey.program.entries
