@@ -54,12 +54,13 @@ pub type Tracer {
 
   routines: Map<(u16, Need), Routine> = Map(),  // by address, and what's needed at the return
   explored: Map<Need, BitSet> = Map(),          // their code, by what's needed at the return
-  runs: Map<(Question, Case), Run> = Map(),     // by how they start
+  runs: Map<(Question, RunFor), Run> = Map(),   // by how they start
 
   waiting_onward: Map<u16, List<Onward>> = Map(),  // by a target that isn't an entry point yet
   new_onward: List<Onward> = [],
   new_questions: List<Question> = [],
   new_answers: List<(Question, Answer)> = [],
+  new_calls: List<(Question, Caller)> = [],
   stale: Set<u16> = Set(),  // new jumps, and instructions that read what isn't constant after all
 
   effort_left: Int,  // before what `findings` keeps is taken off
@@ -101,16 +102,19 @@ pub fn Tracer.trace(edit self) -> List<u16> {
     @reconsider(address)
   }
 
-  // Questions come first, so that few answers have to be passed on a second time.
+  // Questions come first, so that few answers have to be passed on a second time. Calls come last,
+  // so that one run's results are known before another starts.
   loop {
     if not @has_given_up and @effort_left <= effort_to_keep * @findings.size { @give_up() }
     if @new_onward.pop() is some(onward) {
       @add_onward(onward)
     } else if @new_questions.pop() is some(question) {
       @trace_back(question)
-    } else {
-      (question, answer) = @new_answers.pop() else break
+    } else if @new_answers.pop() is some((question, answer)) {
       @carry_forward(question, answer)
+    } else {
+      (start, caller) = @new_calls.pop() else break
+      @run_routine(start, caller)
     }
   }
 
@@ -250,13 +254,12 @@ fn Tracer.cross(edit self, question: Question, answer: Answer, link: Link) {
   if link.way is :indirect { return @add(later, Answer { ..answer, case: blank }) }
   instruction = @instruction_at(from)
   if instruction is :call(routine) and link.way is :returning {
-    if @has_given_up { return }
     if case.past(@footprints.at(routine), later.goal.need) is some(past) {
       return @add(later, Answer { ..answer, case: past })
     }
 
     goal = Goal { need: question.goal.need, at_return: later.goal.need }
-    return @run_routine(Question { address: routine, goal }, Caller { answer, later })
+    return @new_calls.push((Question { address: routine, goal }, Caller { answer, later }))
   }
 
   if instruction is :branch(condition, target) and case.takes(condition) is some(is_taken) {

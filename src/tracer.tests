@@ -205,3 +205,16 @@ test "a pointer may be taken to leave a table alone, but not the word that says 
   expect targets("sta (p),x; ldx #2; j: jmi t,x") == "t1"
   expect targets("sta (p),x; ldx #2; j: jmi (p),x") == "open"
 }
+
+test "a routine that makes many indexes out of each still keeps its callers apart" {
+  count_up = "r: in; jz s; cpx #99; jnc s; inx; inx; jmp r; s: ret"
+  call = each("call r", "call outer")
+  other = "in; and #6; tax; {call}; cpx #8; jnc a; jmi t,x"
+  from_four = "in; and #6; add #4; tax; {call}; cpx #8; jnc end"
+  expect targets("{other}; a: {from_four}; j: jmi t,x; outer: call r; ret; {count_up}") == "t2 t3"
+}
+
+test "each of a vector's values is held across a routine that makes many indexes" {
+  count_up = "r: in; jz s; inx; jmp r; s: ret"
+  expect targets("in; and #3; tax; {look_up}; call r; j: jmi v; {count_up}") == "t0 t1 t2 t3"
+}

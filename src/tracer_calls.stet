@@ -19,6 +19,18 @@ data Caller { answer: Answer, later: Question }
 
 type Run { results: Set<Case> = Set(), callers: List<Caller> = [] }
 
+// A routine that makes many cases out of each would repeat that work in every run. So once a call
+// has started a run with `many_results`, the rest of its cases share one that's for it alone.
+type RunFor = case(Case) | call(Caller)
+
+const many_results = 16
+
+// Keeps only what it takes to resume the caller.
+fn Caller.for_any_index(self) -> Caller {
+  Case { low, high, .. } = @answer.case
+  Caller { ..self, answer: Answer { ..@answer, case: Case { low, high } } }
+}
+
 const call_size = a8.Instruction.call(0).size()
 
 // `start` is a question at the start of a routine.
@@ -95,8 +107,14 @@ fn Tracer.may_go_anywhere(edit self, address: u16) -> Bool {
 }
 
 fn Tracer.run_routine(edit self, start: Question, caller: Caller) {
+  if @has_given_up { return }
   case = caller.answer.case.without_vector()
-  run = u32(@runs.position_or_insert((start, case), Run {}))
+  if not @runs.has((start, :case(case)))
+      and @runs.position((start, :call(caller.for_any_index()))) is some(shared_run) {
+    return @add(start, Answer { case, run: u32(shared_run) })
+  }
+
+  run = u32(@runs.position_or_insert((start, :case(case)), Run {}))
   @runs.value_at(run).callers.push(caller)
   @effort_left -= 2 * effort_to_keep
   @add(start, Answer { case, run })
@@ -108,9 +126,14 @@ fn Tracer.run_routine(edit self, start: Question, caller: Caller) {
 fn Tracer.finish_run(edit self, run: u32, result: Case) {
   if not @runs.value_at(run).results.add(result) { return }
   @effort_left -= effort_to_keep
-  need = @runs.key_at(run).0.goal.need
+  start = @runs.key_at(run).0
+  if @runs.value_at(run).results.size == many_results {
+    first = @runs.value_at(run).callers[0].for_any_index()
+    _ = @runs.position_or_insert((start, :call(first)), Run { callers: [first] })
+  }
+
   for i in 0..@runs.value_at(run).callers.size {
-    @resume(@runs.value_at(run).callers[i], need, result)
+    @resume(@runs.value_at(run).callers[i], start.goal.need, result)
   }
 }
 

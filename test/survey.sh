@@ -68,10 +68,25 @@ awk 'BEGIN {
   print "halt"
 }' | port '256 settled, 0 open'
 
-# A routine can turn any index into any other, in every part of it, which is too much to follow.
+# A routine can turn any index into any other, in every part of it.
 awk 'BEGIN {
   print "in;tax;call r;cpx #1;jnc 0;jmi table,x;table: .word 0;r:"
   for (i = 0; i < 13000; i++) print "in;jz c" i ";inx;c" i ":"
+  print "ret"
+}' | check '1 settled, 0 open'
+
+# So can each of 1,000 routines in a row.
+awk 'BEGIN {
+  for (i = 0; i < 1000; i++) print "call r" i
+  print "cpx #1;jnc 0;jmi table,x;table: .word 0"
+  for (i = 0; i < 1000; i++) print "r" i ": in;jz c" i ";inx;jmp r" i ";c" i ": ret"
+}' | check '1 settled, 0 open'
+
+# A long routine like that is called from 1,000 places, which is too much to follow.
+awk 'BEGIN {
+  for (i = 0; i < 1000; i++) print "call r"
+  print "cpx #1;jnc 0;jmi table,x;table: .word 0;r:"
+  for (i = 0; i < 12000; i++) print "in;jz c" i ";inx;c" i ":"
   print "ret"
 }' | check '0 settled, 1 open'
 grep -q 'too many to follow' warnings
