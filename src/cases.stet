@@ -202,10 +202,10 @@ pub fn Case.after(self, instruction: Instruction, operand: u8?, need: Need) -> C
     next.is_below = is_compare and kind is :loose and registers.carry
   }
 
-  if instruction is :write(write, place) {
+  if instruction is :write(write, place) and need.vector is some(vector) {
     stored = register_stored(write, place).map(register => @byte(register)) else Byte {}
-    if need.low and can_reach(place, need.vector) { next.low = stored }
-    if need.high and can_reach(place, need.vector +% 1) { next.high = stored }
+    if need.low and can_reach(place, vector) { next.low = stored }
+    if need.high and can_reach(place, vector +% 1) { next.high = stored }
   }
 
   to = flow_of(instruction).to else return next
@@ -229,8 +229,7 @@ pub fn Case.without_vector(self) -> Case {
 // The case after a routine, unless that could change what's needed or learn from what's known.
 pub fn Case.past(self, routine: Footprint, need: Need) -> Case? {
   Footprint { used, changed } = routine
-  is_involved = need.low
-    or need.high
+  is_involved = need.vector is not none
     or (changed.a and need.a is not :unneeded)
     or (changed.x and need.x is not :unneeded)
     or (changed.flags.carry and need.carry)
@@ -242,6 +241,8 @@ pub fn Case.past(self, routine: Footprint, need: Need) -> Case? {
   Case {
     a: if changed.a { Byte {} } else { @a },
     x: if changed.x { Byte {} } else { @x },
+    low: @low,
+    high: @high,
     carry: if changed.flags.carry { none } else { @carry },
     zero: if changed.flags.zero { none } else { @zero },
     overflow: if changed.flags.overflow { none } else { @overflow },

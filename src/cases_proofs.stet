@@ -21,8 +21,10 @@ spec fn Case.describes(self, machine: Machine, need: Need) -> Bool {
     and (if @carry is some(carry) { carry == registers.carry })
     and (if @zero is some(zero) { zero == registers.zero })
     and (if @overflow is some(overflow) { overflow == registers.overflow })
-    and (if need.low and @low.kind.is_known { @low.value == machine.memory[need.vector] })
-    and (if need.high and @high.kind.is_known { @high.value == machine.memory[need.vector +% 1] })
+    and (if need.vector is some(vector) {
+      (if need.low and @low.kind.is_known { @low.value == machine.memory[vector] })
+        and (if need.high and @high.kind.is_known { @high.value == machine.memory[vector +% 1] })
+    })
 }
 
 spec fn Case.with_value(self, register: Register, value: u8) -> Case {
@@ -51,7 +53,7 @@ pub fn after_is_true(
   }
 
   proved require if instruction is :write(_, place) and place.mode is :pointer {
-    machine.address_of(place) -% need.vector > 1
+    if need.vector is some(vector) { machine.address_of(place) -% vector > 1 }
   }
 
   claim if result {

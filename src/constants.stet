@@ -17,7 +17,7 @@ pub fn Constants.new(image: a8.Image) -> Constants {
 
 // How many bytes a write can reach, from its address on. One through a pointer is taken to reach
 // no table or vector.
-fn reach_of(place: Place) -> u16 {
+pub fn reach_of(place: Place) -> u16 {
   match place.mode {
     :direct => 1
     :indexed => 256

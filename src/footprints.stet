@@ -1,7 +1,9 @@
-// Which registers and flags the code from each address can touch, up to its routine's return. Most
-// routines have nothing to do with the index that's held across them, and then needn't be run.
+// What the code from each address can touch, up to its routine's return. Most routines have nothing
+// to do with the index or the vector that's held across them, and then needn't be run.
+import bitset { BitSet }
 import ./a8 { Instruction }
 import ./code_map { CodeMap }
+import ./constants { reach_of }
 import ./flags { FlagSet, all_flags, flags_read, flags_set, no_flags }
 import ./needs { flow_of }
 import ./program { Node }
@@ -36,7 +38,10 @@ fn footprint_of(instruction: Instruction) -> Footprint {
   }
 }
 
-pub type Footprints { by_address: List<Footprint> }
+pub type Footprints {
+  by_address: List<Footprint>,
+  written: Map<u16, BitSet?> = Map(),  // for the routines that have been asked about
+}
 
 pub fn Footprints.new() -> Footprints {
   Footprints { by_address: List.filled(a8.memory_size, Footprint {}) }
@@ -57,4 +62,29 @@ pub fn Footprints.add(edit self, code: CodeMap, nodes: [Node]) {
     @by_address[node.address] = whole
     for edge in code.edges_into[node.address] { pending.push(code.node(edge.from)) }
   }
+}
+
+// Returns none if the routine has an indirect jump, and so could write anything.
+fn bytes_written(code: CodeMap, routine: u16) -> BitSet? {
+  var written = BitSet(), seen = BitSet(), pending: List<u16> = [routine]
+  while pending.pop() is some(address) {
+    if not seen.add(address) { continue }
+    instruction = code.instructions[address] else continue
+    if instruction is :jump_indirect(_) { return none }
+    if instruction is :write(_, place) {
+      end = Int(place.address) + reach_of(place)
+      _ = written.add_range(place.address, min(end, a8.memory_size))
+      if end > a8.memory_size { _ = written.add_range(0, end - a8.memory_size) }
+    }
+
+    if instruction.target() is some(target) { pending.push(target) }
+    if instruction.continues() { pending.push(address +% instruction.size()) }
+  }
+
+  written
+}
+
+// Leaves out writes through a pointer.
+pub fn Footprints.can_write(edit self, code: CodeMap, routine: u16, address: u16) -> Bool {
+  @written.get_or_insert_by(routine, () => bytes_written(code, routine))?.has(address) else true
 }

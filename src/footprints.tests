@@ -26,3 +26,16 @@ test footprint {
   "call 9; ret"            => "x/xz"
   "jmi 0"                  => "/axczv"
 }
+
+fn writes(lines: Str, address: u16) -> Bool {
+  image = assembler.assemble(lines.replace(";", "\n")).image
+  var code = CodeMap(Program(image, [0])), footprints = Footprints()
+  _ = code.add_entry(0)
+  footprints.can_write(code, 0, address)
+}
+
+test "the bytes that a routine can write" {
+  expect writes(each("sta 99; ret", "jz 4; ret; inc 99", "call 4; ret; stx 99,x", "jmi 0"), 99)
+  expect not writes(each("sta 98; sta 100,x; ret", "ret; sta 99", "sta (99),x"), 99)
+  expect writes("dec 0xff64,x", 99) and not writes("dec 0xff63,x", 99)
+}

@@ -15,7 +15,10 @@ pub data Need {
   carry: Bool = false,
   low: Bool = false,
   high: Bool = false,
-  vector: u16 = 0,  // the address of `low`, or 0 if neither byte is needed, so that jumps can share
+
+  // The address of `low`. So that jumps can share their work, it's none if neither byte is needed,
+  // and inside a routine that can't write them.
+  vector: u16? = none,
 }
 
 pub const nothing = Need {}
@@ -38,6 +41,10 @@ fn Need.add(edit self, register: Register, role: Role) {
   if @role(register) is not :index { @set_role(register, role) }
 }
 
+pub fn Need.with_vector(self, vector: u16?) -> Need {
+  Need { ..self, vector: if @low or @high { vector } else { none } }
+}
+
 // The register that's sure to be in each byte that an instruction can reach.
 pub fn register_stored(write: a8.Write, place: a8.Place) -> Register? {
   if place.mode is not :direct { return none }
@@ -49,9 +56,10 @@ pub fn register_stored(write: a8.Write, place: a8.Place) -> Register? {
 }
 
 fn Need.before_write(self, write: a8.Write, place: a8.Place) -> Need {
-  low = @low and not can_reach(place, @vector)
-  high = @high and not can_reach(place, @vector +% 1)
-  var earlier = Need { ..self, low, high, vector: if low or high { @vector } else { 0 } }
+  vector = @vector else return self
+  low = @low and not can_reach(place, vector)
+  high = @high and not can_reach(place, vector +% 1)
+  var earlier = Need { ..self, low, high }.with_vector(vector)
   if earlier != self and register_stored(write, place) is some(register) {
     earlier.add(register, :vector_byte)
   }

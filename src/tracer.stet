@@ -191,7 +191,10 @@ fn Tracer.cross_back(edit self, edge: Edge, goal: Goal) {
   if @has_given_up { return @add(later, Answer { case: blank }) }
   instruction = @instruction_at(edge.from)
   if instruction is :call(routine) {
-    if edge.way is :returning { return @add_entrance(routine, goal.need, :call(later)) }
+    if edge.way is :returning {
+      return @add_entrance(routine, @need_inside(routine, goal.need), :call(later))
+    }
+
     if goal.at_return is not none { return }
   }
 
@@ -254,11 +257,12 @@ fn Tracer.cross(edit self, question: Question, answer: Answer, link: Link) {
   if link.way is :indirect { return @add(later, Answer { ..answer, case: blank }) }
   instruction = @instruction_at(from)
   if instruction is :call(routine) and link.way is :returning {
-    if case.past(@footprints.at(routine), later.goal.need) is some(past) {
+    at_return = @need_inside(routine, later.goal.need)
+    if case.past(@footprints.at(routine), at_return) is some(past) {
       return @add(later, Answer { ..answer, case: past })
     }
 
-    goal = Goal { need: question.goal.need, at_return: later.goal.need }
+    goal = Goal { need: question.goal.need.with_vector(at_return.vector), at_return }
     return @new_calls.push((Question { address: routine, goal }, Caller { answer, later }))
   }
 
@@ -297,7 +301,7 @@ fn Tracer.aim(edit self, address: u16) {
   if place.mode is :direct {
     low = @constants.byte(place.address, address) is none
     high = @constants.byte(place.address +% 1, address) is none
-    need = Need { low, high, vector: if low or high { place.address } else { 0 } }
+    need = Need { low, high }.with_vector(place.address)
   }
 
   if @ask(Question { address, goal: Goal { need } }) {

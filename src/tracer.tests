@@ -218,3 +218,13 @@ test "each of a vector's values is held across a routine that makes many indexes
   count_up = "r: in; jz s; inx; jmp r; s: ret"
   expect targets("in; and #3; tax; {look_up}; call r; j: jmi v; {count_up}") == "t0 t1 t2 t3"
 }
+
+test "vectors that are held across the same routine stay apart" {
+  routine = each("out; ret", "cpx #3; jnc end; ret", "call s; s: txa; ret")
+  set_other = "lda #<t3; sta v + 2; lda #>t3; sta v + 3"
+  both = "{set_other}; cpx #2; jnc end; {look_up}; call r; in; jz a"
+  expect targets("{both}; j: jmi v; a: jmi v + 2; r: {routine}") == "t0 t1"
+  expect targets("{both}; jmi v; a:; j: jmi v + 2; r: {routine}") == "t3"
+  expect targets("{both}; j: jmi v; a: jmi v + 2; r: inc v + 2; {routine}") == "t0 t1"
+  expect targets("{both}; jmi v; a:; j: jmi v + 2; r: inc v + 3; {routine}") == "open"
+}

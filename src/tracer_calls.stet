@@ -33,11 +33,21 @@ fn Caller.for_any_index(self) -> Caller {
 
 const call_size = a8.Instruction.call(0).size()
 
+// What's needed at a routine's return, if this is needed after the call.
+fn Tracer.need_inside(edit self, routine: u16, need: Need) -> Need {
+  vector = need.vector else return need
+  is_at_risk = (need.low and @footprints.can_write(@code, routine, vector))
+    or (need.high and @footprints.can_write(@code, routine, vector +% 1))
+  if is_at_risk { need } else { need.with_vector(none) }
+}
+
 // `start` is a question at the start of a routine.
 fn Tracer.link_entrance(edit self, entrance: Entrance, start: Question) {
   match entrance {
-    :call(later) =>
-      @link(later.address -% call_size, start.goal.need, Link { later, way: :returning })
+    :call(later) => {
+      need = start.goal.need.with_vector(later.goal.need.vector)
+      @link(later.address -% call_size, need, Link { later, way: :returning })
+    }
     :jump(address) => @link(address, nothing, Link { later: start, way: :indirect })
   }
 }

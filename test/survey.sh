@@ -68,6 +68,17 @@ awk 'BEGIN {
   print "halt"
 }' | port '256 settled, 0 open'
 
+# 1,800 vectors are each held across the same long routine.
+awk 'BEGIN {
+  for (i = 0; i < 1800; i++) {
+    v = 60000 + 2 * i
+    print "c" i ": lda #<c" i + 1 ";sta " v ";lda #>c" i + 1 ";sta " v + 1 ";call r;jmi " v
+  }
+  print "c1800: halt;r:"
+  for (i = 0; i < 30000; i++) print "nop"
+  print "out;ret"
+}' | port '1800 settled, 0 open'
+
 # A routine can turn any index into any other, in every part of it.
 awk 'BEGIN {
   print "in;tax;call r;cpx #1;jnc 0;jmi table,x;table: .word 0;r:"
