@@ -172,21 +172,22 @@ fn Tracer.instruction_at(self, address: u16) -> Instruction {
   @code.instructions[address] else panic("only a translated instruction leads anywhere")
 }
 
+// The blank case stands for every other, so there's no need to look further back.
+fn Tracer.starts_blank(self, address: u16, goal: Goal) -> Bool {
+  goal.at_return is none and (goal.need == nothing or @code.is_entry[address])
+}
+
 fn Tracer.trace_back(edit self, question: Question) {
   if @has_given_up { return @add(question, Answer { case: blank }) }
   Question { address, goal } = question
-  if goal.at_return is some(at_return) {
-    @add_routine_need(question, at_return)
-  } else if goal.need == nothing or @code.is_entry[address] {
-    @add(question, Answer { case: blank })
-  }
-
+  if @starts_blank(address, goal) { return @add(question, Answer { case: blank }) }
+  if goal.at_return is some(at_return) { @add_routine_need(question, at_return) }
   for i in 0..@code.edges_into[address].size { @cross_back(@code.edges_into[address][i], goal) }
 }
 
 // Asks for what's needed at the start of an edge, if this is the goal at its end.
 fn Tracer.cross_back(edit self, edge: Edge, goal: Goal) {
-  if goal == Goal { need: nothing } { return }
+  if @starts_blank(edge.to, goal) { return }
   later = Question { address: edge.to, goal }
   if @has_given_up { return @add(later, Answer { case: blank }) }
   instruction = @instruction_at(edge.from)

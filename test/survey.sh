@@ -14,7 +14,7 @@ check() {
 port() {
   check "$1"
   test ! -s warnings
-  "$PROGRAM" translate image -o firmware -e 0 --find-targets > summary
+  "$PROGRAM" translate image -o firmware -e 0 --find-targets > summary 2> warnings
   "$PROGRAM" run-old image < input > old
   "$PROGRAM" run firmware < input > new
   test -s old
@@ -101,3 +101,8 @@ awk 'BEGIN {
   print "ret"
 }' | check '0 settled, 1 open'
 grep -q 'too many to follow' warnings
+
+# An entry point after the calls spares the survey from following them.
+"$PROGRAM" survey image -e 0 -e 3000 > report 2> warnings
+test "$(tail -n 1 report)" = 'jumps: 1 settled, 0 open'
+test ! -s warnings
