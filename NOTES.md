@@ -7,6 +7,10 @@
    or `jmi (base),x`. Rule 9 is kept: once any write through a pointer is reached, those bytes aren't
    trusted. Nor is an indirect jump inside a routine, which might then go to any entry point and
    return from there.
+2. Which gives way when a jump has to be settled, but that would take more than seconds? Exact
+   targets can take billions of steps, as when a recursive routine changes the index. The time is
+   kept: after a fixed effort, `survey` and `--find-targets` warn, before any other warning, and
+   leave open the jumps that they hadn't finished with. The exit code is unchanged, and rule 9 holds.
 
 ## Rules that must always hold
 1. Translated firmware sends the same bytes, leaves the same memory and stops for the same reason as

@@ -11,7 +11,7 @@ and sends it three readings:
 
     $ cp tmp/main tmp/refit && cd tmp
     $ ./refit assemble ../examples/panel.asm -o panel.a8 > labels
-    $ ./refit translate panel.a8 -o panel.r32 -e 0 -e 0x1a -e 0x51 -e 0x60 -e 0x7a
+    $ ./refit translate panel.a8 -o panel.r32 -e 0 --find-targets
     A8:  106 instructions in 262 bytes
     R32: 162 instructions in 504 bytes, with the address table
     instructions that only imitate flags: 8
@@ -22,19 +22,95 @@ and sends it three readings:
 
 | Command | Does |
 |-|-|
-| `translate IMAGE -o FILE -e ADDRESS...` | Translates all the code that the entry points lead to. `--listing` prints it beside the old code, and `--data RANGE` marks addresses that aren't code |
+| `translate IMAGE -o FILE -e ADDRESS...` | Translates all the code that the entry points lead to. `--find-targets` adds the entry points that `survey` finds, `--listing` prints it beside the old code, and `--data RANGE` marks addresses that aren't code |
+| `survey IMAGE -e ADDRESS...` | Lists where each indirect jump can go, the direct writes into code, and the bytes that aren't reached. It takes `--data` too |
 | `run FILE`, `run-old IMAGE` | Runs it on the R32 or the A8, with the serial line on standard input and output. They take `-e ADDRESS` (0 by default), `--max-steps N` and `--stats` |
 | `assemble SOURCE -o IMAGE` | Makes an A8 image to try, and prints its labels |
 
-Give an `-e` for each address that the firmware starts at, or that an indirect jump goes to. A jump
-to any other stops with an error that names the address. With `--any-target`, a jump can go to any
-translated instruction, and the output is larger.
+Give an `-e` for each address that the firmware starts at. An indirect jump can only go to an entry
+point, given or found, and a jump to any other address stops with an error that names it. With
+`--any-target`, a jump can go to any translated instruction, and the output is larger.
 
 A direct write into code gets the translation refused. One through an index or a pointer stops the
 translated firmware just before the write.
 
 The exit code is 1 for a refusal, a mistake in the source or a run that ends in an error, and 2 for
 an option or a file that can't be used.
+
+## Where the indirect jumps go
+`survey` works out where each indirect jump can go, and follows the code there too, until it finds
+no more:
+
+    $ ./refit survey panel.a8 -e 0
+    jump 0x0010: 0x001a 0x0051 0x0060 0x007a
+    unreached 0x0106-0x0161
+    jumps: 1 settled, 0 open
+
+So `--find-targets` made the same file as `-e 0x1a -e 0x51 -e 0x60 -e 0x7a` would have. The
+`unreached` bytes are neither code nor marked, and here they're the panel's tables and messages. A
+line such as `write 0x0006: 0x0017` is a direct write into code, which gets a translation refused.
+
+### An open jump
+A jump is *settled* if all its targets are known, and otherwise *open*. refit never guesses a
+table's length, so this jump, whose index comes straight from the input, is open:
+
+    $ ./refit assemble ../examples/tables.asm -o tables.a8 > labels
+    $ ./refit survey tables.a8 -e 0x3b
+    jump 0x003e: open
+    unreached 0x0000-0x003a
+    unreached 0x0041-0x0115
+    jumps: 0 settled, 1 open
+    $ ./refit translate tables.a8 -o tables.r32 -e 0x3b --find-targets
+    refit: warning: the jump at 0x003e is open, and would stop the firmware if its target isn't an entry point
+    ...
+    $ printf '\001' | ./refit run tables.r32 -e 0x3b
+    refit: stopped: jump to 0x0010, which isn't a translated entry point
+
+Find its targets by hand, and give each an `-e`. `--listing` shows which table or vector it reads,
+any missing code is among the `unreached` bytes, and a run that stops names one target. Then survey
+again, since the new code may have jumps of its own:
+
+    $ ./refit survey tables.a8 -e 0x3b -e 0x10
+    jump 0x000d: 0x0010 0x0016
+    jump 0x002e: 0x0035 0x0100
+    jump 0x003e: open
+    ...
+    $ ./refit translate tables.a8 -o tables.r32 -e 0x3b -e 0x10 --find-targets
+    ...
+    $ printf '\001' | ./refit run tables.r32 -e 0x3b
+    s
+
+The jump stays open and the warning stays, since refit can't tell that you've given them all.
+
+### What can be settled, and the limits
+A jump is settled if it goes through:
+- a constant word, or a constant table of words with a limited index;
+- a vector whose two bytes were stored on the way there, from constants, or from constant tables
+  with the same limited index.
+
+An index is *limited* if it's a constant, if `and` has masked it with a constant, or if `jc` or `jnc`
+has kept it below the constant of a `cmp` or `cpx`. It has to be limited on every path. Other
+comparisons only narrow it. Before or after, it may be copied between A and X, shifted, have a
+constant added or subtracted, or be held across a call.
+
+- Nothing is known of A, X, flags or variables at an entry point, given or found. So an `-e` between
+  a limit and its jump opens the jump.
+- An index that's read from a variable has to be limited again.
+- A byte isn't constant if it's past the image's end, or if reached code could write it, directly or
+  with any X. So an indexed write up to 255 bytes before a table opens its jump. Found code can
+  reopen a jump in that way, and the targets already found stay entry points.
+- Writes through a pointer are taken to leave tables and vectors alone. If one doesn't, the jump
+  still arrives at its address's translation, or stops and names it. In firmware with such a write,
+  an index, a mask, a bound or a table's address that's read from memory, as in `cmp limit` or
+  `jmi (base),x`, doesn't count as a constant.
+- A target whose instruction has a marked byte is listed, but doesn't become an entry point.
+- With `--any-target`, an open jump can land past a limit, so a settled jump may then go somewhere
+  that isn't listed.
+- A full 64 KiB image usually takes under a second or two. But a survey's effort is limited, to about
+  10 s and 1 GB. Past that it warns that "the paths were too many to follow", and leaves open each
+  jump that it hadn't finished with, unless that's through a constant word. It takes a tangle to get
+  there, such as an index that's changed by a recursive routine, or by thousands of routines in a
+  row. An `-e` just after such a call, and before the limit, spares the survey from following it.
 
 ## When data is taken for code
 The image can't always settle what's code, and refit doesn't guess. It takes what follows every
@@ -142,6 +218,20 @@ These stop short of one proof about a whole run. An instruction's new code is pr
 before it's linked, with a return address going by the old one that it stands for. That the parts
 chain together into a run is only tested.
 
+### Proved of a survey
+- **Entry points.** It fails just when a given entry point's instruction has a marked byte. Otherwise
+  it keeps each one that was given, and adds none that has a marked byte.
+- **Writes and unreached bytes.** Given the code, it finds just the direct writes into it, and just
+  the image's bytes that are neither code nor marked.
+- **One step on the way to a jump.** If the values that it has for A, X, the flags and a vector are
+  the old machine's before an instruction, the ones that it works out are the machine's after it.
+  That supposes that a byte which it takes for a constant is one, and that no pointer writes the
+  vector. It never rules out the way that a branch goes, or a value that an unknown index has.
+
+That those steps cover every path, so that a settled jump goes only where it's listed, is only
+tested. A survey just chooses entry points, so even a wrong one leaves all that's proved of a
+translation true.
+
 ### Proved of `run`
 - **Code never changes.** Each byte that the firmware protects stays protected and keeps its first
   value, in plain steps and in compiled blocks. Taking back a guess that a byte is constant never
@@ -157,6 +247,11 @@ chain together into a run is only tested.
 ### Only tested
 - Whole runs of translations. Over a thousand generated programs are run on both machines, an
   instruction at a time, and as many again with wrong marks.
+- Which jumps are settled, and their targets. Hundreds of generated programs are run on the old
+  machine, and their settled jumps must go only where they're listed, even if the survey ran out of
+  effort. Generated dispatches are run on every input, and must take just the listed targets, or be
+  open if their index isn't limited.
+- That `--find-targets` makes the same file as an `-e` for each target, and how a survey is printed.
 - That a flag which nothing can read isn't wanted. The search is compared with one that tries every
   path of small programs, supposing that each branch can go both ways and each call can return. The
   translator also panics if it comes to need a flag that it has dropped.
@@ -180,5 +275,7 @@ chain together into a run is only tested.
 | Wanted flags | `find_wanted`, in the terms of paths.stet, and `add_node` |
 | Each instruction's new code | `piece_is_exact` |
 | Linking and indirect jumps | `Linker.link`, `translator.translate`, `indirect_jump_is_exact` |
+| A survey's entry points, writes and unreached bytes | `Survey.new`, `survey.writes_into_code`, `unreached_spans` |
+| One step on the way to a jump | `after_is_true`, `takes_is_true`, `split_is_complete` |
 | Code never changes | the type `fast_machine.Machine`, and its `run_turn` |
 | Symbolic arithmetic | `Values.compute`, `compare` and `condition`, in the terms of symbolic_meaning.stet |

@@ -479,3 +479,15 @@ test "the panel ports from its start alone" with scenarios {
     expect read_file_bytes("new") == by_hand
   })
 }
+
+test "an open jump stops the firmware until its target is given" with scenarios {
+  with_tool(() => {
+    make_image(tables_source)
+    port = "translate old -o new -e 0x3b --find-targets"
+    expect run_command(port).stderr == open_warning("0x003e")
+    expect run_command("run new -e 0x3b", input: "\u{1}")
+      == failure(1, "stopped: jump to 0x0010, which isn't a translated entry point")
+    expect run_command("{port} -e 0x10").stderr == open_warning("0x003e")
+    expect run_command("run new -e 0x3b", input: "\u{1}") == CommandResult { stdout: "s" }
+  })
+}
