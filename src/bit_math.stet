@@ -96,6 +96,7 @@ pub proof fn bits_of_bottom(number: Int, size: Int, shift: Int, width: Int) {
     == if shift >= size { 0 } else { bits_of(number, shift, min(width, size - shift)) }
 
   if shift >= size {
+    // The shift drops every bit that was kept.
     small_is_whole(bottom(number, size), shift)
   } else {
     left = size - shift

@@ -114,12 +114,6 @@ fn Case.each_value(self, register: Register) -> List<Case> {
   Byte { kind, value: mask } = @byte(register)
   var cases = List<Case>()
   for number in 0..256 {
-    invariant every done: u8 {
-      if done < number and (kind is not :masked or done & mask == done) {
-        cases.has(@with_value(register, done))
-      }
-    }
-
     value = u8(number)
     if kind is :masked and value & mask != value { continue }
     var case = self

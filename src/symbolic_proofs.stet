@@ -65,7 +65,6 @@ proof fn part_of_term(world: World, term: Term, shift: u32, width: Width) {
   known_powers()
   term_is_among(world, term)
   bits_are_among(world.term(term), own, shift, width)
-  unfold is_among(part, bits_of(own, shift, width))
   is_shift(own, shift)
   masking_is_bottom(own >> shift, width)
   if term.field.width == 1 {} else {
@@ -196,8 +195,6 @@ proof fn wraps(left: u32, right: u32) {
   }
 
   claim if left & ~right == 0 { left ^ right == right -% left }
-
-  wrapping_is_bottom(left - right)
 }
 
 proof fn shifts(number: u32, count: u32) {
@@ -228,7 +225,6 @@ proof fn overflows(world: World, field: Field, width: Int) {
   rest = field.width - width
   splits_twice(world.number(field.node), field.shift, width)
   splits_twice(number, width, rest)
-  top_is_at_least(world.field(field), width, 1)
   small_is_whole(top(number, width), rest)
 }
 
@@ -300,7 +296,6 @@ proof fn bits_of_value(world: World, value: Value, shift: u32, width: Width) {
       }
   }
 
-  masking_is_bottom(world.value(value) >> shift, width)
   if value is :bits(field) {
     bits_of_bits(world.number(field.node), field.shift, field.width, shift, width)
   }
