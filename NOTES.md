@@ -1,20 +1,18 @@
 # Notes
 
 ## Open questions
-1. May a write through a pointer reopen a jump? The ticket calls a byte constant if only a pointer
-   could write it, but rule 9 only excuses a change to the jump's own table or vector. They clash
-   where an index, a mask, a bound or a table's address is read from such a byte, as in `cmp limit`
-   or `jmi (base),x`. Rule 9 is kept: once any write through a pointer is reached, those bytes aren't
-   trusted. Nor is an indirect jump inside a routine, which might then go to any entry point and
-   return from there.
-2. Which gives way when a jump has to be settled, but that would take more than seconds? Exact
-   targets can take billions of steps, as when a recursive routine changes the index. The time is
-   kept: after a fixed effort, `survey` and `--find-targets` warn, before any other warning, and
-   leave open the jumps that they hadn't finished with. The exit code is unchanged, and rule 9 holds.
+1. May `--set` change a byte of a translated instruction, such as the 120 in `cmp #120`? The ticket
+   rules out no address, but the new code has to stay the same. So the firmware would go on using 120
+   while its memory said otherwise, against rules 1 and 5. They're kept: such a setting is refused.
+2. May `--set` send a settled jump somewhere that `survey` doesn't list, by changing its table, mask
+   or bound? The ticket says that it works with `--find-targets`, but rule 9 only excuses a write
+   through a pointer. Rule 9 is kept: such settings are refused, even if the new target has an `-e`.
+   They're taken with `--any-target`, or with an `-e` for each target in place of `--find-targets`.
 
 ## Rules that must always hold
 1. Translated firmware sends the same bytes, leaves the same memory and stops for the same reason as
-   the original, unless rule 4, 5 or 8 stops it first.
+   the original, unless rule 4, 5 or 8 stops it first. With `--set`, that's the original with the
+   same bytes put in its memory.
 2. Arithmetic wraps exactly as it did on the old machine.
 3. Every flag that can be read has its old value, and a flag that nothing can read isn't worked out.
 4. An indirect jump arrives at the translation of its address, or stops with an error that names the
@@ -34,8 +32,13 @@
 9. In firmware made with `--find-targets` and without `--any-target`, from any entry point and on any
    input, a settled jump goes only where `survey` lists, unless a write through a pointer has changed
    its table or vector.
-10. `--find-targets` makes the same file as an `-e` for each entry point that `survey` finds.
+10. `--find-targets` makes the same file as an `-e` for each entry point that `survey` finds, unless
+    it refuses settings to keep rule 9.
 11. A table's length is never guessed. A jump is open if its index isn't limited on some path.
+12. Firmware that's made with `--set` starts with the last byte given for each address, and with every
+    other byte as it would have been.
+13. Its new code is the same, byte for byte, as without `--set`. So are the listing, the summary and
+    the warnings.
 
 ## Other rules
 - Unless they're marked, both sides of every branch are taken to be code, and so is what follows
@@ -49,6 +52,11 @@
 - With `--find-targets`, the warning of open jumps comes after those two.
 - `survey` works in rounds. Each adds the targets of all the jumps that the code so far leaves
   settled. They stay entry points even if a later round reopens the jump.
+- Once any write through a pointer is reached, an index, a mask, a bound or a table's address that's
+  read from memory isn't trusted, so its jump may be open. Nor is an indirect jump inside a routine,
+  which might then go to any entry point and return from there.
+- After a fixed effort, `survey` and `--find-targets` warn, before any other warning, and leave open
+  the jumps that they hadn't finished with. The exit code is unchanged, and rule 9 holds.
 - A path that an index's own value rules out gives no targets, and nor does one that holds it across
   a call that never returns. So a jump can be settled with none, as in `jump 0x0010:`.
 - An operand such as `#3` is a constant even if something could write it, by rule 5.
@@ -62,8 +70,14 @@
 - An illegal opcode that may be reached is translated as a stop, with a warning. Its byte counts as
   code, so firmware that builds code in empty memory and jumps to it is refused or stopped.
 - A refusal names the direct write with the lowest address.
-- The output keeps the whole old image as data, since firmware may read its own code. The summary's
-  sizes are for the code alone.
+- Settings are judged by the memory that they leave. So one that gives a byte of code the value that
+  it has is taken, and so is a change that a later setting undoes.
+- Refused settings exit with 1. A direct write into code is named first, then the lowest byte of code
+  that's changed, and then the lowest jump that may go astray.
+- If settings change a byte that a survey relied on, the jumps are traced again, with the same limit
+  on effort. A settled jump that's then open, even for lack of effort, gets them refused.
+- The output keeps the whole old image as data, since firmware may read its own code, and grows to
+  hold the highest byte that's set. The summary's sizes are for the code alone.
 - The output can't be the input, or where standard output or standard error goes, except for
   /dev/null.
 - The output is saved last. So if the listing, the summary or the labels can't be printed, as when
