@@ -1,0 +1,38 @@
+// Gives firmware the bytes that one ship's copy starts with, and leaves the rest of it as it is.
+import ./a8 { address_text }
+import ./firmware { Firmware }
+
+// The bytes go at the address and those after it.
+pub data Setting { address: u16, bytes: List<u8> }
+  where bytes.size > 0 and address + bytes.size <= a8.memory_size
+
+// Where two settings overlap, the later one wins.
+pub fn apply(image: a8.Image, settings: [Setting]) -> a8.Image {
+  var bytes: List<u8> = copy image
+  for setting in settings {
+    end = setting.address + setting.bytes.size
+    bytes.grow_to(end, 0)
+    bytes[setting.address..end].copy_from(setting.bytes)
+  }
+
+  bytes
+}
+
+pub data ChangedCode { address: u16 }
+
+pub ChangedCode is Shown {
+  fn text(self) -> Text { "--set changes the code at {address_text(@address)}" }
+}
+
+// The new code was made from the old instructions, so it would take no notice of a change to one.
+pub fn install(firmware: Firmware, settings: [Setting]) -> Firmware {
+  data = apply(firmware.data, settings)
+  (before, after) = (a8.load_image(firmware.data), a8.load_image(data))
+  for span in firmware.protected {
+    for address in span.first..=span.last {
+      if after[address] != before[address] { fail ChangedCode { address } }
+    }
+  }
+
+  Firmware { ..firmware, data }
+}
