@@ -9,6 +9,7 @@ import ./firmware { Firmware, Span }
 import ./listing
 import ./program
 import ./running { Progress, Runnable, Serial }
+import ./settings { ChangedCode, Setting }
 import ./survey { Survey }
 import ./translator
 
@@ -21,12 +22,13 @@ type Command =
   | assemble(source: cli.File, AssembleOptions)   // make an A8 image, and print its labels
 
 data TranslateOptions {
-  entries: Addresses,   // where the firmware can start, or an indirect jump can go
-  out: cli.File,        // where to write the firmware
+  entries: Addresses,  // where the firmware can start, or an indirect jump can go
+  out: cli.File,  // where to write the firmware
   marked: List<Range>,  // addresses that aren't code, as FIRST-LAST or just one
-  find_targets: Bool,   // add the entry points that survey finds
-  any_target: Bool,     // let indirect jumps go to any translated instruction, at a cost in size
-  listing: Bool,        // print each old instruction beside its translation
+  settings: List<Setting>,  // bytes for the memory to start with, separated by commas
+  find_targets: Bool,  // add the entry points that survey finds
+  any_target: Bool,  // let indirect jumps go to any translated instruction, at a cost in size
+  listing: Bool,  // print each old instruction beside its translation
 }
 
 data SurveyOptions {
@@ -49,7 +51,10 @@ data AssembleOptions {
 Command is cli.Cli
 
 TranslateOptions is cli.Cli {
-  entries as "-e --entry ADDRESS", out as "-o --out FILE", marked as "--data RANGE"
+  entries as "-e --entry ADDRESS",
+  out as "-o --out FILE",
+  marked as "--data RANGE",
+  settings as "--set ADDRESS=BYTES"
 }
 
 SurveyOptions is cli.Cli { entries as "-e --entry ADDRESS", marked as "--data RANGE" }
@@ -165,10 +170,11 @@ fn print_survey(input: Path, options: SurveyOptions) {
 }
 
 fn translate(input: Path, out: Path, options: TranslateOptions) {
-  // Nothing is written but the whole of a translation that wasn't refused.
+  // Nothing is written but the whole of a translation that wasn't refused, with its settings.
   claim never uses files except [files.read, io.save]
   claim before io.save(_, bytes, _) {
-    last translator.translate returned translation and bytes == translation.firmware.encode()
+    last translator.translate returned translation
+      and bytes == settings.install(translation.firmware, options.settings).encode()
   }
 
   image = read_image(input)
@@ -189,6 +195,10 @@ fn translate(input: Path, out: Path, options: TranslateOptions) {
     }
   }
 
+  ported = settings.install(translation.firmware, options.settings) catch ChangedCode(change) {
+    fail Failure.firmware("refused: {change}")
+  }
+
   check_output(out, input)
   for warning in listing.warnings(translation, surveyed?.open_jumps() else []) {
     Log.line("refit: warning: {system.unquoted_line(warning)}")
@@ -196,7 +206,7 @@ fn translate(input: Path, out: Path, options: TranslateOptions) {
 
   if options.listing { io.write_stdout(listing.side_by_side(translation)) }
   io.write_stdout(listing.summary(translation))
-  io.save(out, translation.firmware.encode())
+  io.save(out, ported.encode())
 }
 
 fn assemble(source: Path, out: Path) {

@@ -491,3 +491,114 @@ test "an open jump stops the firmware until its target is given" with scenarios 
     expect run_command("run new -e 0x3b", input: "\u{1}") == CommandResult { stdout: "s" }
   })
 }
+
+const tank_source: [u8] = embed "../examples/tank.asm"
+const tank_summary = """
+  A8:  17 instructions in 38 bytes
+  R32: 31 instructions in 93 bytes, with the address table
+  instructions that only imitate flags: 0
+
+  """
+
+test "--set gives a ship its own limit, message and count" with scenarios {
+  with_tool(() => {
+    write_file("source", tank_source)
+    expect run_command("assemble source -o old") == CommandResult {
+      stdout: """
+        0x1000 alarms
+        0x0000 start
+        0x000a dot
+        0x0010 alarm
+        0x001b letter
+        0x0026 normal
+        0x0028 limit
+        0x0029 text
+
+        """,
+    }
+
+    image = read_file_bytes("old")
+    first = "--find-targets --set 0x28=0x33 --set 0x2a=0x66,0x75,0x6c,0x6c --set 0x1000=4,0"
+    expect translate_with(first) == CommandResult { stdout: tank_summary }
+    expect run_command("run new", input: "2345")
+      == CommandResult { stdout: ".5 full\n6 full\n7 full\n" }
+
+    second = "--set 0x29=63 --set 40=57,33,33,0 --set 0x2a=10 --set 65535=255"
+    expect translate_with("-e 10 --data 0x26-0xffff {second}")
+      == CommandResult { stdout: tank_summary }
+    expect run_command("run new", input: "589") == CommandResult { stdout: "..1!\n" }
+
+    expect read_file_bytes("old") == image
+    expect run_command("run-old old", input: "45") == CommandResult { stdout: ".1 high\n" }
+  })
+}
+
+test "settings that can't be used" with scenarios {
+  with_tool(() => {
+    make_image(tank_source)
+    expect translate_with("--find-targets").exit_code == 0
+    earlier = read_file_bytes("new")
+    setting = each(
+      "0x28=256",
+      "0x28=1,0x100",
+      "0x28=65536",
+      "0x28=-1",
+      "0x10000=1",
+      "0xffff=1,2",
+      "",
+      "40",
+      "40=",
+      "=1",
+      "40=1,",
+      "40=,1",
+      "40=1,,2",
+      "40=1=2",
+      "40=+1",
+      "limit=1",
+    )
+    refused = translate_with("--find-targets --set={setting}")
+    expect refused.exit_code == 2 and refused.stdout == "" and refused.stderr.contains("--set")
+    expect read_file_bytes("new") == earlier
+  })
+}
+
+fn saved_firmware() -> Firmware {
+  firmware.decode(read_file_bytes("new") else panic("it was just translated"))
+}
+
+test "with any other options, settings change nothing but the starting memory" with scenarios {
+  with_tool(() => {
+    // There's an open jump, an illegal instruction and one that can be marked.
+    make_image("jz 6\njmi 0x100\njc 12\nlda #1\nhalt\n.byte 0, 5")
+    options = "{each("", "--find-targets")} {each("", "--any-target")} {each("", "--data 10")}"
+    without = translate_with("--listing {options}")
+    plain = saved_firmware()
+    expect without.exit_code == 0 and without.stderr != ""
+    expect translate_with("--listing {options} --set 13=7 --set 0x100=9,0") == without
+    data = plain.data[..13] + [7] + List.filled(0x100 - 14, u8(0)) + [9, 0]
+    expect saved_firmware() == Firmware { ..plain, data }
+  })
+}
+
+test "a setting that changes a translated instruction is refused" with scenarios {
+  with_tool(() => {
+    make_image(tank_source)
+    write_file("new", "earlier")
+
+    // These are the operand of `lda #'.'`, which is only code once it's found, and the last byte.
+    expect translate_with("--find-targets --set 0x25=1 --set 0x0b=33")
+      == failure(1, "refused: --set changes the code at 0x000b")
+    expect translate_with("--set 0x25=1 --set 0x0b=33")
+      == failure(1, "refused: --set changes the code at 0x0025")
+    expect read_file("new") == "earlier"
+    expect translate_with("--find-targets --set 0x0b=46") == CommandResult { stdout: tank_summary }
+  })
+}
+
+test "an instruction that's marked can be set, and still stops the firmware" with scenarios {
+  with_tool(() => {
+    make_image("lda 5\nout\nlda #'x'\nhalt")
+    expect translate_with("--data 5 --set 4=0x10,107").stderr == marked_warning("0x0004")
+    expect run_command("run new") == marked_stop("0x0004", "k")
+  })
+}

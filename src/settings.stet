@@ -1,10 +1,33 @@
 // Gives firmware the bytes that one ship's copy starts with, and leaves the rest of it as it is.
 import ./a8 { address_text }
+import ./assembler
 import ./firmware { Firmware }
 
 // The bytes go at the address and those after it.
 pub data Setting { address: u16, bytes: List<u8> }
   where bytes.size > 0 and address + bytes.size <= a8.memory_size
+
+pub Setting is Shown {
+  fn text(self) -> Text {
+    "{address_text(@address)}={@bytes.map(byte => "{byte}").join(",")}"
+  }
+}
+
+pub Setting is FromText {
+  misfit =
+    "must be ADDRESS=BYTES, with commas between numbers from 0 to 255, and can't run past 0xffff"
+
+  fn read(text: Str) -> Setting? {
+    (start, numbers) = text.cut('=')
+    address = try assembler.parse_number(start)
+    var bytes = List<u8>()
+    for number in (try numbers).split(',') {
+      bytes.push(try u8.of(try assembler.parse_number(number)))
+    }
+
+    if address + bytes.size <= a8.memory_size { Setting { address, bytes } } else { none }
+  }
+}
 
 // Where two settings overlap, the later one wins.
 pub fn apply(image: a8.Image, settings: [Setting]) -> a8.Image {

@@ -47,3 +47,7 @@ test "each address has the last byte given for it, or else the one that it had" 
   expect a8.load_image(apply(image, settings))
     == List.filled_by(a8.memory_size, i => last_given.get(i) else image.get(i) else 0)
 }
+
+test "a setting reads back from its text" (setting: Setting) {
+  expect Setting.read("{setting}") == setting
+}
