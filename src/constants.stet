@@ -56,6 +56,8 @@ pub fn Constants.byte(edit self, address: u16, reader: u16) -> u8? {
   @memory[address]
 }
 
+pub fn Constants.relied_on(self) -> List<u16> { @readers.keys() }
+
 pub fn Constants.word(edit self, address: u16, reader: u16) -> u16? {
   u16(try @byte(address, reader)) | (u16(try @byte(address +% 1, reader)) << 8)
 }

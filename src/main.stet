@@ -199,6 +199,12 @@ fn translate(input: Path, out: Path, options: TranslateOptions) {
     fail Failure.firmware("refused: {change}")
   }
 
+  // With --any-target, a settled jump isn't held to its list.
+  if not options.any_target and surveyed?.stray_jump(ported.data) is some(jump) {
+    place = a8.address_text(jump)
+    fail Failure.firmware("refused: --set may send the jump at {place} where survey doesn't list")
+  }
+
   check_output(out, input)
   for warning in listing.warnings(translation, surveyed?.open_jumps() else []) {
     Log.line("refit: warning: {system.unquoted_line(warning)}")

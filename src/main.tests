@@ -602,3 +602,34 @@ test "an instruction that's marked can be set, and still stops the firmware" wit
     expect run_command("run new") == marked_stop("0x0004", "k")
   })
 }
+
+test "a setting that sends a settled jump astray is refused, unless the jump isn't held to a list"
+    with scenarios {
+  with_tool(() => {
+    make_image(tank_source)
+    write_file("new", "earlier")
+    expect translate_with("--find-targets --set 0x26=0x10 {each("", "-e 0x10")}")
+      == failure(1, "refused: --set may send the jump at 0x0007 where survey doesn't list")
+    expect read_file("new") == "earlier"
+
+    expect translate_with("-e 10 --set 0x26=0x10").exit_code == 0
+    expect run_command("run new", input: "1")
+      == failure(1, "stopped: jump to 0x0010, which isn't a translated entry point")
+    for options in ["-e 0x10", "--find-targets --any-target"] {
+      expect translate_with("{options} --set 0x26=0x10").exit_code == 0
+      expect run_command("run new", input: "1") == CommandResult { stdout: "1 high\n" }
+    }
+  })
+}
+
+test "with --find-targets, a table can be set to fewer of its targets, and the code is the same"
+    with scenarios {
+  with_tool(() => {
+    make_image(tables_source)
+    without = translate_with("--find-targets --listing")
+    plain = saved_firmware()
+    expect translate_with("--find-targets --listing --set 0x106=0x10,0,0x10,0,0x10,0") == without
+    expect Firmware { ..saved_firmware(), data: plain.data } == plain
+    expect run_command("run new", input: "AC") == CommandResult { stdout: ">s>s" }
+  })
+}

@@ -16,7 +16,8 @@ pub data Survey {
   jumps: List<Jump>,
   writes: List<Write>,
   unreached: List<Span>,
-  is_cut_short: Bool,  // whether jumps may be open only because they took too much effort
+  relied_on: List<u16>,  // the constant bytes that were read on the way to a jump, or by one
+  is_cut_short: Bool,    // whether jumps may be open only because they took too much effort
 }
 
 fn writes_into_code(program: Program) -> List<Write> {
@@ -102,6 +103,7 @@ pub fn Survey.new(
     jumps,
     writes: writes_into_code(program),
     unreached: unreached_spans(program, image),
+    relied_on: tracer.constants.relied_on(),
     is_cut_short: tracer.has_given_up,
     program,
   }
@@ -109,6 +111,25 @@ pub fn Survey.new(
 
 pub fn Survey.open_jumps(self) -> List<u16> {
   @jumps.filter(jump => jump.targets is none).map(jump => jump.address)
+}
+
+// Returns the lowest settled jump that may go where it isn't listed, if the same code starts with
+// this image in its memory.
+pub fn Survey.stray_jump(self, image: a8.Image, effort: Size = max_effort) -> u16? {
+  memory = a8.load_image(image)
+  if @relied_on.all(address => memory[address] == @program.memory[address]) { return none }
+
+  // No entry point is added, since the firmware won't have it.
+  var tracer = Tracer(image, @program, effort)
+  for entry in @program.entries { tracer.add_entry(entry) }
+  _ = tracer.trace()
+  for jump in @jumps {
+    listed = Set.of(jump.targets else continue)
+    targets = tracer.targets(jump.address) else return jump.address
+    if not targets.all(target => listed.has(target)) { return jump.address }
+  }
+
+  none
 }
 
 pub fn Survey.report(self) -> Text {

@@ -43,7 +43,7 @@ data Link { later: Question, way: Way }
 
 pub type Tracer {
   pub readonly code: CodeMap,
-  constants: Constants,
+  pub readonly constants: Constants,
   footprints: Footprints = Footprints(),
   findings: Findings<Goal, Answer> = Findings(),
   jumps: Map<u16, Jump> = Map(),
