@@ -177,6 +177,11 @@ fn translate(input: Path, out: Path, options: TranslateOptions) {
       and bytes == settings.install(translation.firmware, options.settings).encode()
   }
 
+  // What's translated is the image as it was read, whatever the settings are.
+  claim before translator.translate(translated, _, _) {
+    last read_image returned image and translated == image
+  }
+
   image = read_image(input)
   given = options.entries.map(entry => entry.value)
   marked = options.marked.map(range => range.span)

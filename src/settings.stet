@@ -1,7 +1,7 @@
 // Gives firmware the bytes that one ship's copy starts with, and leaves the rest of it as it is.
 import ./a8 { address_text }
 import ./assembler
-import ./firmware { Firmware }
+import ./firmware { Firmware, is_in_spans }
 
 // The bytes go at the address and those after it.
 pub data Setting { address: u16, bytes: List<u8> }
@@ -29,10 +29,27 @@ pub Setting is FromText {
   }
 }
 
-// Where two settings overlap, the later one wins.
+// The last byte that's given for the address, or else the one that it would have had.
+pub spec fn starting_byte(image: [u8], settings: [Setting], address: Int) -> u8 {
+  last = settings.last() else return image.get(address) else 0
+  last.bytes.get(address - last.address)
+    else starting_byte(image, settings[..settings.size - 1], address)
+}
+
 pub fn apply(image: a8.Image, settings: [Setting]) -> a8.Image {
+  claim every address: u16 {
+    (result.get(address) else 0) == starting_byte(image, settings, address)
+  }
+
+  claim if settings.is_empty() { result == image }
+
   var bytes: List<u8> = copy image
-  for setting in settings {
+  for done, setting in settings {
+    invariant bytes.size <= a8.memory_size and if done == 0 { bytes == image }
+    invariant every address: u16 {
+      (bytes.get(address) else 0) == starting_byte(image, settings[..done], address)
+    }
+
     end = setting.address + setting.bytes.size
     bytes.grow_to(end, 0)
     bytes[setting.address..end].copy_from(setting.bytes)
@@ -47,8 +64,34 @@ pub ChangedCode is Shown {
   fn text(self) -> Text { "--set changes the code at {address_text(@address)}" }
 }
 
+spec fn changes_code(firmware: Firmware, settings: [Setting], address: u16) -> Bool {
+  is_in_spans(firmware.protected, address)
+    and starting_byte(firmware.data, settings, address) != (firmware.data.get(address) else 0)
+}
+
 // The new code was made from the old instructions, so it would take no notice of a change to one.
 pub fn install(firmware: Firmware, settings: [Setting]) -> Firmware {
+  claim fails == any address: u16 { changes_code(firmware, settings, address) }
+  claim if fails ChangedCode { address } { changes_code(firmware, settings, address) }
+  claim if succeeds {
+    every address: u16 {
+      a8.load_image(result.data)[address] == starting_byte(firmware.data, settings, address)
+    }
+  }
+
+  // Only the starting memory differs, and without settings nothing does.
+  claim if succeeds { result == Firmware { ..firmware, data: result.data } }
+  claim if settings.is_empty() { succeeds and result == firmware }
+
+  // So the machine never holds one instruction and runs another.
+  claim if succeeds {
+    every address: u16 {
+      if is_in_spans(firmware.protected, address) {
+        a8.load_image(result.data)[address] == a8.load_image(firmware.data)[address]
+      }
+    }
+  }
+
   data = apply(firmware.data, settings)
   (before, after) = (a8.load_image(firmware.data), a8.load_image(data))
   for span in firmware.protected {
