@@ -22,7 +22,7 @@ and sends it three readings:
 
 | Command | Does |
 |-|-|
-| `translate IMAGE -o FILE -e ADDRESS...` | Translates all the code that the entry points lead to. `--find-targets` adds the entry points that `survey` finds, `--listing` prints it beside the old code, and `--data RANGE` marks addresses that aren't code |
+| `translate IMAGE -o FILE -e ADDRESS...` | Translates all the code that the entry points lead to. `--find-targets` adds the entry points that `survey` finds, `--listing` prints it beside the old code, `--data RANGE` marks addresses that aren't code, and `--set ADDRESS=BYTES` gives bytes for the memory to start with |
 | `survey IMAGE -e ADDRESS...` | Lists where each indirect jump can go, the direct writes into code, and the bytes that aren't reached. It takes `--data` too |
 | `run FILE`, `run-old IMAGE` | Runs it on the R32 or the A8, with the serial line on standard input and output. They take `-e ADDRESS` (0 by default), `--max-steps N` and `--stats` |
 | `assemble SOURCE -o IMAGE` | Makes an A8 image to try, and prints its labels |
@@ -36,6 +36,45 @@ translated firmware just before the write.
 
 The exit code is 1 for a refusal, a mistake in the source or a run that ends in an error, and 2 for
 an option or a file that can't be used.
+
+## Each ship's own settings
+Sister ships can share one image and one translation, and get their own limits, calibration and
+messages as it's ported. This gives a tank's alarm a lower limit, another message, and a count that
+starts at 4:
+
+    $ ./refit assemble ../examples/tank.asm -o tank.a8 > labels
+    $ printf '2345' | ./refit run-old tank.a8
+    ...1 high
+    $ ./refit translate tank.a8 -o tank.r32 -e 0 --find-targets \
+        --set 0x28=0x33 --set 0x2a=0x66,0x75,0x6c,0x6c --set 0x1000=4,0
+    A8:  17 instructions in 38 bytes
+    R32: 31 instructions in 93 bytes, with the address table
+    instructions that only imitate flags: 0
+    $ printf '2345' | ./refit run tank.r32
+    .5 full
+    6 full
+    7 full
+
+In `--set ADDRESS=BYTES`, the bytes are numbers from 0 to 255 with commas between them, written as
+for `-e`. They go at the address and those after it, and can't run past 0xffff. The option can be
+repeated, and where two overlap, the later one wins. An address may be marked by `--data`, or be past
+the image's end, where the other bytes still start as zero.
+
+Only the starting memory differs. The new code, the listing, the summary and the warnings are the
+same as without the option, and the image's file isn't changed. So two kinds of setting, which would
+need other code, are refused:
+
+    $ ./refit translate tank.a8 -o tank.r32 -e 0 --find-targets --set 0x0b=33
+    refit: refused: --set changes the code at 0x000b
+    $ ./refit translate tank.a8 -o tank.r32 -e 0 --find-targets --set 0x26=0x10
+    refit: refused: --set may send the jump at 0x0007 where survey doesn't list
+
+- **A change to a translated instruction,** even just to an operand such as the limit in `cmp #120`.
+  The new code would go on using the old value. That takes an edited image, and its own translation.
+- **With `--find-targets`, a change that may give a settled jump another target,** through its table,
+  its mask or its bound. One that keeps to the listed targets is taken, though checking it can take
+  as long again as the survey did. To redirect a jump, give an `-e` for each target in place of
+  `--find-targets`, or add `--any-target`.
 
 ## Where the indirect jumps go
 `survey` works out where each indirect jump can go, and follows the code there too, until it finds
@@ -195,7 +234,11 @@ a8_machine and r32_machine for what the two machines do.
   instruction writes directly to a byte of one. Those checks name the lowest such entry point or
   write. Otherwise the firmware protects just the translated instructions' bytes, none of which is
   marked, and has the old image as its data. The command saves nothing but the file of a translation
-  that wasn't refused, which reads back as the same firmware.
+  that wasn't refused, with any settings put in, which reads back as the same firmware.
+- **Settings.** The saved firmware starts with the last byte given for each address, and with every
+  other byte as it would have been. The rest of it, including its code, is just what was translated
+  from the image as it was read. Putting them in fails just when they'd leave a byte of a translated
+  instruction changed, and with no settings it changes nothing.
 - **Failures.** A command that fails, even just at printing, hasn't finished a save.
 - **Wanted flags.** If any path from an entry point goes on to read a flag, that flag is wanted at
   each step on the way there from where it was set. That holds through branches, indirect jumps to
@@ -252,6 +295,10 @@ translation true.
   effort. Generated dispatches are run on every input, and must take just the listed targets, or be
   open if their index isn't limited.
 - That `--find-targets` makes the same file as an `-e` for each target, and how a survey is printed.
+- Which settings may send a settled jump astray. Hundreds of generated programs are run on the old
+  machine with settings that were taken, and their settled jumps must still go only where they're
+  listed.
+- Reading `--set`, and that it has no effect on the entry points, the marks or what's printed.
 - That a flag which nothing can read isn't wanted. The search is compared with one that tries every
   path of small programs, supposing that each branch can go both ways and each call can return. The
   translator also panics if it comes to need a flag that it has dropped.
@@ -271,6 +318,7 @@ translation true.
 | Rule | Claims |
 |-|-|
 | What's code, and the refusal | `Program.new`, `node_at`, `translator.translate` |
+| Settings | `settings.install`, `main.translate` |
 | Failures | `main.perform` |
 | Wanted flags | `find_wanted`, in the terms of paths.stet, and `add_node` |
 | Each instruction's new code | `piece_is_exact` |
