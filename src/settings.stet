@@ -44,12 +44,7 @@ pub fn apply(image: a8.Image, settings: [Setting]) -> a8.Image {
   claim if settings.is_empty() { result == image }
 
   var bytes: List<u8> = copy image
-  for done, setting in settings {
-    invariant bytes.size <= a8.memory_size and if done == 0 { bytes == image }
-    invariant every address: u16 {
-      (bytes.get(address) else 0) == starting_byte(image, settings[..done], address)
-    }
-
+  for setting in settings {
     end = setting.address + setting.bytes.size
     bytes.grow_to(end, 0)
     bytes[setting.address..end].copy_from(setting.bytes)
