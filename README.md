@@ -223,68 +223,66 @@ instead of a gain's takes 0.3 s. Code that only runs once takes about five times
 steps would, and a full image of branches or indirect jumps can take about 20 MB.
 
 ## What's proved, and what's tested
-The proofs are about calls that return, so they don't rule out a panic unless they say so. They take
-a8_machine and r32_machine for what the two machines do.
+The proofs don't rule out a panic unless they say so. They take refit's own models of the two
+machines, a8_machine and r32_machine, to be right.
 
 ### Proved of a translation
 - **What's code.** It's the entry points, all that they run on, jump or call to by a fixed address,
   and nothing else. An instruction is left out just when one of its bytes is marked, and then
   nothing is followed on from it.
-- **The refusal.** `translate` fails just when an entry point is left out, or a translated
-  instruction writes directly to a byte of one. Those checks name the lowest such entry point or
-  write. Otherwise the firmware protects just the translated instructions' bytes, none of which is
-  marked, and has the old image as its data. The command saves nothing but the file of a translation
-  that wasn't refused, with any settings put in, which reads back as the same firmware.
+- **The refusal.** Nothing is saved if an entry point is left out, or if the code writes directly
+  into itself. Each of those checks names the lowest entry point or write at fault. Translating the
+  code fails for no other reason, though the command can still refuse its settings or its files.
+- **What's saved.** It's the whole translation, and reads back as the same firmware. Its memory
+  starts as the old image, with any settings put in. Just the translated instructions' bytes are
+  protected from writes, so no marked byte is.
 - **Settings.** The saved firmware starts with the last byte given for each address, and with every
-  other byte as it would have been. The rest of it, including its code, is just what was translated
-  from the image as it was read. Putting them in fails just when they'd leave a byte of a translated
-  instruction changed, and with no settings it changes nothing.
-- **Failures.** A command that fails, even just at printing, hasn't finished a save.
-- **Wanted flags.** If any path from an entry point goes on to read a flag, that flag is wanted at
-  each step on the way there from where it was set. That holds through branches, indirect jumps to
-  entry points, and calls of any depth. Each instruction is translated with its own wanted flags.
-- **Each instruction's new code,** for all values and addressing modes. Say that both machines agree
-  before it on A, X, memory, the serial line, the return stack and the flags that will be read. Then
-  they agree after it, and they stop for the same reason or go to the same old address. There are
-  two exceptions, which stop the new machine instead: a write to a protected byte, and an
-  instruction that was left out. That one names its address, and changes no memory and sends nothing.
-- **Linking.** The code has each instruction that the linker was given, in order, and the new machine
-  reads each as it was encoded. Each jump lands on its label, and an old address's label is at the
-  start of that instruction's new code.
-- **Indirect jumps.** For a table of any size, the new machine's search of it arrives at the
-  address's new code if that's an entry point, and otherwise stops with an error that names it. It
-  changes only its own two registers.
+  other byte as it would have been. Nothing is saved if they'd change a translated instruction. The
+  new code is made from the image without them, so it's the same for the same entry points and marks.
+  It's only tested that settings don't affect those, and that they're refused if they redirect a
+  settled jump.
+- **Failures.** A command that has saved its file doesn't go on to fail, so one that can't print saves
+  nothing. What's left by a save that itself fails is only tested.
+- **Flags.** A flag is never dropped if some path from an entry point goes on to read it. That holds
+  through branches, indirect jumps to entry points, and calls of any depth.
+- **Each instruction's new code** does what the old instruction did, for all values and addressing
+  modes. If the machines agree before it on A, X, memory, the serial line, the return stack and the
+  flags that will be read, they agree after it. They also go to the same old address, or stop for the
+  same reason. The two exceptions stop the new machine instead: a write to a protected byte, and an
+  instruction that was left out. Both name the address, change no memory and send nothing.
+- **Linking.** The new instructions are all put in the code, in order, and the new machine reads each
+  as it was written. A jump to a fixed old address lands at the start of that address's new code.
+- **Indirect jumps.** A jump to an entry point arrives at its new code, and one to any other address
+  stops with an error that names it. Looking it up changes no flag, no memory, and neither A nor X.
 - **The old machine's arithmetic.** A sum or a difference with its carry is the exact answer, and
   overflow is set just when the signed answer is wrong.
 
-These stop short of one proof about a whole run. An instruction's new code is proved as it's emitted,
-before it's linked, with a return address going by the old one that it stands for. That the parts
-chain together into a run is only tested.
+Each of these is proved by itself. That they add up to a whole run that matches the original's, with
+each return coming back to the right new code, is only tested.
 
 ### Proved of a survey
 - **Entry points.** It fails just when a given entry point's instruction has a marked byte. Otherwise
   it keeps each one that was given, and adds none that has a marked byte.
 - **Writes and unreached bytes.** Given the code, it finds just the direct writes into it, and just
   the image's bytes that are neither code nor marked.
-- **One step on the way to a jump.** If the values that it has for A, X, the flags and a vector are
-  the old machine's before an instruction, the ones that it works out are the machine's after it.
-  That supposes that a byte which it takes for a constant is one, and that no pointer writes the
-  vector. It never rules out the way that a branch goes, or a value that an unknown index has.
+- **One instruction on the way to a jump.** If what the survey knows of A, X, the flags and a vector
+  is true before an instruction, it's true after it. That supposes that the bytes which it takes for
+  constants never change, and that no pointer writes the vector. It never rules out a way that a
+  branch really goes, or a value that an index really has.
 
-That those steps cover every path, so that a settled jump goes only where it's listed, is only
-tested. A survey just chooses entry points, so even a wrong one leaves all that's proved of a
+That it follows every path and every call, so that a settled jump goes only where it's listed, is
+only tested. A survey just chooses entry points, so even a wrong one leaves all that's proved of a
 translation true.
 
 ### Proved of `run`
-- **Code never changes.** Each byte that the firmware protects stays protected and keeps its first
-  value, in plain steps and in compiled blocks. Taking back a guess that a byte is constant never
-  frees one of them, and a guess never stops the firmware. Part of this is checked at run time: as
-  each block is compiled, `run` checks that its stores to fixed addresses are to variables, and
-  panics if not.
-- **Symbolic arithmetic.** Each value that's made for a sum, a difference, a shift, a bit operation,
-  a comparison or a branch's test comes to what the plain machine would get, whatever the unknowns
-  are. So sums wrap and carry as they should, however they're merged into words. That a value only
-  uses earlier ones is checked on every call. Turning those values into ops is only tested.
+- **Code never changes.** A protected byte keeps its first value, in plain steps and in compiled
+  blocks. Part of this is checked at run time: `run` panics if it has compiled a block that would
+  store straight into one.
+- **Guesses.** For speed, `run` guesses that some other bytes never change. A wrong guess never stops
+  the firmware as a write into code.
+- **Symbolic arithmetic.** However `run` simplifies a sum, a difference, a shift, a bit operation, a
+  comparison or a branch's test, it comes to what the plain machine would get. That each value is made
+  only from earlier ones is checked on every call. Compiling and running the result is only tested.
 - No bytes can crash the readers of R32 instructions and firmware files.
 
 ### Only tested
@@ -299,7 +297,7 @@ translation true.
   machine with settings that were taken, and their settled jumps must still go only where they're
   listed.
 - Reading `--set`, and that it has no effect on the entry points, the marks or what's printed.
-- That a flag which nothing can read isn't wanted. The search is compared with one that tries every
+- That a flag which nothing can read is dropped. The search is compared with one that tries every
   path of small programs, supposing that each branch can go both ways and each call can return. The
   translator also panics if it comes to need a flag that it has dropped.
 - That the output is compact, and that each jump is as short as it can be.
@@ -309,21 +307,22 @@ translation true.
   have shortcuts, for their output, memory, steps and reason to stop. They're also compared at the
   limits on steps and on a block's size.
 - That the two machines are as MACHINES.md describes them, apart from the arithmetic above.
-- The assembler, the listing, the warnings and the rest of the commands. That includes reading the
-  ranges of `--data`, choosing the entry points for `--any-target`, that nothing printed ends up in
-  the output, and that a save which fails leaves the earlier file or the whole new one.
+- The assembler, the listing, the warnings and the rest of the commands. That includes reading `-e`
+  and `--data`, choosing the entry points for `--any-target`, that a good translation does get saved,
+  that nothing printed ends up in it, and that a save which fails leaves the earlier file or the
+  whole new one.
 
 `stet prove --list-claims` lists the claims. The main ones are on these:
 
 | Rule | Claims |
 |-|-|
 | What's code, and the refusal | `Program.new`, `node_at`, `translator.translate` |
-| Settings | `settings.install`, `main.translate` |
+| What's saved, and settings | `settings.install`, `main.translate` |
 | Failures | `main.perform` |
-| Wanted flags | `find_wanted`, in the terms of paths.stet, and `add_node` |
+| Flags | `find_wanted`, in the terms of paths.stet, and `add_node` |
 | Each instruction's new code | `piece_is_exact` |
 | Linking and indirect jumps | `Linker.link`, `translator.translate`, `indirect_jump_is_exact` |
 | A survey's entry points, writes and unreached bytes | `Survey.new`, `survey.writes_into_code`, `unreached_spans` |
-| One step on the way to a jump | `after_is_true`, `takes_is_true`, `split_is_complete` |
-| Code never changes | the type `fast_machine.Machine`, and its `run_turn` |
+| One instruction on the way to a jump | `after_is_true`, `takes_is_true`, `split_is_complete` |
+| Code never changes, and guesses | the type `fast_machine.Machine`, and its `run_turn` |
 | Symbolic arithmetic | `Values.compute`, `compare` and `condition`, in the terms of symbolic_meaning.stet |
