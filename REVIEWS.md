@@ -91,3 +91,88 @@ This holds 1,000 vectors across a routine that has 5,000 table jumps, in 55,390 
    README.md only says that of a jump that the survey "hadn't finished with".
 5. **A write into code through an index is only found when it happens** (rule 5). `ldx #0`, `lda 0,x`,
    `sta 0,x`, as in a memory test, ports with no warning and then stops.
+
+## 2027-01-08, a second review, of 9872148
+Two more bugs, both in `survey` and `--find-targets`. The numbers go on from the first review's. None
+was found in `run`, the new code, the listing or the assembler.
+
+### What was tried
+- `run`'s compiled blocks, on 81,000 generated programs, of which 78,000 ran past the 20,000 steps
+  where compiling starts. They had products, quotients, CRCs, sums of up to eight bytes, dispatches,
+  recursion and rare faults. The output, the count of steps and the stop agreed with an R32 written
+  afresh from MACHINES.md, and the output with `run-old` for as long as both ran.
+- Input that arrives a few bytes at a time, and runs of up to 200 million steps through full images.
+- 1,500 listings, with up to 367 KB of new code. Each matched the saved file, disassembled afresh, and
+  its old column assembled back to the image's code. The summaries' counts of instructions were right.
+- Whether a survey lists too much or settles too little, on some 50 handwritten dispatches. Whether it
+  runs out of effort, on 5,000 small programs made of everyday routines.
+- Odd assembly text and options. Twenty saves to one file at once, a save that runs out of room, an
+  image from a pipe, firmware that's replaced while it runs, and `run` piped into itself.
+
+### Bug 3: an index that's shifted in a counted loop gets false targets, and working firmware is refused
+This chooses one of two handlers by the input's top bit, which it shifts down six times:
+
+    $ echo 'start: in;and #0x80;ldx #6
+    shift: shr;dex;jnz shift;tax;jmi table,x
+    one: lda #1
+    two: add #48;out;inc 0x1000;jmp start
+    table: .word one, two;text: .byte "high", 0;.org 0x100' | tr ';' '\n' > a.asm
+    $ refit assemble a.asm -o a.a8 > labels
+    $ refit survey a.a8 -e 0
+    jump 0x000b: 0x0000 0x000e 0x0010 0x1000 0x6968
+    write 0x0013: 0x1000
+    unreached 0x0019-0x00ff
+    jumps: 1 settled, 0 open
+    $ refit translate a.a8 -o a.r32 -e 0 --find-targets
+    refit: refused: `inc 0x1000` at 0x0013 writes into code
+
+**The right answer** is `jump 0x000b: 0x000e 0x0010`, no `write` line, and a saved port. X can only be
+0 or 2, and README.md says that a masked index may be shifted. Six `shr`s in a row do get just the two
+targets. With `-e 0 -e 0xe -e 0x10` and no `--find-targets`, the port matches `run-old` on all 256 bytes.
+
+**What it did.** It listed three targets that the jump can't take. 0x1000 is half of one row and half
+of the next, and 0x6968 is "hi". So the counter at 0x1000 was called code. `--data 0x1000` gets it
+saved, but changing the message by `--set 0x1d=72` is then refused. Without the `.org`, the jump is
+open. Unlike bug 1's, this index is masked, and its loop has a constant count.
+
+### Bug 4: a 42-byte image uses up a survey's whole effort
+This holds a command in A across two plain loops, neither of which changes A:
+
+    $ echo 'start: in;sta 0x1000;in;tax;call fill;call pause;and #2;tax;jmi table,x
+    fill: sta 0x2000,x;inx;dec 0x1000;jnz fill;ret
+    pause: dex;jnz pause;ret
+    one: out
+    two: jmp start
+    table: .word one, two' | tr ';' '\n' > b.asm
+    $ refit assemble b.asm -o b.a8 > labels
+    $ refit survey b.a8 -e 0
+    refit: warning: the paths were too many to follow, so more jumps may be open
+    jump 0x000f: open
+    unreached 0x0022-0x0029
+    jumps: 0 settled, 1 open
+
+**The right answer** is `jump 0x000f: 0x0022 0x0023`. The mask is two instructions before the jump, on
+the only path. The owner allows a survey to give up, but README.md says that "it takes a tangle to get
+there", such as recursion or thousands of routines that change the index.
+
+**What it did.** It gave up after over 2 s and 587 MB. The port from `--find-targets` is saved with
+warnings, and stops at its first command. 66 of the 5,000 small programs ran out of effort too. This is
+the lesser bug, since it warns, and README.md's way round, here `-e 0xc`, works.
+
+### More gaps for the owner to decide
+6. **A settled jump's list can hold addresses that it never goes to, and README.md doesn't warn of
+   that.** These two follow its rules, but do the same harm as bugs 1 and 3:
+   - A loop that calls each handler in turn. X is forgotten at the handlers, so the odd indexes are
+     listed too, as 0x1000 and 0x6800. `--find-targets` then refuses `sta 0x1000` as a write into code.
+
+         start: ldx #0;next: call poll;inx;inx;cpx #4;jc next;jmp start
+         one: in;two: sta 0x1000;out;ret
+         poll: jmi table,x;table: .word one, two;.byte "high", 0
+
+   - A mask that only strips parity, and then a bound in memory. A write through a pointer doesn't
+     reopen this jump, as the ticket expects. It stays settled, with 128 rows in place of two. So
+     "high" is listed as targets, and `--set 0x1c=72` is refused.
+
+         start: in;and #0x7f;cmp rows;jnc start;shl;tax;jmi table,x
+         one: sta (buffer),x;two: out;jmp start
+         buffer: .word 0x2000;rows: .byte 2;table: .word one, two;.byte "high", 0;.org 0x200
