@@ -1,13 +1,7 @@
 # Notes
 
 ## Open questions
-1. May `--set` change a byte of a translated instruction, such as the 120 in `cmp #120`? The ticket
-   rules out no address, but the new code has to stay the same. So the firmware would go on using 120
-   while its memory said otherwise, against rules 1 and 5. They're kept: such a setting is refused.
-2. May `--set` send a settled jump somewhere that `survey` doesn't list, by changing its table, mask
-   or bound? The ticket says that it works with `--find-targets`, but rule 9 only excuses a write
-   through a pointer. Rule 9 is kept: such settings are refused, even if the new target has an `-e`.
-   They're taken with `--any-target`, or with an `-e` for each target in place of `--find-targets`.
+None.
 
 ## Rules that must always hold
 1. Translated firmware sends the same bytes, leaves the same memory and stops for the same reason as
@@ -39,6 +33,10 @@
     other byte as it would have been.
 13. Its new code is the same, byte for byte, as without `--set`. So are the listing, the summary and
     the warnings.
+14. A setting that changes a translated instruction is refused, even if it's only an operand, such as
+    the 120 in `cmp #120`.
+15. With `--find-targets` and without `--any-target`, settings that may send a settled jump off its
+    list are refused, even if the new target has an `-e`.
 
 ## Other rules
 - Unless they're marked, both sides of every branch are taken to be code, and so is what follows
