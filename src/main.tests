@@ -492,6 +492,52 @@ test "an open jump stops the firmware until its target is given" with scenarios 
   })
 }
 
+const search_source = """
+  start:  in
+          sta 0x1000
+          ldx #0
+  find:   lda keys,x
+          jz start
+          cmp 0x1000
+          jz found
+          inx
+          jmp find
+  found:  txa
+          shl
+          tax
+          jmi handlers,x
+  one:    lda #49
+          out
+          jmp start
+  two:    lda text
+          out
+          jmp start
+  keys:   .byte "AB", 0
+  handlers:
+          .word one, two
+  text:   .byte "high", 0
+          .org 0x200
+  """
+
+test "a search loop's counter leaves its jump open, so what follows the table can be set"
+    with scenarios {
+  with_tool(() => {
+    make_image(search_source)
+    expect run_command("survey old -e 0").stdout
+      == "jump 0x0019: open\nunreached 0x001c-0x01ff\njumps: 0 settled, 1 open\n"
+
+    stdout = """
+      A8:  19 instructions in 41 bytes
+      R32: 34 instructions in 105 bytes, with the address table
+      instructions that only imitate flags: 0
+
+      """
+    expect translate_with("-e 0x1c -e 0x22 --find-targets --set 0x30=72")
+      == CommandResult { stdout, stderr: open_warning("0x0019") }
+    expect run_command("run new", input: "ABC") == CommandResult { stdout: "1H" }
+  })
+}
+
 const tank_source: [u8] = embed "../examples/tank.asm"
 const tank_summary = """
   A8:  17 instructions in 38 bytes
