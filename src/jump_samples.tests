@@ -108,6 +108,43 @@ pub fn dispatch(seed: u64, is_limited: Bool) -> Text {
 
   // The routines have another caller, which knows nothing.
   rest = "keeps_x: in; keeps_a: out; ret; other: call keeps_x; call keeps_a; end: halt"
-  targets = List.filled_by(200, i => "{0x2020 + 257 * i}")
-  with_tables("{made.lines.join(";")}; {jump}; {rest}", edit made.rng, targets)
+  with_tables("{made.lines.join(";")}; {jump}; {rest}", edit made.rng, far_targets())
+}
+
+fn far_targets() -> List<Text> { List.filled_by(200, i => "{0x2020 + 257 * i}") }
+
+fn jump_by_x(edit rng: Rng) -> Text { any_of(edit rng, ["j: jmi t,x", "{look_up}; j: jmi v"]) }
+
+// A loop counts until the input says to stop, and its counter is the index for the jump at `j`. If
+// it's limited, that's each time round or afterwards.
+pub fn search(seed: u64, is_limited: Bool) -> Text {
+  var rng = random.new(seed)
+  is_in_x = rng.chance(0.5)
+  (copy_a, copy_x, compare) = if is_in_x { ("txa", "tax", "cpx") } else { ("nop", "nop", "cmp") }
+  start = pick(edit rng, "lda #%|lda choice; and #1|lda choice; cmp #2; jnc end; add #%", 3)
+
+  // A loop that ends at zero has to count up, or that would limit it.
+  (step, again) = if rng.chance(0.3) {
+    (if is_in_x { pick(edit rng, "dex|dex; dex", 0) } else { "sub #2" }, "jmp l")
+  } else {
+    steps = if is_in_x { "inx|inx; inx|txa; add #4; tax" } else { "add #1|sec; adc #1|tax; inx; txa" }
+    (pick(edit rng, steps, 0), pick(edit rng, "jmp l|jnz l|{compare} #0; jnz l", 0))
+  }
+
+  var parts: List<Text> = [
+    pick(edit rng, "dec left; jz found|call ask; jc found|call leave", 0),
+    if rng.chance(0.3) { "call step" } else { step },
+    "{again}; halt; found:",
+  ]
+
+  limit = pick(edit rng, "{compare} #%; jnc end|{copy_a}; and #%; {copy_x}", 40)
+  if is_limited { parts.insert(any_of(edit rng, [0, 3]), limit) }
+  lines = [
+    "left = 0xf200; in; sta left; {start}; {copy_x}; l: {parts.join(";")}",
+    "{if is_in_x { "nop" } else { "tax" }}; {jump_by_x(edit rng)}",
+    "step: {step}; ret; leave: dec left; jz found; ret; other:; end: halt",
+    "ask: dec left; jz yes; clc; ret; yes: sec; ret",
+  ]
+
+  with_tables(lines.join(";"), edit rng, far_targets())
 }

@@ -137,16 +137,14 @@ test "the same, for a fixed batch of programs" {
 }
 
 // Where the jump goes, for every input and every way through the forks.
-fn targets_taken(image: a8.Image, names: Map<Text, u16>) -> List<u16> {
+fn targets_taken(image: a8.Image, names: Map<Text, u16>, choices: Int) -> List<u16> {
   var machine = Machine(image, 0), targets = Set<u16>()
   for input in 0..256 {
-    for forks in 0..1 << jump_samples.choices {
+    for forks in 0..1 << choices {
       var serial = Serial { input: List.filled(20, u8(input)) }
-      for i in 0..jump_samples.choices {
-        machine.memory[names["choice"] + i] = u8((forks >> i) & 1)
-      }
+      for i in 0..choices { machine.memory[names["choice"] + i] = u8((forks >> i) & 1) }
 
-      machine.counter = 0
+      (machine.counter, machine.returns) = (0, [])
       loop {
         is_jump = machine.counter == names["j"]
         if machine.step(edit serial) is not none { break }
@@ -161,20 +159,24 @@ fn targets_taken(image: a8.Image, names: Map<Text, u16>) -> List<u16> {
   targets.keys().sorted()
 }
 
+// The jump has to list just the targets that it takes, or be open if its index isn't limited.
+fn check_targets(source: Str, is_limited: Bool, choices: Int) {
+  assembler.Assembled { image, names } = assembler.assemble(source)
+  taken = targets_taken(image, names, choices)
+
+  // The targets are marked, so that nothing is followed on from them.
+  survey = Survey(image, [0, names["other"]], [Span { first: 0x800, last: 0xffff }])
+  expect survey.jumps == [
+    Jump {
+      address: names["j"],
+      targets: if is_limited or taken.is_empty() { taken } else { none },
+    },
+  ]
+}
+
 fn check_dispatch(seed: u64) {
   for is_limited in [true, false] {
-    assembler.Assembled { image, names } =
-      assembler.assemble(jump_samples.dispatch(seed, is_limited))
-    taken = targets_taken(image, names)
-
-    // The targets are marked, so that nothing is followed on from them.
-    jumps = Survey(image, [0, names["other"]], [Span { first: 0x800, last: 0xffff }]).jumps
-    expect jumps == [
-      Jump {
-        address: names["j"],
-        targets: if is_limited or taken.is_empty() { taken } else { none },
-      },
-    ]
+    check_targets(jump_samples.dispatch(seed, is_limited), is_limited, jump_samples.choices)
   }
 }
 
@@ -185,6 +187,22 @@ test "a limited index settles a jump with just the targets that it takes" (seed:
 test "the same, for a fixed batch of dispatches" {
   set_time_limit(120s)
   for seed in 0..200 { check_dispatch(u64(seed)) }
+}
+
+fn check_search(seed: u64) {
+  for is_limited in [true, false] {
+    check_targets(jump_samples.search(seed, is_limited), is_limited, choices: 1)
+  }
+}
+
+test "a loop's counter settles a jump only if it's masked or bounded" (seed: u64) {
+  set_time_limit(120s)
+  check_search(seed)
+}
+
+test "the same, for a fixed batch of searches" {
+  set_time_limit(120s)
+  for seed in 0..100 { check_search(u64(seed)) }
 }
 
 test "a survey that gives up lists all of a jump's targets or none, and still follows a word" {
