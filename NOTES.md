@@ -28,7 +28,8 @@ None.
    its table or vector.
 10. `--find-targets` makes the same file as an `-e` for each entry point that `survey` finds, unless
     it refuses settings to keep rule 9.
-11. A table's length is never guessed. A jump is open if its index isn't limited on some path.
+11. A table's length is never guessed. A jump is open if its index isn't limited on some path. That
+    a loop's counter can only hold a byte doesn't limit it.
 12. Firmware that's made with `--set` starts with the last byte given for each address, and with every
     other byte as it would have been.
 13. Its new code is the same, byte for byte, as without `--set`. So are the listing, the summary and
@@ -57,6 +58,8 @@ None.
   the jumps that they hadn't finished with. The exit code is unchanged, and rule 9 holds.
 - A path that an index's own value rules out gives no targets, and nor does one that holds it across
   a call that never returns. So a jump can be settled with none, as in `jump 0x0010:`.
+- A loop is judged as a whole, with any that are nested in it. If it can wrap an index for one caller
+  or on one path, then every index that it counts there loses its limit.
 - An operand such as `#3` is a constant even if something could write it, by rule 5.
 - An index that's read from a variable, or from a table by an index that isn't a constant, has to be
   limited after that. A vector is only known from direct stores, and is lost at an `inc`, a `dec` or

@@ -132,6 +132,11 @@ has kept it below the constant of a `cmp` or `cpx`. It has to be limited on ever
 comparisons only narrow it. Before or after, it may be copied between A and X, shifted, have a
 constant added or subtracted, or be held across a call.
 
+**An index loses its limit if a loop can count it past 255 or below 0.** So the counter of a search
+through a list that ends with 0 leaves its jump open, unless it's masked or bounded each time round,
+or afterwards. Counting means adding, subtracting, or shifting a constant left. The one loop that may
+wrap an index makes no calls and takes no branch that's in doubt, so the survey can follow it exactly.
+
 - Nothing is known of A, X, flags or variables at an entry point, given or found. So an `-e` between
   a limit and its jump opens the jump.
 - An index that's read from a variable has to be limited again.

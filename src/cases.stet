@@ -17,6 +17,7 @@ pub table Kind | is_known: Bool | is_limited: Bool {
   masked       | false          | false  // the same, but by `and` with the constant in `value`
   constant     | true           | true
   limited      | true           | true
+  provisional  | true           | true  // but only until it's changed, since a loop may be counting
   loose        | true           | false  // from an index that hasn't been limited yet
   listed       | true           | false  // a vector's byte, read from a table by that index
 }
@@ -68,7 +69,7 @@ fn Case.flag(self, flag: Flag) -> Bool? {
 
 // A case follows one index at a time, since two would take 65,536 cases.
 fn Case.can_start_index(self, register: Register, need: Need) -> Bool {
-  other: Register = if register is :a { :x } else { :a }
+  other = register.other()
   need.role(register) is :index
     and (need.role(other) is :unneeded or @byte(other).kind is :constant)
     and (not need.low or @low.kind is :constant)
@@ -130,8 +131,13 @@ pub fn Case.takes(self, condition: Condition) -> Bool? {
   (try @flag(condition.flag)) == condition.is_set
 }
 
+// Whether the case may go on from an instruction in more than one way.
+pub fn Case.may_fork(self, instruction: Instruction) -> Bool {
+  instruction is :call(_) or (instruction is :branch(condition, _) and @takes(condition) is none)
+}
+
 fn Byte.limited(self) -> Byte {
-  if @kind is :loose | :listed { Byte { ..self, kind: :limited } } else { self }
+  if @kind is :provisional | :loose | :listed { Byte { ..self, kind: :limited } } else { self }
 }
 
 // The kind of a byte that's loaded from constants, where `index` is the kind of its address.
@@ -160,7 +166,9 @@ fn Case.kind_made(self, instruction: Instruction, operand: u8?, need: Need) -> K
     :input => :fresh
     else => {
       has_carry = @carry is not none or not flags_read(instruction).carry
-      if from.is_known and has_carry { from } else { :fresh }
+      if not from.is_known or not has_carry { return :fresh }
+      is_copy = instruction is :implied(:a_to_x | :x_to_a)
+      if from is :provisional and not is_copy { :loose } else { from }
     }
   }
 }
@@ -215,6 +223,36 @@ pub fn Case.after(self, instruction: Instruction, operand: u8?, need: Need) -> C
   next
 }
 
+// Whether an instruction takes its register past 255 or below 0, where `next` is the case after it.
+// Bits that are shifted out of a mask or a bound's range are just dropped.
+pub fn Case.wraps(self, instruction: Instruction, next: Case) -> Bool {
+  match instruction {
+    :implied(:increment_x) => @x.known() == 255
+    :implied(:decrement_x) => @x.known() == 0
+    :implied(:shift_left | :rotate_left) => @a.kind is :constant and next.carry == true
+    :compute(:add | :add_carry | :subtract | :subtract_carry, _) => next.carry == true
+    else => false
+  }
+}
+
+// A counter that runs away loses its limit when it's next changed. It's then a new index, so no
+// compare that's been made, and no copy of its first value, can limit it.
+pub fn Case.with_counter(self, register: Register, need: Need) -> Case {
+  var case = Case { ..self, is_below: false }
+  byte = @byte(register)
+  if byte.kind.is_limited { case.set_byte(register, Byte { ..byte, kind: :provisional }) }
+  if need.role(register.other()) is :unneeded { case.set_byte(register.other(), Byte {}) }
+  case
+}
+
+// For a counter that a routine has handed back unchanged.
+pub fn Case.confirmed(self) -> Case {
+  var case = self
+  if @a.kind is :provisional { case.a.kind = :limited }
+  if @x.kind is :provisional { case.x.kind = :limited }
+  case
+}
+
 // Nothing is worked out from a vector's value, so calls that differ only in that can share a run.
 pub fn Case.without_vector(self) -> Case {
   Case { ..self, low: Byte { kind: @low.kind }, high: Byte { kind: @high.kind } }
@@ -222,7 +260,7 @@ pub fn Case.without_vector(self) -> Case {
 
 // The case after a routine, unless that could change what's needed or learn from what's known.
 pub fn Case.past(self, routine: Footprint, need: Need) -> Case? {
-  Footprint { used, changed } = routine
+  Footprint { used, changed, .. } = routine
   is_involved = need.vector is not none
     or (changed.a and need.a is not :unneeded)
     or (changed.x and need.x is not :unneeded)

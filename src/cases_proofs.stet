@@ -9,7 +9,7 @@ spec fn Byte.describes(self, value: u8, zero: Bool) -> Bool {
     :unknown => true
     :fresh => zero == (value == 0)
     :masked => zero == (value == 0) and value & @value == value
-    :constant | :limited | :loose | :listed => value == @value
+    :constant | :limited | :provisional | :loose | :listed => value == @value
   }
 }
 

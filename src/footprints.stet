@@ -5,10 +5,17 @@ import ./a8 { Instruction }
 import ./code_map { CodeMap }
 import ./constants { reach_of }
 import ./flags { FlagSet, all_flags, flags_read, flags_set, no_flags }
-import ./needs { flow_of }
+import ./needs { Register, flow_of }
 import ./program { Node }
 
 pub data Parts { a: Bool = false, x: Bool = false, flags: FlagSet = no_flags }
+
+pub fn Parts.has(self, register: Register) -> Bool {
+  match register {
+    :a => @a
+    :x => @x
+  }
+}
 
 fn Parts.union(self, other: Parts) -> Parts {
   Parts { a: @a or other.a, x: @x or other.x, flags: @flags.union(other.flags) }
@@ -19,16 +26,41 @@ fn Parts.without(self, other: Parts) -> Parts {
   Parts { a: @a and not other.a, x: @x and not other.x, flags: kept }
 }
 
+// For A and for X, the registers that may end up with its value, or one that's worked out from it.
+pub data Spread { a: Parts = Parts {}, x: Parts = Parts {} }
+
+const in_place = Spread { a: Parts { a: true }, x: Parts { x: true } }
+
+pub fn Spread.of(self, register: Register) -> Parts {
+  match register {
+    :a => @a
+    :x => @x
+  }
+}
+
+fn Spread.of_all(self, parts: Parts) -> Parts {
+  (if parts.a { @a } else { Parts {} }).union(if parts.x { @x } else { Parts {} })
+}
+
+fn Spread.then(self, later: Spread) -> Spread {
+  Spread { a: later.of_all(@a), x: later.of_all(@x) }
+}
+
 // `used` is what may be worked with or tested while it still has its value.
-pub data Footprint { used: Parts = Parts {}, changed: Parts = Parts {} }
+pub data Footprint { used: Parts = Parts {}, changed: Parts = Parts {}, spread: Spread = Spread {} }
 
 fn Footprint.union(self, other: Footprint) -> Footprint {
-  Footprint { used: @used.union(other.used), changed: @changed.union(other.changed) }
+  Footprint {
+    used: @used.union(other.used),
+    changed: @changed.union(other.changed),
+    spread: Spread { a: @spread.a.union(other.spread.a), x: @spread.x.union(other.spread.x) },
+  }
 }
 
 fn footprint_of(instruction: Instruction) -> Footprint {
+  if instruction is :ret { return Footprint { spread: in_place } }
   if instruction is :jump_indirect(_) {
-    return Footprint { changed: Parts { a: true, x: true, flags: all_flags } }
+    return Footprint { changed: Parts { a: true, x: true, flags: all_flags }, spread: in_place }
   }
 
   flow = flow_of(instruction)
@@ -49,14 +81,32 @@ pub fn Footprints.new() -> Footprints {
 
 pub fn Footprints.at(self, address: u16) -> Footprint { @by_address[address] }
 
+// From before an instruction to after it, which for a call is when it returns.
+pub fn Footprints.spread_across(self, instruction: Instruction) -> Spread {
+  if instruction is :call(routine) { return @at(routine).spread }
+  flow = flow_of(instruction)
+  from = if instruction is :compute(:load_a | :load_x, _) { none } else { flow.from }
+  Spread {
+    a: Parts { a: flow.to != :a or from == :a, x: flow.to == :x and from == :a },
+    x: Parts { a: flow.to == :a and from == :x, x: flow.to != :x or from == :x },
+  }
+}
+
 // Takes the nodes that have just been added to the map. No earlier one can lead to them.
 pub fn Footprints.add(edit self, code: CodeMap, nodes: [Node]) {
   var pending = copy nodes
   while pending.pop() is some(node) {
-    own = footprint_of(node.instruction else continue)
+    instruction = node.instruction else continue
+    own = footprint_of(instruction)
     var later = Footprint {}
     if node.next() is some(next) { later = @at(next) }
-    if node.target() is some(target) { later = later.union(@at(target)) }
+    later.spread = @spread_across(instruction).then(later.spread)
+    if node.target() is some(target) {
+      // A call's routine returns to this one, and not from it.
+      spread = if instruction is :call(_) { Spread {} } else { @at(target).spread }
+      later = later.union(Footprint { ..@at(target), spread })
+    }
+
     whole = own.union(Footprint { ..later, used: later.used.without(own.changed) })
     if whole == @at(node.address) { continue }
     @by_address[node.address] = whole

@@ -10,7 +10,7 @@ fn footprint(lines: Str) -> Text {
     footprints.add(code, nodes)
   }
 
-  Footprint { used, changed } = footprints.at(0)
+  Footprint { used, changed, .. } = footprints.at(0)
   "{letters(used)}/{letters(changed)}"
 }
 

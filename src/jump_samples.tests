@@ -127,7 +127,12 @@ pub fn search(seed: u64, is_limited: Bool) -> Text {
   (step, again) = if rng.chance(0.3) {
     (if is_in_x { pick(edit rng, "dex|dex; dex", 0) } else { "sub #2" }, "jmp l")
   } else {
-    steps = if is_in_x { "inx|inx; inx|txa; add #4; tax" } else { "add #1|sec; adc #1|tax; inx; txa" }
+    steps = if is_in_x {
+      "inx|inx; inx|txa; add #4; tax"
+    } else {
+      "add #1|sec; adc #1|tax; inx; txa"
+    }
+
     (pick(edit rng, steps, 0), pick(edit rng, "jmp l|jnz l|{compare} #0; jnz l", 0))
   }
 

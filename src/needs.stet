@@ -5,6 +5,10 @@ import ./flags { flags_read, flags_set }
 
 pub type Register = a | x
 
+pub fn Register.other(self) -> Register {
+  if self is :a { :x } else { :a }
+}
+
 // A `vector_byte` is only copied on its way into the vector. Anything else that's needed is an
 // index.
 pub type Role = unneeded | vector_byte | index

@@ -4,7 +4,7 @@
 // is needed or nothing is known. Cases start there, and are carried forward for as long as they're
 // needed. So code that no jump depends on costs nothing, and jumps share the work on what they have
 // in common. New code only ever adds needs and cases, so none of the work has to be undone.
-part tracer_calls
+part tracer_calls, tracer_loops
 
 import ./a8 { Instruction, Place }
 import ./cases { Case, blank }
@@ -12,6 +12,7 @@ import ./code_map { CodeMap, Edge, Way }
 import ./constants { Constants }
 import ./findings { Findings }
 import ./footprints { Footprints }
+import ./loops { Loop, Loops }
 import ./needs { Need, flow_of, nothing }
 import ./program { Program }
 
@@ -45,6 +46,8 @@ pub type Tracer {
   pub readonly code: CodeMap,
   pub readonly constants: Constants,
   footprints: Footprints = Footprints(),
+  loops: Loops = Loops(),
+  courses: Map<u32, Course> = Map(),  // by the loop's number
   findings: Findings<Goal, Answer> = Findings(),
   jumps: Map<u16, Jump> = Map(),
   changed_jumps: Set<u16> = Set(),
@@ -81,6 +84,7 @@ pub fn Tracer.add_entry(edit self, entry: u16) {
   @new_onward.append(@waiting_onward.swap_remove(entry) else [])
   growth = @code.add_entry(entry)
   @footprints.add(@code, growth.nodes)
+  @loops.add(@footprints, growth.nodes)
   for node in growth.nodes {
     if node.instruction is some(:write(_, place)) { @stale.extend(@constants.add_write(place)) }
     if node.instruction is some(:jump_indirect(place)) {
@@ -220,6 +224,7 @@ fn Tracer.carry_forward(edit self, question: Question, answer: Answer) {
   Question { address, goal } = question
   if @has_given_up and goal.at_return is not none { return }
   if not @has_given_up and answer.case.split(goal.need) is some(cases) {
+    @note_fork(question, answer.case)
     for case in cases { @add(question, Answer { ..answer, case }) }
     return
   }
@@ -254,17 +259,19 @@ fn Tracer.cross_to(edit self, question: Question, answer: Answer, address: u16) 
 
 // Takes an answer through its instruction, if that can lead it to the link's question.
 fn Tracer.cross(edit self, question: Question, answer: Answer, link: Link) {
-  (from, case, later) = (question.address, answer.case, link.later)
+  (from, case, later) = (question.address, @entering(question, answer.case), link.later)
   if link.way is :indirect { return @add(later, Answer { ..answer, case: blank }) }
   instruction = @instruction_at(from)
+  if case.may_fork(instruction) { @note_fork(question, case) }
   if instruction is :call(routine) and link.way is :returning {
     at_return = @need_inside(routine, later.goal.need)
     if case.past(@footprints.at(routine), at_return) is some(past) {
-      return @add(later, Answer { ..answer, case: past })
+      return @return_to(later, Answer { ..answer, case: past })
     }
 
     goal = Goal { need: question.goal.need.with_vector(at_return.vector), at_return }
-    return @new_calls.push((Question { address: routine, goal }, Caller { answer, later }))
+    caller = Caller { answer: Answer { ..answer, case }, later }
+    return @new_calls.push((Question { address: routine, goal }, caller))
   }
 
   if instruction is :branch(condition, target) and case.takes(condition) is some(is_taken) {
@@ -272,7 +279,9 @@ fn Tracer.cross(edit self, question: Question, answer: Answer, link: Link) {
   }
 
   operand = @operand(from, instruction, case, later.goal.need)
-  @add(later, Answer { ..answer, case: case.after(instruction, operand, later.goal.need) })
+  next = case.after(instruction, operand, later.goal.need)
+  if case.wraps(instruction, next) { @note_wrap_by(instruction, question, answer, later) }
+  @add(later, Answer { ..answer, case: next })
 }
 
 // The byte that an instruction reads, if it's a constant.

@@ -56,6 +56,38 @@ test "where paths join, each one's targets count" {
   expect targets("ldx #0; call j; ldx #4; call j; halt; j: jmi t,x") == "t0 t2"
 }
 
+test "a counter that a loop can wrap isn't limited" {
+  search = "l: dec v; jz j"
+  expect targets("ldx #0; {search}; inx; inx; {each("jmp l", "jnz l")}; j: jmi t,x") == "open"
+  expect targets("in; and #2; tax; {search}; dex; dex; jmp l; j: jmi t,x") == "open"
+  expect targets("lda #2; l: tax; dec v; jz j; shl; jmp l; j: jmi t,x") == "open"
+  expect targets("lda #0; l: tax; cmp v; jc j; adc #2; jmp l; j: jmi t,x") == "open"
+  expect targets("in; tax; l: add #2; dec v; jnz l; cpx #2; jnc end; tax; j: jmi t,x") == "open"
+}
+
+test "nor is one that a recursive routine can wrap" {
+  routine = each("inx; call r", "call r; inx")
+  expect targets("ldx #0; call r; j: jmi t,x; r: dec v; jz s; {routine}; s: ret") == "open"
+  expect targets("ldx #0; r: dec v; jz j; inx; call r; halt; j: jmi t,x") == "open"
+}
+
+test "an index that wraps is still limited, unless a loop can go round an unknown number of times" {
+  expect targets("l: call r; add #254; tax; in; jz l; j: jmi t,x; r: in; and #4; add #2; ret")
+    == "t0 t2"
+  expect targets("in; and #15; l: sub #3; jnc l; add #3; shl; tax; j: jmi t,x") == "t0 t1 t2"
+  expect targets("ldx #6; l: in; jz j; dex; dex; jnz l; halt; j: jmi t,x") == "t1 t2 t3"
+}
+
+test "a routine that counts for a loop only loses the limit where it does" {
+  next = "r: inx; inx; ret"
+  other = "ldx #0; l: call r; in; jnz l; jmi t,x"
+  expect targets("{other}; e: ldx #0; call r; call r; j: jmi t,x; {next}") == "t2"
+
+  previous = "r: in; jz s; dex; cpx #3; jc s; ldx #2; s: ret"
+  expect targets("ldx #0; l: call r; in; jnz l; txa; shl; tax; j: jmi t,x; {previous}")
+    == "t0 t1 t2"
+}
+
 test "nothing is known at an entry point, given or found" {
   expect targets("ldx #2; e: nop; j: jmi t,x") == "open"
   expect targets("ldx #2; jmi w; j: jmi t,x; w: .word j") == "open"

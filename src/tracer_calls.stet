@@ -17,7 +17,7 @@ data Onward { jump: u16, target: u16, at_return: Need }
 
 data Caller { answer: Answer, later: Question }
 
-type Run { results: Set<Case> = Set(), callers: List<Caller> = [] }
+type Run { results: Set<Case> = Set(), callers: List<Caller> = [], has_wrapped: Bool = false }
 
 // A routine that makes many cases out of each would repeat that work in every run. So once a call
 // has started a run with `many_results`, the rest of its cases share one that's for it alone.
@@ -32,6 +32,8 @@ fn Caller.for_any_index(self) -> Caller {
 }
 
 const call_size = a8.Instruction.call(0).size()
+
+fn Caller.address(self) -> u16 { @later.address -% call_size }
 
 // What's needed at a routine's return, if this is needed after the call.
 fn Tracer.need_inside(edit self, routine: u16, need: Need) -> Need {
@@ -128,6 +130,7 @@ fn Tracer.run_routine(edit self, start: Question, caller: Caller) {
   @runs.value_at(run).callers.push(caller)
   @effort_left -= 2 * effort_to_keep
   @add(start, Answer { case, run })
+  if @runs.value_at(run).has_wrapped { @note_wrap_in_calls([caller]) }
   for i in 0..@runs.value_at(run).results.size {
     @resume(caller, start.goal.need, @runs.value_at(run).results.key_at(i))
   }
@@ -152,5 +155,5 @@ fn Tracer.resume(edit self, caller: Caller, at_start: Need, result: Case) {
   var case = result
   if at_start.low { case.low.value = caller.answer.case.low.value }
   if at_start.high { case.high.value = caller.answer.case.high.value }
-  @add(caller.later, Answer { ..caller.answer, case })
+  @return_to(caller.later, Answer { ..caller.answer, case })
 }

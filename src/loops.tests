@@ -1,0 +1,33 @@
+import ./assembler
+import ./code_map { CodeMap }
+import ./program { Program }
+
+// The loop that a register is in at the label `at`.
+fn loop_of(lines: Str, register: Register) -> Loop? {
+  assembler.Assembled { image, names } = assembler.assemble(lines.replace(";", "\n"))
+  var code = CodeMap(Program(image, [0])), footprints = Footprints(), loops = Loops()
+  nodes = code.add_entry(0).nodes
+  footprints.add(code, nodes)
+  loops.add(footprints, nodes)
+  loops.at(names["at"], register)
+}
+
+fn registers_in_loops(lines: Str) -> Text {
+  Register.all.filter(register => loop_of(lines, register) is not none).map(r => r.name).join("")
+}
+
+test registers_in_loops {
+  "at: inx; halt"                                => ""
+  "at: inx; jnz at"                              => "ax"
+  "l: in; at: inx; jmp l"                        => "x"
+  "l: txa; at: add #1; tax; jmp l"               => "a"
+  "at: lda 9,x; tax; jmp at"                     => ""
+  "at: call r; jmp at; r: in; ret"               => "x"
+  "at: call r; jmp at; r: jz s; in; s: ret"      => "ax"
+  "at: call r; tax; jmp at; r: txa; ret"         => "x"
+  "at: call r; tax; jmp at; r: lda 9,x; ret"     => ""
+  "at: call r; jmp at; r: halt"                  => ""
+  "at: call r; jmp at; r: jmi 9"                 => "ax"
+  "call at; call at; halt; at: inx; ret"         => ""
+  "call at; halt; at: in; jz s; call at; s: ret" => "x"
+}
