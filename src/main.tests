@@ -538,6 +538,44 @@ test "a search loop's counter leaves its jump open, so what follows the table ca
   })
 }
 
+const shift_source = """
+  start:  in
+          and #0x80
+          ldx #6
+  shift:  shr
+          dex
+          jnz shift
+          tax
+          jmi table,x
+  one:    lda #1
+  two:    add #48
+          out
+          inc 0x1000
+          jmp start
+  table:  .word one, two
+  text:   .byte "high", 0
+          .org 0x100
+  """
+
+// The image ports from its start alone, with no warning, and sends what the original does.
+fn check_port(input: Str) {
+  ported = translate_with("--find-targets")
+  expect ported.exit_code == 0 and ported.stderr == ""
+  original = run_command("run-old old", input: input)
+  expect original.stdout != "" and run_command("run new", input: input) == original
+}
+
+test "an index that's shifted in a counted loop has just its own targets" with scenarios {
+  with_tool(() => {
+    make_image(shift_source)
+    expect run_command("survey old -e 0") == CommandResult {
+      stdout: "jump 0x000b: 0x000e 0x0010\nunreached 0x0019-0x00ff\njumps: 1 settled, 0 open\n",
+    }
+
+    check_port("aéb")
+  })
+}
+
 const tank_source: [u8] = embed "../examples/tank.asm"
 const tank_summary = """
   A8:  17 instructions in 38 bytes
