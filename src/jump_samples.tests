@@ -75,6 +75,25 @@ fn Dispatch.step(edit self) -> Text {
   pick(edit @rng, steps, 4)
 }
 
+// Goes round a step a fixed number of times, which the other register counts.
+fn Dispatch.counted_loop(edit self) -> Text {
+  (load, up, down, compare, steps) = if @is_in_x {
+    ("lda", "add #1", "sub #1", "cmp", "inx|dex|inx; out; inx")
+  } else {
+    ("ldx", "inx", "dex", "cpx", "shl|shr|shr; inc 0xf200|clc; rol|add #%|sub #%|call halves")
+  }
+
+  (top, rounds, step) = ("top{@lines.size}", @rng.between(1, 6), pick(edit @rng, steps, 4))
+  shapes: List<Text> = [
+    "{load} #{rounds}; {top}: {step}; {down}; jnz {top}",
+    "{load} #{256 - rounds}; {top}: {step}; {up}; jnz {top}",
+    "{load} #0; {top}: {step}; {up}; {compare} #{rounds}; jc {top}",
+    "{load} #{rounds}; {top}: {down}; jz {top}_end; {step}; jmp {top}; {top}_end:",
+  ]
+
+  any_of(edit @rng, shapes)
+}
+
 fn Dispatch.wander(edit self) {
   for _ in 0..@rng.below(4) {
     step = @step()
@@ -84,6 +103,8 @@ fn Dispatch.wander(edit self) {
     } else if @forks < choices and @rng.chance(0.3) {
       @lines.push("dec choice + {@forks}; jz join{@forks}; {step}; join{@forks}:")
       @forks += 1
+    } else if @rng.chance(0.3) {
+      @lines.push(@counted_loop())
     } else {
       @lines.push(step)
     }
@@ -107,8 +128,9 @@ pub fn dispatch(seed: u64, is_limited: Bool) -> Text {
   jump = any_of(edit made.rng, ["j: jmi t,x", "{look_up}; call keeps_x; j: jmi v"])
 
   // The routines have another caller, which knows nothing.
-  rest = "keeps_x: in; keeps_a: out; ret; other: call keeps_x; call keeps_a; end: halt"
-  with_tables("{made.lines.join(";")}; {jump}; {rest}", edit made.rng, far_targets())
+  routines = "keeps_x: in; keeps_a: out; ret; halves: shr; ret"
+  rest = "other: call keeps_x; call keeps_a; call halves; end: halt"
+  with_tables("{made.lines.join(";")}; {jump}; {routines}; {rest}", edit made.rng, far_targets())
 }
 
 fn far_targets() -> List<Text> { List.filled_by(200, i => "{0x2020 + 257 * i}") }
