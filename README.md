@@ -130,7 +130,8 @@ A jump is settled if it goes through:
 An index is *limited* if it's a constant, if `and` has masked it with a constant, or if `jc` or `jnc`
 has kept it below the constant of a `cmp` or `cpx`. It has to be limited on every path. Other
 comparisons only narrow it. Before or after, it may be copied between A and X, shifted, have a
-constant added or subtracted, or be held across a call.
+constant added or subtracted, or be held across a call. Those steps may be in a loop, whose rounds
+are followed exactly if the other register counts them from a constant.
 
 **An index loses its limit if a loop can count it past 255 or below 0.** So the counter of a search
 through a list that ends with 0 leaves its jump open, unless it's masked or bounded each time round,

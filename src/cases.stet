@@ -8,7 +8,7 @@ import ./a8_machine { Registers }
 import ./constants { can_reach }
 import ./flags { flags_read, flags_set }
 import ./footprints { Footprint }
-import ./needs { Need, Register, flow_of, register_stored }
+import ./needs { Need, Register, Role, flow_of, register_stored }
 
 // Where a byte came from. That decides whether a jump may rely on it, and not what it is.
 pub table Kind | is_known: Bool | is_limited: Bool {
@@ -71,16 +71,20 @@ fn Case.flag(self, flag: Flag) -> Bool? {
 fn Case.can_start_index(self, register: Register, need: Need) -> Bool {
   other = register.other()
   need.role(register) is :index
-    and (need.role(other) is :unneeded or @byte(other).kind is :constant)
+    and (not need.role(other).is_essential or @byte(other).kind is :constant)
     and (not need.low or @low.kind is :constant)
     and (not need.high or @high.kind is :constant)
+}
+
+fn Byte.kept_as(self, role: Role) -> Byte {
+  if role.is_essential or (role is :count and @kind is :constant) { self } else { Byte {} }
 }
 
 // What isn't needed is only kept because it can narrow the index, so it goes when a new one starts.
 fn Case.only_needed(self, need: Need) -> Case {
   Case {
-    a: if need.a is :unneeded { Byte {} } else { @a },
-    x: if need.x is :unneeded { Byte {} } else { @x },
+    a: @a.kept_as(need.a),
+    x: @x.kept_as(need.x),
     low: @low,
     high: @high,
     carry: if need.carry { @carry } else { none },
@@ -241,7 +245,12 @@ pub fn Case.with_counter(self, register: Register, need: Need) -> Case {
   var case = Case { ..self, is_below: false }
   byte = @byte(register)
   if byte.kind.is_limited { case.set_byte(register, Byte { ..byte, kind: :provisional }) }
-  if need.role(register.other()) is :unneeded { case.set_byte(register.other(), Byte {}) }
+  if need.role(register.other()).is_essential { case } else { case.without(register.other()) }
+}
+
+pub fn Case.without(self, register: Register) -> Case {
+  var case = self
+  case.set_byte(register, Byte {})
   case
 }
 

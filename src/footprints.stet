@@ -17,7 +17,7 @@ pub fn Parts.has(self, register: Register) -> Bool {
   }
 }
 
-fn Parts.union(self, other: Parts) -> Parts {
+pub fn Parts.union(self, other: Parts) -> Parts {
   Parts { a: @a or other.a, x: @x or other.x, flags: @flags.union(other.flags) }
 }
 
@@ -80,6 +80,15 @@ pub fn Footprints.new() -> Footprints {
 }
 
 pub fn Footprints.at(self, address: u16) -> Footprint { @by_address[address] }
+
+// What an instruction changes, along with any routine that it calls.
+pub fn Footprints.changed_by(self, instruction: Instruction) -> Parts {
+  if instruction is :call(routine) {
+    @at(routine).changed
+  } else {
+    footprint_of(instruction).changed
+  }
+}
 
 // From before an instruction to after it, which for a call is when it returns.
 pub fn Footprints.spread_across(self, instruction: Instruction) -> Spread {

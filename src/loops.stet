@@ -2,23 +2,27 @@
 // main loop that loads its index afresh each time isn't one for the index.
 import graph { Graph }
 import ./a8
-import ./footprints { Footprints }
+import ./footprints { Footprints, Parts }
 import ./needs { Register }
 import ./program { Node }
 
 // Loops that a value can pass between, both ways, count as one. So do nested ones.
-pub data Loop { number: u32 }
+pub data Loop {
+  number: u32,
+  changed: Parts = Parts {},    // by any of its instructions
+  changes_value: Bool = false,  // the one that goes round
+}
 
-pub type Loops { by_place: List<Loop?>, count: u32 = 0 }
+pub type Loops { numbers: List<u32?>, all: List<Loop> = [] }
 
 // Numbers a register at an address, or at a position in a list of nodes.
 fn place_of(position: Size, register: Register) -> Int { 2 * position + Int(register) }
 
-pub fn Loops.new() -> Loops { Loops { by_place: List.filled(2 * a8.memory_size, none) } }
+pub fn Loops.new() -> Loops { Loops { numbers: List.filled(2 * a8.memory_size, none) } }
 
 // The loop that can bring a register's value back to this instruction, changed or not.
 pub fn Loops.at(self, address: u16, register: Register) -> Loop? {
-  @by_place[place_of(address, register)]
+  @all[try @numbers[place_of(address, register)]]
 }
 
 // Has an edge for each way that a value can get from one of the nodes to the next.
@@ -46,13 +50,25 @@ fn value_graph(footprints: Footprints, nodes: [Node]) -> Graph {
 
 // Takes the nodes that have just been added to the map. No earlier one can be in a loop with them.
 pub fn Loops.add(edit self, footprints: Footprints, nodes: [Node]) {
-  var found = Map<Int, Loop>()
+  var numbers = Map<Int, u32>()
   for place, cycle in value_graph(footprints, nodes).cycles() {
     root = cycle else continue
     (node, register) = (nodes[place / 2], Register.all[place % 2])
-    number = @count + u32(found.size)
-    @by_place[place_of(node.address, register)] = found.get_or_insert(root, Loop { number })
-  }
+    number = numbers.get_or_insert(root, u32(@all.size))
+    if number == @all.size { @all.push(Loop { number }) }
+    @numbers[place_of(node.address, register)] = number
 
-  @count += u32(found.size)
+    instruction = node.instruction else panic("only a translated instruction leads anywhere")
+    changed = footprints.changed_by(instruction)
+    edit found = @all[number]
+    found.changed = found.changed.union(changed)
+    if changed.has(register) { found.changes_value = true }
+  }
+}
+
+// Whether a register is stepped here by a loop that goes on changing the other one too.
+pub fn Loops.keeps_count(self, address: u16, register: Register) -> Bool {
+  own = @at(address, register) else return false
+  others = @at(address, register.other()) else return false
+  own.changes_value and own.changed.has(register.other()) and others.changes_value
 }

@@ -9,9 +9,14 @@ pub fn Register.other(self) -> Register {
   if self is :a { :x } else { :a }
 }
 
-// A `vector_byte` is only copied on its way into the vector. Anything else that's needed is an
-// index.
-pub type Role = unneeded | vector_byte | index
+// A `count` only says how often a loop changes the index, and is done without if it isn't known. A
+// `vector_byte` is only copied on its way into the vector. Anything else that's needed is an index.
+pub table Role | rank: Int | is_essential: Bool {
+  unneeded     | 0         | false
+  count        | 1         | false
+  vector_byte  | 2         | true
+  index        | 3         | true
+}
 
 pub data Need {
   a: Role = :unneeded,
@@ -41,8 +46,8 @@ fn Need.set_role(edit self, register: Register, role: Role) {
   }
 }
 
-fn Need.add(edit self, register: Register, role: Role) {
-  if @role(register) is not :index { @set_role(register, role) }
+pub fn Need.add(edit self, register: Register, role: Role) {
+  if role.rank > @role(register).rank { @set_role(register, role) }
 }
 
 pub fn Need.with_vector(self, vector: u16?) -> Need {
@@ -116,7 +121,7 @@ pub fn Need.before(self, instruction: Instruction) -> Need {
     earlier.set_role(to, :unneeded)
     is_copy = instruction is :implied(:a_to_x | :x_to_a)
     if flow.from is some(from) {
-      earlier.add(from, if is_copy { @role(to) } else { :index })
+      earlier.add(from, if is_copy or @role(to) is :count { @role(to) } else { :index })
     }
 
     if flags_read(instruction).carry { earlier.carry = true }

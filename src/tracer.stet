@@ -203,7 +203,7 @@ fn Tracer.cross_back(edit self, edge: Edge, goal: Goal) {
     if goal.at_return is not none { return }
   }
 
-  @link(edge.from, goal.need.before(instruction), Link { later, way: edge.way })
+  @link(edge.from, @need_before(edge.from, instruction, goal.need), Link { later, way: edge.way })
 }
 
 // Asks for what the link needs, and passes on any answers that have been found already.
@@ -239,7 +239,7 @@ fn Tracer.carry_forward(edit self, question: Question, answer: Answer) {
     }
   }
 
-  if goal.need.before(instruction) == goal.need {
+  if @need_before(address, instruction, goal.need) == goal.need {
     if instruction.continues() and instruction is not :call(_) {
       @cross_to(question, answer, address +% instruction.size())
     }
@@ -281,7 +281,7 @@ fn Tracer.cross(edit self, question: Question, answer: Answer, link: Link) {
   operand = @operand(from, instruction, case, later.goal.need)
   next = case.after(instruction, operand, later.goal.need)
   if case.wraps(instruction, next) { @note_wrap_by(instruction, question, answer, later) }
-  @add(later, Answer { ..answer, case: next })
+  @add(later, Answer { ..answer, case: without_spare(next, instruction, question, later) })
 }
 
 // The byte that an instruction reads, if it's a constant.

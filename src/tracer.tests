@@ -88,6 +88,24 @@ test "a routine that counts for a loop only loses the limit where it does" {
     == "t0 t1 t2"
 }
 
+test "a loop's count can be set before its index is read, or by its routine's caller" {
+  shift = "l: shr; dex; jnz l"
+  expect targets("ldx #6; in; and #0x80; {shift}; tax; j: jmi t,x") == "t0 t1"
+  expect targets("in; ldx #6; {shift}; and #6; tax; j: jmi t,x") == "t0 t1"
+  expect targets("in; and #0x10; ldx two; {shift}; tax; j: jmi t,x") == "t0 t2"
+  expect targets("in; and #0x80; ldx #5; call l; tax; j: jmi t,x; e: call l; {shift}; ret")
+    == "t0 t2"
+}
+
+test "a count that isn't known leaves every number of rounds possible" {
+  count = each("ldx v; l: shl; and #6; dex", "ldx #1; stx v; l: shl; and #6; dec v")
+  expect targets("lda #1; {count}; jnz l; tax; j: jmi t,x") == "t0 t1 t2"
+}
+
+test "a loop that counts doesn't limit the index that it changes" {
+  expect targets("in; ldx #0; l: shr; inx; cpx #6; jc l; tax; j: jmi t,x") == "open"
+}
+
 test "nothing is known at an entry point, given or found" {
   expect targets("ldx #2; e: nop; j: jmi t,x") == "open"
   expect targets("ldx #2; jmi w; j: jmi t,x; w: .word j") == "open"

@@ -89,3 +89,38 @@ fn Tracer.return_to(edit self, later: Question, answer: Answer) {
   runs_away = Register.all.any(register => @runs_away(later.address -% call_size, register))
   @add(later, if runs_away { Answer { ..answer, case: answer.case.confirmed() } } else { answer })
 }
+
+// What's needed before an instruction, with the count of any loop that's changing the index.
+fn Tracer.need_before(self, address: u16, instruction: Instruction, later: Need) -> Need {
+  var need = later.before(instruction)
+  for register in Register.all {
+    if need.role(register.other()).is_essential and @loops.keeps_count(address, register) {
+      need.add(register, :count)
+    }
+  }
+
+  need
+}
+
+// Takes the case after an instruction, and drops a constant count that would only multiply cases.
+fn without_spare(take case: Case, instruction: Instruction, at: Question, later: Question) -> Case {
+  for register in Register.all {
+    if at.goal.need.role(register) is not :count or case.byte(register).kind is not :constant {
+      continue
+    }
+
+    // However often it's added to, an index that could be any byte still could.
+    is_in_vain =
+      case.byte(register.other()).kind is :loose and adds_to(instruction, register.other())
+    if is_in_vain or later.goal.need.role(register) is :unneeded { case = case.without(register) }
+  }
+
+  case
+}
+
+fn adds_to(instruction: Instruction, register: Register) -> Bool {
+  match register {
+    :a => instruction is :compute(:add | :add_carry | :subtract | :subtract_carry, _)
+    :x => instruction is :implied(:increment_x | :decrement_x)
+  }
+}
