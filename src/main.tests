@@ -576,6 +576,34 @@ test "an index that's shifted in a counted loop has just its own targets" with s
   })
 }
 
+const poll_source = """
+  start:  ldx #0
+  next:   call poll
+          inx
+          inx
+          cpx #4
+          jc next
+          jmp start
+  one:    in
+  two:    sta 0x1000
+          out
+          ret
+  poll:   jmi table,x
+  table:  .word one, two
+          .byte "high", 0
+  """
+
+test "a loop that calls each handler in turn has just those targets" with scenarios {
+  with_tool(() => {
+    make_image(poll_source)
+    expect run_command("survey old -e 0") == CommandResult {
+      stdout: "jump 0x0015: 0x000f 0x0010\nunreached 0x0018-0x0020\njumps: 1 settled, 0 open\n",
+    }
+
+    check_port("abc")
+  })
+}
+
 const tank_source: [u8] = embed "../examples/tank.asm"
 const tank_summary = """
   A8:  17 instructions in 38 bytes
