@@ -175,3 +175,25 @@ pub fn search(seed: u64, is_limited: Bool) -> Text {
 
   with_tables(lines.join(";"), edit rng, far_targets())
 }
+
+// A loop calls some of a table's handlers in turn, by the jump at `j`. None of them changes X.
+pub fn poll(seed: u64) -> Text {
+  var rng = random.new(seed), lines = List<Text>()
+  (first, rows) = (2 * rng.below(3), rng.between(1, 6))
+  calls = pick(edit rng, "call j|call j; call j|in; jz skip; call j; skip:|call by_way_of", 0)
+  shapes: List<Text> = [
+    "ldx #{first}; l: {calls}; inx; inx; cpx #{first + 2 * rows}; jc l",
+    "ldx #{first}; l: cpx #{first + 2 * rows}; jnc done; {calls}; txa; add #2; tax; jmp l",
+    "ldx #{2 * rows}; l: {calls}; dex; dex; cpx #{2 * rows}; jc l",
+    "ldx #{first}; l: {calls}; txa; add #2; and #6; tax; jmp l",
+  ]
+
+  lines.push("{any_of(edit rng, shapes)}; done: jmp 0; j: jmi t,x; by_way_of: call j; ret")
+  handlers = List.filled_by(10, i => "h{i}")
+  for name in handlers {
+    body = "out|in; shl; sta v|in; jz 0|call send|inx; out; dex|txa; add #%; out|in; jz 0; jmi w"
+    lines.push("{name}: {pick(edit rng, body, 9)}; ret")
+  }
+
+  with_tables("{lines.join(";")}; send: out; ret; w: .word send", edit rng, handlers)
+}

@@ -205,6 +205,27 @@ test "the same, for a fixed batch of searches" {
   for seed in 0..100 { check_search(u64(seed)) }
 }
 
+// The handlers are followed, so nothing may be taken for code that the old machine doesn't run.
+fn check_poll(seed: u64) {
+  assembler.Assembled { image, names } = assembler.assemble(jump_samples.poll(seed))
+  var machine = Machine(image, 0), serial = Serial { input: List.filled(99, u8(1)) }
+  var taken = Set<u16>()
+  for _ in 0..999 {
+    is_jump = machine.counter == names["j"]
+    if machine.step(edit serial) is not none { break }
+    if is_jump { taken.add(machine.counter) }
+  }
+
+  expect Survey(image, [0]).jumps[0] == Jump { address: names["j"], targets: taken.keys().sorted() }
+}
+
+test "a loop that calls handlers lists just those that it calls" (seed: u64) { check_poll(seed) }
+
+test "the same, for a fixed batch of such loops" {
+  set_time_limit(120s)
+  for seed in 0..200 { check_poll(u64(seed)) }
+}
+
 test "a survey that gives up lists all of a jump's targets or none, and still follows a word" {
   routine = "r: cmp #2; jnc a; shl; tax; ret"
   image = assembled("in; call r; jmi w,x; {routine}; a: jmi w; b: jmi w + 2; w: .word b, a").image
