@@ -239,12 +239,23 @@ pub fn Case.wraps(self, instruction: Instruction, next: Case) -> Bool {
   }
 }
 
+fn Byte.provisional(self) -> Byte {
+  if @kind.is_limited { Byte { ..self, kind: :provisional } } else { self }
+}
+
+// The case at a target of a routine's indirect jump, where `need` is for before it. A loop that
+// calls handlers goes a row further in each round of a survey, so its counter can't be given time
+// to wrap. By then, the data after the table would be entry points.
+pub fn Case.after_jump(self, need: Need) -> Case {
+  kept = @only_needed(need)
+  Case { a: kept.a.provisional(), x: kept.x.provisional() }
+}
+
 // A counter that runs away loses its limit when it's next changed. It's then a new index, so no
 // compare that's been made, and no copy of its first value, can limit it.
 pub fn Case.with_counter(self, register: Register, need: Need) -> Case {
   var case = Case { ..self, is_below: false }
-  byte = @byte(register)
-  if byte.kind.is_limited { case.set_byte(register, Byte { ..byte, kind: :provisional }) }
+  case.set_byte(register, @byte(register).provisional())
   if need.role(register.other()).is_essential { case } else { case.without(register.other()) }
 }
 

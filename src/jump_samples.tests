@@ -176,7 +176,7 @@ pub fn search(seed: u64, is_limited: Bool) -> Text {
   with_tables(lines.join(";"), edit rng, far_targets())
 }
 
-// A loop calls some of a table's handlers in turn, by the jump at `j`. None of them changes X.
+// A loop calls some of a table's handlers in turn, by the jump at `j`. Each leaves X as it was.
 pub fn poll(seed: u64) -> Text {
   var rng = random.new(seed), lines = List<Text>()
   (first, rows) = (2 * rng.below(3), rng.between(1, 6))
@@ -190,10 +190,11 @@ pub fn poll(seed: u64) -> Text {
 
   lines.push("{any_of(edit rng, shapes)}; done: jmp 0; j: jmi t,x; by_way_of: call j; ret")
   handlers = List.filled_by(10, i => "h{i}")
-  for name in handlers {
-    body = "out|in; shl; sta v|in; jz 0|call send|inx; out; dex|txa; add #%; out|in; jz 0; jmi w"
-    lines.push("{name}: {pick(edit rng, body, 9)}; ret")
-  }
+  var bodies = "out|in; shl; sta v|in; jz 0|call send|txa; add #%; out|in; jz 0; jmi w"
+
+  // X has to be limited again after this, and nothing does that between two calls in a row.
+  if calls != "call j; call j" { bodies.add("|inx; out; dex") }
+  for name in handlers { lines.push("{name}: {pick(edit rng, bodies, 9)}; ret") }
 
   with_tables("{lines.join(";")}; send: out; ret; w: .word send", edit rng, handlers)
 }

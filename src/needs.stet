@@ -54,6 +54,18 @@ pub fn Need.with_vector(self, vector: u16?) -> Need {
   Need { ..self, vector: if @low or @high { vector } else { none } }
 }
 
+// What's needed before a routine's indirect jump, if this is needed at its target. That's at most
+// one index. The rest is forgotten, as at any entry point.
+pub fn Need.before_jump(self) -> Need {
+  if @x is :index {
+    Need { x: :index }
+  } else if @a is :index {
+    Need { a: :index }
+  } else {
+    nothing
+  }
+}
+
 // The register that's sure to be in each byte that an instruction can reach.
 pub fn register_stored(write: a8.Write, place: a8.Place) -> Register? {
   if place.mode is not :direct { return none }

@@ -260,7 +260,7 @@ fn Tracer.cross_to(edit self, question: Question, answer: Answer, address: u16) 
 // Takes an answer through its instruction, if that can lead it to the link's question.
 fn Tracer.cross(edit self, question: Question, answer: Answer, link: Link) {
   (from, case, later) = (question.address, @entering(question, answer.case), link.later)
-  if link.way is :indirect { return @add(later, Answer { ..answer, case: blank }) }
+  if link.way is :indirect { return @cross_jump(question, answer, later) }
   instruction = @instruction_at(from)
   if case.may_fork(instruction) { @note_fork(question, case) }
   if instruction is :call(routine) and link.way is :returning {

@@ -50,7 +50,9 @@ fn Tracer.link_entrance(edit self, entrance: Entrance, start: Question) {
       need = start.goal.need.with_vector(later.goal.need.vector)
       @link(later.address -% call_size, need, Link { later, way: :returning })
     }
-    :jump(address) => @link(address, nothing, Link { later: start, way: :indirect })
+    :jump(address) => {
+      @link(address, start.goal.need.before_jump(), Link { later: start, way: :indirect })
+    }
   }
 }
 
@@ -111,6 +113,13 @@ fn Tracer.add_onward(edit self, onward: Onward) {
   } else {
     @waiting_onward.get_or_insert(onward.target, []).push(onward)
   }
+}
+
+// Takes a routine's case on to one of its jump's targets, unless its index selects another.
+fn Tracer.cross_jump(edit self, question: Question, answer: Answer, later: Question) {
+  case = answer.case.after_jump(question.goal.need)
+  if @target_of(question.address, case) is some(target) and target != later.address { return }
+  @add(later, Answer { ..answer, case })
 }
 
 // Such a jump may go to code that changes anything, and then returns.
