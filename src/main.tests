@@ -604,6 +604,40 @@ test "a loop that calls each handler in turn has just those targets" with scenar
   })
 }
 
+const held_source = """
+  start:  in
+          sta 0x1000
+          in
+          tax
+          call fill
+          call pause
+          and #2
+          tax
+          jmi table,x
+  fill:   sta 0x2000,x
+          inx
+          dec 0x1000
+          jnz fill
+          ret
+  pause:  dex
+          jnz pause
+          ret
+  one:    out
+  two:    jmp start
+  table:  .word one, two
+  """
+
+test "a command that's held across two plain loops is settled" with scenarios {
+  with_tool(() => {
+    make_image(held_source)
+    expect run_command("survey old -e 0") == CommandResult {
+      stdout: "jump 0x000f: 0x0022 0x0023\nunreached 0x0026-0x0029\njumps: 1 settled, 0 open\n",
+    }
+
+    check_port("1a2b3d")
+  })
+}
+
 const tank_source: [u8] = embed "../examples/tank.asm"
 const tank_summary = """
   A8:  17 instructions in 38 bytes
