@@ -198,3 +198,42 @@ pub fn poll(seed: u64) -> Text {
 
   with_tables("{lines.join(";")}; send: out; ret; w: .word send", edit rng, handlers)
 }
+
+// An index is held across loops that step a copy of it, on its way to the jump at `j`.
+pub fn held(seed: u64) -> Text {
+  var rng = random.new(seed), parts = List<Text>(), routines = List<Text>()
+  is_in_x = rng.chance(0.5)
+  (up, down, compare) = if is_in_x { ("add #1", "sub #1", "cmp") } else { ("inx", "dex", "cpx") }
+
+  // `@` is the loop's label. A variable that ends one is raised first, so that it soon does.
+  shapes: List<Text> = [
+    "@: {down}; jnz @",
+    "@: {up}; {compare} #%; jnz @",
+    "@: {up}; {compare} #9; jc @",
+    "inc n; inc n; @: sta 0x9000,x; {up}; dec n; jnz @",
+    "inc n; @: {up}; call more; jc @",
+    "inc n; @: call step; dec n; jnz @",
+    "inc n; @: dec n; jz @_end; {down}; jnz @; @_end: nop",
+    "inc n; @: {down}; jnz @; dec n; jnz @",
+  ]
+
+  for i in 0..rng.between(2, 5) {
+    body = pick(edit rng, any_of(edit rng, shapes), 9).replace("@", "top{i}")
+    if rng.chance(0.5) {
+      parts.push(body)
+    } else {
+      parts.push("call routine{i}")
+      routines.push("routine{i}:; {body}; ret;")
+    }
+  }
+
+  ways = if is_in_x { "cpx #%; jnc end|txa; and #%; tax" } else { "cmp #%; jnc end|and #%; tax" }
+  parts.insert(any_of(edit rng, [0, parts.size, parts.size]), pick(edit rng, ways, 127))
+  lines = [
+    "n = 0xf200; in; tax; {parts.join(";")}; {if is_in_x { "nop" } else { "tax" }}",
+    "{jump_by_x(edit rng)}; {routines.join("")}step: {up}; ret; other:; end: halt",
+    "more: dec n; jz no; sec; ret; no: clc; ret",
+  ]
+
+  with_tables(lines.join(";"), edit rng, far_targets())
+}

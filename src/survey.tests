@@ -160,12 +160,12 @@ fn targets_taken(image: a8.Image, names: Map<Text, u16>, choices: Int) -> List<u
 }
 
 // The jump has to list just the targets that it takes, or be open if its index isn't limited.
-fn check_targets(source: Str, is_limited: Bool, choices: Int) {
+fn check_targets(source: Str, is_limited: Bool, choices: Int, effort: Size = max_effort) {
   assembler.Assembled { image, names } = assembler.assemble(source)
   taken = targets_taken(image, names, choices)
 
   // The targets are marked, so that nothing is followed on from them.
-  survey = Survey(image, [0, names["other"]], [Span { first: 0x800, last: 0xffff }])
+  survey = Survey(image, [0, names["other"]], [Span { first: 0x800, last: 0xffff }], effort)
   expect survey.jumps == [
     Jump {
       address: names["j"],
@@ -203,6 +203,20 @@ test "a loop's counter settles a jump only if it's masked or bounded" (seed: u64
 test "the same, for a fixed batch of searches" {
   set_time_limit(120s)
   for seed in 0..100 { check_search(u64(seed)) }
+}
+
+fn check_held(seed: u64) {
+  check_targets(jump_samples.held(seed), true, choices: 0, effort: max_effort / 100)
+}
+
+test "an index that's held across plain loops takes a hundredth of the effort at most" (seed: u64) {
+  set_time_limit(120s)
+  check_held(seed)
+}
+
+test "the same, for a fixed batch of held indexes" {
+  set_time_limit(120s)
+  for seed in 0..100 { check_held(u64(seed)) }
 }
 
 // The handlers are followed, so nothing may be taken for code that the old machine doesn't run.
