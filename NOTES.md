@@ -60,6 +60,8 @@ None.
   a call that never returns. So a jump can be settled with none, as in `jump 0x0010:`.
 - A loop is judged as a whole, with any that are nested in it. If it can wrap an index for one caller
   or on one path, then every index that it counts there loses its limit.
+- A copy of an index stops narrowing it once a loop that forks has stepped either of them. A count
+  that's further than 8 from zero is only followed if the index is limited already.
 - An operand such as `#3` is a constant even if something could write it, by rule 5.
 - An index that's read from a variable, or from a table by an index that isn't a constant, has to be
   limited after that. A vector is only known from direct stores, and is lost at an `inc`, a `dec` or

@@ -1,16 +1,19 @@
 // Finds the loops that a register's value can go round. That's narrower than the code's loops: a
 // main loop that loads its index afresh each time isn't one for the index.
 import graph { Graph }
-import ./a8
+import ./a8 { Instruction }
+import ./flags { flags_set, no_flags }
 import ./footprints { Footprints, Parts }
-import ./needs { Register }
+import ./needs { Register, flow_of }
 import ./program { Node }
 
 // Loops that a value can pass between, both ways, count as one. So do nested ones.
 pub data Loop {
   number: u32,
-  changed: Parts = Parts {},    // by any of its instructions
-  changes_value: Bool = false,  // the one that goes round
+  changed: Parts,       // by any of its instructions
+  changes_value: Bool,  // the one that goes round
+  is_tested: Bool,      // whether a flag that it sets is read
+  is_delay: Bool,       // it counts by ones to a single end, so it comes to the same from any start
 }
 
 pub type Loops { numbers: List<u32?>, all: List<Loop> = [] }
@@ -48,27 +51,56 @@ fn value_graph(footprints: Footprints, nodes: [Node]) -> Graph {
   values
 }
 
-// Takes the nodes that have just been added to the map. No earlier one can be in a loop with them.
-pub fn Loops.add(edit self, footprints: Footprints, nodes: [Node]) {
-  var numbers = Map<Int, u32>()
-  for place, cycle in value_graph(footprints, nodes).cycles() {
-    root = cycle else continue
-    (node, register) = (nodes[place / 2], Register.all[place % 2])
-    number = numbers.get_or_insert(root, u32(@all.size))
-    if number == @all.size { @all.push(Loop { number }) }
-    @numbers[place_of(node.address, register)] = number
-
-    instruction = node.instruction else panic("only a translated instruction leads anywhere")
-    changed = footprints.changed_by(instruction)
-    edit found = @all[number]
-    found.changed = found.changed.union(changed)
-    if changed.has(register) { found.changes_value = true }
-  }
+fn is_step_of_one(instruction: Instruction) -> Bool {
+  instruction is :implied(:increment_x | :decrement_x) | :compute(:add | :subtract, :immediate(1))
 }
 
-// Whether a register is stepped here by a loop that goes on changing the other one too.
+// An instruction in a loop, and the register that the value is in before it.
+data Member { node: Node, register: Register }
+
+// Whether the instruction works on the value, and sets a flag that something goes on to read.
+fn Member.tests_value(self, footprints: Footprints, instruction: Instruction) -> Bool {
+  if instruction is :call(routine) { return footprints.at(routine).used.has(@register) }
+  next = @node.next() else return false
+  flow_of(instruction).from == @register
+    and flags_set(instruction).intersection(footprints.at(next).used.flags) != no_flags
+}
+
+fn loop_of(footprints: Footprints, members: [Member], number: u32) -> Loop {
+  var changed = Parts {}, steps = List<Instruction>(), branches = List<a8.Flag>(), is_tested = false
+  for member in members {
+    instruction = member.node.instruction else panic("only a translated instruction leads anywhere")
+    changed = changed.union(footprints.changed_by(instruction))
+    if footprints.changed_by(instruction).has(member.register) { steps.push(instruction) }
+    if instruction is :branch(condition, _) { branches.push(condition.flag) }
+    if member.tests_value(footprints, instruction) { is_tested = true }
+  }
+
+  is_delay = steps is [step] and is_step_of_one(step) and branches is [:zero]
+  Loop { number, changed, changes_value: not steps.is_empty(), is_tested, is_delay }
+}
+
+// Takes the nodes that have just been added to the map. No earlier one can be in a loop with them.
+pub fn Loops.add(edit self, footprints: Footprints, nodes: [Node]) {
+  var found = Map<Int, List<Member>>()
+  for place, cycle in value_graph(footprints, nodes).cycles() {
+    position = found.position_or_insert(cycle else continue, [])
+    member = Member { node: nodes[place / 2], register: Register.all[place % 2] }
+    found.value_at(position).push(member)
+    @numbers[place_of(member.node.address, member.register)] = u32(@all.size + position)
+  }
+
+  for _, members in found { @all.push(loop_of(footprints, members, u32(@all.size))) }
+}
+
+// Whether this register goes round a loop here that keeps changing the other one.
+pub fn Loops.moves_other(self, address: u16, register: Register) -> Bool {
+  @at(address, register)?.changed.has(register.other()) == true
+    and @at(address, register.other())?.changes_value == true
+}
+
+// The same, and the loop steps and tests this one.
 pub fn Loops.keeps_count(self, address: u16, register: Register) -> Bool {
   own = @at(address, register) else return false
-  others = @at(address, register.other()) else return false
-  own.changes_value and own.changed.has(register.other()) and others.changes_value
+  own.changes_value and own.is_tested and @moves_other(address, register)
 }

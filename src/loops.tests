@@ -3,7 +3,7 @@ import ./code_map { CodeMap }
 import ./program { Program }
 
 // The loop that a register is in at the label `at`.
-fn loop_of(lines: Str, register: Register) -> Loop? {
+fn loop_at(lines: Str, register: Register) -> Loop? {
   assembler.Assembled { image, names } = assembler.assemble(lines.replace(";", "\n"))
   var code = CodeMap(Program(image, [0])), footprints = Footprints(), loops = Loops()
   nodes = code.add_entry(0).nodes
@@ -13,7 +13,7 @@ fn loop_of(lines: Str, register: Register) -> Loop? {
 }
 
 fn registers_in_loops(lines: Str) -> Text {
-  Register.all.filter(register => loop_of(lines, register) is not none).map(r => r.name).join("")
+  Register.all.filter(register => loop_at(lines, register) is not none).map(r => r.name).join("")
 }
 
 test registers_in_loops {
@@ -30,4 +30,14 @@ test registers_in_loops {
   "at: call r; jmp at; r: jmi 9"                 => "ax"
   "call at; call at; halt; at: inx; ret"         => ""
   "call at; halt; at: in; jz s; call at; s: ret" => "x"
+}
+
+fn is_delay(lines: Str) -> Bool { loop_at(lines, :x)?.is_delay == true }
+
+test is_delay {
+  "at: dex; jnz at"                  => true
+  "at: sta 9,x; inx; cpx #9; jnz at" => true
+  "at: dex; dex; jnz at"             => false
+  "at: inx; cpx #9; jc at"           => false
+  "at: dex; jz 9; cpx #3; jnz at"    => false
 }

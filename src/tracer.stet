@@ -259,10 +259,12 @@ fn Tracer.cross_to(edit self, question: Question, answer: Answer, address: u16) 
 
 // Takes an answer through its instruction, if that can lead it to the link's question.
 fn Tracer.cross(edit self, question: Question, answer: Answer, link: Link) {
-  (from, case, later) = (question.address, @entering(question, answer.case), link.later)
+  (from, later) = (question.address, link.later)
   if link.way is :indirect { return @cross_jump(question, answer, later) }
   instruction = @instruction_at(from)
-  if case.may_fork(instruction) { @note_fork(question, case) }
+  forks = answer.case.may_fork(instruction)
+  if forks { @note_fork(question, answer.case) }
+  case = @entering(question, answer.case, forks)
   if instruction is :call(routine) and link.way is :returning {
     at_return = @need_inside(routine, later.goal.need)
     if case.past(@footprints.at(routine), at_return) is some(past) {
@@ -281,7 +283,7 @@ fn Tracer.cross(edit self, question: Question, answer: Answer, link: Link) {
   operand = @operand(from, instruction, case, later.goal.need)
   next = case.after(instruction, operand, later.goal.need)
   if case.wraps(instruction, next) { @note_wrap_by(instruction, question, answer, later) }
-  @add(later, Answer { ..answer, case: without_spare(next, instruction, question, later) })
+  @add(later, Answer { ..answer, case: @without_spent_count(question, next, later.goal.need) })
 }
 
 // The byte that an instruction reads, if it's a constant.

@@ -91,6 +91,7 @@ test "a routine that counts for a loop only loses the limit where it does" {
 test "a loop's count can be set before its index is read, or by its routine's caller" {
   shift = "l: shr; dex; jnz l"
   expect targets("ldx #6; in; and #0x80; {shift}; tax; j: jmi t,x") == "t0 t1"
+  expect targets("ldx #6; in; sub #48; {shift}; and #6; tax; j: jmi t,x") == "t0 t1"
   expect targets("in; ldx #6; {shift}; and #6; tax; j: jmi t,x") == "t0 t1"
   expect targets("in; and #0x10; ldx two; {shift}; tax; j: jmi t,x") == "t0 t2"
   expect targets("in; and #0x80; ldx #5; call l; tax; j: jmi t,x; e: call l; {shift}; ret")
@@ -104,6 +105,23 @@ test "a count that isn't known leaves every number of rounds possible" {
 
 test "a loop that counts doesn't limit the index that it changes" {
   expect targets("in; ldx #0; l: shr; inx; cpx #6; jc l; tax; j: jmi t,x") == "open"
+}
+
+test "a long count is followed for a limited index, and otherwise takes no effort" {
+  expect targets("in; and #2; ldx #128; l: add #2; dex; jnz l; tax; j: jmi t,x") == "t0 t1"
+
+  step = each("add #3", "add 0x9000,x", "rol")
+  count = each("dex; jnz l", "inx; dec 0x9000; jnz l")
+  source = "in; ldx #200; l: {step}; {count}; and #2; tax; jmi w,x; w: .word 0, 0"
+  image = assembler.assemble(source.replace(";", "\n")).image
+  expect not Survey(image, [0], effort: max_effort / 1000).is_cut_short
+}
+
+test "a copy that's stepped in a loop can still narrow the index" {
+  remainder = "l: sub #3; jnc l; cmp #253; jnz end"
+  expect targets("in; and #3; tax; {remainder}; txa; shl; tax; j: jmi t,x") == "t0 t3"
+  expect targets("in; and #1; add #1; tax; l: shl; dex; jnz l; tax; j: jmi t - 2,x") == "t0 t3"
+  expect targets("in; tax; l: dec v; jnz l; cpx #2; jnc end; shl; tax; j: jmi t,x") == "t0 t1"
 }
 
 test "nothing is known at an entry point, given or found" {

@@ -5,6 +5,7 @@
 // from then on the instruction that wrapped it leaves it unlimited.
 part of tracer
 
+import ./cases { Byte }
 import ./needs { Register }
 
 // A loop that never forks only goes round as often as the old machine would, so it may wrap.
@@ -73,11 +74,27 @@ fn Tracer.runs_away(self, address: u16, register: Register) -> Bool {
   course.has_fork and course.wraps.has(address)
 }
 
-// The case that goes into an instruction, once it's known which counters run away.
-fn Tracer.entering(self, question: Question, take case: Case) -> Case {
+// A register that isn't the index is known because it may narrow the index, as a copy can, or count
+// its loop. Once a loop has moved the two apart, there'd be a case for each pair of their values.
+// So it's forgotten where such a loop forks, and in a delay, which tells nothing about it.
+fn Tracer.is_adrift(self, question: Question, register: Register, forks: Bool) -> Bool {
+  (address, need) = (question.address, question.goal.need)
+  found = @loops.at(address, register) else return false
+  if need.role(register.other()).is_essential and found.changed.has(register.other()) {
+    forks and @loops.moves_other(address, register) and not @loops.keeps_count(address, register)
+  } else {
+    found.changes_value and (forks or (found.is_delay and need.role(register) is :unneeded))
+  }
+}
+
+// The case that goes into an instruction, once its loops have been allowed for.
+fn Tracer.entering(self, question: Question, take case: Case, forks: Bool) -> Case {
+  need = question.goal.need
   for register in Register.all {
-    if question.goal.need.role(register) is :index and @runs_away(question.address, register) {
-      case = case.with_counter(register, question.goal.need)
+    if need.role(register) is :index and @runs_away(question.address, register) {
+      case = case.with_counter(register, need)
+    } else if not need.role(register).is_essential and @is_adrift(question, register, forks) {
+      case = case.without(register)
     }
   }
 
@@ -102,25 +119,30 @@ fn Tracer.need_before(self, address: u16, instruction: Instruction, later: Need)
   need
 }
 
-// Takes the case after an instruction, and drops a constant count that would only multiply cases.
-fn without_spare(take case: Case, instruction: Instruction, at: Question, later: Question) -> Case {
+// An index that isn't limited yet has 256 cases in each round, so it's only followed for as many as
+// it takes to shift all of its bits.
+const few_rounds = 8
+
+// Whether a constant count is worth a set of cases for each round that's left.
+fn is_worth_counting(count: u8, index: Byte) -> Bool {
+  index.kind.is_limited or (index.kind.is_known and min(count, 0 -% count) <= few_rounds)
+}
+
+// Takes the case after an instruction, and drops a count that would only multiply cases.
+fn Tracer.without_spent_count(self, question: Question, take case: Case, later: Need) -> Case {
   for register in Register.all {
-    if at.goal.need.role(register) is not :count or case.byte(register).kind is not :constant {
-      continue
+    if question.goal.need.role(register) is not :count { continue }
+    (count, has_ended) = (case.byte(register), later.role(register) is :unneeded)
+    is_spent = if count.kind is :constant {
+      is_counting = @loops.keeps_count(question.address, register)
+      has_ended or (is_counting and not is_worth_counting(count.value, case.byte(register.other())))
+    } else {
+      // A copy of the index may still narrow it, unless the loop could have ended at any count.
+      has_ended and case.may_fork(@instruction_at(question.address))
     }
 
-    // However often it's added to, an index that could be any byte still could.
-    is_in_vain =
-      case.byte(register.other()).kind is :loose and adds_to(instruction, register.other())
-    if is_in_vain or later.goal.need.role(register) is :unneeded { case = case.without(register) }
+    if is_spent { case = case.without(register) }
   }
 
   case
-}
-
-fn adds_to(instruction: Instruction, register: Register) -> Bool {
-  match register {
-    :a => instruction is :compute(:add | :add_carry | :subtract | :subtract_carry, _)
-    :x => instruction is :implied(:increment_x | :decrement_x)
-  }
 }
