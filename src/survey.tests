@@ -1,4 +1,5 @@
 import random
+import tasks
 import ./a8_machine { Machine, Registers }
 import ./assembler
 import ./jump_samples
@@ -255,6 +256,30 @@ test "a survey that gives up lists all of a jump's targets or none, and still fo
   }
 
   expect opened > 10
+}
+
+// Surveys with a hundredth of the effort, so it should take a hundredth of README.md's 1 GB. The
+// limit is above that by what any survey takes, and by room that's reserved but not used.
+fn check_memory(source: Str) {
+  image = assembled(source).image
+  limits = tasks.Limits { memory: 30 << 20 }
+  expect tasks.isolated(
+    limits: limits,
+    () => Survey(image, [0], effort: max_effort / 100).jumps,
+  ) succeeds
+}
+
+test "a survey of vectors that are held across a routine of table jumps keeps to its memory" {
+  set_time_limit(120s)
+  vectors = List.filled_by(200, i => {
+    "u{i} = v + {2 * i}; lda #<e; sta u{i}; lda #>e; sta u{i} + 1; call r; in; jz c{i}; jmi u{i}; c{i}:"
+  })
+
+  jumps = List.filled_by(500, i => "in; jz d{i}; jmi t,x; d{i}:")
+  rows = List.filled_by(128, i => ".word h + {i}")
+  routine = "r: in; and #254; tax; {jumps.join(";")}; ret"
+  handlers = "h:{"ret;".repeat(128)}"
+  check_memory("{vectors.join(";")}; e: halt; {routine}; t:; {rows.join(";")}; {handlers}")
 }
 
 // Sets the bytes at the label `s`.
