@@ -237,3 +237,27 @@ pub fn held(seed: u64) -> Text {
 
   with_tables(lines.join(";"), edit rng, far_targets())
 }
+
+// Repeats one of the options up to 1,500 times, with a new number for `@` each time.
+fn many(edit rng: Rng, options: Str) -> Text {
+  chosen = pick(edit rng, options, 0)
+  List.filled_by(rng.between(300, 1500), i => chosen.replace("@", "{i}")).join(";")
+}
+
+// Many cases, many jumps, and many ways between them, so that any two or three may be multiplied.
+pub fn crowd(seed: u64) -> Text {
+  var rng = random.new(seed)
+  steps = List.filled_by(8, i => "dec v; jz p{i}; {"inx;".repeat(1 << i)}p{i}:")
+  starts: List<Text> = ["in", "in; and #254; tax", "in; tax; {steps.join(";")}"]
+  ways = "call r|jv f@; call r; f@:|call r + @|lda t + @,x|jv hub"
+  jumps = "jv k@; jmi v + @; k@:|jv k@; jmi t + @,x; k@:|jv k@; and #2; tax; jmi t,x; k@:"
+  routine = "jv d@; jmi t,x; d@:|inx|sta v + @|jv d@; inx; call r; d@:"
+  lines = [
+    "{any_of(edit rng, starts)}; jc later; {many(edit rng, ways)}; hub:; {many(edit rng, jumps)}",
+    "halt; later: jmi w; w: .word found; found:; {many(edit rng, "jv hub|call r; jv hub|nop")}",
+    "halt; r:; {many(edit rng, routine)}; h:; {"ret;".repeat(1500)}t:",
+    List.filled_by(900, i => ".word h + {i}").join(";"),
+  ]
+
+  lines.join(";")
+}

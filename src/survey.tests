@@ -282,6 +282,16 @@ test "a survey of vectors that are held across a routine of table jumps keeps to
   check_memory("{vectors.join(";")}; e: halt; {routine}; t:; {rows.join(";")}; {handlers}")
 }
 
+test "a survey of any crowded image keeps to its memory" (seed: u64) {
+  set_time_limit(120s)
+  check_memory(jump_samples.crowd(seed))
+}
+
+test "the same, for a fixed batch of crowded images" {
+  set_time_limit(120s)
+  for seed in 0..40 { check_memory(jump_samples.crowd(u64(seed))) }
+}
+
 // Sets the bytes at the label `s`.
 fn stray_jump_of(source: Str, bytes: [u8], marked: [Span] = [], effort: Size = max_effort) -> u16? {
   assembler.Assembled { image, names } = assembled(source)
