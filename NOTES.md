@@ -38,6 +38,7 @@ None.
     the 120 in `cmp #120`.
 15. With `--find-targets` and without `--any-target`, settings that may send a settled jump off its
     list are refused, even if the new target has an `-e`.
+16. Whatever the image, a survey keeps to the time and memory that README.md gives.
 
 ## Other rules
 - Unless they're marked, both sides of every branch are taken to be code, and so is what follows
@@ -55,7 +56,8 @@ None.
   read from memory isn't trusted, so its jump may be open. Nor is an indirect jump inside a routine,
   which might then go to any entry point and return from there.
 - After a fixed effort, `survey` and `--find-targets` warn, before any other warning, and leave open
-  the jumps that they hadn't finished with. The exit code is unchanged, and rule 9 holds.
+  the jumps that they hadn't finished with. If even finding those takes too long, every jump is left
+  open unless it's through a constant word. The exit code is unchanged, and rule 9 holds.
 - A path that an index's own value rules out gives no targets, and nor does one that holds it across
   a call that never returns. So a jump can be settled with none, as in `jump 0x0010:`.
 - A loop is judged as a whole, with any that are nested in it. If it can wrap an index for one caller

@@ -6,6 +6,7 @@ pub type Constants {
   memory: a8.Memory,
   is_constant: AddressSet,
   readers: Map<u16, Set<u16>> = Map(),  // the instructions that have relied on each byte
+  pub readonly size: Size = 0,          // how many have been put in those sets
   has_pointer_write: Bool = false,
   trusting: Set<u16> = Set(),  // the instructions that have relied on there being none
 }
@@ -52,7 +53,7 @@ pub fn Constants.add_write(edit self, place: Place) -> List<u16> {
 // `reader` is the address of the instruction that relies on the answer.
 pub fn Constants.byte(edit self, address: u16, reader: u16) -> u8? {
   if not @is_constant[address] { return none }
-  @readers.get_or_insert(address, Set()).add(reader)
+  if @readers.get_or_insert(address, Set()).add(reader) { @size += 1 }
   @memory[address]
 }
 

@@ -4,6 +4,9 @@ import ./a8
 
 const page_size = 256
 
+// More than this don't fit in a processor's cache, so looking one up is slow.
+const cached_size = 100_000
+
 type Offsets { words: [u64; 4] = [0; 4] }
 
 fn Offsets.has(self, address: u16) -> Bool {
@@ -21,7 +24,13 @@ type Topic<A: Key> { asked: Offsets, answers: Map<A, Offsets> }
 
 pub type Findings<Q: Key, A: Key> {
   pages: List<Map<Q, Topic<A>>>,
-  pub readonly size: Size = 0,  // how many questions and answers are kept
+  pub readonly size: Size = 0,     // how many questions and answers are kept
+  pub readonly scanned: Size = 0,  // how many have been looked through, to list those at an address
+  pub readonly slow_lookups: Size = 0,
+
+  // An answer is usually carried along many instructions in a row, so these save hashing it again.
+  last_topic: Size = 0,
+  last_answer: Size = 0,
 }
 
 pub fn Findings.new<Q: Key, A: Key>() -> Findings<Q, A> {
@@ -45,21 +54,32 @@ pub fn Findings.add<Q: Key, A: Key + Plain>(
   question: Q,
   answer: A,
 ) -> Bool {
-  edit topic = @pages[address / page_size].get(question) else return false
+  edit page = @pages[address / page_size]
+  if @last_topic >= page.size or page.key_at(@last_topic) != question {
+    @last_topic = page.position(question) else return false
+  }
+
+  edit topic = page.value_at(@last_topic)
   if not topic.asked.has(address) { return false }
   before = topic.answers.size
-  is_new = topic.answers.get_or_insert(answer, Offsets {}).add(address)
-  @size += topic.answers.size - before
-  is_new
+  if @last_answer >= before or topic.answers.key_at(@last_answer) != answer {
+    @last_answer = topic.answers.position_or_insert(answer, Offsets {})
+    @size += topic.answers.size - before
+    if @size > cached_size { @slow_lookups += 1 }
+  }
+
+  topic.answers.value_at(@last_answer).add(address)
 }
 
-pub fn Findings.questions<Q: Key + Copy, A: Key>(self, address: u16) -> List<Q> {
+pub fn Findings.questions<Q: Key + Copy, A: Key>(edit self, address: u16) -> List<Q> {
+  @scanned += @pages[address / page_size].size
   @pages[address / page_size].filter_map((question, topic) => {
     if topic.asked.has(address) { question } else { none }
   })
 }
 
-pub fn Findings.answers<Q: Key, A: Key + Copy>(self, address: u16, question: Q) -> List<A> {
+pub fn Findings.answers<Q: Key, A: Key + Copy>(edit self, address: u16, question: Q) -> List<A> {
   topic = @pages[address / page_size].get(question) else return []
+  @scanned += topic.answers.size
   topic.answers.filter_map((answer, offsets) => if offsets.has(address) { answer } else { none })
 }

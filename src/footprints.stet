@@ -72,7 +72,7 @@ fn footprint_of(instruction: Instruction) -> Footprint {
 
 pub type Footprints {
   by_address: List<Footprint>,
-  written: Map<u16, BitSet?> = Map(),  // for the routines that have been asked about
+  pub readonly written: Map<u16, BitSet?> = Map(),  // for the routines that have been asked about
 }
 
 pub fn Footprints.new() -> Footprints {

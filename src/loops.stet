@@ -28,6 +28,10 @@ pub fn Loops.at(self, address: u16, register: Register) -> Loop? {
   @all[try @numbers[place_of(address, register)]]
 }
 
+pub fn Loops.has(self, address: u16) -> Bool {
+  @numbers[place_of(address, :a)] is not none or @numbers[place_of(address, :x)] is not none
+}
+
 // Has an edge for each way that a value can get from one of the nodes to the next.
 fn value_graph(footprints: Footprints, nodes: [Node]) -> Graph {
   positions = Map.of_pairs(List.filled_by(nodes.size, i => (nodes[i].address, i)))

@@ -4,7 +4,7 @@
 // is needed or nothing is known. Cases start there, and are carried forward for as long as they're
 // needed. So code that no jump depends on costs nothing, and jumps share the work on what they have
 // in common. New code only ever adds needs and cases, so none of the work has to be undone.
-part tracer_calls, tracer_loops
+part tracer_calls, tracer_effort, tracer_loops
 
 import ./a8 { Instruction, Place }
 import ./cases { Case, blank }
@@ -15,11 +15,6 @@ import ./footprints { Footprints }
 import ./loops { Loop, Loops }
 import ./needs { Need, flow_of, nothing }
 import ./program { Program }
-
-// Paths can be tangled so as to have billions of cases, and a survey has to end within seconds.
-// The effort is a count of steps, in which keeping something counts for more, to limit the memory.
-pub const max_effort = 150_000_000
-const effort_to_keep = 16
 
 type Jump {
   place: Place,
@@ -54,24 +49,31 @@ pub type Tracer {
 
   // The later questions that each one is asked for, apart from direct steps that keep its goal.
   links: Map<Question, List<Link>> = Map(),
+  has_links: BitSet = BitSet(),  // by address, since most have none
 
   routines: Map<(u16, Need), Routine> = Map(),  // by address, and what's needed at the return
   explored: Map<Need, BitSet> = Map(),          // their code, by what's needed at the return
   runs: Map<(Question, RunFor), Run> = Map(),   // by how they start
 
-  waiting_onward: Map<u16, List<Onward>> = Map(),  // by a target that isn't an entry point yet
+  waiting_jumps: Map<u16, List<u16>> = Map(),  // by a target that isn't an entry point yet
   new_onward: List<Onward> = [],
   new_questions: List<Question> = [],
   new_answers: List<(Question, Answer)> = [],
   new_calls: List<(Question, Caller)> = [],
-  stale: Set<u16> = Set(),  // new jumps, and instructions that read what isn't constant after all
+  stale: Set<u16> = Set(),  // new jumps, and instructions whose answers may now go another way
 
-  effort_left: Int,  // before what `findings` keeps is taken off
+  effort_left: Int,  // before `effort_held` is taken off
+  effort_to_wind_up: Size,
   pub readonly has_given_up: Bool = false,
 }
 
 pub fn Tracer.new(image: a8.Image, program: Program, effort: Size) -> Tracer {
-  Tracer { code: CodeMap(program), constants: Constants(image), effort_left: effort }
+  Tracer {
+    code: CodeMap(program),
+    constants: Constants(image),
+    effort_left: effort,
+    effort_to_wind_up: effort / 16,
+  }
 }
 
 pub fn Tracer.add_entry(edit self, entry: u16) {
@@ -81,7 +83,11 @@ pub fn Tracer.add_entry(edit self, entry: u16) {
     }
   }
 
-  @new_onward.append(@waiting_onward.swap_remove(entry) else [])
+  for jump in @waiting_jumps.swap_remove(entry) else [] {
+    @check_effort()
+    @go_on(jump, entry)
+  }
+
   growth = @code.add_entry(entry)
   @footprints.add(@code, growth.nodes)
   @loops.add(@footprints, growth.nodes)
@@ -101,17 +107,14 @@ pub fn Tracer.add_entry(edit self, entry: u16) {
 
 // Returns the targets that settled jumps have gained since the last call.
 pub fn Tracer.trace(edit self) -> List<u16> {
-  for address in replace(edit @stale, Set()) {
-    if @jumps.has(address) { @aim(address) }
-    @reconsider(address)
-  }
-
   // Questions come first, so that few answers have to be passed on a second time. Calls come last,
   // so that one run's results are known before another starts.
   loop {
-    if not @has_given_up and @effort_left <= effort_to_keep * @findings.size { @give_up() }
-    if @new_onward.pop() is some(onward) {
-      @add_onward(onward)
+    @check_effort()
+    if not @stale.is_empty() {
+      @reconsider(@stale.key_at(@stale.size - 1))
+    } else if @new_onward.pop() is some(onward) {
+      @add_entrance(onward.target, onward.at_return, :jump(onward.jump))
     } else if @new_questions.pop() is some(question) {
       @trace_back(question)
     } else if @new_answers.pop() is some((question, answer)) {
@@ -139,17 +142,6 @@ pub fn Tracer.targets(self, address: u16) -> List<u16>? {
   if jump.is_open { none } else { jump.targets.keys().sorted() }
 }
 
-// From here on, nothing is known of any case that's added, and no routine is followed. Each
-// question then has at most one more answer, and that opens the jumps which were waiting for it.
-fn Tracer.give_up(edit self) {
-  @has_given_up = true
-  for _, routine in replace(edit @routines, Map()) {
-    for entrance in routine.entrances {
-      if entrance is :call(later) { @add(later, Answer { case: blank }) }
-    }
-  }
-}
-
 // Returns whether the question is new.
 fn Tracer.ask(edit self, question: Question) -> ignorable Bool {
   @effort_left -= 1
@@ -165,8 +157,11 @@ fn Tracer.add(edit self, question: Question, answer: Answer) {
 }
 
 fn Tracer.reconsider(edit self, address: u16) {
+  _ = @stale.swap_remove(address)
+  if @jumps.has(address) { @aim(address) }
   for goal in @findings.questions(address) {
     for answer in @findings.answers(address, goal) {
+      @effort_left -= 1
       @new_answers.push((Question { address, goal }, answer))
     }
   }
@@ -193,6 +188,7 @@ fn Tracer.trace_back(edit self, question: Question) {
 fn Tracer.cross_back(edit self, edge: Edge, goal: Goal) {
   if @starts_blank(edge.to, goal) { return }
   later = Question { address: edge.to, goal }
+  @check_effort()
   if @has_given_up { return @add(later, Answer { case: blank }) }
   instruction = @instruction_at(edge.from)
   if instruction is :call(routine) {
@@ -200,7 +196,10 @@ fn Tracer.cross_back(edit self, edge: Edge, goal: Goal) {
       return @add_entrance(routine, @need_inside(routine, goal.need), :call(later))
     }
 
-    if goal.at_return is not none { return }
+    if goal.at_return is not none {
+      @effort_left -= 1
+      return
+    }
   }
 
   @link(edge.from, @need_before(edge.from, instruction, goal.need), Link { later, way: edge.way })
@@ -208,9 +207,12 @@ fn Tracer.cross_back(edit self, edge: Edge, goal: Goal) {
 
 // Asks for what the link needs, and passes on any answers that have been found already.
 fn Tracer.link(edit self, from: u16, need: Need, link: Link) {
+  @check_effort()
+  if @has_given_up { return @add(link.later, Answer { case: blank }) }
   earlier = Question { address: from, goal: Goal { ..link.later.goal, need } }
   if link.way is not :direct or need != link.later.goal.need {
     @links.get_or_insert(earlier, []).push(link)
+    @has_links.add(from)
     @effort_left -= effort_to_keep
   }
 
@@ -250,7 +252,11 @@ fn Tracer.carry_forward(edit self, question: Question, answer: Answer) {
     }
   }
 
-  for i in 0..(@links.get(question)?.size else 0) { @cross(question, answer, @links[question][i]) }
+  if not @has_links.has(address) { return }
+  position = @links.position(question) else return
+  for i in 0..@links.value_at(position).size {
+    @cross(question, answer, @links.value_at(position)[i])
+  }
 }
 
 fn Tracer.cross_to(edit self, question: Question, answer: Answer, address: u16) {
@@ -262,9 +268,7 @@ fn Tracer.cross(edit self, question: Question, answer: Answer, link: Link) {
   (from, later) = (question.address, link.later)
   if link.way is :indirect { return @cross_jump(question, answer, later) }
   instruction = @instruction_at(from)
-  forks = answer.case.may_fork(instruction)
-  if forks { @note_fork(question, answer.case) }
-  case = @entering(question, answer.case, forks)
+  case = if @loops.has(from) { @entering(question, instruction, answer.case) } else { answer.case }
   if instruction is :call(routine) and link.way is :returning {
     at_return = @need_inside(routine, later.goal.need)
     if case.past(@footprints.at(routine), at_return) is some(past) {
@@ -335,14 +339,17 @@ fn Tracer.arrive(edit self, question: Question, case: Case) {
   if @jumps[address].is_open or goal.need != @jumps[address].need { return }
   match @target_of(address, case) {
     some(target) => if @jumps[address].targets.add(target) {
+      @effort_left -= effort_to_keep
       @changed_jumps.add(address)
-      for at_return in @jumps[address].return_needs {
-        @new_onward.push(Onward { jump: address, target, at_return })
+      if @code.is_entry[target] {
+        @go_on(address, target)
+      } else {
+        @waiting_jumps.get_or_insert(target, []).push(address)
       }
     }
     none => {
       @jumps[address].is_open = true
-      @reconsider(address)
+      @stale.add(address)
     }
   }
 }

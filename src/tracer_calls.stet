@@ -101,22 +101,25 @@ fn Tracer.explore_jump(edit self, address: u16, at_return: Need) {
   @ask(Question { address, goal: Goal { need: nothing, at_return } })
   edit jump = @jumps[address]
   jump.return_needs.push(at_return)
+  @effort_left -= jump.targets.size
   for target in jump.targets {
-    @new_onward.push(Onward { jump: address, target, at_return })
+    if @code.is_entry[target] {
+      @new_onward.push(Onward { jump: address, target, at_return })
+    }
   }
 }
 
-fn Tracer.add_onward(edit self, onward: Onward) {
+// Has the routines that a jump is in go on at a target, now that it's an entry point.
+fn Tracer.go_on(edit self, jump: u16, target: u16) {
   if @has_given_up { return }
-  if @code.is_entry[onward.target] {
-    @add_entrance(onward.target, onward.at_return, :jump(onward.jump))
-  } else {
-    @waiting_onward.get_or_insert(onward.target, []).push(onward)
+  for at_return in @jumps[jump].return_needs {
+    @new_onward.push(Onward { jump, target, at_return })
   }
 }
 
 // Takes a routine's case on to one of its jump's targets, unless its index selects another.
 fn Tracer.cross_jump(edit self, question: Question, answer: Answer, later: Question) {
+  @effort_left -= 2
   case = answer.case.after_jump(question.goal.need)
   if @target_of(question.address, case) is some(target) and target != later.address { return }
   @add(later, Answer { ..answer, case })

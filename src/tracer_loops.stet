@@ -22,8 +22,7 @@ fn Tracer.note_fork(edit self, question: Question, case: Case) {
   for register in Register.all {
     found = @loop_of_index(question, case, register) else continue
     edit course = @courses.get_or_insert(found.number, Course {})
-    if replace(edit course.has_fork, true) { continue }
-    for address in copy course.wraps { @reconsider(address) }
+    if not replace(edit course.has_fork, true) { @stale.add_all(course.wraps) }
   }
 }
 
@@ -31,7 +30,7 @@ fn Tracer.note_fork(edit self, question: Question, case: Case) {
 fn Tracer.note_wrap(edit self, address: u16, register: Register) {
   found = @loops.at(address, register) else return
   edit course = @courses.get_or_insert(found.number, Course {})
-  if course.wraps.add(address) and course.has_fork { @reconsider(address) }
+  if course.wraps.add(address) and course.has_fork { @stale.add(address) }
 }
 
 // Takes an instruction that wraps its register, on the way to the later question.
@@ -88,8 +87,14 @@ fn Tracer.is_adrift(self, question: Question, register: Register, forks: Bool) -
 }
 
 // The case that goes into an instruction, once its loops have been allowed for.
-fn Tracer.entering(self, question: Question, take case: Case, forks: Bool) -> Case {
-  need = question.goal.need
+fn Tracer.entering(
+  edit self,
+  question: Question,
+  instruction: Instruction,
+  take case: Case,
+) -> Case {
+  (need, forks) = (question.goal.need, case.may_fork(instruction))
+  if forks { @note_fork(question, case) }
   for register in Register.all {
     if need.role(register) is :index and @runs_away(question.address, register) {
       case = case.with_counter(register, need)
@@ -110,6 +115,7 @@ fn Tracer.return_to(edit self, later: Question, answer: Answer) {
 // What's needed before an instruction, with the count of any loop that's changing the index.
 fn Tracer.need_before(self, address: u16, instruction: Instruction, later: Need) -> Need {
   var need = later.before(instruction)
+  if not @loops.has(address) { return need }
   for register in Register.all {
     if need.role(register.other()).is_essential and @loops.keeps_count(address, register) {
       need.add(register, :count)

@@ -93,7 +93,30 @@ awk 'BEGIN {
   for (i = 0; i < 1000; i++) print "r" i ": in;jz c" i ";inx;jmp r" i ";c" i ": ret"
 }' | check '1 settled, 0 open'
 
-# A long routine like that is called from 1,000 places, which is too much to follow.
+# 1,000 commands are each held across two loops, and then shifted in a counted one.
+awk 'BEGIN {
+  for (i = 0; i < 1000; i++) {
+    print "c" i ": in;out;tax;call fill;p" i ": dex;jnz p" i ";and #0x20;ldx #4;s" i ": shr;dex;jnz s" i
+    print "tax;jmi w" i ",x;w" i ": .word 0, c" i + 1
+  }
+  print "c1000: halt;fill: sta 0xf000,x;inx;dec 0xf100;jnz fill;ret"
+}' | port '1000 settled, 0 open'
+
+# 1,000 vectors are held across a routine with 5,000 table jumps, which is too much to follow.
+awk 'BEGIN {
+  for (i = 0; i < 1000; i++) {
+    v = 62000 + 2 * i
+    print "lda #<e;sta " v ";lda #>e;sta " v + 1 ";call r;in;jz c" i ";jmi " v ";c" i ":"
+  }
+  print "e: halt;r: in;and #254;tax"
+  for (i = 0; i < 5000; i++) print "in;jz d" i ";jmi t,x;d" i ":"
+  print "ret;t:"
+  for (i = 0; i < 128; i++) print ".word h" i
+  for (i = 0; i < 128; i++) print "h" i ": ret"
+}' | check '5000 settled, 1000 open'
+grep -q 'too many to follow' warnings
+
+# So is a long routine that can turn any index into any other, and is called from 1,000 places.
 awk 'BEGIN {
   for (i = 0; i < 1000; i++) print "call r"
   print "cpx #1;jnc 0;jmi table,x;table: .word 0;r:"
