@@ -276,7 +276,8 @@ each return coming back to the right new code, is only tested.
 - **One instruction on the way to a jump.** If what the survey knows of A, X, the flags and a vector
   is true before an instruction, it's true after it. That supposes that the bytes which it takes for
   constants never change, and that no pointer writes the vector. It never rules out a way that a
-  branch really goes, or a value that an index really has.
+  branch really goes, or a value that an index really has. What it knows is still true once a loop or
+  a routine's jump has made it forget a part.
 
 That it follows every path and every call, so that a settled jump goes only where it's listed, is
 only tested. A survey just chooses entry points, so even a wrong one leaves all that's proved of a
@@ -331,6 +332,6 @@ translation true.
 | Each instruction's new code | `piece_is_exact` |
 | Linking and indirect jumps | `Linker.link`, `translator.translate`, `indirect_jump_is_exact` |
 | A survey's entry points, writes and unreached bytes | `Survey.new`, `survey.writes_into_code`, `unreached_spans` |
-| One instruction on the way to a jump | `after_is_true`, `takes_is_true`, `split_is_complete` |
+| One instruction on the way to a jump | `after_is_true`, `takes_is_true`, `split_is_complete`, `forgetting_is_true` |
 | Code never changes, and guesses | the type `fast_machine.Machine`, and its `run_turn` |
 | Symbolic arithmetic | `Values.compute`, `compare` and `condition`, in the terms of symbolic_meaning.stet |

@@ -71,6 +71,17 @@ pub proof fn takes_is_true(case: Case, need: Need, machine: Machine, condition: 
   }
 }
 
+// What a loop or a routine's jump does to a case only makes it say less.
+pub proof fn forgetting_is_true(case: Case, need: Need, machine: Machine, register: Register) {
+  require case.describes(machine, need.before_jump())
+  claim case.after_jump(need.before_jump()).describes(machine, need)
+  claim if case.describes(machine, need) {
+    case.without(register).describes(machine, need)
+      and case.with_counter(register, need).describes(machine, need)
+      and case.confirmed().describes(machine, need)
+  }
+}
+
 // Splitting a case loses none of the machine's states.
 pub proof fn split_is_complete(case: Case, need: Need, machine: Machine) {
   require case.describes(machine, need)
