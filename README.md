@@ -121,6 +121,40 @@ again, since the new code may have jumps of its own:
 
 The jump stays open and the warning stays, since refit can't tell that you've given them all.
 
+### A list with too many targets
+The survey can't always tell which of a limited index's values really occur, and it doesn't guess.
+So **a settled jump's list can hold addresses that it never goes to.** They come from past the
+table's end, or from halves of two rows. This jump has two handlers, but the loop that shifts its
+index keeps its count in a variable, so it might go round any number of times:
+
+    $ ./refit assemble ../examples/rounds.asm -o rounds.a8 > labels
+    $ ./refit survey rounds.a8 -e 0
+    jump 0x0010: 0x0000 0x0013 0x0015 0x1500 0x6968
+    write 0x0018: 0x1500
+    ...
+
+The same can happen if a write through a pointer makes a bound in memory untrusted, and leaves only a
+wide mask. It can in a loop over handlers too, if they jump back instead of returning, or save the
+counter in a variable, or the firmware has a write through a pointer.
+
+`--find-targets` takes each of those addresses for code, often with a warning of illegal
+instructions. That can get working firmware refused, if one is a variable. It can get a setting
+refused too, if its bytes were read as a row, as this message's were, or taken for code:
+
+    $ ./refit translate rounds.a8 -o rounds.r32 -e 0 --find-targets
+    refit: refused: `inc 0x1500` at 0x0018 writes into code
+    $ ./refit translate rounds.a8 -o rounds.r32 -e 0 --find-targets --data 0x1500 --set 0x22=72
+    refit: refused: --set may send the jump at 0x0010 where survey doesn't list
+
+Marking the variable with `--data` cures just the first. To cure both, leave out `--find-targets`, and
+give an `-e` for each real target in the survey's lists. If you miss one, the firmware stops there
+and names it.
+
+    $ ./refit translate rounds.a8 -o rounds.r32 -e 0 -e 0x13 -e 0x15 --set 0x22=72
+    ...
+    $ printf 'a\200' | ./refit run rounds.r32
+    12
+
 ### What can be settled, and the limits
 A jump is settled if it goes through:
 - a constant word, or a constant table of words with a limited index;
@@ -131,12 +165,13 @@ An index is *limited* if it's a constant, if `and` has masked it with a constant
 has kept it below the constant of a `cmp` or `cpx`. It has to be limited on every path. Other
 comparisons only narrow it. Before or after, it may be copied between A and X, shifted, have a
 constant added or subtracted, or be held across a call. Those steps may be in a loop, whose rounds
-are followed exactly if the other register counts them from a constant.
+are followed exactly if the other register counts them from a constant. Before the limit, that's for
+up to eight rounds.
 
 **An index loses its limit if a loop can count it past 255 or below 0.** So the counter of a search
 through a list that ends with 0 leaves its jump open, unless it's masked or bounded each time round,
-or afterwards. Counting means adding, subtracting, or shifting a constant left. The one loop that may
-wrap an index makes no calls and takes no branch that's in doubt, so the survey can follow it exactly.
+or afterwards. Counting means adding, subtracting, or shifting a constant left. A loop is let off if
+it makes no calls and the survey knows which way each of its branches goes, as in taking a remainder.
 
 - Nothing is known of A, X, flags or variables at an entry point, given or found. So an `-e` between
   a limit and its jump opens the jump.
@@ -155,9 +190,10 @@ wrap an index makes no calls and takes no branch that's in doubt, so the survey 
   that isn't listed.
 - A full 64 KiB image usually takes under a second or two. But a survey's effort is limited, to about
   10 s and 1 GB. Past that it warns that "the paths were too many to follow", and leaves open each
-  jump that it hadn't finished with, unless that's through a constant word. It takes a tangle to get
-  there, such as an index that's changed by a recursive routine, or by thousands of routines in a
-  row. An `-e` just after such a call, and before the limit, spares the survey from following it.
+  jump that it hadn't finished with, or at worst each one that isn't through a constant word. It takes
+  a tangle to get there, such as an index that's changed by a recursive routine or by thousands of
+  routines in a row, or is held across a routine with thousands of table jumps. An `-e` just after
+  such a call, and before the limit, spares the survey from following it.
 
 ## When data is taken for code
 The image can't always settle what's code, and refit doesn't guess. It takes what follows every
@@ -300,7 +336,10 @@ translation true.
 - Which jumps are settled, and their targets. Hundreds of generated programs are run on the old
   machine, and their settled jumps must go only where they're listed, even if the survey ran out of
   effort. Generated dispatches are run on every input, and must take just the listed targets, or be
-  open if their index isn't limited.
+  open if their index isn't limited. They include counted loops, searches, loops over handlers, and
+  indexes that are held across other loops.
+- A survey's time and memory. Generated crowded images are surveyed with a hundredth of the effort,
+  under a limit on memory. slow/limits.sh measures both at full size, and isn't run with the tests.
 - That `--find-targets` makes the same file as an `-e` for each target, and how a survey is printed.
 - Which settings may send a settled jump astray. Hundreds of generated programs are run on the old
   machine with settings that were taken, and their settled jumps must still go only where they're

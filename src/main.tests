@@ -638,6 +638,23 @@ test "a command that's held across two plain loops is settled" with scenarios {
   })
 }
 
+const rounds_source: [u8] = embed "../examples/rounds.asm"
+
+test "a count in a variable gives a jump too many targets, and -e gets round that" with scenarios {
+  with_tool(() => {
+    make_image(rounds_source)
+    expect run_command("survey old -e 0").stdout
+      .starts_with("jump 0x0010: 0x0000 0x0013 0x0015 0x1500 0x6968\nwrite 0x0018: 0x1500\n")
+    expect translate_with("--find-targets")
+      == failure(1, "refused: `inc 0x1500` at 0x0018 writes into code")
+    expect translate_with("--find-targets --data 0x1500").exit_code == 0
+    expect translate_with("--find-targets --data 0x1500 --set 0x22=72")
+      == failure(1, "refused: --set may send the jump at 0x0010 where survey doesn't list")
+    expect translate_with("-e 0x13 -e 0x15 --set 0x22=72").exit_code == 0
+    expect run_command("run new", input: "aé") == CommandResult { stdout: "122" }
+  })
+}
+
 const tank_source: [u8] = embed "../examples/tank.asm"
 const tank_summary = """
   A8:  17 instructions in 38 bytes
