@@ -5,10 +5,16 @@ import ./a8 { Instruction }
 import ./code_map { CodeMap }
 import ./constants { reach_of }
 import ./flags { FlagSet, all_flags, flags_read, flags_set, no_flags }
-import ./needs { Register, flow_of }
+import ./needs { Register, flow_of, register_stored }
 import ./program { Node }
 
-pub data Parts { a: Bool = false, x: Bool = false, flags: FlagSet = no_flags }
+// `vectors` is any bytes that are stored to directly.
+pub data Parts {
+  a: Bool = false,
+  x: Bool = false,
+  flags: FlagSet = no_flags,
+  vectors: Bool = false,
+}
 
 pub fn Parts.has(self, register: Register) -> Bool {
   match register {
@@ -18,7 +24,8 @@ pub fn Parts.has(self, register: Register) -> Bool {
 }
 
 pub fn Parts.union(self, other: Parts) -> Parts {
-  Parts { a: @a or other.a, x: @x or other.x, flags: @flags.union(other.flags) }
+  flags = @flags.union(other.flags)
+  Parts { a: @a or other.a, x: @x or other.x, flags, vectors: @vectors or other.vectors }
 }
 
 fn Parts.without(self, other: Parts) -> Parts {
@@ -60,13 +67,15 @@ fn Footprint.union(self, other: Footprint) -> Footprint {
 fn footprint_of(instruction: Instruction) -> Footprint {
   if instruction is :ret { return Footprint { spread: in_place } }
   if instruction is :jump_indirect(_) {
-    return Footprint { changed: Parts { a: true, x: true, flags: all_flags }, spread: in_place }
+    everything = Parts { a: true, x: true, flags: all_flags, vectors: true }
+    return Footprint { changed: everything, spread: in_place }
   }
 
   flow = flow_of(instruction)
+  vectors = instruction is :write(write, place) and register_stored(write, place) is not none
   Footprint {
     used: Parts { a: flow.from == :a, x: flow.from == :x, flags: flags_read(instruction) },
-    changed: Parts { a: flow.to == :a, x: flow.to == :x, flags: flags_set(instruction) },
+    changed: Parts { a: flow.to == :a, x: flow.to == :x, flags: flags_set(instruction), vectors },
   }
 }
 

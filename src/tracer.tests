@@ -124,6 +124,12 @@ test "a copy that's stepped in a loop can still narrow the index" {
   expect targets("in; tax; l: dec v; jnz l; cpx #2; jnc end; shl; tax; j: jmi t,x") == "t0 t1"
 }
 
+test "a counter can be bounded after a loop has looked a vector up by it" {
+  store = each("{look_up}", "call r")
+  search = "ldx #0; l: {store}; dec v + 2; jz a; inx; jmp l"
+  expect targets("{search}; a: cpx #3; jnc end; j: jmi v; r: {look_up}; ret") == "t0 t1 t2"
+}
+
 test "nothing is known at an entry point, given or found" {
   expect targets("ldx #2; e: nop; j: jmi t,x") == "open"
   expect targets("ldx #2; jmi w; j: jmi t,x; w: .word j") == "open"

@@ -79,6 +79,9 @@ fn Tracer.runs_away(self, address: u16, register: Register) -> Bool {
 fn Tracer.is_adrift(self, question: Question, register: Register, forks: Bool) -> Bool {
   (address, need) = (question.address, question.goal.need)
   found = @loops.at(address, register) else return false
+
+  // A loop may make the vector or the index afresh each time round, so that it keeps up.
+  if need.vector is not none and found.changed.vectors { return false }
   if need.role(register.other()).is_essential and found.changed.has(register.other()) {
     forks and @loops.moves_other(address, register) and not @loops.keeps_count(address, register)
   } else {
