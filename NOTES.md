@@ -69,8 +69,8 @@ None.
   limited after that. A vector is only known from direct stores, and is lost at an `inc`, a `dec` or
   an indexed write that could reach it.
 - A routine that takes an open jump may return with anything changed. One that takes a settled jump
-  goes on at its targets, where only an index in A or X is still known. That keeps its limit until
-  it's next changed, and then has to be limited again.
+  goes on at its targets, where nothing is known but an index that a loop carries round the call.
+  That keeps its limit until it's next changed, and then has to be limited again.
 - An `-e` whose instruction has a marked byte exits with 2, even if the translation would also be
   refused. The error names the lowest such entry point.
 - An illegal opcode that may be reached is translated as a stop, with a warning. Its byte counts as

@@ -175,8 +175,8 @@ it makes no calls and the survey knows which way each of its branches goes, as i
 
 - Nothing is known of A, X, flags or variables at an entry point, given or found. So an `-e` between
   a limit and its jump opens the jump.
-- An index can still be held across a call to a routine that takes a settled jump, as in a loop that
-  calls each handler in turn. Once it's changed after that, it has to be limited again.
+- A loop can still hold its index across a call to a routine that takes a settled jump, so as to call
+  each handler in turn. Once it's changed after that, it has to be limited again.
 - An index that's read from a variable has to be limited again.
 - A byte isn't constant if it's past the image's end, or if reached code could write it, directly or
   with any X. So an indexed write up to 255 bytes before a table opens its jump. Found code can

@@ -54,13 +54,19 @@ fn Spread.then(self, later: Spread) -> Spread {
 }
 
 // `used` is what may be worked with or tested while it still has its value.
-pub data Footprint { used: Parts = Parts {}, changed: Parts = Parts {}, spread: Spread = Spread {} }
+pub data Footprint {
+  used: Parts = Parts {},
+  changed: Parts = Parts {},
+  spread: Spread = Spread {},
+  has_jump: Bool = false,  // an indirect one
+}
 
 fn Footprint.union(self, other: Footprint) -> Footprint {
   Footprint {
     used: @used.union(other.used),
     changed: @changed.union(other.changed),
     spread: Spread { a: @spread.a.union(other.spread.a), x: @spread.x.union(other.spread.x) },
+    has_jump: @has_jump or other.has_jump,
   }
 }
 
@@ -68,7 +74,7 @@ fn footprint_of(instruction: Instruction) -> Footprint {
   if instruction is :ret { return Footprint { spread: in_place } }
   if instruction is :jump_indirect(_) {
     everything = Parts { a: true, x: true, flags: all_flags, vectors: true }
-    return Footprint { changed: everything, spread: in_place }
+    return Footprint { changed: everything, spread: in_place, has_jump: true }
   }
 
   flow = flow_of(instruction)

@@ -193,7 +193,7 @@ fn Tracer.cross_back(edit self, edge: Edge, goal: Goal) {
   instruction = @instruction_at(edge.from)
   if instruction is :call(routine) {
     if edge.way is :returning {
-      return @add_entrance(routine, @need_inside(routine, goal.need), :call(later))
+      return @add_entrance(routine, @need_inside(routine, later), :call(later))
     }
 
     if goal.at_return is not none {
@@ -270,7 +270,7 @@ fn Tracer.cross(edit self, question: Question, answer: Answer, link: Link) {
   instruction = @instruction_at(from)
   case = if @loops.has(from) { @entering(question, instruction, answer.case) } else { answer.case }
   if instruction is :call(routine) and link.way is :returning {
-    at_return = @need_inside(routine, later.goal.need)
+    at_return = @need_inside(routine, later)
     if case.past(@footprints.at(routine), at_return) is some(past) {
       return @return_to(later, Answer { ..answer, case: past })
     }

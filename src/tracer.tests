@@ -251,12 +251,12 @@ test "a vector is held across a call, or stored in one" {
   expect targets("{look_up}; call r; j: jmi v; r: in; tax; cpx #2; jnc end; ret") == "open"
 }
 
-test "a routine goes on at a settled jump's targets, where only an index is known" {
+test "a routine goes on at a settled jump's targets, where only a loop's counter is known" {
   dispatch = "r: in; and #2; tax; jmi w,x; w: .word a, b"
   expect targets("call r; j: jmi t,x; {dispatch}; a: ldx #2; ret; b: ldx #6; ret") == "t1 t3"
   expect targets("call r; j: jmi v; {dispatch}; a: {set_t1}; ret; b: halt") == "t1"
   expect targets("call r; j: jmi u; {dispatch}; a:; b: lda #4; sta u + 1; ret; u: .word 0") == "t0"
-  expect targets("call r; j: jmi t,x; {dispatch}; a: ldx #6; ret; b: ret") == "t1 t3"
+  expect targets("call r; j: jmi t,x; {dispatch}; a: ldx #2; ret; b: ret") == "open"
   expect targets("{set_t1}; call r; j: jmi v; {dispatch}; a:; b: ret") == "open"
   expect targets("call r; j: jmi t,x; {dispatch}; a: ldx #2; ret; b: inc w; halt") == "open"
 }
@@ -267,6 +267,13 @@ test "a counter that's held across handlers has to be limited again once it's ch
   expect targets("ldx #0; l: call j; inx; inx; {again}; halt; {poll}; b: halt") == "open"
   expect targets("ldx #0; l: call j; jmp l; j: jmi w,x; w: .word a; a: inx; inx; ret") == "open"
   expect targets("lda #0; l: tax; call j; add #2; cmp #4; jc l; halt; {poll}; b: ret") == "a b"
+}
+
+test "handlers that call their own routine again take little effort" {
+  routine = "r: dex; jv s; jc a; jz b; and #6; tax; s: ret"
+  source = "in; and #2; tax; jmi w,x; a: call r; jmi w,x; b: jmi w; {routine}; w: .word a, b"
+  image = assembler.assemble(source.replace(";", "\n")).image
+  expect not Survey(image, [0], effort: max_effort / 1000).is_cut_short
 }
 
 test "no row after the first becomes an entry point while such a counter is followed" {
@@ -287,7 +294,7 @@ test "found code can return into code that's been traced, from a routine that ha
 }
 
 test "a routine's jump to an entry point counts at once, so nothing is found by a jump that it opens" {
-  source = "ldx #0; call r; jmi w,x; j: jmi v; r: jc s; jmi w + 2; e: ldx v; s: ret; w: .word j, e"
+  source = "ldx #0; call r; jmi w,x; j: jmi v; r: jc e; jmi w + 2; e: ret; w: .word j, e"
   expect targets(source) == "unreached"
 }
 

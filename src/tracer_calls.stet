@@ -35,8 +35,19 @@ const call_size = a8.Instruction.call(0).size()
 
 fn Caller.address(self) -> u16 { @later.address -% call_size }
 
-// What's needed at a routine's return, if this is needed after the call.
-fn Tracer.need_inside(edit self, routine: u16, need: Need) -> Need {
+// Whether a loop carries the index round, past this question or the routine that it's in.
+fn Tracer.has_counter(self, question: Question) -> Bool {
+  Question { address, goal } = question
+  Register.all.any(register => {
+    goal.need.role(register) is :index
+      and (goal.at_return?.is_counter == true or @loops.at(address, register) is not none)
+  })
+}
+
+// What's needed at a routine's return, for a question after the call.
+fn Tracer.need_inside(edit self, routine: u16, later: Question) -> Need {
+  is_counter = @footprints.at(routine).has_jump and @has_counter(later)
+  need = Need { ..later.goal.need, is_counter }
   vector = need.vector else return need
   is_at_risk = (need.low and @footprints.can_write(@code, routine, vector))
     or (need.high and @footprints.can_write(@code, routine, vector +% 1))
@@ -51,7 +62,11 @@ fn Tracer.link_entrance(edit self, entrance: Entrance, start: Question) {
       @link(later.address -% call_size, need, Link { later, way: :returning })
     }
     :jump(address) => {
-      @link(address, start.goal.need.before_jump(), Link { later: start, way: :indirect })
+      // Handlers that call each other would have to be run for each value of any index that's
+      // carried through them, so only a loop's counter is.
+      is_carried = start.goal.at_return?.is_counter == true and not @may_go_anywhere(address)
+      need = if is_carried { start.goal.need.before_jump() } else { nothing }
+      @link(address, need, Link { later: start, way: :indirect })
     }
   }
 }
@@ -81,6 +96,7 @@ fn Tracer.add_routine_need(edit self, start: Question, at_return: Need) {
 
 // Finds where a routine can return from, and asks there for what's needed.
 fn Tracer.explore(edit self, start: u16, at_return: Need) {
+  at_ret = Goal { need: Need { ..at_return, is_counter: false }, at_return }
   var pending: List<u16> = [start]
   while pending.pop() is some(address) {
     if not @explored.get_or_insert(at_return, BitSet()).add(address) { continue }
@@ -89,7 +105,7 @@ fn Tracer.explore(edit self, start: u16, at_return: Need) {
     if instruction.continues() { pending.push(address +% instruction.size()) }
     match instruction {
       :branch(_, target) | :jump(target) => pending.push(target)
-      :ret => @ask(Question { address, goal: Goal { need: at_return, at_return } })
+      :ret => @ask(Question { address, goal: at_ret })
 
       :jump_indirect(_) => @explore_jump(address, at_return)
       else => {}
@@ -120,6 +136,9 @@ fn Tracer.go_on(edit self, jump: u16, target: u16) {
 // Takes a routine's case on to one of its jump's targets, unless its index selects another.
 fn Tracer.cross_jump(edit self, question: Question, answer: Answer, later: Question) {
   @effort_left -= 2
+
+  // The run already returns with nothing known, which stands for every value.
+  if question.goal.need != nothing and @may_go_anywhere(question.address) { return }
   case = answer.case.after_jump(question.goal.need)
   if @target_of(question.address, case) is some(target) and target != later.address { return }
   @add(later, Answer { ..answer, case })
