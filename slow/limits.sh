@@ -31,8 +31,9 @@ check 'vectors held across table jumps' '
   print "e: halt;r: in;and #254;tax"; repeat(5000, "in;jz d@;jmi t,x;d@:"); print "ret"; handlers()'
 test "$(tail -n 1 report)" = 'jumps: 5000 settled, 1000 open'
 
-check 'an index held across table jumps' '
-  print "in;and #254;tax;call r;jmi t,x;r:"; repeat(8000, "in;jz d@;jmi t,x;d@:"); print "ret"; handlers()'
+check 'a counter held across table jumps' '
+  print "in;and #254;tax;l: call r;jv l;jmi t,x;r:"; repeat(8000, "in;jz d@;jmi t,x;d@:"); print "ret"
+  handlers()'
 
 check 'pairs in a straight line' 'pairs(); repeat(60000, "inx"); print "and #2;tax;jmi 0,x"'
 
