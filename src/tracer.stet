@@ -339,7 +339,7 @@ fn Tracer.arrive(edit self, question: Question, case: Case) {
   if @jumps[address].is_open or goal.need != @jumps[address].need { return }
   match @target_of(address, case) {
     some(target) => if @jumps[address].targets.add(target) {
-      @effort_left -= effort_to_keep
+      @effort_left -= 2 * effort_to_keep_small  // It's reported too.
       @changed_jumps.add(address)
       if @code.is_entry[target] {
         @go_on(address, target)

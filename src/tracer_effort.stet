@@ -7,21 +7,22 @@ part of tracer
 
 pub const max_effort = 150_000_000
 
-// For an entry of up to about 100 bytes, and for a set with a bit for each address.
+// For an entry of up to about 100 bytes, one of up to about 30, and a set with a bit for each
+// address.
 const effort_to_keep = 16
+const effort_to_keep_small = 4
 const effort_to_keep_set = 80 * effort_to_keep
 
-// This many of each take as long as one more step.
+// This many entries can be looked through in one step.
 const scans_per_step = 8
-const slow_lookups_per_step = 2
 
 // What isn't taken off `effort_left`, since other modules count it, or it's given back.
 fn Tracer.effort_held(self) -> Int {
-  queued = @new_onward.size + @new_questions.size + @new_answers.size + @new_calls.size
-  effort_to_keep * (@findings.size + @constants.size + queued)
+  effort_to_keep * (@findings.size + @new_answers.size + @new_calls.size)
+    + effort_to_keep_small * (@constants.size + @new_onward.size + @new_questions.size)
     + effort_to_keep_set * (@explored.size + @footprints.written.size)
     + @findings.scanned / scans_per_step
-    + @findings.slow_lookups / slow_lookups_per_step
+    + @findings.slow_lookups
 }
 
 fn Tracer.check_effort(edit self) {
