@@ -28,7 +28,7 @@ pub type Findings<Q: Key, A: Key> {
   pub readonly scanned: Size = 0,  // how many have been looked through, to list those at an address
   pub readonly slow_lookups: Size = 0,
 
-  // An answer is usually carried along many instructions in a row, so these save hashing it again.
+  // The same question and answer usually come for many addresses in a row. These save hashing them.
   last_topic: Size = 0,
   last_answer: Size = 0,
 }
@@ -41,10 +41,12 @@ pub fn Findings.new<Q: Key, A: Key>() -> Findings<Q, A> {
 pub fn Findings.ask<Q: Key + Plain, A: Key>(edit self, address: u16, question: Q) -> Bool {
   edit page = @pages[address / page_size]
   before = page.size
-  is_new =
-    page.get_or_insert(question, Topic { asked: Offsets {}, answers: Map() }).asked.add(address)
-  @size += page.size - before
-  is_new
+  if @last_topic >= before or page.key_at(@last_topic) != question {
+    @last_topic = page.position_or_insert(question, Topic { asked: Offsets {}, answers: Map() })
+    @size += page.size - before
+  }
+
+  page.value_at(@last_topic).asked.add(address)
 }
 
 // Returns whether the answer is new there. One to a question that hasn't been asked isn't kept.
