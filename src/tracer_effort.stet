@@ -16,13 +16,16 @@ const effort_to_keep_set = 80 * effort_to_keep
 // This many entries can be looked through in one step.
 const scans_per_step = 8
 
+// A lookup that misses the processor's cache takes as long as this many more steps.
+const effort_to_look_up = 2
+
 // What isn't taken off `effort_left`, since other modules count it, or it's given back.
 fn Tracer.effort_held(self) -> Int {
   effort_to_keep * (@findings.size + @new_answers.size + @new_calls.size)
     + effort_to_keep_small * (@constants.size + @new_onward.size + @new_questions.size)
     + effort_to_keep_set * (@explored.size + @footprints.written.size)
     + @findings.scanned / scans_per_step
-    + @findings.slow_lookups
+    + effort_to_look_up * @findings.slow_lookups
 }
 
 fn Tracer.check_effort(edit self) {
