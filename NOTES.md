@@ -30,15 +30,11 @@ None.
     it refuses settings to keep rule 9.
 11. A table's length is never guessed. A jump is open if its index isn't limited on some path. That
     a loop's counter can only hold a byte doesn't limit it.
-12. Firmware that's made with `--set` starts with the last byte given for each address, and with every
-    other byte as it would have been.
-13. Its new code is the same, byte for byte, as without `--set`. So are the listing, the summary and
-    the warnings.
-14. A setting that changes a translated instruction is refused, even if it's only an operand, such as
-    the 120 in `cmp #120`.
-15. With `--find-targets` and without `--any-target`, settings that may send a settled jump off its
-    list are refused, even if the new target has an `-e`.
-16. Whatever the image, a survey keeps to the time and memory that README.md gives.
+12. Settings change only the starting memory, which has the last byte given for each address. The new
+    code, the listing, the summary and the warnings are the same, byte for byte, as without them. So
+    they're refused if the memory that they leave has another value in a translated instruction, even
+    in an operand, or if it may break rule 9, even where the new target has an `-e`.
+13. Whatever the image, a survey keeps to the time and memory that README.md gives.
 
 ## Other rules
 - Unless they're marked, both sides of every branch are taken to be code, and so is what follows
@@ -47,17 +43,16 @@ None.
   either, unless a translated instruction overlaps them.
 - Its stop takes as much new code as an illegal instruction's. The summary counts that code on its
   R32 line, and leaves the instruction and its bytes out of the A8 line.
-- One warning names the lowest of those stops, and counts any others. It comes after the warning of
-  illegal instructions, if there's one of those too.
-- With `--find-targets`, the warning of open jumps comes after those two.
+- Warnings come in this order: a survey that ran out of effort, illegal instructions, marked ones,
+  and open jumps. Each of the last three names the lowest address, and counts any others.
 - `survey` works in rounds. Each adds the targets of all the jumps that the code so far leaves
   settled. They stay entry points even if a later round reopens the jump.
 - Once any write through a pointer is reached, an index, a mask, a bound or a table's address that's
   read from memory isn't trusted, so its jump may be open. Nor is an indirect jump inside a routine,
   which might then go to any entry point and return from there.
-- After a fixed effort, `survey` and `--find-targets` warn, before any other warning, and leave open
-  the jumps that they hadn't finished with. If even finding those takes too long, every jump is left
-  open unless it's through a constant word. The exit code is unchanged, and rule 9 holds.
+- After a fixed effort, `survey` and `--find-targets` leave open the jumps that they hadn't finished
+  with. If even finding those takes too long, every jump is left open unless it's through a constant
+  word.
 - A path that an index's own value rules out gives no targets, and nor does one that holds it across
   a call that never returns. So a jump can be settled with none, as in `jump 0x0010:`.
 - A loop is judged as a whole, with any that are nested in it. If it can wrap an index for one caller
@@ -71,17 +66,13 @@ None.
 - A routine that takes an open jump may return with anything changed. One that takes a settled jump
   goes on at its targets, where nothing is known but an index that a loop carries round the call.
   That keeps its limit until it's next changed, and then has to be limited again.
-- An `-e` whose instruction has a marked byte exits with 2, even if the translation would also be
-  refused. The error names the lowest such entry point.
+- Only a translation's first fault is named, and only at its lowest address. The order is an `-e`
+  whose instruction has a marked byte, a direct write into code, a byte of code that's set, and a
+  jump that settings may send astray.
 - An illegal opcode that may be reached is translated as a stop, with a warning. Its byte counts as
   code, so firmware that builds code in empty memory and jumps to it is refused or stopped.
-- A refusal names the direct write with the lowest address.
-- Settings are judged by the memory that they leave. So one that gives a byte of code the value that
-  it has is taken, and so is a change that a later setting undoes.
-- Refused settings exit with 1. A direct write into code is named first, then the lowest byte of code
-  that's changed, and then the lowest jump that may go astray.
-- If settings change a byte that a survey relied on, the jumps are traced again, with the same limit
-  on effort. A settled jump that's then open, even for lack of effort, gets them refused.
+- To keep rule 12, the jumps are traced again if settings change a byte that the survey relied on,
+  with the same limit on effort. A settled jump that's then open gets them refused.
 - The output keeps the whole old image as data, since firmware may read its own code, and grows to
   hold the highest byte that's set. The summary's sizes are for the code alone.
 - The output can't be the input, or where standard output or standard error goes, except for
