@@ -796,3 +796,83 @@ test "with --find-targets, a table can be set to fewer of its targets, and the c
     expect run_command("run new", input: "AC") == CommandResult { stdout: ">s>s" }
   })
 }
+
+// The limit is an operand, at 2. The code at `probe` sends a byte of memory, and writes it back.
+const level_source = """
+  start:  in
+          cmp #'5'
+          jnc high
+          jmi normal
+  dot:    lda #'.'
+          out
+          jmp start
+  high:   lda #'!'
+          out
+          jmp start
+  probe:  in
+          tax
+          lda 0,x
+          out
+          sta 0,x
+          jmp probe
+          .org 'a'
+          .byte "k"
+          .org 0x100
+  normal: .word dot
+  """
+
+test "an operand can only be set to the value that it has, and is still protected" with scenarios {
+  with_tool(() => {
+    write_file("source", level_source)
+    expect run_command("assemble source -o old") == CommandResult {
+      stdout: "0x0000 start\n0x0009 dot\n0x000f high\n0x0015 probe\n0x0100 normal\n",
+    }
+
+    expect translate_with("--find-targets --set 2=0x37")
+      == failure(1, "refused: --set changes the code at 0x0002")
+    expect translate_with("--find-targets --set 0x100=0x0f")
+      == failure(1, "refused: --set may send the jump at 0x0006 where survey doesn't list")
+
+    stdout = """
+      A8:  16 instructions in 33 bytes
+      R32: 35 instructions in 175 bytes, with the address table
+      instructions that only imitate flags: 1
+
+      """
+    expect translate_with("-e 0x15 --find-targets --any-target --set 2=0x35 --set 0x100=0x0f")
+      == CommandResult { stdout }
+    expect run_command("run new", input: "16") == CommandResult { stdout: "!!" }
+    expect run_command("run new -e 0x15", input: "a\u{2}a")
+      == CommandResult { ..failure(1, "stopped: write into the code at 0x0002"), stdout: "k5" }
+  })
+}
+
+test "--max-steps has to leave room for the instruction that stops the machine" with scenarios {
+  with_tool(() => {
+    make_image(level_source)
+    expect run_command("run-old old --max-steps 13", input: "16")
+      == CommandResult { ..failure(1, "still running after 13 instructions"), stdout: ".!" }
+    expect run_command("run-old old --max-steps 14 --stats", input: "16")
+      == CommandResult { stdout: ".!", stderr: "ran 13 instructions\n" }
+  })
+}
+
+test "marking an operand lets it be set, but the firmware then stops there" with scenarios {
+  with_tool(() => {
+    make_image(level_source)
+    expect translate_with("--find-targets --data 2 --set 2=0x37").stderr == marked_warning("0x0001")
+    expect run_command("run new", input: "16") == marked_stop("0x0001")
+  })
+}
+
+test "with --any-target, a new handler still needs an -e" with scenarios {
+  with_tool(() => {
+    make_image(level_source)
+    options = "--find-targets --any-target --set 0x100=0x15"
+    expect translate_with(options).stderr == ""
+    expect run_command("run new", input: "1a")
+      == failure(1, "stopped: jump to 0x0015, which isn't a translated entry point")
+    expect translate_with("{options} -e 0x15").stderr == ""
+    expect run_command("run new", input: "1a") == CommandResult { stdout: "k" }
+  })
+}

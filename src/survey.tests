@@ -258,6 +258,18 @@ test "a survey that gives up lists all of a jump's targets or none, and still fo
   expect opened > 10
 }
 
+test "a survey that gives up may reopen a jump that an earlier round settled" {
+  first = "in; and #2; tax; call r; j: jmi w,x; r: inx; inx; ret; w: .word 0, a, a"
+  handler = "a: in; tax; {"inx;".repeat(400)} and #2; tax; jmi w,x"
+  assembler.Assembled { image, names } = assembled("{first}; {handler}")
+  expect Survey(image, [0]).open_jumps().is_empty()
+
+  // The effort runs out in `a`, which is only found by settling the jump at `j`.
+  hurried = Survey(image, [0], effort: 50_000)
+  expect hurried.program.entries.has(names["a"])
+  expect hurried.is_cut_short and hurried.open_jumps().has(names["j"])
+}
+
 // Surveys with a hundredth of the effort, so it should take a hundredth of README.md's 1 GB. The
 // limit is above that by what any survey takes, and by room that's reserved but not used.
 fn check_memory(source: Str) {
