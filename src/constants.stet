@@ -1,12 +1,12 @@
 // Which of an image's bytes keep their values, as far as the code that's been reached can tell.
 import ./a8 { Place }
+import ./effort { Effort }
 import ./program { AddressSet }
 
 pub type Constants {
   memory: a8.Memory,
   is_constant: AddressSet,
   readers: Map<u16, Set<u16>> = Map(),  // the instructions that have relied on each byte
-  pub readonly size: Size = 0,          // how many have been put in those sets
   has_pointer_write: Bool = false,
   trusting: Set<u16> = Set(),  // the instructions that have relied on there being none
 }
@@ -51,16 +51,18 @@ pub fn Constants.add_write(edit self, place: Place) -> List<u16> {
 }
 
 // `reader` is the address of the instruction that relies on the answer.
-pub fn Constants.byte(edit self, address: u16, reader: u16) -> u8? {
+pub fn Constants.byte(edit self, address: u16, reader: u16, edit effort: Effort) -> u8? {
   if not @is_constant[address] { return none }
-  if @readers.get_or_insert(address, Set()).add(reader) { @size += 1 }
+  if @readers.get_or_insert(address, Set()).add(reader) { effort.spend(:reader) }
   @memory[address]
 }
 
 pub fn Constants.relied_on(self) -> List<u16> { @readers.keys() }
 
-pub fn Constants.word(edit self, address: u16, reader: u16) -> u16? {
-  u16(try @byte(address, reader)) | (u16(try @byte(address +% 1, reader)) << 8)
+pub fn Constants.word(edit self, address: u16, reader: u16, edit effort: Effort) -> u16? {
+  low = try @byte(address, reader, edit effort)
+  high = try @byte(address +% 1, reader, edit effort)
+  u16(low) | (u16(high) << 8)
 }
 
 // Whether no write through a pointer has been reached. One that changes a jump's own table is
@@ -71,11 +73,18 @@ pub fn Constants.is_safe_from_pointers(edit self, reader: u16) -> Bool {
 }
 
 // Returns none unless the address is known, given this value of X.
-pub fn Constants.address_of(edit self, place: Place, x: u8?, reader: u16) -> u16? {
+pub fn Constants.address_of(
+  edit self,
+  place: Place,
+  x: u8?,
+  reader: u16,
+  edit effort: Effort,
+) -> u16? {
   match place.mode {
     :direct => place.address
     :indexed => place.address +% u16(try x)
-    :pointer if @is_safe_from_pointers(reader) => (try @word(place.address, reader)) +% u16(try x)
+    :pointer if @is_safe_from_pointers(reader) =>
+      (try @word(place.address, reader, edit effort)) +% u16(try x)
     :pointer => none
   }
 }

@@ -1,6 +1,7 @@
 // The questions that have been asked at each address, and the answers that have been found to them.
 // Most hold for a long run of code, so each is kept once for a page, with a bit for each address.
 import ./a8
+import ./effort { Effort }
 
 const page_size = 256
 
@@ -24,9 +25,7 @@ type Topic<A: Key> { asked: Offsets, answers: Map<A, Offsets> }
 
 pub type Findings<Q: Key, A: Key> {
   pages: List<Map<Q, Topic<A>>>,
-  pub readonly size: Size = 0,     // how many questions and answers are kept
-  pub readonly scanned: Size = 0,  // how many have been looked through, to list those at an address
-  pub readonly slow_lookups: Size = 0,
+  size: Size = 0,  // how many questions and answers are kept
 
   // The same question and answer usually come for many addresses in a row. These save hashing them.
   last_topic: Size = 0,
@@ -38,12 +37,18 @@ pub fn Findings.new<Q: Key, A: Key>() -> Findings<Q, A> {
 }
 
 // Returns whether the question is new there.
-pub fn Findings.ask<Q: Key + Plain, A: Key>(edit self, address: u16, question: Q) -> Bool {
+pub fn Findings.ask<Q: Key + Plain, A: Key>(
+  edit self,
+  address: u16,
+  question: Q,
+  edit effort: Effort,
+) -> Bool {
   edit page = @pages[address / page_size]
   before = page.size
   if @last_topic >= before or page.key_at(@last_topic) != question {
     @last_topic = page.position_or_insert(question, Topic { asked: Offsets {}, answers: Map() })
     @size += page.size - before
+    effort.spend(:finding, page.size - before)
   }
 
   page.value_at(@last_topic).asked.add(address)
@@ -55,6 +60,7 @@ pub fn Findings.add<Q: Key, A: Key + Plain>(
   address: u16,
   question: Q,
   answer: A,
+  edit effort: Effort,
 ) -> Bool {
   edit page = @pages[address / page_size]
   if @last_topic >= page.size or page.key_at(@last_topic) != question {
@@ -67,21 +73,31 @@ pub fn Findings.add<Q: Key, A: Key + Plain>(
   if @last_answer >= before or topic.answers.key_at(@last_answer) != answer {
     @last_answer = topic.answers.position_or_insert(answer, Offsets {})
     @size += topic.answers.size - before
-    if @size > cached_size { @slow_lookups += 1 }
+    effort.spend(:finding, topic.answers.size - before)
+    if @size > cached_size { effort.spend(:slow_lookup) }
   }
 
   topic.answers.value_at(@last_answer).add(address)
 }
 
-pub fn Findings.questions<Q: Key + Copy, A: Key>(edit self, address: u16) -> List<Q> {
-  @scanned += @pages[address / page_size].size
+pub fn Findings.questions<Q: Key + Copy, A: Key>(
+  self,
+  address: u16,
+  edit effort: Effort,
+) -> List<Q> {
+  effort.spend_on_scan(@pages[address / page_size].size)
   @pages[address / page_size].filter_map((question, topic) => {
     if topic.asked.has(address) { question } else { none }
   })
 }
 
-pub fn Findings.answers<Q: Key, A: Key + Copy>(edit self, address: u16, question: Q) -> List<A> {
+pub fn Findings.answers<Q: Key, A: Key + Copy>(
+  self,
+  address: u16,
+  question: Q,
+  edit effort: Effort,
+) -> List<A> {
   topic = @pages[address / page_size].get(question) else return []
-  @scanned += topic.answers.size
+  effort.spend_on_scan(topic.answers.size)
   topic.answers.filter_map((answer, offsets) => if offsets.has(address) { answer } else { none })
 }

@@ -4,6 +4,7 @@ import bitset { BitSet }
 import ./a8 { Instruction }
 import ./code_map { CodeMap }
 import ./constants { reach_of }
+import ./effort { Effort }
 import ./flags { FlagSet, all_flags, flags_read, flags_set, no_flags }
 import ./needs { Register, flow_of, register_stored }
 import ./program { Node }
@@ -87,7 +88,7 @@ fn footprint_of(instruction: Instruction) -> Footprint {
 
 pub type Footprints {
   by_address: List<Footprint>,
-  pub readonly written: Map<u16, BitSet?> = Map(),  // for the routines that have been asked about
+  written: Map<u16, BitSet?> = Map(),  // for the routines that have been asked about
 }
 
 pub fn Footprints.new() -> Footprints {
@@ -159,6 +160,17 @@ fn bytes_written(code: CodeMap, routine: u16) -> BitSet? {
 }
 
 // Leaves out writes through a pointer.
-pub fn Footprints.can_write(edit self, code: CodeMap, routine: u16, address: u16) -> Bool {
-  @written.get_or_insert_by(routine, () => bytes_written(code, routine))?.has(address) else true
+pub fn Footprints.can_write(
+  edit self,
+  code: CodeMap,
+  routine: u16,
+  address: u16,
+  edit effort: Effort,
+) -> Bool {
+  written = @written.get_or_insert_by(routine, () => {
+    effort.spend(:address_set)
+    bytes_written(code, routine)
+  })
+
+  written?.has(address) else true
 }

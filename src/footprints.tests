@@ -30,8 +30,9 @@ test footprint {
 fn writes(lines: Str, address: u16) -> Bool {
   image = assembler.assemble(lines.replace(";", "\n")).image
   var code = CodeMap(Program(image, [0])), footprints = Footprints()
+  var effort = Effort(0)
   _ = code.add_entry(0)
-  footprints.can_write(code, 0, address)
+  footprints.can_write(code, 0, address, edit effort)
 }
 
 test "the bytes that a routine can write" {

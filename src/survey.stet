@@ -1,8 +1,9 @@
 // Finds an image's entry points, by following its indirect jumps, and reports what that leaves.
 import ./a8 { address_text }
+import ./effort { max_effort }
 import ./firmware { Span, is_in_spans }
 import ./program { Program, add_span }
-import ./tracer { Tracer, max_effort }
+import ./tracer { Tracer }
 
 pub data Jump {
   address: u16,
@@ -104,7 +105,7 @@ pub fn Survey.new(
     writes: writes_into_code(program),
     unreached: unreached_spans(program, image),
     relied_on: tracer.constants.relied_on(),
-    is_cut_short: tracer.has_given_up,
+    is_cut_short: tracer.has_given_up(),
     program,
   }
 }

@@ -4,12 +4,13 @@
 // is needed or nothing is known. Cases start there, and are carried forward for as long as they're
 // needed. So code that no jump depends on costs nothing, and jumps share the work on what they have
 // in common. New code only ever adds needs and cases, so none of the work has to be undone.
-part tracer_calls, tracer_effort, tracer_loops
+part tracer_calls, tracer_loops, tracer_stages
 
 import ./a8 { Instruction, Place }
 import ./cases { Case, blank }
 import ./code_map { CodeMap, Edge, Way }
 import ./constants { Constants }
+import ./effort { Effort, Worklist }
 import ./findings { Findings }
 import ./footprints { Footprints }
 import ./loops { Loop, Loops }
@@ -56,31 +57,22 @@ pub type Tracer {
   runs: Map<(Question, RunFor), Run> = Map(),   // by how they start
 
   waiting_jumps: Map<u16, List<u16>> = Map(),  // by a target that isn't an entry point yet
-  new_onward: List<Onward> = [],
-  new_questions: List<Question> = [],
-  new_answers: List<(Question, Answer)> = [],
-  new_calls: List<(Question, Caller)> = [],
+  new_onward: Worklist<Onward> = Worklist(:queued_onward),
+  new_questions: Worklist<Question> = Worklist(:queued_question),
+  new_answers: Worklist<(Question, Answer)> = Worklist(:queued_answer),
+  new_calls: Worklist<(Question, Caller)> = Worklist(:queued_call),
   stale: Set<u16> = Set(),  // new jumps, and instructions whose answers may now go another way
 
-  effort_left: Int,  // before `effort_held` is taken off
-  effort_to_wind_up: Size,
-  pub readonly has_given_up: Bool = false,
+  effort: Effort,
 }
 
 pub fn Tracer.new(image: a8.Image, program: Program, effort: Size) -> Tracer {
-  Tracer {
-    code: CodeMap(program),
-    constants: Constants(image),
-    effort_left: effort,
-    effort_to_wind_up: effort / 16,
-  }
+  Tracer { code: CodeMap(program), constants: Constants(image), effort: Effort(effort) }
 }
 
 pub fn Tracer.add_entry(edit self, entry: u16) {
-  for goal in @findings.questions(entry) {
-    if goal.at_return is none {
-      @add(Question { address: entry, goal }, Answer { case: blank })
-    }
+  for goal in @findings.questions(entry, edit @effort) {
+    if goal.at_return is none { @add_blank(Question { address: entry, goal }) }
   }
 
   for jump in @waiting_jumps.swap_remove(entry) else [] {
@@ -101,29 +93,13 @@ pub fn Tracer.add_entry(edit self, entry: u16) {
 
   // This comes last, since it can explore a new routine, and its jumps.
   for edge in growth.joins {
-    for goal in @findings.questions(edge.to) { @cross_back(edge, goal) }
+    for goal in @findings.questions(edge.to, edit @effort) { @cross_back(edge, goal) }
   }
 }
 
 // Returns the targets that settled jumps have gained since the last call.
 pub fn Tracer.trace(edit self) -> List<u16> {
-  // Questions come first, so that few answers have to be passed on a second time. Calls come last,
-  // so that one run's results are known before another starts.
-  loop {
-    @check_effort()
-    if not @stale.is_empty() {
-      @reconsider(@stale.key_at(@stale.size - 1))
-    } else if @new_onward.pop() is some(onward) {
-      @add_entrance(onward.target, onward.at_return, :jump(onward.jump))
-    } else if @new_questions.pop() is some(question) {
-      @trace_back(question)
-    } else if @new_answers.pop() is some((question, answer)) {
-      @carry_forward(question, answer)
-    } else {
-      (start, caller) = @new_calls.pop() else break
-      @run_routine(start, caller)
-    }
-  }
+  while @step() {}
 
   var found = List<u16>()
   for address in replace(edit @changed_jumps, Set()) {
@@ -144,25 +120,29 @@ pub fn Tracer.targets(self, address: u16) -> List<u16>? {
 
 // Returns whether the question is new.
 fn Tracer.ask(edit self, question: Question) -> ignorable Bool {
-  @effort_left -= 1
-  is_new = @findings.ask(question.address, question.goal)
-  if is_new { @new_questions.push(question) }
+  @effort.spend(:ask)
+  is_new = @findings.ask(question.address, question.goal, edit @effort)
+  if is_new { @new_questions.push(question, edit @effort) }
   is_new
 }
 
 fn Tracer.add(edit self, question: Question, answer: Answer) {
-  @effort_left -= 1
-  kept = if @has_given_up { Answer { case: blank } } else { answer }
-  if @findings.add(question.address, question.goal, kept) { @new_answers.push((question, kept)) }
+  @effort.spend(:answer)
+  kept = @as_kept(answer)
+  if @findings.add(question.address, question.goal, kept, edit @effort) {
+    @new_answers.push((question, kept), edit @effort)
+  }
 }
+
+fn Tracer.add_blank(edit self, question: Question) { @add(question, Answer { case: blank }) }
 
 fn Tracer.reconsider(edit self, address: u16) {
   _ = @stale.swap_remove(address)
   if @jumps.has(address) { @aim(address) }
-  for goal in @findings.questions(address) {
-    for answer in @findings.answers(address, goal) {
-      @effort_left -= 1
-      @new_answers.push((Question { address, goal }, answer))
+  for goal in @findings.questions(address, edit @effort) {
+    for answer in @findings.answers(address, goal, edit @effort) {
+      @effort.spend(:answer)
+      @new_answers.push((Question { address, goal }, answer), edit @effort)
     }
   }
 }
@@ -177,9 +157,8 @@ fn Tracer.starts_blank(self, address: u16, goal: Goal) -> Bool {
 }
 
 fn Tracer.trace_back(edit self, question: Question) {
-  if @has_given_up { return @add(question, Answer { case: blank }) }
   Question { address, goal } = question
-  if @starts_blank(address, goal) { return @add(question, Answer { case: blank }) }
+  if @starts_blank(address, goal) { return @add_blank(question) }
   if goal.at_return is some(at_return) { @add_routine_need(question, at_return) }
   for i in 0..@code.edges_into[address].size { @cross_back(@code.edges_into[address][i], goal) }
 }
@@ -188,18 +167,14 @@ fn Tracer.trace_back(edit self, question: Question) {
 fn Tracer.cross_back(edit self, edge: Edge, goal: Goal) {
   if @starts_blank(edge.to, goal) { return }
   later = Question { address: edge.to, goal }
-  @check_effort()
-  if @has_given_up { return @add(later, Answer { case: blank }) }
+  if @gives_up_on(later) { return }
   instruction = @instruction_at(edge.from)
   if instruction is :call(routine) {
     if edge.way is :returning {
       return @add_entrance(routine, @need_inside(routine, later), :call(later))
     }
 
-    if goal.at_return is not none {
-      @effort_left -= 1
-      return
-    }
+    if goal.at_return is not none { return @effort.spend(:skip_call) }
   }
 
   @link(edge.from, @need_before(edge.from, instruction, goal.need), Link { later, way: edge.way })
@@ -207,30 +182,31 @@ fn Tracer.cross_back(edit self, edge: Edge, goal: Goal) {
 
 // Asks for what the link needs, and passes on any answers that have been found already.
 fn Tracer.link(edit self, from: u16, need: Need, link: Link) {
-  @check_effort()
-  if @has_given_up { return @add(link.later, Answer { case: blank }) }
+  if @gives_up_on(link.later) { return }
   earlier = Question { address: from, goal: Goal { ..link.later.goal, need } }
   if link.way is not :direct or need != link.later.goal.need {
     @links.get_or_insert(earlier, []).push(link)
     @has_links.add(from)
-    @effort_left -= effort_to_keep
+    @effort.spend(:link)
   }
 
   if @ask(earlier) { return }
-  for answer in @findings.answers(from, earlier.goal) {
+  for answer in @findings.answers(from, earlier.goal, edit @effort) {
     if answer.case.split(need) is none { @cross(earlier, answer, link) }
   }
 }
 
+// Returns whether the answer knows too little of what's needed, and if so adds cases that know
+// more.
+fn Tracer.split(edit self, question: Question, answer: Answer) -> Bool {
+  cases = answer.case.split(question.goal.need) else return false
+  @note_fork(question, answer.case)
+  for case in cases { @add(question, Answer { ..answer, case }) }
+  true
+}
+
 fn Tracer.carry_forward(edit self, question: Question, answer: Answer) {
   Question { address, goal } = question
-  if @has_given_up and goal.at_return is not none { return }
-  if not @has_given_up and answer.case.split(goal.need) is some(cases) {
-    @note_fork(question, answer.case)
-    for case in cases { @add(question, Answer { ..answer, case }) }
-    return
-  }
-
   instruction = @code.instructions[address] else return
   if goal.at_return is none and instruction is :jump_indirect(_) { @arrive(question, answer.case) }
   if goal.at_return is not none and instruction is :ret | :jump_indirect(_) {
@@ -277,7 +253,7 @@ fn Tracer.cross(edit self, question: Question, answer: Answer, link: Link) {
 
     goal = Goal { need: question.goal.need.with_vector(at_return.vector), at_return }
     caller = Caller { answer: Answer { ..answer, case }, later }
-    return @new_calls.push((Question { address: routine, goal }, caller))
+    return @new_calls.push((Question { address: routine, goal }, caller), edit @effort)
   }
 
   if instruction is :branch(condition, target) and case.takes(condition) is some(is_taken) {
@@ -288,6 +264,10 @@ fn Tracer.cross(edit self, question: Question, answer: Answer, link: Link) {
   next = case.after(instruction, operand, later.goal.need)
   if case.wraps(instruction, next) { @note_wrap_by(instruction, question, answer, later) }
   @add(later, Answer { ..answer, case: @without_spent_count(question, next, later.goal.need) })
+}
+
+fn Tracer.constant_byte(edit self, address: u16, reader: u16) -> u8? {
+  @constants.byte(address, reader, edit @effort)
 }
 
 // The byte that an instruction reads, if it's a constant.
@@ -303,7 +283,8 @@ fn Tracer.operand(edit self, reader: u16, instruction: Instruction, case: Case, 
         none
       }
 
-      value = try @constants.byte(try @constants.address_of(place, x, reader), reader)
+      address = try @constants.address_of(place, x, reader, edit @effort)
+      value = try @constant_byte(address, reader)
       is_for_vector = flow_of(instruction).to is some(to) and need.role(to) is :vector_byte
       if is_for_vector or @constants.is_safe_from_pointers(reader) { value } else { none }
     }
@@ -315,8 +296,8 @@ fn Tracer.aim(edit self, address: u16) {
   place = @jumps[address].place
   var need = Need { x: :index }
   if place.mode is :direct {
-    low = @constants.byte(place.address, address) is none
-    high = @constants.byte(place.address +% 1, address) is none
+    low = @constant_byte(place.address, address) is none
+    high = @constant_byte(place.address +% 1, address) is none
     need = Need { low, high }.with_vector(place.address)
   }
 
@@ -328,9 +309,9 @@ fn Tracer.aim(edit self, address: u16) {
 
 fn Tracer.target_of(edit self, address: u16, case: Case) -> u16? {
   Jump { place, need, .. } = @jumps[address]
-  word = try @constants.address_of(place, case.x.if_limited(), address)
-  low = try if need.low { case.low.if_limited() } else { @constants.byte(word, address) }
-  high = try if need.high { case.high.if_limited() } else { @constants.byte(word +% 1, address) }
+  word = try @constants.address_of(place, case.x.if_limited(), address, edit @effort)
+  low = try if need.low { case.low.if_limited() } else { @constant_byte(word, address) }
+  high = try if need.high { case.high.if_limited() } else { @constant_byte(word +% 1, address) }
   u16(low) | (u16(high) << 8)
 }
 
@@ -339,7 +320,7 @@ fn Tracer.arrive(edit self, question: Question, case: Case) {
   if @jumps[address].is_open or goal.need != @jumps[address].need { return }
   match @target_of(address, case) {
     some(target) => if @jumps[address].targets.add(target) {
-      @effort_left -= 2 * effort_to_keep_small  // It's reported too.
+      @effort.spend(:target)
       @changed_jumps.add(address)
       if @code.is_entry[target] {
         @go_on(address, target)

@@ -1,4 +1,5 @@
 import ./assembler
+import ./effort { max_effort }
 import ./survey { Survey }
 
 // A table `t` of words, and tables `lo` and `hi` of bytes, lead to t0, t1, t2 and t3, which halt.

@@ -49,8 +49,8 @@ fn Tracer.need_inside(edit self, routine: u16, later: Question) -> Need {
   is_counter = @footprints.at(routine).has_jump and @has_counter(later)
   need = Need { ..later.goal.need, is_counter }
   vector = need.vector else return need
-  is_at_risk = (need.low and @footprints.can_write(@code, routine, vector))
-    or (need.high and @footprints.can_write(@code, routine, vector +% 1))
+  is_at_risk = (need.low and @footprints.can_write(@code, routine, vector, edit @effort))
+    or (need.high and @footprints.can_write(@code, routine, vector +% 1, edit @effort))
   if is_at_risk { need } else { need.with_vector(none) }
 }
 
@@ -75,13 +75,13 @@ fn Tracer.add_entrance(edit self, address: u16, at_return: Need, entrance: Entra
   key = (address, at_return)
   if not @routines.has(key) {
     // Its code may have been traced already, as a part of another routine.
-    goals = @findings.questions(address).filter(goal => goal.at_return == at_return)
+    goals = @findings.questions(address, edit @effort).filter(goal => goal.at_return == at_return)
     @routines[key] = Routine { needs: goals.map(goal => goal.need) }
     @explore(address, at_return)
   }
 
   @routines[key].entrances.push(entrance)
-  @effort_left -= effort_to_keep
+  @effort.spend(:entrance)
   for need in copy @routines[key].needs {
     @link_entrance(entrance, Question { address, goal: Goal { need, at_return } })
   }
@@ -97,10 +97,11 @@ fn Tracer.add_routine_need(edit self, start: Question, at_return: Need) {
 // Finds where a routine can return from, and asks there for what's needed.
 fn Tracer.explore(edit self, start: u16, at_return: Need) {
   at_ret = Goal { need: Need { ..at_return, is_counter: false }, at_return }
+  if not @explored.has(at_return) { @effort.spend(:address_set) }
   var pending: List<u16> = [start]
   while pending.pop() is some(address) {
     if not @explored.get_or_insert(at_return, BitSet()).add(address) { continue }
-    @effort_left -= 1
+    @effort.spend(:explore)
     instruction = @code.instructions[address] else continue
     if instruction.continues() { pending.push(address +% instruction.size()) }
     match instruction {
@@ -117,25 +118,24 @@ fn Tracer.explore_jump(edit self, address: u16, at_return: Need) {
   @ask(Question { address, goal: Goal { need: nothing, at_return } })
   edit jump = @jumps[address]
   jump.return_needs.push(at_return)
-  @effort_left -= jump.targets.size
+  @effort.spend(:explore, jump.targets.size)
   for target in jump.targets {
     if @code.is_entry[target] {
-      @new_onward.push(Onward { jump: address, target, at_return })
+      @new_onward.push(Onward { jump: address, target, at_return }, edit @effort)
     }
   }
 }
 
 // Has the routines that a jump is in go on at a target, now that it's an entry point.
 fn Tracer.go_on(edit self, jump: u16, target: u16) {
-  if @has_given_up { return }
   for at_return in @jumps[jump].return_needs {
-    @new_onward.push(Onward { jump, target, at_return })
+    @new_onward.push(Onward { jump, target, at_return }, edit @effort)
   }
 }
 
 // Takes a routine's case on to one of its jump's targets, unless its index selects another.
 fn Tracer.cross_jump(edit self, question: Question, answer: Answer, later: Question) {
-  @effort_left -= 2
+  @effort.spend(:cross_jump)
 
   // The run already returns with nothing known, which stands for every value.
   if question.goal.need != nothing and @may_go_anywhere(question.address) { return }
@@ -150,7 +150,6 @@ fn Tracer.may_go_anywhere(edit self, address: u16) -> Bool {
 }
 
 fn Tracer.run_routine(edit self, start: Question, caller: Caller) {
-  if @has_given_up { return }
   case = caller.answer.case.without_vector()
   if not @runs.has((start, :case(case)))
       and @runs.position((start, :call(caller.for_any_index()))) is some(shared_run) {
@@ -159,7 +158,7 @@ fn Tracer.run_routine(edit self, start: Question, caller: Caller) {
 
   run = u32(@runs.position_or_insert((start, :case(case)), Run {}))
   @runs.value_at(run).callers.push(caller)
-  @effort_left -= 2 * effort_to_keep
+  @effort.spend(:caller)
   @add(start, Answer { case, run })
   if @runs.value_at(run).has_wrapped { @note_wrap_in_calls([caller]) }
   for i in 0..@runs.value_at(run).results.size {
@@ -169,7 +168,7 @@ fn Tracer.run_routine(edit self, start: Question, caller: Caller) {
 
 fn Tracer.finish_run(edit self, run: u32, result: Case) {
   if not @runs.value_at(run).results.add(result) { return }
-  @effort_left -= effort_to_keep
+  @effort.spend(:run_result)
   start = @runs.key_at(run).0
   if @runs.value_at(run).results.size == many_results {
     first = @runs.value_at(run).callers[0].for_any_index()
