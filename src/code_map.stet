@@ -5,8 +5,8 @@ import ./a8 { Instruction }
 import ./program { AddressSet, Node, Program, node_at }
 
 // `returning` is from a call to the instruction after it, and `direct` includes the way into a
-// call. No edge of the map is `indirect`.
-pub type Way = direct | returning | indirect
+// call.
+pub type Way = direct | returning
 
 pub data Edge { from: u16, to: u16, way: Way }
 

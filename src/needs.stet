@@ -28,10 +28,6 @@ pub data Need {
   // The address of `low`. So that jumps can share their work, it's none if neither byte is needed,
   // and inside a routine that can't write them.
   vector: u16? = none,
-
-  // Only set in what's needed at a routine's return, if a loop that calls it carries the index
-  // round.
-  is_counter: Bool = false,
 }
 
 pub const nothing = Need {}

@@ -8,7 +8,7 @@ part tracer_calls, tracer_loops, tracer_stages
 
 import ./a8 { Instruction, Place }
 import ./cases { Case, blank }
-import ./code_map { CodeMap, Edge, Way }
+import ./code_map { CodeMap, Edge }
 import ./constants { Constants }
 import ./effort { Effort, Worklist }
 import ./findings { Findings }
@@ -22,13 +22,13 @@ type Jump {
   need: Need = nothing,
   is_open: Bool = false,
   targets: Set<u16> = Set(),
-  reported: Size = 0,             // how many of the targets `trace` has returned
-  return_needs: List<Need> = [],  // of the routines that it's in
+  reported: Size = 0,                   // how many of the targets `trace` has returned
+  return_needs: List<ReturnNeed> = [],  // of the routines that it's in
 }
 
 // `at_return` is none on the way to a jump. On the way through a routine that's called before one,
 // it's what's needed when the routine returns.
-data Goal { need: Need, at_return: Need? = none }
+data Goal { need: Need, at_return: ReturnNeed? = none }
 
 // A goal before the instruction at an address.
 data Question { address: u16, goal: Goal }
@@ -36,7 +36,11 @@ data Question { address: u16, goal: Goal }
 // Inside a routine, `run` is a position in `runs`, which keeps its callers' cases apart.
 data Answer { case: Case, run: u32 = 0 }
 
-data Link { later: Question, way: Way }
+// How an answer gets to a later question: through one instruction, which may be the way into a
+// call, across a whole call, or from a routine's indirect jump to its target.
+type Passage = step | call | jump
+
+data Link { later: Question, passage: Passage }
 
 pub type Tracer {
   pub readonly code: CodeMap,
@@ -48,13 +52,13 @@ pub type Tracer {
   jumps: Map<u16, Jump> = Map(),
   changed_jumps: Set<u16> = Set(),
 
-  // The later questions that each one is asked for, apart from direct steps that keep its goal.
+  // The later questions that each one is asked for, apart from steps that keep its goal.
   links: Map<Question, List<Link>> = Map(),
   has_links: BitSet = BitSet(),  // by address, since most have none
 
-  routines: Map<(u16, Need), Routine> = Map(),  // by address, and what's needed at the return
-  explored: Map<Need, BitSet> = Map(),          // their code, by what's needed at the return
-  runs: Map<(Question, RunFor), Run> = Map(),   // by how they start
+  routines: Map<(u16, ReturnNeed), Routine> = Map(),  // by address, and what's needed at the return
+  explored: Map<ReturnNeed, BitSet> = Map(),          // their code, by what's needed at the return
+  runs: Map<(Question, RunFor), Run> = Map(),         // by how they start
 
   waiting_jumps: Map<u16, List<u16>> = Map(),  // by a target that isn't an entry point yet
   new_onward: Worklist<Onward> = Worklist(:queued_onward),
@@ -177,14 +181,14 @@ fn Tracer.cross_back(edit self, edge: Edge, goal: Goal) {
     if goal.at_return is not none { return @effort.spend(:skip_call) }
   }
 
-  @link(edge.from, @need_before(edge.from, instruction, goal.need), Link { later, way: edge.way })
+  @link(edge.from, @need_before(edge.from, instruction, goal.need), Link { later, passage: :step })
 }
 
 // Asks for what the link needs, and passes on any answers that have been found already.
 fn Tracer.link(edit self, from: u16, need: Need, link: Link) {
   if @gives_up_on(link.later) { return }
   earlier = Question { address: from, goal: Goal { ..link.later.goal, need } }
-  if link.way is not :direct or need != link.later.goal.need {
+  if link.passage is not :step or need != link.later.goal.need {
     @links.get_or_insert(earlier, []).push(link)
     @has_links.add(from)
     @effort.spend(:link)
@@ -219,12 +223,12 @@ fn Tracer.carry_forward(edit self, question: Question, answer: Answer) {
 
   if @need_before(address, instruction, goal.need) == goal.need {
     if instruction.continues() and instruction is not :call(_) {
-      @cross_to(question, answer, address +% instruction.size())
+      @cross_step(question, answer, Question { address: address +% instruction.size(), goal })
     }
 
     stays_out = instruction is :call(_) and goal.at_return is not none
     if instruction.target() is some(target) and not stays_out {
-      @cross_to(question, answer, target)
+      @cross_step(question, answer, Question { address: target, goal })
     }
   }
 
@@ -235,31 +239,27 @@ fn Tracer.carry_forward(edit self, question: Question, answer: Answer) {
   }
 }
 
-fn Tracer.cross_to(edit self, question: Question, answer: Answer, address: u16) {
-  @cross(question, answer, Link { later: Question { ..question, address }, way: :direct })
+// Takes an answer on to the link's question, if it can lead there.
+fn Tracer.cross(edit self, question: Question, answer: Answer, link: Link) {
+  match link.passage {
+    :step => @cross_step(question, answer, link.later)
+    :call => @cross_call(question, answer, link.later)
+    :jump => @cross_jump(question, answer, link.later)
+  }
 }
 
-// Takes an answer through its instruction, if that can lead it to the link's question.
-fn Tracer.cross(edit self, question: Question, answer: Answer, link: Link) {
-  (from, later) = (question.address, link.later)
-  if link.way is :indirect { return @cross_jump(question, answer, later) }
+// Whether the case decides that a branch goes elsewhere.
+fn rules_out(case: Case, from: u16, instruction: Instruction, to: u16) -> Bool {
+  :branch(condition, target) = instruction else return false
+  is_taken = case.takes(condition) else return false
+  to != if is_taken { target } else { from +% instruction.size() }
+}
+
+fn Tracer.cross_step(edit self, question: Question, answer: Answer, later: Question) {
+  from = question.address
   instruction = @instruction_at(from)
-  case = if @loops.has(from) { @entering(question, instruction, answer.case) } else { answer.case }
-  if instruction is :call(routine) and link.way is :returning {
-    at_return = @need_inside(routine, later)
-    if case.past(@footprints.at(routine), at_return) is some(past) {
-      return @return_to(later, Answer { ..answer, case: past })
-    }
-
-    goal = Goal { need: question.goal.need.with_vector(at_return.vector), at_return }
-    caller = Caller { answer: Answer { ..answer, case }, later }
-    return @new_calls.push((Question { address: routine, goal }, caller), edit @effort)
-  }
-
-  if instruction is :branch(condition, target) and case.takes(condition) is some(is_taken) {
-    if later.address != if is_taken { target } else { from +% instruction.size() } { return }
-  }
-
+  case = @entering(question, instruction, answer.case)
+  if rules_out(case, from, instruction, later.address) { return }
   operand = @operand(from, instruction, case, later.goal.need)
   next = case.after(instruction, operand, later.goal.need)
   if case.wraps(instruction, next) { @note_wrap_by(instruction, question, answer, later) }

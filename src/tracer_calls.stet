@@ -9,11 +9,15 @@ import bitset { BitSet }
 // jump.
 type Entrance = call(Question) | jump(u16)
 
+// What's needed when a routine returns, and whether a loop carries the index round the call. That's
+// only noted for a routine that has an indirect jump.
+data ReturnNeed { need: Need, is_in_loop: Bool }
+
 // What may be needed at a routine's start, for one need at its return.
 type Routine { needs: List<Need>, entrances: List<Entrance> = [] }
 
 // A settled jump's target, which goes on with the routine that the jump is in.
-data Onward { jump: u16, target: u16, at_return: Need }
+data Onward { jump: u16, target: u16, at_return: ReturnNeed }
 
 data Caller { answer: Answer, later: Question }
 
@@ -36,22 +40,27 @@ const call_size = a8.Instruction.call(0).size()
 fn Caller.address(self) -> u16 { @later.address -% call_size }
 
 // Whether a loop carries the index round, past this question or the routine that it's in.
-fn Tracer.has_counter(self, question: Question) -> Bool {
+fn Tracer.is_index_in_loop(self, question: Question) -> Bool {
   Question { address, goal } = question
   Register.all.any(register => {
     goal.need.role(register) is :index
-      and (goal.at_return?.is_counter == true or @loops.at(address, register) is not none)
+      and (goal.at_return?.is_in_loop == true or @loops.at(address, register) is not none)
   })
 }
 
 // What's needed at a routine's return, for a question after the call.
-fn Tracer.need_inside(edit self, routine: u16, later: Question) -> Need {
-  is_counter = @footprints.at(routine).has_jump and @has_counter(later)
-  need = Need { ..later.goal.need, is_counter }
-  vector = need.vector else return need
-  is_at_risk = (need.low and @footprints.can_write(@code, routine, vector, edit @effort))
+fn Tracer.need_inside(edit self, routine: u16, later: Question) -> ReturnNeed {
+  need = later.goal.need
+  ReturnNeed {
+    need: if @can_write_vector(routine, need) { need } else { need.with_vector(none) },
+    is_in_loop: @footprints.at(routine).has_jump and @is_index_in_loop(later),
+  }
+}
+
+fn Tracer.can_write_vector(edit self, routine: u16, need: Need) -> Bool {
+  vector = need.vector else return false
+  (need.low and @footprints.can_write(@code, routine, vector, edit @effort))
     or (need.high and @footprints.can_write(@code, routine, vector +% 1, edit @effort))
-  if is_at_risk { need } else { need.with_vector(none) }
 }
 
 // `start` is a question at the start of a routine.
@@ -59,19 +68,19 @@ fn Tracer.link_entrance(edit self, entrance: Entrance, start: Question) {
   match entrance {
     :call(later) => {
       need = start.goal.need.with_vector(later.goal.need.vector)
-      @link(later.address -% call_size, need, Link { later, way: :returning })
+      @link(later.address -% call_size, need, Link { later, passage: :call })
     }
     :jump(address) => {
       // Handlers that call each other would have to be run for each value of any index that's
-      // carried through them, so only a loop's counter is.
-      is_carried = start.goal.at_return?.is_counter == true and not @may_go_anywhere(address)
+      // carried through them, so only one that a loop carries is.
+      is_carried = start.goal.at_return?.is_in_loop == true and not @may_go_anywhere(address)
       need = if is_carried { start.goal.need.before_jump() } else { nothing }
-      @link(address, need, Link { later: start, way: :indirect })
+      @link(address, need, Link { later: start, passage: :jump })
     }
   }
 }
 
-fn Tracer.add_entrance(edit self, address: u16, at_return: Need, entrance: Entrance) {
+fn Tracer.add_entrance(edit self, address: u16, at_return: ReturnNeed, entrance: Entrance) {
   key = (address, at_return)
   if not @routines.has(key) {
     // Its code may have been traced already, as a part of another routine.
@@ -87,7 +96,7 @@ fn Tracer.add_entrance(edit self, address: u16, at_return: Need, entrance: Entra
   }
 }
 
-fn Tracer.add_routine_need(edit self, start: Question, at_return: Need) {
+fn Tracer.add_routine_need(edit self, start: Question, at_return: ReturnNeed) {
   edit routine = @routines.get((start.address, at_return)) else return
   if routine.needs.has(start.goal.need) { return }
   routine.needs.push(start.goal.need)
@@ -95,8 +104,8 @@ fn Tracer.add_routine_need(edit self, start: Question, at_return: Need) {
 }
 
 // Finds where a routine can return from, and asks there for what's needed.
-fn Tracer.explore(edit self, start: u16, at_return: Need) {
-  at_ret = Goal { need: Need { ..at_return, is_counter: false }, at_return }
+fn Tracer.explore(edit self, start: u16, at_return: ReturnNeed) {
+  at_ret = Goal { need: at_return.need, at_return }
   if not @explored.has(at_return) { @effort.spend(:address_set) }
   var pending: List<u16> = [start]
   while pending.pop() is some(address) {
@@ -114,7 +123,7 @@ fn Tracer.explore(edit self, start: u16, at_return: Need) {
   }
 }
 
-fn Tracer.explore_jump(edit self, address: u16, at_return: Need) {
+fn Tracer.explore_jump(edit self, address: u16, at_return: ReturnNeed) {
   @ask(Question { address, goal: Goal { need: nothing, at_return } })
   edit jump = @jumps[address]
   jump.return_needs.push(at_return)
@@ -147,6 +156,21 @@ fn Tracer.cross_jump(edit self, question: Question, answer: Answer, later: Quest
 // Such a jump may go to code that changes anything, and then returns.
 fn Tracer.may_go_anywhere(edit self, address: u16) -> Bool {
   @jumps[address].is_open or not @constants.is_safe_from_pointers(address)
+}
+
+// Takes a case past a call, or has the routine run with it if the two are involved.
+fn Tracer.cross_call(edit self, question: Question, answer: Answer, later: Question) {
+  instruction = @instruction_at(question.address)
+  :call(routine) = instruction else panic("only a call is linked to its return")
+  case = @entering(question, instruction, answer.case)
+  at_return = @need_inside(routine, later)
+  if case.past(@footprints.at(routine), at_return.need) is some(past) {
+    return @return_to(later, Answer { ..answer, case: past })
+  }
+
+  goal = Goal { need: question.goal.need.with_vector(at_return.need.vector), at_return }
+  caller = Caller { answer: Answer { ..answer, case }, later }
+  @new_calls.push((Question { address: routine, goal }, caller), edit @effort)
 }
 
 fn Tracer.run_routine(edit self, start: Question, caller: Caller) {

@@ -96,6 +96,7 @@ fn Tracer.entering(
   instruction: Instruction,
   take case: Case,
 ) -> Case {
+  if not @loops.has(question.address) { return case }
   (need, forks) = (question.goal.need, case.may_fork(instruction))
   if forks { @note_fork(question, case) }
   for register in Register.all {
