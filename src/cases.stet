@@ -8,7 +8,7 @@ import ./a8_machine { Registers }
 import ./constants { can_reach }
 import ./flags { flags_read, flags_set }
 import ./footprints { Footprint }
-import ./needs { Need, Register, Role, flow_of, register_stored }
+import ./needs { Need, A8Register, Role, flow_of, register_stored }
 
 // Where a byte came from. That decides whether a jump may rely on it, and not what it is.
 pub table Kind | is_known: Bool | is_limited: Bool {
@@ -45,14 +45,14 @@ pub data Case {
 
 pub const blank = Case {}
 
-pub fn Case.byte(self, register: Register) -> Byte {
+pub fn Case.byte(self, register: A8Register) -> Byte {
   match register {
     :a => @a
     :x => @x
   }
 }
 
-fn Case.set_byte(edit self, register: Register, byte: Byte) {
+fn Case.set_byte(edit self, register: A8Register, byte: Byte) {
   match register {
     :a => @a = byte
     :x => @x = byte
@@ -68,7 +68,7 @@ fn Case.flag(self, flag: Flag) -> Bool? {
 }
 
 // A case follows one index at a time, since two would take 65,536 cases.
-fn Case.can_start_index(self, register: Register, need: Need) -> Bool {
+fn Case.can_start_index(self, register: A8Register, need: Need) -> Bool {
   other = register.other()
   need.role(register) is :index
     and (not need.role(other).is_essential or @byte(other).kind is :constant)
@@ -97,7 +97,7 @@ pub fn Case.split(self, need: Need) -> List<Case>? {
     return [Case { ..self, carry: false }, Case { ..self, carry: true }]
   }
 
-  for register in Register.all {
+  for register in A8Register.all {
     byte = @byte(register)
     if byte.kind.is_known or not @can_start_index(register, need) { continue }
 
@@ -109,7 +109,7 @@ pub fn Case.split(self, need: Need) -> List<Case>? {
   none
 }
 
-fn Case.each_value(self, register: Register) -> List<Case> {
+fn Case.each_value(self, register: A8Register) -> List<Case> {
   claim every value: u8 {
     if @byte(register).kind is not :masked or value & @byte(register).value == value {
       result.has(@with_value(register, value))
@@ -145,7 +145,7 @@ fn Byte.limited(self) -> Byte {
 }
 
 // The kind of a byte that's loaded from constants, where `index` is the kind of its address.
-fn Case.kind_loaded(self, to: Register, index: Kind, need: Need) -> Kind {
+fn Case.kind_loaded(self, to: A8Register, index: Kind, need: Need) -> Kind {
   if need.role(to) is :unneeded { return :unknown }
   if index is :constant { return :constant }
   if need.role(to) is :vector_byte {
@@ -253,13 +253,13 @@ pub fn Case.after_jump(self, need: Need) -> Case {
 
 // A counter that runs away loses its limit when it's next changed. It's then a new index, so no
 // compare that's been made, and no copy of its first value, can limit it.
-pub fn Case.with_counter(self, register: Register, need: Need) -> Case {
+pub fn Case.with_counter(self, register: A8Register, need: Need) -> Case {
   var case = Case { ..self, is_below: false }
   case.set_byte(register, @byte(register).provisional())
   if need.role(register.other()).is_essential { case } else { case.without(register.other()) }
 }
 
-pub fn Case.without(self, register: Register) -> Case {
+pub fn Case.without(self, register: A8Register) -> Case {
   var case = self
   case.set_byte(register, Byte {})
   case

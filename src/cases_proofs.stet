@@ -27,7 +27,7 @@ spec fn Case.describes(self, machine: Machine, need: Need) -> Bool {
     })
 }
 
-spec fn Case.with_value(self, register: Register, value: u8) -> Case {
+spec fn Case.with_value(self, register: A8Register, value: u8) -> Case {
   kind = @byte(register).kind
   byte = Byte { kind: if kind is :masked { :limited } else { :loose }, value }
   zero = if kind is :fresh | :masked { value == 0 } else { @zero }
@@ -72,7 +72,7 @@ pub proof fn takes_is_true(case: Case, need: Need, machine: Machine, condition: 
 }
 
 // What a loop or a routine's jump does to a case only makes it say less.
-pub proof fn forgetting_is_true(case: Case, need: Need, machine: Machine, register: Register) {
+pub proof fn forgetting_is_true(case: Case, need: Need, machine: Machine, register: A8Register) {
   require case.describes(machine, need.before_jump())
   claim case.after_jump(need.before_jump()).describes(machine, need)
   claim if case.describes(machine, need) {

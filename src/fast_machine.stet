@@ -5,7 +5,7 @@ import ./firmware { Firmware, is_in_spans }
 import ./live_registers { LiveRegisters }
 import ./micro_ops { Block, Blocks, Premise, any_writes, no_block }
 import ./r32_machine { entry_register }
-import ./recorder { Setting }
+import ./recorder { CodeFacts }
 import ./running { Progress, Runnable, Serial, Stop }
 
 // These only affect its speed and memory.
@@ -25,7 +25,7 @@ pub type Machine {
   image_size: Size,
   tuning: Tuning,
   plain_steps: Size,  // to take before the next block
-  setting: Setting? = none,
+  facts: CodeFacts? = none,
   blocks: Blocks = Blocks {},
   firmware: ProofOnly<Firmware>,
 }
@@ -33,7 +33,7 @@ pub type Machine {
   // Any other byte that's protected is a guess.
   claim every method { @firmware == old @firmware }
   claim every address: u16 {
-    is_in_spans(@firmware.protected, address) == is_code(@plain, @setting, address)
+    is_in_spans(@firmware.protected, address) == is_code(@plain, @facts, address)
   }
   claim every address: u16 {
     if is_in_spans(@firmware.protected, address) {
@@ -42,12 +42,12 @@ pub type Machine {
   }
   claim every address: u16 {
     if any_writes(@blocks.ops, address) {
-      @setting is some(setting) and setting.constants.is_variable(@plain, address)
+      @facts is some(facts) and facts.constants.is_variable(@plain, address)
     }
   }
 
-spec fn is_code(plain: r32_machine.Machine, setting: Setting?, address: u16) -> Bool {
-  if setting is some(known) {
+spec fn is_code(plain: r32_machine.Machine, facts: CodeFacts?, address: u16) -> Bool {
+  if facts is some(known) {
     known.constants.is_code(plain, address)
   } else {
     plain.is_protected[address]
@@ -77,8 +77,8 @@ fn Machine.record_block(edit self, edit serial: Serial) -> Size {
     return 0
   }
 
-  if @setting is none {
-    @setting = Setting {
+  if @facts is none {
+    @facts = CodeFacts {
       boot: @boot,
       live: LiveRegisters(@plain.code, @boot),
       constants: ConstantBytes(@plain.code, @boot, @image_size),
@@ -87,9 +87,9 @@ fn Machine.record_block(edit self, edit serial: Serial) -> Size {
   }
 
   premise = @premise(serial)
-  edit setting = @setting else panic("it was just made")
+  edit facts = @facts else panic("it was just made")
   (counter, block) = (@plain.counter, u32(@blocks.ops.size))
-  recording = recorder.record(edit @plain, edit serial, premise, edit setting, edit @blocks)
+  recording = recorder.record(edit @plain, edit serial, premise, edit facts, edit @blocks)
   if recording.has_block {
     @blocks.put(counter, premise, block)
   } else {
@@ -119,8 +119,8 @@ fn Machine.overrules(edit self, stop: Stop) -> Bool {
   }
 
   :write_into_code(address) = stop else return false
-  edit setting = @setting else return false
-  if not setting.constants.take_back(address, edit @plain) { return false }
+  edit facts = @facts else return false
+  if not facts.constants.take_back(address, edit @plain) { return false }
   @blocks = Blocks {}
   true
 }

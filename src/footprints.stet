@@ -6,7 +6,7 @@ import ./code_map { CodeMap }
 import ./constants { reach_of }
 import ./effort { Effort }
 import ./flags { FlagSet, all_flags, flags_read, flags_set, no_flags }
-import ./needs { Register, flow_of, register_stored }
+import ./needs { A8Register, flow_of, register_stored }
 import ./program { Node }
 
 // `vectors` is any bytes that are stored to directly.
@@ -17,7 +17,7 @@ pub data Parts {
   vectors: Bool = false,
 }
 
-pub fn Parts.has(self, register: Register) -> Bool {
+pub fn Parts.has(self, register: A8Register) -> Bool {
   match register {
     :a => @a
     :x => @x
@@ -39,7 +39,7 @@ pub data Spread { a: Parts = Parts {}, x: Parts = Parts {} }
 
 const in_place = Spread { a: Parts { a: true }, x: Parts { x: true } }
 
-pub fn Spread.of(self, register: Register) -> Parts {
+pub fn Spread.of(self, register: A8Register) -> Parts {
   match register {
     :a => @a
     :x => @x

@@ -4,7 +4,7 @@ import graph { Graph }
 import ./a8 { Instruction }
 import ./flags { flags_set, no_flags }
 import ./footprints { Footprints, Parts }
-import ./needs { Register, flow_of }
+import ./needs { A8Register, flow_of }
 import ./program { Node }
 
 // Loops that a value can pass between, both ways, count as one. So do nested ones.
@@ -19,12 +19,12 @@ pub data Loop {
 pub type Loops { numbers: List<u32?>, all: List<Loop> = [] }
 
 // Numbers a register at an address, or at a position in a list of nodes.
-fn place_of(position: Size, register: Register) -> Int { 2 * position + Int(register) }
+fn place_of(position: Size, register: A8Register) -> Int { 2 * position + Int(register) }
 
 pub fn Loops.new() -> Loops { Loops { numbers: List.filled(2 * a8.memory_size, none) } }
 
 // The loop that can bring a register's value back to this instruction, changed or not.
-pub fn Loops.at(self, address: u16, register: Register) -> Loop? {
+pub fn Loops.at(self, address: u16, register: A8Register) -> Loop? {
   @all[try @numbers[place_of(address, register)]]
 }
 
@@ -39,11 +39,11 @@ fn value_graph(footprints: Footprints, nodes: [Node]) -> Graph {
   for node in nodes {
     next = if node.next() is some(address) { positions.get(address) } else { none }
     target = if node.target() is some(address) { positions.get(address) } else { none }
-    for from in Register.all {
+    for from in A8Register.all {
       if target is some(position) { values.add(place_of(position, from)) }
       if next is some(position) and node.instruction is some(instruction) {
         reached = footprints.spread_across(instruction).of(from)
-        for to in Register.all {
+        for to in A8Register.all {
           if reached.has(to) { values.add(place_of(position, to)) }
         }
       }
@@ -60,7 +60,7 @@ fn is_step_of_one(instruction: Instruction) -> Bool {
 }
 
 // An instruction in a loop, and the register that the value is in before it.
-data Member { node: Node, register: Register }
+data Member { node: Node, register: A8Register }
 
 // Whether the instruction works on the value, and sets a flag that something goes on to read.
 fn Member.tests_value(self, footprints: Footprints, instruction: Instruction) -> Bool {
@@ -89,7 +89,7 @@ pub fn Loops.add(edit self, footprints: Footprints, nodes: [Node]) {
   var found = Map<Int, List<Member>>()
   for place, cycle in value_graph(footprints, nodes).cycles() {
     position = found.position_or_insert(cycle else continue, [])
-    member = Member { node: nodes[place / 2], register: Register.all[place % 2] }
+    member = Member { node: nodes[place / 2], register: A8Register.all[place % 2] }
     found.value_at(position).push(member)
     @numbers[place_of(member.node.address, member.register)] = u32(@all.size + position)
   }
@@ -98,13 +98,13 @@ pub fn Loops.add(edit self, footprints: Footprints, nodes: [Node]) {
 }
 
 // Whether this register goes round a loop here that keeps changing the other one.
-pub fn Loops.moves_other(self, address: u16, register: Register) -> Bool {
+pub fn Loops.moves_other(self, address: u16, register: A8Register) -> Bool {
   @at(address, register)?.changed.has(register.other()) == true
     and @at(address, register.other())?.changes_value == true
 }
 
 // The same, and the loop steps and tests this one.
-pub fn Loops.keeps_count(self, address: u16, register: Register) -> Bool {
+pub fn Loops.keeps_count(self, address: u16, register: A8Register) -> Bool {
   own = @at(address, register) else return false
   own.changes_value and own.is_tested and @moves_other(address, register)
 }

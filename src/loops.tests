@@ -3,7 +3,7 @@ import ./code_map { CodeMap }
 import ./program { Program }
 
 // The loop that a register is in at the label `at`.
-fn loop_at(lines: Str, register: Register) -> Loop? {
+fn loop_at(lines: Str, register: A8Register) -> Loop? {
   assembler.Assembled { image, names } = assembler.assemble(lines.replace(";", "\n"))
   var code = CodeMap(Program(image, [0])), footprints = Footprints(), loops = Loops()
   nodes = code.add_entry(0).nodes
@@ -13,7 +13,7 @@ fn loop_at(lines: Str, register: Register) -> Loop? {
 }
 
 fn registers_in_loops(lines: Str) -> Text {
-  Register.all.filter(register => loop_at(lines, register) is not none).map(r => r.name).join("")
+  A8Register.all.filter(register => loop_at(lines, register) is not none).map(r => r.name).join("")
 }
 
 test registers_in_loops {

@@ -3,9 +3,10 @@ import ./a8 { Instruction }
 import ./constants { can_reach }
 import ./flags { flags_read, flags_set }
 
-pub type Register = a | x
+// The old machine has just these two.
+pub type A8Register = a | x
 
-pub fn Register.other(self) -> Register {
+pub fn A8Register.other(self) -> A8Register {
   if self is :a { :x } else { :a }
 }
 
@@ -32,21 +33,21 @@ pub data Need {
 
 pub const nothing = Need {}
 
-pub fn Need.role(self, register: Register) -> Role {
+pub fn Need.role(self, register: A8Register) -> Role {
   match register {
     :a => @a
     :x => @x
   }
 }
 
-fn Need.set_role(edit self, register: Register, role: Role) {
+fn Need.set_role(edit self, register: A8Register, role: Role) {
   match register {
     :a => @a = role
     :x => @x = role
   }
 }
 
-pub fn Need.add(edit self, register: Register, role: Role) {
+pub fn Need.add(edit self, register: A8Register, role: Role) {
   if role.rank > @role(register).rank { @set_role(register, role) }
 }
 
@@ -67,7 +68,7 @@ pub fn Need.before_jump(self) -> Need {
 }
 
 // The register that's sure to be in each byte that an instruction can reach.
-pub fn register_stored(write: a8.Write, place: a8.Place) -> Register? {
+pub fn register_stored(write: a8.Write, place: a8.Place) -> A8Register? {
   if place.mode is not :direct { return none }
   match write {
     :store_a => :a
@@ -89,13 +90,13 @@ fn Need.before_write(self, write: a8.Write, place: a8.Place) -> Need {
 }
 
 // The register that an instruction's result is worked out from, and the one that it's put in.
-pub data Flow { from: Register? = none, to: Register? = none }
+pub data Flow { from: A8Register? = none, to: A8Register? = none }
 
 pub fn flow_of(instruction: Instruction) -> Flow {
   match instruction {
     :compute(operation, source) => {
       is_indexed = source is :memory(place) and place.mode is not :direct
-      index = if is_indexed { Register.x } else { none }
+      index = if is_indexed { A8Register.x } else { none }
       match operation {
         :load_a => Flow { from: index, to: :a }
         :load_x => Flow { from: index, to: :x }

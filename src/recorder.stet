@@ -15,7 +15,7 @@ import ./running { Serial }
 import ./symbolic { Field, NodeId, Value }
 
 // What's known about the whole of the code.
-pub data Setting {
+pub data CodeFacts {
   boot: Int,
   live: LiveRegisters,
   constants: ConstantBytes,
@@ -23,7 +23,7 @@ pub data Setting {
   multiplier_loads: Set<Int> = Set(),  // where they are in the code
 }
 
-pub spec fn Setting.follows(self, machine: Machine, earlier: Setting, before: Machine) -> Bool {
+pub spec fn CodeFacts.follows(self, machine: Machine, earlier: CodeFacts, before: Machine) -> Bool {
   @constants.follows(machine, earlier.constants, before)
 }
 
@@ -49,9 +49,9 @@ type Recorder {
   jumps_back: List<(Int, Size)> = [],  // each with how many branches had an exit by then
   branches: Size = 0,
   premise: Premise?,
-  received_bytes: List<LoadedByte> = [],
+  received_bytes: List<ByteSource> = [],
   index_source: Int? = none,  // the `in` whose byte was the latest index into a table
-  loaded_bytes: List<LoadedByte> = [],
+  possible_multipliers: List<PossibleMultiplier> = [],
 }
 
 fn Recorder.new(start: Int, premise: Premise?) -> Recorder {
@@ -138,8 +138,8 @@ fn Recorder.write_state(edit self, live: RegisterSet) {
   @input = none
 }
 
-fn Recorder.exit_to(edit self, counter: Int, code: [u8], setting: Setting) -> Exit {
-  @write_state(setting.live.at(code, counter))
+fn Recorder.exit_to(edit self, counter: Int, code: [u8], facts: CodeFacts) -> Exit {
+  @write_state(facts.live.at(code, counter))
   Exit { counter: u32(counter), steps: @steps }
 }
 
@@ -147,9 +147,9 @@ fn Recorder.load_fixed(
   edit self,
   address: u16,
   edit machine: Machine,
-  edit setting: Setting,
+  edit facts: CodeFacts,
 ) -> Value {
-  if setting.constants.get(address, edit machine) is some(byte) {
+  if facts.constants.get(address, edit machine) is some(byte) {
     :constant(byte)
   } else {
     @load_byte(address)
@@ -161,14 +161,14 @@ fn Recorder.load(
   address: Value,
   is_word: Bool,
   edit machine: Machine,
-  edit setting: Setting,
+  edit facts: CodeFacts,
 ) -> Value {
-  claim setting.follows(machine, old setting, old machine)
+  claim facts.follows(machine, old facts, old machine)
 
   if address is :constant(number) {
-    low = @load_fixed(u16.wrap(number), edit machine, edit setting)
+    low = @load_fixed(u16.wrap(number), edit machine, edit facts)
     if not is_word { return low }
-    high = @load_fixed(u16.wrap(number +% 1), edit machine, edit setting)
+    high = @load_fixed(u16.wrap(number +% 1), edit machine, edit facts)
     return @out.values.compute(:add, low, @out.values.compute(:shift_left, high, :constant(8)))
   }
 
@@ -186,8 +186,8 @@ fn Recorder.load(
   value
 }
 
-fn Recorder.store(edit self, address: u16, value: Value, edit setting: Setting) {
-  setting.constants.rule_out(address)
+fn Recorder.store(edit self, address: u16, value: Value, edit facts: CodeFacts) {
+  facts.constants.rule_out(address)
   byte = @out.values.bits(value, 0, 8)
   edit cell = @cells[@cell_at(address)]
   if cell.value != byte { cell = Cell { address, value: byte, is_stale: true } }
@@ -199,28 +199,28 @@ fn Recorder.store_anywhere(edit self, address: Value, value: Value, exit: Exit) 
   @memory = @out.add_memory()
 }
 
-fn Recorder.receive(edit self, counter: Int, code: [u8], setting: Setting) -> Value {
+fn Recorder.receive(edit self, counter: Int, code: [u8], facts: CodeFacts) -> Value {
   if @input is some(open) and open.count < 4 {
     @out.widen_input(open.position)
     @input = OpenInput { ..open, count: open.count + 1 }
     return @out.values.bits(open.bytes, 8 * open.count, 8)
   }
 
-  exit = @exit_to(counter, code, setting)
+  exit = @exit_to(counter, code, facts)
   (bytes, to) = @out.add_unknown(32)
   @input = OpenInput { position: @out.add(:input(to, 1, exit)), bytes, count: 1 }
   @out.values.bits(bytes, 0, 8)
 }
 
-fn Recorder.end_at(edit self, counter: Int, code: [u8], setting: Setting, blocks: Blocks) {
+fn Recorder.end_at(edit self, counter: Int, code: [u8], facts: CodeFacts, blocks: Blocks) {
   if blocks.selectors.get(counter) is some(table) {
-    @out.add(:select(table, @exit_to(counter, code, setting)))
-  } else if counter == setting.boot {
-    @write_state(setting.live.at(code, counter) & ~only(entry_register))
+    @out.add(:select(table, @exit_to(counter, code, facts)))
+  } else if counter == facts.boot {
+    @write_state(facts.live.at(code, counter) & ~only(entry_register))
     exit = Exit { counter: u32(counter), steps: @steps }
     @out.add(:dispatch(@out.operand(@registers[entry_register]), exit))
   } else {
-    @out.add(:jump(@exit_to(counter, code, setting), no_block))
+    @out.add(:jump(@exit_to(counter, code, facts), no_block))
   }
 }
 
@@ -238,9 +238,9 @@ fn Recorder.can_record(self, instruction: Instruction, machine: Machine) -> Bool
 
 // Each node may need a slot, and so may four loads for each byte. The rest is a margin for the
 // registers, their copies and one more instruction.
-fn Recorder.is_full(self, setting: Setting) -> Bool {
+fn Recorder.is_full(self, facts: CodeFacts) -> Bool {
   @out.values.nodes.size + 4 * @bytes_loaded > micro_ops.slot_count - 64
-    or @steps + @optional_steps + increment_steps >= setting.max_block_steps
+    or @steps + @optional_steps + increment_steps >= facts.max_block_steps
 }
 
 // What comes after an instruction.
@@ -259,9 +259,9 @@ fn Recorder.add(
   at: Int,
   next: Int,
   edit machine: Machine,
-  edit setting: Setting,
+  edit facts: CodeFacts,
 ) -> Outcome {
-  claim setting.follows(machine, old setting, old machine)
+  claim facts.follows(machine, old facts, old machine)
 
   match instruction {
     :compute(operation, to, left, right) =>
@@ -272,27 +272,27 @@ fn Recorder.add(
       address = @out.values.compute(:add, @registers[base], @read(offset))
       match access {
         :load_byte => {
-          @set(register, @load(address, false, edit machine, edit setting))
-          @watch_load(register, at, next, machine, setting)
+          @set(register, @load(address, false, edit machine, edit facts))
+          @watch_load(register, at, next, machine, facts)
         }
-        :load_word => @set(register, @load(address, true, edit machine, edit setting))
+        :load_word => @set(register, @load(address, true, edit machine, edit facts))
         :load_code_16 | :load_code_24 => @set(register, :constant(machine.registers.get(register)))
         :store_byte => if address is :constant(number) {
-          @store(u16.wrap(number), @registers[register], edit setting)
+          @store(u16.wrap(number), @registers[register], edit facts)
         } else {
-          @store_anywhere(address, @registers[register], @exit_to(at, machine.code, setting))
+          @store_anywhere(address, @registers[register], @exit_to(at, machine.code, facts))
         }
       }
     }
     :transfer(:branch(test), distance) =>
-      return @branch(test, next, at + distance, machine, edit setting)
+      return @branch(test, next, at + distance, machine, edit facts)
     :transfer(:jump, distance) => if distance <= 0 and @closes_loop(at, machine) {
       return :ends_at(at + distance)
     }
     :transfer(:call, _) => @returns.push(next)
     :ret => {
       if @returns.pop() is none {
-        @out.add(:ret(u32(machine.counter), @exit_to(at, machine.code, setting)))
+        @out.add(:ret(u32(machine.counter), @exit_to(at, machine.code, facts)))
       }
 
       if @returns_pushed > @returns.size { @out.add(:drop_return) }
@@ -300,8 +300,8 @@ fn Recorder.add(
     }
     :jump_to(_) => {}
     :input(register) => {
-      byte = @receive(at, machine.code, setting)
-      if byte is :bits(field) { @received_bytes.push(LoadedByte { field, at }) }
+      byte = @receive(at, machine.code, facts)
+      if byte is :bits(field) { @received_bytes.push(ByteSource { field, at }) }
       @set(
         register,
         if @steps == 0 and @premise is some(:input(known)) { :constant(known) } else { byte },
@@ -322,25 +322,25 @@ pub fn record(
   edit machine: Machine,
   edit serial: Serial,
   premise: Premise?,
-  edit setting: Setting,
+  edit facts: CodeFacts,
   edit blocks: Blocks,
 ) -> Recording {
-  claim setting.follows(machine, old setting, old machine)
+  claim facts.follows(machine, old facts, old machine)
   claim every address: u16 {
     if any_writes(blocks.ops, address) {
-      any_writes((old blocks).ops, address) or setting.constants.is_variable(machine, address)
+      any_writes((old blocks).ops, address) or facts.constants.is_variable(machine, address)
     }
   }
 
   var recorder = Recorder(machine.counter, premise), outcome: Outcome = :goes_on, steps = 0
-  while outcome is :goes_on and not recorder.is_full(setting) {
-    invariant setting.follows(machine, old setting, old machine)
+  while outcome is :goes_on and not recorder.is_full(facts) {
+    invariant facts.follows(machine, old facts, old machine)
 
     at = machine.counter
     (instruction, size) = r32.decode_at(machine.code, at) else break
     if recorder.steps > 0 {
       // With a known address, a search of the address table leaves just its count of steps.
-      if at == setting.boot and recorder.registers[entry_register] is :bits(_) {
+      if at == facts.boot and recorder.registers[entry_register] is :bits(_) {
         if recorder.index_source is some(source) { outcome = :finds_selector(source) }
         break
       }
@@ -351,7 +351,7 @@ pub fn record(
 
     if not recorder.can_record(instruction, machine) { break }
     if machine.execute(instruction, size, edit serial) is not none { break }
-    outcome = recorder.add(instruction, at, at + size, edit machine, edit setting)
+    outcome = recorder.add(instruction, at, at + size, edit machine, edit facts)
     recorder.steps += 1
     steps += 1
     if outcome is :rejoins_at(counter) {
@@ -365,15 +365,15 @@ pub fn record(
 
   if steps == 0 { return Recording { steps, has_block: false } }
   match outcome {
-    :goes_on => recorder.end_at(machine.counter, machine.code, setting, blocks)
+    :goes_on => recorder.end_at(machine.counter, machine.code, facts, blocks)
     :ends_at(counter) | :rejoins_at(counter) =>
-      recorder.end_at(counter, machine.code, setting, blocks)
+      recorder.end_at(counter, machine.code, facts, blocks)
     :finds_selector(at) => {
       blocks.add_selector(u32(at))
       return Recording { steps, has_block: false }
     }
     :finds_multiplier(at) => {
-      setting.multiplier_loads.add(at)
+      facts.multiplier_loads.add(at)
       return Recording { steps, has_block: false }
     }
   }
@@ -381,7 +381,7 @@ pub fn record(
   // With this check, no mistake in compiling a block can let it change a protected byte.
   var ops = List<Op>()
   (take recorder.out).finish(edit ops)
-  if not ops.all(op => setting.constants.allows(op, machine)) {
+  if not ops.all(op => facts.constants.allows(op, machine)) {
     panic("a block only stores to variables")
   }
 

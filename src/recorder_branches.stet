@@ -3,13 +3,13 @@ part of recorder
 
 // Adds an exit for when the test passes, and returns the field that it tests. Returns none if the
 // test never passes, or always does.
-fn Recorder.leave_if(edit self, test: Test, target: Int, code: [u8], setting: Setting) -> Field? {
+fn Recorder.leave_if(edit self, test: Test, target: Int, code: [u8], facts: CodeFacts) -> Field? {
   condition = @out.values.condition(@registers[test.left], test.relation, @read(test.right))
   :within(field, range) = condition else return none
 
   // Calculating the field first saves a copy of any register that it needs and the exit replaces.
   _ = @out.bits(field)
-  exit = Exit { ..@exit_to(target, code, setting), steps: @steps + 1 }
+  exit = Exit { ..@exit_to(target, code, facts), steps: @steps + 1 }
   @out.add(:jump_if(@out.bits(field), range.first, range.span, exit, no_block))
   field
 }
@@ -53,28 +53,31 @@ fn Recorder.add_carry(
   start: Int,
   end: Int,
   machine: Machine,
-  edit setting: Setting,
+  edit facts: CodeFacts,
 ) -> Bool {
-  claim setting.follows(machine, old setting, machine)
+  claim facts.follows(machine, old facts, machine)
 
   Increment { operation, address, scratch } =
     increment_at(machine.code, start, end) else return false
   if machine.is_protected[address] { return false }
-  if setting.live.at(machine.code, end) & only(scratch) != 0 { return false }
+  if facts.live.at(machine.code, end) & only(scratch) != 0 { return false }
   carry = @carry_for(skip_if.opposite()) else return false
-  @store(address, @out.values.compute(operation, @load_byte(address), :bits(carry)), edit setting)
+  @store(address, @out.values.compute(operation, @load_byte(address), :bits(carry)), edit facts)
   @out.add(:add_steps(@out.bits(carry), increment_steps))
   @optional_steps += increment_steps
   true
 }
 
-// A byte whose bits are tested in turn is taken for a multiplier. A block with a premise usually
-// has the same one each time, such as its channel's gain, and needs no branches once it knows it.
-data LoadedByte { field: Field, at: Int, tested: Field? = none }
+// A byte's value, and where in the code it was loaded or received.
+data ByteSource { field: Field, at: Int }
 
-fn LoadedByte.has(self, part: Field) -> Bool {
+fn ByteSource.has(self, part: Field) -> Bool {
   @field.node == part.node and @field.shift <= part.shift < @field.shift + 8
 }
+
+// A byte whose bits are tested in turn is taken for a multiplier. A block with a premise usually
+// has the same one each time, such as its channel's gain, and needs no branches once it knows it.
+data PossibleMultiplier { load: ByteSource, tested: Field? = none }
 
 // Call this for each load from a table. If an indirect jump follows, and the index came from the
 // input, then a block for each byte would know where the jump goes.
@@ -91,25 +94,29 @@ fn Recorder.watch_load(
   at: Int,
   next: Int,
   machine: Machine,
-  setting: Setting,
+  facts: CodeFacts,
 ) {
   :bits(field) = @registers[to] else return
   if @premise is none or @out.values.nodes[field.node].kind is not (:memory | :unknown) { return }
-  if setting.multiplier_loads.has(at) {
+  if facts.multiplier_loads.has(at) {
     value = machine.registers.get(to)
     has_changed = Test { left: to, relation: :different, right: :constant(value) }
-    _ = @leave_if(has_changed, next, machine.code, setting)
+    _ = @leave_if(has_changed, next, machine.code, facts)
     @set(to, :constant(value))
-  } else if field.width == 8 and not @loaded_bytes.any(byte => byte.field == field) {
-    @loaded_bytes.push(LoadedByte { field, at })
+  } else if field.width == 8 and not @possible_multipliers.any(byte => byte.load.field == field) {
+    @possible_multipliers.push(PossibleMultiplier { load: ByteSource { field, at } })
   }
 }
 
 // Notes a test, and returns where a byte was loaded if this is a second part of it to be tested.
 fn Recorder.load_of_multiplier(edit self, part: Field) -> Int? {
   if part.width >= 8 { return none }
-  edit byte = try @loaded_bytes.first_where(byte => byte.has(part))
-  if replace(edit byte.tested, part) is some(earlier) and earlier != part { byte.at } else { none }
+  edit byte = try @possible_multipliers.first_where(byte => byte.load.has(part))
+  if replace(edit byte.tested, part) is some(earlier) and earlier != part {
+    byte.load.at
+  } else {
+    none
+  }
 }
 
 // A loop that starts by waiting for input is taken for the main loop, which all blocks can share.
@@ -123,22 +130,22 @@ fn Recorder.branch(
   next: Int,
   target: Int,
   machine: Machine,
-  edit setting: Setting,
+  edit facts: CodeFacts,
 ) -> Outcome {
-  claim setting.follows(machine, old setting, machine)
+  claim facts.follows(machine, old facts, machine)
 
-  if @add_carry(test, next, target, machine, edit setting) { return :rejoins_at(target) }
+  if @add_carry(test, next, target, machine, edit facts) { return :rejoins_at(target) }
   was_taken = machine.counter != next
   is_followed = was_taken and (target >= next or is_input_at(machine.code, target))
   tested = if is_followed {
-    @leave_if(test.opposite(), next, machine.code, setting)
+    @leave_if(test.opposite(), next, machine.code, facts)
   } else {
-    @leave_if(test, target, machine.code, setting)
+    @leave_if(test, target, machine.code, facts)
   }
 
   field = tested else return :goes_on
   @branches += 1
-  if @load_of_multiplier(field) is some(at) and not setting.multiplier_loads.has(at) {
+  if @load_of_multiplier(field) is some(at) and not facts.multiplier_loads.has(at) {
     return :finds_multiplier(at)
   }
 

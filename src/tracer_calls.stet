@@ -42,7 +42,7 @@ fn Caller.address(self) -> u16 { @later.address -% call_size }
 // Whether a loop carries the index round, past this question or the routine that it's in.
 fn Tracer.is_index_in_loop(self, question: Question) -> Bool {
   Question { address, goal } = question
-  Register.all.any(register => {
+  A8Register.all.any(register => {
     goal.need.role(register) is :index
       and (goal.at_return?.is_in_loop == true or @loops.at(address, register) is not none)
   })

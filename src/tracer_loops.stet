@@ -6,20 +6,20 @@
 part of tracer
 
 import ./cases { Byte }
-import ./needs { Register }
+import ./needs { A8Register }
 
 // A loop that never forks only goes round as often as the old machine would, so it may wrap.
 type Course { has_fork: Bool = false, wraps: Set<u16> = Set() }
 
 // The loop that the case's index is in at this question, if it's in that register.
-fn Tracer.loop_of_index(self, question: Question, case: Case, register: Register) -> Loop? {
+fn Tracer.loop_of_index(self, question: Question, case: Case, register: A8Register) -> Loop? {
   is_index = question.goal.need.role(register) is :index and case.byte(register).kind.is_known
   if is_index { @loops.at(question.address, register) } else { none }
 }
 
 // Notes that a case may go on in more than one way.
 fn Tracer.note_fork(edit self, question: Question, case: Case) {
-  for register in Register.all {
+  for register in A8Register.all {
     found = @loop_of_index(question, case, register) else continue
     edit course = @courses.get_or_insert(found.number, Course {})
     if not replace(edit course.has_fork, true) { @stale.add_all(course.wraps) }
@@ -27,7 +27,7 @@ fn Tracer.note_fork(edit self, question: Question, case: Case) {
 }
 
 // Notes that the instruction or the call at an address can wrap what's in a register.
-fn Tracer.note_wrap(edit self, address: u16, register: Register) {
+fn Tracer.note_wrap(edit self, address: u16, register: A8Register) {
   found = @loops.at(address, register) else return
   edit course = @courses.get_or_insert(found.number, Course {})
   if course.wraps.add(address) and course.has_fork { @stale.add(address) }
@@ -61,13 +61,13 @@ fn Tracer.callers_to_tell(edit self, question: Question, answer: Answer) -> List
 // A routine may be the part of a loop that counts, so a wrap in it counts at each of its calls.
 fn Tracer.note_wrap_in_calls(edit self, take pending: List<Caller>) {
   while pending.pop() is some(caller) {
-    for register in Register.all { @note_wrap(caller.address(), register) }
+    for register in A8Register.all { @note_wrap(caller.address(), register) }
     pending.append(@callers_to_tell(caller.later, caller.answer))
   }
 }
 
 // Whether a loop can go on counting here until the register wraps.
-fn Tracer.runs_away(self, address: u16, register: Register) -> Bool {
+fn Tracer.runs_away(self, address: u16, register: A8Register) -> Bool {
   found = @loops.at(address, register) else return false
   course = @courses.get(found.number) else return false
   course.has_fork and course.wraps.has(address)
@@ -76,7 +76,7 @@ fn Tracer.runs_away(self, address: u16, register: Register) -> Bool {
 // A register that isn't the index is known because it may narrow the index, as a copy can, or count
 // its loop. Once a loop has moved the two apart, there'd be a case for each pair of their values.
 // So it's forgotten where such a loop forks, and in a delay, which tells nothing about it.
-fn Tracer.is_adrift(self, question: Question, register: Register, forks: Bool) -> Bool {
+fn Tracer.is_adrift(self, question: Question, register: A8Register, forks: Bool) -> Bool {
   (address, need) = (question.address, question.goal.need)
   found = @loops.at(address, register) else return false
 
@@ -99,7 +99,7 @@ fn Tracer.entering(
   if not @loops.has(question.address) { return case }
   (need, forks) = (question.goal.need, case.may_fork(instruction))
   if forks { @note_fork(question, case) }
-  for register in Register.all {
+  for register in A8Register.all {
     if need.role(register) is :index and @runs_away(question.address, register) {
       case = case.with_counter(register, need)
     } else if not need.role(register).is_essential and @is_adrift(question, register, forks) {
@@ -112,7 +112,7 @@ fn Tracer.entering(
 
 // Adds an answer after a call. A counter that the routine left alone is as limited as it was.
 fn Tracer.return_to(edit self, later: Question, answer: Answer) {
-  runs_away = Register.all.any(register => @runs_away(later.address -% call_size, register))
+  runs_away = A8Register.all.any(register => @runs_away(later.address -% call_size, register))
   @add(later, if runs_away { Answer { ..answer, case: answer.case.confirmed() } } else { answer })
 }
 
@@ -120,7 +120,7 @@ fn Tracer.return_to(edit self, later: Question, answer: Answer) {
 fn Tracer.need_before(self, address: u16, instruction: Instruction, later: Need) -> Need {
   var need = later.before(instruction)
   if not @loops.has(address) { return need }
-  for register in Register.all {
+  for register in A8Register.all {
     if need.role(register.other()).is_essential and @loops.keeps_count(address, register) {
       need.add(register, :count)
     }
@@ -140,7 +140,7 @@ fn is_worth_counting(count: u8, index: Byte) -> Bool {
 
 // Takes the case after an instruction, and drops a count that would only multiply cases.
 fn Tracer.without_spent_count(self, question: Question, take case: Case, later: Need) -> Case {
-  for register in Register.all {
+  for register in A8Register.all {
     if question.goal.need.role(register) is not :count { continue }
     (count, has_ended) = (case.byte(register), later.role(register) is :unneeded)
     is_spent = if count.kind is :constant {
