@@ -29,7 +29,7 @@ None.
 10. `--find-targets` makes the same file as an `-e` for each entry point that `survey` finds, unless
     it refuses settings to keep rule 9.
 11. A table's length is never guessed. A jump is open if its index isn't limited on some path. That
-    a loop's counter can only hold a byte doesn't limit it.
+    an index which a loop steps can only hold a byte doesn't limit it.
 12. Settings change only the starting memory, which has the last byte given for each address. The new
     code, the listing, the summary and the warnings are the same, byte for byte, as without them. So
     they're refused if the memory that they leave has another value in a translated instruction, even

@@ -31,7 +31,7 @@ check 'vectors held across table jumps' '
   print "e: halt;r: in;and #254;tax"; repeat(5000, "in;jz d@;jmi t,x;d@:"); print "ret"; handlers()'
 test "$(tail -n 1 report)" = 'jumps: 5000 settled, 1000 open'
 
-check 'a counter held across table jumps' '
+check 'an index that a loop holds across table jumps' '
   print "in;and #254;tax;l: call r;jv l;jmi t,x;r:"; repeat(8000, "in;jz d@;jmi t,x;d@:"); print "ret"
   handlers()'
 

@@ -17,7 +17,7 @@ pub table Kind | is_known: Bool | is_limited: Bool {
   masked       | false          | false  // the same, but by `and` with the constant in `value`
   constant     | true           | true
   limited      | true           | true
-  provisional  | true           | true  // but only until it's changed, since a loop may be counting
+  provisional  | true           | true   // but only until it's changed, since a loop may step it
   loose        | true           | false  // from an index that hasn't been limited yet
   listed       | true           | false  // a vector's byte, read from a table by that index
 }
@@ -244,16 +244,16 @@ fn Byte.provisional(self) -> Byte {
 }
 
 // The case at a target of a routine's indirect jump, where `need` is for before it. A loop that
-// calls handlers goes a row further in each round of a survey, so its counter can't be given time
+// calls handlers goes a row further in each round of a survey, so its index can't be given time
 // to wrap. By then, the data after the table would be entry points.
 pub fn Case.after_jump(self, need: Need) -> Case {
   kept = @only_needed(need)
   Case { a: kept.a.provisional(), x: kept.x.provisional() }
 }
 
-// A counter that runs away loses its limit when it's next changed. It's then a new index, so no
+// An index that runs away loses its limit when it's next changed. It's then a new index, so no
 // compare that's been made, and no copy of its first value, can limit it.
-pub fn Case.with_counter(self, register: A8Register, need: Need) -> Case {
+pub fn Case.with_runaway(self, register: A8Register, need: Need) -> Case {
   var case = Case { ..self, is_below: false }
   case.set_byte(register, @byte(register).provisional())
   if need.role(register.other()).is_essential { case } else { case.without(register.other()) }
@@ -265,7 +265,7 @@ pub fn Case.without(self, register: A8Register) -> Case {
   case
 }
 
-// For a counter that a routine has handed back unchanged.
+// For an index that a routine has handed back unchanged.
 pub fn Case.confirmed(self) -> Case {
   var case = self
   if @a.kind is :provisional { case.a.kind = :limited }

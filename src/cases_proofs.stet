@@ -77,7 +77,7 @@ pub proof fn forgetting_is_true(case: Case, need: Need, machine: Machine, regist
   claim case.after_jump(need.before_jump()).describes(machine, need)
   claim if case.describes(machine, need) {
     case.without(register).describes(machine, need)
-      and case.with_counter(register, need).describes(machine, need)
+      and case.with_runaway(register, need).describes(machine, need)
       and case.confirmed().describes(machine, need)
   }
 }

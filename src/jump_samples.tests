@@ -137,8 +137,8 @@ fn far_targets() -> List<Text> { List.filled_by(200, i => "{0x2020 + 257 * i}") 
 
 fn jump_by_x(edit rng: Rng) -> Text { any_of(edit rng, ["j: jmi t,x", "{look_up}; j: jmi v"]) }
 
-// A loop counts until the input says to stop, and its counter is the index for the jump at `j`. If
-// it's limited, that's each time round or afterwards.
+// A loop steps the index for the jump at `j`, until the input says to stop. If it's limited, that's
+// each time round or afterwards.
 pub fn search(seed: u64, is_limited: Bool) -> Text {
   var rng = random.new(seed)
   is_in_x = rng.chance(0.5)

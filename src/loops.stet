@@ -103,7 +103,7 @@ pub fn Loops.moves_other(self, address: u16, register: A8Register) -> Bool {
     and @at(address, register.other())?.changes_value == true
 }
 
-// The same, and the loop steps and tests this one.
+// Whether this register is the count of such a loop, which steps it and tests it.
 pub fn Loops.keeps_count(self, address: u16, register: A8Register) -> Bool {
   own = @at(address, register) else return false
   own.changes_value and own.is_tested and @moves_other(address, register)

@@ -519,7 +519,7 @@ const search_source = """
           .org 0x200
   """
 
-test "a search loop's counter leaves its jump open, so what follows the table can be set"
+test "a search loop's index leaves its jump open, so what follows the table can be set"
     with scenarios {
   with_tool(() => {
     make_image(search_source)

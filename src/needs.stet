@@ -40,6 +40,8 @@ pub fn Need.role(self, register: A8Register) -> Role {
   }
 }
 
+pub fn Need.has_index(self) -> Bool { @a is :index or @x is :index }
+
 fn Need.set_role(edit self, register: A8Register, role: Role) {
   match register {
     :a => @a = role

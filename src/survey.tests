@@ -196,7 +196,7 @@ fn check_search(seed: u64) {
   }
 }
 
-test "a loop's counter settles a jump only if it's masked or bounded" (seed: u64) {
+test "an index that a loop steps settles a jump only if it's masked or bounded" (seed: u64) {
   set_time_limit(120s)
   check_search(seed)
 }

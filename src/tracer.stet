@@ -4,7 +4,7 @@
 // is needed or nothing is known. Cases start there, and are carried forward for as long as they're
 // needed. So code that no jump depends on costs nothing, and jumps share the work on what they have
 // in common. New code only ever adds needs and cases, so none of the work has to be undone.
-part tracer_calls, tracer_loops, tracer_stages
+part tracer_calls, tracer_stages, tracer_wraps
 
 import ./a8 { Instruction, Place }
 import ./cases { Case, blank }
@@ -13,7 +13,7 @@ import ./constants { Constants }
 import ./effort { Effort, Worklist }
 import ./findings { Findings }
 import ./footprints { Footprints }
-import ./loops { Loop, Loops }
+import ./loop_rules { LoopRules }
 import ./needs { Need, flow_of, nothing }
 import ./program { Program }
 
@@ -46,8 +46,7 @@ pub type Tracer {
   pub readonly code: CodeMap,
   pub readonly constants: Constants,
   footprints: Footprints = Footprints(),
-  loops: Loops = Loops(),
-  courses: Map<u32, Course> = Map(),  // by the loop's number
+  loop_rules: LoopRules = LoopRules(),
   findings: Findings<Goal, Answer> = Findings(),
   jumps: Map<u16, Jump> = Map(),
   changed_jumps: Set<u16> = Set(),
@@ -86,7 +85,7 @@ pub fn Tracer.add_entry(edit self, entry: u16) {
 
   growth = @code.add_entry(entry)
   @footprints.add(@code, growth.nodes)
-  @loops.add(@footprints, growth.nodes)
+  @loop_rules.add(@footprints, growth.nodes)
   for node in growth.nodes {
     if node.instruction is some(:write(_, place)) { @stale.extend(@constants.add_write(place)) }
     if node.instruction is some(:jump_indirect(place)) {
@@ -181,7 +180,8 @@ fn Tracer.cross_back(edit self, edge: Edge, goal: Goal) {
     if goal.at_return is not none { return @effort.spend(:skip_call) }
   }
 
-  @link(edge.from, @need_before(edge.from, instruction, goal.need), Link { later, passage: :step })
+  need = @loop_rules.need_before(edge.from, instruction, goal.need)
+  @link(edge.from, need, Link { later, passage: :step })
 }
 
 // Asks for what the link needs, and passes on any answers that have been found already.
@@ -204,7 +204,7 @@ fn Tracer.link(edit self, from: u16, need: Need, link: Link) {
 // more.
 fn Tracer.split(edit self, question: Question, answer: Answer) -> Bool {
   cases = answer.case.split(question.goal.need) else return false
-  @note_fork(question, answer.case)
+  @loop_rules.note_fork(question.address, question.goal.need, answer.case, edit @stale)
   for case in cases { @add(question, Answer { ..answer, case }) }
   true
 }
@@ -221,7 +221,7 @@ fn Tracer.carry_forward(edit self, question: Question, answer: Answer) {
     }
   }
 
-  if @need_before(address, instruction, goal.need) == goal.need {
+  if @loop_rules.need_before(address, instruction, goal.need) == goal.need {
     if instruction.continues() and instruction is not :call(_) {
       @cross_step(question, answer, Question { address: address +% instruction.size(), goal })
     }
@@ -256,14 +256,15 @@ fn rules_out(case: Case, from: u16, instruction: Instruction, to: u16) -> Bool {
 }
 
 fn Tracer.cross_step(edit self, question: Question, answer: Answer, later: Question) {
-  from = question.address
+  (from, need) = (question.address, question.goal.need)
   instruction = @instruction_at(from)
-  case = @entering(question, instruction, answer.case)
+  case = @loop_rules.entering(from, instruction, need, answer.case, edit @stale)
   if rules_out(case, from, instruction, later.address) { return }
   operand = @operand(from, instruction, case, later.goal.need)
   next = case.after(instruction, operand, later.goal.need)
   if case.wraps(instruction, next) { @note_wrap_by(instruction, question, answer, later) }
-  @add(later, Answer { ..answer, case: @without_spent_count(question, next, later.goal.need) })
+  kept = @loop_rules.leaving(from, instruction, need, later.goal.need, next)
+  @add(later, Answer { ..answer, case: kept })
 }
 
 fn Tracer.constant_byte(edit self, address: u16, reader: u16) -> u8? {

@@ -57,7 +57,7 @@ test "where paths join, each one's targets count" {
   expect targets("ldx #0; call j; ldx #4; call j; halt; j: jmi t,x") == "t0 t2"
 }
 
-test "a counter that a loop can wrap isn't limited" {
+test "an index that a loop can wrap isn't limited" {
   search = "l: dec v; jz j"
   expect targets("ldx #0; {search}; inx; inx; {each("jmp l", "jnz l")}; j: jmi t,x") == "open"
   expect targets("in; and #2; tax; {search}; dex; dex; jmp l; j: jmi t,x") == "open"
@@ -79,7 +79,7 @@ test "an index that wraps is still limited, unless a loop can go round an unknow
   expect targets("ldx #6; l: in; jz j; dex; dex; jnz l; halt; j: jmi t,x") == "t1 t2 t3"
 }
 
-test "a routine that counts for a loop only loses the limit where it does" {
+test "a routine that steps a loop's index only loses the limit where it does" {
   next = "r: inx; inx; ret"
   other = "ldx #0; l: call r; in; jnz l; jmi t,x"
   expect targets("{other}; e: ldx #0; call r; call r; j: jmi t,x; {next}") == "t2"
@@ -125,7 +125,7 @@ test "a copy that's stepped in a loop can still narrow the index" {
   expect targets("in; tax; l: dec v; jnz l; cpx #2; jnc end; shl; tax; j: jmi t,x") == "t0 t1"
 }
 
-test "a counter can be bounded after a loop has looked a vector up by it" {
+test "an index can be bounded after a loop has looked a vector up by it" {
   store = each("{look_up}", "call r")
   search = "ldx #0; l: {store}; dec v + 2; jz a; inx; jmp l"
   expect targets("{search}; a: cpx #3; jnc end; j: jmi v; r: {look_up}; ret") == "t0 t1 t2"
@@ -252,7 +252,7 @@ test "a vector is held across a call, or stored in one" {
   expect targets("{look_up}; call r; j: jmi v; r: in; tax; cpx #2; jnc end; ret") == "open"
 }
 
-test "a routine goes on at a settled jump's targets, where only a loop's counter is known" {
+test "a routine goes on at a settled jump's targets, where only an index that a loop carries is known" {
   dispatch = "r: in; and #2; tax; jmi w,x; w: .word a, b"
   expect targets("call r; j: jmi t,x; {dispatch}; a: ldx #2; ret; b: ldx #6; ret") == "t1 t3"
   expect targets("call r; j: jmi v; {dispatch}; a: {set_t1}; ret; b: halt") == "t1"
@@ -262,7 +262,7 @@ test "a routine goes on at a settled jump's targets, where only a loop's counter
   expect targets("call r; j: jmi t,x; {dispatch}; a: ldx #2; ret; b: inc w; halt") == "open"
 }
 
-test "a counter that's held across handlers has to be limited again once it's changed" {
+test "a loop's index that's held across handlers has to be limited again once it's changed" {
   poll = "j: jmi w,x; w: .word a, b, t2, t3; a: ret"
   again = each("jmp l", "in; jnz l", "cpx v; jc l")
   expect targets("ldx #0; l: call j; inx; inx; {again}; halt; {poll}; b: halt") == "open"
@@ -277,7 +277,7 @@ test "handlers that call their own routine again take little effort" {
   expect not Survey(image, [0], effort: max_effort / 1000).is_cut_short
 }
 
-test "no row after the first becomes an entry point while such a counter is followed" {
+test "no row after the first becomes an entry point while a loop's index is followed" {
   image = assembler.assemble(
     "ldx #0\nl: call j\ninx\ninx\njmp l\nj: jmi w,x\na: ret\nw: .word a, 99"
   ).image

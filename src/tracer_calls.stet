@@ -42,10 +42,8 @@ fn Caller.address(self) -> u16 { @later.address -% call_size }
 // Whether a loop carries the index round, past this question or the routine that it's in.
 fn Tracer.is_index_in_loop(self, question: Question) -> Bool {
   Question { address, goal } = question
-  A8Register.all.any(register => {
-    goal.need.role(register) is :index
-      and (goal.at_return?.is_in_loop == true or @loops.at(address, register) is not none)
-  })
+  (goal.need.has_index() and goal.at_return?.is_in_loop == true)
+    or @loop_rules.carries_index(address, goal.need)
 }
 
 // What's needed at a routine's return, for a question after the call.
@@ -160,15 +158,16 @@ fn Tracer.may_go_anywhere(edit self, address: u16) -> Bool {
 
 // Takes a case past a call, or has the routine run with it if the two are involved.
 fn Tracer.cross_call(edit self, question: Question, answer: Answer, later: Question) {
-  instruction = @instruction_at(question.address)
+  (from, need) = (question.address, question.goal.need)
+  instruction = @instruction_at(from)
   :call(routine) = instruction else panic("only a call is linked to its return")
-  case = @entering(question, instruction, answer.case)
+  case = @loop_rules.entering(from, instruction, need, answer.case, edit @stale)
   at_return = @need_inside(routine, later)
   if case.past(@footprints.at(routine), at_return.need) is some(past) {
     return @return_to(later, Answer { ..answer, case: past })
   }
 
-  goal = Goal { need: question.goal.need.with_vector(at_return.need.vector), at_return }
+  goal = Goal { need: need.with_vector(at_return.need.vector), at_return }
   caller = Caller { answer: Answer { ..answer, case }, later }
   @new_calls.push((Question { address: routine, goal }, caller), edit @effort)
 }
@@ -210,4 +209,9 @@ fn Tracer.resume(edit self, caller: Caller, at_start: Need, result: Case) {
   if at_start.low { case.low.value = caller.answer.case.low.value }
   if at_start.high { case.high.value = caller.answer.case.high.value }
   @return_to(caller.later, Answer { ..caller.answer, case })
+}
+
+fn Tracer.return_to(edit self, later: Question, answer: Answer) {
+  case = @loop_rules.returning(later.address -% call_size, answer.case)
+  @add(later, Answer { ..answer, case })
 }
