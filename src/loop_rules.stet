@@ -34,8 +34,14 @@ pub fn LoopRules.carries_index(self, address: u16, need: Need) -> Bool {
   })
 }
 
-// What's needed before an instruction, with the count of any loop that's changing the index.
-pub fn LoopRules.need_before(self, address: u16, instruction: Instruction, later: Need) -> Need {
+// What's needed before an instruction, with the count of any loop that's changing the index. This
+// and `entering` are inline, since most instructions are in no loop and needn't pay for a call.
+pub inline fn LoopRules.need_before(
+  self,
+  address: u16,
+  instruction: Instruction,
+  later: Need,
+) -> Need {
   var need = later.before(instruction)
   if not @loops.has(address) { return need }
   for register in A8Register.all {
@@ -48,7 +54,7 @@ pub fn LoopRules.need_before(self, address: u16, instruction: Instruction, later
 }
 
 // The case that goes into an instruction, where `need` is for before it.
-pub fn LoopRules.entering(
+pub inline fn LoopRules.entering(
   edit self,
   address: u16,
   instruction: Instruction,

@@ -209,7 +209,8 @@ fn Tracer.split(edit self, question: Question, answer: Answer) -> Bool {
   true
 }
 
-fn Tracer.carry_forward(edit self, question: Question, answer: Answer) {
+// A long survey spends most of its time here, and is measurably slower unless it's inline.
+inline fn Tracer.carry_forward(edit self, question: Question, answer: Answer) {
   Question { address, goal } = question
   instruction = @code.instructions[address] else return
   if goal.at_return is none and instruction is :jump_indirect(_) { @arrive(question, answer.case) }

@@ -66,7 +66,7 @@ fn Tracer.gives_up_on(edit self, question: Question) -> Bool {
   @has_given_up()
 }
 
-fn Tracer.check_effort(edit self) {
+inline fn Tracer.check_effort(edit self) {
   if not @effort.has_run_out() { return }
   if @has_given_up() { @abandon() } else { @give_up() }
 }
