@@ -265,6 +265,31 @@ pub fn Program.refuse_marked_entries(self) {
   }
 }
 
+pub data Write { address: u16, written: u16 }
+
+// They're in order of address.
+pub fn Program.direct_writes_into_code(self) -> List<Write> {
+  claim every write: Write {
+    result.has(write)
+      == (@is_code(write.written) and any node in @nodes {
+        node.address == write.address
+          and node.instruction is some(:write(_, place))
+          and place == a8.Place { mode: :direct, address: write.written }
+      })
+  }
+
+  claim every write in result { result[0].address <= write.address }
+
+  @nodes.filter_map(node => {
+    some(:write(_, place)) = node.instruction else return none
+    if place.mode is :direct and @is_code(place.address) {
+      Write { address: node.address, written: place.address }
+    } else {
+      none
+    }
+  })
+}
+
 pub data WriteIntoCode { writer: Node }
 
 pub WriteIntoCode is Shown {
@@ -297,11 +322,7 @@ pub fn Program.refuse_writes_into_code(self) {
     }
   }
 
-  for node in @nodes {
-    if node.instruction is some(:write(_, place))
-        and place.mode is :direct
-        and @is_code(place.address) {
-      fail WriteIntoCode { writer: node }
-    }
+  if @direct_writes_into_code().first() is some(write) {
+    fail WriteIntoCode { writer: node_at(@memory, @is_marked, write.address) }
   }
 }

@@ -2,15 +2,13 @@
 import ./a8 { address_text }
 import ./effort { max_effort }
 import ./firmware { Span, is_in_spans }
-import ./program { Program, add_span }
+import ./program { Program, Write, add_span }
 import ./tracer { Tracer }
 
 pub data Jump {
   address: u16,
   targets: List<u16>?,  // none if the jump is open
 }
-
-pub data Write { address: u16, written: u16 }
 
 pub data Survey {
   program: Program,  // with the entry points that were given, and those that were found
@@ -19,26 +17,6 @@ pub data Survey {
   unreached: List<Span>,
   relied_on: List<u16>,  // the constant bytes that were read on the way to a jump, or by one
   is_cut_short: Bool,    // whether jumps may be open only because they took too much effort
-}
-
-fn writes_into_code(program: Program) -> List<Write> {
-  claim every write: Write {
-    result.has(write)
-      == (program.is_code(write.written) and any node in program.nodes {
-        node.address == write.address
-          and node.instruction is some(:write(_, place))
-          and place == a8.Place { mode: :direct, address: write.written }
-      })
-  }
-
-  program.nodes.filter_map(node => {
-    some(:write(_, place)) = node.instruction else return none
-    if place.mode is :direct and program.is_code(place.address) {
-      Write { address: node.address, written: place.address }
-    } else {
-      none
-    }
-  })
 }
 
 fn unreached_spans(program: Program, image: a8.Image) -> List<Span> {
@@ -102,7 +80,7 @@ pub fn Survey.new(
     .map(node => Jump { address: node.address, targets: tracer.targets(node.address) })
   Survey {
     jumps,
-    writes: writes_into_code(program),
+    writes: program.direct_writes_into_code(),
     unreached: unreached_spans(program, image),
     relied_on: tracer.constants.relied_on(),
     is_cut_short: tracer.has_given_up(),
