@@ -7,11 +7,11 @@ import ./assembler
 import ./fast_machine
 import ./firmware { Firmware, Span }
 import ./listing
-import ./program
+import ./program { MarkedEntry, WriteIntoCode }
 import ./running { Progress, Runnable, Serial }
 import ./settings { ChangedCode, Setting }
-import ./survey { Survey }
-import ./translator
+import ./survey { StrayJump, Survey }
+import ./translator { Entries, Translation }
 
 // Ports firmware from the A8, an accumulator machine, to the R32, which has no flags.
 type Command =
@@ -93,7 +93,7 @@ Range is FromText {
 }
 
 // `firmware` is a fault in the firmware or its source, and `usage` one in the options or the files
-// that were named.
+// that were named. The refusals have types of their own, which `main` gives their exit codes.
 type Failure = firmware(Text) | usage(Text)
 
 fn read_image(path: Path) -> a8.Image {
@@ -102,6 +102,17 @@ fn read_image(path: Path) -> a8.Image {
   }
 
   bytes
+}
+
+// An image, with what the options say of it.
+data Original { image: a8.Image, entries: Entries, marked: List<Span> }
+
+fn read_original(path: Path, entries: Addresses, marked: [Range]) -> Original {
+  Original {
+    image: read_image(path),
+    entries: entries.map(entry => entry.value),
+    marked: marked.map(range => range.span),
+  }
 }
 
 fn read_firmware(path: Path) -> Firmware {
@@ -151,22 +162,49 @@ fn operate<M: Runnable>(take machine: M, options: RunOptions) {
   if stop.is_error() { fail Failure.firmware("stopped: {stop}") }
 }
 
-fn survey_of(image: a8.Image, given: [u16], marked: [Span]) -> Survey {
-  surveyed = Survey(image, given, marked) catch program.MarkedEntry(entry) {
-    fail Failure.usage("{entry}")
-  }
+fn warn(message: Str) { Log.line("refit: warning: {system.unquoted_line(message)}") }
 
+fn survey_of(original: Original) -> Survey {
+  surveyed = Survey(original.image, original.entries, original.marked)
   if surveyed.is_cut_short {
-    Log.line("refit: warning: the paths were too many to follow, so more jumps may be open")
+    warn("the paths were too many to follow, so more jumps may be open")
   }
 
   surveyed
 }
 
 fn print_survey(input: Path, options: SurveyOptions) {
-  given = options.entries.map(entry => entry.value)
-  marked = options.marked.map(range => range.span)
-  io.write_stdout(survey_of(read_image(input), given, marked).report())
+  io.write_stdout(survey_of(read_original(input, options.entries, options.marked)).report())
+}
+
+// The addresses that the new firmware can start at, or jump to indirectly.
+fn choose_entries(original: Original, surveyed: Survey?, any_target: Bool) -> Entries {
+  known = surveyed?.program.entries else original.entries
+  if any_target {
+    translator.every_instruction(original.image, copy known, original.marked)
+  } else {
+    known
+  }
+}
+
+// A translation that wasn't refused. `firmware` is its firmware with the settings put in.
+data Port { translation: Translation, firmware: Firmware, open_jumps: List<u16> }
+
+fn make_port(original: Original, options: TranslateOptions) -> Port {
+  surveyed = if options.find_targets { survey_of(original) } else { none }
+  entries = choose_entries(original, surveyed, options.any_target)
+  translation = translator.translate(original.image, entries, original.marked)
+  ported = settings.install(translation.firmware, options.settings)
+
+  // With --any-target, a settled jump isn't held to its list.
+  if surveyed is some(found) and not options.any_target { found.refuse_stray_jumps(ported.data) }
+  Port { translation, firmware: ported, open_jumps: surveyed?.open_jumps() else [] }
+}
+
+fn print_port(made: Port, has_listing: Bool) {
+  for warning in listing.warnings(made.translation, made.open_jumps) { warn(warning) }
+  if has_listing { io.write_stdout(listing.side_by_side(made.translation)) }
+  io.write_stdout(listing.summary(made.translation))
 }
 
 fn translate(input: Path, out: Path, options: TranslateOptions) {
@@ -182,42 +220,10 @@ fn translate(input: Path, out: Path, options: TranslateOptions) {
     last read_image returned image and translated == image
   }
 
-  image = read_image(input)
-  given = options.entries.map(entry => entry.value)
-  marked = options.marked.map(range => range.span)
-  surveyed = if options.find_targets { survey_of(image, given, marked) } else { none }
-  known = surveyed?.program.entries else given
-  entries = if options.any_target {
-    translator.every_instruction(image, known, marked)
-  } else {
-    known
-  }
-
-  translation = translator.translate(image, entries, marked) catch e {
-    match e {
-      program.MarkedEntry(entry) => fail Failure.usage("{entry}")
-      program.WriteIntoCode(write) => fail Failure.firmware("refused: {write}")
-    }
-  }
-
-  ported = settings.install(translation.firmware, options.settings) catch ChangedCode(change) {
-    fail Failure.firmware("refused: {change}")
-  }
-
-  // With --any-target, a settled jump isn't held to its list.
-  if not options.any_target and surveyed?.stray_jump(ported.data) is some(jump) {
-    place = a8.address_text(jump)
-    fail Failure.firmware("refused: --set may send the jump at {place} where survey doesn't list")
-  }
-
+  made = make_port(read_original(input, options.entries, options.marked), options)
   check_output(out, input)
-  for warning in listing.warnings(translation, surveyed?.open_jumps() else []) {
-    Log.line("refit: warning: {system.unquoted_line(warning)}")
-  }
-
-  if options.listing { io.write_stdout(listing.side_by_side(translation)) }
-  io.write_stdout(listing.summary(translation))
-  io.save(out, ported.encode())
+  print_port(made, options.listing)
+  io.save(out, made.firmware.encode())
 }
 
 fn assemble(source: Path, out: Path) {
@@ -256,7 +262,11 @@ fn main() -> u8 {
   command = cli.read<Command>("refit") catch e { return cli.report(e) }
   perform(command) catch e {
     return match e {
+      WriteIntoCode(write) => report(1, "refused: {write}")
+      ChangedCode(change) => report(1, "refused: {change}")
+      StrayJump(jump) => report(1, "refused: {jump}")
       Failure(:firmware(message)) => report(1, message)
+      MarkedEntry(entry) => report(2, "{entry}")
       Failure(:usage(message)) => report(2, message)
       io.Error(error) => report(2, "{error}")
     }

@@ -111,6 +111,18 @@ pub fn Survey.stray_jump(self, image: a8.Image, effort: Size = max_effort) -> u1
   none
 }
 
+pub data StrayJump { address: u16 }
+
+pub StrayJump is Shown {
+  fn text(self) -> Text {
+    "--set may send the jump at {address_text(@address)} where survey doesn't list"
+  }
+}
+
+pub fn Survey.refuse_stray_jumps(self, image: a8.Image) {
+  if @stray_jump(image) is some(address) { fail StrayJump { address } }
+}
+
 pub fn Survey.report(self) -> Text {
   var text = ""
   for jump in @jumps {
