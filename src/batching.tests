@@ -1,17 +1,11 @@
-import ./firmware { Firmware }
-import ./micro_ops { Bits, Blocks, Exit }
-import ./r32_machine { Machine }
-import ./running { Serial }
+import ./micro_ops { Bits }
+import ./r32_bench { empty_machine, run_ops }
 
 // Returns the registers and the start of memory afterward.
-fn outcome(ops: [Op]) -> ([u32; 16], List<u8>) {
-  var blocks = Blocks {}, serial = Serial {}
-  data = List.filled_by(32, i => u8(200 + i))
-  var machine = Machine(Firmware { code: [], start: 0, data, protected: [] }, 0)
+fn state_after(ops: [Op]) -> ([u32; 16], List<u8>) {
+  var machine = empty_machine(List.filled_by(32, i => u8(200 + i)))
   for i in 1..16 { machine.registers.set(u8(i), u32(i) *% 0x9e37_79b9) }
-  blocks.ops.extend(ops)
-  blocks.ops.push(:jump(Exit { counter: 0, steps: 1 }, micro_ops.no_block))
-  _ = blocks.run(1, 0, edit machine, edit serial)
+  run_ops(edit machine, ops)
   (machine.registers.values, machine.memory[..32])
 }
 
@@ -33,7 +27,7 @@ test "batches do what the ops would" (is_load: Bool, moves: List<(Bool, Shift, B
   }
 
   add_batched(edit batched, ops)
-  expect outcome(batched) == outcome(ops) and batched.size <= ops.size
+  expect state_after(batched) == state_after(ops) and batched.size <= ops.size
 }
 
 test "four words and two bytes take one op" {

@@ -1,6 +1,6 @@
 import ./a8_machine { Registers }
-import ./firmware { Firmware }
 import ./flags { all_flags, no_flags }
+import ./r32_bench { empty_machine }
 import ./r32_machine
 import ./running { Serial }
 
@@ -31,10 +31,6 @@ fn Lowering.add_step(edit self, step: Step, wanted: FlagSet) {
     :compute(operation, value) => @compute(operation, :immediate(value), wanted)
     :implied(implied) => @implied(implied, wanted)
   }
-}
-
-fn new_machine() -> r32_machine.Machine {
-  r32_machine.Machine(Firmware { code: [], start: 0, data: [], protected: [] }, 0)
 }
 
 // Runs the steps on both machines. All flags are wanted until the last step.
@@ -73,7 +69,7 @@ test "steps leave the old values in A, X and each wanted flag" (
   steps: List<Step>,
   wanted: FlagSet,
 ) {
-  var machine = new_machine()
+  var machine = empty_machine()
   for size in 0..=steps.size { expect_same(edit machine, start, steps[..size], wanted) }
 }
 
@@ -81,7 +77,7 @@ test "arithmetic at the edges of signed and unsigned bytes" {
   edges: [u8; 8] = [0, 1, 2, 126, 127, 128, 129, 255]
   operation = each(a8.Operation.all)
   wanted = FlagSet { carry: each(false, true), zero: true, overflow: each(false, true) }
-  var machine = new_machine()
+  var machine = empty_machine()
   for left in edges {
     for right in edges {
       for carry in [false, true] {

@@ -1,4 +1,5 @@
-import ./firmware { Firmware, Span }
+import ./firmware { Span }
+import ./r32_bench { empty_machine }
 
 fn whole(slot: Slot) -> Bits { Bits { slot, shift: 0, mask: u32.max_value() } }
 
@@ -9,8 +10,7 @@ fn exit_to(counter: u32) -> Exit { Exit { counter, steps: 10 } }
 // The first op's position is 1. Address 9 is protected, and the entry register holds 9 too.
 fn outcome(ops: [Op], input: [u8] = []) -> (Departure, Int, List<u8>) {
   var blocks = Blocks {}, serial = Serial { input }
-  var machine =
-    Machine(Firmware { code: [], start: 0, data: [], protected: [Span { first: 9, last: 9 }] }, 9)
+  var machine = empty_machine(protected: [Span { first: 9, last: 9 }], entry: 9)
   blocks.ops.extend(ops)
   blocks.by_entry[9] = u32(ops.size)
   blocks.by_counter[70] = u32(ops.size)
