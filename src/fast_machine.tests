@@ -1,9 +1,9 @@
 import random
-import ./assembler
 import ./r32 { Instruction }
 import ./r32_idioms
 import ./r32_samples { Boot }
 import ./samples { Sample, any_of }
+import ./snippets { image_of, panel_source }
 
 // Runs both machines in the same pieces, with the input arriving a little at a time.
 fn expect_same_as_plain(boot: Boot, seed: u64, pieces: Int = 12) {
@@ -62,18 +62,16 @@ test "the same, for any firmware at all" (boot: Boot, seed: u64) {
   expect_same_as_plain(boot, seed)
 }
 
-const panel_source: Str = embed "../examples/panel.asm"
-
 test "the same, for the panel" (readings: List<(u8, u16)>, seed: u64) {
   var input = List<u8>()
   for (command, number) in readings { input.extend("{Char('A' + command % 5)}{number % 300}\n") }
-  image = assembler.assemble(panel_source).image
+  image = image_of(panel_source)
   sample = Sample { image, entries: [0, 0x1a, 0x51, 0x60, 0x7a], input }
   expect_same_as_plain(r32_samples.translated(sample) else panic("it's accepted"), seed, 40)
 }
 
 fn boot_of(source: Str) -> Boot {
-  image = assembler.assemble(source.replace(" / ", "\n")).image
+  image = image_of(source)
   sample = Sample { image, entries: [0], input: random.new(1).bytes(400) }
   r32_samples.translated(sample) else panic("it's accepted")
 }

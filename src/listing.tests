@@ -1,12 +1,12 @@
-import ./assembler
 import ./firmware { Span }
+import ./snippets { image_of }
 
 fn translation_of(source: Str, marked: [Span] = []) -> Translation {
-  translator.translate(assembler.assemble(source).image, [0], marked)
+  translator.translate(image_of(source), [0], marked)
 }
 
 test "a listing, in which two flags are read and neither is saved" {
-  translation = translation_of("again: in\ncmp #7\njz again\nadd 0x200,x\njc again\nhalt")
+  translation = translation_of("again: in / cmp #7 / jz again / add 0x200,x / jc again / halt")
   expect side_by_side(translation) == """
     table lookup              0x0005  or r14, r0, 0
                               0x0007  ldc16 r13, [r14 + 0]
@@ -43,7 +43,7 @@ test "illegal instructions that may be reached get a warning" {
 }
 
 test "a marked instruction is listed as a stop, and isn't counted as old code" {
-  translation = translation_of("add #1\nadc 0x200\nhalt", [Span { first: 4, last: 4 }])
+  translation = translation_of("add #1 / adc 0x200 / halt", [Span { first: 4, last: 4 }])
   expect side_by_side(translation).ends_with("""
     0x0000  add #1            0x0014  add a, a, 1
                               0x0016  and a, a, 255
@@ -56,7 +56,7 @@ test "a marked instruction is listed as a stop, and isn't counted as old code" {
 
 test "a marked instruction's stop is as large as an illegal one's" {
   address = each(u16(1), 2, 255, 256, 0xffff)
-  source = if address < 3 { "nop\n".repeat(address) } else { "jmp {address}" }
+  source = if address < 3 { "nop / ".repeat(address) } else { "jmp {address}" }
   marked = translation_of(source, [Span { first: address, last: address }])
   illegal = translation_of(source)
   expect marked.firmware.code.size == illegal.firmware.code.size
@@ -64,7 +64,7 @@ test "a marked instruction's stop is as large as an illegal one's" {
 }
 
 test "marked instructions get one warning, and don't count as illegal" {
-  source = "jz 30\njc 20\njv 10"
+  source = "jz 30 / jc 20 / jv 10"
   expect warnings(translation_of(source, [Span { first: 9, last: 30 }])) == [
     "the instruction at 0x0009, and 3 more, is marked as data, and would stop the firmware if reached",
   ]

@@ -4,14 +4,15 @@ import ./r32_machine { Machine }
 import ./r32_samples { Boot }
 import ./running { Serial }
 import ./samples
+import ./snippets { assembled }
 import ./translator
 
 // The registers that are live where the old instruction labeled `here` begins. The label `entry` is
 // an entry point, and so is 0.
 fn live_here(source: Str) -> List<Int> {
-  assembled = assembler.assemble(source.replace(" / ", "\n"))
-  translation = translator.translate(assembled.image, [0, assembled.names.get("entry") else 0])
-  piece = translation.pieces.first_where(piece => piece.node.address == assembled.names.get("here"))
+  assembler.Assembled { image, names } = assembled(source)
+  translation = translator.translate(image, [0, names.get("entry") else 0])
+  piece = translation.pieces.first_where(piece => piece.node.address == names.get("here"))
     else panic("the source has that label")
   code = translation.firmware.code[..]
   live = LiveRegisters(code, translation.firmware.start).at(code, piece.start)

@@ -2,21 +2,18 @@ import ./a8 { Flag }
 import ./assembler
 import ./firmware { Span }
 import ./samples { Sample, unmarked_instruction }
+import ./snippets { assembled }
 
 // Returns the flags that are wanted after the instruction that's labeled `here`. Labels that begin
 // with "entry" are entry points, and so is 0. The byte that's labeled `data` is marked.
 fn wanted_here(source: Str) -> Text {
-  assembled = assembler.assemble(source.replace(" / ", "\n"))
-  entries =
-    assembled.names.filter_map((name, at) => if name.starts_with("entry") { at } else { none })
-  marked = assembled.names.filter_map((name, at) => if name == "data" {
-    Span { first: at, last: at }
-  } else {
-    none
-  })
+  assembler.Assembled { image, names } = assembled(source)
+  entries = names.filter_map((name, at) => if name.starts_with("entry") { at } else { none })
+  marked =
+    names.filter_map((name, at) => if name == "data" { Span { first: at, last: at } } else { none })
 
-  program = Program(assembled.image, entries + [0], marked)
-  here = assembled.names.get("here") else panic("the source has that label")
+  program = Program(image, entries + [0], marked)
+  here = names.get("here") else panic("the source has that label")
   wanted = find_wanted(program)[program.index_of(here)]
   either = wanted.at_next.union(wanted.at_target)
   Flag.all.filter(flag => either.has(flag)).map(flag => flag.letter).join("")

@@ -1,7 +1,7 @@
 // These tests run the real main on a simulated machine.
 import server/scenarios { CommandResult, read_file, read_file_bytes, run_command, write_file }
+import ./snippets { panel_source, source_of }
 
-const panel_source: [u8] = embed "../examples/panel.asm"
 const panel_input = "B30\nB120\nC100\nC28\nC250\nD200\nD255\nD256\n?\n"
 const panel_output = """
   ok
@@ -17,9 +17,9 @@ const panel_output = """
 
 fn with_tool(scene: fn()) { scenarios.run(main, autostart: false, scene) }
 
-// Assembles the source as the file "old".
-fn make_image(source: [u8]) {
-  write_file("source", source)
+// Assembles the snippet as the file "old".
+fn make_image(snippet: Str) {
+  write_file("source", source_of(snippet))
   expect run_command("assemble source -o old").exit_code == 0
 }
 
@@ -47,7 +47,7 @@ test "assemble prints the labels, or the first mistake" with scenarios {
 
 test "a run's options and errors" with scenarios {
   with_tool(() => {
-    make_image("spin: jmp spin\nlda #'k'\nout\nhalt\nret")
+    make_image("spin: jmp spin / lda #'k' / out / halt / ret")
     expect run_command("run-old old -e 3 --stats")
       == CommandResult { stdout: "k", stderr: "ran 2 instructions\n" }
     expect run_command("run-old old --max-steps 9")
@@ -86,7 +86,7 @@ test "the translated panel does what the old one did" with scenarios {
 test "a long run counts each instruction, and stops just at its limit" with scenarios {
   with_tool(() => {
     // The lookup takes five instructions, and then each pass takes four and sends a byte.
-    make_image("again: xor #1\nxor #2\nout\njmp again")
+    make_image("again: xor #1 / xor #2 / out / jmp again")
     expect run_command("translate old -o new -e 0").exit_code == 0
     limit = each(1_500_003..1_500_007)
     stopped = run_command("run new --max-steps {limit} --stats")
@@ -109,7 +109,7 @@ test "an indirect jump to an address that wasn't translated stops with an error"
 
 test "a direct write into code is refused, and the output is left alone" with scenarios {
   with_tool(() => {
-    make_image("again: lda #0\nout\ninc again + 1\njmp again")
+    make_image("again: lda #0 / out / inc again + 1 / jmp again")
     write_file("new", "earlier")
     expect run_command("translate old -o new -e 0")
       == failure(1, "refused: `inc 0x0001` at 0x0003 writes into code")
@@ -119,7 +119,7 @@ test "a direct write into code is refused, and the output is left alone" with sc
 
 test "any other write into code stops the firmware" with scenarios {
   with_tool(() => {
-    make_image("ldx #4\nagain: sta 0xfffe,x\njmp again")
+    make_image("ldx #4 / again: sta 0xfffe,x / jmp again")
     expect run_command("translate old -o new -e 0").exit_code == 0
     expect run_command("run new") == failure(1, "stopped: write into the code at 0x0002")
   })
@@ -176,7 +176,7 @@ test "--any-target lets an indirect jump into the middle of a routine" with scen
   with_tool(() => {
     // The jump arrives with Z set, though A isn't 0.
     make_image(
-      "lda #'k'\nmiddle: jz done\nldx #0\njmi target\ndone: out\nhalt\ntarget: .word middle"
+      "lda #'k' / middle: jz done / ldx #0 / jmi target / done: out / halt / target: .word middle"
     )
     expect run_command("translate old -o new -e 0").exit_code == 0
     expect run_command("run new")
@@ -186,7 +186,7 @@ test "--any-target lets an indirect jump into the middle of a routine" with scen
   })
 }
 
-const counter_source: [u8] = embed "../examples/counter.asm"
+const counter_source: Str = embed "../examples/counter.asm"
 
 fn translate_with(options: Str) -> CommandResult {
   run_command("translate old -o new -e 0 {options}")
@@ -244,8 +244,8 @@ test "a wrong mark stops the firmware when it gets there" with scenarios {
 
 test "each way of arriving at a marked instruction stops there" with scenarios {
   with_tool(() => {
-    way = each("nop\nnop\nnop", "jnz 0x10", "jmp 0x10", "call 0x10", "call back")
-    make_image("jmp 10\nback: ret\n.org 10\nlda #'k'\nout\n{way}\nlda #'x'\nout\nhalt")
+    way = each("nop / nop / nop", "jnz 0x10", "jmp 0x10", "call 0x10", "call back")
+    make_image("jmp 10 / back: ret / .org 10 / lda #'k' / out / {way} / lda #'x' / out / halt")
     expect translate_with("--data {each(0x10, 0x11)}{each("", " --any-target")}").exit_code == 0
     expect run_command("run new") == marked_stop("0x0010", "k")
   })
@@ -253,7 +253,7 @@ test "each way of arriving at a marked instruction stops there" with scenarios {
 
 test "an indirect jump to a marked instruction stops, even with --any-target" with scenarios {
   with_tool(() => {
-    make_image("jz 6\njmi target\nlda #'x'\nout\nhalt\ntarget: .word 6")
+    make_image("jz 6 / jmi target / lda #'x' / out / halt / target: .word 6")
     expect translate_with("--data 7{each("", " --any-target")}").exit_code == 0
     expect run_command("run new")
       == failure(1, "stopped: jump to 0x0006, which isn't a translated entry point")
@@ -264,8 +264,8 @@ test "a marked byte can be written and read in each mode" with scenarios {
   with_tool(() => {
     place = each("kept", "kept - 2,x", "(base),x")
     make_image("""
-      ldx #2\nlda #'j'\nsta {place}\ninc {place}\nlda {place}\nout\nsec\njc done
-      kept: .byte 0\ndone: halt\nbase: .word kept - 2
+      ldx #2 / lda #'j' / sta {place} / inc {place} / lda {place} / out / sec / jc done
+      kept: .byte 0 / done: halt / base: .word kept - 2
       """)
     expect translate_with("--data 18").exit_code == 0
     expect run_command("run new") == CommandResult { stdout: "k" }
@@ -274,12 +274,12 @@ test "a marked byte can be written and read in each mode" with scenarios {
 
 test "beside a mark, the code that's translated still can't be written" with scenarios {
   with_tool(() => {
-    make_image("sta 5\ncall 7\n.byte 0\nhalt")
+    make_image("sta 5 / call 7 / .byte 0 / halt")
     expect translate_with("--data 6")
       == failure(1, "refused: `sta 0x0005` at 0x0000 writes into code")
 
     // The byte would keep its value.
-    make_image("lda 8,x\nsta 8,x\ncall 10\n.byte 0\nhalt")
+    make_image("lda 8,x / sta 8,x / call 10 / .byte 0 / halt")
     expect translate_with("--data 9").exit_code == 0
     expect run_command("run new") == failure(1, "stopped: write into the code at 0x0008")
   })
@@ -357,7 +357,7 @@ fn open_warning(places: Str) -> Text {
 
 test "--find-targets does what an -e for each target does" with scenarios {
   with_tool(() => {
-    make_image("jmi w\njmi w + 2\nlda #'k'\nout\nhalt\nw: .word 3, 6")
+    make_image("jmi w / jmi w + 2 / lda #'k' / out / halt / w: .word 3, 6")
     options = each("", "--any-target", "--listing")
     by_hand = run_command("translate old -o by_hand -e 0 -e 3 -e 6 {options}")
     expect by_hand.exit_code == 0 and translate_with("--find-targets {options}") == by_hand
@@ -368,7 +368,7 @@ test "--find-targets does what an -e for each target does" with scenarios {
 
 test "--find-targets warns of open jumps, after the other warnings" with scenarios {
   with_tool(() => {
-    make_image("jz 6\njmi 0x100\njc 12\njmi 0x100\nhalt")
+    make_image("jz 6 / jmi 0x100 / jc 12 / jmi 0x100 / halt")
     expect translate_with("").stderr == ""
     expect translate_with("--find-targets").stderr == open_warning("0x0003, and 1 more,")
     expect translate_with("--find-targets --data 9").stderr
@@ -379,7 +379,7 @@ test "--find-targets warns of open jumps, after the other warnings" with scenari
 test "a found target that's marked stops the firmware, and one that's given is refused"
     with scenarios {
   with_tool(() => {
-    make_image("jmi w\nhalt\nw: .word 3")
+    make_image("jmi w / halt / w: .word 3")
     options = "--find-targets --data 3 {each("", "--any-target")}"
     expect translate_with(options).exit_code == 0
     expect run_command("run new")
@@ -391,7 +391,7 @@ test "a found target that's marked stops the firmware, and one that's given is r
 
 test "a settled jump whose word a pointer changes still arrives or stops" with scenarios {
   with_tool(() => {
-    make_image("in\nsta (p),x\njmi w\nlda #'k'\nout\nhalt\nw: .word 7\np: .word w")
+    make_image("in / sta (p),x / jmi w / lda #'k' / out / halt / w: .word 7 / p: .word w")
     expect translate_with("--find-targets").stderr == ""
     expect run_command("run new", input: "\u{0}\u{7}") == CommandResult { stdout: "k" }
     expect run_command("run new", input: "\u{9}")
@@ -399,7 +399,7 @@ test "a settled jump whose word a pointer changes still arrives or stops" with s
   })
 }
 
-const tables_source: [u8] = embed "../examples/tables.asm"
+const tables_source: Str = embed "../examples/tables.asm"
 
 test "survey settles a table of words and a vector, each with an index that's held across a call"
     with scenarios {
@@ -638,7 +638,7 @@ test "a command that's held across two plain loops is settled" with scenarios {
   })
 }
 
-const rounds_source: [u8] = embed "../examples/rounds.asm"
+const rounds_source: Str = embed "../examples/rounds.asm"
 
 test "a count in a variable gives a jump too many targets, and -e gets round that" with scenarios {
   with_tool(() => {
@@ -655,7 +655,7 @@ test "a count in a variable gives a jump too many targets, and -e gets round tha
   })
 }
 
-const tank_source: [u8] = embed "../examples/tank.asm"
+const tank_source: Str = embed "../examples/tank.asm"
 const tank_summary = """
   A8:  17 instructions in 38 bytes
   R32: 31 instructions in 93 bytes, with the address table
@@ -732,7 +732,7 @@ fn saved_firmware() -> Firmware {
 test "with any other options, settings change nothing but the starting memory" with scenarios {
   with_tool(() => {
     // There's an open jump, an illegal instruction and one that can be marked.
-    make_image("jz 6\njmi 0x100\njc 12\nlda #1\nhalt\n.byte 0, 5")
+    make_image("jz 6 / jmi 0x100 / jc 12 / lda #1 / halt / .byte 0, 5")
     options = "{each("", "--find-targets")} {each("", "--any-target")} {each("", "--data 10")}"
     without = translate_with("--listing {options}")
     plain = saved_firmware()
@@ -760,7 +760,7 @@ test "a setting that changes a translated instruction is refused" with scenarios
 
 test "an instruction that's marked can be set, and still stops the firmware" with scenarios {
   with_tool(() => {
-    make_image("lda 5\nout\nlda #'x'\nhalt")
+    make_image("lda 5 / out / lda #'x' / halt")
     expect translate_with("--data 5 --set 4=0x10,107").stderr == marked_warning("0x0004")
     expect run_command("run new") == marked_stop("0x0004", "k")
   })

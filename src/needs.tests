@@ -1,8 +1,8 @@
 import ./a8
-import ./assembler
+import ./snippets { image_of }
 
 fn need_before(line: Str, later: Need) -> Need {
-  later.before(a8.fetch(a8.load_image(assembler.assemble(line).image), 0))
+  later.before(a8.fetch(a8.load_image(image_of(line)), 0))
 }
 
 test "what's needed before an instruction" {

@@ -1,10 +1,10 @@
 // Makes up firmware for the new machine that no translation would hold, as well as some that would.
 import random { Rng }
-import ./assembler
 import ./firmware { Firmware, Span }
 import ./r32 { Access, Instruction, Operand, Operation, Register, Relation, Test }
 import ./linker { Linker }
 import ./samples { any_of }
+import ./snippets { image_of }
 import ./translator
 
 pub data Boot { firmware: Firmware, entry: u16, input: List<u8> }
@@ -130,18 +130,18 @@ const word_program = """
 
 // A translation of a loop that works on 16-bit numbers, in the ways that real firmware does.
 pub fn word_arithmetic(seed: u64) -> Boot {
-  var rng = random.new(seed), source = "in / sta 0x1000 / in / sta 0x1001\n"
+  var rng = random.new(seed), source = "in / sta 0x1000 / in / sta 0x1001 / "
   for i in 0..rng.between(1, 14) {
     routine = any_of(edit rng, word_routines)
       .replace("A", "{0x1000 + rng.below(6)}")
       .replace("B", "{0x1000 + 2 * rng.below(4)}")
     source.add(
-      routine.replace("L", "label{i}").replace("N", "{any_constant(edit rng) % 256}") + "\n"
+      routine.replace("L", "label{i}").replace("N", "{any_constant(edit rng) % 256}") + " / "
     )
   }
 
   source.add(word_program.replace("N", "{rng.below(256)}"))
-  image = assembler.assemble(source.replace(" / ", "\n")).image
+  image = image_of(source)
   translated(samples.Sample { image, entries: [0], input: rng.bytes(300) })
     else panic("it's accepted")
 }

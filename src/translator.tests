@@ -1,9 +1,9 @@
 import random
 import ./a8_machine
-import ./assembler
 import ./r32_machine
 import ./running { Serial, Stop }
 import ./samples { Sample, unmarked_instruction }
+import ./snippets { image_of, panel_source }
 
 // Every byte of every instruction that's translated, found in the plainest way.
 fn code_of(memory: a8.Memory, entries: [u16], marked: [Span] = []) -> Set<u16> {
@@ -177,10 +177,8 @@ test "the same, for any bytes at all" (
   expect_lockstep(Sample { image, entries, input, marked }, 0)
 }
 
-const panel_source: Str = embed "../examples/panel.asm"
-
 test "the panel's translation is compact, and spends little time on flags" {
-  image = assembler.assemble(panel_source).image
+  image = image_of(panel_source)
   entries: Entries = [0, 0x1a, 0x51, 0x60, 0x7a]
   translation = translate(image, entries)
   expect translation.firmware.code.size < 2 * code_of(a8.load_image(image), entries).size
