@@ -6,18 +6,14 @@ import ./jump_samples
 import ./running { Serial }
 import ./samples { any_of }
 import ./settings { Setting }
-
-// A semicolon separates the source's lines. It has a vector `v` that's past the image's end.
-fn assembled(source: Str) -> assembler.Assembled {
-  assembler.assemble("v = 0xf000\n{source.replace(";", "\n")}")
-}
+import ./snippets { assembled, image_of }
 
 fn report_of(source: Str, entries: [u16] = [0], marked: [Span] = []) -> Text {
-  Survey(assembled(source).image, entries, marked).report()
+  Survey(image_of(source), entries, marked).report()
 }
 
 test "a constant word's target becomes an entry point, until no more are found" {
-  expect report_of("jmi w; b: halt; nop; a: jmi w + 2; w: .word a, b") == """
+  expect report_of("jmi w / b: halt / nop / a: jmi w + 2 / w: .word a, b") == """
     jump 0x0000: 0x0005
     jump 0x0005: 0x0003
     unreached 0x0004-0x0004
@@ -28,26 +24,26 @@ test "a constant word's target becomes an entry point, until no more are found" 
 }
 
 test "a word is constant even if it's marked, but not if it runs past the image's end" {
-  expect report_of("jmi 3; .word 0", [0], [Span { first: 3, last: 9 }])
+  expect report_of("jmi 3 / .word 0", [0], [Span { first: 3, last: 9 }])
     == "jump 0x0000: 0x0000\njumps: 1 settled, 0 open\n"
-  expect report_of("jmi 3; .byte 0")
+  expect report_of("jmi 3 / .byte 0")
     == "jump 0x0000: open\nunreached 0x0003-0x0003\njumps: 0 settled, 1 open\n"
 }
 
 test "found code reopens a jump, and stays" {
   write = each("sta w", "dec w + 1", "stx w - 255,x", "inc w + 1,x")
-  expect report_of("jmi w; a: {write}; halt; .org 0x200; w: .word a")
+  expect report_of("jmi w / a: {write} / halt / .org 0x200 / w: .word a")
     == "jump 0x0000: open\nunreached 0x0007-0x0201\njumps: 0 settled, 1 open\n"
 }
 
 test "a write that can't reach the word, or goes through a pointer, leaves it constant" {
   write = each("sta w - 1", "dec w + 2", "stx w - 256,x", "inc w + 2,x", "sta (w),x")
-  expect report_of("jmi w; a: {write}; halt; .org 0x200; w: .word a")
+  expect report_of("jmi w / a: {write} / halt / .org 0x200 / w: .word a")
     == "jump 0x0000: 0x0003\nunreached 0x0007-0x0201\njumps: 1 settled, 0 open\n"
 }
 
 test "a marked target is listed, but not followed" {
-  expect report_of("jmi w; a: sta w; w: .word a", [0], [Span { first: 4, last: 4 }]) == """
+  expect report_of("jmi w / a: sta w / w: .word a", [0], [Span { first: 4, last: 4 }]) == """
     jump 0x0000: 0x0003
     unreached 0x0003-0x0003
     unreached 0x0005-0x0007
@@ -57,7 +53,7 @@ test "a marked target is listed, but not followed" {
 }
 
 test "each direct write into code is listed" {
-  expect report_of("sta 9; sta 0,x; inc 2; stx 13; halt; .byte 0")
+  expect report_of("sta 9 / sta 0,x / inc 2 / stx 13 / halt / .byte 0")
     == "write 0x0000: 0x0009\nwrite 0x0006: 0x0002\nunreached 0x000d-0x000d\njumps: 0 settled, 0 open\n"
 }
 
@@ -101,7 +97,7 @@ fn settled_jumps_taken(
 }
 
 fn check_tangle(seed: u64) -> Int {
-  assembler.Assembled { image, names } = assembler.assemble(jump_samples.tangle(seed))
+  assembler.Assembled { image, names } = assembled(jump_samples.tangle(seed))
   survey = Survey(image, [0])
 
   for jump in survey.jumps {
@@ -162,7 +158,7 @@ fn targets_taken(image: a8.Image, names: Map<Text, u16>, choices: Int) -> List<u
 
 // The jump has to list just the targets that it takes, or be open if its index isn't limited.
 fn check_targets(source: Str, is_limited: Bool, choices: Int, effort: Size = max_effort) {
-  assembler.Assembled { image, names } = assembler.assemble(source)
+  assembler.Assembled { image, names } = assembled(source)
   taken = targets_taken(image, names, choices)
 
   // The targets are marked, so that nothing is followed on from them.
@@ -222,7 +218,7 @@ test "the same, for a fixed batch of held indexes" {
 
 // The handlers are followed, so nothing may be taken for code that the old machine doesn't run.
 fn check_poll(seed: u64) {
-  assembler.Assembled { image, names } = assembler.assemble(jump_samples.poll(seed))
+  assembler.Assembled { image, names } = assembled(jump_samples.poll(seed))
   var machine = Machine(image, 0), serial = Serial { input: List.filled(99, u8(1)) }
   var taken = Set<u16>()
   for _ in 0..999 {
@@ -242,8 +238,8 @@ test "the same, for a fixed batch of such loops" {
 }
 
 test "a survey that gives up lists all of a jump's targets or none, and still follows a word" {
-  routine = "r: cmp #2; jnc a; shl; tax; ret"
-  image = assembled("in; call r; jmi w,x; {routine}; a: jmi w; b: jmi w + 2; w: .word b, a").image
+  routine = "r: cmp #2 / jnc a / shl / tax / ret"
+  image = image_of("in / call r / jmi w,x / {routine} / a: jmi w / b: jmi w + 2 / w: .word b, a")
   whole = Survey(image, [0])
   expect not whole.is_cut_short and whole.open_jumps().is_empty()
   var opened = 0
@@ -259,9 +255,9 @@ test "a survey that gives up lists all of a jump's targets or none, and still fo
 }
 
 test "a survey that gives up may reopen a jump that an earlier round settled" {
-  first = "in; and #2; tax; call r; j: jmi w,x; r: inx; inx; ret; w: .word 0, a, a"
-  handler = "a: in; tax; {"inx;".repeat(400)} and #2; tax; jmi w,x"
-  assembler.Assembled { image, names } = assembled("{first}; {handler}")
+  first = "in / and #2 / tax / call r / j: jmi w,x / r: inx / inx / ret / w: .word 0, a, a"
+  handler = "a: in / tax / {"inx / ".repeat(400)} and #2 / tax / jmi w,x"
+  assembler.Assembled { image, names } = assembled("{first} / {handler}")
   expect Survey(image, [0]).open_jumps().is_empty()
 
   // The effort runs out in `a`, which is only found by settling the jump at `j`.
@@ -273,7 +269,7 @@ test "a survey that gives up may reopen a jump that an earlier round settled" {
 // Surveys with a hundredth of the effort, so it should take a hundredth of README.md's 1 GB. The
 // limit is above that by what any survey takes, and by room that's reserved but not used.
 fn check_memory(source: Str) {
-  image = assembled(source).image
+  image = image_of(source)
   limits = tasks.Limits { memory: 30 << 20 }
   expect tasks.isolated(
     limits: limits,
@@ -284,14 +280,16 @@ fn check_memory(source: Str) {
 test "a survey of vectors that are held across a routine of table jumps keeps to its memory" {
   set_time_limit(120s)
   vectors = List.filled_by(200, i => {
-    "u{i} = v + {2 * i}; lda #<e; sta u{i}; lda #>e; sta u{i} + 1; call r; in; jz c{i}; jmi u{i}; c{i}:"
+    store = "u{i} = v + {2 * i} / lda #<e / sta u{i} / lda #>e / sta u{i} + 1"
+    "{store} / call r / in / jz c{i} / jmi u{i} / c{i}:"
   })
 
-  jumps = List.filled_by(500, i => "in; jz d{i}; jmi t,x; d{i}:")
+  jumps = List.filled_by(500, i => "in / jz d{i} / jmi t,x / d{i}:")
   rows = List.filled_by(128, i => ".word h + {i}")
-  routine = "r: in; and #254; tax; {jumps.join(";")}; ret"
-  handlers = "h:{"ret;".repeat(128)}"
-  check_memory("{vectors.join(";")}; e: halt; {routine}; t:; {rows.join(";")}; {handlers}")
+  routine = "r: in / and #254 / tax / {jumps.join(" / ")} / ret"
+  handlers = "h:{"ret / ".repeat(128)}"
+  code = "v = 0xf000 / {vectors.join(" / ")} / e: halt / {routine}"
+  check_memory("{code} / t: / {rows.join(" / ")} / {handlers}")
 }
 
 test "a survey of any crowded image keeps to its memory" (seed: u64) {
@@ -313,58 +311,60 @@ fn stray_jump_of(source: Str, bytes: [u8], marked: [Span] = [], effort: Size = m
 
 // The jump is at 3, and `a`, `b` and `c` are 6, 7 and 8.
 fn dispatch_by(limit: Str, data: Str) -> Text {
-  "jmp go; j: jmi t,x; a: halt; b: halt; c: halt; go: in; {limit}; tax; jmp j; {data}"
+  "jmp go / j: jmi t,x / a: halt / b: halt / c: halt / go: in / {limit} / tax / jmp j / {data}"
 }
 
 test "a table's rows can be swapped or repeated, but can't gain a target" {
-  source = dispatch_by("and #2", "s:; t: .word a, b, c")
+  source = dispatch_by("and #2", "s: / t: .word a, b, c")
   expect stray_jump_of(source, each([7, 0, 6, 0, 0, 0], [6, 0, 6, 0, 9, 9])) is none
   expect stray_jump_of(source, [each(0, 8)]) == 3
   expect stray_jump_of(source, [6, 0, 7, 1]) == 3
 }
 
 test "a bound or a mask can change, so long as it selects no other target" {
-  bound = dispatch_by("cmp s; jnc a; shl", "s: .byte 2; t: .word a, b, a, c")
+  bound = dispatch_by("cmp s / jnc a / shl", "s: .byte 2 / t: .word a, b, a, c")
   expect stray_jump_of(bound, [each(0, 1, 3)]) is none
   expect stray_jump_of(bound, [each(4, 255)]) == 3
 
-  mask = dispatch_by("and s", "s: .byte 2; t: .word a, b, a, c")
+  mask = dispatch_by("and s", "s: .byte 2 / t: .word a, b, a, c")
   expect stray_jump_of(mask, [each(0, 4)]) is none
   expect stray_jump_of(mask, [6]) == 3
 }
 
 test "a jump strays by its table's address, its vector's source, or a path that had been ruled out" {
-  expect stray_jump_of("jmp go; j: jmi (s),x; go: ldx #0; jmp j; s: .word t; t: .word 0, 3", [15])
-    == 3
-  stores = "lda s; sta v; lda #0; sta v + 1"
-  expect stray_jump_of("jmp go; j: jmi v; go: {stores}; jmp j; s: .byte 0", [3]) == 3
-  expect stray_jump_of("jmp go; j: jmi t,x; go: ldx s; jz j; halt; s: .byte 1; t: .word 0", [0])
-    == 3
+  expect stray_jump_of("jmp go / j: jmi (s),x / go: ldx #0 / jmp j / s: .word t / t: .word 0, 3", [
+    15,
+  ]) == 3
+  stores = "v = 0xf000 / lda s / sta v / lda #0 / sta v + 1"
+  expect stray_jump_of("jmp go / j: jmi v / go: {stores} / jmp j / s: .byte 0", [3]) == 3
+  expect stray_jump_of("jmp go / j: jmi t,x / go: ldx s / jz j / halt / s: .byte 1 / t: .word 0", [
+    0,
+  ]) == 3
 }
 
 test "an open jump has no list to stray from, and the lowest that strays is named" {
-  source = "jz 6; jmi s,x; jc 12; jmi s + 2; jmi s; s: .word 0, 0"
+  source = "jz 6 / jmi s,x / jc 12 / jmi s + 2 / jmi s / s: .word 0, 0"
   expect stray_jump_of(source, [6, 0, 6]) == 9
   expect stray_jump_of(source, [6]) == 12
   expect stray_jump_of(source, [0, 0, 0, 0, 6]) is none
 }
 
 test "an instruction that's marked isn't followed, whatever it's set to" {
-  source = "jz s; jmi w; s: lda #0; sta w; w: .word 0"
+  source = "jz s / jmi w / s: lda #0 / sta w / w: .word 0"
   expect stray_jump_of(source, [0x10, 0x10, 0x21, 11, 0, 0, 0], [Span { first: 7, last: 7 }])
     is none
   expect stray_jump_of(source, [0x10, 0x10, 0x21, 11, 0, 3, 0], [Span { first: 7, last: 7 }]) == 3
 }
 
 test "only a change to what the survey relied on takes any effort" {
-  expect stray_jump_of(dispatch_by("and #2", "t: .word a, b; s: .word c"), [1], effort: 0) is none
-  expect stray_jump_of(dispatch_by("and #2", "s:; t: .word a, b"), [7], effort: 0) == 3
+  expect stray_jump_of(dispatch_by("and #2", "t: .word a, b / s: .word c"), [1], effort: 0) is none
+  expect stray_jump_of(dispatch_by("and #2", "s: / t: .word a, b"), [7], effort: 0) == 3
 }
 
 // Changes a byte at a time, and keeps each change that no jump strays by. Returns how many of those
 // the survey had relied on.
 fn check_settings(seed: u64) -> Int {
-  assembler.Assembled { image, names } = assembler.assemble(jump_samples.tangle(seed))
+  assembler.Assembled { image, names } = assembled(jump_samples.tangle(seed))
   survey = Survey(image, [0])
   var rng = random.new(seed), kept = image, relied_on = 0
   for _ in 0..4 {
