@@ -40,29 +40,32 @@ fn expect_same_for(seed: u64) {
   }
 }
 
-test "it does just what the plain machine does" (seed: u64) { expect_same_for(seed) }
+test "the fast machine matches the plain one" (seed: u64) { expect_same_for(seed) }
 
-test "the same, for a fixed batch of programs" {
+test "the fast machine matches the plain one, in a fixed batch of programs" {
   set_time_limit(120s)
   for seed in 0..500 { expect_same_for(u64(seed)) }
 }
 
-test "the same, for the idioms that have shortcuts, and near misses of them" (seed: u64) {
+test "idioms that have shortcuts, and near misses of them, match the plain machine" (seed: u64) {
   expect_same_as_plain(r32_idioms.idioms(seed), seed)
 }
 
-test "the same, for a fixed batch of those" {
+test "idioms and their near misses match the plain machine, in a fixed batch" {
   set_time_limit(120s)
   for seed in 0..1000 {
     expect_same_as_plain(r32_idioms.idioms(u64(seed)), u64(seed))
   }
 }
 
-test "the same, for any firmware at all" (boot: Boot, seed: u64) {
+test "the fast machine matches the plain one, for any firmware at all" (boot: Boot, seed: u64) {
   expect_same_as_plain(boot, seed)
 }
 
-test "the same, for the panel" (readings: List<(u8, u16)>, seed: u64) {
+test "the fast machine matches the plain one, for the panel" (
+  readings: List<(u8, u16)>,
+  seed: u64,
+) {
   var input = List<u8>()
   for (command, number) in readings { input.extend("{Char('A' + command % 5)}{number % 300}\n") }
   image = image_of(panel_source)

@@ -123,7 +123,7 @@ test "a flag is wanted just when some path reads it" (seed: u64) {
   _ = compare_with_model(samples.marked_sample(seed, 16))
 }
 
-test "the same, for a fixed batch of programs, most of which have to agree exactly" {
+test "wanted flags match the model in a fixed batch of programs, and mostly exactly" {
   set_time_limit(120s)
   has_marks = each(false, true)
   var exact = 0

@@ -68,7 +68,7 @@ test "an index that a loop can wrap isn't limited" {
     == "open"
 }
 
-test "nor is one that a recursive routine can wrap" {
+test "an index that a recursive routine can wrap isn't limited" {
   routine = each("inx / call r", "call r / inx")
   expect targets("ldx #0 / call r / j: jmi t,x / r: dec v / jz s / {routine} / s: ret") == "open"
   expect targets("ldx #0 / r: dec v / jz j / inx / call r / halt / j: jmi t,x") == "open"

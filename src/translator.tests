@@ -144,30 +144,30 @@ test "the new machine keeps in step with the old one" (seed: u64) {
   expect_lockstep(samples.sample(seed, 100), seed)
 }
 
-test "the same, for a fixed batch of programs" {
+test "the machines keep in step, in a fixed batch of programs" {
   set_time_limit(120s)
   for seed in 0..1000 { expect_lockstep(samples.sample(u64(seed), 40), u64(seed)) }
 }
 
-test "the same, with every instruction in the address table" (seed: u64) {
+test "the machines keep in step, with every instruction in the address table" (seed: u64) {
   for sample in [samples.sample(seed, 20), samples.marked_sample(seed, 20)] {
     entries = every_instruction(sample.image, sample.entries, sample.marked)
     expect_lockstep(Sample { ..sample, entries }, seed)
   }
 }
 
-test "the same, whatever is marked as data" (seed: u64) {
+test "the machines keep in step, whatever is marked as data" (seed: u64) {
   expect_lockstep(samples.marked_sample(seed, 100), seed)
 }
 
-test "the same, for a fixed batch of marked programs" {
+test "the machines keep in step, in a fixed batch of marked programs" {
   set_time_limit(120s)
   for seed in 0..1000 {
     expect_lockstep(samples.marked_sample(u64(seed), 40), u64(seed))
   }
 }
 
-test "the same, for any bytes at all" (
+test "the machines keep in step, for any bytes at all" (
   image: a8.Image,
   entries: Entries,
   input: List<u8>,
