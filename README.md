@@ -252,9 +252,9 @@ constant added or subtracted, or be held across a call.
 - Writes through a pointer are taken to leave tables and vectors alone. But in firmware with such a
   write, an index, a mask, a bound or a table's address that's read from memory isn't a constant.
 - A list has too many targets if the survey can't tell which of an index's values really occur. That
-  happens if a loop keeps its count in a variable, or an untrusted bound leaves only a wide mask. It
-  also happens in a loop over handlers that jump back or save the index in a variable, or in
-  firmware with a write through a pointer.
+  can happen if a loop keeps its count in a variable, or an untrusted bound leaves only a wide mask.
+  It can in a loop over handlers too, if they jump back instead of returning, or save the index in a
+  variable, or if the firmware has a write through a pointer.
 - A target whose instruction has a marked byte is listed, but doesn't become an entry point.
 - With `--any-target`, an open jump can land past a limit, so a settled jump may then go somewhere
   that isn't listed.
